@@ -1,0 +1,52 @@
+// Judges how evenly the moss is spread, from the areas of the gaps alone.
+
+pub type Percent = Int where 0 <= it <= 100
+
+// The typical gap is the median, which one wild gap can't drag along with it as it would a mean.
+pub fn typical_area(areas: [Size]) -> Size {
+  // No more than half of the gaps are smaller, and no more than half are larger.
+  claim 2 * areas.count(area => area < result) <= areas.size
+  claim 2 * areas.count(area => area > result) <= areas.size
+
+  if areas.is_empty() { return 0 }
+  sorted = areas.sorted()
+  (sorted[(sorted.size - 1) / 2] + sorted[sorted.size / 2]) / 2
+}
+
+// Finds the gap that's furthest from the typical area, or the first of them if several tie.
+pub fn worst_gap(areas: [Size]) -> Size? {
+  spec typical = typical_area(areas)
+  claim if result is some(worst) {
+    worst < areas.size
+      and every area in areas { (area - typical).abs() <= (areas[worst] - typical).abs() }
+  }
+
+  // A gap that's just right is never flagged, and one is flagged whenever any is off.
+  claim if result is some(worst) { areas[worst] != typical }
+  claim if result is none {
+    every area in areas { area == typical }
+  }
+
+  middle = typical_area(areas)
+  furthest = try areas.find_max_by(area => miss(area, middle))
+  if areas[furthest] == middle { none } else { furthest }
+}
+
+// The score is 100, less the average gap's miss as a percentage of the typical area.
+pub fn score(areas: [Size]) -> Percent {
+  // Only moss that's perfectly even gets full marks, and it always does.
+  claim (result == 100) == every area in areas { area == typical_area(areas) }
+
+  typical = typical_area(areas)
+  if areas.all(area => area == typical) { return 100 }
+  if typical == 0 { return 0 }
+  missed = areas.sum(area => miss(area, typical))
+  max(100 - (100 * missed).ceil_div(typical * areas.size), 0)
+}
+
+// How much larger than the typical one a gap is, to the nearest percent. A smaller one is negative.
+pub fn percent_over(area: Size, typical: Size) -> Int {
+  (100.0 * F64(Int(area) - typical) / F64(max(typical, 1))).round().to_int_clamped()
+}
+
+fn miss(area: Size, typical: Size) -> Size { (Int(area) - typical).abs() }

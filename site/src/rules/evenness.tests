@@ -1,0 +1,31 @@
+expect typical_area([900, 100, 200]) == 200
+expect typical_area([400, 100, 9000, 200]) == 300
+expect typical_area([]) == 0
+
+test "the worst gap may be too tight as well as too wide" {
+  expect worst_gap([300, 310, 450, 290, 200]) == 2
+  expect worst_gap([300, 310, 350, 290, 200]) == 4
+}
+
+test "of two gaps that are equally far off, the first is flagged" {
+  expect worst_gap([300, 200, 400]) == 1
+}
+
+test "nothing is flagged when there's nothing to mend" {
+  expect worst_gap([300, 300, 300]) is none
+  expect worst_gap([300]) is none
+  expect worst_gap([]) is none
+}
+
+test "the score loses a point for each percent that the average gap is off" {
+  expect score([400, 400, 400, 400]) == 100
+  expect score([400, 400, 400, 560]) == 90
+  expect score([400, 400, 400, 240]) == 90
+  expect score([400, 400, 400, 401]) == 99
+  expect score([100, 100, 9000]) == 0
+  expect score([0, 0, 50]) == 0
+  expect score([]) == 100
+}
+
+expect percent_over(500, 400) == 25
+expect percent_over(299, 400) == -25
