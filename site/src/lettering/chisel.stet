@@ -30,11 +30,11 @@ pub data Knot { at: Point, heading: Point, weight: F64 }
 data Step { at: Point, across: Point, weight: F64 }
 
 const flare_length = 13.0
-const taper_length = 15.0
+const taper_length = 30.0
 const steps_in_a_bend = 12
 
 // Straight strokes need ribs only near their ends, where their width changes.
-const end_distances: List<F64> = [0.0, 1.0, 2.0, 3.5, 5.0, 7.0, 10.0, 15.0]
+const end_distances: List<F64> = [0.0, 1.0, 2.0, 3.5, 5.0, 7.0, 10.0, 15.0, 22.0, 30.0]
 
 // An upright or a diagonal, whose ends are cut level.
 pub fn stem(from: (F64, F64), to: (F64, F64), weight: F64, start: End, finish: End) -> Stroke {
@@ -178,5 +178,5 @@ fn flare(distance: F64) -> F64 {
 }
 
 fn taper(end: End, distance: F64) -> F64 {
-  if end == :pointed { min(0.1 + 0.9 * distance / taper_length, 1.0) } else { 1.0 }
+  if end == :pointed { 1.0 - 0.9 * max(1.0 - distance / taper_length, 0.0).powi(2) } else { 1.0 }
 }
