@@ -1,0 +1,126 @@
+// A letter as the rules see it: how far its grooves reach to the left and the right, row by row.
+import ./capitals
+import ./chisel { Stroke }
+import ./figures
+import ./point { Point }
+
+// Each row is one unit high. They take in a tall I's head and a Q's tail.
+pub const top_row = -24
+pub const row_count = 144
+pub const capital_height = 100
+
+const small_scale = 0.52
+
+// A letter is full size, or tall if it's a joined I, or small at one of three heights.
+pub table Form | is_small: Bool | drop: F64 {
+  full         | false          | 0.0
+  tall         | false          | 0.0
+  high         | true           | 0.0
+  middle       | true           | 24.0
+  low          | true           | 48.0
+}
+
+pub data Span { left: Int, right: Int }
+
+// Everything is measured from the letter's middle.
+pub type Shape {
+  pub readonly mark: Char,
+  pub readonly form: Form,
+  pub readonly strokes: List<Stroke>,
+  pub readonly rows: List<Span?>,
+  pub readonly left: Int,
+  pub readonly right: Int,
+  pub readonly left_upright: Int?,
+  pub readonly right_upright: Int?,
+}
+  claim @rows.size == row_count
+  claim every row in @rows {
+    if row is some(span) { @left <= span.left and span.right <= @right }
+  }
+  // A small letter's uprights are too short to share.
+  claim if @form.is_small { @left_upright is none and @right_upright is none }
+
+pub fn can_carve(mark: Char) -> Bool { design(mark, :full) is not none }
+
+// This is none for a mark that the carver doesn't know, or that doesn't come in this form.
+pub fn Shape.of(mark: Char, form: Form) -> Shape? {
+  claim if result is some(shape) { shape.mark == mark and shape.form == form }
+
+  drawn = try design(mark, form)
+  scale = if form.is_small { small_scale } else { 1.0 }
+  middle = middle_of(drawn)
+  strokes =
+    drawn.map(stroke => stroke.placed(scale, Point { x: -F64(middle) * scale, y: form.drop }))
+  rows = rows_of(strokes)
+  (left, right) = extent(rows)
+  (left_upright, right_upright) = if form.is_small { (none, none) } else { capitals.uprights(mark) }
+  Shape {
+    mark,
+    form,
+    strokes,
+    rows,
+    left,
+    right,
+    left_upright: left_upright.map(x => x - middle),
+    right_upright: right_upright.map(x => x - middle),
+  }
+}
+
+fn design(mark: Char, form: Form) -> List<Stroke>? {
+  if form == :tall {
+    return if mark == 'I' { capitals.tall_i() } else { none }
+  }
+
+  if form.is_small and mark is not 'A'..='Z' | '0'..='9' { return none }
+  if mark is 'A'..='Z' { capitals.strokes(mark) } else { figures.strokes(mark) }
+}
+
+fn middle_of(strokes: [Stroke]) -> Int {
+  xs = strokes.flat_map(stroke => stroke.outline()).map(point => point.x)
+  (((xs.min() else 0.0) + (xs.max() else 0.0)) / 2.0).round().to_int_clamped()
+}
+
+fn extent(rows: [Span?]) -> (Int, Int) {
+  claim every row in rows {
+    if row is some(span) { result.0 <= span.left and span.right <= result.1 }
+  }
+
+  var left = 0, right = 0
+  for row in rows {
+    span = row else continue
+    (left, right) = (min(left, span.left), max(right, span.right))
+  }
+
+  (left, right)
+}
+
+fn rows_of(strokes: [Stroke]) -> List<Span?> {
+  claim result.size == row_count
+
+  var rows = List<Span?>.filled(row_count, none)
+  for stroke in strokes {
+    outline = stroke.outline()
+    for i, point in outline {
+      cover_edge(edit rows, point, outline[(i + 1) % outline.size])
+    }
+  }
+
+  rows
+}
+
+// Widens each row that an edge crosses. It rounds outward, so a groove never pokes out of its rows.
+fn cover_edge(edit rows: [Span?], a: Point, b: Point) {
+  (upper, lower) = if a.y <= b.y { (a, b) } else { (b, a) }
+  if lower.y - upper.y < 0.000001 { return }
+  for y in upper.y.floor().to_int_clamped()..lower.y.ceil().to_int_clamped() {
+    (entry, exit) = (x_at(upper, lower, F64(y)), x_at(upper, lower, F64(y + 1)))
+    left = min(entry, exit).floor().to_int_clamped()
+    right = max(entry, exit).ceil().to_int_clamped()
+    known = rows[y - top_row] else Span { left, right }
+    rows[y - top_row] = Span { left: min(left, known.left), right: max(right, known.right) }
+  }
+}
+
+fn x_at(upper: Point, lower: Point, y: F64) -> F64 {
+  upper.toward(lower, ((y - upper.y) / (lower.y - upper.y)).clamp(0.0, 1.0)).x
+}

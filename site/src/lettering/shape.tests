@@ -1,0 +1,45 @@
+pub const all_marks = "ABCDEFGHIJKLMNOPQRSTUVWXYZ0123456789&.,':-!?·"
+
+pub fn shape_of(mark: Char, form: Form = :full) -> Shape {
+  Shape.of(mark, form) else panic("there's no {form.name} {mark}")
+}
+
+fn row_at(shape: Shape, y: Int) -> Span? { shape.rows[y - top_row] }
+
+test "an I is wide at its serifs, and narrow at its waist" {
+  i = shape_of('I')
+  expect (i.left, i.right) == (-14, 14)
+  expect row_at(i, -1) is none and row_at(i, 100) is none
+  expect row_at(i, 0) == Span { left: -14, right: 14 }
+  expect row_at(i, 50) == Span { left: -6, right: 6 }
+  expect (i.left_upright, i.right_upright) == (0, 0)
+}
+
+test "a small letter stands at the top, the middle or the foot of the line" {
+  for (form, top) in [(Form.high, 0), (Form.middle, 24), (Form.low, 48)] {
+    i = shape_of('I', form)
+    for y in -24..120 { expect (row_at(i, y) is not none) == (top <= y < top + 52) }
+  }
+}
+
+test "only an I can be tall, and punctuation can't be small" {
+  expect row_at(shape_of('I', :tall), -20) is not none
+  expect Shape.of('H', :tall) is none
+  expect Shape.of('·', :low) is none
+  expect not can_carve('Ж')
+}
+
+test "every corner of every groove is inside its shape's rows" (form: Form) {
+  for mark in all_marks.chars {
+    expect can_carve(mark)
+    shape = Shape.of(mark, form) else continue
+    for point in shape.strokes.flat_map(stroke => stroke.outline()) {
+      // A corner on the line between two rows may be in either.
+      near_rows = [point.y - 0.001, point.y + 0.001].filter_map(y => {
+        row_at(shape, y.floor().to_int_clamped())
+      })
+
+      expect near_rows.any(span => F64(span.left) - 0.001 <= point.x <= F64(span.right) + 0.001)
+    }
+  }
+}
