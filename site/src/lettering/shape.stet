@@ -53,7 +53,8 @@ pub fn Shape.of(mark: Char, form: Form) -> Shape? {
     drawn.map(stroke => stroke.placed(scale, Point { x: -F64(middle) * scale, y: form.drop }))
   rows = rows_of(strokes)
   (left, right) = extent(rows)
-  (left_upright, right_upright) = if form.is_small { (none, none) } else { capitals.uprights(mark) }
+  can_join = form == if mark == 'I' { Form.tall } else { Form.full }
+  (left_upright, right_upright) = if can_join { capitals.uprights(mark) } else { (none, none) }
   Shape {
     mark,
     form,

@@ -12,7 +12,12 @@ test "an I is wide at its serifs, and narrow at its waist" {
   expect row_at(i, -1) is none and row_at(i, 100) is none
   expect row_at(i, 0) == Span { left: -14, right: 14 }
   expect row_at(i, 50) == Span { left: -6, right: 6 }
-  expect (i.left_upright, i.right_upright) == (0, 0)
+}
+
+test "uprights are measured from the middle, and an I has one to share only when it's tall" {
+  expect (shape_of('H').left_upright, shape_of('H').right_upright) == (-31, 31)
+  expect shape_of('I', :tall).left_upright == 0
+  expect shape_of('I').left_upright is none
 }
 
 test "a small letter stands at the top, the middle or the foot of the line" {
