@@ -1,0 +1,33 @@
+import ./letter { Letter, left_edge, right_edge }
+import ../lettering/shape { Span }
+
+// The face that can be carved runs from 0 to `width`. While they're being set out, letters may hang
+// past either margin, by as much as `overhang`.
+pub data Stone { width: Int, overhang: Int }
+
+pub fn Stone.holds(self, letter: Letter) -> Bool { letter.left() >= 0 and letter.right() <= @width }
+
+pub fn Stone.fits(self, letters: [Letter]) -> Bool {
+  // No part of any letter is off the face.
+  claim if result {
+    every letter in letters {
+      every row in letter.shape.rows {
+        if row is some(span) {
+          letter.x + span.left >= 0 and letter.x + span.right <= @width
+        }
+      }
+    }
+  }
+
+  letters.all(letter => @holds(letter))
+}
+
+pub fn Stone.reach(self) -> Span { Span { left: -@overhang, right: @width + @overhang } }
+
+// How far these letters can be slid. An end that's been brought onto the stone stops at its margin.
+pub fn Stone.stops(self, letters: [Letter]) -> Span {
+  Span {
+    left: if left_edge(letters) >= 0 { 0 } else { @reach().left },
+    right: if right_edge(letters) <= @width { @width } else { @reach().right },
+  }
+}
