@@ -1,12 +1,31 @@
 // What a carver can do to an inscription. Each move gives a new one, or says why it can't be made.
-import ./inscription { Inscription, spells_the_same }
+import ./inscription { Inscription, joined_offset, most_small, spells_the_same }
 import ./letter { Letter }
 import ./pushing { Run, confine, group_of, make_way, shift }
 import ./stone { Stone }
+import ./wall { least_offset }
+import ../lettering/shape { Form }
 
-pub type Move = slide(index: Int, distance: Int) | slide_rest(index: Int, distance: Int)
+// A letter that has just been parted from its neighbor stands this far beyond the wall.
+const parting_room = 12
+
+// A join or a parting is between the letter at `index` and the one before it.
+pub type Move =
+  | slide(index: Int, distance: Int)
+  | slide_rest(index: Int, distance: Int)
+  | reshape(index: Int, form: Form)
+  | join(index: Int)
+  | part(index: Int)
 
 pub table Refusal | reason: Str {
+  no_uprights     | "Two letters can be joined only where each turns a straight upright to the other."
+  one_stem        | "These two have one stem each, so one would hide the other."
+  stem_taken      | "That upright is shared already."
+  small_join      | "A small letter's upright is too short to share."
+  joined          | "Part this letter from its neighbor before you make it small."
+  not_a_letter    | "Only letters and digits can be made small."
+  beside_small    | "Two small letters can't stand side by side."
+  too_many_small  | "Only one letter in four may be small. Restore another one first."
   crowded         | "That would leave too thin a wall between two letters."
 }
 
@@ -18,6 +37,9 @@ pub fn apply(line: Inscription, move: Move, stone: Stone) -> Inscription fails R
   changed = match move {
     :slide(index, distance) => slide(edit letters, group_of(letters, index), distance)
     :slide_rest(index, distance) => slide(edit letters, rest_from(letters, index), distance)
+    :reshape(index, form) => reshape(edit letters, index, form)
+    :join(index) => join(edit letters, index)
+    :part(index) => part(edit letters, index)
   }
 
   make_way(edit letters, changed)
@@ -33,4 +55,91 @@ fn rest_from(letters: [Letter], index: Int) -> Run {
 fn slide(edit letters: [Letter], run: Run, distance: Int) -> Run {
   shift(edit letters[run.first..run.end], distance)
   run
+}
+
+fn reshape(edit letters: [Letter], index: Int, form: Form) -> Run fails Refusal {
+  if shares_a_stem(letters, index) { fail Refusal.joined }
+  letters[index] = letters[index].in_form(form) else fail Refusal.not_a_letter
+  if form.is_small {
+    if is_small_at(letters, index - 1) or is_small_at(letters, index + 1) {
+      fail Refusal.beside_small
+    }
+
+    if letters.count(letter => letter.is_small()) > most_small(letters.size) {
+      fail Refusal.too_many_small
+    }
+  }
+
+  Run { first: index, end: index + 1 }
+}
+
+fn join(edit letters: [Letter], index: Int) -> Run fails Refusal {
+  offset = offset_to_join(letters, index)
+  for edit letter in letters[index - 1..index + 1] { letter = ready_to_join(letter) }
+  letters[index].is_joined = true
+  set_offset(edit letters, index, offset)
+  group_of(letters, index)
+}
+
+fn offset_to_join(letters: [Letter], index: Int) -> Int fails Refusal {
+  if not 0 < index < letters.size { fail Refusal.no_uprights }
+  if is_small_at(letters, index - 1) or is_small_at(letters, index) { fail Refusal.small_join }
+  (earlier, later) = (ready_to_join(letters[index - 1]), ready_to_join(letters[index]))
+  if earlier.shape.right_upright is none or later.shape.left_upright is none {
+    fail Refusal.no_uprights
+  }
+
+  offset = joined_offset(earlier, later) else fail Refusal.one_stem
+  if has_one_stem(earlier) and earlier.is_joined { fail Refusal.stem_taken }
+  if has_one_stem(later) and is_joined_at(letters, index + 1) { fail Refusal.stem_taken }
+  offset
+}
+
+fn part(edit letters: [Letter], index: Int) -> Run {
+  if not letters[index].is_joined { return group_of(letters, index) }
+  letters[index].is_joined = false
+  for i in index - 1..=index {
+    if not shares_a_stem(letters, i) { letters[i] = letters[i].in_form(:full) else continue }
+  }
+
+  closest = least_offset(letters[index - 1].shape.value, letters[index].shape.value)
+  set_offset(edit letters, index, closest + parting_room)
+  group_of(letters, index - 1)
+}
+
+// Closes or opens one gap by moving both halves of the line, so the other gaps stay as they were.
+fn set_offset(edit letters: [Letter], index: Int, offset: Int) {
+  change = offset - (letters[index].x - letters[index - 1].x)
+  shift(edit letters[..index], -(change / 2))
+  shift(edit letters[index..], change - change / 2)
+}
+
+// Whether a letter and the one before it turn compatible uprights to each other.
+pub fn can_join(letters: [Letter], index: Int) -> Bool {
+  _ = offset_to_join(letters, index) catch _ { return false }
+  true
+}
+
+// The small form that lets a letter's neighbors come closest, by going deepest into their hollows.
+pub fn best_tuck(letters: [Letter], index: Int) -> Form {
+  forms = [Form.middle, Form.low, Form.high]
+  forms.min_by(form => room_needed(letters, index, form)) else :middle
+}
+
+fn room_needed(letters: [Letter], index: Int, form: Form) -> Int {
+  small = letters[index].in_form(form) else return 0
+  before = letters.get(index - 1).map(it => least_offset(it.shape.value, small.shape.value))
+  after = letters.get(index + 1).map(it => least_offset(small.shape.value, it.shape.value))
+  (before else 0) + (after else 0)
+}
+
+// Only an I has a tall form.
+fn ready_to_join(letter: Letter) -> Letter { letter.in_form(:tall) else letter }
+
+fn has_one_stem(letter: Letter) -> Bool { letter.shape.left_upright == letter.shape.right_upright }
+fn is_small_at(letters: [Letter], index: Int) -> Bool { letters.get(index)?.is_small() else false }
+fn is_joined_at(letters: [Letter], index: Int) -> Bool { letters.get(index)?.is_joined else false }
+
+fn shares_a_stem(letters: [Letter], index: Int) -> Bool {
+  is_joined_at(letters, index) or is_joined_at(letters, index + 1)
 }

@@ -1,4 +1,5 @@
 import ./inscription { spaced }
+import ./letter { left_edge, right_edge }
 
 pub const wide_stone = Stone { width: 5000, overhang: 200 }
 
@@ -34,4 +35,97 @@ test "an end that hangs off the stone can go further, but not out of sight" {
   expect not stone.fits(three_i().letters)
   expect middles(after(three_i(), [:slide(2, 9000)], stone: stone)) == [300, 400, 699]
   expect stone.fits(after(three_i(), [:slide(2, -1)], stone: stone).letters)
+}
+
+fn forms(line: Inscription) -> List<Form> { line.letters.map(letter => letter.shape.form) }
+
+test "joined letters close up on one upright, keep the other gaps, and then move as one" {
+  line = after(spaced("OHHO"), [:slide_rest(0, 300), :join(2)])
+  expect middles(line) == [344, 494, 556, 706]
+  expect middles(after(line, [:slide(2, 10)])) == [344, 504, 566, 706]
+  expect middles(after(line, [:part(2)])) == [322, 472, 579, 729]
+}
+
+test "these are all the pairs of capitals that can be joined" {
+  alphabet = "ABCDEFGHIJKLMNOPQRSTUVWXYZ"
+  for a in alphabet.chars {
+    for b in alphabet.chars {
+      faces_upright = "HIMNTU".contains("{a}") and "BDEFHIKLMNPRT".contains("{b}")
+      is_compatible = faces_upright and not (a is 'I' | 'T' and b is 'I' | 'T')
+      line = spaced("{a}{b}")
+      expect can_join(line.letters, 1) == is_compatible
+      if is_compatible { expect after(line, [:join(1)]).letters[1].is_joined }
+    }
+  }
+}
+
+test "an I stands tall for as long as it's joined" {
+  expect forms(after(spaced("NI"), [:join(1)])) == [:full, :tall]
+  expect forms(after(spaced("NI"), [:join(1), :part(1)])) == [:full, :full]
+}
+
+test "a join that can't be made says why" {
+  expect after(spaced("ON"), [:join(1)]) fails Refusal.no_uprights
+  expect after(spaced("NE"), [:join(0)]) fails Refusal.no_uprights
+  expect after(spaced("TI"), [:join(1)]) fails Refusal.one_stem
+  expect after(spaced("NIN"), [:join(1), :join(2)]) fails Refusal.stem_taken
+  expect after(spaced("NTE"), [:join(2), :join(1)]) fails Refusal.stem_taken
+  expect after(spaced("NE"), [:reshape(1, :low), :join(1)]) fails Refusal.small_join
+
+  // The bars of the two T's would meet over the H.
+  expect after(spaced("THT"), [:join(1), :join(2)]) fails Refusal.crowded
+}
+
+test "a letter that can't be made small says why" {
+  expect after(spaced("NE"), [:join(1), :reshape(0, :low)]) fails Refusal.joined
+  expect after(spaced("A·B"), [:reshape(1, :low)]) fails Refusal.not_a_letter
+  expect after(spaced("COLOR"), [:reshape(1, :low), :reshape(2, :low)]) fails Refusal.beside_small
+  expect after(spaced("COLA"), [:reshape(1, :low), :reshape(3, :low)]) fails Refusal.too_many_small
+}
+
+test "a small letter takes the height of its neighbor's hollow" {
+  expect best_tuck(spaced("CON").letters, 1) == :middle
+  expect best_tuck(spaced("LIA").letters, 1) == :high
+  expect best_tuck(spaced("POV").letters, 1) == :low
+}
+
+test "a small letter slides right into a C, and pushes it away when it grows again" {
+  tucked = after(spaced("CO"), [:slide_rest(0, 300), :reshape(1, :middle), :slide(1, -140)])
+  expect middles(tucked) == [300, 310]
+  expect tucked.letters[1].right() < tucked.letters[0].right()
+  grown = after(tucked, [:reshape(1, :full)])
+  expect grown.letters[1].x == 310 and grown.letters[0].x < 230
+}
+
+type Whim = slide(i16) | slide_rest(i16) | reshape(Form) | join | part
+
+fn move_for(whim: Whim, index: Int) -> Move {
+  match whim {
+    :slide(distance) => :slide(index, Int(distance))
+    :slide_rest(distance) => :slide_rest(index, Int(distance))
+    :reshape(form) => :reshape(index, form)
+    :join => :join(index)
+    :part => :part(index)
+  }
+}
+
+test "only a join is ever too crowded, and a slide never takes a letter off the stone" (
+  whims: List<(u8, Whim)>,
+  word: u8,
+) {
+  stone = Stone { width: 800, overhang: 150 }
+  var line = spaced(["THTINLAQ", "CO·TI,JM", "NIMHUTEV"][Int(word) % 3], 115)
+  for (index, whim) in whims {
+    next = apply(line, move_for(whim, Int(index) % 8), stone) catch refusal {
+      expect whim is :join or (whim is :reshape(_) and refusal != :crowded)
+      continue
+    }
+
+    expect left_edge(next.letters) >= -150 and right_edge(next.letters) <= 950
+    if whim is :slide(_) | :slide_rest(_) and stone.fits(line.letters) {
+      expect stone.fits(next.letters)
+    }
+
+    line = next
+  }
 }
