@@ -1,0 +1,61 @@
+// Turns whatever someone types into marks that can be carved.
+import unicode
+import ../lettering/figures { word_point }
+import ../lettering/shape { can_carve }
+
+pub const longest = 24
+
+// `marks` are in the order that they were typed. `left_out` has those that there's no design for.
+pub type Phrase { pub readonly marks: List<Char>, pub readonly left_out: List<Char> }
+  claim 1 <= @marks.size <= longest
+
+pub type Problem = blank | unknown_marks | too_long(size: Int)
+
+pub fn Phrase.read(typed: Str) -> Phrase fails Problem {
+  var marks = List<Char>(), left_out = List<Char>()
+  for word in unicode.words(typed.replace("{word_point}", " ")) {
+    var carved = List<Char>()
+    for c in unicode.nfc(word).chars {
+      if spell(c) is some(spelled) { carved.extend(spelled) } else { left_out.push_unique(c) }
+    }
+
+    if not marks.is_empty() and not carved.is_empty() { marks.push(word_point) }
+    marks.append(carved)
+  }
+
+  if marks.is_empty() {
+    fail if left_out.is_empty() { Problem.blank } else { Problem.unknown_marks }
+  }
+
+  if marks.size > longest { fail Problem.too_long(marks.size) }
+  Phrase { marks, left_out }
+}
+
+// The phrase with ordinary spaces, which reads back as the same phrase.
+pub fn Phrase.text(self) -> Text {
+  @marks.map(mark => if mark == word_point { " " } else { "{mark}" }).join("")
+}
+
+// The capitals for one character, without its accents.
+fn spell(c: Char) -> List<Char>? {
+  bare = unicode.upper(unicode.nfkd("{c}")).chars.list().filter(part => not is_accent(part))
+  marks = bare.flat_map(part => (stand_in(part) else "{part}").chars.list())
+  if marks.all(can_carve) { marks } else { none }
+}
+
+fn is_accent(c: Char) -> Bool {
+  unicode.mark_category(c) is not none or unicode.is_default_ignorable(c)
+}
+
+table stand_in(c: Char) -> Text? {
+  'Æ'                      => "AE"
+  'Œ'                      => "OE"
+  'Ø'                      => "O"
+  'Ł'                      => "L"
+  'Đ' or 'Ð'               => "D"
+  'Þ'                      => "TH"
+  'ẞ'                      => "SS"
+  '’' or '‘' or 'ʼ' or 'ʻ' => "'"
+  '–' or '—' or '‐'        => "-"
+  else                     => none
+}
