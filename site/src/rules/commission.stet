@@ -1,0 +1,65 @@
+// A phrase to carve, and the stone that's too short for it.
+import ./evenness { Percent }
+import ./inscription { Inscription }
+import ./letter { Letter, left_edge, length }
+import ./master
+import ./moss { Survey }
+import ./phrase { Phrase }
+import ./pushing { shift }
+import ./stone { Stone }
+
+// The stone is this much longer than the master needs.
+const slack = 10
+
+// Room to slide an end of the first draft a little further out.
+const spare_overhang = 20
+
+// In the first draft, no two letters' boxes are closer than this.
+const draft_gap = 12
+
+pub type Commission {
+  pub readonly title: Text,
+  pub readonly stone: Stone,
+  pub readonly first_draft: Inscription,
+  pub readonly masters: Inscription,
+  pub readonly masters_score: Percent,
+}
+
+pub fn Commission.of(phrase: Phrase) -> Commission {
+  masters = master.set_out(evenly_boxed(phrase, draft_gap))
+  width = length(masters.letters) + slack
+  draft = too_long_for(phrase, width)
+  overhang = max(length(draft.letters) - width, 0).ceil_div(2) + spare_overhang
+  Commission {
+    title: phrase.text(),
+    stone: Stone { width, overhang },
+    first_draft: centered(draft, width),
+    masters: centered(masters, width),
+    masters_score: Survey.of(masters.letters).score,
+  }
+}
+
+// A draft that's at least a tenth too long, unless it has only one letter.
+fn too_long_for(phrase: Phrase, width: Int) -> Inscription {
+  missing = width + width / 10 - length(evenly_boxed(phrase, draft_gap).letters)
+  evenly_boxed(phrase, draft_gap + max(missing, 0).ceil_div(max(phrase.marks.size - 1, 1)))
+}
+
+// A beginner's spacing, with the same distance between each letter's box and the next.
+fn evenly_boxed(phrase: Phrase, gap: Int) -> Inscription {
+  var letters = List<Letter>(), left = 0
+  for mark in phrase.marks {
+    var letter = Letter.of(mark, 0) else panic("a phrase has a mark with no design")
+    letter.x = left - letter.shape.left
+    left = letter.right() + gap
+    letters.push(letter)
+  }
+
+  Inscription.of(letters) else panic("the first draft broke a rule")
+}
+
+fn centered(line: Inscription, width: Int) -> Inscription {
+  var letters = copy line.letters
+  shift(edit letters, (width - length(line.letters)) / 2 - left_edge(line.letters))
+  line.rearranged(letters) else panic("moving the whole line broke a rule")
+}

@@ -1,0 +1,63 @@
+import ./pushing
+import ./letter { right_edge }
+import ../lettering/shape { Span, all_marks }
+
+pub fn commission_for(typed: Str) -> Commission { Commission.of(Phrase.read(typed)) }
+
+// A small letter is in lower case, and a plus sign is a join.
+fn sketch(line: Inscription) -> Text {
+  marks = line.letters.map(letter => {
+    mark = "{letter.shape.mark}"
+    (if letter.is_joined { "+" } else { "" })
+      + if letter.is_small() { mark.lower_ascii() } else { mark }
+  })
+
+  marks.join("")
+}
+
+test "the master tucks letters into hollows, and joins pairs of uprights" {
+  expect sketch(commission_for("Cornelia").masters) == "CoRN+ELIA"
+  expect sketch(commission_for("Valentina").masters) == "VaLeN+TI+NA"
+  expect sketch(commission_for("Oboe").masters) == "OBOE"
+}
+
+test "a name with hollows and uprights can't be made to fit by sliding alone" {
+  job = commission_for("Cornelia")
+  var squeezed = copy job.first_draft.letters
+  pushing.confine(edit squeezed, Span { left: 0, right: 0 })
+  expect length(squeezed) > job.stone.width
+}
+
+fn check_commission(typed: Str) {
+  job = commission_for(typed)
+  draft = job.first_draft.letters
+  expect job.stone.fits(job.masters.letters)
+  expect job.stone.fits(draft) == (draft.size == 1)
+  expect left_edge(draft) >= job.stone.reach().left and right_edge(draft) <= job.stone.reach().right
+  expect job.masters.letters.map(letter => letter.shape.mark) == Phrase.read(typed).marks
+}
+
+test "any phrase starts too long for its stone, and can be made to fit" (
+  first: u8,
+  rest: List<u8>,
+) {
+  marks = all_marks.replace("·", "").chars.list()
+  picks = ([first] + rest).first_items(24).list()
+  check_commission(picks.map(pick => "{marks[Int(pick) % marks.size]}").join(""))
+}
+
+test "so can the odd ones" {
+  for typed in [
+    "I",
+    ".",
+    "'.",
+    "TT",
+    "Q,J",
+    "a b c d",
+    "W".repeat(24),
+    "I".repeat(24),
+    "'.".repeat(12),
+  ] {
+    check_commission(typed)
+  }
+}

@@ -1,0 +1,108 @@
+// The master carver sets out a phrase with a few tucks and joins. Each stone is cut to the length
+// of the master's setting, so there's always a way to make the phrase fit.
+import ./inscription { Inscription }
+import ./letter { Letter, left_edge, length }
+import ./moss { Gap, Survey }
+import ./moves { Move, apply, best_tuck }
+import ./pushing { Run, group_of, make_way, shift }
+import ./stone { Stone }
+import ../lettering/figures { word_point }
+import ../lettering/shape { capital_height }
+
+// The master takes the tightest of these gap areas that gives a good score.
+const areas_to_try: List<Int> = [3000, 3300, 3600, 3900, 4200]
+const good_score = 97
+const usual_area = 3400
+
+// A small letter counts as tucked once it's this far into a hollow.
+const least_depth = 8
+
+const open_ground = Stone { width: 100_000, overhang: 100_000 }
+
+// The setting begins at 0.
+pub fn set_out(plain: Inscription) -> Inscription {
+  tucked = with_moves(plain, tucks(plain.letters))
+  joined = with_joins(tucked)
+  settings = areas_to_try.map(area => evened(joined.letters, area))
+  best = settings.max_by(letters => min(Survey.of(letters).score, good_score))
+    else panic("there are no areas to try")
+  plain.rearranged(best) else panic("the master broke a rule")
+}
+
+// Makes each move that the rules allow, and skips the rest.
+fn with_moves(line: Inscription, moves: [Move]) -> Inscription {
+  var current = copy line
+  for move in moves {
+    current = apply(current, move, open_ground) catch _ { continue }
+  }
+
+  current
+}
+
+// The tucks that help, with the best first. A word's first letter keeps its size.
+fn tucks(letters: [Letter]) -> List<Move> {
+  var found = List<(Int, Move)>()
+  for index in 1..letters.size {
+    if letters[index - 1].shape.mark == word_point { continue }
+    form = best_tuck(letters, index)
+    var trial = letters[index - 1..min(index + 2, letters.size)].list()
+    cost_before = cost(evened(trial, usual_area))
+    trial[1] = trial[1].in_form(form) else continue
+    tucked = evened(trial, usual_area)
+    if is_nested(tucked) {
+      found.push((cost(tucked) - cost_before, :reshape(index, form)))
+    }
+  }
+
+  found.sorted_by(((change, _)) => change).map(((_, move)) => move)
+}
+
+// Whether the second of two or three letters is in a neighbor's hollow.
+fn is_nested(letters: [Letter]) -> Bool {
+  depth_before = letters[0].right() - letters[1].left()
+  depth_after = letters.get(2).map(next => letters[1].right() - next.left()) else 0
+  max(depth_before, depth_after) >= least_depth
+}
+
+// A few letters' length, with a penalty for any gap that can't be closed to the usual area.
+fn cost(letters: [Letter]) -> Int {
+  excess = Survey.of(letters).gaps.sum(gap => max(gap.area - usual_area, 0))
+  length(letters) + 4 * excess / capital_height
+}
+
+// Joins pairs, but never three letters in a row, which would be hard to read.
+fn with_joins(line: Inscription) -> Inscription {
+  var current = copy line
+  for index in 1..line.letters.size {
+    if not current.letters[index - 1].is_joined { current = with_moves(current, [:join(index)]) }
+  }
+
+  current
+}
+
+// Sets the letters from left to right, with each gap as near to this area as the walls allow.
+fn evened(letters: [Letter], area: Int) -> List<Letter> {
+  var set = letters.list()
+  var first = group_of(set, 0).end
+  while first < set.size {
+    end = group_of(set, first).end
+    place_last_group(edit set[..end], first, area)
+    first = end
+  }
+
+  start = left_edge(set)
+  shift(edit set, -start)
+  set
+}
+
+fn place_last_group(edit letters: [Letter], first: Int, area: Int) {
+  back = letters[first - 1].x - letters[first].x
+  shift(edit letters[first..], back)
+  make_way(edit letters, Run { first: 0, end: first })
+  loop {
+    // A step of one unit adds at most one to each row.
+    steps = (area - Gap.before(letters, first).area + capital_height / 2) / capital_height
+    if steps <= 0 { return }
+    shift(edit letters[first..], steps)
+  }
+}
