@@ -32,7 +32,8 @@ pub fn worst_gap(areas: [Size]) -> Size? {
   if areas[furthest] == middle { none } else { furthest }
 }
 
-// The score is 100, less the average gap's miss as a percentage of the typical area.
+// The score is 100, less two points for each percent by which the average gap misses the typical
+// area.
 pub fn score(areas: [Size]) -> Percent {
   // Only moss that's perfectly even gets full marks, and it always does.
   claim (result == 100) == every area in areas { area == typical_area(areas) }
@@ -41,7 +42,7 @@ pub fn score(areas: [Size]) -> Percent {
   if areas.all(area => area == typical) { return 100 }
   if typical == 0 { return 0 }
   missed = areas.sum(area => miss(area, typical))
-  max(100 - (100 * missed).ceil_div(typical * areas.size), 0)
+  max(100 - (200 * missed).ceil_div(typical * areas.size), 0)
 }
 
 // How much larger than the typical one a gap is, to the nearest percent. A smaller one is negative.

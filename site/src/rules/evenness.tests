@@ -17,10 +17,10 @@ test "nothing is flagged when there's nothing to mend" {
   expect worst_gap([]) is none
 }
 
-test "the score loses a point for each percent that the average gap is off" {
+test "the score loses two points for each percent that the average gap is off" {
   expect score([400, 400, 400, 400]) == 100
-  expect score([400, 400, 400, 560]) == 90
-  expect score([400, 400, 400, 240]) == 90
+  expect score([400, 400, 400, 560]) == 80
+  expect score([400, 400, 400, 240]) == 80
   expect score([400, 400, 400, 401]) == 99
   expect score([100, 100, 9000]) == 0
   expect score([0, 0, 50]) == 0

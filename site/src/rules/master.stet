@@ -11,7 +11,7 @@ import ../lettering/shape { capital_height }
 
 // The master takes the tightest of these gap areas that gives a good score.
 const areas_to_try: List<Int> = [3000, 3300, 3600, 3900, 4200]
-const good_score = 97
+const good_score = 94
 const usual_area = 3400
 
 // A small letter counts as tucked once it's this far into a hollow.
