@@ -1,0 +1,26 @@
+// The part of the scene that's shown. Every layer of the picture uses the inscription's own units.
+import ../rules/stone { Stone }
+
+// The slab goes this far beyond its margins, and above and below the line.
+pub const border = 34
+pub const slab_top = -58
+pub const slab_bottom = 158
+pub const ground = 186
+
+const top = -122
+const height = 412
+
+pub data Frame { left: Int, width: Int }
+
+pub fn Frame.around(stone: Stone) -> Frame {
+  side = max(stone.overhang, border + 26) + 6
+  Frame { left: -side, width: stone.width + 2 * side }
+}
+
+pub fn Frame.view_box(self) -> Text { "{@left} {top} {@width} {height}" }
+
+// These place an HTML control over the picture, as percentages of its size.
+pub fn Frame.across(self, x: Int) -> F64 { @wide(x - @left) }
+pub fn Frame.wide(self, units: Int) -> F64 { 100.0 * F64(units) / F64(@width) }
+pub fn down(y: Int) -> F64 { high(y - top) }
+pub fn high(units: Int) -> F64 { 100.0 * F64(units) / F64(height) }

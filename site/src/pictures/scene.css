@@ -1,0 +1,22 @@
+.scene {
+  --haze: #e9dcc0;
+  --land: #55693f;
+  display: flex;
+  flex: 1 0 auto;
+  align-items: end;
+  overflow: auto hidden;
+  background: linear-gradient(#8fb0b8, #c9d3c4 38%, #f0dfba 62%);
+  user-select: none;
+}
+
+/* The picture fills the width, unless that would make it too tall, or its letters too small to hold. */
+.board {
+  position: relative;
+  flex: none;
+  width: clamp(var(--units) * 0.5px, 100%, var(--units) * max((100vh - 17rem) / 412, 0.75px));
+  margin-inline: auto;
+}
+
+.board > :global(svg) { display: block; width: 100%; height: auto; overflow: visible }
+.board > :global(svg:not(.backdrop)) { position: absolute; inset: 0 }
+.backdrop { will-change: transform }

@@ -1,0 +1,23 @@
+// The stone in its landscape, with room for more layers on top.
+import ./frame { Frame }
+import ./landscape { Grass, Landscape }
+import ./patches { Tufts }
+import ./slab { Slab }
+import ../rules/stone { Stone }
+
+// The slab's grain is slow to draw, so it has a layer to itself, which a drag doesn't disturb.
+pub view Scene(stone: Stone, children: view()) {
+  live frame = Frame.around(stone)
+
+  <div class="scene">
+    <div class="board" style.--units={@frame.width}>
+      <svg class="backdrop" viewBox={@frame.view_box()} aria-hidden="true">
+        <defs><Tufts/></defs>
+        <Landscape width={stone.width}/>
+        <Slab width={stone.width}/>
+        <Grass width={stone.width} height={17.0}/>
+      </svg>
+      children()
+    </div>
+  </div>
+}

@@ -1,0 +1,47 @@
+// The blank slab on its plinth.
+import ./frame { border, ground, slab_bottom, slab_top }
+
+pub view Slab(width: Int) {
+  (left, outer_width) = (-border, width + 2 * border)
+  height = slab_bottom - slab_top
+
+  <defs>
+    <filter id="grain" x="0" y="0" width="1" height="1" color-interpolation-filters="sRGB">
+      <feTurbulence type="fractalNoise" baseFrequency="0.035 0.06" numOctaves="5" seed="4"/>
+      <feDiffuseLighting surfaceScale="0.9" diffuseConstant="1.14" lighting-color="white">
+        <feDistantLight azimuth="225" elevation="58"/>
+      </feDiffuseLighting>
+      <feComposite in2="SourceGraphic" operator="arithmetic" k1="1"/>
+    </filter>
+    <linearGradient id="daylight" x1="0" y1="0" x2="0.25" y2="1">
+      <stop offset="0" stop-color="#ece2c9"/>
+      <stop offset="1" stop-color="#d6c8a8"/>
+    </linearGradient>
+  </defs>
+  <g filter="url(#grain)">
+    <rect
+      fill="#bfb090"
+      x={left - 16}
+      y={slab_bottom}
+      width={outer_width + 32}
+      height={ground - slab_bottom - 1}
+      rx="2"
+    />
+    <rect fill="url(#daylight)" x={left} y={slab_top} width={outer_width} height={height} rx="3"/>
+  </g>
+  <path class="light" d="M{left - 15} {slab_bottom + 1}h{outer_width + 30}"/>
+  <path class="shadow" d="M{left} {slab_bottom}h{outer_width}"/>
+  <Molding width={width} inset={1} is_raised={true}/>
+  <Molding width={width} inset={11} is_raised={false}/>
+  <Molding width={width} inset={14} is_raised={true}/>
+  <Molding width={width} inset={19} is_raised={false}/>
+}
+
+// A step in the slab's border. A raised one catches the light along its top and its left.
+view Molding(width: Int, inset: Int, is_raised: Bool) {
+  (left, right) = (inset - border, width + border - inset)
+  (top, bottom) = (slab_top + inset, slab_bottom - inset)
+
+  <path class={if is_raised { "light" } else { "shadow" }} d="M{left} {bottom}V{top}H{right}"/>
+  <path class={if is_raised { "shadow" } else { "light" }} d="M{left} {bottom}H{right}V{top}"/>
+}
