@@ -32,3 +32,25 @@ main > header {
 }
 
 h1 { margin: 0; font-size: 1.1rem; font-weight: 400; letter-spacing: 0.14em; text-transform: uppercase }
+
+/* The row along the bottom, with the figures and the main button. */
+.tally {
+  display: flex;
+  flex-wrap: wrap;
+  align-items: center;
+  justify-content: space-between;
+  gap: 1rem 2rem;
+  box-sizing: border-box;
+  width: min(100% - 2rem, 62rem);
+  margin-inline: auto;
+  padding-block: 0.8rem 1rem;
+  border-top: 1px solid var(--rule);
+}
+
+.readings { display: grid; flex: 1 1 38rem; grid-template-columns: 1fr 0.85fr 1.25fr; gap: 0.8rem 1.5rem; margin: 0 }
+.readings dt { color: var(--faint); font-size: 0.72rem; letter-spacing: 0.12em; text-transform: uppercase }
+.readings dd { margin: 0; color: var(--faint); font-size: 0.85rem }
+.readings .figure { color: var(--chalk); font: 1.6rem/1.25 var(--font-heading); font-variant-numeric: lining-nums }
+.readings .figure small { color: var(--faint); font-size: 1rem }
+.readings .good { color: var(--leaf) }
+.readings .bad { color: var(--rust) }

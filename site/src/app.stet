@@ -1,3 +1,4 @@
+import ./panels/readings { Readings }
 import ./pictures/draft { Draft }
 import ./pictures/scene { Scene }
 import ./workshop
@@ -8,5 +9,6 @@ view Page() {
     <Scene stone={workshop.job.stone}>
       <Draft stone={workshop.job.stone} letters={workshop.line.letters} survey={workshop.survey}/>
     </Scene>
+    <footer class="tally"><Readings/></footer>
   </main>
 }

@@ -1,4 +1,5 @@
 import test_tabs { css, open_tab }
+import ./helpers { drawn_areas, drawn_x, middles, reading }
 
 with test_tabs
 
@@ -7,4 +8,17 @@ test "the page opens on a name that hangs off both ends of its stone, with moss 
   expect tab.count(css(".letter")) == 8
   expect tab.count(css(".letter.off-stone")) == 2
   expect tab.count(css(".moss")) == 7
+}
+
+// The median of these areas is 4491. They miss it by 6220 in all, which is 19.8% each on average.
+test "the figures, the gauges and the flag agree with the moss that's drawn" {
+  tab = open_tab("/")
+  expect drawn_areas(tab) == [6220, 2853, 4515, 2700, 4136, 5174, 4491]
+  expect tab.texts(css(".gauge")) == ["+38%", "−36%", "+1%", "−40%", "−8%", "+15%", "0%"]
+  expect tab.texts(css(".gauge.even")) == ["+1%", "0%"]
+  expect tab.texts(css(".gauge.worst")) == ["−40%"]
+  expect reading(tab, "evenness")[0] == "60 of 100"
+  expect reading(tab, "worst") == ["N E, too tight", "27.0 cm², where 44.9 cm² is typical"]
+  expect middles(tab)[3] < drawn_x(tab, "g:has(> .flag)") < middles(tab)[4]
+  expect reading(tab, "fit") == ["118 mm too long", "672 mm, on a face of 554"]
 }

@@ -1,6 +1,7 @@
 // The inscription while it's being set out: its guidelines, its moss and its letters.
 import ./carving { Carving }
 import ./frame { Frame }
+import ./gauges { Gauges }
 import ./patches { Patch }
 import ../lettering/shape { capital_height }
 import ../rules/letter { Letter }
@@ -16,13 +17,22 @@ pub view Draft(stone: Stone, letters: [Letter], survey: Survey) {
   >
     <path class="guide" d="M-8 0H{stone.width + 8}M-8 {capital_height}H{stone.width + 8}"/>
     <path class="guide margins" d="M0 -26V126M{stone.width} -26V126"/>
-    for i, gap in survey.gaps key gap.index {
-      <Patch gap={gap} percent_over={survey.percent_over(gap)} is_worst={survey.worst == i}/>
-    }
-    for i, letter in letters key i {
-      <g class="letter" class.off-stone={not stone.holds(letter)} transform="translate({letter.x})">
-        <Carving shape={letter.shape}/>
-      </g>
-    }
+    <g class="patches">
+      for gap in survey.gaps key gap.index {
+        <Patch gap={gap} percent_over={survey.percent_over(gap)}/>
+      }
+    </g>
+    <g class="letters">
+      for i, letter in letters key i {
+        <g
+          class="letter"
+          class.off-stone={not stone.holds(letter)}
+          transform="translate({letter.x})"
+        >
+          <Carving shape={letter.shape}/>
+        </g>
+      }
+    </g>
+    <Gauges letters={letters} survey={survey}/>
   </svg>
 }

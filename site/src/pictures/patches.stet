@@ -23,15 +23,11 @@ fn scatter(seed: Int, count: Int) -> Text {
 }
 
 // A crowded patch is dry and yellow, and a roomy one is lush and dark.
-pub view Patch(gap: Gap, percent_over: Int, is_worst: Bool = false) {
+pub view Patch(gap: Gap, percent_over: Int) {
   live path = outline(gap.rows)
   lushness = F64(percent_over.clamp(-35, 35))
 
-  <g
-    class="patch"
-    class.worst={is_worst}
-    style.color="hsl({80.0 + 0.9 * lushness} 36% {48.0 - 0.25 * lushness}%)"
-  >
+  <g class="patch" style.color="hsl({80.0 + 0.9 * lushness} 36% {48.0 - 0.25 * lushness}%)">
     <path class="fringe" d={@path}/>
     <path class="moss" d={@path}/>
     <path fill="url(#tufts)" d={@path}/>

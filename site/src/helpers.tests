@@ -1,0 +1,37 @@
+// Reads the page's drawing back, for the page tests.
+import test_tabs { BrowserTab, css }
+
+fn number_in(text: Str) -> Int { text.to_int() else panic("{text} isn't a number") }
+
+fn attribute_of(tab: BrowserTab, selector: Str, name: Str) -> Text {
+  tab.attribute(css(selector), name) else panic("{selector} has no {name}")
+}
+
+// How far across an element is drawn. Its transform is "translate(X)".
+pub fn drawn_x(tab: BrowserTab, selector: Str) -> Int {
+  number_in(attribute_of(tab, selector, "transform").replace("translate(", "").replace(")", ""))
+}
+
+pub fn middles(tab: BrowserTab) -> List<Int> {
+  List.filled_by(tab.count(css(".letter")), i => drawn_x(tab, ".letters > :nth-child({i + 1})"))
+}
+
+// The area inside each patch of moss as it's drawn, in square millimeters.
+pub fn drawn_areas(tab: BrowserTab) -> List<Int> {
+  List.filled_by(tab.count(css(".moss")), i => {
+    enclosed_area(attribute_of(tab, ".patches > :nth-child({i + 1}) .moss", "d"))
+  })
+}
+
+// The path is made of steps such as H12v3, which goes across to 12 and then down by 3.
+fn enclosed_area(path: Str) -> Int {
+  var area = 0
+  for step in path.replace("Z", "H").split('H') {
+    (x, some(drop)) = step.cut('v') else continue
+    area += number_in(x) * number_in(drop)
+  }
+
+  area
+}
+
+pub fn reading(tab: BrowserTab, name: Str) -> List<Text> { tab.texts(css("#{name} dd")) }

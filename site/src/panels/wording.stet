@@ -1,0 +1,38 @@
+// How the page speaks of letters, gaps and lengths. One unit of the drawing is a millimeter.
+import ../lettering/figures { word_point }
+import ../rules/letter { Letter, length }
+import ../rules/moss { Survey }
+import ../rules/stone { Stone }
+
+pub fn name_of(letter: Letter) -> Text {
+  if letter.shape.mark == word_point { "the point" } else { "{letter.shape.mark}" }
+}
+
+// The letter at `index` and the one before it, as in "C and O".
+pub fn pair_name(letters: [Letter], index: Int) -> Text {
+  "{name_of(letters[index - 1])} and {name_of(letters[index])}"
+}
+
+pub fn area_text(square_mm: Int) -> Text { "{(F64(square_mm) / 100.0).to_fixed(1)} cm²" }
+
+pub fn fit_text(stone: Stone, letters: [Letter]) -> Text {
+  spare = stone.width - length(letters)
+  if stone.fits(letters) {
+    "It fits"
+  } else if spare < 0 {
+    "{-spare} mm too long"
+  } else {
+    "Over a margin"
+  }
+}
+
+pub fn worst_text(survey: Survey, letters: [Letter]) -> Text {
+  gap = survey.worst_gap() else return "None"
+  "{letters[gap.index - 1].shape.mark} {letters[gap.index].shape.mark}, too {if gap.area > survey.typical { "wide" } else { "tight" }}"
+}
+
+pub fn worst_detail(survey: Survey) -> Text {
+  if survey.gaps.is_empty() { return "There are no gaps to judge" }
+  gap = survey.worst_gap() else return "Every gap has {area_text(survey.typical)}"
+  "{area_text(gap.area)}, where {area_text(survey.typical)} is typical"
+}
