@@ -54,3 +54,8 @@ h1 { margin: 0; font-size: 1.1rem; font-weight: 400; letter-spacing: 0.14em; tex
 .readings .figure small { color: var(--faint); font-size: 1rem }
 .readings .good { color: var(--leaf) }
 .readings .bad { color: var(--rust) }
+
+.tools, .tools > div { display: flex; flex-wrap: wrap; align-items: center; justify-content: center }
+.tools { gap: 0.5rem 2rem; padding: 0 1rem 0.8rem }
+.tools > div { gap: 0.4rem }
+.tools label { margin-inline-start: 0.5rem; font-weight: 400 }

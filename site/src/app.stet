@@ -1,14 +1,27 @@
+import widgets/shortcuts
+import widgets/tooltips
+import ./keys
+import ./panels/handles { Handles }
 import ./panels/readings { Readings }
+import ./panels/tools { Tools }
 import ./pictures/draft { Draft }
 import ./pictures/scene { Scene }
 import ./workshop
 
 view Page() {
-  <main class="dark">
+  var listener = shortcuts.Listener()
+
+  <main
+    class="dark"
+    on.keydown={if @listener.press(event, keys.commands) is some(key) { keys.run(key) }}
+  >
     <header><h1>"Letters for the Stone"</h1></header>
     <Scene stone={workshop.job.stone}>
       <Draft stone={workshop.job.stone} letters={workshop.line.letters} survey={workshop.survey}/>
+      <Handles/>
     </Scene>
+    <Tools/>
     <footer class="tally"><Readings/></footer>
+    <tooltips.Tooltips/>
   </main>
 }

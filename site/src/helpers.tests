@@ -35,3 +35,21 @@ fn enclosed_area(path: Str) -> Int {
 }
 
 pub fn reading(tab: BrowserTab, name: Str) -> List<Text> { tab.texts(css("#{name} dd")) }
+
+// Letters are counted from 0.
+pub fn letter(index: Int) -> Text { css("#letter-{index}") }
+
+// Moves the pointer, with its button down, to a point of the drawing.
+pub fn pull_to(tab: BrowserTab, x: Int, y: Int = 50) { tab.point_at(css("#draft"), F64(x), F64(y)) }
+
+// Presses on a letter's middle, and gives how far across the drawing that is.
+pub fn take_hold(tab: BrowserTab, index: Int) -> Int {
+  tab.hover(letter(index))
+  tab.pointer_down()
+  middles(tab)[index]
+}
+
+pub fn drag_letter(tab: BrowserTab, index: Int, distance: Int) {
+  pull_to(tab, take_hold(tab, index) + distance)
+  tab.pointer_up()
+}

@@ -1,8 +1,103 @@
-// The commission that's on the bench, and how its letters stand.
+// The commission that's on the bench, how its letters stand, and the hand that's moving them.
+import extra/undo
 import ./rules/commission { Commission }
+import ./rules/inscription { Inscription }
 import ./rules/moss { Survey }
+import ./rules/moves { Move }
 import ./rules/phrase { Phrase }
+
+// A drag always starts over from how the line was, so letters that were pushed can spring back.
+data Drag { pointer: Int, index: Int, before: Inscription }
 
 pub var job = Commission.of(Phrase.read("Cornelia") catch _ { panic("that can't be carved") })
 pub var line = copy @job.first_draft
+pub var selected: Int? = none
+
+// Whether a slide brings along all the letters to the right, and so changes only one gap.
+pub var brings_rest = false
+
+var history = undo.History<Inscription>.new(max_steps: 300)
+var drag: Drag? = none
+
+// A run of nudges to one letter is undone as one step.
+var last_nudged: Int? = none
+
 pub live survey = Survey.of(@line.letters)
+pub live can_undo = @history.can_undo()
+pub live can_redo = @history.can_redo()
+pub live is_dragging = @drag is not none
+
+pub fn select(index: Int?) { @selected = index }
+pub fn set_brings_rest(is_on: Bool) { @brings_rest = is_on }
+
+pub fn nudge(distance: Int, is_shifted: Bool) {
+  index = @selected else return
+  drop()
+  moved = slid(@line, index, distance, is_shifted)
+  if moved == @line { return }
+  if @last_nudged == index { @line = moved } else { change_to(moved) }
+  @last_nudged = index
+}
+
+// Only one pointer holds a letter at a time.
+pub fn grab(pointer: Int, index: Int) -> Bool {
+  if @drag is some(held) and held.pointer != pointer { return false }
+  drop()
+  @selected = index
+  @drag = Drag { pointer, index, before: @line }
+  true
+}
+
+pub fn is_held_by(pointer: Int) -> Bool { @drag?.pointer == pointer }
+
+// `across` is how far the pointer has gone since it took hold.
+pub fn drag_by(across: Int, is_shifted: Bool) {
+  held = @drag else return
+  @line = slid(held.before, held.index, across, is_shifted)
+}
+
+pub fn drop() {
+  held = @drag.take() else return
+  if held.before != @line { record(held.before) }
+}
+
+pub fn cancel_drag() {
+  held = @drag.take() else return
+  @line = held.before
+}
+
+pub fn start_over() {
+  drop()
+  change_to(@job.first_draft)
+}
+
+pub fn step_back() {
+  drop()
+  @history.undo(edit @line)
+  @last_nudged = none
+}
+
+pub fn step_forward() {
+  drop()
+  @history.redo(edit @line)
+  @last_nudged = none
+}
+
+fn slid(from: Inscription, index: Int, distance: Int, is_shifted: Bool) -> Inscription {
+  move: Move = if @brings_rest or is_shifted {
+    :slide_rest(index, distance)
+  } else {
+    :slide(index, distance)
+  }
+
+  moves.apply(from, move, @job.stone) catch _ { panic("a slide broke a rule") }
+}
+
+fn change_to(changed: Inscription) {
+  if changed != @line { record(replace(edit @line, changed)) }
+}
+
+fn record(before: Inscription) {
+  @history.record(before)
+  @last_nudged = none
+}

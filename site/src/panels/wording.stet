@@ -8,6 +8,12 @@ pub fn name_of(letter: Letter) -> Text {
   if letter.shape.mark == word_point { "the point" } else { "{letter.shape.mark}" }
 }
 
+// What a screen reader calls a letter, as in "Letter 2, O, small and low".
+pub fn label_of(letter: Letter, index: Int) -> Text {
+  size = if letter.is_small() { ", small and {letter.shape.form.name}" } else { "" }
+  "Letter {index + 1}, {name_of(letter)}{size}"
+}
+
 // The letter at `index` and the one before it, as in "C and O".
 pub fn pair_name(letters: [Letter], index: Int) -> Text {
   "{name_of(letters[index - 1])} and {name_of(letters[index])}"

@@ -1,0 +1,65 @@
+// Invisible buttons that lie over the letters, to take hold of them by pointer or by keyboard.
+import ./wording
+import ../lettering/point { Point }
+import ../lettering/shape { capital_height }
+import ../pictures/frame { Frame }
+import ../rules/letter { Letter }
+import ../workshop
+
+// A handle goes this far beyond its letter's box.
+const margin = 5
+
+// A pointer that strays by fewer pixels than this is only clicking.
+const click_slop = 3.0
+
+pub view Handles() {
+  live picture = Frame.around(workshop.job.stone)
+
+  for index, letter in workshop.line.letters key index {
+    <Handle letter={letter} index={index} picture={@picture}/>
+  }
+}
+
+view Handle(letter: Letter, index: Int, picture: Frame) {
+  var start = Point { x: 0, y: 0 }
+  var units_per_pixel = 1.0
+  var has_moved = false
+
+  live width = letter.right() - letter.left() + 2 * margin
+  live height = 2 * margin + if letter.is_small() { capital_height / 2 } else { capital_height }
+
+  fn take_hold(event: PointerEvent) {
+    if event.button != 0 or not workshop.grab(event.id, index) { return }
+    @start = Point { x: event.client_x, y: event.client_y }
+    @units_per_pixel = F64(@width) / max(event.width, 1.0)
+    @has_moved = false
+    Window.focus("letter-{index}")
+  }
+
+  fn follow(event: PointerEvent) {
+    if not workshop.is_held_by(event.id) { return }
+    pixels = Point { x: event.client_x, y: event.client_y } - @start
+    if pixels.length() >= click_slop { @has_moved = true }
+    if not @has_moved { return }
+    travel = pixels * @units_per_pixel
+    workshop.drag_by(travel.x.round().to_int_clamped(), event.shift)
+  }
+
+  <button
+    id="letter-{index}"
+    class="handle"
+    class.slight={letter.is_small() or @width < 32}
+    aria-label={wording.label_of(letter, index)}
+    aria-pressed={workshop.selected == index}
+    style.left="{picture.across(letter.left() - margin)}%"
+    style.width="{picture.wide(@width)}%"
+    style.top="{frame.down(letter.shape.form.drop.to_int_clamped() - margin)}%"
+    style.height="{frame.high(@height)}%"
+    on.focus={workshop.select(index)}
+    on.click={workshop.select(index)}
+    on.pointerdown={take_hold(event)}
+    on.pointermove={follow(event)}
+    on.pointerup={if workshop.is_held_by(event.id) { workshop.drop() }}
+    on.pointercancel={if workshop.is_held_by(event.id) { workshop.cancel_drag() }}
+  ></button>
+}
