@@ -1,6 +1,6 @@
 @import "stet/look";
 
-@palette { color: #a9c25d; gray: warm }
+@palette { color: #a9c25d }
 
 :root {
   --font-heading: "Iowan Old Style", "Palatino Linotype", Palatino, Georgia, serif;
@@ -33,6 +33,31 @@ main > header {
 
 h1 { margin: 0; font-size: 1.1rem; font-weight: 400; letter-spacing: 0.14em; text-transform: uppercase }
 
+/* All that's outdoors: a line of advice, and then the scene. */
+.sky {
+  --haze: #e9dcc0;
+  --land: #55693f;
+  display: flex;
+  flex: 1 0 auto;
+  flex-direction: column;
+  background: linear-gradient(#9dbcc3, #c9d3c4 38%, #f0dfba 66%);
+}
+
+/* It keeps room for two lines, so that the stone doesn't jump under the pointer. */
+.advice {
+  box-sizing: content-box;
+  max-width: 46rem;
+  min-height: 2.6em;
+  margin: 0 auto;
+  padding: 1rem 1rem 0;
+  color: #17262a;
+  font: 1.2rem/1.3 var(--font-heading);
+  text-align: center;
+  text-wrap: balance;
+}
+
+.advice.notice { color: #6d1606; font-weight: 600 }
+
 /* The row along the bottom, with the figures and the main button. */
 .tally {
   display: flex;
@@ -59,3 +84,5 @@ h1 { margin: 0; font-size: 1.1rem; font-weight: 400; letter-spacing: 0.14em; tex
 .tools { gap: 0.5rem 2rem; padding: 0 1rem 0.8rem }
 .tools > div { gap: 0.4rem }
 .tools label { margin-inline-start: 0.5rem; font-weight: 400 }
+.tools .size { min-width: 6.5rem }
+.tools span { margin-inline-start: 0.3rem; color: var(--faint); font-size: 0.85rem }

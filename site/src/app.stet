@@ -2,6 +2,7 @@ import widgets/shortcuts
 import widgets/tooltips
 import ./keys
 import ./panels/handles { Handles }
+import ./panels/joins { Joins }
 import ./panels/readings { Readings }
 import ./panels/tools { Tools }
 import ./pictures/draft { Draft }
@@ -16,10 +17,16 @@ view Page() {
     on.keydown={if @listener.press(event, keys.commands) is some(key) { keys.run(key) }}
   >
     <header><h1>"Letters for the Stone"</h1></header>
-    <Scene stone={workshop.job.stone}>
-      <Draft stone={workshop.job.stone} letters={workshop.line.letters} survey={workshop.survey}/>
-      <Handles/>
-    </Scene>
+    <div class="sky">
+      <p class="advice" class.notice={workshop.notice is not none} role="status">
+        {workshop.notice else ""}
+      </p>
+      <Scene stone={workshop.job.stone}>
+        <Draft stone={workshop.job.stone} letters={workshop.line.letters} survey={workshop.survey}/>
+        <Handles/>
+        <Joins/>
+      </Scene>
+    </div>
     <Tools/>
     <footer class="tally"><Readings/></footer>
     <tooltips.Tooltips/>

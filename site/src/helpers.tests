@@ -39,14 +39,19 @@ pub fn reading(tab: BrowserTab, name: Str) -> List<Text> { tab.texts(css("#{name
 // Letters are counted from 0.
 pub fn letter(index: Int) -> Text { css("#letter-{index}") }
 
-// Moves the pointer, with its button down, to a point of the drawing.
-pub fn pull_to(tab: BrowserTab, x: Int, y: Int = 50) { tab.point_at(css("#draft"), F64(x), F64(y)) }
+// Moves the pointer to a point of the drawing, whatever lies over it.
+pub fn pull_to(tab: BrowserTab, x: Int, y: Int = 50) {
+  view_box = attribute_of(tab, "#draft", "viewBox").words().list().map(number_in)
+  scale = tab.bounding_box(css("#draft")).width / F64(view_box[2])
+  tab.point_at(css(".board"), F64(x - view_box[0]) * scale, F64(y - view_box[1]) * scale)
+}
 
 // Presses on a letter's middle, and gives how far across the drawing that is.
-pub fn take_hold(tab: BrowserTab, index: Int) -> Int {
-  tab.hover(letter(index))
+pub fn take_hold(tab: BrowserTab, index: Int, y: Int = 50) -> Int {
+  x = middles(tab)[index]
+  pull_to(tab, x, y: y)
   tab.pointer_down()
-  middles(tab)[index]
+  x
 }
 
 pub fn drag_letter(tab: BrowserTab, index: Int, distance: Int) {

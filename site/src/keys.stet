@@ -2,13 +2,24 @@
 import widgets/shortcuts { Command }
 import ./workshop
 
-pub type Key = nudge(distance: Int, is_shifted: Bool) | let_go | undo | redo
+pub type Key =
+  | nudge(distance: Int, is_shifted: Bool)
+  | toggle_size
+  | lower(steps: Int)
+  | toggle_join
+  | let_go
+  | undo
+  | redo
 
 const for_a_letter: List<Command<Key>> = [
   Command { id: Key.nudge(-1, false), label: "Nudge left", keys: "left" },
   Command { id: Key.nudge(1, false), label: "Nudge right", keys: "right" },
   Command { id: Key.nudge(-1, true), label: "Nudge left, with the rest", keys: "shift+left" },
   Command { id: Key.nudge(1, true), label: "Nudge right, with the rest", keys: "shift+right" },
+  Command { id: Key.toggle_size, label: "Make small, or restore", keys: "s" },
+  Command { id: Key.lower(-1), label: "Raise a small letter", keys: "up" },
+  Command { id: Key.lower(1), label: "Lower a small letter", keys: "down" },
+  Command { id: Key.toggle_join, label: "Join to the next, or part", keys: "j" },
   Command { id: Key.let_go, label: "Give up a drag", keys: "escape" },
 ]
 
@@ -26,6 +37,9 @@ pub live commands = if workshop.selected is none {
 pub fn run(key: Key) {
   match key {
     :nudge(distance, is_shifted) => workshop.nudge(distance, is_shifted)
+    :toggle_size => workshop.toggle_size()
+    :lower(steps) => workshop.lower(steps)
+    :toggle_join => workshop.toggle_join_to_next()
     :let_go => workshop.cancel_drag()
     :undo => workshop.step_back()
     :redo => workshop.step_forward()

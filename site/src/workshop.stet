@@ -2,8 +2,9 @@
 import extra/undo
 import ./rules/commission { Commission }
 import ./rules/inscription { Inscription }
+import ./rules/letter { Letter }
 import ./rules/moss { Survey }
-import ./rules/moves { Move }
+import ./rules/moves { Move, best_tuck }
 import ./rules/phrase { Phrase }
 
 // A drag always starts over from how the line was, so letters that were pushed can spring back.
@@ -12,6 +13,9 @@ data Drag { pointer: Int, index: Int, before: Inscription }
 pub var job = Commission.of(Phrase.read("Cornelia") catch _ { panic("that can't be carved") })
 pub var line = copy @job.first_draft
 pub var selected: Int? = none
+
+// Why the last move was refused. It's shown until the next thing is done.
+pub var notice: Text? = none
 
 // Whether a slide brings along all the letters to the right, and so changes only one gap.
 pub var brings_rest = false
@@ -25,9 +29,12 @@ var last_nudged: Int? = none
 pub live survey = Survey.of(@line.letters)
 pub live can_undo = @history.can_undo()
 pub live can_redo = @history.can_redo()
-pub live is_dragging = @drag is not none
+pub live chosen: Letter? = @selected.map(index => @line.letters[index])
 
-pub fn select(index: Int?) { @selected = index }
+pub fn select(index: Int) {
+  if @selected != index { (@selected, @notice) = (index, none) }
+}
+
 pub fn set_brings_rest(is_on: Bool) { @brings_rest = is_on }
 
 pub fn nudge(distance: Int, is_shifted: Bool) {
@@ -38,6 +45,30 @@ pub fn nudge(distance: Int, is_shifted: Bool) {
   if @last_nudged == index { @line = moved } else { change_to(moved) }
   @last_nudged = index
 }
+
+pub fn toggle_size() {
+  index = @selected else return
+  make(
+    :reshape(
+      index,
+      if @line.letters[index].is_small() { :full } else { best_tuck(@line.letters, index) },
+    )
+  )
+}
+
+// Moves a small letter down by one height, or up if `steps` is -1.
+pub fn lower(steps: Int) {
+  index = @selected else return
+  make(:reshape(index, @line.letters[index].shape.form.lowered(steps) else return))
+}
+
+// Joins or parts the letter at `index` and the one before it.
+pub fn toggle_join(index: Int) {
+  later = @line.letters.get(index) else return
+  make(if later.is_joined { :part(index) } else { :join(index) })
+}
+
+pub fn toggle_join_to_next() { toggle_join((@selected else return) + 1) }
 
 // Only one pointer holds a letter at a time.
 pub fn grab(pointer: Int, index: Int) -> Bool {
@@ -50,13 +81,14 @@ pub fn grab(pointer: Int, index: Int) -> Bool {
 
 pub fn is_held_by(pointer: Int) -> Bool { @drag?.pointer == pointer }
 
-// `across` is how far the pointer has gone since it took hold.
-pub fn drag_by(across: Int, is_shifted: Bool) {
+// `across` and `down` are how far the pointer has gone since it took hold.
+pub fn drag_by(across: Int, down: Int, is_shifted: Bool) {
   held = @drag else return
-  @line = slid(held.before, held.index, across, is_shifted)
+  @line = slid(lifted(held.before, held.index, down), held.index, across, is_shifted)
 }
 
 pub fn drop() {
+  @notice = none
   held = @drag.take() else return
   if held.before != @line { record(held.before) }
 }
@@ -81,6 +113,25 @@ pub fn step_forward() {
   drop()
   @history.redo(edit @line)
   @last_nudged = none
+}
+
+fn make(move: Move) {
+  drop()
+  changed = moves.apply(@line, move, @job.stone) catch refusal {
+    @notice = refusal.reason
+    return
+  }
+
+  change_to(changed)
+}
+
+// A small letter goes to the height that's nearest to the pointer.
+fn lifted(from: Inscription, index: Int, down: Int) -> Inscription {
+  form = from.letters[index].shape.form
+  if form.dragged(down) == form { return from }
+  moves.apply(from, :reshape(index, form.dragged(down)), @job.stone) catch _ {
+    panic("a lift broke a rule")
+  }
 }
 
 fn slid(from: Inscription, index: Int, distance: Int, is_shifted: Bool) -> Inscription {

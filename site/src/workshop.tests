@@ -75,3 +75,67 @@ test "Undo takes back a drag or a run of nudges as one step, and can undo starti
   tab.click("Redo")
   expect middles(tab) == dragged
 }
+
+test "a letter that's made small takes the height of the hollow, and slides into it" {
+  tab = open_tab("/")
+  tab.double_click(letter(1))
+  expect tab.name_of(letter(1)) == "Letter 2, O, small and middle"
+  expect tab.texts(css("#allowance")) == ["1 of 2 small"]
+  drag_letter(tab, 1, -85)
+  expect middles(tab)[..2] == [-19, -5]
+
+  // It can still be reached, though it's inside the C.
+  tab.click(letter(3))
+  tab.click(letter(1))
+  tab.click("Restore")
+  expect tab.name_of(letter(1)) == "Letter 2, O"
+    and tab.texts(css("#allowance")) == ["0 of 2 small"]
+  expect middles(tab)[1] - middles(tab)[0] > 80
+}
+
+test "a small letter is raised and lowered by its buttons, the arrows or a drag" {
+  tab = open_tab("/")
+  tab.press_in(letter(6), "s")
+  expect tab.name_of(letter(6)) == "Letter 7, I, small and high" and tab.is_disabled("Raise")
+  tab.click("Lower")
+  tab.press("down")
+  tab.press("down")
+  expect tab.name_of(letter(6)) == "Letter 7, I, small and low" and tab.is_disabled("Lower")
+  pull_to(tab, take_hold(tab, 6, y: 74), y: 52)
+  tab.pointer_up()
+  expect tab.name_of(letter(6)) == "Letter 7, I, small and middle"
+}
+
+test "only compatible uprights offer a join, which takes away their gap until they're parted" {
+  tab = open_tab("/")
+  expect tab.count(css(".join")) == 1
+  tab.click("Join N and E")
+  expect drawn_areas(tab) == [6220, 2853, 4515, 4136, 5174, 4491]
+  expect reading(tab, "fit")[0] == "80 mm too long"
+  tab.click("Part N and E")
+  expect drawn_areas(tab).size == 7 and tab.is_visible("Join N and E")
+}
+
+test "a move that's refused says why, and changes nothing" {
+  tab = open_tab("/")
+  tab.press_in(letter(0), "j")
+  expect tab.has_text(css(".notice"), "only where each turns a straight upright")
+  expect middles(tab) == first_draft and tab.is_disabled("Undo")
+  tab.press("s")
+  expect tab.count(css(".notice")) == 0
+  tab.double_click(letter(1))
+  expect tab.texts(css(".notice")) == ["Two small letters can't stand side by side."]
+}
+
+test "a key that's pressed in the middle of a drag ends the drag first" {
+  tab = open_tab("/")
+  start = take_hold(tab, 3)
+  pull_to(tab, start + 4)
+  tab.press("j")
+  joined = middles(tab)
+  pull_to(tab, start + 40)
+  tab.pointer_up()
+  expect middles(tab) == joined and tab.is_visible("Part N and E")
+  tab.click("Undo")
+  expect middles(tab)[3..5] == [281, 364]
+}

@@ -20,6 +20,19 @@ pub table Form | is_small: Bool | drop: F64 {
   low          | true           | 48.0
 }
 
+const small_forms = [Form.high, Form.middle, Form.low]
+
+// The small form that's this many heights lower, if there is one.
+pub fn Form.lowered(self, steps: Int) -> Form? {
+  small_forms.get((try small_forms.find(self)) + steps)
+}
+
+// The small form that's nearest, after moving down by this distance. A large letter stays as it is.
+pub fn Form.dragged(self, down: Int) -> Form {
+  if not @is_small { return self }
+  small_forms.min_by(form => (form.drop - @drop - F64(down)).abs()) else self
+}
+
 pub data Span { left: Int, right: Int }
 
 // Everything is measured from the letter's middle.

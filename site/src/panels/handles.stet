@@ -42,7 +42,11 @@ view Handle(letter: Letter, index: Int, picture: Frame) {
     if pixels.length() >= click_slop { @has_moved = true }
     if not @has_moved { return }
     travel = pixels * @units_per_pixel
-    workshop.drag_by(travel.x.round().to_int_clamped(), event.shift)
+    workshop.drag_by(
+      travel.x.round().to_int_clamped(),
+      travel.y.round().to_int_clamped(),
+      event.shift,
+    )
   }
 
   <button
@@ -57,6 +61,7 @@ view Handle(letter: Letter, index: Int, picture: Frame) {
     style.height="{frame.high(@height)}%"
     on.focus={workshop.select(index)}
     on.click={workshop.select(index)}
+    on.dblclick={workshop.toggle_size()}
     on.pointerdown={take_hold(event)}
     on.pointermove={follow(event)}
     on.pointerup={if workshop.is_held_by(event.id) { workshop.drop() }}

@@ -1,63 +1,93 @@
 // The buttons that work on the chosen letter, and on the whole line.
 import icons { Icon }
+import ../rules/inscription { most_small }
 import ../workshop
 
 pub view Tools() {
-  live has_letter = workshop.selected is not none
-
   <div class="tools" role="group" aria-label="Tools">
-    <div>
-      <button
-        aria-label="Nudge left"
-        data-tip="Nudge left"
-        data-tip-keys="←"
-        disabled={not @has_letter}
-        on.click={workshop.nudge(-1, event.shift)}
-      >
-        <Icon name={icons.chevron_left}/>
-      </button>
-      <button
-        aria-label="Nudge right"
-        data-tip="Nudge right"
-        data-tip-keys="→"
-        disabled={not @has_letter}
-        on.click={workshop.nudge(1, event.shift)}
-      >
-        <Icon name={icons.chevron_right}/>
-      </button>
-      <label
-        data-tip="Slide every letter to the right too, so that only one gap changes"
-        data-tip-keys="Shift"
-      >
-        <input
-          type="checkbox"
-          role="switch"
-          checked={workshop.brings_rest}
-          on.change={workshop.set_brings_rest(checked)}
-        />
-        "Bring the rest"
-      </label>
-    </div>
-    <div>
-      <button
-        class="ghost"
-        aria-label="Undo"
-        data-tip="Undo"
-        disabled={not workshop.can_undo}
-        on.click={workshop.step_back()}
-      >
-        <Icon name={icons.undo_2}/>
-      </button>
-      <button
-        class="ghost"
-        aria-label="Redo"
-        data-tip="Redo"
-        disabled={not workshop.can_redo}
-        on.click={workshop.step_forward()}
-      >
-        <Icon name={icons.redo_2}/>
-      </button>
-      <button class="ghost" on.click={workshop.start_over()}>"Start over"</button>
-    </div>
+    <SlidingTools/>
+    <SizeTools/>
+    <HistoryTools/>
   </div>
+}
+
+view SlidingTools() {
+  is_idle = workshop.chosen is none
+
+  <div>
+    <Tool
+      label="Nudge left"
+      data-tip-keys="←"
+      disabled={is_idle}
+      on.click={workshop.nudge(-1, event.shift)}
+    >
+      <Icon name={icons.chevron_left}/>
+    </Tool>
+    <Tool
+      label="Nudge right"
+      data-tip-keys="→"
+      disabled={is_idle}
+      on.click={workshop.nudge(1, event.shift)}
+    >
+      <Icon name={icons.chevron_right}/>
+    </Tool>
+    <label
+      data-tip="Slide the letters to the right of it too, so that only one gap changes"
+      data-tip-keys="Shift"
+    >
+      <input
+        type="checkbox"
+        role="switch"
+        checked={workshop.brings_rest}
+        on.change={workshop.set_brings_rest(checked)}
+      />
+      "Bring the rest"
+    </label>
+  </div>
+}
+
+view SizeTools() {
+  form = workshop.chosen?.shape.form else :full
+
+  <div>
+    <button class="size" disabled={workshop.chosen is none} on.click={workshop.toggle_size()}>
+      if form.is_small { "Restore" } else { "Make small" }
+    </button>
+    <Tool
+      label="Raise"
+      data-tip-keys="↑"
+      disabled={form.lowered(-1) is none}
+      on.click={workshop.lower(-1)}
+    >
+      <Icon name={icons.chevron_up}/>
+    </Tool>
+    <Tool
+      label="Lower"
+      data-tip-keys="↓"
+      disabled={form.lowered(1) is none}
+      on.click={workshop.lower(1)}
+    >
+      <Icon name={icons.chevron_down}/>
+    </Tool>
+    <span id="allowance">
+      "{workshop.line.small_count()} of {most_small(workshop.line.letters.size)} small"
+    </span>
+  </div>
+}
+
+view HistoryTools() {
+  <div>
+    <Tool label="Undo" disabled={not workshop.can_undo} on.click={workshop.step_back()}>
+      <Icon name={icons.undo_2}/>
+    </Tool>
+    <Tool label="Redo" disabled={not workshop.can_redo} on.click={workshop.step_forward()}>
+      <Icon name={icons.redo_2}/>
+    </Tool>
+    <button class="ghost" on.click={workshop.start_over()}>"Start over"</button>
+  </div>
+}
+
+// A button that shows only an icon.
+view Tool(label: Str, children: view(), ...button) {
+  <button class="icon" aria-label={label} data-tip={label} ...>children()</button>
 }

@@ -3,3 +3,6 @@
 
 .letter { --shade: #221910; --lit: #a08a64 }
 .letter.off-stone { --shade: #7d1d0c; --lit: #f0805a }
+
+/* Two gaps meet above and below a small letter. */
+.seam { stroke: #ddd1b4; stroke-width: 1.6 }

@@ -7,8 +7,8 @@ pub const slab_top = -58
 pub const slab_bottom = 158
 pub const ground = 186
 
-const top = -122
-const height = 412
+const top = -108
+const height = 392
 
 pub data Frame { left: Int, width: Int }
 

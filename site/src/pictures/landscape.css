@@ -1,4 +1,4 @@
-/* The scene sets --land, which each ridge fades from toward the haze. */
+/* The sky sets --land, which each ridge fades from toward the haze. */
 .hills.far { fill: color-mix(in oklab, var(--land) 28%, var(--haze)) }
 .hills.middle { fill: color-mix(in oklab, var(--land) 55%, var(--haze)) }
 .hills.near { fill: color-mix(in oklab, var(--land) 88%, var(--haze)) }

@@ -1,11 +1,8 @@
 .scene {
-  --haze: #e9dcc0;
-  --land: #55693f;
   display: flex;
   flex: 1 0 auto;
   align-items: end;
   overflow: auto hidden;
-  background: linear-gradient(#8fb0b8, #c9d3c4 38%, #f0dfba 62%);
   user-select: none;
 }
 
@@ -13,7 +10,7 @@
 .board {
   position: relative;
   flex: none;
-  width: clamp(var(--units) * 0.5px, 100%, var(--units) * max((100vh - 17rem) / 412, 0.75px));
+  width: clamp(var(--units) * 0.5px, 100%, var(--units) * max((100vh - 18.5rem) / 392, 0.75px));
   margin-inline: auto;
 }
 
