@@ -33,6 +33,15 @@ main > header {
 
 h1 { margin: 0; font-size: 1.1rem; font-weight: 400; letter-spacing: 0.14em; text-transform: uppercase }
 
+h1, .orders [role="tab"] { font-family: var(--font-heading); white-space: nowrap }
+
+.orders { flex: 1 1 20rem; gap: 1.1rem; min-width: 0; overflow-x: auto; border: 0; box-shadow: none }
+.orders [role="tab"] { font-size: 0.8rem; font-weight: 400; letter-spacing: 0.06em }
+
+.own { display: flex; flex-flow: row; align-items: center; gap: 0.4rem }
+.own input { width: 10rem }
+.own button { flex: none; margin: 0 }
+
 /* All that's outdoors: a line of advice, and then the scene. */
 .sky {
   --haze: #e9dcc0;
@@ -40,6 +49,9 @@ h1 { margin: 0; font-size: 1.1rem; font-weight: 400; letter-spacing: 0.14em; tex
   display: flex;
   flex: 1 0 auto;
   flex-direction: column;
+  gap: 0;
+  margin: 0;
+  padding: 0;
   background: linear-gradient(#9dbcc3, #c9d3c4 38%, #f0dfba 66%);
 }
 

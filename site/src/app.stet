@@ -1,8 +1,10 @@
 import widgets/shortcuts
+import widgets/tabs
 import widgets/tooltips
 import ./keys
 import ./panels/handles { Handles }
 import ./panels/joins { Joins }
+import ./panels/orders { Orders, OwnPhrase }
 import ./panels/readings { Readings }
 import ./panels/tools { Tools }
 import ./pictures/draft { Draft }
@@ -16,8 +18,12 @@ view Page() {
     class="dark"
     on.keydown={if @listener.press(event, keys.commands) is some(key) { keys.run(key) }}
   >
-    <header><h1>"Letters for the Stone"</h1></header>
-    <div class="sky">
+    <header>
+      <h1>"Letters for the Stone"</h1>
+      <Orders/>
+      <OwnPhrase/>
+    </header>
+    <tabs.Panel id="orders" class="sky">
       <p class="advice" class.notice={workshop.notice is not none} role="status">
         {workshop.notice else ""}
       </p>
@@ -26,7 +32,7 @@ view Page() {
         <Handles/>
         <Joins/>
       </Scene>
-    </div>
+    </tabs.Panel>
     <Tools/>
     <footer class="tally"><Readings/></footer>
     <tooltips.Tooltips/>

@@ -1,6 +1,7 @@
 // The commission that's on the bench, how its letters stand, and the hand that's moving them.
+import router
 import extra/undo
-import ./rules/commission { Commission }
+import ./rules/commission { Commission, order_book }
 import ./rules/inscription { Inscription }
 import ./rules/letter { Letter }
 import ./rules/moss { Survey }
@@ -10,8 +11,11 @@ import ./rules/phrase { Phrase }
 // A drag always starts over from how the line was, so letters that were pushed can spring back.
 data Drag { pointer: Int, index: Int, before: Inscription }
 
-pub var job = Commission.of(Phrase.read("Cornelia") catch _ { panic("that can't be carved") })
+pub var job =
+  Commission.of(Phrase.read(order_book[0]) catch _ { panic("the first order can't be carved") })
+
 pub var line = copy @job.first_draft
+pub var own_title: Text? = none
 pub var selected: Int? = none
 
 // Why the last move was refused. It's shown until the next thing is done.
@@ -30,6 +34,32 @@ pub live survey = Survey.of(@line.letters)
 pub live can_undo = @history.can_undo()
 pub live can_redo = @history.can_redo()
 pub live chosen: Letter? = @selected.map(index => @line.letters[index])
+
+// The address names the phrase, so that it can be sent to a friend.
+task open_linked_phrase {
+  if router.query("phrase") is some(typed) { _ = open(typed) }
+}
+
+// Puts a phrase on the bench, or says why it can't and returns false.
+pub fn open(typed: Str) -> Bool {
+  drop()
+  phrase = Phrase.read(typed) catch problem {
+    @notice = problem.reason()
+    return false
+  }
+
+  if phrase.text() != @job.title { put_on_bench(Commission.of(phrase)) }
+  if not order_book.has(@job.title) { @own_title = @job.title }
+  @notice = phrase.apology()
+  router.replace("?phrase={@job.title}")
+  true
+}
+
+fn put_on_bench(next: Commission) {
+  (@selected, @last_nudged) = (none, none)
+  @history.clear()
+  (@job, @line) = (next, next.first_draft)
+}
 
 pub fn select(index: Int) {
   if @selected != index { (@selected, @notice) = (index, none) }

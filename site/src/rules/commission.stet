@@ -8,6 +8,11 @@ import ./phrase { Phrase }
 import ./pushing { shift }
 import ./stone { Stone }
 
+// The commissions that are waiting, from the easiest to the hardest.
+pub const order_book: List<Text> = [
+  "CORNELIA", "VALENTINA", "CLEOPATRA", "CONSTANTINE", "FESTINA LENTE",
+]
+
 // The stone is this much longer than the master needs.
 const slack = 10
 

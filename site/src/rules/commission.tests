@@ -21,8 +21,9 @@ test "the master tucks letters into hollows, and joins pairs of uprights" {
   expect sketch(commission_for("Oboe").masters) == "OBOE"
 }
 
-test "a name with hollows and uprights can't be made to fit by sliding alone" {
-  job = commission_for("Cornelia")
+test "nothing in the order book fits by sliding alone, and each can be set evenly" {
+  job = commission_for(each(order_book))
+  expect job.masters_score >= 90
   var squeezed = copy job.first_draft.letters
   pushing.confine(edit squeezed, Span { left: 0, right: 0 })
   expect length(squeezed) > job.stone.width

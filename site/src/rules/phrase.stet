@@ -11,6 +11,15 @@ pub type Phrase { pub readonly marks: List<Char>, pub readonly left_out: List<Ch
 
 pub type Problem = blank | unknown_marks | too_long(size: Int)
 
+pub fn Problem.reason(self) -> Text {
+  match self {
+    :blank => "Type a name or a few words first."
+    :unknown_marks => "This carver knows only the Latin alphabet, digits and a little punctuation."
+    :too_long(size) =>
+      "That comes to {size} letters and spaces, and the longest stone takes {longest}."
+  }
+}
+
 pub fn Phrase.read(typed: Str) -> Phrase fails Problem {
   var marks = List<Char>(), left_out = List<Char>()
   for word in unicode.words(typed.replace("{word_point}", " ")) {
@@ -34,6 +43,11 @@ pub fn Phrase.read(typed: Str) -> Phrase fails Problem {
 // The phrase with ordinary spaces, which reads back as the same phrase.
 pub fn Phrase.text(self) -> Text {
   @marks.map(mark => if mark == word_point { " " } else { "{mark}" }).join("")
+}
+
+pub fn Phrase.apology(self) -> Text? {
+  if @left_out.is_empty() { return none }
+  "The carver has no design for {@left_out.map(mark => "{mark}").join(" ")} and has left that out."
 }
 
 // The capitals for one character, without its accents.

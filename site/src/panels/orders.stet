@@ -1,0 +1,36 @@
+// The row of commissions to choose from, and the field for a phrase of one's own.
+import widgets/tabs
+import ../rules/commission { order_book }
+import ../workshop
+
+pub view Orders() {
+  live titles = if workshop.own_title is some(own) { order_book + [own] } else { order_book }
+
+  <tabs.Tabs
+    id="orders"
+    class="orders"
+    aria-label="Commissions"
+    items={@titles}
+    selected={workshop.job.title}
+    on.select={_ = workshop.open(value)}
+  >
+    view label(title) {
+      if order_book.has(title) { {title} } else { "YOURS" }
+    }
+  </tabs.Tabs>
+}
+
+pub view OwnPhrase() {
+  var typed = ""
+
+  <form class="own" on.submit={if workshop.open(@typed) { @typed = "" }}>
+    <input
+      aria-label="Your own phrase"
+      placeholder="Your own phrase"
+      autocomplete="off"
+      maxlength="80"
+      value={edit @typed}
+    />
+    <button>"Set it out"</button>
+  </form>
+}

@@ -1,0 +1,66 @@
+import test_tabs { BrowserTab, css, open_tab, role }
+import ../helpers { letter, middles, reading }
+
+with test_tabs
+
+fn spelling(tab: BrowserTab) -> Text {
+  labels = List.filled_by(tab.count(css(".handle")), i => tab.name_of(letter(i)))
+  labels.map(label => label.cut_last(' ').1 else "").join(" ")
+}
+
+fn set_out(tab: BrowserTab, typed: Str) {
+  tab.type("Your own phrase", typed)
+  tab.press("enter")
+}
+
+test "another commission starts afresh, with nothing chosen and nothing to undo" {
+  tab = open_tab("/")
+  tab.click(role(:tab, "CONSTANTINE"))
+  tab.press_in(letter(10), "left")
+  tab.click(role(:tab, "VALENTINA"))
+  expect spelling(tab) == "V A L E N T I N A"
+  expect tab.is_disabled("Undo") and tab.is_disabled("Nudge left")
+}
+
+test "a typed phrase gets a stone, a tab and an address of its own" {
+  tab = open_tab("/")
+  set_out(tab, "  né 1927 ")
+  expect spelling(tab) == "N E point 1 9 2 7"
+  expect tab.texts(css("[aria-selected=true]")) == ["YOURS"]
+  expect tab.value("Your own phrase") == ""
+  expect reading(tab, "fit")[0].ends_with("mm too long")
+  friend = open_tab(tab.address(), browser: "friend")
+  expect spelling(friend) == spelling(tab) and middles(friend) == middles(tab)
+  tab.click(role(:tab, "CORNELIA"))
+  tab.click(role(:tab, "YOURS"))
+  expect spelling(tab) == "N E point 1 9 2 7"
+}
+
+test "typing a phrase doesn't work the shortcuts, and nor do the tabs' arrows" {
+  tab = open_tab("/")
+  tab.click(letter(3))
+  tab.type("Your own phrase", "js")
+  tab.press("left")
+  expect tab.is_disabled("Undo")
+  tab.press_in(role(:tab, "CORNELIA"), "right")
+  expect spelling(tab) == "V A L E N T I N A" and tab.is_disabled("Undo")
+}
+
+test "a phrase that can't be carved is explained, and stays in the field to be mended" {
+  tab = open_tab("/")
+  set_out(tab, " ")
+  expect tab.texts(css(".notice")) == ["Type a name or a few words first."]
+  set_out(tab, "The quick brown fox jumps")
+  expect tab.has_text(css(".notice"), "25 letters and spaces, and the longest stone takes 24")
+  expect tab.value("Your own phrase") == "The quick brown fox jumps"
+  expect spelling(tab) == "C O R N E L I A"
+  set_out(tab, "R&D (2)")
+  expect spelling(tab) == "R & D point 2"
+  expect tab.has_text(css(".notice"), "no design for ( )")
+}
+
+test "a link to a phrase that can't be carved opens the first commission, and says why" {
+  tab = open_tab("/?phrase=%E7%9F%B3")
+  expect spelling(tab) == "C O R N E L I A"
+  expect tab.has_text(css(".notice"), "only the Latin alphabet")
+}
