@@ -1,6 +1,7 @@
 // The commission that's on the bench, how its letters stand, and the hand that's moving them.
 import router
 import extra/undo
+import ./ledger
 import ./rules/commission { Commission, order_book }
 import ./rules/inscription { Inscription }
 import ./rules/letter { Letter }
@@ -14,7 +15,7 @@ data Drag { pointer: Int, index: Int, before: Inscription }
 pub var job =
   Commission.of(Phrase.read(order_book[0]) catch _ { panic("the first order can't be carved") })
 
-pub var line = copy @job.first_draft
+pub var line = ledger.draft_for(@job)
 pub var own_title: Text? = none
 pub var selected: Int? = none
 
@@ -40,6 +41,13 @@ task open_linked_phrase {
   if router.query("phrase") is some(typed) { _ = open(typed) }
 }
 
+task keep_draft {
+  run while @drag is none
+  restart on @line
+
+  ledger.keep_draft(@job, @line)
+}
+
 // Puts a phrase on the bench, or says why it can't and returns false.
 pub fn open(typed: Str) -> Bool {
   drop()
@@ -58,7 +66,7 @@ pub fn open(typed: Str) -> Bool {
 fn put_on_bench(next: Commission) {
   (@selected, @last_nudged) = (none, none)
   @history.clear()
-  (@job, @line) = (next, next.first_draft)
+  (@job, @line) = (next, ledger.draft_for(next))
 }
 
 pub fn select(index: Int) {

@@ -1,0 +1,21 @@
+// What the browser keeps between visits: how each phrase was left.
+import json { Json }
+import storage
+import ./rules/commission { Commission }
+import ./rules/inscription { Inscription }
+import ./rules/tracing { Place, restore, trace_of }
+
+data Ledger { drafts: Map<Text, List<Place>> = Map() }
+Ledger is Json
+
+live ledger = storage.slot("ledger", Ledger {})
+
+pub fn draft_for(job: Commission) -> Inscription {
+  places = @ledger.value.drafts.get(job.title) else return job.first_draft
+  restore(job, places) else job.first_draft
+}
+
+pub fn keep_draft(job: Commission, line: Inscription) {
+  places = trace_of(line)
+  @ledger.change(it => it.drafts[job.title] = copy places)
+}
