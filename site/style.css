@@ -98,3 +98,9 @@ h1, .orders [role="tab"] { font-family: var(--font-heading); white-space: nowrap
 .tools label { margin-inline-start: 0.5rem; font-weight: 400 }
 .tools .size { min-width: 6.5rem }
 .tools span { margin-inline-start: 0.3rem; color: var(--faint); font-size: 0.85rem }
+
+.help { width: min(100% - 2rem, 44rem); max-width: none }
+.help h2 { font: 1.5rem var(--font-heading); outline: none }
+.help ul { display: grid; gap: 0.4rem; margin: 1rem 0; padding: 0; list-style: none }
+.help b { color: var(--leaf) }
+.help .shortcuts { font-size: 0.85rem }

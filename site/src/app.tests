@@ -1,5 +1,5 @@
 import test_tabs { css, open_tab }
-import ./helpers { drawn_areas, drawn_x, middles, reading }
+import ./helpers { drawn_areas, drawn_x, letter, middles, reading }
 
 with test_tabs
 
@@ -21,4 +21,14 @@ test "the figures, the gauges and the flag agree with the moss that's drawn" {
   expect reading(tab, "worst") == ["N E, too tight", "27.0 cm², where 44.9 cm² is typical"]
   expect middles(tab)[3] < drawn_x(tab, "g:has(> .flag)") < middles(tab)[4]
   expect reading(tab, "fit") == ["118 mm too long", "672 mm, on a face of 554"]
+}
+
+test "the help lists the keys, which do nothing to the stone while it's open" {
+  tab = open_tab("/")
+  tab.click(letter(3))
+  tab.click("How to play")
+  expect tab.has_text(css("dialog"), "Join to the next, or part")
+  tab.press("j")
+  tab.click("Back to the stone")
+  expect tab.count(css("dialog")) == 0 and tab.is_disabled("Undo")
 }

@@ -28,11 +28,9 @@ const for_the_line: List<Command<Key>> = [
   Command { id: Key.redo, label: "Redo", keys: "mod+shift+z" },
 ]
 
-pub live commands = if workshop.selected is none {
-  for_the_line
-} else {
-  for_a_letter + for_the_line
-}
+pub const all: List<Command<Key>> = for_a_letter + for_the_line
+
+pub live commands = if workshop.selected is none { for_the_line } else { all }
 
 pub fn run(key: Key) {
   match key {

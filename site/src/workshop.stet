@@ -1,6 +1,7 @@
 // The commission that's on the bench, how its letters stand, and the hand that's moving them.
 import router
 import extra/undo
+import ./advice
 import ./ledger
 import ./rules/commission { Commission, order_book }
 import ./rules/inscription { Inscription }
@@ -19,7 +20,7 @@ pub var line = ledger.draft_for(@job)
 pub var own_title: Text? = none
 pub var selected: Int? = none
 
-// Why the last move was refused. It's shown until the next thing is done.
+// A hint, or why something was refused. It's shown until the next thing is done.
 pub var notice: Text? = none
 
 // Whether a slide brings along all the letters to the right, and so changes only one gap.
@@ -134,6 +135,12 @@ pub fn drop() {
 pub fn cancel_drag() {
   held = @drag.take() else return
   @line = held.before
+}
+
+pub fn ask_master() {
+  drop()
+  hint = advice.hint(@job, @line.letters)
+  (@selected, @notice) = (hint.about, hint.text)
 }
 
 pub fn start_over() {

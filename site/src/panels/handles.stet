@@ -1,5 +1,5 @@
 // Invisible buttons that lie over the letters, to take hold of them by pointer or by keyboard.
-import ./wording
+import ../wording
 import ../lettering/point { Point }
 import ../lettering/shape { capital_height }
 import ../pictures/frame { Frame }

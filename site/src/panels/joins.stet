@@ -1,6 +1,6 @@
 // A button under each pair of letters that can share an upright, or that already does.
 import icons { Icon }
-import ./wording
+import ../wording
 import ../pictures/frame { Frame }
 import ../rules/letter { Letter }
 import ../rules/moves { can_join }

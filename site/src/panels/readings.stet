@@ -1,5 +1,5 @@
 // The three figures that the carver works by.
-import ./wording
+import ../wording
 import ../rules/letter { length }
 import ../workshop
 

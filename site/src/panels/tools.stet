@@ -84,6 +84,7 @@ view HistoryTools() {
       <Icon name={icons.redo_2}/>
     </Tool>
     <button class="ghost" on.click={workshop.start_over()}>"Start over"</button>
+    <button class="ghost" on.click={workshop.ask_master()}>"Hint"</button>
   </div>
 }
 

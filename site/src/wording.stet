@@ -1,8 +1,8 @@
 // How the page speaks of letters, gaps and lengths. One unit of the drawing is a millimeter.
-import ../lettering/figures { word_point }
-import ../rules/letter { Letter, length }
-import ../rules/moss { Survey }
-import ../rules/stone { Stone }
+import ./lettering/figures { word_point }
+import ./rules/letter { Letter, length }
+import ./rules/moss { Survey }
+import ./rules/stone { Stone }
 
 pub fn name_of(letter: Letter) -> Text {
   if letter.shape.mark == word_point { "the point" } else { "{letter.shape.mark}" }
