@@ -44,15 +44,20 @@ h1, .orders [role="tab"] { font-family: var(--font-heading); white-space: nowrap
 
 /* All that's outdoors: a line of advice, and then the scene. */
 .sky {
-  --haze: #e9dcc0;
-  --land: #55693f;
+  /* --dusk goes from 0% to 100% as the century passes. */
+  --haze: color-mix(in oklab, #dfae8c var(--dusk), #e9dcc0);
+  --land: color-mix(in oklab, #3d4a3a var(--dusk), #55693f);
   display: flex;
   flex: 1 0 auto;
   flex-direction: column;
   gap: 0;
   margin: 0;
   padding: 0;
-  background: linear-gradient(#9dbcc3, #c9d3c4 38%, #f0dfba 66%);
+  background: linear-gradient(
+    color-mix(in oklab, #a3a6c4 var(--dusk), #9dbcc3),
+    color-mix(in oklab, #e2bdb0 var(--dusk), #c9d3c4) 38%,
+    color-mix(in oklab, #f9c583 var(--dusk), #f0dfba) 66%
+  );
 }
 
 /* It keeps room for two lines, so that the stone doesn't jump under the pointer. */
@@ -104,3 +109,11 @@ h1, .orders [role="tab"] { font-family: var(--font-heading); white-space: nowrap
 .help ul { display: grid; gap: 0.4rem; margin: 1rem 0; padding: 0; list-style: none }
 .help b { color: var(--leaf) }
 .help .shortcuts { font-size: 0.85rem }
+
+.orders small { color: var(--leaf); font-size: inherit }
+.large { height: 2.75rem; padding-inline: 1.4rem; font-size: 1rem }
+.readings.carved { flex-basis: 30rem; grid-template-columns: 1fr 1fr }
+
+.timeline { flex-wrap: nowrap; gap: 1rem }
+.timeline input { flex: 0 1 34rem; min-width: 0 }
+.timeline span { flex: none; width: 5.5rem; color: var(--chalk); font: 1.3rem var(--font-heading) }

@@ -2,6 +2,7 @@ import widgets/shortcuts
 import widgets/tabs
 import widgets/tooltips
 import ./advice
+import ./century
 import ./keys
 import ./panels/handles { Handles }
 import ./panels/help { Help }
@@ -9,9 +10,19 @@ import ./panels/joins { Joins }
 import ./panels/orders { Orders, OwnPhrase }
 import ./panels/readings { Readings }
 import ./panels/tools { Tools }
+import ./panels/years { Timeline, Verdict }
 import ./pictures/draft { Draft }
 import ./pictures/scene { Scene }
+import ./pictures/weathered { Weathered }
+import ./rules/weather { Change }
+import ./story
 import ./workshop
+
+live message = if workshop.is_carved {
+  story.caption(century.year, workshop.line.letters, workshop.survey)
+} else {
+  advice.next_step(workshop.job, workshop.line.letters, workshop.survey)
+}
 
 view Page() {
   var listener = shortcuts.Listener()
@@ -26,21 +37,49 @@ view Page() {
       <OwnPhrase/>
       <Help/>
     </header>
-    <tabs.Panel id="orders" class="sky">
-      <p class="advice" class.notice={workshop.notice is not none} role="status">
-        {
-          workshop.notice
-            else advice.next_step(workshop.job, workshop.line.letters, workshop.survey)
-        }
-      </p>
-      <Scene stone={workshop.job.stone}>
-        <Draft stone={workshop.job.stone} letters={workshop.line.letters} survey={workshop.survey}/>
-        <Handles/>
-        <Joins/>
-      </Scene>
-    </tabs.Panel>
-    <Tools/>
-    <footer class="tally"><Readings/></footer>
+    <Outdoors/>
+    if workshop.is_carved {
+      <Timeline/>
+      <footer class="tally"><Verdict/></footer>
+    } else {
+      <Tools/>
+      <footer class="tally">
+        <Readings/>
+        <button
+          id="carve"
+          class="primary large"
+          disabled={not workshop.fits}
+          on.click={century.begin()}
+        >
+          "Carve it"
+        </button>
+      </footer>
+    }
     <tooltips.Tooltips/>
   </main>
+}
+
+view Outdoors() {
+  live stone = workshop.job.stone
+  live dusk = if workshop.is_carved { Change.wear.by(century.year) } else { 0.0 }
+
+  <tabs.Panel id="orders" class="sky" style.--dusk="{100.0 * @dusk}%">
+    <p class="advice" class.notice={workshop.notice is not none} role="status">
+      {workshop.notice else @message}
+    </p>
+    <Scene stone={@stone}>
+      if workshop.is_carved {
+        <Weathered
+          stone={@stone}
+          letters={workshop.line.letters}
+          survey={workshop.survey}
+          year={century.year}
+        />
+      } else {
+        <Draft stone={@stone} letters={workshop.line.letters} survey={workshop.survey}/>
+        <Handles/>
+        <Joins/>
+      }
+    </Scene>
+  </tabs.Panel>
 }

@@ -30,7 +30,13 @@ const for_the_line: List<Command<Key>> = [
 
 pub const all: List<Command<Key>> = for_a_letter + for_the_line
 
-pub live commands = if workshop.selected is none { for_the_line } else { all }
+pub live commands: List<Command<Key>> = if workshop.is_carved {
+  []
+} else if workshop.selected is none {
+  for_the_line
+} else {
+  all
+}
 
 pub fn run(key: Key) {
   match key {

@@ -1,11 +1,12 @@
-// What the browser keeps between visits: how each phrase was left.
+// What the browser keeps between visits: how each phrase was left, and its best score.
 import json { Json }
 import storage
 import ./rules/commission { Commission }
+import ./rules/evenness { Percent }
 import ./rules/inscription { Inscription }
 import ./rules/tracing { Place, restore, trace_of }
 
-data Ledger { drafts: Map<Text, List<Place>> = Map() }
+data Ledger { drafts: Map<Text, List<Place>> = Map(), best_scores: Map<Text, Percent> = Map() }
 Ledger is Json
 
 live ledger = storage.slot("ledger", Ledger {})
@@ -18,4 +19,10 @@ pub fn draft_for(job: Commission) -> Inscription {
 pub fn keep_draft(job: Commission, line: Inscription) {
   places = trace_of(line)
   @ledger.change(it => it.drafts[job.title] = copy places)
+}
+
+pub fn best_score(title: Str) -> Percent? { @ledger.value.best_scores.get(title) }
+
+pub fn keep_score(job: Commission, score: Percent) {
+  @ledger.change(it => it.best_scores[job.title] = max(score, it.best_scores.get(job.title) else 0))
 }

@@ -19,6 +19,7 @@ pub var job =
 pub var line = ledger.draft_for(@job)
 pub var own_title: Text? = none
 pub var selected: Int? = none
+pub var is_carved = false
 
 // A hint, or why something was refused. It's shown until the next thing is done.
 pub var notice: Text? = none
@@ -33,6 +34,7 @@ var drag: Drag? = none
 var last_nudged: Int? = none
 
 pub live survey = Survey.of(@line.letters)
+pub live fits = @job.stone.fits(@line.letters)
 pub live can_undo = @history.can_undo()
 pub live can_redo = @history.can_redo()
 pub live chosen: Letter? = @selected.map(index => @line.letters[index])
@@ -59,7 +61,7 @@ pub fn open(typed: Str) -> Bool {
 
   if phrase.text() != @job.title { put_on_bench(Commission.of(phrase)) }
   if not order_book.has(@job.title) { @own_title = @job.title }
-  @notice = phrase.apology()
+  (@is_carved, @notice) = (false, phrase.apology())
   router.replace("?phrase={@job.title}")
   true
 }
@@ -141,6 +143,18 @@ pub fn ask_master() {
   drop()
   hint = advice.hint(@job, @line.letters)
   (@selected, @notice) = (hint.about, hint.text)
+}
+
+// Only an inscription that fits can be carved.
+pub fn carve() -> Bool {
+  drop()
+  (@is_carved, @selected) = (@fits, none)
+  @is_carved
+}
+
+pub fn back_to_work() {
+  (@is_carved, @notice) = (false, none)
+  Window.focus("carve")
 }
 
 pub fn start_over() {

@@ -1,5 +1,6 @@
 // The row of commissions to choose from, and the field for a phrase of one's own.
 import widgets/tabs
+import ../ledger
 import ../rules/commission { order_book }
 import ../workshop
 
@@ -16,6 +17,7 @@ pub view Orders() {
   >
     view label(title) {
       if order_book.has(title) { {title} } else { "YOURS" }
+      if ledger.best_score(title) is some(best) { " " <small>"{best}"</small> }
     }
   </tabs.Tabs>
 }

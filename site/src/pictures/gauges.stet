@@ -12,12 +12,12 @@ const tolerance = 4
 pub view Gauges(letters: [Letter], survey: Survey) {
   first = survey.gaps.first() else return
   last = survey.gaps.last() else return
-  start = middle_of(first, letters) - 24
+  start = first.middle(letters) - 24
 
-  <path class="level" d="M{start} {level}H{middle_of(last, letters) + 24}"/>
+  <path class="level" d="M{start} {level}H{last.middle(letters) + 24}"/>
   <text class="caption" x={start - 6} y={level + 4}>"typical"</text>
   for i, gap in survey.gaps key gap.index {
-    <g transform="translate({middle_of(gap, letters)})">
+    <g transform="translate({gap.middle(letters)})">
       <Gauge percent={survey.percent_over(gap)} is_worst={survey.worst == i}/>
       if survey.worst == i { <Flag/> }
     </g>
@@ -44,10 +44,4 @@ view Flag() {
 
 fn signed(n: Int) -> Text {
   if n > 0 { "+{n}" } else if n < 0 { "−{-n}" } else { "0" }
-}
-
-// The patch's center of area, or the middle of the pair if it has none.
-fn middle_of(gap: Gap, letters: [Letter]) -> Int {
-  if gap.area == 0 { return (letters[gap.index - 1].x + letters[gap.index].x) / 2 }
-  gap.rows.sum(span => (span.right - span.left) * (span.right + span.left)) / (2 * gap.area)
 }

@@ -16,4 +16,4 @@
 
 .board > :global(svg) { display: block; width: 100%; height: auto; overflow: visible }
 .board > :global(svg:not(.backdrop)) { position: absolute; inset: 0 }
-.backdrop { will-change: transform }
+.backdrop, .slab { will-change: transform }

@@ -14,6 +14,8 @@ pub view Scene(stone: Stone, children: view()) {
       <svg class="backdrop" viewBox={@frame.view_box()} aria-hidden="true">
         <defs><Tufts/></defs>
         <Landscape width={stone.width}/>
+      </svg>
+      <svg class="slab" viewBox={@frame.view_box()} aria-hidden="true">
         <Slab width={stone.width}/>
         <Grass width={stone.width} height={17.0}/>
       </svg>

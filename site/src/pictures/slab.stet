@@ -37,6 +37,12 @@ pub view Slab(width: Int) {
   <Molding width={width} inset={19} is_raised={false}/>
 }
 
+// The slab and its plinth as one shape.
+pub fn silhouette(width: Int) -> Text {
+  (left, right) = (-border, width + border)
+  "M{left} {slab_top}H{right}V{slab_bottom}h16V{ground - 1}H{left - 16}V{slab_bottom}h16Z"
+}
+
 // A step in the slab's border. A raised one catches the light along its top and its left.
 view Molding(width: Int, inset: Int, is_raised: Bool) {
   (left, right) = (inset - border, width + border - inset)

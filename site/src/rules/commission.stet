@@ -13,6 +13,11 @@ pub const order_book: List<Text> = [
   "CORNELIA", "VALENTINA", "CLEOPATRA", "CONSTANTINE", "FESTINA LENTE",
 ]
 
+// The next commission in the book, which starts again after the last one or someone's own phrase.
+pub fn order_after(title: Text) -> Text {
+  order_book[((order_book.find(title) else -1) + 1) % order_book.size]
+}
+
 // The stone is this much longer than the master needs.
 const slack = 10
 

@@ -59,6 +59,12 @@ pub fn Gap.before(letters: [Letter], index: Int) -> Gap {
   Gap { index, rows, area: rows.sum(span => span.right - span.left) }
 }
 
+// How far across the patch's center of area is, or the middle of the pair if it has no moss.
+pub fn Gap.middle(self, letters: [Letter]) -> Int {
+  if @area == 0 { return (letters[@index - 1].x + letters[@index].x) / 2 }
+  @rows.sum(span => (span.right - span.left) * (span.right + span.left)) / (2 * @area)
+}
+
 spec fn is_off(moss: Span, letter: Letter, y: Int) -> Bool {
   groove = letter.shape.rows[y - top_row] else return true
   moss.left == moss.right

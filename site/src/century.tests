@@ -1,0 +1,119 @@
+import json
+import test_tabs { BrowserTab, css, open_blank_tab, open_tab, role, wait }
+import ./helpers { drag_letter, letter, middles, reading }
+import ./rules/commission { commission_for }
+import ./rules/tracing { trace_of }
+
+with test_tabs
+
+// Opens a commission with the master's setting saved as the draft.
+pub fn open_set_out(title: Str) -> BrowserTab {
+  tab = open_blank_tab()
+  places = json.encode(trace_of(commission_for(title).masters))
+  tab.store(:local, "ledger", "\{\"drafts\":\{\"{title}\":{places}}}")
+  tab.visit("/?phrase={title}")
+  tab
+}
+
+fn said(tab: BrowserTab) -> Text { tab.texts(css(".advice")).join("") }
+fn year_shown(tab: BrowserTab) -> Text { tab.texts(css("#year")).join("") }
+fn go_to_year(tab: BrowserTab, year: Int) { tab.type("Years since the carving", "{year}") }
+
+test "a name that doesn't fit can't be carved" { expect open_tab("/").is_disabled("Carve it") }
+
+test "the letters are carved where they were set, and a century passes by itself" {
+  tab = open_set_out("CORNELIA")
+  set_at = middles(tab)
+  tab.click("Carve it")
+  expect middles(tab) == set_at and year_shown(tab) == "Year 0"
+  expect tab.count(css(".greening path")) == 0 and tab.count(css(".leaf")) == 0
+  wait(2s + 50 * 120ms + 60ms)
+  expect year_shown(tab) == "Year 50" and said(tab) == "Moss takes root between the letters."
+  wait(1m)
+  expect year_shown(tab) == "Year 100" and tab.is_visible("Play")
+  expect tab.count(css(".greening path")) > 0 and tab.count(css(".leaf")) > 0
+}
+
+test "an even inscription comes through unharmed" {
+  tab = open_set_out("CORNELIA")
+  tab.click("Carve it")
+  go_to_year(tab, 100)
+  expect reading(tab, "verdict") == ["A master's work", "6 of 6 gaps will last the century"]
+  expect said(tab).ends_with("every letter can still be read.")
+  expect tab.count(css(".overgrowth path")) == 0 and tab.count(css(".crumbling path")) == 0
+}
+
+test "moss overruns a wide gap, and frost breaks a tight one" {
+  tab = open_set_out("CORNELIA")
+  tab.focus(letter(1))
+  for _ in 0..12 { tab.press("right") }
+  tab.click("Carve it")
+  expect reading(tab, "verdict") == ["A journeyman's work", "4 of 6 gaps will last the century"]
+  go_to_year(tab, 60)
+  expect said(tab).contains("tight gap between O and R")
+  expect tab.count(css(".crumbling path")) > 0 and tab.count(css(".overgrowth path")) == 0
+  go_to_year(tab, 90)
+  expect said(tab).contains("wide gap between C and O") and tab.count(css(".overgrowth path")) > 0
+  go_to_year(tab, 100)
+  expect said(tab).contains("2 uneven gaps")
+}
+
+test "the years can be paused, scrubbed and played again" {
+  tab = open_set_out("CORNELIA")
+  tab.click("Carve it")
+  wait(2s + 10 * 120ms + 60ms)
+  tab.click("Pause")
+  wait(5s)
+  expect year_shown(tab) == "Year 10"
+  tab.click("Play")
+  go_to_year(tab, 100)
+  tab.click("Play")
+  expect year_shown(tab) == "Year 0"
+  wait(3s)
+  go_to_year(tab, 40)
+  wait(5s)
+  expect year_shown(tab) == "Year 40"
+}
+
+test "a carved stone can't be changed until it's set again, and then the century starts over" {
+  tab = open_set_out("CORNELIA")
+  tab.press_in(letter(2), "left")
+  set_at = middles(tab)
+  tab.click("Carve it")
+  tab.press("ctrl+z")
+  tab.press("s")
+  wait(5s)
+  expect middles(tab) == set_at
+  tab.click("Set it again")
+  expect middles(tab) == set_at and tab.is_enabled("Undo") and tab.is_focused("Carve it")
+  tab.click("Carve it")
+  expect year_shown(tab) == "Year 0"
+}
+
+test "the best score is kept, and a worse one doesn't replace it" {
+  tab = open_set_out("CORNELIA")
+  tab.click("Carve it")
+  tab.click("Set it again")
+  tab.focus(letter(1))
+  for _ in 0..12 { tab.press("right") }
+  tab.click("Carve it")
+  expect reading(tab, "evenness")[0] != "94 of 100"
+  expect reading(tab, "evenness")[1] == "Your best is 94, and the master gets 94"
+  tab.click("Next stone")
+  expect tab.texts(css("[aria-selected=true]")) == ["VALENTINA"] and tab.is_disabled("Carve it")
+  tab.reload()
+  expect tab.texts(role(:tab))[..2] == ["CORNELIA 94", "VALENTINA"]
+}
+
+test "the first stone can be finished from scratch, with a tuck, a join and some drags" {
+  tab = open_tab("/")
+  tab.double_click(letter(1))
+  tab.click("Join N and E")
+  for index, target in commission_for("CORNELIA").masters.letters {
+    drag_letter(tab, index, target.x - middles(tab)[index])
+  }
+
+  expect reading(tab, "fit")[0] == "It fits" and reading(tab, "evenness")[0] == "94 of 100"
+  tab.click("Carve it")
+  expect reading(tab, "verdict")[0] == "A master's work"
+}
