@@ -40,7 +40,7 @@ test "an even inscription comes through unharmed" {
   go_to_year(tab, 100)
   expect reading(tab, "verdict") == ["A master's work", "6 of 6 gaps will last the century"]
   expect said(tab).ends_with("every letter can still be read.")
-  expect tab.count(css(".overgrowth path")) == 0 and tab.count(css(".crumbling path")) == 0
+  expect tab.count(css(".overgrowth path")) == 0 and tab.count(css(".flake")) == 0
 }
 
 test "moss overruns a wide gap, and frost breaks a tight one" {
@@ -51,7 +51,7 @@ test "moss overruns a wide gap, and frost breaks a tight one" {
   expect reading(tab, "verdict") == ["A journeyman's work", "4 of 6 gaps will last the century"]
   go_to_year(tab, 60)
   expect said(tab).contains("tight gap between O and R")
-  expect tab.count(css(".crumbling path")) > 0 and tab.count(css(".overgrowth path")) == 0
+  expect tab.count(css(".flake")) == 1 and tab.count(css(".overgrowth path")) == 0
   go_to_year(tab, 90)
   expect said(tab).contains("wide gap between C and O") and tab.count(css(".overgrowth path")) > 0
   go_to_year(tab, 100)

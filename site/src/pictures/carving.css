@@ -10,7 +10,7 @@
 
 .lip {
   fill: none;
-  stroke: var(--lip, #f3ead4);
+  stroke: #f3ead4;
   stroke-width: 1.6;
   stroke-linejoin: round;
   translate: 0.3px 0.4px;

@@ -3,6 +3,7 @@ import ./paths { polygon }
 import ../lettering/chisel { Stroke }
 import ../lettering/point { Point }
 import ../lettering/shape { Shape }
+import ../rules/letter { Letter }
 
 const toward_light = Point { x: -0.8, y: -0.6 }
 const tone_count = 9
@@ -11,13 +12,25 @@ const tone_count = 9
 data Facets { tone: Int, path: Text }
 
 pub view Carving(shape: Frozen<Shape>) {
-  live outline = shape.strokes.map(stroke => polygon(stroke.outline())).join("")
   live layers = shape.strokes.flat_map(facets)
 
-  <path class="lip" d={@outline}/>
   for i, layer in @layers key i {
     <path class="facet" style.--tone="{layer.tone}%" d={layer.path}/>
   }
+}
+
+// The bright edges of the grooves. Draw them all before any letter, or they'd cross a shared
+// stroke.
+pub view Lips(letters: [Letter]) {
+  for i, letter in letters key i {
+    <g transform="translate({letter.x})"><Lip shape={letter.shape}/></g>
+  }
+}
+
+view Lip(shape: Frozen<Shape>) {
+  live outline = shape.strokes.map(stroke => polygon(stroke.outline())).join("")
+
+  <path class="lip" d={@outline}/>
 }
 
 fn facets(stroke: Stroke) -> List<Facets> {

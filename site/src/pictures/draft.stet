@@ -1,5 +1,5 @@
 // The inscription while it's being set out: its guidelines, its moss and its letters.
-import ./carving { Carving }
+import ./carving { Carving, Lips }
 import ./frame { Frame }
 import ./gauges { Gauges }
 import ./patches { Patch }
@@ -22,6 +22,7 @@ pub view Draft(stone: Stone, letters: [Letter], survey: Survey) {
         <Patch gap={gap} percent_over={survey.percent_over(gap)}/>
       }
     </g>
+    <Lips letters={letters}/>
     <g class="letters">
       for i, letter in letters key i {
         <g

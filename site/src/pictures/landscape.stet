@@ -45,6 +45,7 @@ fn cypress(x: F64, height: F64, seed: Int) -> Text {
 pub view Grass(width: Int, height: F64) {
   live blades = blades_of_grass(width)
 
+  <rect class="earth" x="-900" y={ground - 1} width={width + 1800} height="30"/>
   <path class="grass" transform="translate(0 {ground}) scale(1 {height / 20.0})" d={@blades}/>
 }
 

@@ -17,3 +17,10 @@
 .board > :global(svg) { display: block; width: 100%; height: auto; overflow: visible }
 .board > :global(svg:not(.backdrop)) { position: absolute; inset: 0 }
 .backdrop, .slab { will-change: transform }
+
+/* With no gauges in the earth, the picture sinks to show more sky. */
+.board.lowered { translate: 0 15% }
+
+@media (prefers-reduced-motion: no-preference) {
+  .board { transition: translate 0.9s ease-in-out }
+}
