@@ -16,6 +16,8 @@
 body { margin: 0; background: var(--earth) }
 
 main {
+  /* About how much of the window's height is taken by all but the picture. */
+  --bars: 18.5rem;
   display: flex;
   flex-direction: column;
   min-height: 100dvh;
@@ -35,7 +37,7 @@ h1 { margin: 0; font-size: 1.1rem; font-weight: 400; letter-spacing: 0.14em; tex
 
 h1, .orders [role="tab"] { font-family: var(--font-heading); white-space: nowrap }
 
-.orders { flex: 1 1 20rem; gap: 1.1rem; min-width: 0; overflow-x: auto; border: 0; box-shadow: none }
+.orders { flex: 1 1 20rem; flex-wrap: wrap; gap: 0 1rem; border: 0; box-shadow: none }
 .orders [role="tab"] { font-size: 0.8rem; font-weight: 400; letter-spacing: 0.06em }
 
 .own { display: flex; flex-flow: row; align-items: center; gap: 0.4rem }
@@ -117,3 +119,32 @@ h1, .orders [role="tab"] { font-family: var(--font-heading); white-space: nowrap
 .timeline { flex-wrap: nowrap; gap: 1rem }
 .timeline input { flex: 0 1 34rem; min-width: 0 }
 .timeline span { flex: none; width: 5.5rem; color: var(--chalk); font: 1.3rem var(--font-heading) }
+
+@media (width < 80rem) {
+  main { --bars: 21rem }
+  main > header { row-gap: 0; padding-bottom: 0.2rem }
+  h1 { flex: 1 }
+  .orders { order: 1; flex-basis: 100% }
+}
+
+@media (width < 44rem) {
+  main > header { gap: 0.25rem 0.5rem; padding: 0.4rem 1rem 0.6rem }
+  h1 { font-size: 1rem }
+  .orders { column-gap: 1rem }
+  .orders [role="tab"] { height: 1.9rem; font-size: 0.72rem }
+  .own { order: 2; flex: 1 1 100%; max-width: none }
+  .own input { flex: 1 }
+
+  .advice { min-height: 3.9em; padding-top: 0.6rem; font-size: 1rem }
+  .tools { column-gap: 1rem; padding-top: 0.3rem }
+
+  /* Each figure keeps room for its longest wording, so that the stone stays still. */
+  .readings { gap: 0.5rem }
+  .readings .figure { font-size: 1.05rem }
+  .readings .figure small { font-size: 0.8rem }
+  .readings dd:last-child { min-height: 2.6em; font-size: 0.75rem; line-height: 1.3 }
+  .readings:not(.carved) { grid-template-columns: 1.2fr 0.85fr 1.25fr }
+
+  .tally { gap: 0.6rem }
+  .tally .row, .tally .large { flex: 1 }
+}

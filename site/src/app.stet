@@ -67,7 +67,7 @@ view Outdoors() {
     <p class="advice" class.notice={workshop.notice is not none} role="status">
       {workshop.notice else @message}
     </p>
-    <Scene stone={@stone} has_gauges={not workshop.is_carved}>
+    <Scene stone={@stone} is_finished={workshop.is_carved}>
       if workshop.is_carved {
         <Weathered
           stone={@stone}

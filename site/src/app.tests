@@ -1,4 +1,4 @@
-import test_tabs { css, open_tab }
+import test_tabs { css, open_tab, role }
 import ./helpers { drawn_areas, drawn_x, letter, middles, reading }
 
 with test_tabs
@@ -31,4 +31,27 @@ test "the help lists the keys, which do nothing to the stone while it's open" {
   tab.press("j")
   tab.click("Back to the stone")
   expect tab.count(css("dialog")) == 0 and tab.is_disabled("Undo")
+}
+
+test "the whole bench shows on a laptop, with nothing to scroll to" {
+  tab = open_tab(each("/", "/?phrase=Sic transit gloria mundi"))
+  tab.resize(1366, 680)
+  expect not tab.overflows_horizontally(css(".scene"))
+  footer = tab.bounding_box(css(".tally"))
+  expect footer.y + footer.height <= 680.0
+}
+
+test "on a phone, only a long stone scrolls sideways, and a finger drags a letter" {
+  tab = open_tab("/")
+  tab.resize(390, 800)
+  expect not tab.overflows_horizontally(css("html"))
+    and not tab.overflows_horizontally(css(".scene"))
+  tab.finger_down(letter(7), 30.0, 30.0)
+  tab.finger_move(letter(7), 10.0, 30.0)
+  tab.finger_up()
+
+  // 724 units are drawn in 390 pixels, so 20 pixels are 37 units.
+  expect middles(tab)[7] == 565 - 37
+  tab.click(role(:tab, "FESTINA LENTE"))
+  expect not tab.overflows_horizontally(css("html")) and tab.overflows_horizontally(css(".scene"))
 }

@@ -8,3 +8,10 @@
 .flag { fill: #b23a1e }
 .flag .pole { stroke: #b23a1e; stroke-width: 1.6 }
 .flag text { fill: #fff6e5; font-size: 13px; font-weight: 600; letter-spacing: 0.04em }
+
+/* Where the whole picture is small, its numbers have to be larger. */
+.gauge.far-off { font-size: 16px }
+
+@media (width < 44rem) {
+  .gauge, .gauge.far-off { font-size: 18px }
+}

@@ -18,17 +18,26 @@ pub view Gauges(letters: [Letter], survey: Survey) {
   <text class="caption" x={start - 6} y={level + 4}>"typical"</text>
   for i, gap in survey.gaps key gap.index {
     <g transform="translate({gap.middle(letters)})">
-      <Gauge percent={survey.percent_over(gap)} is_worst={survey.worst == i}/>
+      <Gauge
+        percent={survey.percent_over(gap)}
+        is_worst={survey.worst == i}
+        is_far_off={letters.size > 14}
+      />
       if survey.worst == i { <Flag/> }
     </g>
   }
 }
 
-view Gauge(percent: Int, is_worst: Bool) {
+view Gauge(percent: Int, is_worst: Bool, is_far_off: Bool) {
   // Small misses are drawn to scale, and large ones are squeezed to fit.
   rise = (tallest_bar * (F64(percent) / tallest_bar).tanh()).round().to_int_clamped()
 
-  <g class="gauge" class.even={percent.abs() <= tolerance} class.worst={is_worst}>
+  <g
+    class="gauge"
+    class.even={percent.abs() <= tolerance}
+    class.worst={is_worst}
+    class.far-off={is_far_off}
+  >
     <rect x="-9" y={level - max(rise, 0) - 1} width="18" height={rise.abs() + 2} rx="1"/>
     <text y={level + max(-rise, 0) + 18}>"{signed(percent)}%"</text>
   </g>

@@ -10,7 +10,7 @@
 .board {
   position: relative;
   flex: none;
-  width: clamp(var(--units) * 0.5px, 100%, var(--units) * max((100vh - 18.5rem) / 392, 0.75px));
+  width: clamp(var(--units) * 0.5px, 100%, var(--units) * max((100vh - var(--bars)) / 392, 0.75px));
   margin-inline: auto;
 }
 
@@ -18,8 +18,8 @@
 .board > :global(svg:not(.backdrop)) { position: absolute; inset: 0 }
 .backdrop, .slab { will-change: transform }
 
-/* With no gauges in the earth, the picture sinks to show more sky. */
-.board.lowered { translate: 0 15% }
+/* A finished stone is shown whole. With no gauges in the earth, it sinks to show more sky. */
+.board.finished { max-width: 100%; translate: 0 15% }
 
 @media (prefers-reduced-motion: no-preference) {
   .board { transition: translate 0.9s ease-in-out }

@@ -6,11 +6,11 @@ import ./slab { Slab }
 import ../rules/stone { Stone }
 
 // The slab's grain is slow to draw, so it has a layer to itself, which a drag doesn't disturb.
-pub view Scene(stone: Stone, has_gauges: Bool, children: view()) {
+pub view Scene(stone: Stone, is_finished: Bool, children: view()) {
   live frame = Frame.around(stone)
 
   <div class="scene">
-    <div class="board" class.lowered={not has_gauges} style.--units={@frame.width}>
+    <div class="board" class.finished={is_finished} style.--units={@frame.width}>
       <svg class="backdrop" viewBox={@frame.view_box()} aria-hidden="true">
         <defs><Tufts/></defs>
         <Landscape width={stone.width}/>
