@@ -18,7 +18,7 @@ test "the figures, the gauges and the flag agree with the moss that's drawn" {
   expect tab.texts(css(".gauge.even")) == ["+1%", "0%"]
   expect tab.texts(css(".gauge.worst")) == ["−40%"]
   expect reading(tab, "evenness")[0] == "60 of 100"
-  expect reading(tab, "worst") == ["N E, too tight", "27.0 cm², where 44.9 cm² is typical"]
+  expect reading(tab, "worst") == ["“NE” is too tight", "27.0 cm², where 44.9 cm² is typical"]
   expect middles(tab)[3] < drawn_x(tab, "g:has(> .flag)") < middles(tab)[4]
   expect reading(tab, "fit") == ["118 mm too long", "672 mm, on a face of 554"]
 }
@@ -54,4 +54,9 @@ test "on a phone, only a long stone scrolls sideways, and a finger drags a lette
   expect middles(tab)[7] == 565 - 37
   tab.click(role(:tab, "FESTINA LENTE"))
   expect not tab.overflows_horizontally(css("html")) and tab.overflows_horizontally(css(".scene"))
+}
+
+test "the page survives being used at random" {
+  set_time_limit(120s)
+  open_tab(each("/", "/?phrase=Q")).run_random_steps(60)
 }

@@ -117,3 +117,11 @@ test "the first stone can be finished from scratch, with a tuck, a join and some
   tab.click("Carve it")
   expect reading(tab, "verdict")[0] == "A master's work"
 }
+
+test "a single letter fits from the start, and has no gaps to judge" {
+  tab = open_tab("/?phrase=Q")
+  expect reading(tab, "worst") == ["None", "There are no gaps to judge"]
+  tab.click("Carve it")
+  go_to_year(tab, 100)
+  expect reading(tab, "verdict") == ["A master's work", "There are no gaps for the weather to find"]
+}

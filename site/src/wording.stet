@@ -1,11 +1,21 @@
 // How the page speaks of letters, gaps and lengths. One unit of the drawing is a millimeter.
-import ./lettering/figures { word_point }
 import ./rules/letter { Letter, length }
 import ./rules/moss { Survey }
 import ./rules/stone { Stone }
+import ./rules/weather { gaps_with }
 
 pub fn name_of(letter: Letter) -> Text {
-  if letter.shape.mark == word_point { "the point" } else { "{letter.shape.mark}" }
+  match letter.shape.mark {
+    '·' => "the point"
+    '.' => "the period"
+    ',' => "the comma"
+    ':' => "the colon"
+    '-' => "the hyphen"
+    '\'' => "the apostrophe"
+    '!' => "the exclamation mark"
+    '?' => "the question mark"
+    else => "{letter.shape.mark}"
+  }
 }
 
 // What a screen reader calls a letter, as in "Letter 2, O, small and low".
@@ -34,11 +44,17 @@ pub fn fit_text(stone: Stone, letters: [Letter]) -> Text {
 
 pub fn worst_text(survey: Survey, letters: [Letter]) -> Text {
   gap = survey.worst_gap() else return "None"
-  "{letters[gap.index - 1].shape.mark} {letters[gap.index].shape.mark}, too {if gap.area > survey.typical { "wide" } else { "tight" }}"
+  pair = "{letters[gap.index - 1].shape.mark}{letters[gap.index].shape.mark}"
+  if gap.area > survey.typical { "“{pair}” is too wide" } else { "“{pair}” is too tight" }
 }
 
 pub fn worst_detail(survey: Survey) -> Text {
   if survey.gaps.is_empty() { return "There are no gaps to judge" }
   gap = survey.worst_gap() else return "Every gap has {area_text(survey.typical)}"
   "{area_text(gap.area)}, where {area_text(survey.typical)} is typical"
+}
+
+pub fn outlook_text(survey: Survey) -> Text {
+  if survey.gaps.is_empty() { return "There are no gaps for the weather to find" }
+  "{gaps_with(:sound, survey).size} of {survey.gaps.size.with_noun("gap", "gaps")} will last the century"
 }

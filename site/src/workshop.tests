@@ -10,7 +10,7 @@ test "a letter follows the pointer, and moves moss from one of its gaps to the o
   drag_letter(tab, 4, 6)
   expect middles(tab) == [-19, 80, 180, 277, 370, 435, 490, 565]
   expect drawn_areas(tab)[3..5] == [2700 + 600, 4136 - 600]
-  expect reading(tab, "worst")[0] == "C O, too wide"
+  expect reading(tab, "worst")[0] == "“CO” is too wide"
 }
 
 test "letters that were pushed spring back while the drag lasts" {

@@ -29,7 +29,7 @@ pub fn strokes(letter: Char) -> List<Stroke>? {
         [knot(0, 70, 90, thick), knot(0, 84, 90, thick), knot(-22, 116, 170, thin)],
         finish: :pointed,
       ),
-      stem((0, 0), (0, 76), thick, :serif, :plain),
+      stem((0, 0), (0, 76), thick, :serif, :flush),
     ]
     'K' => [
       stem((48, 0), (4, 50), thin, :serif, :plain),
@@ -88,7 +88,7 @@ pub fn strokes(letter: Char) -> List<Stroke>? {
         knot(29, 98.5, 0, thin),
         knot(59, 82, -50, thin),
       ]),
-      stem((0, 0), (0, 58), thick, :serif, :plain),
+      stem((0, 0), (0, 58), thick, :serif, :flush),
       stem((60, 0), (60, 100), 4.6, :serif, :far_serif),
     ]
     'V' => vee(0, 35, 70)

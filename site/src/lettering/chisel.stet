@@ -11,9 +11,11 @@ pub const thin = 2.6
 pub data Rib { near: Point, floor: Point, far: Point }
 pub data Stroke { ribs: List<Rib> }
 
-// How a stroke ends. Its near side is the left of a stem, or the top of an arm.
+// How a stroke ends. A flush end runs on into another stroke. Its near side is the left of a stem,
+// or the top of an arm.
 pub table End | near_flare: F64 | far_flare: F64 | ramp: F64 {
   plain       | 0.0             | 0.0            | 2.0
+  flush       | 0.0             | 0.0            | 0.0
   pointed     | 0.0             | 0.0            | 0.0
   serif       | 7.5             | 7.5            | 5.0
   near_serif  | 7.5             | 0.0            | 4.0
@@ -53,7 +55,7 @@ pub fn knot(x: F64, y: F64, degrees: F64, weight: F64) -> Knot {
   Knot { at: Point { x, y }, heading: heading(degrees), weight }
 }
 
-pub fn curve(knots: [Knot], start: End = :plain, finish: End = :plain) -> Stroke {
+pub fn curve(knots: [Knot], start: End = :flush, finish: End = :flush) -> Stroke {
   var steps = [bend_step(knots[0], knots[1], 0.0)].list()
   for i in 1..knots.size {
     for n in 1..=steps_in_a_bend {

@@ -80,6 +80,11 @@ pub fn Shape.of(mark: Char, form: Form) -> Shape? {
   }
 }
 
+// A small letter doesn't, and nor does most punctuation.
+pub fn Shape.spans_the_line(self) -> Bool {
+  @rows[-top_row] is not none and @rows[capital_height - 1 - top_row] is not none
+}
+
 fn design(mark: Char, form: Form) -> List<Stroke>? {
   if form == :tall {
     return if mark == 'I' { capitals.tall_i() } else { none }

@@ -65,6 +65,7 @@ view Handle(letter: Letter, index: Int, picture: Frame) {
     on.pointerdown={take_hold(event)}
     on.pointermove={follow(event)}
     on.pointerup={if workshop.is_held_by(event.id) { workshop.drop() }}
+    on.lostpointercapture={if workshop.is_held_by(event.id) { workshop.drop() }}
     on.pointercancel={if workshop.is_held_by(event.id) { workshop.cancel_drag() }}
   ></button>
 }

@@ -1,5 +1,5 @@
 import test_tabs { BrowserTab, css, open_tab, role }
-import ../helpers { letter, middles, reading }
+import ../helpers { letter, middles, pull_to, reading, take_hold }
 
 with test_tabs
 
@@ -63,4 +63,13 @@ test "a link to a phrase that can't be carved opens the first commission, and sa
   tab = open_tab("/?phrase=%E7%9F%B3")
   expect spelling(tab) == "C O R N E L I A"
   expect tab.has_text(css(".notice"), "only the Latin alphabet")
+}
+
+test "the longest phrase can be squeezed from end to end" {
+  set_time_limit(120s)
+  tab = open_tab("/?phrase=Sic transit gloria mundi")
+  start = take_hold(tab, 23)
+  for step in 1..=30 { pull_to(tab, start - 15 * step) }
+  tab.pointer_up()
+  expect reading(tab, "fit") == ["Over a margin", "1533 mm, on a face of 1626"]
 }

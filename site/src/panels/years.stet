@@ -4,7 +4,8 @@ import ../century
 import ../ledger
 import ../rules/commission { order_after }
 import ../rules/rank { Rank }
-import ../rules/weather { gaps_with }
+import ../rules/weather
+import ../wording
 import ../workshop
 
 pub view Timeline() {
@@ -33,7 +34,7 @@ pub view Verdict() {
     <div id="verdict">
       <dt>"Verdict"</dt>
       <dd class="figure good">{Rank.of(survey.score, job.masters_score).title}</dd>
-      <dd>"{gaps_with(:sound, survey).size} of {survey.gaps.size} gaps will last the century"</dd>
+      <dd>{wording.outlook_text(survey)}</dd>
     </div>
     <div id="evenness">
       <dt>"Evenness"</dt>

@@ -4,5 +4,5 @@
 .letter { --shade: #1a120b; --lit: #8d7651 }
 .letter.off-stone { --shade: #7d1d0c; --lit: #f0805a }
 
-/* Two gaps meet above and below a small letter. */
+/* Two gaps meet above and below a small letter or a point. */
 .seam { stroke: #ddd1b4; stroke-width: 1.6 }

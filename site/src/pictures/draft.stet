@@ -30,7 +30,7 @@ pub view Draft(stone: Stone, letters: [Letter], survey: Survey) {
           class.off-stone={not stone.holds(letter)}
           transform="translate({letter.x})"
         >
-          if letter.is_small() { <path class="seam" d="M0 -2V102"/> }
+          if not letter.shape.spans_the_line() { <path class="seam" d="M0 -2V102"/> }
           <Carving shape={letter.shape}/>
         </g>
       }
