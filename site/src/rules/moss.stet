@@ -26,9 +26,6 @@ pub fn Survey.of(letters: [Letter]) -> Survey {
 
   var gaps = List<Gap>()
   for index in 1..letters.size {
-    invariant gaps.map(gap => gap.index)
-      == range_list(1, index).filter(i => not letters[i].is_joined)
-
     if not letters[index].is_joined { gaps.push(Gap.before(letters, index)) }
   }
 

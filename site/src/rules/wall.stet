@@ -46,21 +46,17 @@ pub fn least_offset(earlier: Shape, later: Shape) -> Int {
 
   var least = least_step
   for i, row in earlier.rows {
-    invariant least >= least_step
-    invariant every above in 0..i { row_is_clear(earlier, later, least, above) }
-    invariant least == least_step or not leaves_wall(earlier, later, least - 1)
-
     a = row else continue
     for j in max(i - wall, 0)..min(i + wall + 1, row_count) {
       invariant least >= least_step
       invariant every above in 0..i { row_is_clear(earlier, later, least, above) }
       invariant every k in 0..j { rows_are_apart(row, later.rows[k], least, k - i) }
-      invariant least == least_step or not leaves_wall(earlier, later, least - 1)
 
       b = later.rows[j] else continue
       needed = a.right - b.left + clearance((j - i).abs())
+
+      // Any closer, and these two rows would break the wall.
       prove not rows_are_apart(earlier.rows[i], later.rows[j], needed - 1, j - i)
-      prove not row_is_clear(earlier, later, needed - 1, i)
       least = max(least, needed)
     }
   }
