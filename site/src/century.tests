@@ -125,3 +125,20 @@ test "a single letter fits from the start, and has no gaps to judge" {
   go_to_year(tab, 100)
   expect reading(tab, "verdict") == ["A master's work", "There are no gaps for the weather to find"]
 }
+
+test "a double-click on Carve it doesn't skip to the next stone" {
+  tab = open_set_out("CORNELIA")
+  _ = tab.bounding_box("Carve it")  // This moves the test to a browser that has a layout.
+  tab.double_click("Carve it")
+  expect reading(tab, "verdict")[0] == "A master's work"
+}
+
+test "a complaint about a typed phrase gives way to the story again" {
+  tab = open_set_out("CORNELIA")
+  tab.click("Carve it")
+  go_to_year(tab, 40)
+  tab.click("Set it out")
+  expect said(tab) == "Type a name or a few words first."
+  wait(7s)
+  expect said(tab) == "Moss takes root between the letters."
+}

@@ -51,6 +51,15 @@ task keep_draft {
   ledger.keep_draft(@job, @line)
 }
 
+// There are no moves to clear a notice from a carved stone, and it would hide the story.
+task expire_notice {
+  run while @is_carved and @notice is not none
+  restart on @notice
+
+  await sleep(6s)
+  @notice = none
+}
+
 // Puts a phrase on the bench, or says why it can't and returns false.
 pub fn open(typed: Str) -> Bool {
   drop()
@@ -89,12 +98,8 @@ pub fn nudge(distance: Int, is_shifted: Bool) {
 
 pub fn toggle_size() {
   index = @selected else return
-  make(
-    :reshape(
-      index,
-      if @line.letters[index].is_small() { :full } else { best_tuck(@line.letters, index) },
-    )
-  )
+  is_small = @line.letters[index].is_small()
+  make(:reshape(index, if is_small { :full } else { best_tuck(@line.letters, index) }))
 }
 
 // Moves a small letter down by one height, or up if `steps` is -1.
