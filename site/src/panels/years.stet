@@ -44,16 +44,9 @@ pub view Verdict() {
       </dd>
     </div>
   </dl>
-
-  // These appear where "Carve it" was, so they ignore the second half of a double-click.
   <div class="row">
-    <button class="large" on.click={if event.click_count < 2 { workshop.back_to_work() }}>
-      "Set it again"
-    </button>
-    <button
-      class="primary large"
-      on.click={if event.click_count < 2 { _ = workshop.open(order_after(job.title)) }}
-    >
+    <button class="large" on.click={workshop.back_to_work()}>"Set it again"</button>
+    <button class="primary large" on.click={_ = workshop.open(order_after(job.title))}>
       "Next stone"
     </button>
   </div>
