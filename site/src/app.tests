@@ -60,3 +60,20 @@ test "the page survives being used at random" {
   set_time_limit(120s)
   open_tab(each("/", "/?phrase=Q")).run_random_steps(60)
 }
+
+test "a gauge's bar rises for a wide gap, and hangs for a tight one" {
+  tab = open_tab("/")
+  bars = tab.bounding_boxes(css(".gauge rect"))
+  (wide, tight, tightest, typical) = (bars[0], bars[1], bars[3], bars[6])
+  expect (wide.y + wide.height).is_near(typical.y + typical.height, 0.1) and wide.y < typical.y
+  expect tight.y.is_near(typical.y, 0.1) and tightest.height > tight.height > typical.height
+}
+
+// N's right upright is at 277 + 33, and E's is at 364 - 16.
+test "the margins are drawn at the ends of the face, and a join is offered between its uprights" {
+  tab = open_tab("/")
+  expect tab.attribute(css(".margins"), "d") == "M0 -26V126M554 -26V126"
+  (face, button) = (tab.bounding_box(css(".board")), tab.bounding_box("Join N and E"))
+  units_across = (button.x + button.width / 2.0 - face.x) * 724.0 / face.width - 85.0
+  expect units_across.is_near((310.0 + 348.0) / 2.0, 0.5)
+}

@@ -1,5 +1,5 @@
 import json
-import test_tabs { BrowserTab, css, open_blank_tab, open_tab, role, wait }
+import test_tabs { BoundingBox, BrowserTab, css, open_blank_tab, open_tab, role, wait }
 import ./helpers { drag_letter, letter, middles, reading }
 import ./rules/commission { commission_for }
 import ./rules/tracing { trace_of }
@@ -16,6 +16,7 @@ pub fn open_set_out(title: Str) -> BrowserTab {
 }
 
 fn said(tab: BrowserTab) -> Text { tab.texts(css(".advice")).join("") }
+fn box_of(tab: BrowserTab, index: Int) -> BoundingBox { tab.bounding_boxes(css(".letter"))[index] }
 fn year_shown(tab: BrowserTab) -> Text { tab.texts(css("#year")).join("") }
 fn go_to_year(tab: BrowserTab, year: Int) { tab.type("Years since the carving", "{year}") }
 
@@ -52,6 +53,8 @@ test "moss overruns a wide gap, and frost breaks a tight one" {
   go_to_year(tab, 60)
   expect said(tab).contains("tight gap between O and R")
   expect tab.count(css(".flake")) == 1 and tab.count(css(".overgrowth path")) == 0
+  (flake, o, r) = (tab.bounding_box(css(".flake")), box_of(tab, 1), box_of(tab, 2))
+  expect flake.overlaps(o) and flake.x > o.x and flake.x + flake.width < r.x + r.width
   go_to_year(tab, 90)
   expect said(tab).contains("wide gap between C and O") and tab.count(css(".overgrowth path")) > 0
   go_to_year(tab, 100)

@@ -1,0 +1,14 @@
+import ./rules/inscription { spaced }
+import ./rules/moves { Move, after }
+
+test "the story names the widest and the tightest of the gaps that come to harm" {
+  // BE and EF are widened, and HK and KL are narrowed, the second of each by more.
+  slides: List<Move> = [
+    :slide_rest(0, 100), :slide_rest(1, 60), :slide_rest(2, 150), :slide_rest(6, -50),
+    :slide_rest(7, -120),
+  ]
+  letters = after(spaced("BEFPRHKL", 200), slides).letters
+  survey = Survey.of(letters)
+  expect caption(60, letters, survey).contains("tight gap between K and L")
+  expect caption(90, letters, survey).contains("wide gap between E and F")
+}
