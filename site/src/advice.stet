@@ -9,7 +9,7 @@ import ./wording { area_text, name_of, pair_name }
 
 pub fn next_step(job: Commission, letters: [Letter], survey: Survey) -> Text {
   if length(letters) > job.stone.width {
-    tuck = "double-click one and tuck it into a hollow"
+    tuck = "shrink one with a double-click and tuck it into a hollow"
     ways = if has_a_join_left(letters) { "{tuck}, or join two uprights" } else { "or {tuck}" }
     return "It's too long for the stone. Drag the letters closer, {ways}."
   }
