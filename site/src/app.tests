@@ -23,6 +23,27 @@ test "the figures, the gauges and the flag agree with the moss that's drawn" {
   expect reading(tab, "fit") == ["118 mm too long", "672 mm, on a face of 554"]
 }
 
+test "two gaps are equally far from their median, so the first is flagged" {
+  tab = open_tab("/")
+  tab.type("Your own phrase", "Ben")
+  tab.click("Set it out")
+  expect drawn_areas(tab) == [4467, 5740]
+  expect middles(tab)[0] < drawn_x(tab, "g:has(> .flag)") < middles(tab)[1]
+  expect reading(tab, "worst") == ["“BE” is too tight", "44.7 cm², where 51.0 cm² is typical"]
+  expect tab.texts(css(".gauge")) == ["−12%", "+12%"]
+  expect reading(tab, "evenness")[0] == "75 of 100"
+
+  tab.visit("/?phrase=Mia")
+  expect drawn_areas(tab) == [2664, 4491]
+  expect reading(tab, "worst") == ["“MI” is too tight", "26.6 cm², where 35.8 cm² is typical"]
+  expect reading(tab, "evenness")[0] == "48 of 100"
+}
+
+test "the first pair of any name of three letters is flagged" {
+  tab = open_tab("/?phrase={each("Eva", "Ida", "Ava", "Tom")}")
+  expect middles(tab)[0] < drawn_x(tab, "g:has(> .flag)") < middles(tab)[1]
+}
+
 test "the help lists the keys, which do nothing to the stone while it's open" {
   tab = open_tab("/")
   tab.click(letter(3))

@@ -11,6 +11,12 @@ test "of two gaps that are equally far off, the first is flagged" {
   expect worst_gap([300, 200, 400]) == 1
 }
 
+test "half a square millimeter of the median decides which gap is flagged" {
+  expect worst_gap([3404, 3000, 3001, 2596]) == 3
+  expect worst_gap([3000, 3001]) == 0 and score([3000, 3001]) == 99
+  expect worst_gap([3001, 3000]) == 0 and score([3001, 3000]) == 99
+}
+
 test "nothing is flagged when there's nothing to mend" {
   expect worst_gap([300, 300, 300]) is none
   expect worst_gap([300]) is none
