@@ -13,18 +13,26 @@ pub fn typical_area(areas: [Size]) -> Size {
   (sorted[(sorted.size - 1) / 2] + sorted[sorted.size / 2]) / 2
 }
 
+// Twice the distance from the exact median. Nothing is divided, so nothing can be rounded.
+spec fn off_median(area: Int, areas: [Size]) -> Int {
+  sorted = areas.sorted()
+  ((area - sorted[(areas.size - 1) / 2]) + (area - sorted[areas.size / 2])).abs()
+}
+
 // Finds the gap that's furthest from the typical area, or the first of them if several tie.
 pub fn worst_gap(areas: [Size]) -> Size? {
-  spec typical = typical_area(areas)
   claim if result is some(worst) {
     worst < areas.size
-      and every area in areas { (area - typical).abs() <= (areas[worst] - typical).abs() }
+      and every area in areas { off_median(area, areas) <= off_median(areas[worst], areas) }
+      and every i in 0..worst {
+        off_median(areas[i], areas) < off_median(areas[worst], areas)
+      }
   }
 
   // A gap that's just right is never flagged, and one is flagged whenever any is off.
-  claim if result is some(worst) { areas[worst] != typical }
+  claim if result is some(worst) { off_median(areas[worst], areas) > 0 }
   claim if result is none {
-    every area in areas { area == typical }
+    every area in areas { off_median(area, areas) == 0 }
   }
 
   middle = typical_area(areas)
@@ -36,7 +44,7 @@ pub fn worst_gap(areas: [Size]) -> Size? {
 // area.
 pub fn score(areas: [Size]) -> Percent {
   // Only moss that's perfectly even gets full marks, and it always does.
-  claim (result == 100) == every area in areas { area == typical_area(areas) }
+  claim (result == 100) == every area in areas { off_median(area, areas) == 0 }
 
   typical = typical_area(areas)
   if areas.all(area => area == typical) { return 100 }

@@ -35,3 +35,30 @@ test "the score loses two points for each percent that the average gap is off" {
 
 expect percent_over(500, 400) == 25
 expect percent_over(299, 400) == -25
+
+// These are small, so that ties are common and half a square millimeter shows in a percentage.
+type SmallArea = Size where 1 <= it <= 40
+
+test "wide and tight gaps are judged alike, so swapping them doesn't move the flag" (
+  areas: List<SmallArea>,
+) {
+  expect worst_gap(areas.map(area => Size(area))) == worst_gap(areas.map(area => Size(50 - area)))
+}
+
+test "the gauges and the score go by the exact median, and only their results are rounded" (
+  first: SmallArea,
+  rest: List<SmallArea>,
+) {
+  areas = ([first] + rest).map(area => Size(area))
+  var middle = areas.sorted()
+  while middle.size > 2 { middle = middle[1..middle.size - 1].list() }
+  median = F64(middle.sum()) / F64(middle.size)
+
+  for area in areas {
+    exact = 100.0 * (F64(area) - median) / median
+    expect (F64(percent_over(area, typical_area(areas))) - exact).abs() <= 0.5
+  }
+
+  lost = 200.0 * areas.sum(area => (F64(area) - median).abs()) / (median * F64(areas.size))
+  expect F64(score(areas)) == max(100.0 - lost, 0.0).floor()
+}
