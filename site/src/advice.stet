@@ -19,7 +19,7 @@ pub fn next_step(job: Commission, letters: [Letter], survey: Survey) -> Text {
   }
 
   if Rank.of(survey.score, job.masters_score) != :master and survey.worst_gap() is some(gap) {
-    amount = if gap.area > survey.typical { "much" } else { "little" }
+    amount = if survey.is_wide(gap) { "much" } else { "little" }
     return "It fits. Now even out the moss: there's too {amount} between {pair_name(letters, gap.index)}."
   }
 
@@ -66,8 +66,8 @@ pub fn hint(job: Commission, letters: [Letter]) -> Hint {
     }
   }
 
-  typical = Survey.of(model).typical
-  if typical == 0 {
+  typical = Survey.of(model).typical.square_mm()
+  if typical == 0.0 {
     return Hint { text: "There's nothing more that the master would change." }
   }
 

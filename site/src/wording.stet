@@ -29,7 +29,7 @@ pub fn pair_name(letters: [Letter], index: Int) -> Text {
   "{name_of(letters[index - 1])} and {name_of(letters[index])}"
 }
 
-pub fn area_text(square_mm: Int) -> Text { "{(F64(square_mm) / 100.0).to_fixed(1)} cm²" }
+pub fn area_text(square_mm: F64) -> Text { "{(square_mm / 100.0).to_fixed(1)} cm²" }
 
 pub fn fit_text(stone: Stone, letters: [Letter]) -> Text {
   spare = stone.width - length(letters)
@@ -45,13 +45,14 @@ pub fn fit_text(stone: Stone, letters: [Letter]) -> Text {
 pub fn worst_text(survey: Survey, letters: [Letter]) -> Text {
   gap = survey.worst_gap() else return "None"
   pair = "{letters[gap.index - 1].shape.mark}{letters[gap.index].shape.mark}"
-  if gap.area > survey.typical { "“{pair}” is too wide" } else { "“{pair}” is too tight" }
+  if survey.is_wide(gap) { "“{pair}” is too wide" } else { "“{pair}” is too tight" }
 }
 
 pub fn worst_detail(survey: Survey) -> Text {
   if survey.gaps.is_empty() { return "There are no gaps to judge" }
-  gap = survey.worst_gap() else return "Every gap has {area_text(survey.typical)}"
-  "{area_text(gap.area)}, where {area_text(survey.typical)} is typical"
+  typical = area_text(survey.typical.square_mm())
+  gap = survey.worst_gap() else return "Every gap has {typical}"
+  "{area_text(F64(gap.area))}, where {typical} is typical"
 }
 
 pub fn outlook_text(survey: Survey) -> Text {

@@ -29,6 +29,12 @@ test "nothing in the order book fits by sliding alone, and each can be set evenl
   expect length(squeezed) > job.stone.width
 }
 
+// For these, going by the exact median would choose a setting that's 13 or 21 mm shorter.
+test "a stone keeps the length that its saved drafts were set out on" {
+  expect commission_for("HWADUCP").stone.width == 574
+  expect commission_for("EQTHD Q BY").stone.width == 673
+}
+
 fn check_commission(typed: Str) {
   job = commission_for(typed)
   draft = job.first_draft.letters

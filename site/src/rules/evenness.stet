@@ -2,15 +2,24 @@
 
 pub type Percent = Int where 0 <= it <= 100
 
-// The typical gap is the median, which one wild gap can't drag along with it as it would a mean.
-pub fn typical_area(areas: [Size]) -> Size {
-  // No more than half of the gaps are smaller, and no more than half are larger.
-  claim 2 * areas.count(area => area < result) <= areas.size
-  claim 2 * areas.count(area => area > result) <= areas.size
+// A median can fall halfway between two whole areas, so it's counted in half square millimeters.
+pub data Median { halves: Int } where halves >= 0
 
-  if areas.is_empty() { return 0 }
+pub fn Median.square_mm(self) -> F64 { F64(@halves) / 2.0 }
+pub fn Median.is_exceeded_by(self, area: Size) -> Bool { @halves_over(area) > 0 }
+pub fn Median.rounded_down(self) -> Median { Median { halves: @halves - @halves % 2 } }
+fn Median.halves_over(self, area: Size) -> Int { 2 * Int(area) - @halves }
+
+// The typical gap is the median, which one wild gap can't drag along with it as it would a mean.
+pub fn typical_area(areas: [Size]) -> Median {
+  // No more than half of the gaps are smaller, and no more than half are larger.
+  claim 2 * areas.count(area => 2 * area < result.halves) <= areas.size
+  claim 2 * areas.count(area => 2 * area > result.halves) <= areas.size
+  claim every area in areas { (2 * area - result.halves).abs() == off_median(area, areas) }
+
+  if areas.is_empty() { return Median { halves: 0 } }
   sorted = areas.sorted()
-  (sorted[(sorted.size - 1) / 2] + sorted[sorted.size / 2]) / 2
+  Median { halves: Int(sorted[(sorted.size - 1) / 2]) + sorted[sorted.size / 2] }
 }
 
 // Twice the distance from the exact median. Nothing is divided, so nothing can be rounded.
@@ -37,25 +46,30 @@ pub fn worst_gap(areas: [Size]) -> Size? {
 
   middle = typical_area(areas)
   furthest = try areas.find_max_by(area => miss(area, middle))
-  if areas[furthest] == middle { none } else { furthest }
+  if miss(areas[furthest], middle) == 0 { none } else { furthest }
 }
 
 // The score is 100, less two points for each percent by which the average gap misses the typical
-// area.
+// area. It's rounded down.
 pub fn score(areas: [Size]) -> Percent {
   // Only moss that's perfectly even gets full marks, and it always does.
   claim (result == 100) == every area in areas { off_median(area, areas) == 0 }
 
-  typical = typical_area(areas)
-  if areas.all(area => area == typical) { return 100 }
-  if typical == 0 { return 0 }
+  score_against(areas, typical_area(areas))
+}
+
+pub fn score_against(areas: [Size], typical: Median) -> Percent {
+  if areas.all(area => miss(area, typical) == 0) { return 100 }
+  if typical.halves == 0 { return 0 }
   missed = areas.sum(area => miss(area, typical))
-  max(100 - (200 * missed).ceil_div(typical * areas.size), 0)
+  max(100 - (200 * missed).ceil_div(typical.halves * areas.size), 0)
 }
 
 // How much larger than the typical one a gap is, to the nearest percent. A smaller one is negative.
-pub fn percent_over(area: Size, typical: Size) -> Int {
-  (100.0 * F64(Int(area) - typical) / F64(max(typical, 1))).round().to_int_clamped()
+pub fn percent_over(area: Size, typical: Median) -> Int {
+  // If the typical gap has no moss, the others are measured against one square millimeter.
+  whole = if typical.halves == 0 { 2 } else { typical.halves }
+  (100.0 * F64(typical.halves_over(area)) / F64(whole)).round().to_int_clamped()
 }
 
-fn miss(area: Size, typical: Size) -> Size { (Int(area) - typical).abs() }
+fn miss(area: Size, typical: Median) -> Int { typical.halves_over(area).abs() }

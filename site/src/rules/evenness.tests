@@ -1,6 +1,7 @@
-expect typical_area([900, 100, 200]) == 200
-expect typical_area([400, 100, 9000, 200]) == 300
-expect typical_area([]) == 0
+expect typical_area([900, 100, 200]).square_mm() == 200.0
+expect typical_area([400, 100, 9000, 200]).square_mm() == 300.0
+expect typical_area([3404, 3000, 3001, 2596]).square_mm() == 3000.5
+expect typical_area([]).square_mm() == 0.0
 
 test "the worst gap may be too tight as well as too wide" {
   expect worst_gap([300, 310, 450, 290, 200]) == 2
@@ -15,6 +16,8 @@ test "half a square millimeter of the median decides which gap is flagged" {
   expect worst_gap([3404, 3000, 3001, 2596]) == 3
   expect worst_gap([3000, 3001]) == 0 and score([3000, 3001]) == 99
   expect worst_gap([3001, 3000]) == 0 and score([3001, 3000]) == 99
+  typical = typical_area([3000, 3001])
+  expect typical.is_exceeded_by(3001) and not typical.is_exceeded_by(3000)
 }
 
 test "nothing is flagged when there's nothing to mend" {
@@ -33,8 +36,9 @@ test "the score loses two points for each percent that the average gap is off" {
   expect score([]) == 100
 }
 
-expect percent_over(500, 400) == 25
-expect percent_over(299, 400) == -25
+expect percent_over(500, typical_area([400])) == 25
+expect percent_over(299, typical_area([400])) == -25
+expect percent_over(3, typical_area([0, 0, 3])) == 300
 
 // These are small, so that ties are common and half a square millimeter shows in a percentage.
 type SmallArea = Size where 1 <= it <= 40

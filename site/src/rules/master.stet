@@ -1,5 +1,6 @@
 // The master carver sets out a phrase with a few tucks and joins. Each stone is cut to the length
 // of the master's setting, so there's always a way to make the phrase fit.
+import ./evenness
 import ./inscription { Inscription }
 import ./letter { Letter, left_edge, length }
 import ./moss { Gap, Survey }
@@ -24,9 +25,16 @@ pub fn set_out(plain: Inscription) -> Inscription {
   tucked = with_moves(plain, tucks(plain.letters))
   joined = with_joins(tucked)
   settings = areas_to_try.map(area => evened(joined.letters, area))
-  best = settings.max_by(letters => min(Survey.of(letters).score, good_score))
+  best = settings.max_by(letters => min(merit(letters), good_score))
     else panic("there are no areas to try")
   plain.rearranged(best) else panic("the master broke a rule")
+}
+
+// What the master chooses a setting by. The choice fixes the stone's length, which saved drafts
+// rely on, so this mustn't change. It's the score against a median in whole square millimeters.
+fn merit(letters: [Letter]) -> Int {
+  areas = Survey.of(letters).gaps.map(gap => gap.area)
+  evenness.score_against(areas, evenness.typical_area(areas).rounded_down())
 }
 
 // Makes each move that the rules allow, and skips the rest.

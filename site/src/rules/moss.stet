@@ -1,6 +1,6 @@
 // The moss between the letters. It fills all the stone from one letter's groove to the next,
 // hollows included, between the line's top and its foot.
-import ./evenness { Percent }
+import ./evenness { Median, Percent }
 import ./letter { Letter }
 import ../lettering/shape { Span, capital_height, top_row }
 
@@ -10,7 +10,7 @@ pub type Gap { pub readonly index: Int, pub readonly rows: List<Span>, pub reado
 
 pub type Survey {
   pub readonly gaps: List<Gap>,
-  pub readonly typical: Size,
+  pub readonly typical: Median,
   // This is a position in `gaps`.
   pub readonly worst: Size?,
   pub readonly score: Percent,
@@ -39,6 +39,7 @@ pub fn Survey.of(letters: [Letter]) -> Survey {
 }
 
 pub fn Survey.worst_gap(self) -> read Gap? { @gaps.get(try @worst) }
+pub fn Survey.is_wide(self, gap: Gap) -> Bool { @typical.is_exceeded_by(gap.area) }
 pub fn Survey.percent_over(self, gap: Gap) -> Int { evenness.percent_over(gap.area, @typical) }
 
 pub fn Gap.before(letters: [Letter], index: Int) -> Gap {

@@ -33,7 +33,7 @@ test "joined letters have no gap, and the worst gap is found among the rest" {
   survey = Survey.of(after(spaced("HHHHH"), [:slide_rest(0, 200), :join(1), :slide(4, 50)]).letters)
   expect survey.gaps.map(gap => gap.index) == [2, 3, 4]
   worst = survey.worst_gap() else panic("no gap is flagged")
-  expect worst.index == 4 and worst.area == survey.typical + 5000
+  expect worst.index == 4 and F64(worst.area) == survey.typical.square_mm() + 5000.0
 }
 
 test "a lone letter has no gaps to judge" {
