@@ -1,5 +1,5 @@
 // Reads the page's drawing back, for the page tests.
-import test_tabs { BrowserTab, css }
+import test_tabs { BoundingBox, BrowserTab, css }
 
 fn number_in(text: Str) -> Int { text.to_int() else panic("{text} isn't a number") }
 
@@ -57,4 +57,16 @@ pub fn take_hold(tab: BrowserTab, index: Int, y: Int = 50) -> Int {
 pub fn drag_letter(tab: BrowserTab, index: Int, distance: Int) {
   pull_to(tab, take_hold(tab, index) + distance)
   tab.pointer_up()
+}
+
+// The positions of each two boxes that lie on one another.
+pub fn overlapping(boxes: [BoundingBox]) -> List<(Int, Int)> {
+  var found = List<(Int, Int)>()
+  for j, later in boxes {
+    for i in 0..j {
+      if boxes[i].overlaps(later) { found.push((i, j)) }
+    }
+  }
+
+  found
 }
