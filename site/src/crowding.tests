@@ -1,5 +1,13 @@
-import test_tabs { BrowserTab, css, open_tab }
+import json
+import random
+import test_tabs { BoundingBox, BrowserTab, css, open_blank_tab, open_tab }
 import ./helpers { drag_letter, middles, overlapping }
+import ./pictures/frame { Frame }
+import ./rules/commission { Commission, commission_for }
+import ./rules/inscription { Inscription }
+import ./rules/moss { Survey }
+import ./rules/moves { Move, apply, can_join }
+import ./rules/tracing { trace_of }
 
 with test_tabs
 
@@ -38,4 +46,99 @@ test "letters that are pushed right together keep their figures and buttons apar
   expect overlapping(tab.bounding_boxes(css(".gauge text"))) == []
   expect tab.count(css(".gauge text")) == 5 and tab.is_visible(css(".gauge.worst text"))
   expect overlapping(tab.bounding_boxes(css(".join"))) == []
+}
+
+// Opens the page on a saved draft.
+fn open_draft(job: Commission, line: Inscription, width: Int) -> BrowserTab {
+  tab = open_blank_tab()
+  tab.resize(width, 800)
+  tab.store(
+    :local,
+    "ledger",
+    `{"drafts":{"` + job.title + `":` + json.encode(trace_of(line)) + "}}",
+  )
+  tab.visit("/?phrase={job.title}")
+  expect middles(tab) == line.letters.map(letter => letter.x)
+  tab
+}
+
+// Makes each move that the rules allow.
+fn after_trying(job: Commission, moves: [Move]) -> Inscription {
+  var line = copy job.first_draft
+  for move in moves {
+    line = apply(line, move, job.stone) catch _ { continue }
+  }
+
+  line
+}
+
+fn boxes_of(tab: BrowserTab, selector: Str) -> List<BoundingBox> {
+  if tab.count(css(selector)) == 0 { [] } else { tab.bounding_boxes(css(selector)) }
+}
+
+fn middle_of(box: BoundingBox) -> F64 { box.x + box.width / 2.0 }
+
+fn is_inside(box: BoundingBox, outer: BoundingBox) -> Bool {
+  box.x >= outer.x
+    and box.x + box.width <= outer.x + outer.width
+    and box.y >= outer.y
+    and box.y + box.height <= outer.y + outer.height
+}
+
+fn check_figures(tab: BrowserTab, job: Commission, line: Inscription, width: Int) {
+  (board, survey) = (tab.bounding_box(css(".board")), Survey.of(line.letters))
+  scale = board.width / F64(Frame.around(job.stone).width)
+  (bars, figures) = (boxes_of(tab, ".gauge rect"), boxes_of(tab, ".gauge text"))
+  expect bars.size == survey.gaps.size
+  expect tab.count(css(".gauge.worst text")) == tab.count(css(".flag"))
+  expect overlapping(figures) == []
+
+  // The figures are in the same order as their bars.
+  own_bars = boxes_of(tab, ".gauge:has(text) rect")
+  font_size = if width < 704 { 18.0 } else if line.letters.size > 14 { 16.0 } else { 12.5 }
+  for i, figure in figures {
+    expect is_inside(figure, board) and figure.height >= font_size * scale
+    expect not bars.any(bar => bar.overlaps(figure))
+    off = (middle_of(figure) - middle_of(own_bars[i])).abs()
+    expect off <= own_bars[i].width / 2.0 + 0.5
+    expect bars.all(bar => (middle_of(figure) - middle_of(bar)).abs() >= off - 0.5)
+  }
+}
+
+fn check_buttons(tab: BrowserTab, line: Inscription) {
+  (board, letters) = (tab.bounding_box(css(".board")), line.letters)
+  (buttons, handles) = (boxes_of(tab, ".join"), boxes_of(tab, ".handle"))
+  pairs =
+    List.filled_by(letters.size, i => i).filter(i => letters[i].is_joined or can_join(letters, i))
+  expect buttons.size == pairs.size
+  expect overlapping(buttons) == []
+  for i, button in buttons {
+    expect is_inside(button, board) and button.width > 27.1 and button.height > 27.1
+    expect not handles.any(handle => handle.overlaps(button))
+    (earlier, later) = (handles[pairs[i] - 1], handles[pairs[i]])
+    expect earlier.x <= middle_of(button) <= later.x + later.width
+  }
+}
+
+test "in any window, however the letters stand, each figure and button is clear and by its pair" {
+  set_time_limit(120s)
+  seed = each(0..18)
+  var rng = random.new(seed)
+  marks = ["HIIMNT", "HIIL.,' ", "CLTOAIHEN "][seed % 3].chars.list()
+  phrase = List.filled_by(rng.between(3, 23), _ => "{marks[rng.below(marks.size)]}").join("")
+  job = commission_for("H{phrase}")
+  size = job.first_draft.letters.size
+  moves = List.filled_by(size, _ => {
+    index = rng.below(size)
+    match rng.below(4) {
+      0 => Move.join(index)
+      1 => Move.reshape(index, :low)
+      else => Move.slide(index, rng.between(-400, 400))
+    }
+  })
+
+  (line, width) = (after_trying(job, moves), [390, 480, 703, 704, 1280, 1920][seed / 3])
+  tab = open_draft(job, line, width)
+  check_figures(tab, job, line, width)
+  check_buttons(tab, line)
 }
