@@ -35,6 +35,6 @@ pub view Draft(stone: Stone, letters: [Letter], survey: Survey) {
         </g>
       }
     </g>
-    <Gauges letters={letters} survey={survey}/>
+    <Gauges letters={letters} survey={survey} frame={Frame.around(stone)}/>
   </svg>
 }

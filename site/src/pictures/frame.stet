@@ -1,4 +1,5 @@
 // The part of the scene that's shown. Every layer of the picture uses the inscription's own units.
+import ../lettering/shape { Span }
 import ../rules/stone { Stone }
 
 // The slab goes this far beyond its margins, and above and below the line.
@@ -17,6 +18,7 @@ pub fn Frame.around(stone: Stone) -> Frame {
   Frame { left: -side, width: stone.width + 2 * side }
 }
 
+pub fn Frame.sides(self) -> Span { Span { left: @left, right: @left + @width } }
 pub fn Frame.view_box(self) -> Text { "{@left} {top} {@width} {height}" }
 
 // These place an HTML control over the picture, as percentages of its size.

@@ -1,45 +1,52 @@
 // Under each gap, a bar shows how far its moss is from the typical area. Over the worst is a flag.
-import ./frame { ground, slab_top }
+import ./frame { Frame, slab_top }
+import ./gauge_layout { Print, Reading, caption_box, level, place_figures, readings_of }
+import ../rules/labels { Box }
 import ../rules/letter { Letter }
-import ../rules/moss { Gap, Survey }
-
-const level = ground + 42
-const tallest_bar = 33.0
+import ../rules/moss { Survey }
 
 // A gap that's within this many percent of the typical area looks even.
 const tolerance = 4
 
-pub view Gauges(letters: [Letter], survey: Survey) {
-  first = survey.gaps.first() else return
-  last = survey.gaps.last() else return
-  start = first.middle(letters) - 24
+const narrow_window = "(width < 44rem)"
 
-  <path class="level" d="M{start} {level}H{last.middle(letters) + 24}"/>
-  <text class="caption" x={start - 6} y={level + 4}>"typical"</text>
+var is_narrow = Window.matches_media(narrow_window)
+
+task follow_window {
+  loop {
+    await Window.wait_for(["resize"])
+    @is_narrow = Window.matches_media(narrow_window)
+  }
+}
+
+pub view Gauges(letters: [Letter], survey: Survey, frame: Frame) {
+  readings = readings_of(letters, survey)
+  first = readings.first() else return
+  last = readings.last() else return
+  caption = caption_box(first)
+  print: Print = if @is_narrow { :narrow } else if letters.size > 14 { :far_off } else { :near }
+  figures = place_figures(readings, survey.worst, print, frame)
+
+  <path class="level" d="M{first.middle - 24} {level}H{last.middle + 24}"/>
+  <text class="caption" x={caption.middle + caption.half_width} y={level + 4}>"typical"</text>
   for i, gap in survey.gaps key gap.index {
-    <g transform="translate({gap.middle(letters)})">
-      <Gauge
-        percent={survey.percent_over(gap)}
-        is_worst={survey.worst == i}
-        is_far_off={letters.size > 14}
-      />
+    <g transform="translate({readings[i].middle})">
+      <Gauge reading={readings[i]} figure={figures[i]} print={print} is_worst={survey.worst == i}/>
       if survey.worst == i { <Flag/> }
     </g>
   }
 }
 
-view Gauge(percent: Int, is_worst: Bool, is_far_off: Bool) {
-  // Small misses are drawn to scale, and large ones are squeezed to fit.
-  rise = (tallest_bar * (F64(percent) / tallest_bar).tanh()).round().to_int_clamped()
+view Gauge(reading: Reading, figure: Box?, print: Print, is_worst: Bool) {
+  bar = reading.bar()
 
-  <g
-    class="gauge"
-    class.even={percent.abs() <= tolerance}
-    class.worst={is_worst}
-    class.far-off={is_far_off}
-  >
-    <rect x="-9" y={level - max(rise, 0) - 1} width="18" height={rise.abs() + 2} rx="1"/>
-    <text y={level + max(-rise, 0) + 18}>"{signed(percent)}%"</text>
+  <g class="gauge" class.even={reading.percent.abs() <= tolerance} class.worst={is_worst}>
+    <rect x={-bar.half_width} y={bar.top} width={2 * bar.half_width} height={bar.height} rx="1"/>
+    if figure is some(box) {
+      <text x={box.middle - bar.middle} y={box.top + print.ascent} font-size={print.size}>
+        {reading.text()}
+      </text>
+    }
   </g>
 }
 
@@ -49,8 +56,4 @@ view Flag() {
     <path d="M0 -46h58l-8 10l8 10h-58zM-4.5 47h9l-4.5 9z"/>
     <text x="7" y="-32">"worst"</text>
   </g>
-}
-
-fn signed(n: Int) -> Text {
-  if n > 0 { "+{n}" } else if n < 0 { "−{-n}" } else { "0" }
 }

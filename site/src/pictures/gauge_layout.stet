@@ -1,0 +1,96 @@
+// Where each gauge's bar and figure go.
+import ./frame { Frame, ground }
+import ../rules/labels { Box, choices_for, settle }
+import ../rules/letter { Letter }
+import ../rules/moss { Survey }
+
+pub const level = ground + 42
+const tallest_bar = 33
+const bar_half_width = 9
+
+// A figure's baseline is this far under its bar, unless that place is taken.
+const usual_drop = 17
+
+// The highest that a figure's box can start, with its digits still against the earth.
+const highest_top = ground - 5
+
+// A figure may go this far sideways, which leaves even the shortest in line with its bar.
+const leeway = 18
+
+// The heights that a crowded figure tries are this far apart.
+const step = 4
+
+// Where the whole picture is small, its numbers have to be larger.
+pub table Print | size: F64 | ascent: Int | height: Int {
+  near          | 12.5      | 12          | 16
+  far_off       | 16.0      | 15          | 20
+  narrow        | 18.0      | 17          | 22
+}
+
+pub data Reading { middle: Int, percent: Int }
+
+pub fn readings_of(letters: [Letter], survey: Survey) -> List<Reading> {
+  survey.gaps.map(gap => Reading { middle: gap.middle(letters), percent: survey.percent_over(gap) })
+}
+
+pub fn Reading.text(self) -> Text {
+  if @percent > 0 { "+{@percent}%" } else if @percent < 0 { "−{-@percent}%" } else { "0%" }
+}
+
+pub fn Reading.bar(self) -> Box {
+  // Small misses are drawn to scale, and large ones are squeezed to fit.
+  tallest = F64(tallest_bar)
+  rise = (tallest * (F64(@percent) / tallest).tanh()).round().to_int_clamped()
+  Box {
+    middle: @middle,
+    half_width: bar_half_width,
+    top: level - max(rise, 0) - 1,
+    height: rise.abs() + 2,
+  }
+}
+
+// The word "typical", to the left of the first bar.
+pub fn caption_box(first: Reading) -> Box {
+  Box { middle: first.middle - 54, half_width: 24, top: level - 9, height: 17 }
+}
+
+// A figure stays under its bar or over it. This is none for one that has no room.
+pub fn place_figures(readings: [Reading], worst: Int?, print: Print, frame: Frame) -> List<Box?> {
+  first = readings.first() else return []
+  bars = readings.map(reading => reading.bar())
+  homes = readings.map(reading => home_of(reading, print))
+  choices = List.filled_by(homes.size, i => {
+    choices_for(i, homes, other_tops(bars[i], print), leeway, frame.sides())
+  })
+
+  settle(choices, obstacles: bars + [caption_box(first)], favored: worst)
+}
+
+fn home_of(reading: Reading, print: Print) -> Box {
+  bar = reading.bar()
+
+  // The widths are Arial's, in ems, and leave a space between two figures.
+  ems = 0.35 + reading.text().chars.list().sum(c => if c == '%' { 0.89 } else { 0.57 })
+  Box {
+    middle: bar.middle,
+    half_width: (print.size * ems / 2.0).ceil().to_int_clamped(),
+    top: top_under(bar.top + bar.height, print),
+    height: print.height,
+  }
+}
+
+fn top_under(bar_foot: Int, print: Print) -> Int { bar_foot + usual_drop - print.ascent }
+
+// The nearest to the bar come first. The lowest is under every bar, so the flagged pair's figure,
+// which chooses first, always has a place.
+fn other_tops(bar: Box, print: Print) -> List<Int> {
+  (under, over) = (top_under(bar.top + bar.height, print), bar.top - print.height)
+  lowest = top_under(level + tallest_bar + 1, print)
+  var tops = List<Int>()
+  for distance in 0..tallest_bar + step by step {
+    if over - distance >= highest_top { tops.push(over - distance) }
+    if under + distance < lowest { tops.push(min(under + distance + step, lowest)) }
+  }
+
+  tops
+}

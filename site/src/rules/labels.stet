@@ -1,0 +1,137 @@
+// Finds room for what's drawn beside the pairs of letters, so that none of it lies on the rest.
+import ../lettering/shape { Span }
+
+pub data Box { middle: Int, half_width: Int, top: Int, height: Int }
+
+pub fn Box.overlaps(self, other: Box) -> Bool {
+  (@middle - other.middle).abs() < @half_width + other.half_width
+    and @top < other.top + other.height
+    and other.top < @top + @height
+}
+
+// Gives each label the first of its choices that's clear. They choose in order, after `favored`,
+// and then move aside for any that found no place.
+pub fn settle(choices: [List<Box>], obstacles: [Box] = [], favored: Int? = none) -> List<Box?> {
+  claim result.size == choices.size
+  claim every i, place in result {
+    if place is some(box) {
+      choices[i].has(box) and is_clear(box, obstacles)
+    } else {
+      // A label is left out only if each of its choices is taken.
+      every box in choices[i] { not is_clear(box, obstacles) or lies_on_any(box, result) }
+    }
+  }
+
+  // No label lies on another.
+  claim every i, place in result {
+    every j, other in result {
+      if i != j and place is some(a) and other is some(b) { are_apart(a, b) }
+    }
+  }
+
+  // The favored label never loses its place to another.
+  claim if favored is some(i) and result[i] is none {
+    every box in choices[i] { not is_clear(box, obstacles) }
+  }
+
+  var places = List<Box?>.filled(choices.size, none)
+  if favored is some(i) { places[i] = first_clear(choices[i], obstacles, places) }
+  fill(edit places, choices, obstacles)
+  for i in 0..choices.size {
+    if places[i] is none { make_room(edit places, i, choices, obstacles) }
+  }
+
+  // One that moved aside may have freed a place.
+  fill(edit places, choices, obstacles)
+  places
+}
+
+fn fill(edit places: [Box?], choices: [List<Box>], obstacles: [Box]) {
+  for i in 0..choices.size {
+    if places[i] is none { places[i] = first_clear(choices[i], obstacles, places) }
+  }
+}
+
+// Gives a label one of its choices after all, if those that are in the way can go elsewhere.
+fn make_room(edit places: List<Box?>, index: Int, choices: [List<Box>], obstacles: [Box]) {
+  for box in choices[index] {
+    if obstacles.any(obstacle => box.overlaps(obstacle)) { continue }
+    if moved_aside(places, index, box, choices, obstacles) is some(moved) {
+      places = moved
+      return
+    }
+  }
+}
+
+fn moved_aside(
+  places: [Box?],
+  index: Int,
+  box: Box,
+  choices: [List<Box>],
+  obstacles: [Box],
+) -> List<Box?>? {
+  var moved =
+    places.map(place => if place is some(other) and box.overlaps(other) { none } else { place })
+  moved[index] = box
+  for i in 0..places.size {
+    if places[i] is not none and moved[i] is none {
+      moved[i] = some(try first_clear(choices[i], obstacles, moved))
+    }
+  }
+
+  moved
+}
+
+spec fn are_apart(a: Box, b: Box) -> Bool {
+  a.middle + a.half_width <= b.middle - b.half_width
+    or b.middle + b.half_width <= a.middle - a.half_width
+    or a.top + a.height <= b.top
+    or b.top + b.height <= a.top
+}
+
+spec fn is_clear(box: Box, obstacles: [Box]) -> Bool {
+  every obstacle in obstacles { are_apart(box, obstacle) }
+}
+
+spec fn lies_on_any(box: Box, places: [Box?]) -> Bool {
+  any place in places { place is some(other) and not are_apart(box, other) }
+}
+
+fn first_clear(choices: [Box], obstacles: [Box], places: [Box?]) -> Box? {
+  for box in choices {
+    is_taken = obstacles.any(obstacle => box.overlaps(obstacle))
+      or places.any(place => place is some(other) and box.overlaps(other))
+    if not is_taken { return box }
+  }
+
+  none
+}
+
+// Where one label may go, with the best first. `homes` has where each would be if it were alone.
+// It tries its own height and then each of `tops`, and goes sideways by up to `leeway`, though
+// never so far that it's nearer to another's home. At either end it's kept inside `bounds`.
+pub fn choices_for(index: Int, homes: [Box], tops: [Int], leeway: Int, bounds: Span) -> List<Box> {
+  home = homes[index]
+  middles = List
+    .filled_by(2 * leeway + 1, i => home.middle - leeway + i)
+    .filter(x => homes.all(other => (x - home.middle).abs() <= (x - other.middle).abs()))
+    .map(x => x.clamp(bounds.left + home.half_width, bounds.right - home.half_width))
+
+  push = push_on(home, homes)
+  aim = if push.abs() <= leeway { home.middle + push } else { home.middle }
+  var choices = middles.sorted_by(x => (x - aim).abs()).map(middle => Box { ..home, middle })
+  centered = middles.sorted_by(x => (x - home.middle).abs())
+  for top in tops {
+    for middle in centered { choices.push(Box { ..home, middle, top }) }
+  }
+
+  choices
+}
+
+// Two labels that meet each give way by half, so that neither strays far.
+fn push_on(home: Box, homes: [Box]) -> Int {
+  homes.filter(other => home.overlaps(other)).sum(other => {
+    apart = home.middle - other.middle
+    apart.sign() * (home.half_width + other.half_width - apart.abs()).ceil_div(2)
+  })
+}
