@@ -1,36 +1,37 @@
 // A button under each pair of letters that can share an upright, or that already does.
 import icons { Icon }
+import page
 import ../wording
 import ../pictures/frame { Frame }
-import ../rules/letter { Letter }
-import ../rules/moves { can_join }
+import ./join_layout { place_buttons }
 import ../workshop
 
-const level = 122
-
 pub view Joins() {
+  // A button keeps its size in pixels, so this is its width as a share of the picture's.
+  var share = 0.0
+
+  task measure {
+    await page.watch_rect(".button-ruler", found => if found is some(ruler) and ruler.width > 0.0 {
+      @share = ruler.height / ruler.width
+    })
+  }
+
   (letters, picture) = (workshop.line.letters, Frame.around(workshop.job.stone))
 
-  for index, letter in letters key index {
-    if not (letter.is_joined or can_join(letters, index)) { continue }
-    label = "{if letter.is_joined { "Part" } else { "Join" }} {wording.pair_name(letters, index)}"
+  <div class="button-ruler"></div>
+  for (index, box) in place_buttons(letters, @share * F64(picture.width), picture) key index {
+    is_joined = letters[index].is_joined
+    label = "{if is_joined { "Part" } else { "Join" }} {wording.pair_name(letters, index)}"
     <button
       class="join"
-      class.joined={letter.is_joined}
+      class.joined={is_joined}
       aria-label={label}
       data-tip={label}
-      style.left="{picture.across(between_uprights(letters[index - 1], letter))}%"
-      style.top="{frame.down(level)}%"
+      style.left="{picture.across(box.middle)}%"
+      style.top="{frame.down(box.top)}%"
       on.click={workshop.toggle_join(index)}
     >
-      <Icon name={if letter.is_joined { icons.unlink_2 } else { icons.link_2 }}/>
+      <Icon name={if is_joined { icons.unlink_2 } else { icons.link_2 }}/>
     </button>
   }
-}
-
-// An I that isn't joined yet lists no upright, but its stem is at its middle.
-fn between_uprights(earlier: Letter, later: Letter) -> Int {
-  from = earlier.x + (earlier.shape.right_upright else 0)
-  to = later.x + (later.shape.left_upright else 0)
-  (from + to) / 2
 }
