@@ -36,7 +36,10 @@ pub fn place_buttons(letters: [Letter], diameter: F64, frame: Frame) -> List<(In
   // own.
   rows_above = List.filled_by(pairs.size, row => top_row - 2 * half_width * (row + 1))
   places = settle(
-    List.filled_by(pairs.size, i => choices_for(i, homes, rows_above, leeway, frame.sides()))
+    List.filled_by(
+      pairs.size,
+      i => choices_for(i, homes, rows_above, leeway, frame.sides(), must_show: true),
+    )
   )
   List.filled_by(pairs.size, i => (pairs[i], places[i] else panic("a button has no row")))
 }

@@ -60,7 +60,7 @@ pub fn place_figures(readings: [Reading], worst: Int?, print: Print, frame: Fram
   bars = readings.map(reading => reading.bar())
   homes = readings.map(reading => home_of(reading, print))
   choices = List.filled_by(homes.size, i => {
-    choices_for(i, homes, other_tops(bars[i], print), leeway, frame.sides())
+    choices_for(i, homes, other_tops(bars[i], print), leeway, frame.sides(), must_show: worst == i)
   })
 
   settle(choices, obstacles: bars + [caption_box(first)], favored: worst)

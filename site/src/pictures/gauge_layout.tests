@@ -70,3 +70,9 @@ test "a figure at either end is kept inside the picture" {
   figures = placed([reading(-185, -85), reading(785, -85)])
   expect figures.map(figure => figure?.middle) == [-200 + 27, 800 - 27]
 }
+
+test "the end of the picture pushes no figure under another's bar, but the flagged one still shows" {
+  readings = [reading(773, -60), reading(783, -70)]
+  expect placed(readings, worst: 0).map(figure => figure?.middle) == [773, none]
+  expect placed(readings, worst: 1).all(figure => figure is not none)
+}

@@ -108,15 +108,18 @@ fn first_clear(choices: [Box], obstacles: [Box], places: [Box?]) -> Box? {
 }
 
 // Where one label may go, with the best first. `homes` has where each would be if it were alone.
-// It tries its own height and then each of `tops`, and goes sideways by up to `leeway`, though
-// never so far that it's nearer to another's home. At either end it's kept inside `bounds`.
-pub fn choices_for(index: Int, homes: [Box], tops: [Int], leeway: Int, bounds: Span) -> List<Box> {
+// It tries its own height and then each of `tops`. It goes sideways by up to `leeway`, but stays
+// inside `bounds`, and is never nearer to another's home. If that leaves nowhere, one that
+// `must_show` goes just inside the bounds.
+pub fn choices_for(index: Int, homes: [Box], tops: [Int], leeway: Int, bounds: Span, must_show: Bool) -> List<Box> {
   home = homes[index]
-  middles = List
-    .filled_by(2 * leeway + 1, i => home.middle - leeway + i)
-    .filter(x => homes.all(other => (x - home.middle).abs() <= (x - other.middle).abs()))
-    .map(x => x.clamp(bounds.left + home.half_width, bounds.right - home.half_width))
+  (least, most) = (bounds.left + home.half_width, bounds.right - home.half_width)
+  var middles = List<Int>()
+  for x in max(home.middle - leeway, least)..=min(home.middle + leeway, most) {
+    if homes.all(other => (x - home.middle).abs() <= (x - other.middle).abs()) { middles.push(x) }
+  }
 
+  if middles.is_empty() and must_show { middles.push(home.middle.clamp(least, most)) }
   push = push_on(home, homes)
   aim = if push.abs() <= leeway { home.middle + push } else { home.middle }
   var choices = middles.sorted_by(x => (x - aim).abs()).map(middle => Box { ..home, middle })
