@@ -38,6 +38,8 @@ pub fn settle(choices: [List<Box>], obstacles: [Box] = [], favored: Int? = none)
   if favored is some(i) { places[i] = first_clear(choices[i], obstacles, places) }
   fill(edit places, choices, obstacles)
   for i in 0..choices.size {
+    invariant is_sound(places, choices, obstacles)
+
     if places[i] is none { make_room(edit places, i, choices, obstacles) }
   }
 
@@ -47,6 +49,14 @@ pub fn settle(choices: [List<Box>], obstacles: [Box] = [], favored: Int? = none)
 }
 
 fn fill(edit places: [Box?], choices: [List<Box>], obstacles: [Box]) {
+  proved require is_sound(places, choices, obstacles)
+  claim is_sound(places, choices, obstacles) and keeps_all(old places, places)
+  claim every i, place in places {
+    if place is none {
+      every box in choices[i] { not is_clear(box, obstacles) or lies_on_any(box, places) }
+    }
+  }
+
   for i in 0..choices.size {
     if places[i] is none { places[i] = first_clear(choices[i], obstacles, places) }
   }
@@ -54,6 +64,9 @@ fn fill(edit places: [Box?], choices: [List<Box>], obstacles: [Box]) {
 
 // Gives a label one of its choices after all, if those that are in the way can go elsewhere.
 fn make_room(edit places: List<Box?>, index: Int, choices: [List<Box>], obstacles: [Box]) {
+  proved require is_sound(places, choices, obstacles)
+  claim is_sound(places, choices, obstacles) and keeps_all(old places, places)
+
   for box in choices[index] {
     if obstacles.any(obstacle => box.overlaps(obstacle)) { continue }
     if moved_aside(places, index, box, choices, obstacles) is some(moved) {
@@ -82,6 +95,20 @@ fn moved_aside(
   moved
 }
 
+spec fn is_sound(places: [Box?], choices: [List<Box>], obstacles: [Box]) -> Bool {
+  places.size == choices.size and every i, place in places {
+    if place is some(a) {
+      choices[i].has(a) and is_clear(a, obstacles) and every j, other in places {
+        if i != j and other is some(b) { are_apart(a, b) }
+      }
+    }
+  }
+}
+
+spec fn keeps_all(before: [Box?], after: [Box?]) -> Bool {
+  every i, place in before { place is none or after[i] is not none }
+}
+
 spec fn are_apart(a: Box, b: Box) -> Bool {
   a.middle + a.half_width <= b.middle - b.half_width
     or b.middle + b.half_width <= a.middle - a.half_width
@@ -98,20 +125,45 @@ spec fn lies_on_any(box: Box, places: [Box?]) -> Bool {
 }
 
 fn first_clear(choices: [Box], obstacles: [Box], places: [Box?]) -> Box? {
+  claim if result is some(box) {
+    choices.has(box) and is_clear(box, obstacles) and not lies_on_any(box, places)
+  } else {
+    every box in choices { not is_clear(box, obstacles) or lies_on_any(box, places) }
+  }
+
+  // One choice is much like the next, so what was in the way of the last is tried first.
+  var in_the_way: Box? = none
   for box in choices {
-    is_taken = obstacles.any(obstacle => box.overlaps(obstacle))
-      or places.any(place => place is some(other) and box.overlaps(other))
-    if not is_taken { return box }
+    invariant if in_the_way is some(other) { obstacles.has(other) or places.has(some(other)) }
+
+    if in_the_way is some(other) and box.overlaps(other) { continue }
+    in_the_way = first_under(box, obstacles, places)
+    if in_the_way is none { return box }
   }
 
   none
+}
+
+fn first_under(box: Box, obstacles: [Box], places: [Box?]) -> Box? {
+  for place in places {
+    if place is some(other) and box.overlaps(other) { return other }
+  }
+
+  obstacles.first_where(obstacle => box.overlaps(obstacle))
 }
 
 // Where one label may go, with the best first. `homes` has where each would be if it were alone.
 // It tries its own height and then each of `tops`. It goes sideways by up to `leeway`, but stays
 // inside `bounds`, and is never nearer to another's home. If that leaves nowhere, one that
 // `must_show` goes just inside the bounds.
-pub fn choices_for(index: Int, homes: [Box], tops: [Int], leeway: Int, bounds: Span, must_show: Bool) -> List<Box> {
+pub fn choices_for(
+  index: Int,
+  homes: [Box],
+  tops: [Int],
+  leeway: Int,
+  bounds: Span,
+  must_show: Bool,
+) -> List<Box> {
   home = homes[index]
   (least, most) = (bounds.left + home.half_width, bounds.right - home.half_width)
   var middles = List<Int>()
