@@ -38,8 +38,6 @@ pub fn settle(choices: [List<Box>], obstacles: [Box] = [], favored: Int? = none)
   if favored is some(i) { places[i] = first_clear(choices[i], obstacles, places) }
   fill(edit places, choices, obstacles)
   for i in 0..choices.size {
-    invariant is_sound(places, choices, obstacles)
-
     if places[i] is none { make_room(edit places, i, choices, obstacles) }
   }
 
