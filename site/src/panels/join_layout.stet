@@ -18,6 +18,11 @@ const leeway = 14
 // Each button's box, with the index of the later letter of its pair. None is ever left out: if
 // there's no room under the line, a button goes over it. `diameter` is in the picture's units.
 pub fn place_buttons(letters: [Letter], diameter: F64, frame: Frame) -> List<(Int, Box)> {
+  // No button lies on another.
+  claim every j in 0..result.size {
+    every i in 0..j { not result[i].1.overlaps(result[j].1) }
+  }
+
   var pairs = List<Int>()
   for index, letter in letters {
     if letter.is_joined or can_join(letters, index) { pairs.push(index) }

@@ -56,6 +56,20 @@ pub fn caption_box(first: Reading) -> Box {
 
 // A figure stays under its bar or over it. This is none for one that has no room.
 pub fn place_figures(readings: [Reading], worst: Int?, print: Print, frame: Frame) -> List<Box?> {
+  // No figure lies on another.
+  claim every j, later in result {
+    every i in 0..j {
+      if result[i] is some(a) and later is some(b) { not a.overlaps(b) }
+    }
+  }
+
+  // Nor does one lie on a bar.
+  claim every figure in result {
+    if figure is some(box) {
+      every reading in readings { not box.overlaps(reading.bar()) }
+    }
+  }
+
   first = readings.first() else return []
   bars = readings.map(reading => reading.bar())
   homes = readings.map(reading => home_of(reading, print))
