@@ -43,6 +43,18 @@ pub fn fit_text(stone: Stone, letters: [Letter]) -> Text {
 }
 
 pub fn worst_text(survey: Survey, letters: [Letter]) -> Text {
+  claim if survey.worst is some(at) {
+    gap = survey.gaps[at]
+    pair = "“{letters[gap.index - 1].shape.mark}{letters[gap.index].shape.mark}”"
+    if 2 * gap.area > survey.twice_typical() {
+      result == "{pair} is too wide"
+    } else {
+      2 * gap.area < survey.twice_typical() and result == "{pair} is too tight"
+    }
+  } else {
+    result == "None"
+  }
+
   gap = survey.worst_gap() else return "None"
   pair = "{letters[gap.index - 1].shape.mark}{letters[gap.index].shape.mark}"
   if survey.is_wide(gap) { "“{pair}” is too wide" } else { "“{pair}” is too tight" }

@@ -1,5 +1,6 @@
 // Where each gauge's bar and figure go.
 import ./frame { Frame, ground }
+import ../rules/evenness { is_gauge }
 import ../rules/labels { Box, choices_for, settle }
 import ../rules/letter { Letter }
 import ../rules/moss { Survey }
@@ -30,6 +31,11 @@ pub table Print | size: F64 | ascent: Int | height: Int {
 pub data Reading { middle: Int, percent: Int }
 
 pub fn readings_of(letters: [Letter], survey: Survey) -> List<Reading> {
+  claim result.size == survey.gaps.size
+  claim every i, gap in survey.gaps {
+    is_gauge(result[i].percent, gap.area, survey.twice_typical())
+  }
+
   survey.gaps.map(gap => Reading { middle: gap.middle(letters), percent: survey.percent_over(gap) })
 }
 

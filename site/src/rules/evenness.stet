@@ -16,10 +16,18 @@ pub fn typical_area(areas: [Size]) -> Median {
   claim 2 * areas.count(area => 2 * area < result.halves) <= areas.size
   claim 2 * areas.count(area => 2 * area > result.halves) <= areas.size
   claim every area in areas { (2 * area - result.halves).abs() == off_median(area, areas) }
+  claim result.halves == twice_median(areas)
 
   if areas.is_empty() { return Median { halves: 0 } }
   sorted = areas.sorted()
   Median { halves: Int(sorted[(sorted.size - 1) / 2]) + sorted[sorted.size / 2] }
+}
+
+// The sum of the middle two areas, or of the middle one and itself.
+pub spec fn twice_median(areas: [Size]) -> Int {
+  if areas.is_empty() { return 0 }
+  sorted = areas.sorted()
+  sorted[(areas.size - 1) / 2] + sorted[areas.size / 2]
 }
 
 // Twice the distance from the exact median. Nothing is divided, so nothing can be rounded.
@@ -55,6 +63,12 @@ pub fn score(areas: [Size]) -> Percent {
   // Only moss that's perfectly even gets full marks, and it always does.
   claim (result == 100) == every area in areas { off_median(area, areas) == 0 }
 
+  // The points that are lost are 200 * missed / whole, rounded up, or else all of them.
+  spec missed = areas.sum(area => (2 * area - twice_median(areas)).abs())
+  spec whole = twice_median(areas) * areas.size
+  claim if result > 0 { 200 * missed <= (100 - result) * whole }
+  claim if result < 100 { 200 * missed > (99 - result) * whole }
+
   score_against(areas, typical_area(areas))
 }
 
@@ -67,9 +81,20 @@ pub fn score_against(areas: [Size], typical: Median) -> Percent {
 
 // How much larger than the typical one a gap is, to the nearest percent. A smaller one is negative.
 pub fn percent_over(area: Size, typical: Median) -> Int {
+  claim is_gauge(result, area, typical.halves)
+
   // If the typical gap has no moss, the others are measured against one square millimeter.
   whole = if typical.halves == 0 { 2 } else { typical.halves }
-  (100.0 * F64(typical.halves_over(area)) / F64(whole)).round().to_int_clamped()
+  percent = (200 * miss(area, typical) + whole) / (2 * whole)
+  if typical.is_exceeded_by(area) { percent } else { -percent }
+}
+
+// Whether a gap's gauge shows this percent. It's within half a percent of the truth, and an exact
+// half goes away from zero.
+pub spec fn is_gauge(percent: Int, area: Int, halves: Int) -> Bool {
+  whole = if halves == 0 { 2 } else { halves }
+  error = 2 * percent * whole - 200 * (2 * area - halves)
+  if 2 * area > halves { -whole < error <= whole } else { -whole <= error < whole }
 }
 
 fn miss(area: Size, typical: Median) -> Int { typical.halves_over(area).abs() }

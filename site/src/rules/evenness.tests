@@ -40,6 +40,12 @@ expect percent_over(500, typical_area([400])) == 25
 expect percent_over(299, typical_area([400])) == -25
 expect percent_over(3, typical_area([0, 0, 3])) == 300
 
+test "half a percent is rounded away from zero" {
+  expect [231, 230, 170, 169].map(area => percent_over(Size(area), typical_area([200])))
+    == [16, 15, -15, -16]
+  expect [2309, 1691].map(area => percent_over(Size(area), typical_area([2000]))) == [15, -15]
+}
+
 // These are small, so that ties are common and half a square millimeter shows in a percentage.
 type SmallArea = Size where 1 <= it <= 40
 

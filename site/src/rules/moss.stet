@@ -1,6 +1,6 @@
 // The moss between the letters. It fills all the stone from one letter's groove to the next,
 // hollows included, between the line's top and its foot.
-import ./evenness { Median, Percent }
+import ./evenness { Median, Percent, is_gauge, twice_median }
 import ./letter { Letter }
 import ../lettering/shape { Span, capital_height, top_row }
 
@@ -38,9 +38,28 @@ pub fn Survey.of(letters: [Letter]) -> Survey {
   }
 }
 
-pub fn Survey.worst_gap(self) -> read Gap? { @gaps.get(try @worst) }
-pub fn Survey.is_wide(self, gap: Gap) -> Bool { @typical.is_exceeded_by(gap.area) }
-pub fn Survey.percent_over(self, gap: Gap) -> Int { evenness.percent_over(gap.area, @typical) }
+pub spec fn Survey.twice_typical(self) -> Int { twice_median(@gaps.map(gap => gap.area)) }
+
+pub fn Survey.worst_gap(self) -> read Gap? {
+  claim if @worst is some(at) { identical(result, some(@gaps[at])) } else { result is none }
+
+  @gaps.get(try @worst)
+}
+
+pub fn Survey.is_wide(self, gap: Gap) -> Bool {
+  claim result == (2 * gap.area > @twice_typical())
+
+  @typical.is_exceeded_by(gap.area)
+}
+
+pub fn Survey.percent_over(self, gap: Gap) -> Int {
+  claim is_gauge(result, gap.area, @twice_typical())
+
+  // A gauge never points the wrong way.
+  claim if @is_wide(gap) { result >= 0 } else { result <= 0 }
+
+  evenness.percent_over(gap.area, @typical)
+}
 
 pub fn Gap.before(letters: [Letter], index: Int) -> Gap {
   require 0 < index < letters.size

@@ -10,11 +10,23 @@ const safe_miss = 15
 pub type Fate = sound | overgrown | crumbled
 
 pub fn fate_of(gap: Gap, survey: Survey) -> Fate {
+  claim (result == :overgrown) == (survey.percent_over(gap) > 15)
+  claim (result == :crumbled) == (survey.percent_over(gap) < -15)
+
+  // Whatever the gauge shows, a gap within 15% of the typical area is safe, and one 16% off isn't.
+  spec typical = survey.twice_typical()
+  claim if 85 * typical <= 200 * gap.area <= 115 * typical { result == :sound }
+  claim if 200 * gap.area >= 116 * typical and gap.area > 0 { result == :overgrown }
+  claim if 200 * gap.area <= 84 * typical and typical > 0 { result == :crumbled }
+
   percent = survey.percent_over(gap)
   if percent > safe_miss { :overgrown } else if percent < -safe_miss { :crumbled } else { :sound }
 }
 
 pub fn gaps_with(fate: Fate, survey: Survey) -> List<Gap> {
+  claim every gap in survey.gaps { result.has(gap) == (fate_of(gap, survey) == fate) }
+  claim result.size == survey.gaps.count(gap => fate_of(gap, survey) == fate)
+
   survey.gaps.filter(gap => fate_of(gap, survey) == fate)
 }
 

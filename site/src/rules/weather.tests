@@ -14,3 +14,10 @@ test "a gap comes to harm once it's more than 15% off" {
   expect gaps_with(:overgrown, well_off).map(gap => gap.index) == [2]
   expect gaps_with(:crumbled, well_off).map(gap => gap.index) == [3]
 }
+
+// The typical gap is 3964 here, so 6 units is 15.1% of it.
+test "a gap whose gauge shows exactly 15% is still sound" {
+  survey = Survey.of(after(spaced("IIIIII", 53), [:slide_rest(0, 100), :slide(2, 6)]).letters)
+  expect survey.gaps.map(gap => survey.percent_over(gap)) == [0, 15, -15, 0, 0]
+  expect gaps_with(:sound, survey).size == 5
+}
