@@ -48,8 +48,11 @@ pub type Shape {
 }
   claim @rows.size == row_count
   claim every row in @rows {
-    if row is some(span) { @left <= span.left and span.right <= @right }
+    if row is some(span) { @left <= span.left <= span.right <= @right }
   }
+  // Some row reaches each side.
+  claim any row in @rows { row?.left == @left }
+  claim any row in @rows { row?.right == @right }
   // A small letter's uprights are too short to share.
   claim if @form.is_small { @left_upright is none and @right_upright is none }
 
@@ -104,7 +107,11 @@ fn extent(rows: [Span?]) -> (Int, Int) {
     if row is some(span) { result.0 <= span.left and span.right <= result.1 }
   }
 
-  var left = 0, right = 0
+  claim any row in rows { row?.left == result.0 }
+  claim any row in rows { row?.right == result.1 }
+
+  some(some(first)) = rows.first_where(row => row is not none) else panic("a design has no grooves")
+  var left = first.left, right = first.right
   for row in rows {
     span = row else continue
     (left, right) = (min(left, span.left), max(right, span.right))
@@ -115,6 +122,7 @@ fn extent(rows: [Span?]) -> (Int, Int) {
 
 fn rows_of(strokes: [Stroke]) -> List<Span?> {
   claim result.size == row_count
+  claim run_left_to_right(result)
 
   var rows = List<Span?>.filled(row_count, none)
   for stroke in strokes {
@@ -129,14 +137,22 @@ fn rows_of(strokes: [Stroke]) -> List<Span?> {
 
 // Widens each row that an edge crosses. It rounds outward, so a groove never pokes out of its rows.
 fn cover_edge(edit rows: [Span?], a: Point, b: Point) {
+  claim if run_left_to_right(old rows) { run_left_to_right(rows) }
+
   (upper, lower) = if a.y <= b.y { (a, b) } else { (b, a) }
   if lower.y - upper.y < 0.000001 { return }
   for y in upper.y.floor().to_int_clamped()..lower.y.ceil().to_int_clamped() {
     (entry, exit) = (x_at(upper, lower, F64(y)), x_at(upper, lower, F64(y + 1)))
     left = min(entry, exit).floor().to_int_clamped()
-    right = max(entry, exit).ceil().to_int_clamped()
+    right = max(entry, exit).ceil().to_int_clamped(low: left)
     known = rows[y - top_row] else Span { left, right }
     rows[y - top_row] = Span { left: min(left, known.left), right: max(right, known.right) }
+  }
+}
+
+spec fn run_left_to_right(rows: [Span?]) -> Bool {
+  every row in rows {
+    if row is some(span) { span.left <= span.right }
   }
 }
 

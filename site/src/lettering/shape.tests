@@ -48,3 +48,13 @@ test "every corner of every groove is inside its shape's rows" (form: Form) {
     }
   }
 }
+
+test "a shape is no wider than its grooves, rounded outward, and its middle is between them" {
+  form = each(Form.all)
+  for mark in all_marks.chars {
+    shape = Shape.of(mark, form) else continue
+    xs = shape.strokes.flat_map(stroke => stroke.outline()).map(point => point.x)
+    expect xs.any(x => x < F64(shape.left + 1)) and xs.any(x => x > F64(shape.right - 1))
+    expect (shape.left + shape.right).abs() <= 1 and shape.left < 0 < shape.right
+  }
+}

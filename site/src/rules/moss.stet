@@ -23,10 +23,28 @@ pub type Survey {
 pub fn Survey.of(letters: [Letter]) -> Survey {
   claim result.gaps.map(gap => gap.index)
     == range_list(1, letters.size).filter(index => not letters[index].is_joined)
+  claim every gap in result.gaps {
+    fills_its_gap(gap, letters) and lies_on_no_letter(gap, letters)
+  }
+
+  // No stone is counted in two gaps.
+  claim every j, later in result.gaps {
+    every i in 0..j { is_wholly_before(result.gaps[i], later) }
+  }
 
   var gaps = List<Gap>()
   for index in 1..letters.size {
+    invariant every j, gap in gaps {
+      0 < gap.index < index and every i in 0..j { gaps[i].index < gap.index }
+    }
+
     if not letters[index].is_joined { gaps.push(Gap.before(letters, index)) }
+  }
+
+  prove every j, later in gaps {
+    every i in 0..j { is_wholly_before(gaps[i], later) }
+  } by {
+    gaps_are_apart(gaps[i], later, letters)
   }
 
   areas = gaps.map(gap => gap.area)
@@ -65,12 +83,7 @@ pub fn Gap.before(letters: [Letter], index: Int) -> Gap {
   require 0 < index < letters.size
 
   claim result.index == index
-
-  // Moss never lies on a letter.
-  claim result.rows.size == capital_height
-  claim every y, span in result.rows {
-    every letter in letters { is_off(span, letter, y) }
-  }
+  claim fills_its_gap(result, letters) and lies_on_no_letter(result, letters)
 
   rows = List.filled_by(capital_height, y => span_at(letters, index, y))
   Gap { index, rows, area: rows.sum(span => span.right - span.left) }
@@ -80,6 +93,63 @@ pub fn Gap.before(letters: [Letter], index: Int) -> Gap {
 pub fn Gap.middle(self, letters: [Letter]) -> Int {
   if @area == 0 { return (letters[@index - 1].x + letters[@index].x) / 2 }
   @rows.sum(span => (span.right - span.left) * (span.right + span.left)) / (2 * @area)
+}
+
+// A square millimeter has moss if it's between the letters before the gap and those after it, and
+// only then.
+spec fn fills_its_gap(gap: Gap, letters: [Letter]) -> Bool {
+  gap.rows.size == capital_height
+    and every y, span in gap.rows { fills_row(span, letters, gap.index, y) }
+}
+
+spec fn fills_row(moss: Span, letters: [Letter], index: Int, y: Int) -> Bool {
+  moss.left <= moss.right and every x: Int {
+    (moss.left <= x < moss.right) == every i, letter in letters {
+      if i < index { is_past(x, y, letter) } else { is_short_of(x, y, letter) }
+    }
+  }
+}
+
+// These are about the square from x to x + 1. Where a letter has no groove, its middle counts.
+spec fn is_past(x: Int, y: Int, letter: Letter) -> Bool {
+  x >= letter.x + (letter.shape.rows[y - top_row]?.right else 0)
+}
+
+spec fn is_short_of(x: Int, y: Int, letter: Letter) -> Bool {
+  x + 1 <= letter.x + (letter.shape.rows[y - top_row]?.left else 0)
+}
+
+spec fn lies_on_no_letter(gap: Gap, letters: [Letter]) -> Bool {
+  every y, span in gap.rows {
+    every letter in letters { is_off(span, letter, y) }
+  }
+}
+
+spec fn is_wholly_before(earlier: Gap, later: Gap) -> Bool {
+  every y in 0..capital_height {
+    (a, b) = (earlier.rows[y], later.rows[y])
+    a.left == a.right or b.left == b.right or a.right <= b.left
+  }
+}
+
+// The letter that ends one gap lies between it and every later one.
+proof fn gaps_are_apart(earlier: Gap, later: Gap, letters: [Letter]) {
+  require 0 < earlier.index < later.index < letters.size
+  require fills_its_gap(earlier, letters) and fills_its_gap(later, letters)
+  claim is_wholly_before(earlier, later)
+
+  prove every y in 0..capital_height {
+    (a, b) = (earlier.rows[y], later.rows[y])
+    if a.left < a.right and b.left < b.right { a.right <= b.left }
+  } by {
+    prove if earlier.rows[y].left < earlier.rows[y].right {
+      is_short_of(earlier.rows[y].right - 1, y, letters[earlier.index])
+    }
+
+    prove if later.rows[y].left < later.rows[y].right {
+      is_past(later.rows[y].left, y, letters[earlier.index])
+    }
+  }
 }
 
 spec fn is_off(moss: Span, letter: Letter, y: Int) -> Bool {
@@ -92,7 +162,7 @@ spec fn is_off(moss: Span, letter: Letter, y: Int) -> Bool {
 // It looks past the pair itself, since a large letter may reach over or under a small one.
 fn span_at(letters: [Letter], index: Int, y: Int) -> Span {
   require 0 < index < letters.size and 0 <= y < capital_height
-  claim result.left <= result.right
+  claim fills_row(result, letters, index, y)
   claim every letter in letters { is_off(result, letter, y) }
 
   var left = banks(letters[index - 1], y).right, right = banks(letters[index], y).left

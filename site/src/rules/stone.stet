@@ -5,21 +5,25 @@ import ../lettering/shape { Span }
 // past either margin, by as much as `overhang`.
 pub data Stone { width: Int, overhang: Int }
 
-pub fn Stone.holds(self, letter: Letter) -> Bool { letter.left() >= 0 and letter.right() <= @width }
+pub fn Stone.holds(self, letter: Letter) -> Bool {
+  claim result == is_between(letter, 0, @width)
 
+  letter.left() >= 0 and letter.right() <= @width
+}
+
+// A line fits if no part of any letter is off the face, and only then.
 pub fn Stone.fits(self, letters: [Letter]) -> Bool {
-  // No part of any letter is off the face.
-  claim if result {
-    every letter in letters {
-      every row in letter.shape.rows {
-        if row is some(span) {
-          letter.x + span.left >= 0 and letter.x + span.right <= @width
-        }
-      }
-    }
-  }
+  claim result == every letter in letters { is_between(letter, 0, @width) }
 
   letters.all(letter => @holds(letter))
+}
+
+pub spec fn is_between(letter: Letter, left: Int, right: Int) -> Bool {
+  every row in letter.shape.rows {
+    if row is some(span) {
+      letter.x + span.left >= left and letter.x + span.right <= right
+    }
+  }
 }
 
 pub fn Stone.reach(self) -> Span { Span { left: -@overhang, right: @width + @overhang } }
