@@ -55,12 +55,35 @@ pub type Shape {
   claim any row in @rows { row?.right == @right }
   // A small letter's uprights are too short to share.
   claim if @form.is_small { @left_upright is none and @right_upright is none }
+  claim comes_in(@mark, @form)
+  claim (@left_upright is not none) == (joins_leftward(@mark) and @form == form_to_join(@mark))
+  claim (@right_upright is not none) == (joins_rightward(@mark) and @form == form_to_join(@mark))
+  // A lone stem is at the middle, and any other upright is well off to its side.
+  claim if @left_upright is some(x) { if is_one_stem(@mark) { x == 0 } else { x <= -8 } }
+  claim if @right_upright is some(x) { if is_one_stem(@mark) { x == 0 } else { x >= 8 } }
+
+pub spec fn joins_leftward(mark: Char) -> Bool {
+  mark is 'B' | 'D' | 'E' | 'F' | 'H' | 'I' | 'K' | 'L' | 'M' | 'N' | 'P' | 'R' | 'T'
+}
+
+pub spec fn joins_rightward(mark: Char) -> Bool { mark is 'H' | 'I' | 'M' | 'N' | 'T' | 'U' }
+pub spec fn is_one_stem(mark: Char) -> Bool { mark is 'I' | 'T' }
+pub spec fn form_to_join(mark: Char) -> Form { if mark == 'I' { :tall } else { :full } }
+
+pub spec fn comes_in(mark: Char, form: Form) -> Bool {
+  match form {
+    :full => mark is 'A'..='Z' | '0'..='9' | '&' | '.' | ',' | '\'' | ':' | '-' | '!' | '?' | '·'
+    :tall => mark == 'I'
+    :high | :middle | :low => mark is 'A'..='Z' | '0'..='9'
+  }
+}
 
 pub fn can_carve(mark: Char) -> Bool { design(mark, :full) is not none }
 
 // This is none for a mark that the carver doesn't know, or that doesn't come in this form.
 pub fn Shape.of(mark: Char, form: Form) -> Shape? {
   claim if result is some(shape) { shape.mark == mark and shape.form == form }
+  claim (result is not none) == comes_in(mark, form)
 
   drawn = try design(mark, form)
   scale = if form.is_small { small_scale } else { 1.0 }
@@ -69,18 +92,8 @@ pub fn Shape.of(mark: Char, form: Form) -> Shape? {
     drawn.map(stroke => stroke.placed(scale, Point { x: -F64(middle) * scale, y: form.drop }))
   rows = rows_of(strokes)
   (left, right) = extent(rows)
-  can_join = form == if mark == 'I' { Form.tall } else { Form.full }
-  (left_upright, right_upright) = if can_join { capitals.uprights(mark) } else { (none, none) }
-  Shape {
-    mark,
-    form,
-    strokes,
-    rows,
-    left,
-    right,
-    left_upright: left_upright.map(x => x - middle),
-    right_upright: right_upright.map(x => x - middle),
-  }
+  (left_upright, right_upright) = uprights_of(mark, form)
+  Shape { mark, form, strokes, rows, left, right, left_upright, right_upright }
 }
 
 // A small letter doesn't, and nor does most punctuation.
@@ -100,6 +113,21 @@ fn design(mark: Char, form: Form) -> List<Stroke>? {
 fn middle_of(strokes: [Stroke]) -> Int {
   xs = strokes.flat_map(stroke => stroke.outline()).map(point => point.x)
   (((xs.min() else 0.0) + (xs.max() else 0.0)) / 2.0).round().to_int_clamped()
+}
+
+// From A to Z. The build measures these, so proofs can read them, as they can't a drawing's floats.
+const capitals_uprights: List<(Int?, Int?)> =
+  "ABCDEFGHIJKLMNOPQRSTUVWXYZ".chars.list().map(measure_uprights)
+
+fn measure_uprights(mark: Char) -> (Int?, Int?) {
+  middle = middle_of(design(mark, :tall) else design(mark, :full) else panic("there's no {mark}"))
+  (left, right) = capitals.uprights(mark)
+  (left.map(x => x - middle), right.map(x => x - middle))
+}
+
+fn uprights_of(mark: Char, form: Form) -> (Int?, Int?) {
+  can_join = mark is 'A'..='Z' and form == if mark == 'I' { Form.tall } else { Form.full }
+  if can_join { capitals_uprights[Int(mark) - Int('A')] } else { (none, none) }
 }
 
 fn extent(rows: [Span?]) -> (Int, Int) {

@@ -28,6 +28,25 @@ test "letters may overlap only where they're joined, upright on upright" {
   expect not is_accepted([joined(letter_at('H', 0))])
 }
 
+test "an I is tall if it's joined on either side, and only then" {
+  expect is_accepted([letter_at('H', 0), joined(letter_at('I', 31, :tall))])
+  expect is_accepted([letter_at('I', 0, :tall), joined(letter_at('H', 31))])
+  expect not is_accepted([letter_at('H', 0), joined(letter_at('I', 31))])
+  expect not is_accepted([letter_at('H', 0), letter_at('I', 200, :tall)])
+}
+
+test "no three letters share one stem" {
+  stem = each(letter_at('I', 0, :tall), letter_at('T', 0))
+  for before in "HMNU".chars {
+    for behind in "BDEFHKLMNPR".chars {
+      first = letter_at(before, -(joined_offset(letter_at(before, 0), stem) else 0))
+      last = joined(letter_at(behind, joined_offset(stem, letter_at(behind, 0)) else 0))
+      expect is_accepted([first, joined(stem)]) and is_accepted([stem, last])
+      expect not is_accepted([first, joined(stem), last])
+    }
+  }
+}
+
 test "two T's can't meet over the small letter between them" {
   (first, small) = (letter_at('T', 0), letter_at('I', 38, :low))
   expect is_accepted([first, small, letter_at('T', 77)])

@@ -10,7 +10,12 @@ pub fn Letter.of(mark: Char, x: Int, form: Form = :full) -> Letter? {
 
 pub fn Letter.left(self) -> Int { @x + @shape.left }
 pub fn Letter.right(self) -> Int { @x + @shape.right }
-pub fn Letter.is_small(self) -> Bool { @shape.form.is_small }
+
+pub fn Letter.is_small(self) -> Bool {
+  claim result == (@shape.form is :high | :middle | :low)
+
+  @shape.form.is_small
+}
 
 // The same letter in the same place, if it comes in that form.
 pub fn Letter.in_form(self, form: Form) -> Letter? {

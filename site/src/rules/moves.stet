@@ -1,5 +1,7 @@
 // What a carver can do to an inscription. Each move gives a new one, or says why it can't be made.
-import ./inscription { Inscription, joined_offset, most_small, spells_the_same }
+import ./inscription {
+  Inscription, is_joined_at, joined_offset, most_small, shares_a_stem, spells_the_same,
+}
 import ./letter { Letter }
 import ./pushing { Run, confine, group_of, make_way, shift }
 import ./stone { Stone }
@@ -23,6 +25,7 @@ pub table Refusal | reason: Str {
   stem_taken      | "That upright is shared already."
   small_join      | "A small letter's upright is too short to share."
   joined          | "Part this letter from its neighbor before you make it small."
+  not_joined      | "Only an I that's joined stands tall."
   not_a_letter    | "Only letters and digits can be made small."
   beside_small    | "Two small letters can't stand side by side."
   too_many_small  | "Only one letter in four may be small. Restore another one first."
@@ -59,6 +62,7 @@ fn slide(edit letters: [Letter], run: Run, distance: Int) -> Run {
 
 fn reshape(edit letters: [Letter], index: Int, form: Form) -> Run fails Refusal {
   if shares_a_stem(letters, index) { fail Refusal.joined }
+  if form == :tall { fail Refusal.not_joined }
   letters[index] = letters[index].in_form(form) else fail Refusal.not_a_letter
   if form.is_small {
     if is_small_at(letters, index - 1) or is_small_at(letters, index + 1) {
@@ -138,8 +142,3 @@ fn ready_to_join(letter: Letter) -> Letter { letter.in_form(:tall) else letter }
 
 fn has_one_stem(letter: Letter) -> Bool { letter.shape.left_upright == letter.shape.right_upright }
 fn is_small_at(letters: [Letter], index: Int) -> Bool { letters.get(index)?.is_small() else false }
-fn is_joined_at(letters: [Letter], index: Int) -> Bool { letters.get(index)?.is_joined else false }
-
-fn shares_a_stem(letters: [Letter], index: Int) -> Bool {
-  is_joined_at(letters, index) or is_joined_at(letters, index + 1)
-}

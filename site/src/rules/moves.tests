@@ -62,6 +62,7 @@ test "these are all the pairs of capitals that can be joined" {
 test "an I stands tall for as long as it's joined" {
   expect forms(after(spaced("NI"), [:join(1)])) == [:full, :tall]
   expect forms(after(spaced("NI"), [:join(1), :part(1)])) == [:full, :full]
+  expect after(spaced("NI"), [:reshape(1, :tall)]) fails Refusal.not_joined
 }
 
 test "a join that can't be made says why" {

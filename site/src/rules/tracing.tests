@@ -13,3 +13,10 @@ test "a tracing that breaks a rule, or is out of sight, isn't used" {
   expect restore(job, places.map(place => Place { ..place, x: place.x + 500 })) is none
   expect restore(job, places.map(place => Place { ..place, form: :tall })) is none
 }
+
+test "a saved I is tall if it's joined, and only then" {
+  job = commission_for("Lia")
+  var places = trace_of(job.first_draft)
+  places[1].form = :tall
+  expect restore(job, places) is none
+}

@@ -10,6 +10,7 @@ pub const least_step = 8
 // Whether `later` is wholly to the right of `earlier` wherever their rows are close, with a wall of
 // stone between them. `offset` is the distance from one's middle to the other's.
 pub spec fn leaves_wall(earlier: Shape, later: Shape, offset: Int) -> Bool {
+  opaque
   every i in 0..row_count { row_is_clear(earlier, later, offset, i) }
 }
 
@@ -22,13 +23,13 @@ spec fn row_is_clear(earlier: Shape, later: Shape, offset: Int, i: Int) -> Bool 
 spec fn rows_are_apart(earlier: Span?, later: Span?, offset: Int, rows_down: Int) -> Bool {
   a = earlier else return true
   b = later else return true
-  rows_down.abs() > wall or is_wall(offset + b.left - a.right, max(rows_down.abs() - 1, 0))
+  rows_down.abs() > 5 or is_wall(offset + b.left - a.right, max(rows_down.abs() - 1, 0))
 }
 
 // Whether two corners that are this far across and down from each other have a wall between them.
 spec fn is_wall(across: Int, down: Int) -> Bool {
   opaque
-  across > 0 and across * across + down * down >= wall * wall
+  across > 0 and across * across + down * down >= 5 * 5
 }
 
 pub fn has_room(earlier: Shape, later: Shape, offset: Int) -> Bool {
