@@ -59,8 +59,12 @@ pub type Shape {
   claim (@left_upright is not none) == (joins_leftward(@mark) and @form == form_to_join(@mark))
   claim (@right_upright is not none) == (joins_rightward(@mark) and @form == form_to_join(@mark))
   // A lone stem is at the middle, and any other upright is well off to its side.
-  claim if @left_upright is some(x) { if is_one_stem(@mark) { x == 0 } else { x <= -8 } }
-  claim if @right_upright is some(x) { if is_one_stem(@mark) { x == 0 } else { x >= 8 } }
+  claim if @left_upright is some(x) {
+    if is_one_stem(@mark) { x == 0 } else { x <= -8 }
+  }
+  claim if @right_upright is some(x) {
+    if is_one_stem(@mark) { x == 0 } else { x >= 8 }
+  }
 
 pub spec fn joins_leftward(mark: Char) -> Bool {
   mark is 'B' | 'D' | 'E' | 'F' | 'H' | 'I' | 'K' | 'L' | 'M' | 'N' | 'P' | 'R' | 'T'
@@ -68,7 +72,10 @@ pub spec fn joins_leftward(mark: Char) -> Bool {
 
 pub spec fn joins_rightward(mark: Char) -> Bool { mark is 'H' | 'I' | 'M' | 'N' | 'T' | 'U' }
 pub spec fn is_one_stem(mark: Char) -> Bool { mark is 'I' | 'T' }
-pub spec fn form_to_join(mark: Char) -> Form { if mark == 'I' { :tall } else { :full } }
+
+pub spec fn form_to_join(mark: Char) -> Form {
+  if mark == 'I' { :tall } else { :full }
+}
 
 pub spec fn comes_in(mark: Char, form: Form) -> Bool {
   match form {

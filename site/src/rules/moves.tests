@@ -98,9 +98,9 @@ test "a small letter slides right into a C, and pushes it away when it grows aga
   expect grown.letters[1].x == 310 and grown.letters[0].x < 230
 }
 
-type Whim = slide(i16) | slide_rest(i16) | reshape(Form) | join | part
+pub type Whim = slide(i16) | slide_rest(i16) | reshape(Form) | join | part
 
-fn move_for(whim: Whim, index: Int) -> Move {
+pub fn move_for(whim: Whim, index: Int) -> Move {
   match whim {
     :slide(distance) => :slide(index, Int(distance))
     :slide_rest(distance) => :slide_rest(index, Int(distance))

@@ -18,6 +18,13 @@ pub fn Stone.fits(self, letters: [Letter]) -> Bool {
   letters.all(letter => @holds(letter))
 }
 
+pub fn Stone.keeps_in_sight(self, letters: [Letter]) -> Bool {
+  claim result == every letter in letters { is_between(letter, -@overhang, @width + @overhang) }
+
+  reach = @reach()
+  letters.all(letter => letter.left() >= reach.left and letter.right() <= reach.right)
+}
+
 pub spec fn is_between(letter: Letter, left: Int, right: Int) -> Bool {
   every row in letter.shape.rows {
     if row is some(span) {

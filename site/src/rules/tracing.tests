@@ -1,4 +1,5 @@
 import ./commission { commission_for }
+import ./moves { Whim, apply, move_for }
 
 test "a setting with tucks and joins comes back as it was" {
   job = commission_for("Valentina")
@@ -14,9 +15,33 @@ test "a tracing that breaks a rule, or is out of sight, isn't used" {
   expect restore(job, places.map(place => Place { ..place, form: :tall })) is none
 }
 
+test "a tracing may touch either edge of what's in sight, and go no further" {
+  job = commission_for("I")
+  (left, right) = (-job.stone.overhang + 14, job.stone.width + job.stone.overhang - 14)
+  for x in [left - 1, left, right, right + 1] {
+    restored = restore(job, [Place { x: i32(x), form: :full, is_joined: false }])
+    expect (restored is not none) == (left <= x <= right)
+  }
+}
+
 test "a saved I is tall if it's joined, and only then" {
   job = commission_for("Lia")
   var places = trace_of(job.first_draft)
   places[1].form = :tall
   expect restore(job, places) is none
+}
+
+test "whatever moves were made, the draft comes back as it was" (
+  whims: List<(u8, Whim)>,
+  word: u8,
+) {
+  job = commission_for(["Minith", "Hi, Q", "II"][Int(word) % 3])
+  var line = copy job.first_draft
+  for (index, whim) in whims {
+    line = apply(line, move_for(whim, Int(index) % line.letters.size), job.stone) catch _ {
+      continue
+    }
+
+    expect restore(job, trace_of(line)) == line
+  }
 }
