@@ -25,7 +25,7 @@ spec fn is_in_reading_order(letters: [Letter]) -> Bool {
   }
 }
 
-spec fn joins_only_uprights(letters: [Letter]) -> Bool {
+pub spec fn joins_only_uprights(letters: [Letter]) -> Bool {
   every j in 0..letters.size {
     if letters[j].is_joined { j > 0 and share_an_upright(letters[j - 1], letters[j]) }
   }
@@ -51,7 +51,7 @@ spec fn uprights_coincide(earlier: Letter, later: Letter) -> Bool {
     and earlier.x + a == later.x + b
 }
 
-spec fn has_only_joined_tall_letters(letters: [Letter]) -> Bool {
+pub spec fn has_only_joined_tall_letters(letters: [Letter]) -> Bool {
   every i, letter in letters {
     if letter.shape.form == :tall { letter.shape.mark == 'I' and is_in_a_join(letters, i) }
   }
@@ -73,7 +73,7 @@ spec fn leaves_every_wall(letters: [Letter]) -> Bool {
 
 // Shrinking every letter would make any phrase fit. And two small letters side by side could be
 // stacked, which would hide their order.
-spec fn has_few_small_letters(letters: [Letter]) -> Bool {
+pub spec fn has_few_small_letters(letters: [Letter]) -> Bool {
   4 * letters.count(letter => letter.is_small()) <= letters.size + 3
     and every j in 1..letters.size { not (letters[j - 1].is_small() and letters[j].is_small()) }
 }
@@ -158,7 +158,7 @@ pub fn joined_offset(earlier: Letter, later: Letter) -> Int? {
 
 fn follows(earlier: Letter, later: Letter) -> Bool {
   claim result
-    == if later.is_joined { share_an_upright(earlier, later) } else { are_clear(earlier, later) }
+    == if later.is_joined { share_an_upright(earlier, later) } else { leave_room(earlier, later) }
   claim if result { later.x - earlier.x >= 8 }
 
   if later.is_joined {
@@ -168,7 +168,7 @@ fn follows(earlier: Letter, later: Letter) -> Bool {
   }
 }
 
-pub spec fn are_clear(earlier: Letter, later: Letter) -> Bool {
+spec fn leave_room(earlier: Letter, later: Letter) -> Bool {
   later.x - earlier.x >= 8
     and leaves_wall(earlier.shape.value, later.shape.value, later.x - earlier.x)
 }

@@ -24,12 +24,14 @@ pub fn Letter.in_form(self, form: Form) -> Letter? {
 
 pub fn left_edge(letters: [Letter]) -> Int {
   claim every letter in letters { result <= letter.x + letter.shape.left }
+  claim letters.is_empty() or any letter in letters { result == letter.x + letter.shape.left }
 
   letters.map(letter => letter.left()).min() else 0
 }
 
 pub fn right_edge(letters: [Letter]) -> Int {
   claim every letter in letters { result >= letter.x + letter.shape.right }
+  claim letters.is_empty() or any letter in letters { result == letter.x + letter.shape.right }
 
   letters.map(letter => letter.right()).max() else 0
 }

@@ -1,12 +1,19 @@
 // What a carver can do to an inscription. Each move gives a new one, or says why it can't be made.
 import ./inscription {
-  Inscription, is_joined_at, joined_offset, most_small, shares_a_stem, spells_the_same,
+  Inscription, is_in_a_join, is_joined_at, joined_offset, keeps_the_rules, most_small,
+  shares_a_stem, spells_the_same,
 }
 import ./letter { Letter }
+import ./move_specs { is_as_asked, may_join, may_reshape, slides_well }
 import ./pushing { Run, confine, group_of, make_way, shift }
-import ./stone { Stone }
+import ./pushing_specs {
+  are_clear, are_one, is_alike, is_on_the_way, is_shifted, is_slid, is_spaced, is_within,
+}
+import ./stone { Stone, are_between }
 import ./wall { least_offset }
-import ../lettering/shape { Form }
+import ../lettering/shape { Form, Span }
+
+part proofs/moves
 
 // A letter that has just been parted from its neighbor stands this far beyond the wall.
 const parting_room = 12
@@ -35,6 +42,36 @@ pub table Refusal | reason: Str {
 pub fn apply(line: Inscription, move: Move, stone: Stone) -> Inscription fails Refusal {
   // No move adds, drops, changes or swaps a letter.
   claim if succeeds { spells_the_same(result, line) }
+  claim if succeeds { is_as_asked(line.letters, move, result.letters) }
+
+  // A move is refused only where the rules say so.
+  claim match move {
+    :slide(_, _) | :slide_rest(_, _) | :part(_) => succeeds
+    :reshape(index, form) => succeeds == may_reshape(line.letters, index, form)
+    :join(index) => if not may_join(line.letters, index) {
+      fails
+    } else {
+      // In a chain of three or more, the outer letters may come too close.
+      succeeds
+        or (fails :crowded
+          and (is_in_a_join(line.letters, index - 1) or is_in_a_join(line.letters, index)))
+    }
+  }
+
+  claim if move is :slide(index, distance) | :slide_rest(index, distance)
+      and stone.keeps_in_sight(line.letters)
+      and succeeds {
+    group = group_of(line.letters, index)
+    held = if move is :slide(_, _) { group } else { Run { ..group, end: line.letters.size } }
+    slides_well(line.letters, result.letters, held, distance, stone.stops(line.letters))
+  }
+
+  // No slide spoils a line that fits.
+  claim if move is :slide(_, _) | :slide_rest(_, _)
+      and are_between(line.letters, 0, stone.width)
+      and succeeds {
+    are_between(result.letters, 0, stone.width)
+  }
 
   var letters = copy line.letters
   changed = match move {
@@ -45,9 +82,23 @@ pub fn apply(line: Inscription, move: Move, stone: Stone) -> Inscription fails R
     :part(index) => part(edit letters, index)
   }
 
+  stops = stone.stops(line.letters)
+  spec asked = letters
   make_way(edit letters, changed)
-  confine(edit letters, stone.stops(line.letters))
+  spec pushed = letters
+  confine(edit letters, stops)
+  spec stopped = letters
   confine(edit letters, stone.reach())
+
+  proof spacing_is_enough(asked, letters)
+  proof if move is :slide(_, distance) | :slide_rest(_, distance) {
+    sliding_keeps_groups(line.letters, asked)
+    if is_within(line.letters, stops) {
+      pushes_make_a_slide(line.letters, asked, pushed, stopped, changed, distance, stops)
+      nothing_moves(stopped, letters, stone.reach())
+    }
+  }
+
   line.rearranged(letters) else fail Refusal.crowded
 }
 
@@ -56,11 +107,19 @@ fn rest_from(letters: [Letter], index: Int) -> Run {
 }
 
 fn slide(edit letters: [Letter], run: Run, distance: Int) -> Run {
+  claim result == run and is_shifted(old letters, letters, run, distance)
+
   shift(edit letters[run.first..run.end], distance)
   run
 }
 
 fn reshape(edit letters: [Letter], index: Int, form: Form) -> Run fails Refusal {
+  proved require keeps_the_rules(letters)
+  claim succeeds == may_reshape(old letters, index, form)
+  claim if succeeds {
+    is_as_asked(old letters, :reshape(index, form), letters) and needs_only_spacing(letters)
+  }
+
   if shares_a_stem(letters, index) { fail Refusal.joined }
   if form == :tall { fail Refusal.not_joined }
   letters[index] = letters[index].in_form(form) else fail Refusal.not_a_letter
@@ -78,14 +137,32 @@ fn reshape(edit letters: [Letter], index: Int, form: Form) -> Run fails Refusal 
 }
 
 fn join(edit letters: [Letter], index: Int) -> Run fails Refusal {
+  proved require keeps_the_rules(letters)
+  claim succeeds == may_join(old letters, index)
+  claim if succeeds { is_as_asked(old letters, :join(index), letters) }
+  claim if succeeds
+      and not is_in_a_join(old letters, index - 1)
+      and not is_in_a_join(old letters, index) {
+    needs_only_spacing(letters)
+  }
+
   offset = offset_to_join(letters, index)
-  for edit letter in letters[index - 1..index + 1] { letter = ready_to_join(letter) }
+  letters[index - 1] = ready_to_join(letters[index - 1])
+  letters[index] = ready_to_join(letters[index])
   letters[index].is_joined = true
   set_offset(edit letters, index, offset)
+  proof same_small_letters(old letters, letters)
   group_of(letters, index)
 }
 
 fn offset_to_join(letters: [Letter], index: Int) -> Int fails Refusal {
+  claim succeeds == may_join(letters, index)
+  claim if succeeds {
+    result
+      == (letters[index - 1].shape.right_upright else 0)
+        - (letters[index].shape.left_upright else 0)
+  }
+
   if not 0 < index < letters.size { fail Refusal.no_uprights }
   if is_small_at(letters, index - 1) or is_small_at(letters, index) { fail Refusal.small_join }
   (earlier, later) = (ready_to_join(letters[index - 1]), ready_to_join(letters[index]))
@@ -100,19 +177,30 @@ fn offset_to_join(letters: [Letter], index: Int) -> Int fails Refusal {
 }
 
 fn part(edit letters: [Letter], index: Int) -> Run {
+  proved require keeps_the_rules(letters)
+  claim is_as_asked(old letters, :part(index), letters) and needs_only_spacing(letters)
+
   if not letters[index].is_joined { return group_of(letters, index) }
   letters[index].is_joined = false
-  for i in index - 1..=index {
-    if not shares_a_stem(letters, i) { letters[i] = letters[i].in_form(:full) else continue }
-  }
-
+  if not shares_a_stem(letters, index - 1) { letters[index - 1] = at_full_size(letters[index - 1]) }
+  if not shares_a_stem(letters, index) { letters[index] = at_full_size(letters[index]) }
   closest = least_offset(letters[index - 1].shape.value, letters[index].shape.value)
   set_offset(edit letters, index, closest + parting_room)
+  proof same_small_letters(old letters, letters)
   group_of(letters, index - 1)
 }
 
 // Closes or opens one gap by moving both halves of the line, so the other gaps stay as they were.
 fn set_offset(edit letters: [Letter], index: Int, offset: Int) {
+  proved require 0 < index < letters.size
+  claim every i, was in old letters { is_alike(was, letters[i]) }
+  claim letters[index].x - letters[index - 1].x == offset
+  claim every j, later in old letters {
+    every i in 0..j {
+      if (i < index) == (j < index) { letters[j].x - letters[i].x == later.x - (old letters)[i].x }
+    }
+  }
+
   change = offset - (letters[index].x - letters[index - 1].x)
   shift(edit letters[..index], -(change / 2))
   shift(edit letters[index..], change - change / 2)
@@ -120,6 +208,8 @@ fn set_offset(edit letters: [Letter], index: Int, offset: Int) {
 
 // Whether a letter and the one before it turn compatible uprights to each other.
 pub fn can_join(letters: [Letter], index: Int) -> Bool {
+  claim result == may_join(letters, index)
+
   _ = offset_to_join(letters, index) catch _ { return false }
   true
 }
@@ -138,7 +228,19 @@ fn room_needed(letters: [Letter], index: Int, form: Form) -> Int {
 }
 
 // Only an I has a tall form.
-fn ready_to_join(letter: Letter) -> Letter { letter.in_form(:tall) else letter }
+fn ready_to_join(letter: Letter) -> Letter {
+  claim if letter.shape.mark == 'I' {
+    result.shape.mark == 'I'
+      and result.shape.form == :tall
+      and result.x == letter.x
+      and result.is_joined == letter.is_joined
+  } else {
+    identical(result, letter)
+  }
 
+  letter.in_form(:tall) else letter
+}
+
+fn at_full_size(letter: Letter) -> Letter { letter.in_form(:full) else letter }
 fn has_one_stem(letter: Letter) -> Bool { letter.shape.left_upright == letter.shape.right_upright }
 fn is_small_at(letters: [Letter], index: Int) -> Bool { letters.get(index)?.is_small() else false }

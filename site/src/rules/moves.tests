@@ -130,3 +130,42 @@ test "only a join is ever too crowded, and a slide never takes a letter off the 
     line = next
   }
 }
+
+test "three letters can be chained through an H, M or N, unless two T's would meet" {
+  for a in "HIMNTU".chars {
+    for b in "HMN".chars {
+      for c in "BDEFHIKLMNPRT".chars {
+        line = after(spaced("{a}{b}{c}"), [:join(1)])
+        if a == 'T' and c == 'T' and b != 'M' {
+          expect after(line, [:join(2)]) fails Refusal.crowded
+        } else {
+          expect after(line, [:join(2)]).letters[2].is_joined
+        }
+      }
+    }
+  }
+}
+
+fn offsets(line: Inscription) -> List<Int> {
+  List.filled_by(line.letters.size, i => line.letters[i].x - line.letters[max(i - 1, 0)].x)
+}
+
+test "where there's room, a join or a parting changes one gap, and a new size moves nothing" (
+  whims: List<(u8, Whim)>,
+) {
+  stone = Stone { width: 100_000, overhang: 0 }
+  var line = after(spaced("NIMHUTEV", 300), [:slide_rest(0, 50_000)], stone: stone)
+  for (pick, whim) in whims {
+    if whim is :slide(_) | :slide_rest(_) { continue }
+    index = Int(pick) % 8
+    next = apply(line, move_for(whim, index), stone) catch _ { continue }
+    if whim is :reshape(_) {
+      expect middles(next) == middles(line)
+    } else {
+      expect offsets(next)[..index] == offsets(line)[..index]
+      expect offsets(next)[index + 1..] == offsets(line)[index + 1..]
+    }
+
+    line = next
+  }
+}

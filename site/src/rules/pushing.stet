@@ -1,14 +1,23 @@
-// Letters push each other along like beads on a wire, and joined ones move as one. This only
-// proposes where they go. Inscription decides whether that keeps the rules.
+// Letters push each other along like beads on a wire, and joined ones move as one. Inscription
+// still checks whatever comes of it.
 import ./letter { Letter }
+import ./pushing_specs {
+  are_clear, are_one, has_made_way, is_alike, is_confined, is_shifted, is_slid,
+}
 import ./wall { has_room, least_offset }
 import ../lettering/shape { Span }
+
+part proofs/pushing
 
 // The letters from `first` up to, but not including, `end`.
 pub data Run { first: Int, end: Int }
 
 // A letter, and all that are joined to it.
 pub fn group_of(letters: [Letter], index: Int) -> Run {
+  require 0 <= index < letters.size
+  claim result.first <= index < result.end and is_whole(letters, result)
+  claim are_one(letters, result.first, result.end - 1)
+
   var first = index, end = index + 1
   while letters[first].is_joined { first -= 1 }
   while end < letters.size and letters[end].is_joined { end += 1 }
@@ -16,55 +25,130 @@ pub fn group_of(letters: [Letter], index: Int) -> Run {
 }
 
 pub fn shift(edit letters: [Letter], distance: Int) {
+  claim every i, was in old letters {
+    is_alike(was, letters[i]) and letters[i].x == was.x + distance
+  }
+
   for edit letter in letters { letter.x += distance }
 }
 
 // Pushes the other letters away from a run that has moved or changed, as little as it can.
 pub fn make_way(edit letters: [Letter], run: Run) {
-  push_left(edit letters[..run.end], run.first)
+  require is_whole(letters, run)
+  claim has_made_way(old letters, letters, run)
+
+  push_left(edit letters, run.first, run.end)
   push_right(edit letters, run.end)
 }
 
 // Pushes the letters in from both stops. If they're too long, they spill past the right one.
 pub fn confine(edit letters: [Letter], stops: Span) {
-  push_left(edit letters, letters.size, stop: stops.right)
+  claim is_confined(old letters, letters, stops)
+
+  push_left(edit letters, letters.size, letters.size, stop: stops.right)
   push_right(edit letters, 0, stop: stops.left)
 }
 
 // Moves each group from `start` on until it's clear of the stop, and of every letter before it.
 fn push_right(edit letters: [Letter], start: Int, stop: Int? = none) {
+  proved require is_break(letters, start)
+  claim is_pushed_right(old letters, letters, start, letters.size, stop)
+
   var first = start
   while first < letters.size {
-    end = group_of(letters, first).end
-    var distance = 0
-    for moved in letters[first..end] {
-      if stop is some(x) { distance = max(distance, x - moved.left()) }
-      for earlier in letters[..first] { distance = max(distance, shortfall(earlier, moved)) }
-    }
+    invariant is_break(old letters, first)
+    invariant is_pushed_right(old letters, letters, start, first, stop)
 
-    shift(edit letters[first..end], distance)
-    first = end
+    spec before = letters
+    group = Run { first, end: group_of(letters, first).end }
+    distance = need_on_left(letters, group, stop)
+    shift(edit letters[first..group.end], distance)
+    proof push_right_step(old letters, before, letters, start, group, distance, stop)
+    first = group.end
   }
 }
 
-// Moves each group before `start` until it's clear of the stop, and of every letter after it.
-fn push_left(edit letters: [Letter], start: Int, stop: Int? = none) {
+// Moves each group before `start` until it's clear of the stop, and of the later letters up to
+// `limit`.
+fn push_left(edit letters: [Letter], start: Int, limit: Int, stop: Int? = none) {
+  proved require is_whole(letters, Run { first: start, end: limit })
+  claim is_pushed_left(old letters, letters, 0, start, limit, stop)
+
   var end = start
   while end > 0 {
-    first = group_of(letters, end - 1).first
-    var distance = 0
-    for moved in letters[first..end] {
-      if stop is some(x) { distance = max(distance, moved.right() - x) }
-      for later in letters[end..] { distance = max(distance, shortfall(moved, later)) }
-    }
+    invariant is_break(old letters, end)
+    invariant is_pushed_left(old letters, letters, end, start, limit, stop)
 
-    shift(edit letters[first..end], -distance)
-    end = first
+    spec before = letters
+    group = Run { first: group_of(letters, end - 1).first, end }
+    distance = need_on_right(letters, group, limit, stop)
+    shift(edit letters[group.first..end], -distance)
+    proof push_left_step(old letters, before, letters, start, limit, group, distance, stop)
+    end = group.first
   }
+}
+
+// How much more room a group needs on its left.
+fn need_on_left(letters: [Letter], group: Run, stop: Int?) -> Int {
+  proved require is_whole(letters, group)
+  claim is_need_on_left(letters, group, stop, result)
+
+  var distance = 0
+  for j in group.first..group.end {
+    invariant is_need_on_left(letters, Run { ..group, end: j }, stop, distance)
+
+    distance = max(distance, shortfall_on_left(letters[..group.first], letters[j], stop))
+  }
+
+  distance
+}
+
+fn need_on_right(letters: [Letter], group: Run, limit: Int, stop: Int?) -> Int {
+  proved require is_whole(letters, group) and group.end <= limit <= letters.size
+  claim is_need_on_right(letters, group, group.end, limit, stop, result)
+
+  var distance = 0
+  for i in group.first..group.end {
+    invariant is_need_on_right(letters, Run { ..group, end: i }, group.end, limit, stop, distance)
+
+    distance = max(distance, shortfall_on_right(letters[i], letters[group.end..limit], stop))
+  }
+
+  distance
+}
+
+fn shortfall_on_left(before: [Letter], letter: Letter, stop: Int?) -> Int {
+  claim result >= 0 and is_free_on_left(before, letter, stop, result)
+  claim result == 0 or not is_free_on_left(before, letter, stop, result - 1)
+
+  var distance = if stop is some(x) { max(x - letter.left(), 0) } else { 0 }
+  for earlier in before { distance = max(distance, shortfall(earlier, letter)) }
+  distance
+}
+
+fn shortfall_on_right(letter: Letter, after: [Letter], stop: Int?) -> Int {
+  claim result >= 0 and is_free_on_right(letter, after, stop, result)
+  claim result == 0 or not is_free_on_right(letter, after, stop, result - 1)
+
+  var distance = if stop is some(x) { max(letter.right() - x, 0) } else { 0 }
+  for later in after { distance = max(distance, shortfall(letter, later)) }
+  distance
 }
 
 // How much further apart two letters have to be.
 fn shortfall(earlier: Letter, later: Letter) -> Int {
+  claim result >= 0 and are_clear(earlier, later, result)
+  claim result == 0 or not are_clear(earlier, later, result - 1)
+
   (a, b, offset) = (earlier.shape, later.shape, later.x - earlier.x)
   if has_room(a.value, b.value, offset) { 0 } else { least_offset(a.value, b.value) - offset }
+}
+
+// Whether a run starts and ends without splitting a join.
+pub fn is_whole(letters: [Letter], run: Run) -> Bool {
+  run.first <= run.end and is_break(letters, run.first) and is_break(letters, run.end)
+}
+
+fn is_break(letters: [Letter], at: Int) -> Bool {
+  at == letters.size or (0 <= at < letters.size and not letters[at].is_joined)
 }

@@ -3,7 +3,7 @@ import ../lettering/shape { Span }
 
 // The face that can be carved runs from 0 to `width`. While they're being set out, letters may hang
 // past either margin, by as much as `overhang`.
-pub data Stone { width: Int, overhang: Int }
+pub data Stone { width: Int, overhang: Int } where overhang >= 0
 
 pub fn Stone.holds(self, letter: Letter) -> Bool {
   claim result == is_between(letter, 0, @width)
@@ -13,19 +13,29 @@ pub fn Stone.holds(self, letter: Letter) -> Bool {
 
 // A line fits if no part of any letter is off the face, and only then.
 pub fn Stone.fits(self, letters: [Letter]) -> Bool {
-  claim result == every letter in letters { is_between(letter, 0, @width) }
+  claim result == are_between(letters, 0, @width)
 
   letters.all(letter => @holds(letter))
 }
 
 pub fn Stone.keeps_in_sight(self, letters: [Letter]) -> Bool {
-  claim result == every letter in letters { is_between(letter, -@overhang, @width + @overhang) }
+  claim result == are_between(letters, -@overhang, @width + @overhang)
 
   reach = @reach()
   letters.all(letter => letter.left() >= reach.left and letter.right() <= reach.right)
 }
 
-pub spec fn is_between(letter: Letter, left: Int, right: Int) -> Bool {
+pub spec fn are_between(letters: [Letter], left: Int, right: Int) -> Bool {
+  opaque
+
+  claim result == every letter in letters {
+    left <= letter.x + letter.shape.left and letter.x + letter.shape.right <= right
+  }
+
+  every letter in letters { is_between(letter, left, right) }
+}
+
+spec fn is_between(letter: Letter, left: Int, right: Int) -> Bool {
   every row in letter.shape.rows {
     if row is some(span) {
       letter.x + span.left >= left and letter.x + span.right <= right
@@ -37,6 +47,15 @@ pub fn Stone.reach(self) -> Span { Span { left: -@overhang, right: @width + @ove
 
 // How far these letters can be slid. An end that's been brought onto the stone stops at its margin.
 pub fn Stone.stops(self, letters: [Letter]) -> Span {
+  claim -@overhang <= result.left <= 0 and @width <= result.right <= @width + @overhang
+  claim if are_between(letters, -@overhang, @width + @overhang) {
+    are_between(letters, result.left, result.right)
+  }
+
+  claim if not letters.is_empty() and are_between(letters, 0, @width) {
+    result == Span { left: 0, right: @width }
+  }
+
   Span {
     left: if left_edge(letters) >= 0 { 0 } else { @reach().left },
     right: if right_edge(letters) <= @width { @width } else { @reach().right },

@@ -32,6 +32,17 @@ spec fn is_wall(across: Int, down: Int) -> Bool {
   across > 0 and across * across + down * down >= 5 * 5
 }
 
+// Whether two letters that don't share a stroke may stand this far apart.
+pub spec fn may_stand(earlier: Shape, later: Shape, offset: Int) -> Bool {
+  opaque
+  offset >= 8 and leaves_wall(earlier, later, offset)
+}
+
+pub proof fn further_is_safe(earlier: Shape, later: Shape, near: Int, far: Int) {
+  about may_stand(earlier, later, near), may_stand(earlier, later, far)
+  claim if near <= far and may_stand(earlier, later, near) { may_stand(earlier, later, far) }
+}
+
 pub fn has_room(earlier: Shape, later: Shape, offset: Int) -> Bool {
   claim result == (offset >= least_step and leaves_wall(earlier, later, offset))
 

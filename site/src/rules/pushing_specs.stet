@@ -1,0 +1,104 @@
+// The words in which the claims about pushing are written. None of this is built.
+import ./letter { Letter }
+import ./pushing { Run }
+import ./wall { may_stand }
+import ../lettering/shape { Span }
+
+// Whether two letters would leave a wall, if they were this much further apart.
+pub spec fn are_clear(earlier: Letter, later: Letter, further: Int) -> Bool {
+  may_stand(earlier.shape.value, later.shape.value, later.x - earlier.x + further)
+}
+
+pub spec fn is_alike(a: Letter, b: Letter) -> Bool {
+  identical(a.shape, b.shape) and a.is_joined == b.is_joined
+}
+
+pub spec fn is_shifted(before: [Letter], after: [Letter], run: Run, distance: Int) -> Bool {
+  after.size == before.size and every i, was in before {
+    is_alike(was, after[i])
+      and after[i].x == was.x + if run.first <= i < run.end { distance } else { 0 }
+  }
+}
+
+// Whether a chain of joins runs from letter i to letter j.
+pub spec fn are_one(letters: [Letter], i: Int, j: Int) -> Bool {
+  require 0 <= i and j < letters.size
+
+  every k in i + 1..j + 1 { letters[k].is_joined }
+}
+
+// The same letters in other places, with those that are joined still the same distance apart.
+pub spec fn is_slid(before: [Letter], after: [Letter]) -> Bool {
+  after.size == before.size and every j in 0..before.size {
+    is_alike(before[j], after[j])
+      and if j > 0 and before[j].is_joined {
+        after[j].x - before[j].x == after[j - 1].x - before[j - 1].x
+      }
+  }
+}
+
+// Each group is clear of every other.
+pub spec fn is_spaced(letters: [Letter]) -> Bool {
+  every j in 0..letters.size {
+    every i in 0..j {
+      are_one(letters, i, j) or are_clear(letters[i], letters[j], 0)
+    }
+  }
+}
+
+// The same, except that the run may be too close to the rest.
+pub spec fn is_spaced_but_for(letters: [Letter], run: Run) -> Bool {
+  every j in 0..letters.size {
+    every i in 0..j {
+      (run.first <= i < run.end) != (run.first <= j < run.end)
+        or are_one(letters, i, j)
+        or are_clear(letters[i], letters[j], 0)
+    }
+  }
+}
+
+pub spec fn is_within(letters: [Letter], stops: Span) -> Bool {
+  every letter in letters {
+    stops.left <= letter.x + letter.shape.left and letter.x + letter.shape.right <= stops.right
+  }
+}
+
+pub spec fn is_on_the_way(x: Int, from: Int, to: Int) -> Bool {
+  min(from, to) <= x <= max(from, to)
+}
+
+// The run stays put, and no other letter goes further than in any other arrangement that makes way.
+pub spec fn has_made_way(before: [Letter], after: [Letter], run: Run) -> Bool {
+  require 0 <= run.first <= run.end <= before.size
+
+  is_slid(before, after)
+    and (every i in run.first..run.end { after[i].x == before[i].x })
+    and (every i in 0..run.first { after[i].x <= before[i].x })
+    and (every i in run.end..before.size { after[i].x >= before[i].x })
+    and if is_spaced_but_for(before, run) {
+      is_spaced(after) and every other: List<Letter> {
+        if is_slid(before, other) and is_spaced(other) {
+          (if every i in run.first..run.end { other[i].x <= before[i].x } {
+            every i in 0..run.first { is_on_the_way(after[i].x, before[i].x, other[i].x) }
+          })
+            and (if every i in run.first..run.end { other[i].x >= before[i].x } {
+              every i in run.end..before.size { is_on_the_way(after[i].x, before[i].x, other[i].x) }
+            })
+        }
+      }
+    }
+}
+
+// If the letters can be arranged between the stops at all, they are, and none goes further than it
+// must.
+pub spec fn is_confined(before: [Letter], after: [Letter], stops: Span) -> Bool {
+  is_slid(before, after) and is_spaced(after) and every other: List<Letter> {
+    if is_spaced(before)
+        and is_slid(before, other)
+        and is_spaced(other)
+        and is_within(other, stops) {
+      is_within(after, stops)
+        and every i, was in before { is_on_the_way(after[i].x, was.x, other[i].x) }
+    }
+  }
+}
