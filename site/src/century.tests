@@ -1,6 +1,6 @@
 import json
 import test_tabs { BoundingBox, BrowserTab, css, open_blank_tab, open_tab, role, wait }
-import ./helpers { drag_letter, letter, middles, reading }
+import ./helpers { drag_letter, letter, middles, pull_to, reading, take_hold }
 import ./rules/commission { commission_for }
 import ./rules/tracing { trace_of }
 
@@ -91,6 +91,21 @@ test "a carved stone can't be changed until it's set again, and then the century
   expect middles(tab) == set_at and tab.is_enabled("Undo") and tab.is_focused("Carve it")
   tab.click("Carve it")
   expect year_shown(tab) == "Year 0"
+}
+
+test "carving in the middle of a drag cuts the letters where they stand, and ends the drag" {
+  tab = open_set_out("CORNELIA")
+  start = take_hold(tab, 1)
+  pull_to(tab, start + 6)
+  set_at = middles(tab)
+  tab.press_in("Carve it", "enter")
+  tab.point_at(css(".board"), 10.0, 10.0)
+  tab.press("escape")
+  tab.pointer_up()
+  expect set_at[1] == start + 6 and middles(tab) == set_at and year_shown(tab) == "Year 0"
+  tab.click("Set it again")
+  tab.click("Undo")
+  expect middles(tab)[1] == start
 }
 
 test "the best score is kept, and a worse one doesn't replace it" {

@@ -3,6 +3,7 @@ import router
 import extra/undo
 import ./advice
 import ./ledger
+import ./rules/bench { Bench }
 import ./rules/commission { Commission, order_book }
 import ./rules/inscription { Inscription }
 import ./rules/letter { Letter }
@@ -13,13 +14,11 @@ import ./rules/phrase { Phrase }
 // A drag always starts over from how the line was, so letters that were pushed can spring back.
 data Drag { pointer: Int, index: Int, before: Inscription }
 
-pub var job =
-  Commission.of(Phrase.read(order_book[0]) catch _ { panic("the first order can't be carved") })
+var bench =
+  bench_for(Phrase.read(order_book[0]) catch _ { panic("the first order can't be carved") })
 
-pub var line = ledger.draft_for(@job)
 pub var own_title: Text? = none
 pub var selected: Int? = none
-pub var is_carved = false
 
 // A hint, or why something was refused. It's shown until the next thing is done.
 pub var notice: Text? = none
@@ -33,6 +32,9 @@ var drag: Drag? = none
 // A run of nudges to one letter is undone as one step.
 var last_nudged: Int? = none
 
+pub live job = @bench.job
+pub live line = @bench.line
+pub live is_carved = @bench.is_carved
 pub live survey = Survey.of(@line.letters)
 pub live fits = @job.stone.fits(@line.letters)
 pub live can_undo = @history.can_undo()
@@ -68,17 +70,23 @@ pub fn open(typed: Str) -> Bool {
     return false
   }
 
-  if phrase.text() != @job.title { put_on_bench(Commission.of(phrase)) }
+  if phrase.text() != @job.title { put_on_bench(phrase) }
   if not order_book.has(@job.title) { @own_title = @job.title }
-  (@is_carved, @notice) = (false, phrase.apology())
+  @bench.uncarve()
+  @notice = phrase.apology()
   router.replace("?phrase={@job.title}")
   true
 }
 
-fn put_on_bench(next: Commission) {
+fn put_on_bench(phrase: Phrase) {
   (@selected, @last_nudged) = (none, none)
   @history.clear()
-  (@job, @line) = (next, ledger.draft_for(next))
+  @bench = bench_for(phrase)
+}
+
+fn bench_for(phrase: Phrase) -> Bench {
+  next = Commission.of(phrase)
+  Bench(next, ledger.draft_for(next))
 }
 
 pub fn select(index: Int) {
@@ -92,7 +100,7 @@ pub fn nudge(distance: Int, is_shifted: Bool) {
   drop()
   moved = slid(@line, index, distance, is_shifted)
   if moved == @line { return }
-  if @last_nudged == index { @line = moved } else { change_to(moved) }
+  if @last_nudged == index { set_out(moved) } else { change_to(moved) }
   @last_nudged = index
 }
 
@@ -130,7 +138,7 @@ pub fn is_held_by(pointer: Int) -> Bool { @drag?.pointer == pointer }
 // `across` and `down` are how far the pointer has gone since it took hold.
 pub fn drag_by(across: Int, down: Int, is_shifted: Bool) {
   held = @drag else return
-  @line = slid(lifted(held.before, held.index, down), held.index, across, is_shifted)
+  set_out(slid(lifted(held.before, held.index, down), held.index, across, is_shifted))
 }
 
 pub fn drop() {
@@ -141,7 +149,7 @@ pub fn drop() {
 
 pub fn cancel_drag() {
   held = @drag.take() else return
-  @line = held.before
+  set_out(held.before)
 }
 
 pub fn ask_master() {
@@ -153,12 +161,14 @@ pub fn ask_master() {
 // Only an inscription that fits can be carved.
 pub fn carve() -> Bool {
   drop()
-  (@is_carved, @selected) = (@fits, none)
+  @bench.carve()
+  @selected = none
   @is_carved
 }
 
 pub fn back_to_work() {
-  (@is_carved, @notice) = (false, none)
+  @bench.uncarve()
+  @notice = none
   Window.focus("carve")
 }
 
@@ -169,13 +179,15 @@ pub fn start_over() {
 
 pub fn step_back() {
   drop()
-  @history.undo(edit @line)
+  var earlier = copy @line
+  if @history.undo(edit earlier) { set_out(earlier) }
   @last_nudged = none
 }
 
 pub fn step_forward() {
   drop()
-  @history.redo(edit @line)
+  var later = copy @line
+  if @history.redo(edit later) { set_out(later) }
   @last_nudged = none
 }
 
@@ -209,7 +221,14 @@ fn slid(from: Inscription, index: Int, distance: Int, is_shifted: Bool) -> Inscr
 }
 
 fn change_to(changed: Inscription) {
-  if changed != @line { record(replace(edit @line, changed)) }
+  if changed == @line { return }
+  record(@line)
+  set_out(changed)
+}
+
+// The page has no control that moves a carved letter, so only a bug can be refused here.
+fn set_out(next: Inscription) {
+  if not @bench.set_out(next) { panic("the line is carved, or is another phrase's") }
 }
 
 fn record(before: Inscription) {

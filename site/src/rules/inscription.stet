@@ -124,12 +124,18 @@ pub fn Inscription.rearranged(self, letters: [Letter]) -> Inscription? {
     spells_the_same(accepted, self) and identical(accepted.letters, letters.list())
   }
 
-  if letters.size != @letters.size { return none }
+  if @is_spelled_by(letters) { Inscription.of(letters) } else { none }
+}
+
+pub fn Inscription.is_spelled_by(self, letters: [Letter]) -> Bool {
+  claim result == spell_alike(letters, @letters)
+
+  if letters.size != @letters.size { return false }
   for i, letter in letters {
-    if letter.shape.mark != @letters[i].shape.mark { return none }
+    if letter.shape.mark != @letters[i].shape.mark { return false }
   }
 
-  Inscription.of(letters)
+  true
 }
 
 pub spec fn spells_the_same(a: Inscription, b: Inscription) -> Bool {

@@ -1,0 +1,28 @@
+import ./commission { commission_for }
+
+test "only a line that fits is carved, and it can be set out again" {
+  job = commission_for("Cornelia")
+  var bench = Bench(job, job.first_draft)
+  bench.carve()
+  expect not bench.is_carved
+  expect bench.set_out(job.masters)
+  bench.carve()
+  expect bench.is_carved and bench.line == job.masters
+  bench.uncarve()
+  expect bench.set_out(job.first_draft)
+  expect not bench.is_carved and bench.line == job.first_draft
+}
+
+test "a carved line can't be moved" {
+  job = commission_for("Cornelia")
+  var bench = Bench(job, job.masters)
+  bench.carve()
+  expect not bench.set_out(job.first_draft)
+  expect bench.is_carved and bench.line == job.masters
+}
+
+test "another phrase's line can't be put on the stone" {
+  job = commission_for("On")
+  var bench = Bench(job, job.first_draft)
+  expect not bench.set_out(commission_for("No").first_draft)
+}
