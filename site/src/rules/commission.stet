@@ -1,12 +1,12 @@
 // A phrase to carve, and the stone that's too short for it.
 import ./evenness { Percent }
-import ./inscription { Inscription }
+import ./inscription { Inscription, spells_the_same }
 import ./letter { Letter, left_edge, length }
 import ./master
 import ./moss { Survey }
 import ./phrase { Phrase }
 import ./pushing { shift }
-import ./stone { Stone }
+import ./stone { Stone, are_between }
 
 // The commissions that are waiting, from the easiest to the hardest.
 pub const order_book: List<Text> = [
@@ -34,8 +34,16 @@ pub type Commission {
   pub readonly masters: Inscription,
   pub readonly masters_score: Percent,
 }
+  // The master's setting shows that the phrase can be made to fit, with 10 mm to spare.
+  claim spells_the_same(@masters, @first_draft)
+  claim are_between(@masters.letters, 5, @stone.width - 5)
+  claim not are_between(@masters.letters, 6, @stone.width - 5)
+  claim not are_between(@masters.letters, 5, @stone.width - 6)
 
 pub fn Commission.of(phrase: Phrase) -> Commission {
+  claim spells(result.first_draft, phrase)
+  claim result.stone.keeps_in_sight(result.first_draft.letters)
+
   masters = master.set_out(evenly_boxed(phrase, draft_gap))
   width = length(masters.letters) + slack
   draft = too_long_for(phrase, width)
@@ -57,6 +65,8 @@ fn too_long_for(phrase: Phrase, width: Int) -> Inscription {
 
 // A beginner's spacing, with the same distance between each letter's box and the next.
 fn evenly_boxed(phrase: Phrase, gap: Int) -> Inscription {
+  claim spells(result, phrase)
+
   var letters = List<Letter>(), left = 0
   for mark in phrase.marks {
     var letter = Letter.of(mark, 0) else panic("a phrase has a mark with no design")
@@ -69,7 +79,14 @@ fn evenly_boxed(phrase: Phrase, gap: Int) -> Inscription {
 }
 
 fn centered(line: Inscription, width: Int) -> Inscription {
+  claim spells_the_same(result, line)
+
   var letters = copy line.letters
   shift(edit letters, (width - length(line.letters)) / 2 - left_edge(line.letters))
   line.rearranged(letters) else panic("moving the whole line broke a rule")
+}
+
+spec fn spells(line: Inscription, phrase: Phrase) -> Bool {
+  line.letters.size == phrase.marks.size
+    and every i, letter in line.letters { letter.shape.mark == phrase.marks[i] }
 }

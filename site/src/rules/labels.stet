@@ -4,6 +4,8 @@ import ../lettering/shape { Span }
 pub data Box { middle: Int, half_width: Int, top: Int, height: Int }
 
 pub fn Box.overlaps(self, other: Box) -> Bool {
+  claim result == not are_apart(self, other)
+
   (@middle - other.middle).abs() < @half_width + other.half_width
     and @top < other.top + other.height
     and other.top < @top + @height
