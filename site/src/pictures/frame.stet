@@ -21,6 +21,16 @@ pub fn Frame.around(stone: Stone) -> Frame {
 pub fn Frame.sides(self) -> Span { Span { left: @left, right: @left + @width } }
 pub fn Frame.view_box(self) -> Text { "{@left} {top} {@width} {height}" }
 
+// Whether something this wide is wholly inside the picture.
+pub spec fn Frame.shows(self, middle: Int, half_width: Int) -> Bool {
+  @left <= middle - half_width and middle + half_width <= @left + @width
+}
+
+// The nearest to `middle` that such a thing can be.
+pub spec fn Frame.nearest_shown(self, middle: Int, half_width: Int) -> Int {
+  min(max(middle, @left + half_width), @left + @width - half_width)
+}
+
 // These place an HTML control over the picture, as percentages of its size.
 pub fn Frame.across(self, x: Int) -> F64 { @wide(x - @left) }
 pub fn Frame.wide(self, units: Int) -> F64 { 100.0 * F64(units) / F64(@width) }

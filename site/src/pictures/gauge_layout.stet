@@ -1,7 +1,7 @@
 // Where each gauge's bar and figure go.
 import ./frame { Frame, ground }
 import ../rules/evenness { is_gauge }
-import ../rules/labels { Box, choices_for, settle }
+import ../rules/labels { Box, are_apart, choices_for, is_clear, is_like, lies_on_any, settle }
 import ../rules/letter { Letter }
 import ../rules/moss { Survey }
 
@@ -44,9 +44,13 @@ pub fn Reading.text(self) -> Text {
 }
 
 pub fn Reading.bar(self) -> Box {
+  claim result.middle == @middle
+    and level + 1 <= result.top + result.height <= level + tallest_bar + 1
+
   // Small misses are drawn to scale, and large ones are squeezed to fit.
   tallest = F64(tallest_bar)
-  rise = (tallest * (F64(@percent) / tallest).tanh()).round().to_int_clamped()
+  rise =
+    (tallest * (F64(@percent) / tallest).tanh()).round().to_int_clamped(-tallest_bar, tallest_bar)
   Box {
     middle: @middle,
     half_width: bar_half_width,
@@ -76,17 +80,101 @@ pub fn place_figures(readings: [Reading], worst: Int?, print: Print, frame: Fram
     }
   }
 
-  first = readings.first() else return []
-  bars = readings.map(reading => reading.bar())
-  homes = readings.map(reading => home_of(reading, print))
-  choices = List.filled_by(homes.size, i => {
-    choices_for(i, homes, other_tops(bars[i], print), leeway, frame.sides(), must_show: worst == i)
-  })
+  // The flagged pair's figure is never left out.
+  claim result.size == readings.size
+  claim if worst is some(i) and not readings.is_empty() { result[i] is not none }
 
-  settle(choices, obstacles: bars + [caption_box(first)], favored: worst)
+  // Each figure is in one of its places, and one is left out only if they're all taken.
+  claim every i, figure in result {
+    if figure is some(box) {
+      is_place_for(i, box, readings, worst, print, frame)
+    } else {
+      every box: Box {
+        if is_place_for(i, box, readings, worst, print, frame) { is_taken(box, readings, result) }
+      }
+    }
+  }
+
+  if readings.is_empty() { return [] }
+  homes = readings.map(reading => home_of(reading, print))
+  choices = List.filled_by(homes.size, i => places_for(i, readings, homes, worst, print, frame))
+  settle(choices, obstacles: obstacles_for(readings), favored: worst)
+}
+
+fn obstacles_for(readings: [Reading]) -> List<Box> {
+  claim every box: Box { is_clear(box, result) == is_off_the_bars(box, readings) }
+
+  readings.map(reading => reading.bar()) + [caption_box(readings[0])]
+}
+
+fn places_for(
+  index: Int,
+  readings: [Reading],
+  homes: [Box],
+  worst: Int?,
+  print: Print,
+  frame: Frame,
+) -> List<Box> {
+  proved require homes.size == readings.size and every i, reading in readings {
+    home_of(reading, print) returns _
+      and homes[i] == home_of(reading, print)
+      and homes[i].middle == reading.middle
+  }
+
+  claim every box: Box {
+    result.has(box) == is_place_for(index, box, readings, worst, print, frame)
+  }
+
+  claim if worst == index {
+    any box in result { box.top > level + tallest_bar }
+  }
+
+  tops = other_tops(readings[index].bar(), print)
+  prove every x: Int {
+    labels.is_near_home(x, homes[index], homes, leeway)
+      == is_by_own_bar(x, readings[index], readings)
+  }
+
+  choices_for(index, homes, tops, leeway, frame.sides(), must_show: worst == index)
+}
+
+// A figure keeps its size, and stays in the picture and by its own bar. The flagged one may instead
+// be as near to its bar as an end of the picture lets it.
+spec fn is_place_for(
+  i: Int,
+  box: Box,
+  readings: [Reading],
+  worst: Int?,
+  print: Print,
+  frame: Frame,
+) -> Bool {
+  require 0 <= i < readings.size
+
+  own = readings[i]
+  is_like(box, home_of(own, print), other_tops(own.bar(), print))
+    and frame.shows(box.middle, box.half_width)
+    and (is_by_own_bar(box.middle, own, readings)
+      or (worst == i and box.middle == frame.nearest_shown(own.middle, box.half_width)))
+}
+
+spec fn is_by_own_bar(x: Int, own: Reading, readings: [Reading]) -> Bool {
+  off = (x - own.middle).abs()
+  off <= 18 and every other in readings { off <= (x - other.middle).abs() }
+}
+
+spec fn is_taken(box: Box, readings: [Reading], figures: [Box?]) -> Bool {
+  lies_on_any(box, figures) or not is_off_the_bars(box, readings)
+}
+
+spec fn is_off_the_bars(box: Box, readings: [Reading]) -> Bool {
+  are_apart(box, caption_box(readings[0]))
+    and every reading in readings { are_apart(box, reading.bar()) }
 }
 
 fn home_of(reading: Reading, print: Print) -> Box {
+  claim result.middle == reading.middle and result.height == print.height
+  claim result.top == top_under(reading.bar().top + reading.bar().height, print)
+
   bar = reading.bar()
 
   // The widths are Arial's, in ems, and leave a space between two figures.
@@ -104,6 +192,9 @@ fn top_under(bar_foot: Int, print: Print) -> Int { bar_foot + usual_drop - print
 // The nearest to the bar come first. The lowest is under every bar, so the flagged pair's figure,
 // which chooses first, always has a place.
 fn other_tops(bar: Box, print: Print) -> List<Int> {
+  spec clear_of_bars = top_under(level + tallest_bar + 1, print)
+  claim if level + 1 <= bar.top + bar.height < level + tallest_bar + 1 { result.has(clear_of_bars) }
+
   (under, over) = (top_under(bar.top + bar.height, print), bar.top - print.height)
   lowest = top_under(level + tallest_bar + 1, print)
   var tops = List<Int>()

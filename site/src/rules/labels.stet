@@ -109,18 +109,18 @@ spec fn keeps_all(before: [Box?], after: [Box?]) -> Bool {
   every i, place in before { place is none or after[i] is not none }
 }
 
-spec fn are_apart(a: Box, b: Box) -> Bool {
+pub spec fn are_apart(a: Box, b: Box) -> Bool {
   a.middle + a.half_width <= b.middle - b.half_width
     or b.middle + b.half_width <= a.middle - a.half_width
     or a.top + a.height <= b.top
     or b.top + b.height <= a.top
 }
 
-spec fn is_clear(box: Box, obstacles: [Box]) -> Bool {
+pub spec fn is_clear(box: Box, obstacles: [Box]) -> Bool {
   every obstacle in obstacles { are_apart(box, obstacle) }
 }
 
-spec fn lies_on_any(box: Box, places: [Box?]) -> Bool {
+pub spec fn lies_on_any(box: Box, places: [Box?]) -> Bool {
   any place in places { place is some(other) and not are_apart(box, other) }
 }
 
@@ -164,7 +164,55 @@ pub fn choices_for(
   bounds: Span,
   must_show: Bool,
 ) -> List<Box> {
+  spec own = homes[index]
+  claim every box: Box {
+    result.has(box)
+      == (is_like(box, own, tops) and is_allowed(box.middle, own, homes, leeway, bounds, must_show))
+  }
+
+  claim if must_show {
+    any box in result { box.top == own.top } and every top in tops {
+      any box in result { box.top == top }
+    }
+  }
+
   home = homes[index]
+  middles = middles_for(home, homes, leeway, bounds, must_show)
+  push = push_on(home, homes)
+  aim = if push.abs() <= leeway { home.middle + push } else { home.middle }
+  at_each_top(home, nearest_first(middles, aim), [home.top])
+    + at_each_top(home, nearest_first(middles, home.middle), tops)
+}
+
+fn nearest_first(middles: [Int], aim: Int) -> List<Int> {
+  claim every x: Int { result.has(x) == middles.has(x) }
+
+  middles.sorted_by(x => (x - aim).abs())
+}
+
+fn at_each_top(home: Box, middles: [Int], tops: [Int]) -> List<Box> {
+  claim every box: Box {
+    result.has(box) == (is_same_size(box, home) and middles.has(box.middle) and tops.has(box.top))
+  }
+
+  tops.flat_map(top => middles.map(middle => Box { ..home, middle, top }))
+}
+
+pub spec fn is_like(box: Box, home: Box, tops: [Int]) -> Bool {
+  is_same_size(box, home) and (box.top == home.top or tops.has(box.top))
+}
+
+spec fn is_same_size(a: Box, b: Box) -> Bool {
+  a.half_width == b.half_width and a.height == b.height
+}
+
+fn middles_for(home: Box, homes: [Box], leeway: Int, bounds: Span, must_show: Bool) -> List<Int> {
+  claim every x: Int {
+    result.has(x) == is_allowed(x, home, homes, leeway, bounds, must_show)
+  }
+
+  claim if must_show { not result.is_empty() }
+
   (least, most) = (bounds.left + home.half_width, bounds.right - home.half_width)
   var middles = List<Int>()
   for x in max(home.middle - leeway, least)..=min(home.middle + leeway, most) {
@@ -172,15 +220,27 @@ pub fn choices_for(
   }
 
   if middles.is_empty() and must_show { middles.push(home.middle.clamp(least, most)) }
-  push = push_on(home, homes)
-  aim = if push.abs() <= leeway { home.middle + push } else { home.middle }
-  var choices = middles.sorted_by(x => (x - aim).abs()).map(middle => Box { ..home, middle })
-  centered = middles.sorted_by(x => (x - home.middle).abs())
-  for top in tops {
-    for middle in centered { choices.push(Box { ..home, middle, top }) }
-  }
+  middles
+}
 
-  choices
+// Whether a label's middle may be at x.
+pub spec fn is_allowed(
+  x: Int,
+  home: Box,
+  homes: [Box],
+  leeway: Int,
+  bounds: Span,
+  must_show: Bool,
+) -> Bool {
+  (least, most) = (bounds.left + home.half_width, bounds.right - home.half_width)
+  least <= x <= most
+    and (is_near_home(x, home, homes, leeway)
+      or (must_show and x == min(max(home.middle, least), most)))
+}
+
+pub spec fn is_near_home(x: Int, home: Box, homes: [Box], leeway: Int) -> Bool {
+  off = (x - home.middle).abs()
+  off <= leeway and every other in homes { off <= (x - other.middle).abs() }
 }
 
 // Two labels that meet each give way by half, so that neither strays far.
