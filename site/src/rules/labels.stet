@@ -48,6 +48,48 @@ pub fn settle(choices: [List<Box>], obstacles: [Box] = [], favored: Int? = none)
   places
 }
 
+// A label that may go in as many rows as there are labels always finds a place, since each of the
+// others can block only one.
+pub proof fn a_row_is_free(
+  choices: [List<Box>],
+  places: [Box?],
+  rows: [Int],
+  height: Int,
+  index: Int,
+) {
+  require places.size == choices.size == rows.size and 0 <= index < rows.size
+  require every top in rows {
+    any box in choices[index] { box.top == top }
+  }
+
+  require every box in choices[index] { box.height == height == 2 * box.half_width }
+  require every place in places {
+    if place is some(box) { box.height == height == 2 * box.half_width }
+  }
+
+  require if height > 0 {
+    every r, top in rows {
+      (every q in 0..r { top + height <= rows[q] }) and every place in places {
+        if place is some(box) { rows.has(box.top) or top + height <= box.top }
+      }
+    }
+  }
+
+  require if places[index] is none {
+    every box in choices[index] { lies_on_any(box, places) }
+  }
+
+  claim places[index] is not none
+
+  if places[index] is none {
+    prove any box in choices[index] { box.top == rows[0] }
+    prove height > 0
+    tops = places.map(place => place?.top)
+    prove every top in rows { tops.has(some(top)) }
+    pigeonhole(rows, top => some(top), tops)
+  }
+}
+
 fn fill(edit places: [Box?], choices: [List<Box>], obstacles: [Box]) {
   proved require is_sound(places, choices, obstacles)
   claim is_sound(places, choices, obstacles) and keeps_all(old places, places)
