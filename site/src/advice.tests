@@ -1,5 +1,7 @@
 import test_tabs { BrowserTab, css, open_tab }
 import ./helpers { drag_letter, drawn_areas, letter }
+import ./rules/commission { commission_for }
+import ./rules/moves { after }
 
 with test_tabs
 
@@ -17,6 +19,13 @@ test "the advice follows the work, from too long to fitting" {
   drag_letter(tab, 0, 200)
   expect drawn_areas(tab)[0] > drawn_areas(tab)[1]
   expect said(tab) == "It fits. Now even out the moss: there's too much between I and L."
+}
+
+test "the advice calls a tight gap too little" {
+  job = commission_for("Cornelia")
+  letters = after(job.masters, [:slide_rest(2, -15)], stone: job.stone).letters
+  expect next_step(job, letters, Survey.of(letters))
+    == "It fits. Now even out the moss: there's too little between O and R."
 }
 
 test "each hint chooses its letter, and following them ends at the master's tucks and joins" {

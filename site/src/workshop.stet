@@ -41,6 +41,9 @@ pub live can_undo = @history.can_undo()
 pub live can_redo = @history.can_redo()
 pub live chosen: Letter? = @selected.map(index => @line.letters[index])
 
+// The proofs about a slide and a saved draft take this for granted.
+tested claim @job.stone.keeps_in_sight(@line.letters)
+
 // The address names the phrase, so that it can be sent to a friend.
 task open_linked_phrase {
   if router.query("phrase") is some(typed) { _ = open(typed) }

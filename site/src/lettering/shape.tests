@@ -58,3 +58,30 @@ test "a shape is no wider than its grooves, rounded outward, and its middle is b
     expect (shape.left + shape.right).abs() <= 1 and shape.left < 0 < shape.right
   }
 }
+
+// Moss stops at a row's ends, so a row that was too wide would leave bare stone in a gap.
+test "each row ends within a millimeter of a groove that's drawn at its height" {
+  form = each(Form.all)
+  for mark in all_marks.chars {
+    shape = Shape.of(mark, form) else continue
+    var reached = List<(F64, F64)>.filled(row_count, (1000.0, -1000.0))
+    for outline in shape.strokes.map(stroke => stroke.outline()) {
+      for i, from in outline {
+        to = outline[(i + 1) % outline.size]
+        steps = (20.0 * (to - from).length()).to_int_clamped() + 1
+        for step in 0..=steps {
+          point = from.toward(to, F64(step) / F64(steps))
+          for y in [point.y - 0.05, point.y + 0.05] {
+            edit row = reached[y.floor().to_int_clamped() - top_row]
+            row = (min(row.0, point.x), max(row.1, point.x))
+          }
+        }
+      }
+    }
+
+    for i, row in shape.rows {
+      span = row else continue
+      expect F64(span.left) > reached[i].0 - 1.05 and F64(span.right) < reached[i].1 + 1.05
+    }
+  }
+}

@@ -24,6 +24,12 @@ test "two figures that meet each give way by half, or else one goes over its bar
   expect close.map(baseline) == [level + 19 + 18, level - 6]
 }
 
+// This bar runs from 1 over the level to 20 under it, and its figure is 22 high.
+test "a figure tries every fourth height, from the earth's edge to under the longest bar" {
+  tops = other_tops(reading(0, -21).bar(), :narrow).map(top => top - level)
+  expect tops.sorted() == [-47, -43, -39, -35, -31, -27, -23, 24, 28, 32, 34]
+}
+
 test "every figure shows for ordinary words, even with their letters pushed right together" {
   job = commission_for(
     each(order_book + ["Philip Smith", "In loving memory", "I".repeat(24), "ADLNTCBJ"])

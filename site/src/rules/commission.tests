@@ -35,6 +35,18 @@ test "a stone keeps the length that its saved drafts were set out on" {
   expect commission_for("EQTHD Q BY").stone.width == 673
 }
 
+// Between them, the last four have every mark, so a change to a design or to the master shows here.
+test "so do the stones of the order book, and of the whole alphabet" {
+  others: List<Text> = [
+    "The quick brown fox",
+    "jumps over the lazy dog",
+    "0123456789",
+    "Hi, O'Neill & Co: A-Z?!.",
+  ]
+  expect (order_book + others).map(typed => commission_for(typed).stone.width)
+    == [554, 552, 556, 685, 771, 1325, 1678, 615, 1122]
+}
+
 fn check_commission(typed: Str) {
   job = commission_for(typed)
   draft = job.first_draft.letters
