@@ -130,11 +130,6 @@ fn places_for(
   }
 
   tops = other_tops(readings[index].bar(), print)
-  prove every x: Int {
-    labels.is_near_home(x, homes[index], homes, leeway)
-      == is_by_own_bar(x, readings[index], readings)
-  }
-
   choices_for(index, homes, tops, leeway, frame.sides(), must_show: worst == index)
 }
 

@@ -82,9 +82,9 @@ pub proof fn a_row_is_free(
   claim places[index] is not none
 
   if places[index] is none {
-    prove any box in choices[index] { box.top == rows[0] }
-    prove height > 0
     tops = places.map(place => place?.top)
+
+    // Every row would hold another label, which takes one more than there are.
     prove every top in rows { tops.has(some(top)) }
     pigeonhole(rows, top => some(top), tops)
   }

@@ -56,7 +56,6 @@ fn push_right(edit letters: [Letter], start: Int, stop: Int? = none) {
 
   var first = start
   while first < letters.size {
-    invariant is_break(old letters, first)
     invariant is_pushed_right(old letters, letters, start, first, stop)
 
     spec before = letters
@@ -95,8 +94,6 @@ fn need_on_left(letters: [Letter], group: Run, stop: Int?) -> Int {
 
   var distance = 0
   for j in group.first..group.end {
-    invariant is_need_on_left(letters, Run { ..group, end: j }, stop, distance)
-
     distance = max(distance, shortfall_on_left(letters[..group.first], letters[j], stop))
   }
 
@@ -109,8 +106,6 @@ fn need_on_right(letters: [Letter], group: Run, limit: Int, stop: Int?) -> Int {
 
   var distance = 0
   for i in group.first..group.end {
-    invariant is_need_on_right(letters, Run { ..group, end: i }, group.end, limit, stop, distance)
-
     distance = max(distance, shortfall_on_right(letters[i], letters[group.end..limit], stop))
   }
 

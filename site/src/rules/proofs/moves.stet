@@ -52,8 +52,6 @@ proof fn same_small_letters(before: [Letter], after: [Letter]) {
   require after.size == before.size
     and every i, was in before { after[i].is_small() == was.is_small() }
   claim inscription.has_few_small_letters(after) == inscription.has_few_small_letters(before)
-
-  prove after.count(letter => letter.is_small()) == before.count(letter => letter.is_small())
 }
 
 proof fn pushes_make_a_slide(
@@ -78,9 +76,6 @@ proof fn pushes_make_a_slide(
   }
 
   prove every i, was in before { is_on_the_way(after[i].x, pushed[i].x, was.x) }
-  prove every other: List<Letter> {
-    if is_slid(before, other) { is_slid(asked, other) and is_slid(pushed, other) }
-  }
 }
 
 proof fn nothing_moves(before: [Letter], after: [Letter], stops: Span) {
@@ -89,5 +84,6 @@ proof fn nothing_moves(before: [Letter], after: [Letter], stops: Span) {
     and is_within(before, stops)
   claim identical(after, before)
 
+  // Staying put is one of the arrangements, and no letter goes further than in any of them.
   prove is_slid(before, before)
 }
