@@ -1,5 +1,5 @@
 import test_tabs { open_blank_tab, open_tab, role }
-import ./helpers { letter, middles }
+import ./helpers { letter, middles, pull_to, take_hold }
 
 with test_tabs
 
@@ -29,13 +29,44 @@ test "two tabs on different stones don't erase each other's work" {
   expect one.is_visible("Part N and E") and other.is_visible("Part N and T")
 }
 
+test "a click in an older tab on the same stone doesn't erase the newer one's work" {
+  (newer, older) = (open_tab("/"), open_tab("/"))
+  newer.click("Join N and E")
+  older.click(letter(2))
+  newer.reload()
+  expect newer.is_visible("Part N and E")
+}
+
+test "a tab takes up another's work on the same stone, and can't undo it" {
+  (one, other) = (open_tab("/"), open_tab("/"))
+  other.press_in(letter(0), "left")
+  one.click("Join N and E")
+  expect other.is_visible("Part N and E") and other.is_disabled("Undo")
+  other.press_in(letter(1), "s")
+  one.reload()
+  expect one.is_visible("Part N and E")
+    and one.name_of(letter(1)) == "Letter 2, O, small and middle"
+}
+
+test "a drag is kept if another stone is opened before it ends" {
+  tab = open_tab("/")
+  start = take_hold(tab, 4)
+  pull_to(tab, start + 6)
+  tab.press_in(role(:tab, "CORNELIA"), "right")
+  tab.pointer_up()
+  tab.click(role(:tab, "CORNELIA"))
+  expect middles(tab)[4] == start + 6
+}
+
 test "a saved draft whose letters overlap is set aside" {
   fresh = middles(open_tab("/?phrase=ON", browser: "fresh"))
   tab = open_blank_tab()
   place = `{"x":50,"form":"full","is_joined":false}`
-  tab.store(:local, "ledger", `{"drafts":{"ON":[` + "{place},{place}" + "]}}")
+  saved = `{"drafts":{"ON":[` + "{place},{place}" + "]}}"
+  tab.store(:local, "ledger", saved)
   tab.visit("/?phrase=ON")
   expect middles(tab) == fresh
+  expect tab.stored(:local, "ledger") == saved
 }
 
 test "the letters can still be moved when nothing can be saved" {
