@@ -1,0 +1,87 @@
+import random
+import test_tabs { BrowserTab, css, open_tab, role }
+import ./century { open_set_out }
+import ./helpers { letter, middles, pull_to, take_hold }
+
+with test_tabs
+
+const stones: List<Text> = ["CORNELIA", "VALENTINA"]
+
+type Step =
+  | nudge
+  | resize
+  | join
+  | drag
+  | undo
+  | redo
+  | drag_and_leave
+  | drag_and_give_up
+  | click
+  | carve
+  | leave
+  | reload
+
+// Where each letter is, and its size.
+type Setting = List<(Int, Text)>
+
+fn setting_in(tab: BrowserTab) -> Setting {
+  xs = middles(tab)
+  List.filled_by(xs.size, i => (xs[i], tab.name_of(letter(i))))
+}
+
+fn stone_in(tab: BrowserTab) -> Text { tab.texts(css("[aria-selected=true]"))[0].cut(' ').0 }
+
+fn is_carved(tab: BrowserTab) -> Bool { tab.count(css("#weathered")) == 1 }
+
+fn open_other_stone(tab: BrowserTab) {
+  tab.press_in(
+    css("[aria-selected=true]"),
+    if stone_in(tab) == stones[0] { "right" } else { "left" },
+  )
+}
+
+// Gives the setting that the player made, if the step makes one.
+fn take_step(tab: BrowserTab, step: Step, index: Int) -> Setting? {
+  if step is :drag | :drag_and_leave | :drag_and_give_up { pull_to(tab, take_hold(tab, index) - 9) }
+  dragged = if step == :drag_and_leave { some(setting_in(tab)) } else { none }
+  match step {
+    :nudge => tab.press_in(letter(index), "left")
+    :resize => tab.press_in(letter(index), "s")
+    :join => tab.press_in(letter(index), "j")
+    :drag => {}
+    :undo => tab.press("ctrl+z")
+    :redo => tab.press("ctrl+shift+z")
+    :drag_and_leave | :leave => open_other_stone(tab)
+    :drag_and_give_up => tab.press("escape")
+    :click => tab.click(letter(index))
+    :carve => if tab.is_enabled("Carve it") { tab.press_in("Carve it", "enter") }
+    :reload => tab.reload()
+  }
+
+  if step is :drag | :drag_and_leave | :drag_and_give_up { tab.pointer_up() }
+  if step is :nudge | :resize | :join | :drag | :undo | :redo { setting_in(tab) } else { dragged }
+}
+
+test "whatever is done in two tabs, each shows its stone as it was last set, in either" {
+  set_time_limit(120s)
+  var rng = random.new(each(0..4))
+  tabs = [open_set_out(stones[0]), open_tab("/?phrase={stones[1]}")]
+  var last_set = Map.of(tabs, tab => (stone_in(tab), setting_in(tab)))
+  open_other_stone(tabs[1])
+
+  var steps = Step.all.list() + Step.all.list()
+  rng.shuffle(edit steps)
+  for step in steps {
+    tab = tabs[rng.below(2)]
+    stone = stone_in(tab)
+    if is_carved(tab) {
+      tab.press_in("Set it again", "enter")
+    } else if take_step(tab, step, rng.below(8)) is some(setting) {
+      last_set[stone] = setting
+    }
+
+    for open in tabs {
+      if not is_carved(open) { expect last_set.get(stone_in(open)) == setting_in(open) }
+    }
+  }
+}
