@@ -11,10 +11,9 @@ Ledger is Json
 
 live ledger = storage.slot("ledger", Ledger {})
 
-pub fn draft_for(job: Commission) -> Inscription {
-  places = @ledger.value.drafts.get(job.title) else return job.first_draft
-  restore(job, places) else job.first_draft
-}
+pub fn tracing_for(job: Commission) -> List<Place>? { @ledger.value.drafts.get(job.title) }
+
+pub fn draft_for(job: Commission) -> Inscription? { restore(job, try tracing_for(job)) }
 
 pub fn keep_draft(job: Commission, line: Inscription) {
   places = trace_of(line)

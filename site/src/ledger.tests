@@ -75,3 +75,13 @@ test "the letters can still be moved when nothing can be saved" {
   tab.click("Join N and E")
   expect tab.is_visible("Part N and E")
 }
+
+test "work that couldn't be saved stays on the bench when another tab saves" {
+  (one, other) = (open_tab("/"), open_tab("/?phrase=valentina"))
+  one.press_in(letter(0), "left")
+  one.set_storage_full(true)
+  one.click("Join N and E")
+  one.set_storage_full(false)
+  other.click("Join N and T")
+  expect one.is_visible("Part N and E")
+}

@@ -49,11 +49,17 @@ task open_linked_phrase {
   if router.query("phrase") is some(typed) { _ = open(typed) }
 }
 
-task keep_draft {
-  run while @drag is none
-  restart on @line
+// Another tab may have this stone open too. Its work is taken up here, or the next move would be
+// saved over it.
+task follow_other_tabs {
+  run while not @is_carved
+  restart on ledger.tracing_for(@job)
 
-  ledger.keep_draft(@job, @line)
+  saved = ledger.draft_for(@job) else return
+  if saved == (@drag?.before else @line) { return }
+  (@drag, @last_nudged, @notice) = (none, none, none)
+  @history.clear()
+  show(saved)
 }
 
 // There are no moves to clear a notice from a carved stone, and it would hide the story.
@@ -89,7 +95,7 @@ fn put_on_bench(phrase: Phrase) {
 
 fn bench_for(phrase: Phrase) -> Bench {
   next = Commission.of(phrase)
-  Bench(next, ledger.draft_for(next))
+  Bench(next, ledger.draft_for(next) else next.first_draft)
 }
 
 pub fn select(index: Int) {
@@ -141,18 +147,20 @@ pub fn is_held_by(pointer: Int) -> Bool { @drag?.pointer == pointer }
 // `across` and `down` are how far the pointer has gone since it took hold.
 pub fn drag_by(across: Int, down: Int, is_shifted: Bool) {
   held = @drag else return
-  set_out(slid(lifted(held.before, held.index, down), held.index, across, is_shifted))
+  show(slid(lifted(held.before, held.index, down), held.index, across, is_shifted))
 }
 
 pub fn drop() {
   @notice = none
   held = @drag.take() else return
-  if held.before != @line { record(held.before) }
+  if held.before == @line { return }
+  record(held.before)
+  ledger.keep_draft(@job, @line)
 }
 
 pub fn cancel_drag() {
   held = @drag.take() else return
-  set_out(held.before)
+  show(held.before)
 }
 
 pub fn ask_master() {
@@ -229,8 +237,14 @@ fn change_to(changed: Inscription) {
   set_out(changed)
 }
 
-// The page has no control that moves a carved letter, so only a bug can be refused here.
 fn set_out(next: Inscription) {
+  show(next)
+  ledger.keep_draft(@job, next)
+}
+
+// This saves nothing, so it's for a drag that isn't over, or a line that's saved already. The page
+// has no control that moves a carved letter, so only a bug can be refused here.
+fn show(next: Inscription) {
   if not @bench.set_out(next) { panic("the line is carved, or is another phrase's") }
 }
 
