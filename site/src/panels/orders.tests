@@ -36,6 +36,16 @@ test "a typed phrase gets a stone, a tab and an address of its own" {
   expect spelling(tab) == "N E point 1 9 2 7"
 }
 
+// A Catalan ŀ has a point in it, and the Greek ano teleia is one.
+test "work on a phrase that's typed with a hidden point is still there after a reload" {
+  tab = open_tab("/")
+  set_out(tab, each("Aŀ", "a \u{387} b"))
+  tab.press_in(letter(0), "s")
+  (spelled, set_at) = (spelling(tab), middles(tab))
+  tab.reload()
+  expect spelling(tab) == spelled and middles(tab) == set_at
+}
+
 test "typing a phrase doesn't work the shortcuts, and nor do the tabs' arrows" {
   tab = open_tab("/")
   tab.click(letter(3))
