@@ -8,6 +8,11 @@ pub const longest = 24
 // `marks` are in the order that they were typed. `left_out` has those that there's no design for.
 pub type Phrase { pub readonly marks: List<Char>, pub readonly left_out: List<Char> }
   claim 1 <= @marks.size <= longest
+  // A point stands only between two words, as a space does once it's been read. Otherwise the
+  // phrase's text would read back as another phrase, and its draft couldn't be found.
+  claim every i, mark in @marks {
+    if mark == word_point { 0 < i < @marks.size - 1 and @marks[i - 1] != word_point }
+  }
 
 pub type Problem = blank | unknown_marks | too_long(size: Int)
 

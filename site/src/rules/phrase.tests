@@ -23,3 +23,30 @@ test "any phrase that's accepted can be carved, and reads back the same" (typed:
   expect phrase.marks.all(can_carve)
   expect Phrase.read(phrase.text()).marks == phrase.marks
 }
+
+// What's typed, and what it should come to.
+table Piece   | typed: Str | spelled: Str {
+  capital     | "A"        | "A"
+  accented    | "é"        | "E"
+  sharp_s     | "ß"        | "SS"
+  period      | "."        | "."
+  space       | " "        | " "
+  fixed_space | "\u{a0}"   | " "
+  point       | "·"        | " "
+  greek_point | "\u{387}"  | " "
+  pointed_l   | "ŀ"        | "L "
+  soft_hyphen | "\u{ad}"   | ""
+  unknown     | "石"       | ""
+}
+
+test "every letter that's typed is kept in order, with one point between each two words" (
+  pieces: List<Piece>,
+) {
+  typed = pieces.map(piece => piece.typed).join("")
+  expected = pieces.map(piece => piece.spelled).join("").words().list().join(" ")
+  if 1 <= expected.size <= 24 {
+    expect carved(typed) == expected.replace(" ", "·") and Phrase.read(typed).text() == expected
+  } else {
+    expect Phrase.read(typed) fails _
+  }
+}
