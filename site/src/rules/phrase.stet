@@ -10,9 +10,13 @@ pub type Phrase { pub readonly marks: List<Char>, pub readonly left_out: List<Ch
   claim 1 <= @marks.size <= longest
   // A point stands only between two words, as a space does once it's been read. Otherwise the
   // phrase's text would read back as another phrase, and its draft couldn't be found.
-  claim every i, mark in @marks {
-    if mark == word_point { 0 < i < @marks.size - 1 and @marks[i - 1] != word_point }
+  claim has_points_only_between_words(@marks)
+
+spec fn has_points_only_between_words(marks: [Char]) -> Bool {
+  every i, mark in marks {
+    if mark == word_point { 0 < i < marks.size - 1 and marks[i - 1] != word_point }
   }
+}
 
 pub type Problem = blank | unknown_marks | too_long(size: Int)
 
@@ -26,23 +30,35 @@ pub fn Problem.reason(self) -> Text {
 }
 
 pub fn Phrase.read(typed: Str) -> Phrase fails Problem {
-  var marks = List<Char>(), left_out = List<Char>()
-  for word in unicode.words(typed.replace("{word_point}", " ")) {
-    var carved = List<Char>()
+  var carved = List<Char>(), left_out = List<Char>()
+  for word in unicode.words(typed) {
     for c in unicode.nfc(word).chars {
       if spell(c) is some(spelled) { carved.extend(spelled) } else { left_out.push_unique(c) }
     }
 
-    if not marks.is_empty() and not carved.is_empty() { marks.push(word_point) }
-    marks.append(carved)
+    carved.push(word_point)
   }
 
+  marks = without_stray_points(carved)
   if marks.is_empty() {
     fail if left_out.is_empty() { Problem.blank } else { Problem.unknown_marks }
   }
 
   if marks.size > longest { fail Problem.too_long(marks.size) }
   Phrase { marks, left_out }
+}
+
+fn without_stray_points(marks: [Char]) -> List<Char> {
+  claim has_points_only_between_words(result)
+
+  var kept = List<Char>()
+  for i, mark in marks {
+    if mark == word_point { continue }
+    if not kept.is_empty() and marks[i - 1] == word_point { kept.push(word_point) }
+    kept.push(mark)
+  }
+
+  kept
 }
 
 // The phrase with ordinary spaces, which reads back as the same phrase.
