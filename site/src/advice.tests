@@ -43,3 +43,12 @@ test "each hint chooses its letter, and following them ends at the master's tuck
   tab.click("Hint")
   expect said(tab) == "The rest is sliding. The master leaves about 39.2 cm² of moss in each gap."
 }
+
+test "after a hint about a join, J works on the pair that the hint names" {
+  tab = open_tab("/")
+  tab.press_in(letter(1), "s")
+  tab.press_in("Hint", "enter")
+  expect said(tab).starts_with("The master would join N and E")
+  tab.press("j")
+  expect tab.is_visible("Part N and E")
+}
