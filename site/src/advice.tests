@@ -1,7 +1,9 @@
+import random
 import test_tabs { BrowserTab, css, open_tab }
 import ./helpers { drag_letter, drawn_areas, letter }
 import ./rules/commission { commission_for }
 import ./rules/moves { after }
+import ./wording { label_of }
 
 with test_tabs
 
@@ -51,4 +53,36 @@ test "after a hint about a join, J works on the pair that the hint names" {
   expect said(tab).starts_with("The master would join N and E")
   tab.press("j")
   expect tab.is_visible("Part N and E")
+}
+
+// Presses the keys that a hint calls for, on whichever letter it chose.
+fn follow_by_keys(tab: BrowserTab, hint: Str) {
+  if hint.contains("would join") or hint.contains("apart") { return tab.press("j") }
+  if hint.contains("full size") { return tab.press("s") }
+  if tab.is_visible("Make small") { tab.press("s") }
+  for _ in 0..2 { tab.press("up") }
+  if not hint.contains("set it high") { tab.press("down") }
+  if hint.contains("set it low") { tab.press("down") }
+}
+
+test "from any line, following each hint by keyboard ends at the master's tucks and joins" {
+  set_time_limit(120s)
+  phrase = each("Valentina", "Minimum", "Thin cloth")
+  (tab, model) = (open_tab("/?phrase={phrase}"), commission_for(phrase).masters.letters)
+  var rng = random.new(phrase.size)
+  for _ in model {
+    tab.press_in(letter(rng.below(model.size)), ["j", "j", "s"][rng.below(3)])
+  }
+
+  // No letter needs more than one hint to undo something, and one to do something.
+  for _ in 0..=2 * model.size {
+    tab.press_in("Hint", "enter")
+    if said(tab).starts_with("The rest is sliding") { break }
+    follow_by_keys(tab, said(tab))
+    expect tab.count(css(".notice")) == 0
+  }
+
+  expect said(tab).starts_with("The rest is sliding")
+  expect tab.count(css(".join.joined")) == model.count(it => it.is_joined)
+  for i, it in model { expect tab.name_of(letter(i)) == label_of(it, i) }
 }
