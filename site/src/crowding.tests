@@ -1,7 +1,7 @@
 import json
 import random
 import test_tabs { BoundingBox, BrowserTab, css, open_blank_tab, open_tab }
-import ./helpers { drag_letter, middles, overlapping }
+import ./helpers { drag_letter, middles, overlapping, pull_to, take_hold }
 import ./pictures/frame { Frame }
 import ./rules/commission { Commission, commission_for }
 import ./rules/inscription { Inscription }
@@ -46,6 +46,16 @@ test "letters that are pushed right together keep their figures and buttons apar
   expect overlapping(tab.bounding_boxes(css(".gauge text"))) == []
   expect tab.count(css(".gauge text")) == 5 and tab.is_visible(css(".gauge.worst text"))
   expect overlapping(tab.bounding_boxes(css(".join"))) == []
+}
+
+test "a period that's pushed under a word point can still be dragged" {
+  tab = open_in(1280, "St. Mary")
+  drag_letter(tab, 3, -90)
+  before = middles(tab)
+  expect before[3] - before[2] == 8
+  pull_to(tab, take_hold(tab, 2, y: 93) + 5, y: 93)
+  tab.pointer_up()
+  expect middles(tab)[2..4] == [before[2] + 5, before[3] + 5]
 }
 
 // Opens the page on a saved draft.
