@@ -7,6 +7,7 @@ import ./rules/commission { Commission, commission_for }
 import ./rules/inscription { Inscription }
 import ./rules/moss { Survey }
 import ./rules/moves { Move, apply, can_join }
+import ./rules/pushing { group_of }
 import ./rules/tracing { trace_of }
 
 with test_tabs
@@ -165,5 +166,34 @@ test "a long chain of joins keeps every button, as the window narrows" {
     expect tab.count(css(".join.joined")) == 16
     check_figures(tab, job, line, width)
     check_buttons(tab, line)
+  }
+}
+
+test "however the letters are nested, a press on any groove takes its letter, or one that's joined" {
+  set_time_limit(120s)
+  seed = each(0..6)
+  var rng = random.new(seed)
+  marks = ["'.,:- I", "AVTLYPJQ", "CLTOIHN.' "][seed % 3].chars.list()
+  job = commission_for("T" + List.filled_by(9, _ => "{marks[rng.below(marks.size)]}").join(""))
+  size = job.first_draft.letters.size
+  moves = List.filled_by(size, _ => {
+    index = rng.below(size)
+    [Move.join(index), Move.reshape(index, :high), Move.reshape(index, :low)][rng.below(3)]
+  })
+
+  line = after_trying(job, moves + [Move.slide(size - 1, -9000)])
+  tab = open_draft(job, line, 1280)
+  for index, letter in line.letters {
+    group = group_of(line.letters, index)
+    for stroke in letter.shape.strokes {
+      groove = stroke.ribs[rng.between(1, stroke.ribs.size - 2)].floor
+      x = letter.x + groove.x.round().to_int_clamped()
+      pull_to(tab, x, y: groove.y.round().to_int_clamped())
+      tab.pointer_down()
+      tab.pointer_up()
+      id = tab.attribute(css(".handle[aria-pressed=true]"), "id") else ""
+      expect id.strip_prefix("letter-")?.to_int() is some(chosen)
+        and group.first <= chosen < group.end
+    }
   }
 }
