@@ -46,6 +46,16 @@ test "a second finger can't take over a drag, and an interrupted touch puts the 
   expect middles(tab) == first_draft
 }
 
+test "a finger that lands on a small letter's groove keeps hold of it as it changes height" {
+  tab = open_tab("/")
+  tab.press_in(letter(6), "s")
+  box = tab.bounding_box(letter(6))
+  tab.finger_down(letter(6), box.width / 2.0, box.height / 2.0)
+  for _ in 0..2 { tab.finger_move(letter(6), box.width / 2.0, box.height) }
+  tab.finger_up()
+  expect tab.name_of(letter(6)) == "Letter 7, I, small and low"
+}
+
 test "the arrows nudge the chosen letter, and Shift or the switch brings the rest along" {
   tab = open_tab("/")
   expect tab.is_disabled("Nudge left")

@@ -1,7 +1,6 @@
 .handle {
   all: unset;
   position: absolute;
-  z-index: 1;
   box-sizing: border-box;
   border-radius: 5px;
   cursor: grab;
@@ -9,7 +8,11 @@
 }
 
 /* A small letter or a point may be inside another letter's box, and has to be reached there. */
-.handle.slight { z-index: 2 }
+.handle.slight::before { content: ""; position: absolute; inset: 0; z-index: 1 }
+
+/* A letter's silhouette lies over every box, so a press on a letter never takes its neighbor. */
+.handle svg { position: absolute; inset: 0; z-index: 2; width: 100%; height: 100%; overflow: visible; pointer-events: none }
+.handle path { fill: none; stroke: none; pointer-events: fill }
 
 .handle:active { cursor: grabbing }
 .handle:hover { box-shadow: 0 0 0 1.5px #1d4f8f66 }

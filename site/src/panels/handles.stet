@@ -1,8 +1,9 @@
 // Invisible buttons that lie over the letters, to take hold of them by pointer or by keyboard.
 import ../wording
 import ../lettering/point { Point }
-import ../lettering/shape { capital_height }
+import ../lettering/shape { Shape, Span, capital_height, top_row }
 import ../pictures/frame { Frame }
+import ../pictures/patches { outline }
 import ../rules/letter { Letter }
 import ../workshop
 
@@ -27,6 +28,7 @@ view Handle(letter: Letter, index: Int, picture: Frame) {
 
   live width = letter.right() - letter.left() + 2 * margin
   live height = 2 * margin + if letter.is_small() { capital_height / 2 } else { capital_height }
+  live top = letter.shape.form.drop.to_int_clamped() - margin
 
   fn take_hold(event: PointerEvent) {
     if event.button != 0 or not workshop.grab(event.id, index) { return }
@@ -57,7 +59,7 @@ view Handle(letter: Letter, index: Int, picture: Frame) {
     aria-pressed={workshop.selected == index}
     style.left="{picture.across(letter.left() - margin)}%"
     style.width="{picture.wide(@width)}%"
-    style.top="{frame.down(letter.shape.form.drop.to_int_clamped() - margin)}%"
+    style.top="{frame.down(@top)}%"
     style.height="{frame.high(@height)}%"
     on.focus={workshop.select(index)}
     on.click={workshop.select(index)}
@@ -67,5 +69,16 @@ view Handle(letter: Letter, index: Int, picture: Frame) {
     on.pointerup={if workshop.is_held_by(event.id) { workshop.drop() }}
     on.lostpointercapture={if workshop.is_held_by(event.id) { workshop.drop() }}
     on.pointercancel={if workshop.is_held_by(event.id) { workshop.cancel_drag() }}
-  ></button>
+  >
+    <svg viewBox="{letter.shape.left - margin} {@top} {@width} {@height}" aria-hidden="true">
+      <Silhouette shape={letter.shape}/>
+    </svg>
+  </button>
+}
+
+// The handles' boxes overlap, but the letters' own rows don't, unless they're joined.
+view Silhouette(shape: Frozen<Shape>) {
+  live path = outline(shape.rows.map(row => row else Span { left: 0, right: 0 }))
+
+  <path d={@path} transform="translate(0 {top_row})"/>
 }
