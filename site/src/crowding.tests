@@ -1,7 +1,7 @@
 import json
 import random
 import test_tabs { BoundingBox, BrowserTab, css, open_blank_tab, open_tab }
-import ./helpers { drag_letter, middles, overlapping, pull_to, take_hold }
+import ./helpers { drag_letter, middles, overlapping, pull_to, reading, take_hold }
 import ./pictures/frame { Frame }
 import ./rules/commission { Commission, commission_for }
 import ./rules/inscription { Inscription }
@@ -47,6 +47,18 @@ test "letters that are pushed right together keep their figures and buttons apar
   expect overlapping(tab.bounding_boxes(css(".gauge text"))) == []
   expect tab.count(css(".gauge text")) == 5 and tab.is_visible(css(".gauge.worst text"))
   expect overlapping(tab.bounding_boxes(css(".join"))) == []
+}
+
+test "on a phone, the word by the gauges isn't cut off when a phrase begins with an I" {
+  tab = open_in(390, "In loving memory")
+  expect is_inside(tab.bounding_box(css(".caption")), tab.bounding_box(css(".board")))
+}
+
+test "on a phone, the flag on a narrow last gap isn't cut off" {
+  tab = open_in(390, "Hawaii")
+  drag_letter(tab, 4, 45)
+  expect reading(tab, "worst")[0] == "“II” is too tight"
+  expect is_inside(tab.bounding_box(css(".flag")), tab.bounding_box(css(".board")))
 }
 
 test "a period that's pushed under a word point can still be dragged" {
