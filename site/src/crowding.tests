@@ -108,6 +108,14 @@ fn is_inside(box: BoundingBox, outer: BoundingBox) -> Bool {
     and box.y + box.height <= outer.y + outer.height
 }
 
+fn check_nothing_is_cut_off(tab: BrowserTab) {
+  board = tab.bounding_box(css(".board"))
+  expect boxes_of(tab, "#draft :is(text, rect, .flag)").all(box => is_inside(box, board))
+  for caption in boxes_of(tab, ".caption") {
+    expect not boxes_of(tab, ".gauge :is(text, rect)").any(box => box.overlaps(caption))
+  }
+}
+
 fn check_figures(tab: BrowserTab, job: Commission, line: Inscription, width: Int) {
   (board, survey) = (tab.bounding_box(css(".board")), Survey.of(line.letters))
   scale = board.width / F64(Frame.around(job.stone).width)
@@ -115,6 +123,7 @@ fn check_figures(tab: BrowserTab, job: Commission, line: Inscription, width: Int
   expect bars.size == survey.gaps.size
   expect tab.count(css(".gauge.worst text")) == tab.count(css(".flag"))
   expect overlapping(figures) == []
+  check_nothing_is_cut_off(tab)
 
   // The figures are in the same order as their bars.
   own_bars = boxes_of(tab, ".gauge:has(text) rect")
@@ -167,6 +176,15 @@ test "in any window, however the letters stand, each figure and button is clear 
   tab = open_draft(job, line, width)
   check_figures(tab, job, line, width)
   check_buttons(tab, line)
+}
+
+test "nothing is cut off when the worst gap is pushed to an end of the picture" {
+  set_time_limit(120s)
+  (pair, is_first) = (each("I.", "'."), each(true, false))
+  job = commission_for(if is_first { "{pair}HHHHHH" } else { "HHHHHH{pair}" })
+  line = after_trying(job, [if is_first { Move.slide(7, -9000) } else { Move.slide(0, 9000) }])
+  expect Survey.of(line.letters).worst == if is_first { 0 } else { 6 }
+  check_nothing_is_cut_off(open_draft(job, line, 390))
 }
 
 test "a long chain of joins keeps every button, as the window narrows" {
