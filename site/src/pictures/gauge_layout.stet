@@ -59,9 +59,18 @@ pub fn Reading.bar(self) -> Box {
   }
 }
 
-// The word "typical", to the left of the first bar.
-pub fn caption_box(first: Reading) -> Box {
-  Box { middle: first.middle - 54, half_width: 24, top: level - 9, height: 17 }
+// The word "typical" goes before the bars, or else after them, if the picture has room.
+pub fn caption_box(readings: [Reading], frame: Frame) -> Box? {
+  claim if result is some(box) { frame.shows(box.middle, box.half_width) }
+
+  (middles, sides) = (readings.map(reading => reading.middle), frame.sides())
+  for middle in [(try middles.min()) - 54, (try middles.max()) + 54] {
+    if sides.left + 24 <= middle <= sides.right - 24 {
+      return Box { middle, half_width: 24, top: level - 9, height: 17 }
+    }
+  }
+
+  none
 }
 
 // A figure stays under its bar or over it. This is none for one that has no room.
@@ -90,7 +99,9 @@ pub fn place_figures(readings: [Reading], worst: Int?, print: Print, frame: Fram
       is_place_for(i, box, readings, worst, print, frame)
     } else {
       every box: Box {
-        if is_place_for(i, box, readings, worst, print, frame) { is_taken(box, readings, result) }
+        if is_place_for(i, box, readings, worst, print, frame) {
+          is_taken(box, readings, frame, result)
+        }
       }
     }
   }
@@ -98,13 +109,16 @@ pub fn place_figures(readings: [Reading], worst: Int?, print: Print, frame: Fram
   if readings.is_empty() { return [] }
   homes = readings.map(reading => home_of(reading, print))
   choices = List.filled_by(homes.size, i => places_for(i, readings, homes, worst, print, frame))
-  settle(choices, obstacles: obstacles_for(readings), favored: worst)
+  settle(choices, obstacles: obstacles_for(readings, frame), favored: worst)
 }
 
-fn obstacles_for(readings: [Reading]) -> List<Box> {
-  claim every box: Box { is_clear(box, result) == is_off_the_bars(box, readings) }
+fn obstacles_for(readings: [Reading], frame: Frame) -> List<Box> {
+  claim every box: Box {
+    is_clear(box, result) == is_off_the_bars(box, readings, frame)
+  }
 
-  readings.map(reading => reading.bar()) + [caption_box(readings[0])]
+  bars = readings.map(reading => reading.bar())
+  if caption_box(readings, frame) is some(caption) { bars + [caption] } else { bars }
 }
 
 fn places_for(
@@ -157,12 +171,12 @@ spec fn is_by_own_bar(x: Int, own: Reading, readings: [Reading]) -> Bool {
   off <= 18 and every other in readings { off <= (x - other.middle).abs() }
 }
 
-spec fn is_taken(box: Box, readings: [Reading], figures: [Box?]) -> Bool {
-  lies_on_any(box, figures) or not is_off_the_bars(box, readings)
+spec fn is_taken(box: Box, readings: [Reading], frame: Frame, figures: [Box?]) -> Bool {
+  lies_on_any(box, figures) or not is_off_the_bars(box, readings, frame)
 }
 
-spec fn is_off_the_bars(box: Box, readings: [Reading]) -> Bool {
-  are_apart(box, caption_box(readings[0]))
+spec fn is_off_the_bars(box: Box, readings: [Reading], frame: Frame) -> Bool {
+  (if caption_box(readings, frame) is some(caption) { are_apart(box, caption) })
     and every reading in readings { are_apart(box, reading.bar()) }
 }
 

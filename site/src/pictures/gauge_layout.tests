@@ -82,3 +82,9 @@ test "the end of the picture pushes no figure under another's bar, but the flagg
   expect placed(readings, worst: 0).map(figure => figure?.middle) == [773, none]
   expect placed(readings, worst: 1).all(figure => figure is not none)
 }
+
+test "the word \"typical\" goes before the bars, or after them, and is left out if neither fits" {
+  expect caption_box([reading(-122, 0), reading(722, 0)], roomy)?.middle == -176
+  expect caption_box([reading(-123, 0), reading(722, 0)], roomy)?.middle == 776
+  expect caption_box([reading(-123, 0), reading(723, 0)], roomy) is none
+}

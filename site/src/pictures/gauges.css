@@ -1,5 +1,5 @@
 .level { stroke: var(--faint); stroke-width: 1; stroke-dasharray: 2 3 }
-.caption { fill: var(--faint); font: italic 13px var(--font-heading); text-anchor: end }
+.caption { fill: var(--faint); font: italic 13px var(--font-heading); text-anchor: middle }
 
 /* The figures are spaced by Arial's widths, and none of these is wider. */
 .gauge { font-family: Arial, Helvetica, "Liberation Sans", Roboto, sans-serif }
@@ -9,4 +9,4 @@
 
 .flag { fill: #b23a1e }
 .flag .pole { stroke: #b23a1e; stroke-width: 1.6 }
-.flag text { fill: #fff6e5; font-size: 13px; font-weight: 600; letter-spacing: 0.04em }
+.flag text { fill: #fff6e5; font-size: 13px; font-weight: 600; letter-spacing: 0.04em; text-anchor: middle }

@@ -8,6 +8,8 @@ import ../rules/moss { Survey }
 // A gap that's within this many percent of the typical area looks even.
 const tolerance = 4
 
+const flag_length = 58
+
 const narrow_window = "(width < 44rem)"
 
 var is_narrow = Window.matches_media(narrow_window)
@@ -23,16 +25,17 @@ pub view Gauges(letters: [Letter], survey: Survey, frame: Frame) {
   readings = readings_of(letters, survey)
   first = readings.first() else return
   last = readings.last() else return
-  caption = caption_box(first)
   print: Print = if @is_narrow { :narrow } else if letters.size > 14 { :far_off } else { :near }
   figures = place_figures(readings, survey.worst, print, frame)
 
   <path class="level" d="M{first.middle - 24} {level}H{last.middle + 24}"/>
-  <text class="caption" x={caption.middle + caption.half_width} y={level + 4}>"typical"</text>
+  if caption_box(readings, frame) is some(caption) {
+    <text class="caption" x={caption.middle} y={level + 4}>"typical"</text>
+  }
   for i, gap in survey.gaps key gap.index {
     <g transform="translate({readings[i].middle})">
       <Gauge reading={readings[i]} figure={figures[i]} print={print} is_worst={survey.worst == i}/>
-      if survey.worst == i { <Flag/> }
+      if survey.worst == i { <Flag room={frame.sides().right - readings[i].middle}/> }
     </g>
   }
 }
@@ -50,10 +53,13 @@ view Gauge(reading: Reading, figure: Box?, print: Print, is_worst: Bool) {
   </g>
 }
 
-view Flag() {
+// It flies to the right, unless there's too little room on that side of its pole.
+view Flag(room: Int) {
+  side = if room > flag_length { 1 } else { -1 }
+
   <g class="flag" transform="translate(0 {slab_top})">
     <path class="pole" d="M0 -46V52"/>
-    <path d="M0 -46h58l-8 10l8 10h-58zM-4.5 47h9l-4.5 9z"/>
-    <text x="7" y="-32">"worst"</text>
+    <path d="M0 -46h{flag_length}l-8 10l8 10H0zM-4.5 47h9l-4.5 9z" transform="scale({side} 1)"/>
+    <text x={25 * side} y="-32">"worst"</text>
   </g>
 }
