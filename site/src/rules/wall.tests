@@ -43,12 +43,25 @@ fn least_distance(corners_of: Shape, edges_of: Shape, offset: Int) -> F64 {
   least
 }
 
+fn check_drawn_wall(earlier: Shape, later: Shape) {
+  offset = least_offset(earlier, later)
+  thinnest = min(least_distance(earlier, later, offset), least_distance(later, earlier, -offset))
+  expect thinnest > 4.999
+
+  // Rounding adds the most between rows that are 3 apart. Their ends are 5 across from each other,
+  // so their grooves can be 7 across and 4 down.
+  expect offset == least_step or thinnest * thinnest <= 7.0 * 7.0 + 4.0 * 4.0
+}
+
 test "the drawn grooves of any two letters leave the wall" (a: u8, b: u8, forms: (Form, Form)) {
   marks = all_marks.chars.list()
   earlier = Shape.of(marks[Int(a) % marks.size], forms.0) else return
   later = Shape.of(marks[Int(b) % marks.size], forms.1) else return
-  offset = least_offset(earlier, later)
-  thinnest = min(least_distance(earlier, later, offset), least_distance(later, earlier, -offset))
-  expect thinnest > 4.999
-  expect offset == least_step or thinnest < 8.0
+  check_drawn_wall(earlier, later)
+}
+
+test "so do those of the pairs that rounding keeps furthest apart" {
+  check_drawn_wall(shape_of('X'), shape_of('6', :middle))
+  check_drawn_wall(shape_of('9', :middle), shape_of('X'))
+  check_drawn_wall(shape_of('6'), shape_of('9'))
 }
