@@ -89,6 +89,13 @@ pub fn place_figures(readings: [Reading], worst: Int?, print: Print, frame: Fram
     }
   }
 
+  // Nor on the word "typical".
+  claim every figure in result {
+    if figure is some(box) and caption_box(readings, frame) is some(caption) {
+      not box.overlaps(caption)
+    }
+  }
+
   // The flagged pair's figure is never left out.
   claim result.size == readings.size
   claim if worst is some(i) and not readings.is_empty() { result[i] is not none }
