@@ -1,5 +1,6 @@
 import test_tabs { open_blank_tab, open_tab, role }
-import ./helpers { letter, middles, pull_to, take_hold }
+import ./century { open_set_out }
+import ./helpers { letter, middles, pull_to, reading, take_hold }
 
 with test_tabs
 
@@ -67,6 +68,42 @@ test "a saved draft whose letters overlap is set aside" {
   tab.visit("/?phrase=ON")
   expect middles(tab) == fresh
   expect tab.stored(:local, "ledger") == saved
+}
+
+test "a draft or a score that can't be read costs only itself" {
+  first_draft = middles(open_tab("/?phrase=ON", browser: "fresh"))
+  tab = open_set_out("CORNELIA")
+  cornelia = middles(tab)
+  tab.click("Carve it")
+  damaged = (tab.stored(:local, "ledger") else "")
+    .replace(`"drafts":{`, `"drafts":{"ON":[{"x":50,"form":"huge","is_joined":false}],`)
+    .replace(`"best_scores":{`, `"best_scores":{"VALENTINA":"high",`)
+  expect damaged.contains("huge") and damaged.contains(`"VALENTINA":"high"`)
+  tab.store(:local, "ledger", damaged)
+  tab.reload()
+  expect middles(tab) == cornelia and reading(tab, "fit")[1].ends_with("on a face of 554")
+  expect tab.texts(role(:tab))[..2] == ["CORNELIA 94", "VALENTINA"]
+  tab.visit("/?phrase=ON")
+  expect middles(tab) == first_draft
+
+  tab.click(role(:tab, "VALENTINA"))
+  tab.press_in(letter(0), "left")
+  valentina = middles(tab)
+  tab.reload()
+  expect middles(tab) == valentina
+  tab.click(role(:tab, "CORNELIA 94"))
+  expect middles(tab) == cornelia
+}
+
+test "if the saved text can't be read at all, the page starts afresh and saves again" {
+  first_draft = middles(open_tab("/", browser: "fresh"))
+  tab = open_blank_tab()
+  tab.store(:local, "ledger", each("", "null", "[1]", `{"drafts":{"CORNELIA":[{"x":`))
+  tab.visit("/")
+  expect middles(tab) == first_draft
+  tab.click("Join N and E")
+  tab.reload()
+  expect tab.is_visible("Part N and E")
 }
 
 test "the letters can still be moved when nothing can be saved" {
