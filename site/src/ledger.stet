@@ -1,15 +1,12 @@
 // What the browser keeps between visits: how each phrase was left, and its best score.
-import json { Json }
 import storage
 import ./rules/commission { Commission }
 import ./rules/evenness { Percent }
 import ./rules/inscription { Inscription }
+import ./rules/keeping { Ledger }
 import ./rules/tracing { Place, restore, trace_of }
 
-data Ledger { drafts: Map<Text, List<Place>> = Map(), best_scores: Map<Text, Percent> = Map() }
-Ledger is Json
-
-live ledger = storage.slot("ledger", Ledger {})
+live ledger = storage.slot("ledger", Ledger {}, from_text: Ledger.read)
 
 pub fn tracing_for(job: Commission) -> List<Place>? { @ledger.value.drafts.get(job.title) }
 
