@@ -1,5 +1,5 @@
 // Reads the page's drawing back, for the page tests.
-import test_tabs { BoundingBox, BrowserTab, css }
+import test_tabs { BoundingBox, BrowserTab, css, role }
 
 fn number_in(text: Str) -> Int { text.to_int() else panic("{text} isn't a number") }
 
@@ -35,6 +35,10 @@ fn enclosed_area(path: Str) -> Int {
 }
 
 pub fn reading(tab: BrowserTab, name: Str) -> List<Text> { tab.texts(css("#{name} dd")) }
+
+pub fn is_warning(tab: BrowserTab) -> Bool {
+  tab.texts(role(:alert)).any(alert => alert.contains("couldn't be saved"))
+}
 
 // Letters are counted from 0.
 pub fn letter(index: Int) -> Text { css("#letter-{index}") }

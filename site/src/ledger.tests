@@ -1,6 +1,6 @@
-import test_tabs { open_blank_tab, open_tab, role }
+import test_tabs { open_blank_tab, open_tab, role, wait }
 import ./century { open_set_out }
-import ./helpers { letter, middles, pull_to, reading, take_hold }
+import ./helpers { is_warning, letter, middles, pull_to, reading, take_hold }
 
 with test_tabs
 
@@ -121,4 +121,61 @@ test "work that couldn't be saved stays on the bench when another tab saves" {
   one.set_storage_full(false)
   other.click("Join N and T")
   expect one.is_visible("Part N and E")
+}
+
+test "once there's room, a tab's next move saves its stone, though another tab saved first" {
+  (one, other) = (open_tab("/"), open_tab("/?phrase=valentina"))
+  one.press_in(letter(0), "left")
+  one.set_storage_full(true)
+  one.click("Join N and E")
+  expect is_warning(one)
+  one.set_storage_full(false)
+  other.click("Join N and T")
+  one.press_in(letter(1), "s")
+  expect not is_warning(one)
+  one.reload()
+  other.reload()
+  expect one.is_visible("Part N and E") and other.is_visible("Part N and T")
+  expect one.name_of(letter(1)) == "Letter 2, O, small and middle"
+}
+
+test "a score and a draft that couldn't be saved go with the next save, on any stone" {
+  (one, other) = (open_set_out("CORNELIA"), open_tab("/?phrase=cleopatra"))
+  one.set_storage_full(true)
+  one.click("Carve it")
+  one.click(role(:tab, "VALENTINA"))
+  one.click("Join N and T")
+  one.set_storage_full(false)
+  other.press_in(letter(0), "left")
+  one.click(role(:tab, "CONSTANTINE"))
+  one.press_in(letter(0), "left")
+  other.visit("/?phrase=valentina")
+  expect other.is_visible("Part N and T") and other.texts(role(:tab))[0] == "CORNELIA 94"
+}
+
+test "a move that couldn't be saved gives way to another tab's later move on that stone" {
+  (one, other) = (open_tab("/"), open_tab("/"))
+  one.set_storage_full(true)
+  one.click("Join N and E")
+  one.set_storage_full(false)
+  other.press_in(letter(1), "s")
+  expect middles(one) == middles(other) and one.is_visible("Join N and E")
+}
+
+test "if neither tab could save its move on a stone, the later move wins, whichever saves first" {
+  tabs = [open_tab("/"), open_tab("/")]
+  tabs[0].set_storage_full(true)
+  tabs[0].click("Join N and E")
+  wait(1s)
+  tabs[1].press_in(letter(1), "s")
+  later = middles(tabs[1])
+  expect tabs.all(is_warning)
+  tabs[0].set_storage_full(false)
+  for i in each([0, 1], [1, 0]) {
+    tabs[i].click(role(:tab, "VALENTINA"))
+    tabs[i].press_in(letter(0), "left")
+  }
+
+  tabs[0].visit("/")
+  expect middles(tabs[0]) == later and tabs[0].is_visible("Join N and E")
 }
