@@ -1,7 +1,7 @@
 import random
-import test_tabs { BrowserTab, css, open_tab, role }
+import test_tabs { BrowserTab, css, open_tab, role, wait }
 import ./century { open_set_out }
-import ./helpers { letter, middles, pull_to, take_hold }
+import ./helpers { is_warning, letter, middles, pull_to, reading, take_hold }
 
 with test_tabs
 
@@ -83,5 +83,58 @@ test "whatever is done in two tabs, each shows its stone as it was last set, in 
     for open in tabs {
       if not is_carved(open) { expect last_set.get(stone_in(open)) == setting_in(open) }
     }
+  }
+}
+
+// A move or a carving. `holder` is the only tab that knows of it, until it has been saved.
+data Deed { stone: Text, holder: Int?, setting: List<Int>? = none, score: Int? = none }
+
+// Of the deeds that it can know of, a tab shows the latest setting and the best score.
+fn check_against(deeds: [Deed], tab: BrowserTab, number: Int) {
+  known = deeds.filter(deed => deed.holder is none or deed.holder == number)
+  shown = stone_in(tab)
+  expect known.filter(deed => deed.stone == shown).filter_map(deed => deed.setting).last()
+    == middles(tab)
+  for i, stone in stones {
+    best = known.filter(deed => deed.stone == stone).filter_map(deed => deed.score).max()
+    expect tab.texts(role(:tab))[i] == if best is some(score) { "{stone} {score}" } else { stone }
+  }
+}
+
+test "whichever saves fail in two tabs, the next one with room saves all that's still the latest" {
+  set_time_limit(120s)
+  var rng = random.new(each(0..4))
+  tabs = [open_set_out(stones[0]), open_tab("/?phrase={stones[1]}")]
+  var deeds = tabs.map(tab => Deed { stone: stone_in(tab), holder: none, setting: middles(tab) })
+  var steps: List<Step> = [:carve, :carve, :reload]
+  steps += List.filled(7, Step.leave) + List.filled(14, Step.nudge)
+  rng.shuffle(edit steps)
+
+  for step in steps {
+    (number, is_full) = (rng.below(2), rng.below(2) == 0)
+    tab = tabs[number]
+    (stone, before, count) = (stone_in(tab), middles(tab), deeds.size)
+    wait(1s)
+    tab.set_storage_full(is_full)
+    _ = take_step(tab, step, 1 + rng.below(7))
+    if step == :reload { deeds.retain(deed => deed.holder != number) }
+    if step == :nudge and middles(tab) != before {
+      deeds.push(Deed { stone, holder: number, setting: middles(tab) })
+    }
+
+    if is_carved(tab) {
+      score = reading(tab, "evenness")[0].cut(' ').0.to_int()
+      deeds.push(Deed { stone, holder: number, score })
+      tab.press_in("Set it again", "enter")
+    }
+
+    if deeds.size > count {
+      expect is_warning(tab) == is_full
+      for edit deed in deeds {
+        if deed.holder == number and not is_full { deed.holder = none }
+      }
+    }
+
+    for i, open in tabs { check_against(deeds, open, i) }
   }
 }
