@@ -3,22 +3,48 @@ import storage
 import ./rules/commission { Commission }
 import ./rules/evenness { Percent }
 import ./rules/inscription { Inscription }
-import ./rules/keeping { Ledger }
+import ./rules/keeping { Keeping, Ledger }
 import ./rules/tracing { Place, restore, trace_of }
 
-live ledger = storage.slot("ledger", Ledger {}, from_text: Ledger.read)
+const storage_key = "ledger"
 
-pub fn tracing_for(job: Commission) -> List<Place>? { @ledger.value.drafts.get(job.title) }
+// The slot saves, and warns when it can't. After a failed save it takes nothing more from other
+// tabs, so their work is read here instead.
+live slot = storage.slot(storage_key, Ledger {}, from_text: Ledger.read)
+live other_tabs = storage.watch(storage_key, on.outside_change: catch_up())
+
+var last_read = saved_text()
+var kept = Keeping(Ledger.read(@last_read) else Ledger {})
+
+pub fn tracing_for(job: Commission) -> List<Place>? { @kept.draft(job.title) }
 
 pub fn draft_for(job: Commission) -> Inscription? { restore(job, try tracing_for(job)) }
 
 pub fn keep_draft(job: Commission, line: Inscription) {
-  places = trace_of(line)
-  @ledger.change(it => it.drafts[job.title] = copy places)
+  catch_up()
+  @kept.keep_draft(job.title, trace_of(line), Clock.now())
+  save()
 }
 
-pub fn best_score(title: Str) -> Percent? { @ledger.value.best_scores.get(title) }
+pub fn best_score(title: Str) -> Percent? { @kept.best_score(title) }
 
 pub fn keep_score(job: Commission, score: Percent) {
-  @ledger.change(it => it.best_scores[job.title] = max(score, it.best_scores.get(job.title) else 0))
+  catch_up()
+  @kept.keep_score(job.title, score)
+  save()
+}
+
+fn saved_text() -> Text { Storage.get(:local, storage_key) else "" }
+
+fn catch_up() {
+  text = saved_text()
+  if text == @last_read { return }
+  @kept.catch_up(Ledger.read(text) else Ledger {})
+  @last_read = text
+}
+
+fn save() {
+  whole = @kept.whole()
+  @slot.set(whole)
+  if not @slot.has_failed { (@kept, @last_read) = (Keeping(whole), saved_text()) }
 }

@@ -3,7 +3,14 @@ import json { Json }
 import ./evenness { Percent }
 import ./tracing { Place }
 
-pub data Ledger { drafts: Map<Text, List<Place>> = Map(), best_scores: Map<Text, Percent> = Map() }
+pub data Ledger {
+  drafts: Map<Text, List<Place>> = Map(),
+  // When each draft was made. One whose save failed can be saved after a later move, in another
+  // tab.
+  moved_at: Map<Text, Moment> = Map(),
+  best_scores: Map<Text, Percent> = Map(),
+}
+
 Ledger is Json
 
 // An entry that can't be read is left out. This is none only if the text isn't a JSON object.
@@ -15,6 +22,7 @@ pub fn Ledger.read(text: Str) -> Ledger? {
   if saved.root().as_object() is none { return none }
   Ledger {
     drafts: readable_entries<List<Place>>(saved.at("drafts")),
+    moved_at: readable_entries<Moment>(saved.at("moved_at")),
     best_scores: readable_entries<Percent>(saved.at("best_scores")),
   }
 }
@@ -26,4 +34,114 @@ fn readable_entries<T: Json + Owned>(object: json.Node) -> Map<Text, T> {
   }
 
   entries
+}
+
+data Draft { places: List<Place>, moved_at: Moment }
+
+// What one tab knows: the ledger as it last read it, and its own work that isn't in there yet.
+pub type Keeping {
+  saved: Ledger,
+  unsaved_drafts: Map<Text, Draft> = Map(),
+  unsaved_scores: Map<Text, Percent> = Map(),
+}
+
+pub fn Keeping.new(take saved: Ledger) -> Keeping { Keeping { saved } }
+
+pub fn Keeping.draft(self, title: Str) -> List<Place>? {
+  if @unsaved_drafts.get(title) is some(draft) { draft.places } else { @saved.drafts.get(title) }
+}
+
+pub fn Keeping.best_score(self, title: Str) -> Percent? {
+  score = @unsaved_scores.get(title) else return @saved.best_scores.get(title)
+  max(score, @saved.best_scores.get(title) else 0)
+}
+
+pub fn Keeping.keep_draft(edit self, title: Str, places: List<Place>, now: Moment) {
+  claim @draft(title) == places
+  claim every other: Text { other == title or @draft(other) == old @draft(other) }
+  claim every stone: Text { @best_score(stone) == old @best_score(stone) }
+
+  @unsaved_drafts[title] = Draft { places, moved_at: now }
+}
+
+pub fn Keeping.keep_score(edit self, title: Str, score: Percent) {
+  claim @best_score(title) == max(score, old @best_score(title) else 0)
+  claim every other: Text {
+    other == title or @best_score(other) == old @best_score(other)
+  }
+
+  claim every stone: Text { @draft(stone) == old @draft(stone) }
+
+  @unsaved_scores[title] = max(score, @unsaved_scores.get(title) else 0)
+}
+
+// Takes up what other tabs have saved. Where both changed a stone, the later move wins.
+pub fn Keeping.catch_up(edit self, take newest: Ledger) {
+  claim every title: Text {
+    if (old @unsaved_drafts).get(title) is some(own)
+        and not is_overtaken(title, own.moved_at, old @saved, newest) {
+      @draft(title) == own.places
+    } else {
+      @draft(title) == newest.drafts.get(title)
+    }
+  }
+
+  // Work on one stone never costs what's unsaved of another, whatever the clock says.
+  claim every title, own in old @unsaved_drafts {
+    if newest.drafts.get(title) == (old @saved).drafts.get(title)
+        and newest.moved_at.get(title) == (old @saved).moved_at.get(title) {
+      @draft(title) == own.places
+    }
+  }
+
+  // If both moves have a time, and the other tab's is new here, those times decide.
+  claim every title, own in old @unsaved_drafts {
+    if newest.drafts.get(title) is some(theirs)
+        and newest.moved_at.get(title) is some(time)
+        and (old @saved).moved_at.get(title) != time {
+      @draft(title) == if time < own.moved_at { own.places } else { theirs }
+    }
+  }
+
+  claim every title, score in newest.best_scores { (@best_score(title) else -1) >= score }
+  claim every title, score in old @unsaved_scores { (@best_score(title) else -1) >= score }
+
+  known = replace(edit @saved, newest)
+  @unsaved_drafts.retain((title, own) => not is_overtaken(title, own.moved_at, known, @saved))
+}
+
+// Whether a draft has been saved since `known` was read, and isn't from before `moved_at`.
+fn is_overtaken(title: Str, moved_at: Moment, known: Ledger, newest: Ledger) -> Bool {
+  theirs = newest.drafts.get(title) else return false
+  time = newest.moved_at.get(title)
+  is_new = known.drafts.get(title) != theirs or known.moved_at.get(title) != time
+  is_new and (time else moved_at) >= moved_at
+}
+
+// What to save.
+pub fn Keeping.whole(self) -> Ledger {
+  claim every title: Text { result.drafts.get(title) == @draft(title) }
+  claim every title: Text { result.best_scores.get(title) == @best_score(title) }
+
+  // Nothing that's saved is lost, but for a draft that this tab has changed, or a score it has
+  // beaten.
+  claim every title, places in @saved.drafts {
+    @unsaved_drafts.has(title) or result.drafts.get(title) == places
+  }
+
+  claim every title, score in @saved.best_scores {
+    (result.best_scores.get(title) else -1) >= score
+  }
+
+  var ledger = copy @saved
+  for title, draft in @unsaved_drafts {
+    ledger.drafts[title] = draft.places
+    ledger.moved_at[title] = draft.moved_at
+  }
+
+  for title, score in @unsaved_scores {
+    ledger.best_scores[title] = max(score, @saved.best_scores.get(title) else 0)
+  }
+
+  ledger
 }

@@ -14,3 +14,39 @@ test "any ledger reads back as it was saved, with or without a damaged entry" (l
   damaged = if ledger.drafts.is_empty() { `"?":7` } else { `"?":7,` }
   expect Ledger.read(text.replace(`{"drafts":{`, `{"drafts":{` + damaged)) == ledger
 }
+
+fn at(x: i32) -> List<Place> { [Place { x, form: :full, is_joined: false }] }
+
+// What a tab would save after moving ON to `x`, at that second.
+fn after_move(before: Ledger, x: i32, second: i32) -> Ledger {
+  var tab = Keeping(before)
+  tab.keep_draft("ON", at(x), Moment.from_seconds(second))
+  tab.whole()
+}
+
+test "a move replaces the draft that it was made from, even if the clock has been set back" {
+  saved = after_move(Ledger {}, 1, 900)
+  var tab = Keeping(saved)
+  tab.keep_draft("ON", at(2), Moment.from_seconds(5))
+  tab.catch_up(Ledger { ..saved, best_scores: Map.of(["NO"], title => (title, 70)) })
+  expect tab.whole().drafts.get("ON") == at(2) and tab.whole().best_scores.get("NO") == 70
+}
+
+test "an unsaved move gives way to one that's saved since, unless that was made before it" {
+  saved = after_move(Ledger {}, 1, 0)
+  (newest, winner) = each(
+    (after_move(saved, 3, 4), at(2)),
+    (after_move(saved, 3, 5), at(3)),
+    (after_move(saved, 1, 6), at(1)),
+    (Ledger { ..after_move(saved, 3, 4), moved_at: Map() }, at(3)),
+    (Ledger {}, at(2)),
+  )
+  var tab = Keeping(saved)
+  tab.keep_draft("ON", at(2), Moment.from_seconds(5))
+  tab.catch_up(newest)
+  expect tab.draft("ON") == winner
+}
+
+test "a time that can't be read doesn't cost its draft" {
+  expect Ledger.read(`{"drafts":{"ON":[]},"moved_at":{"ON":"soon"}}`)?.drafts.keys() == ["ON"]
+}
