@@ -101,7 +101,7 @@ fn boxes_of(tab: BrowserTab, selector: Str) -> List<BoundingBox> {
 
 fn middle_of(box: BoundingBox) -> F64 { box.x + box.width / 2.0 }
 
-fn is_inside(box: BoundingBox, outer: BoundingBox) -> Bool {
+pub fn is_inside(box: BoundingBox, outer: BoundingBox) -> Bool {
   box.x >= outer.x
     and box.x + box.width <= outer.x + outer.width
     and box.y >= outer.y
