@@ -56,7 +56,7 @@ test "after a hint about a join, J works on the pair that the hint names" {
 }
 
 // Presses the keys that a hint calls for, on whichever letter it chose.
-fn follow_by_keys(tab: BrowserTab, hint: Str) {
+pub fn follow_by_keys(tab: BrowserTab, hint: Str) {
   if hint.contains("would join") or hint.contains("apart") { return tab.press("j") }
   if hint.contains("full size") { return tab.press("s") }
   if tab.is_visible("Make small") { tab.press("s") }

@@ -1,6 +1,8 @@
+import random
 import test_tabs { BoundingBox, BrowserTab, css, open_blank_tab }
+import ./advice { follow_by_keys }
 import ./crowding { is_inside }
-import ./helpers { middles }
+import ./helpers { letter, middles }
 
 with test_tabs
 
@@ -12,6 +14,8 @@ fn open_in(window: BoundingBox, address: Str) -> BrowserTab {
 }
 
 const phone = BoundingBox { x: 0.0, y: 0.0, width: 390.0, height: 800.0 }
+const phone_on_its_side = BoundingBox { x: 0.0, y: 0.0, width: 800.0, height: 300.0 }
+const laptop = BoundingBox { x: 0.0, y: 0.0, width: 1280.0, height: 800.0 }
 
 test "on a phone, a hint scrolls to its pair and their button, and changes nothing else" {
   tab = open_in(phone, "/?phrase=1931-2019 Jane")
@@ -22,6 +26,55 @@ test "on a phone, a hint scrolls to its pair and their button, and changes nothi
   expect is_inside(tab.bounding_box("Join N and E"), phone)
   expect middles(tab) == before and tab.is_disabled("Undo")
   board = tab.bounding_box(css(".board"))
+  tab.click("Hint")
+  expect tab.bounding_box(css(".board")) == board
+}
+
+// The chosen letter as it's drawn, and for a pair, the next one and their button too.
+fn boxes_spoken_of(tab: BrowserTab, hint: Str) -> List<BoundingBox> {
+  id = tab.attribute(css(".handle[aria-pressed=true]"), "id") else ""
+  index = id.strip_prefix("letter-")?.to_int() else panic("the hint chose no letter")
+  drawn = tab.bounding_boxes(css(".letter"))
+  if not hint.contains("would join") and not hint.contains("apart") { return [drawn[index]] }
+  (first, second) = (drawn[index], drawn[index + 1])
+  between = (first.x + first.width + second.x) / 2.0
+  button = tab.bounding_boxes(css(".join")).min_by(box => (box.x + box.width / 2.0 - between).abs())
+  [first, second, button else panic("the pair has no button")]
+}
+
+test "wherever the page is scrolled to, a hint shows all that it speaks of, and scrolls only for that" {
+  set_time_limit(120s)
+  seed = each(0..6)
+  var rng = random.new(seed)
+  window = [phone, phone_on_its_side, laptop][seed % 3]
+  tab = open_in(window, "/?phrase={["Hic iacet Quintina Nemo", "Minimum of thin cloth"][seed / 3]}")
+  for _ in 0..12 {
+    tab.press_in(letter(rng.below(21)), ["j", "j", "s"][rng.below(3)])
+  }
+
+  for _ in 0..10 {
+    // The focus takes the stone to another letter, and the page down to the tools.
+    tab.focus(letter(rng.below(21)))
+    tab.focus("Hint")
+    (before, set_at) = (tab.bounding_box(css(".board")), middles(tab))
+    tab.press("enter")
+    hint = tab.texts(css(".notice"))[0]
+    if hint.starts_with("The rest is sliding") { break }
+
+    (after, boxes) = (tab.bounding_box(css(".board")), boxes_spoken_of(tab, hint))
+    expect boxes.all(box => is_inside(box, window)) and middles(tab) == set_at
+    window_before = BoundingBox { ..window, x: after.x - before.x, y: after.y - before.y }
+    expect boxes.all(box => is_inside(box, window_before)) == (after == before)
+    follow_by_keys(tab, hint)
+  }
+}
+
+test "a hint about a letter that's only just in view scrolls nothing" {
+  tab = open_in(phone, "/?phrase=1931-2019 Jane")
+  e = tab.bounding_boxes(css(".letter"))[13]
+  tab.scroll_by(css(".scene"), (e.x + e.width - phone.width).ceil(), 0.0)
+  board = tab.bounding_box(css(".board"))
+  expect board.x < 0.0 and not is_inside(tab.bounding_box(letter(13)), phone)
   tab.click("Hint")
   expect tab.bounding_box(css(".board")) == board
 }
