@@ -35,7 +35,7 @@ fn has_a_join_left(letters: [Letter]) -> Bool {
 }
 
 // `about` is the letter to take hold of. Of a pair it's the first, which the key J joins or parts.
-pub data Hint { text: Text, about: Int? = none }
+pub data Hint { text: Text, about: Int? = none, is_pair: Bool = false }
 
 // The first difference from the master's setting. What has to be undone comes first, so that the
 // rules never refuse a hint.
@@ -43,7 +43,7 @@ pub fn hint(job: Commission, letters: [Letter]) -> Hint {
   model = job.masters.letters
   for i, letter in letters {
     if letter.is_joined and not model[i].is_joined {
-      return Hint { text: "The master would leave {pair_name(letters, i)} apart.", about: i - 1 }
+      return Hint { text: "The master would leave {pair_name(letters, i)} apart.", about: i - 1, is_pair: true }
     }
 
     if letter.is_small() and not model[i].is_small() {
@@ -62,6 +62,7 @@ pub fn hint(job: Commission, letters: [Letter]) -> Hint {
       return Hint {
         text: "The master would join {pair_name(letters, i)}, with the button under them.",
         about: i - 1,
+        is_pair: true,
       }
     }
   }

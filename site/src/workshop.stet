@@ -2,6 +2,7 @@
 import router
 import extra/undo
 import ./advice
+import ./in_view
 import ./ledger
 import ./rules/bench { Bench }
 import ./rules/commission { Commission, order_book }
@@ -167,6 +168,7 @@ pub fn ask_master() {
   drop()
   hint = advice.hint(@job, @line.letters)
   (@selected, @notice) = (hint.about, hint.text)
+  if hint.about is some(index) { in_view.bring(index, hint.is_pair) }
 }
 
 // Only an inscription that fits can be carved.

@@ -3,6 +3,8 @@
   position: absolute;
   box-sizing: border-box;
   border-radius: 5px;
+  /* A tall I's head and a Q's tail are outside the box. */
+  scroll-margin-block: 1.5rem;
   cursor: grab;
   touch-action: none;
 }

@@ -12,6 +12,7 @@
   width: var(--diameter);
   height: var(--diameter);
   border-radius: 50%;
+  scroll-margin-block: 0.5rem;
   background: #fbf6e8;
   box-shadow: 0 0 0 1px #1d4f8f88, 0 1px 3px #0005;
   color: #1d4f8f;

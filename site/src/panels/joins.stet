@@ -23,6 +23,7 @@ pub view Joins() {
     is_joined = letters[index].is_joined
     label = "{if is_joined { "Part" } else { "Join" }} {wording.pair_name(letters, index)}"
     <button
+      id="join-{index}"
       class="join"
       class.joined={is_joined}
       aria-label={label}

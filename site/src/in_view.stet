@@ -1,0 +1,29 @@
+// Scrolls to the part of the stone that a hint speaks of.
+import page
+
+// Shows the letter at `index`, and for a pair, the next one and their button too.
+pub action bring(index: Int, is_pair: Bool) {
+  restart if running
+
+  // The hint's own words may move the stone.
+  await next_draw()
+  letters: List<Int> = if is_pair { [index, index + 1] } else { [index] }
+  button = "join-{index + 1}"
+  if letters.all(i => is_in_view(".letters > :nth-child({i + 1})"))
+      and (not is_pair or is_in_view("#{button}")) {
+    return
+  }
+
+  // The button is last, so that it shows even if the pair is wider than the window.
+  for i in letters { Window.scroll_into_view("letter-{i}") }
+  if is_pair { Window.scroll_into_view(button) }
+}
+
+// The scene is as wide as the window, less any scroll bar.
+fn is_in_view(selector: Str) -> Bool {
+  (some(box), some(scene)) = (page.rect(selector), page.rect(".scene")) else return false
+  box.x >= scene.x
+    and box.x + box.width <= scene.x + scene.width
+    and box.y >= 0.0
+    and box.y + box.height <= F64(Window.size().1)
+}
