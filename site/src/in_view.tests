@@ -1,6 +1,7 @@
 import random
 import test_tabs { BoundingBox, BrowserTab, css, open_blank_tab }
 import ./advice { follow_by_keys }
+import ./century { open_set_out }
 import ./crowding { is_inside }
 import ./helpers { letter, middles }
 
@@ -77,4 +78,18 @@ test "a hint about a letter that's only just in view scrolls nothing" {
   expect board.x < 0.0 and not is_inside(tab.bounding_box(letter(13)), phone)
   tab.click("Hint")
   expect tab.bounding_box(css(".board")) == board
+}
+
+// Stet's look draws a ring 2 pixels wide, and 2 pixels out.
+fn ring_around(box: BoundingBox) -> BoundingBox {
+  BoundingBox { x: box.x - 4.0, y: box.y - 4.0, width: box.width + 8.0, height: box.height + 8.0 }
+}
+
+// The picture is painted over anything else that reaches into the scene.
+test "after carving by keyboard, the pause button's focus ring is clear of the picture" {
+  tab = open_set_out("CORNELIA")
+  tab.press_in("Carve it", "enter")
+  expect tab.is_focused("Pause")
+  ring = ring_around(tab.bounding_box("Pause"))
+  expect is_inside(ring, laptop) and not ring.overlaps(tab.bounding_box(css(".scene")))
 }
