@@ -93,3 +93,17 @@ test "after carving by keyboard, the pause button's focus ring is clear of the p
   ring = ring_around(tab.bounding_box("Pause"))
   expect is_inside(ring, laptop) and not ring.overlaps(tab.bounding_box(css(".scene")))
 }
+
+test "in any window, every control around the picture has room for its whole focus ring" {
+  set_time_limit(120s)
+  tab = open_set_out("CORNELIA")
+  if each(false, true) { tab.press_in("Carve it", "enter") }
+  for width in [390, 703, 704, 1279, 1280, 1920] {
+    tab.resize(width, 800)
+    (whole_page, scene) = (tab.bounding_box(css("main")), tab.bounding_box(css(".scene")))
+    for control in tab.bounding_boxes(css(":is(button, input):not(.scene *)")) {
+      expect is_inside(ring_around(control), whole_page)
+        and not ring_around(control).overlaps(scene)
+    }
+  }
+}
