@@ -100,7 +100,8 @@ h1, .orders [role="tab"] { font-family: var(--font-heading); white-space: nowrap
 .readings .bad { color: var(--rust) }
 
 .tools, .tools > div { display: flex; flex-wrap: wrap; align-items: center; justify-content: center }
-.tools { gap: 0.5rem 2rem; padding: 0 1rem 0.8rem }
+/* The padding on top keeps a focus ring out from under the picture. */
+.tools { gap: 0.5rem 2rem; padding: 0.3rem 1rem 0.5rem }
 .tools > div { gap: 0.4rem }
 .tools label { margin-inline-start: 0.5rem; font-weight: 400 }
 .tools .size { min-width: 6.5rem }
@@ -136,7 +137,7 @@ h1, .orders [role="tab"] { font-family: var(--font-heading); white-space: nowrap
   .own input { flex: 1 }
 
   .advice { min-height: 3.9em; padding-top: 0.6rem; font-size: 1rem }
-  .tools { column-gap: 1rem; padding-top: 0.3rem }
+  .tools { column-gap: 1rem; padding-bottom: 0.8rem }
 
   /* Each figure keeps room for its longest wording, so that the stone stays still. */
   .readings { gap: 0.5rem }
