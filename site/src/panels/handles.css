@@ -3,8 +3,6 @@
   position: absolute;
   box-sizing: border-box;
   border-radius: 5px;
-  /* A tall I's head and a Q's tail are outside the box. */
-  scroll-margin-block: 1.5rem;
   cursor: grab;
   touch-action: none;
 }
@@ -15,6 +13,9 @@
 /* A letter's silhouette lies over every box, so a press on a letter never takes its neighbor. */
 .handle svg { position: absolute; inset: 0; z-index: 2; width: 100%; height: 100%; overflow: visible; pointer-events: none }
 .handle path { fill: none; stroke: none; pointer-events: fill }
+
+/* A hint leaves this much room, which takes in a tall I's head and a Q's tail. A press leaves none. */
+.handle:not(:focus) { scroll-margin: 1.5rem 0.5rem }
 
 .handle:active { cursor: grabbing }
 .handle:hover { box-shadow: 0 0 0 1.5px #1d4f8f66 }

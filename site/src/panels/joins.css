@@ -12,7 +12,6 @@
   width: var(--diameter);
   height: var(--diameter);
   border-radius: 50%;
-  scroll-margin-block: 0.5rem;
   background: #fbf6e8;
   box-shadow: 0 0 0 1px #1d4f8f88, 0 1px 3px #0005;
   color: #1d4f8f;
@@ -20,6 +19,7 @@
   translate: -50% 0;
 }
 
+.join:not(:focus) { scroll-margin: 0.5rem }
 .join:hover { scale: 1.1 }
 .join:focus-visible { outline: 2px solid #1d4f8f; outline-offset: 2px }
 .join.joined { background: #1d4f8f; color: #fbf6e8 }
