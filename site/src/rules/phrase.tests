@@ -5,6 +5,8 @@ expect carved("Zoë Brontë") == "ZOE·BRONTE"
 expect carved("Zoe\u{308}") == "ZOE"
 expect carved("Søren Straße") == "SOREN·STRASSE"
 expect carved("O’Neill & Co, 1927") == "O'NEILL·&·CO,·1927"
+expect carved("Łukasz Đorđe Þór") == "LUKASZ·DORDE·THOR"
+expect carved("Cæsar Œuvre 1931–2019") == "CAESAR·OEUVRE·1931-2019"
 
 test "marks that can't be carved are left out, and listed once each" {
   expect carved("I 💚 moss 💚 (a lot)") == "I·MOSS·A·LOT"
@@ -48,5 +50,56 @@ test "every letter that's typed is kept in order, with one point between each tw
     expect carved(typed) == expected.replace(" ", "·") and Phrase.read(typed).text() == expected
   } else {
     expect Phrase.read(typed) fails _
+  }
+}
+
+// README.md's rule 10, written out apart from the code: what may be typed, and what each comes to.
+const stand_ins: List<(Text, Text)> = [
+  ("Ææ", "AE"),
+  ("ĐđÐð", "D"),
+  ("Łł", "L"),
+  ("Øø", "O"),
+  ("Œœ", "OE"),
+  ("ẞß", "SS"),
+  ("Þþ", "TH"),
+  ("’‘ʼʻ", "'"),
+  ("–—‐", "-"),
+]
+
+// Each character that has a design or a stand-in, with what's carved for it.
+fn carvable() -> List<(Text, Text)> {
+  designed = "ABCDEFGHIJKLMNOPQRSTUVWXYZ0123456789&.,':-!?".chars.list()
+  rows = designed.map(mark => ("{mark}" + "{mark}".lower_ascii(), "{mark}")) + stand_ins
+  rows.flat_map(row => row.0.chars.list().map(c => ("{c}", row.1)))
+}
+
+test "each design and stand-in is carved as it's listed, in both cases and with any accents" {
+  for (typed, spelled) in carvable() {
+    for accents in ["", "\u{301}", "\u{304}", "\u{323}\u{303}\u{30c}"] {
+      for name in ["x{typed}{accents}z", unicode.nfc("x{typed}{accents}z")] {
+        expect carved(name) == "X{spelled}Z" and Phrase.read(name).left_out == []
+      }
+    }
+  }
+}
+
+test "no character has a stand-in that isn't listed" {
+  for code in 0..=0x10ffff {
+    c = Char.of(code) else continue
+    if stand_in(c) is some(spelled) { expect carvable().has(("{c}", spelled)) }
+  }
+}
+
+test "any name made of them is carved whole and in order, or refused for its length" (
+  first: u16,
+  rest: List<u16>,
+) {
+  all = carvable()
+  picks = ([first] + rest).map(pick => all[all.size - 1 - Int(pick) % all.size])
+  (typed, expected) = (picks.map(pick => pick.0).join(""), picks.map(pick => pick.1).join(""))
+  if expected.size <= 24 {
+    expect carved(typed) == expected
+  } else {
+    expect Phrase.read(typed) fails Problem.too_long(expected.size)
   }
 }
