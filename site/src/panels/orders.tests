@@ -36,6 +36,12 @@ test "a typed phrase gets a stone, a tab and an address of its own" {
   expect spelling(tab) == "N E point 1 9 2 7"
 }
 
+test "a name's stand-ins are on the stone, with no notice of anything left out" {
+  tab = open_tab("/")
+  set_out(tab, "Ŋəɔ\u{301} ħŧɛɓɗƙƴ")
+  expect spelling(tab) == "N G A O point H T E B D K Y" and tab.count(css(".notice")) == 0
+}
+
 // A Catalan ŀ has a point in it, and the Greek ano teleia is one.
 test "work on a phrase that's typed with a hidden point is still there after a reload" {
   tab = open_tab("/")

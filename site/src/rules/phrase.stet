@@ -90,6 +90,16 @@ table stand_in(c: Char) -> Text? {
   'Đ' or 'Ð'               => "D"
   'Þ'                      => "TH"
   'ẞ'                      => "SS"
+  'Ħ'                      => "H"
+  'Ŧ'                      => "T"
+  'Ə'                      => "A"
+  'Ɛ'                      => "E"
+  'Ɔ'                      => "O"
+  'Ɓ'                      => "B"
+  'Ɗ'                      => "D"
+  'Ƙ'                      => "K"
+  'Ƴ'                      => "Y"
+  'Ŋ'                      => "NG"
   '’' or '‘' or 'ʼ' or 'ʻ' => "'"
   '–' or '—' or '‐'        => "-"
   else                     => none

@@ -8,6 +8,25 @@ expect carved("O’Neill & Co, 1927") == "O'NEILL·&·CO,·1927"
 expect carved("Łukasz Đorđe Þór") == "LUKASZ·DORDE·THOR"
 expect carved("Cæsar Œuvre 1931–2019") == "CAESAR·OEUVRE·1931-2019"
 
+test "a name in Latin letters loses none of them" {
+  (typed, expected) = each(
+    ("Əliyev Ħamrun", "ALIYEV·HAMRUN"),
+    ("Kwabɛna Ɔsei", "KWABENA·OSEI"),
+    ("Ŋor Ɗanjuma", "NGOR·DANJUMA"),
+  )
+  expect carved(typed) == expected and Phrase.read(typed).apology() is none
+}
+
+test "an eng counts as two letters" {
+  expect carved("ŋ".repeat(12)) == "NG".repeat(12)
+  expect Phrase.read("ŋ".repeat(13)) fails Problem.too_long(26)
+}
+
+test "other alphabets are named and left out, even where they look like a stand-in" {
+  expect carved("Иван 1931") == "1931" and Phrase.read("Иван 1931").left_out == ['И', 'в', 'а', 'н']
+  expect Phrase.read("A\u{4d8}\u{3b5}").left_out == ['\u{4d8}', '\u{3b5}']
+}
+
 test "marks that can't be carved are left out, and listed once each" {
   expect carved("I 💚 moss 💚 (a lot)") == "I·MOSS·A·LOT"
   expect Phrase.read("I 💚 moss 💚 (a lot)").left_out == ['💚', '(', ')']
@@ -56,12 +75,20 @@ test "every letter that's typed is kept in order, with one point between each tw
 // README.md's rule 10, written out apart from the code: what may be typed, and what each comes to.
 const stand_ins: List<(Text, Text)> = [
   ("Ææ", "AE"),
-  ("ĐđÐð", "D"),
+  ("Əə", "A"),
+  ("Ɓɓ", "B"),
+  ("ĐđÐðƊɗ", "D"),
+  ("Ɛɛ", "E"),
+  ("Ħħ", "H"),
+  ("Ƙƙ", "K"),
   ("Łł", "L"),
-  ("Øø", "O"),
+  ("Ŋŋ", "NG"),
+  ("ØøƆɔ", "O"),
   ("Œœ", "OE"),
   ("ẞß", "SS"),
+  ("Ŧŧ", "T"),
   ("Þþ", "TH"),
+  ("Ƴƴ", "Y"),
   ("’‘ʼʻ", "'"),
   ("–—‐", "-"),
 ]
