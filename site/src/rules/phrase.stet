@@ -18,6 +18,12 @@ spec fn has_points_only_between_words(marks: [Char]) -> Bool {
   }
 }
 
+spec fn without_points(marks: [Char]) -> [Char] { marks.filter(mark => mark != word_point) }
+
+spec fn spelling_of(word: Str) -> [Char] {
+  unicode.nfc(word).chars.list().flat_map(c => spell(c) else [])
+}
+
 pub type Problem = blank | unknown_marks | too_long(size: Int)
 
 pub fn Problem.reason(self) -> Text {
@@ -30,12 +36,26 @@ pub fn Problem.reason(self) -> Text {
 }
 
 pub fn Phrase.read(typed: Str) -> Phrase fails Problem {
+  // Whatever each character is spelled as is carved, in the order typed, and nothing else is.
+  claim if succeeds {
+    without_points(result.marks)
+      == without_points(unicode.words(typed).flat_map(word => spelling_of(word)))
+  }
+
   var carved = List<Char>(), left_out = List<Char>()
-  for word in unicode.words(typed) {
-    for c in unicode.nfc(word).chars {
+  words = unicode.words(typed)
+  for at, word in words {
+    invariant without_points(carved) == without_points(words[..at].flat_map(it => spelling_of(it)))
+
+    spec before = carved
+    typed_chars = unicode.nfc(word).chars.list()
+    for i, c in typed_chars {
+      invariant carved == before + typed_chars[..i].flat_map(it => spell(it) else [])
+
       if spell(c) is some(spelled) { carved.extend(spelled) } else { left_out.push_unique(c) }
     }
 
+    prove carved == before + spelling_of(word)
     carved.push(word_point)
   }
 
@@ -50,6 +70,7 @@ pub fn Phrase.read(typed: Str) -> Phrase fails Problem {
 
 fn without_stray_points(marks: [Char]) -> List<Char> {
   claim has_points_only_between_words(result)
+  claim without_points(result) == without_points(marks)
 
   var kept = List<Char>()
   for i, mark in marks {
