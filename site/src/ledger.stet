@@ -1,9 +1,11 @@
-// What the browser keeps between visits: how each phrase was left, and its best score.
+// What the browser keeps between visits: how each phrase was left, its best score, and the
+// player's own phrase.
 import storage
-import ./rules/commission { Commission }
+import ./rules/commission { Commission, order_book }
 import ./rules/evenness { Percent }
 import ./rules/inscription { Inscription }
 import ./rules/keeping { Keeping, Ledger }
+import ./rules/phrase { Phrase }
 import ./rules/tracing { Place, restore, trace_of }
 
 const storage_key = "ledger"
@@ -12,6 +14,10 @@ const storage_key = "ledger"
 // tabs, so their work is read here instead.
 live slot = storage.slot(storage_key, Ledger {}, from_text: Ledger.read)
 live other_tabs = storage.watch(storage_key, on.outside_change: catch_up())
+
+// This is apart from the ledger, so that a visit never writes over a draft. No work is lost if it
+// can't be saved, so there's no warning.
+live own_phrase = storage.slot<Text>("own-phrase", "", shows_notice: false)
 
 var last_read = saved_text()
 var kept = Keeping(Ledger.read(@last_read) else Ledger {})
@@ -34,6 +40,14 @@ pub fn keep_score(job: Commission, score: Percent) {
   save()
 }
 
+// What was saved may have been edited, so it's read like any phrase.
+pub fn last_own_title() -> Text? {
+  title = Phrase.read(@own_phrase.value).text() catch _ { return none }
+  if order_book.has(title) { none } else { title }
+}
+
+pub fn keep_own_title(title: Text) { @own_phrase.set(title) }
+
 fn saved_text() -> Text { Storage.get(:local, storage_key) else "" }
 
 fn catch_up() {
@@ -47,4 +61,7 @@ fn save() {
   whole = @kept.whole()
   @slot.set(whole)
   if not @slot.has_failed { (@kept, @last_read) = (Keeping(whole), saved_text()) }
+
+  // This tries again, unless another tab has saved a later phrase.
+  if @own_phrase.has_failed { @own_phrase.change(_ => {}) }
 }

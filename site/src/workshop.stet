@@ -18,7 +18,7 @@ data Drag { pointer: Int, index: Int, before: Inscription }
 var bench =
   bench_for(Phrase.read(order_book[0]) catch _ { panic("the first order can't be carved") })
 
-pub var own_title: Text? = none
+pub var own_title = ledger.last_own_title()
 pub var selected: Int? = none
 
 // A hint, or why something was refused. It's shown until the next thing is done.
@@ -47,7 +47,7 @@ tested claim @job.stone.keeps_in_sight(@line.letters)
 
 // The address names the phrase, so that it can be sent to a friend.
 task open_linked_phrase {
-  if router.query("phrase") is some(typed) { _ = open(typed) }
+  if router.query("phrase") is some(typed) { _ = open_typed(typed) }
 }
 
 // Another tab may have this stone open too. Its work is taken up here, or the next move would be
@@ -85,6 +85,13 @@ pub fn open(typed: Str) -> Bool {
   @bench.uncarve()
   @notice = phrase.apology()
   router.replace("?phrase={@job.title}")
+  true
+}
+
+// The same for a phrase that's typed or linked, which the next page to open offers as YOURS.
+pub fn open_typed(typed: Str) -> Bool {
+  if not open(typed) { return false }
+  if @own_title == @job.title { ledger.keep_own_title(@job.title) }
   true
 }
 

@@ -25,7 +25,7 @@ pub view Orders() {
 pub view OwnPhrase() {
   var typed = ""
 
-  <form class="own" on.submit={if workshop.open(@typed) { @typed = "" }}>
+  <form class="own" on.submit={if workshop.open_typed(@typed) { @typed = "" }}>
     <input
       aria-label="Your own phrase"
       placeholder="Your own phrase"

@@ -1,5 +1,5 @@
-import test_tabs { BrowserTab, css, open_tab, role }
-import ../helpers { letter, middles, pull_to, reading, take_hold }
+import test_tabs { BrowserTab, css, open_blank_tab, open_tab, role }
+import ../helpers { is_warning, letter, middles, pull_to, reading, take_hold }
 
 with test_tabs
 
@@ -40,6 +40,64 @@ test "a name's stand-ins are on the stone, with no notice of anything left out" 
   tab = open_tab("/")
   set_out(tab, "Ŋəɔ\u{301} ħŧɛɓɗƙƴ")
   expect spelling(tab) == "N G A O point H T E B D K Y" and tab.count(css(".notice")) == 0
+}
+
+// What YOURS opens, on a page that has just opened on a commission.
+fn offered_in_new_tab() -> Text? {
+  tab = open_tab("/?phrase=CORNELIA")
+  if tab.count(role(:tab)) == 5 { return none }
+  tab.click(role(:tab, "YOURS"))
+  spelling(tab)
+}
+
+test "YOURS outlasts a reload, a commission's name and a phrase that's refused" {
+  tab = open_tab("/")
+  set_out(tab, "Margaret Hill")
+  tab.press_in(letter(1), "s")
+  set_out(tab, "Cornelia")
+  set_out(tab, "石")
+  tab.reload()
+  expect spelling(tab) == "C O R N E L I A"
+  tab.click(role(:tab, "YOURS"))
+  expect tab.address() == "/?phrase=MARGARET%20HILL"
+  expect tab.name_of(letter(1)).starts_with("Letter 2, A, small")
+}
+
+test "a tab keeps its own phrase, and a new one offers the last that was typed or linked" {
+  expect offered_in_new_tab() is none
+  first = open_tab("/?phrase=Margaret Hill")
+  margaret = spelling(first)
+  expect margaret == "M A R G A R E T point H I L L" and offered_in_new_tab() == margaret
+  set_out(open_tab("/"), "Ann")
+  expect spelling(first) == margaret and first.texts(css("[aria-selected=true]")) == ["YOURS"]
+  expect offered_in_new_tab() == "A N N"
+
+  // Neither choosing YOURS nor a move is typing.
+  first.click(role(:tab, "VALENTINA"))
+  first.click(role(:tab, "YOURS"))
+  first.press_in(letter(0), "left")
+  expect spelling(first) == margaret and offered_in_new_tab() == "A N N"
+  set_out(first, "Margaret Hill")
+  expect offered_in_new_tab() == margaret
+}
+
+test "a saved phrase that couldn't have been the player's own isn't offered" {
+  open_blank_tab().store(:local, "own-phrase", each(`"Cornelia"`, `"石"`, `{"Ann`))
+  expect offered_in_new_tab() is none
+  _ = open_tab("/?phrase=Ann")
+  expect offered_in_new_tab() == "A N N"
+}
+
+test "a phrase that couldn't be saved goes with the next move, unless a later one was typed" {
+  (tab, is_overtaken) = (open_tab("/"), each(false, true))
+  tab.set_storage_full(true)
+  set_out(tab, "Ann")
+  tab.set_storage_full(false)
+  if is_overtaken { _ = open_tab("/?phrase=Bo") }
+  tab.press_in(letter(0), "left")
+  expect not is_warning(tab) and offered_in_new_tab() == if is_overtaken { "B O" } else { "A N N" }
+  set_out(tab, "Cy")
+  expect offered_in_new_tab() == "C Y"
 }
 
 // A Catalan ŀ has a point in it, and the Greek ano teleia is one.
