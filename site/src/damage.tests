@@ -69,3 +69,18 @@ test "whichever entries are damaged, and however, the rest open as they were and
   expect middles(tab) == moved
   check_stones(tab, entries)
 }
+
+// A browser gives a site about five million characters.
+test "damage that's too large to keep a copy of doesn't stop later saves" {
+  junk = "x".repeat(3_000_000)
+  tab = open_blank_tab()
+  tab.store(
+    :local,
+    "ledger",
+    if each(true, false) { junk } else { `{"drafts":{"A":"` + junk + `"}}` },
+  )
+  tab.visit("/")
+  tab.click("Join N and E")
+  tab.reload()
+  expect tab.is_visible("Part N and E")
+}
