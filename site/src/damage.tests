@@ -84,3 +84,11 @@ test "damage that's too large to keep a copy of doesn't stop later saves" {
   tab.reload()
   expect tab.is_visible("Part N and E")
 }
+
+test "nor does it stop YOURS from being saved" {
+  tab = open_blank_tab()
+  tab.store(:local, "own-phrase", "x".repeat(3_000_000))
+  tab.visit("/?phrase=Ann")
+  tab.visit("/")
+  expect tab.is_visible(role(:tab, "YOURS"))
+}

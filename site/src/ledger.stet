@@ -1,5 +1,6 @@
 // What the browser keeps between visits: how each phrase was left, its best score, and the
 // player's own phrase.
+import json
 import storage
 import ./rules/commission { Commission, order_book }
 import ./rules/evenness { Percent }
@@ -12,15 +13,15 @@ const storage_key = "ledger"
 
 // The slot saves, and warns when it can't. After a failed save it takes nothing more from other
 // tabs, so their work is read here instead.
-live slot = storage.slot(storage_key, Ledger {}, from_text: Ledger.read)
+live slot = storage.slot(storage_key, Ledger {}, from_text: ledger_in)
 live other_tabs = storage.watch(storage_key, on.outside_change: catch_up())
 
 // This is apart from the ledger, so that a visit never writes over a draft. No work is lost if it
 // can't be saved, so there's no warning.
-live own_phrase = storage.slot<Text>("own-phrase", "", shows_notice: false)
+live own_phrase = storage.slot<Text>("own-phrase", "", from_text: phrase_in, shows_notice: false)
 
 var last_read = saved_text()
-var kept = Keeping(Ledger.read(@last_read) else Ledger {})
+var kept = Keeping(Ledger.read(@last_read))
 
 pub fn tracing_for(job: Commission) -> List<Place>? { @kept.draft(job.title) }
 
@@ -48,12 +49,16 @@ pub fn last_own_title() -> Text? {
 
 pub fn keep_own_title(title: Text) { @own_phrase.set(title) }
 
+// These are never none, since a slot won't save over unreadable text unless there's room for a copy.
+fn ledger_in(text: Str) -> Ledger? { Ledger.read(text) }
+fn phrase_in(text: Str) -> Text? { json.try_decode<Text>(text) else "" }
+
 fn saved_text() -> Text { Storage.get(:local, storage_key) else "" }
 
 fn catch_up() {
   text = saved_text()
   if text == @last_read { return }
-  @kept.catch_up(Ledger.read(text) else Ledger {})
+  @kept.catch_up(Ledger.read(text))
   @last_read = text
 }
 
@@ -63,5 +68,7 @@ fn save() {
   if not @slot.has_failed { (@kept, @last_read) = (Keeping(whole), saved_text()) }
 
   // This tries again, unless another tab has saved a later phrase.
-  if @own_phrase.has_failed { @own_phrase.change(_ => {}) }
+  if @own_phrase.has_failed {
+    @own_phrase.change(_ => {})
+  }
 }

@@ -13,13 +13,12 @@ pub data Ledger {
 
 Ledger is Json
 
-// An entry that can't be read is left out. This is none only if the text isn't a JSON object.
-pub fn Ledger.read(text: Str) -> Ledger? {
+// An entry that can't be read is left out, and text that can't be read at all has no entries.
+pub fn Ledger.read(text: Str) -> Ledger {
   if json.try_decode<Ledger>(text) is some(whole) { return whole }
 
   options = json.Options { allow_duplicates: true, keep_deeper_raw: true }
-  saved = json.parse_with(text, options) catch _ { return none }
-  if saved.root().as_object() is none { return none }
+  saved = json.parse_with(text, options) catch _ { return Ledger {} }
   Ledger {
     drafts: readable_entries<List<Place>>(saved.at("drafts")),
     moved_at: readable_entries<Moment>(saved.at("moved_at")),
