@@ -137,6 +137,20 @@ test "a move that's refused says why, and changes nothing" {
   expect tab.texts(css(".notice")) == ["Two small letters can't stand side by side."]
 }
 
+test "a T may join a K, though its bar runs into the K's arm" {
+  tab = open_tab("/?phrase=Atkins")
+  tab.click("Join T and K")
+  expect tab.is_visible("Part T and K")
+}
+
+test "a join that's too crowded keeps its button, which says why" {
+  tab = open_tab("/?phrase=THT")
+  tab.click("Join T and H")
+  tab.click("Join H and T")
+  expect tab.texts(css(".notice")) == ["That would leave too thin a wall between two letters."]
+  expect tab.is_visible("Join H and T")
+}
+
 test "a key that's pressed in the middle of a drag ends the drag first" {
   tab = open_tab("/")
   start = take_hold(tab, 3)
