@@ -43,7 +43,11 @@ pub fn hint(job: Commission, letters: [Letter]) -> Hint {
   model = job.masters.letters
   for i, letter in letters {
     if letter.is_joined and not model[i].is_joined {
-      return Hint { text: "The master would leave {pair_name(letters, i)} apart.", about: i - 1, is_pair: true }
+      return Hint {
+        text: "The master would leave {pair_name(letters, i)} apart.",
+        about: i - 1,
+        is_pair: true,
+      }
     }
 
     if letter.is_small() and not model[i].is_small() {

@@ -49,7 +49,8 @@ pub fn last_own_title() -> Text? {
 
 pub fn keep_own_title(title: Text) { @own_phrase.set(title) }
 
-// These are never none, since a slot won't save over unreadable text unless there's room for a copy.
+// These are never none, since a slot won't save over unreadable text unless there's room for a
+// copy.
 fn ledger_in(text: Str) -> Ledger? { Ledger.read(text) }
 fn phrase_in(text: Str) -> Text? { json.try_decode<Text>(text) else "" }
 

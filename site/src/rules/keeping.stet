@@ -44,7 +44,12 @@ pub type Keeping {
   unsaved_scores: Map<Text, Percent> = Map(),
 }
 
-pub fn Keeping.new(take saved: Ledger) -> Keeping { Keeping { saved } }
+pub fn Keeping.new(take saved: Ledger) -> Keeping {
+  claim every title: Text { result.draft(title) == saved.drafts.get(title) }
+  claim every title: Text { result.best_score(title) == saved.best_scores.get(title) }
+
+  Keeping { saved }
+}
 
 pub fn Keeping.draft(self, title: Str) -> List<Place>? {
   if @unsaved_drafts.get(title) is some(draft) { draft.places } else { @saved.drafts.get(title) }
@@ -56,7 +61,7 @@ pub fn Keeping.best_score(self, title: Str) -> Percent? {
 }
 
 pub fn Keeping.keep_draft(edit self, title: Str, places: List<Place>, now: Moment) {
-  claim @draft(title) == places
+  claim @draft(title) == places and @unsaved_drafts.get(title)?.moved_at == now
   claim every other: Text { other == title or @draft(other) == old @draft(other) }
   claim every stone: Text { @best_score(stone) == old @best_score(stone) }
 
@@ -121,6 +126,7 @@ fn is_overtaken(title: Str, moved_at: Moment, known: Ledger, newest: Ledger) -> 
 pub fn Keeping.whole(self) -> Ledger {
   claim every title: Text { result.drafts.get(title) == @draft(title) }
   claim every title: Text { result.best_scores.get(title) == @best_score(title) }
+  claim every title, own in @unsaved_drafts { result.moved_at.get(title) == own.moved_at }
 
   // Nothing that's saved is lost, but for a draft that this tab has changed, or a score it has
   // beaten.
