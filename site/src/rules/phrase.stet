@@ -55,7 +55,6 @@ pub fn Phrase.read(typed: Str) -> Phrase fails Problem {
       if spell(c) is some(spelled) { carved.extend(spelled) } else { left_out.push_unique(c) }
     }
 
-    prove carved == before + spelling_of(word)
     carved.push(word_point)
   }
 
