@@ -85,6 +85,7 @@ test "a carved stone can't be changed until it's set again, and then the century
   tab.click("Carve it")
   tab.press("ctrl+z")
   tab.press("s")
+  tab.press("c")
   wait(5s)
   expect middles(tab) == set_at
   tab.click("Set it again")

@@ -8,6 +8,7 @@ pub type Key =
   | lower(steps: Int)
   | toggle_join
   | let_go
+  | center
   | undo
   | redo
 
@@ -23,17 +24,18 @@ const for_a_letter: List<Command<Key>> = [
   Command { id: Key.let_go, label: "Give up a drag", keys: "escape" },
 ]
 
-const for_the_line: List<Command<Key>> = [
+const for_the_stone: List<Command<Key>> = [
+  Command { id: Key.center, label: "Center every line", keys: "c" },
   Command { id: Key.undo, label: "Undo", keys: "mod+z" },
   Command { id: Key.redo, label: "Redo", keys: "mod+shift+z" },
 ]
 
-pub const all: List<Command<Key>> = for_a_letter + for_the_line
+pub const all: List<Command<Key>> = for_a_letter + for_the_stone
 
 pub live commands: List<Command<Key>> = if workshop.is_carved {
   []
 } else if workshop.selected is none {
-  for_the_line
+  for_the_stone
 } else {
   all
 }
@@ -45,6 +47,7 @@ pub fn run(key: Key) {
     :lower(steps) => workshop.lower(steps)
     :toggle_join => workshop.toggle_join_to_next()
     :let_go => workshop.cancel_drag()
+    :center => workshop.center()
     :undo => workshop.step_back()
     :redo => workshop.step_forward()
   }

@@ -11,6 +11,7 @@ import ./rules/letter { Letter }
 import ./rules/moss { Survey }
 import ./rules/moves { Move, best_tuck }
 import ./rules/phrase { Phrase }
+import ./rules/setting { centered }
 
 // A drag always starts over from how the line was, so letters that were pushed can spring back.
 data Drag { pointer: Int, index: Int, before: Inscription }
@@ -190,6 +191,11 @@ pub fn back_to_work() {
   @bench.uncarve()
   @notice = none
   Window.focus("carve")
+}
+
+pub fn center() {
+  drop()
+  change_to(centered(@line, @job.stone.width))
 }
 
 pub fn start_over() {

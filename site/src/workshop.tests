@@ -163,3 +163,25 @@ test "a key that's pressed in the middle of a drag ends the drag first" {
   tab.click("Undo")
   expect middles(tab)[3..5] == [281, 364]
 }
+
+test "Center moves a line as a whole, as one step of Undo, or none if it's centered already" {
+  tab = open_tab("/")
+  tab.click("Center")
+  expect middles(tab) == first_draft and tab.is_disabled("Undo")
+  tab.press_in(letter(0), "shift+left")
+  for _ in 0..6 { tab.press("shift+left") }
+  for _ in 0..2 { tab.press("c") }
+  expect middles(tab) == first_draft
+  tab.click("Undo")
+  expect middles(tab) == first_draft.map(x => x - 7)
+}
+
+test "the key C needs no letter to be chosen, and what it does is saved" {
+  tab = open_tab("/")
+  tab.press_in(letter(0), "left")
+  for _ in 0..9 { tab.press("left") }
+  tab.reload()
+  tab.press("c")
+  tab.reload()
+  expect middles(tab) == [-24] + first_draft[1..].map(x => x + 5)
+}

@@ -1,4 +1,4 @@
-// The buttons that work on the chosen letter, and on the whole line.
+// The buttons that work on the chosen letter, and on the whole stone.
 import icons { Icon }
 import ../rules/inscription { most_small }
 import ../workshop
@@ -43,6 +43,14 @@ view SlidingTools() {
       />
       "Bring the rest"
     </label>
+    <button
+      class="ghost"
+      data-tip="Move each line to the middle of the face"
+      data-tip-keys="C"
+      on.click={workshop.center()}
+    >
+      "Center"
+    </button>
   </div>
 }
 

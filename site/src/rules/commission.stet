@@ -1,11 +1,11 @@
 // A phrase to carve, and the stone that's too short for it.
 import ./evenness { Percent }
 import ./inscription { Inscription, spells_the_same }
-import ./letter { Letter, left_edge, length }
+import ./letter { Letter, length }
 import ./master
 import ./moss { Survey }
 import ./phrase { Phrase }
-import ./pushing { shift }
+import ./setting { centered }
 import ./stone { Stone, are_between }
 
 // The commissions that are waiting, from the easiest to the hardest.
@@ -76,14 +76,6 @@ fn evenly_boxed(phrase: Phrase, gap: Int) -> Inscription {
   }
 
   Inscription.of(letters) else panic("the first draft broke a rule")
-}
-
-fn centered(line: Inscription, width: Int) -> Inscription {
-  claim spells_the_same(result, line)
-
-  var letters = copy line.letters
-  shift(edit letters, (width - length(line.letters)) / 2 - left_edge(line.letters))
-  line.rearranged(letters) else panic("moving the whole line broke a rule")
 }
 
 spec fn spells(line: Inscription, phrase: Phrase) -> Bool {

@@ -1,5 +1,5 @@
 import ./pushing
-import ./letter { right_edge }
+import ./letter { left_edge, right_edge }
 import ../lettering/shape { Span, all_marks }
 
 pub fn commission_for(typed: Str) -> Commission { Commission.of(Phrase.read(typed)) }
