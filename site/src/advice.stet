@@ -71,7 +71,7 @@ pub fn hint(job: Commission, letters: [Letter]) -> Hint {
     }
   }
 
-  typical = Survey.of(model).typical.square_mm()
+  typical = Survey.of([job.masters]).typical.square_mm()
   if typical == 0.0 {
     return Hint { text: "There's nothing more that the master would change." }
   }

@@ -25,8 +25,8 @@ test "the advice follows the work, from too long to fitting" {
 
 test "the advice calls a tight gap too little" {
   job = commission_for("Cornelia")
-  letters = after(job.masters, [:slide_rest(2, -15)], stone: job.stone).letters
-  expect next_step(job, letters, Survey.of(letters))
+  line = after(job.masters, [:slide_rest(2, -15)], stone: job.stone)
+  expect next_step(job, line.letters, Survey.of([line]))
     == "It fits. Now even out the moss: there's too little between O and R."
 }
 

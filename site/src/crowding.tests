@@ -117,7 +117,7 @@ fn check_nothing_is_cut_off(tab: BrowserTab) {
 }
 
 fn check_figures(tab: BrowserTab, job: Commission, line: Inscription, width: Int) {
-  (board, survey) = (tab.bounding_box(css(".board")), Survey.of(line.letters))
+  (board, survey) = (tab.bounding_box(css(".board")), Survey.of([line]))
   scale = board.width / F64(Frame.around(job.stone).width)
   (bars, figures) = (boxes_of(tab, ".gauge rect"), boxes_of(tab, ".gauge text"))
   expect bars.size == survey.gaps.size
@@ -183,7 +183,7 @@ test "nothing is cut off when the worst gap is pushed to an end of the picture" 
   (pair, is_first) = (each("I.", "'."), each(true, false))
   job = commission_for(if is_first { "{pair}HHHHHH" } else { "HHHHHH{pair}" })
   line = after_trying(job, [if is_first { Move.slide(7, -9000) } else { Move.slide(0, 9000) }])
-  expect Survey.of(line.letters).worst == if is_first { 0 } else { 6 }
+  expect Survey.of([line]).worst == if is_first { 0 } else { 6 }
   check_nothing_is_cut_off(open_draft(job, line, 390))
 }
 

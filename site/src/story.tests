@@ -7,8 +7,8 @@ test "the story names the widest and the tightest of the gaps that come to harm"
     :slide_rest(0, 100), :slide_rest(1, 60), :slide_rest(2, 150), :slide_rest(6, -50),
     :slide_rest(7, -120),
   ]
-  letters = after(spaced("BEFPRHKL", 200), slides).letters
-  survey = Survey.of(letters)
+  line = after(spaced("BEFPRHKL", 200), slides)
+  (letters, survey) = (line.letters, Survey.of([line]))
   expect caption(60, letters, survey).contains("tight gap between K and L")
   expect caption(90, letters, survey).contains("wide gap between E and F")
 }

@@ -37,7 +37,7 @@ var last_nudged: Int? = none
 pub live job = @bench.job
 pub live line = @bench.line
 pub live is_carved = @bench.is_carved
-pub live survey = Survey.of(@line.letters)
+pub live survey = Survey.of([@line])
 pub live fits = @job.stone.fits(@line.letters)
 pub live can_undo = @history.can_undo()
 pub live can_redo = @history.can_redo()

@@ -35,8 +35,8 @@ test "every figure shows for ordinary words, even with their letters pushed righ
     each(order_book + ["Philip Smith", "In loving memory", "I".repeat(24), "ADLNTCBJ"])
   )
   line = each(job.first_draft, job.masters)
-  letters = apply(line, :slide(line.letters.size - 1, each(0, -9000)), job.stone).letters
-  survey = Survey.of(letters)
+  pushed = apply(line, :slide(line.letters.size - 1, each(0, -9000)), job.stone)
+  (letters, survey) = (pushed.letters, Survey.of([pushed]))
   figures = place_figures(
     readings_of(letters, survey),
     survey.worst,

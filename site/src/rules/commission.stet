@@ -53,7 +53,7 @@ pub fn Commission.of(phrase: Phrase) -> Commission {
     stone: Stone { width, overhang },
     first_draft: centered(draft, width),
     masters: centered(masters, width),
-    masters_score: Survey.of(masters.letters).score,
+    masters_score: Survey.of([masters]).score,
   }
 }
 

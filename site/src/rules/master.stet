@@ -3,7 +3,7 @@
 import ./evenness
 import ./inscription { Inscription }
 import ./letter { Letter, left_edge, length }
-import ./moss { Gap, Survey }
+import ./moss { Gap, gaps_in }
 import ./moves { Move, apply, best_tuck }
 import ./pushing { Run, group_of, make_way, shift }
 import ./stone { Stone }
@@ -33,7 +33,7 @@ pub fn set_out(plain: Inscription) -> Inscription {
 // What the master chooses a setting by. The choice fixes the stone's length, which saved drafts
 // rely on, so this mustn't change. It's the score against a median in whole square millimeters.
 fn merit(letters: [Letter]) -> Int {
-  areas = Survey.of(letters).gaps.map(gap => gap.area)
+  areas = gaps_in(letters).map(gap => gap.area)
   evenness.score_against(areas, evenness.typical_area(areas).rounded_down())
 }
 
@@ -74,7 +74,7 @@ fn is_nested(letters: [Letter]) -> Bool {
 
 // A few letters' length, with a penalty for any gap that can't be closed to the usual area.
 fn cost(letters: [Letter]) -> Int {
-  excess = Survey.of(letters).gaps.sum(gap => max(gap.area - usual_area, 0))
+  excess = gaps_in(letters).sum(gap => max(gap.area - usual_area, 0))
   length(letters) + 4 * excess / capital_height
 }
 

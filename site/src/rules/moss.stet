@@ -1,13 +1,20 @@
 // The moss between the letters. It fills all the stone from one letter's groove to the next,
 // hollows included, between the line's top and its foot.
 import ./evenness { Median, Percent, is_gauge, twice_median }
+import ./inscription { Inscription }
 import ./letter { Letter }
 import ../lettering/shape { Span, capital_height, top_row }
 
-// The moss between the letter at `index` and the one before it, with a span for each row.
-pub type Gap { pub readonly index: Int, pub readonly rows: List<Span>, pub readonly area: Size }
+// The moss between a line's letter at `index` and the one before it, with a span for each row.
+pub type Gap {
+  pub readonly line: Int,
+  pub readonly index: Int,
+  pub readonly rows: List<Span>,
+  pub readonly area: Size,
+}
   claim @area == @rows.sum(span => span.right - span.left)
 
+// The gaps of a whole stone, in reading order.
 pub type Survey {
   pub readonly gaps: List<Gap>,
   pub readonly typical: Median,
@@ -19,17 +26,32 @@ pub type Survey {
   claim @worst == evenness.worst_gap(@gaps.map(gap => gap.area))
   claim @score == evenness.score(@gaps.map(gap => gap.area))
 
+pub fn Survey.of(lines: [Inscription]) -> Survey {
+  // Every line's gaps count, in reading order, and there's none from one line to the next.
+  claim result.gaps == range_list(0, lines.size).flat_map(n => gaps_in(lines[n].letters, line: n))
+
+  var gaps = List<Gap>()
+  for n, line in lines { gaps.append(gaps_in(line.letters, line: n)) }
+  areas = gaps.map(gap => gap.area)
+  Survey {
+    gaps,
+    typical: evenness.typical_area(areas),
+    worst: evenness.worst_gap(areas),
+    score: evenness.score(areas),
+  }
+}
+
 // Joined letters have no stone between them, and so no gap.
-pub fn Survey.of(letters: [Letter]) -> Survey {
-  claim result.gaps.map(gap => gap.index)
+pub fn gaps_in(letters: [Letter], line: Int = 0) -> List<Gap> {
+  claim result.map(gap => gap.index)
     == range_list(1, letters.size).filter(index => not letters[index].is_joined)
-  claim every gap in result.gaps {
-    fills_its_gap(gap, letters) and lies_on_no_letter(gap, letters)
+  claim every gap in result {
+    gap.line == line and fills_its_gap(gap, letters) and lies_on_no_letter(gap, letters)
   }
 
   // No stone is counted in two gaps.
-  claim every j, later in result.gaps {
-    every i in 0..j { is_wholly_before(result.gaps[i], later) }
+  claim every j, later in result {
+    every i in 0..j { is_wholly_before(result[i], later) }
   }
 
   var gaps = List<Gap>()
@@ -38,7 +60,7 @@ pub fn Survey.of(letters: [Letter]) -> Survey {
       0 < gap.index < index and every i in 0..j { gaps[i].index < gap.index }
     }
 
-    if not letters[index].is_joined { gaps.push(Gap.before(letters, index)) }
+    if not letters[index].is_joined { gaps.push(Gap.before(letters, index, line: line)) }
   }
 
   prove every j, later in gaps {
@@ -47,13 +69,7 @@ pub fn Survey.of(letters: [Letter]) -> Survey {
     gaps_are_apart(gaps[i], later, letters)
   }
 
-  areas = gaps.map(gap => gap.area)
-  Survey {
-    gaps,
-    typical: evenness.typical_area(areas),
-    worst: evenness.worst_gap(areas),
-    score: evenness.score(areas),
-  }
+  gaps
 }
 
 pub spec fn Survey.twice_typical(self) -> Int { twice_median(@gaps.map(gap => gap.area)) }
@@ -79,14 +95,14 @@ pub fn Survey.percent_over(self, gap: Gap) -> Int {
   evenness.percent_over(gap.area, @typical)
 }
 
-pub fn Gap.before(letters: [Letter], index: Int) -> Gap {
+pub fn Gap.before(letters: [Letter], index: Int, line: Int = 0) -> Gap {
   require 0 < index < letters.size
 
-  claim result.index == index
+  claim result.line == line and result.index == index
   claim fills_its_gap(result, letters) and lies_on_no_letter(result, letters)
 
   rows = List.filled_by(capital_height, y => span_at(letters, index, y))
-  Gap { index, rows, area: rows.sum(span => span.right - span.left) }
+  Gap { line, index, rows, area: rows.sum(span => span.right - span.left) }
 }
 
 // How far across the patch's center of area is, or the middle of the pair if it has no moss.

@@ -1,7 +1,7 @@
 import ./inscription { letter_at, spaced }
 import ./moves { after }
 
-fn areas(letters: [Letter]) -> List<Size> { Survey.of(letters).gaps.map(gap => gap.area) }
+fn areas(letters: [Letter]) -> List<Size> { gaps_in(letters).map(gap => gap.area) }
 
 // An I's stem is 12 wide, and a serif juts out from it by 8, 8, 6, 4, 3, 2, 1, 1 and 1, which
 // is 34.
@@ -30,13 +30,28 @@ test "the gap after a tucked letter stops at the arm that's over it" {
 }
 
 test "joined letters have no gap, and the worst gap is found among the rest" {
-  survey = Survey.of(after(spaced("HHHHH"), [:slide_rest(0, 200), :join(1), :slide(4, 50)]).letters)
+  survey = Survey.of([after(spaced("HHHHH"), [:slide_rest(0, 200), :join(1), :slide(4, 50)])])
   expect survey.gaps.map(gap => gap.index) == [2, 3, 4]
   worst = survey.worst_gap() else panic("no gap is flagged")
   expect worst.index == 4 and F64(worst.area) == survey.typical.square_mm() + 5000.0
 }
 
 test "a lone letter has no gaps to judge" {
-  survey = Survey.of(spaced("A").letters)
+  survey = Survey.of([spaced("A")])
   expect survey.gaps.is_empty() and survey.worst is none
+}
+
+fn places(survey: Survey) -> List<(Int, Int)> { survey.gaps.map(gap => (gap.line, gap.index)) }
+
+// Alone, the last line would have a typical area of 4864, and nothing to flag.
+test "a stone's lines share one typical area, and there's no gap from one to the next" {
+  survey = Survey.of([spaced("III", 52), spaced("I"), spaced("II", 62)])
+  expect places(survey) == [(0, 1), (0, 2), (2, 1)]
+  expect survey.typical.square_mm() == 3864.0 and survey.worst == 2 and survey.score == 82
+}
+
+test "of two lines' gaps that are equally far off, the earlier line's is flagged" {
+  (first, last) = each((42, 62), (62, 42))
+  survey = Survey.of([spaced("II", 52), spaced("II", first), spaced("II", last)])
+  expect survey.worst_gap()?.line == 1
 }
