@@ -18,9 +18,6 @@ pub fn order_after(title: Text) -> Text {
   order_book[((order_book.find(title) else -1) + 1) % order_book.size]
 }
 
-// The stone is this much longer than the master needs.
-const slack = 10
-
 // Room to slide an end of the first draft a little further out.
 const spare_overhang = 20
 
@@ -44,8 +41,8 @@ pub fn Commission.of(phrase: Phrase) -> Commission {
   claim spells(result.first_draft, phrase)
   claim result.stone.keeps_in_sight(result.first_draft.letters)
 
-  masters = master.set_out(evenly_boxed(phrase, draft_gap))
-  width = length(masters.letters) + slack
+  masters = master.set_out([evenly_boxed(phrase, draft_gap)])[0]
+  width = master.face_for([length(masters.letters)])
   draft = too_long_for(phrase, width)
   overhang = max(length(draft.letters) - width, 0).ceil_div(2) + spare_overhang
   Commission {

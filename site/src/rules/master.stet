@@ -20,20 +20,55 @@ const least_depth = 8
 
 const open_ground = Stone { width: 100_000, overhang: 100_000 }
 
-// The setting begins at 0.
-pub fn set_out(plain: Inscription) -> Inscription {
-  tucked = with_moves(plain, tucks(plain.letters))
-  joined = with_joins(tucked)
-  settings = areas_to_try.map(area => evened(joined.letters, area))
-  best = settings.max_by(letters => min(merit(letters), good_score))
-    else panic("there are no areas to try")
-  plain.rearranged(best) else panic("the master broke a rule")
+// The face is this much longer than the longest line that the master sets.
+const slack = 10
+
+pub fn face_for(lengths: [Int]) -> Int { (lengths.max() else 0) + slack }
+
+// He aims at the same area in every line. Each of them begins at 0.
+pub fn set_out(plain: [Inscription]) -> List<Inscription> {
+  tucked = plain.map(line => with_moves(line, tucks(line.letters)))
+  joined = tucked.map(with_joins)
+  settings = areas_to_try.map(area => {
+    with_needed_joins(
+      tucked.map(line => evened(line.letters, area)),
+      joined.map(line => evened(line.letters, area)),
+    )
+  })
+
+  best =
+    settings.max_by(lines => min(merit(lines), good_score)) else panic("there are no areas to try")
+  List.filled_by(
+    plain.size,
+    n => plain[n].rearranged(best[n]) else panic("the master broke a rule"),
+  )
+}
+
+// Chooses between each line's two settings. One that has room on the face is left apart, which may
+// make it the longest, and so make room for another.
+fn with_needed_joins(apart: [List<Letter>], joined: [List<Letter>]) -> List<List<Letter>> {
+  require apart.size == joined.size
+  claim result.size == apart.size and every n, line in result {
+    line == apart[n]
+      or (line == joined[n] and length(apart[n]) > face_for(result.map(it => length(it))))
+  }
+
+  var lines = joined.list()
+  loop {
+    face = face_for(lines.map(it => length(it)))
+    var has_changed = false
+    for n, line in apart {
+      if lines[n] != line and length(line) <= face { (lines[n], has_changed) = (line, true) }
+    }
+
+    if not has_changed { return lines }
+  }
 }
 
 // What the master chooses a setting by. The choice fixes the stone's length, which saved drafts
 // rely on, so this mustn't change. It's the score against a median in whole square millimeters.
-fn merit(letters: [Letter]) -> Int {
-  areas = gaps_in(letters).map(gap => gap.area)
+fn merit(lines: [List<Letter>]) -> Int {
+  areas = lines.flat_map(letters => gaps_in(letters)).map(gap => gap.area)
   evenness.score_against(areas, evenness.typical_area(areas).rounded_down())
 }
 
