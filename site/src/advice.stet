@@ -1,26 +1,33 @@
 // What the page suggests doing next, and what the master says when asked for a hint.
 import ./lettering/shape { Form }
 import ./rules/commission { Commission }
+import ./rules/inscription { Inscription }
 import ./rules/letter { Letter, length }
 import ./rules/moss { Survey }
 import ./rules/moves { can_join }
 import ./rules/rank { Rank }
-import ./wording { area_text, name_of, pair_name }
+import ./rules/setting { Position }
+import ./wording { area_text, gap_name, name_of, pair_name }
 
-pub fn next_step(job: Commission, letters: [Letter], survey: Survey) -> Text {
-  if length(letters) > job.stone.width {
+pub fn next_step(job: Commission, lines: [Inscription], survey: Survey) -> Text {
+  if lines.first_where(line => length(line.letters) > job.stone.width) is some(too_long) {
     tuck = "shrink one with a double-click and tuck it into a hollow"
-    ways = if has_a_join_left(letters) { "{tuck}, or join two uprights" } else { "or {tuck}" }
+    ways = if has_a_join_left(too_long.letters) {
+      "{tuck}, or join two uprights"
+    } else {
+      "or {tuck}"
+    }
+
     return "It's too long for the stone. Drag the letters closer, {ways}."
   }
 
-  if not job.stone.fits(letters) {
+  if not job.stone.fits_all(lines) {
     return "It's short enough now. Slide the red letters inside the margins."
   }
 
   if Rank.of(survey.score, job.masters_score) != :master and survey.worst_gap() is some(gap) {
     amount = if survey.is_wide(gap) { "much" } else { "little" }
-    return "It fits. Now even out the moss: there's too {amount} between {pair_name(letters, gap.index)}."
+    return "It fits. Now even out the moss: there's too {amount} between {gap_name(gap, lines)}."
   }
 
   "It fits, and the moss lies as evenly as a master's. Carve it, and see how it weathers."
@@ -35,43 +42,14 @@ fn has_a_join_left(letters: [Letter]) -> Bool {
 }
 
 // `about` is the letter to take hold of. Of a pair it's the first, which the key J joins or parts.
-pub data Hint { text: Text, about: Int? = none, is_pair: Bool = false }
+pub data Hint { text: Text, about: Position? = none, is_pair: Bool = false }
 
-// The first difference from the master's setting. What has to be undone comes first, so that the
-// rules never refuse a hint.
-pub fn hint(job: Commission, letters: [Letter]) -> Hint {
-  model = job.masters.letters
-  for i, letter in letters {
-    if letter.is_joined and not model[i].is_joined {
-      return Hint {
-        text: "The master would leave {pair_name(letters, i)} apart.",
-        about: i - 1,
-        is_pair: true,
-      }
-    }
-
-    if letter.is_small() and not model[i].is_small() {
-      return Hint { text: "The master would keep this {name_of(letter)} at full size.", about: i }
-    }
+pub fn hint(job: Commission, lines: [Inscription]) -> Hint {
+  for n, line in lines {
+    if first_difference(line.letters, job.masters[n].letters, n) is some(found) { return found }
   }
 
-  for i, letter in letters {
-    form = model[i].shape.form
-    if form.is_small and letter.shape.form != form {
-      text = "The master would make this {name_of(letter)} small, set it {height_words(form)}, and slide it into the hollow beside it."
-      return Hint { text, about: i }
-    }
-
-    if model[i].is_joined and not letter.is_joined {
-      return Hint {
-        text: "The master would join {pair_name(letters, i)}, with the button under them.",
-        about: i - 1,
-        is_pair: true,
-      }
-    }
-  }
-
-  typical = Survey.of([job.masters]).typical.square_mm()
+  typical = Survey.of(job.masters).typical.square_mm()
   if typical == 0.0 {
     return Hint { text: "There's nothing more that the master would change." }
   }
@@ -79,6 +57,37 @@ pub fn hint(job: Commission, letters: [Letter]) -> Hint {
   Hint {
     text: "The rest is sliding. The master leaves about {area_text(typical)} of moss in each gap.",
   }
+}
+
+// How a line differs from the master's. What has to be undone comes first, so that the rules never
+// refuse a hint.
+fn first_difference(letters: [Letter], model: [Letter], line: Int) -> Hint? {
+  for index, letter in letters {
+    if letter.is_joined and not model[index].is_joined {
+      text = "The master would leave {pair_name(letters, index)} apart."
+      return Hint { text, about: Position { line, index: index - 1 }, is_pair: true }
+    }
+
+    if letter.is_small() and not model[index].is_small() {
+      text = "The master would keep this {name_of(letter)} at full size."
+      return Hint { text, about: Position { line, index } }
+    }
+  }
+
+  for index, letter in letters {
+    form = model[index].shape.form
+    if form.is_small and letter.shape.form != form {
+      text = "The master would make this {name_of(letter)} small, set it {height_words(form)}, and slide it into the hollow beside it."
+      return Hint { text, about: Position { line, index } }
+    }
+
+    if model[index].is_joined and not letter.is_joined {
+      text = "The master would join {pair_name(letters, index)}, with the button under them."
+      return Hint { text, about: Position { line, index: index - 1 }, is_pair: true }
+    }
+  }
+
+  none
 }
 
 table height_words(form: Form) -> Str {

@@ -25,8 +25,8 @@ test "the advice follows the work, from too long to fitting" {
 
 test "the advice calls a tight gap too little" {
   job = commission_for("Cornelia")
-  line = after(job.masters, [:slide_rest(2, -15)], stone: job.stone)
-  expect next_step(job, line.letters, Survey.of([line]))
+  line = after(job.masters[0], [:slide_rest(2, -15)], stone: job.stone)
+  expect next_step(job, [line], Survey.of([line]))
     == "It fits. Now even out the moss: there's too little between O and R."
 }
 
@@ -68,7 +68,7 @@ pub fn follow_by_keys(tab: BrowserTab, hint: Str) {
 test "from any line, following each hint by keyboard ends at the master's tucks and joins" {
   set_time_limit(120s)
   phrase = each("Valentina", "Minimum", "Thin cloth")
-  (tab, model) = (open_tab("/?phrase={phrase}"), commission_for(phrase).masters.letters)
+  (tab, model) = (open_tab("/?phrase={phrase}"), commission_for(phrase).masters[0].letters)
   var rng = random.new(phrase.size)
   for _ in model {
     tab.press_in(letter(rng.below(model.size)), ["j", "j", "s"][rng.below(3)])

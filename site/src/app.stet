@@ -19,9 +19,9 @@ import ./story
 import ./workshop
 
 live message = if workshop.is_carved {
-  story.caption(century.year, workshop.line.letters, workshop.survey)
+  story.caption(century.year, workshop.lines, workshop.survey)
 } else {
-  advice.next_step(workshop.job, workshop.line.letters, workshop.survey)
+  advice.next_step(workshop.job, workshop.lines, workshop.survey)
 }
 
 view Page() {
@@ -71,12 +71,12 @@ view Outdoors() {
       if workshop.is_carved {
         <Weathered
           stone={@stone}
-          letters={workshop.line.letters}
+          lines={workshop.lines}
           survey={workshop.survey}
           year={century.year}
         />
       } else {
-        <Draft stone={@stone} letters={workshop.line.letters} survey={workshop.survey}/>
+        <Draft stone={@stone} lines={workshop.lines} survey={workshop.survey}/>
         <Handles/>
         <Joins/>
       }

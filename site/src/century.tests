@@ -128,7 +128,7 @@ test "the first stone can be finished from scratch, with a tuck, a join and some
   tab = open_tab("/")
   tab.double_click(letter(1))
   tab.click("Join N and E")
-  for index, target in commission_for("CORNELIA").masters.letters {
+  for index, target in commission_for("CORNELIA").masters[0].letters {
     drag_letter(tab, index, target.x - middles(tab)[index])
   }
 

@@ -78,7 +78,7 @@ fn open_draft(job: Commission, line: Inscription, width: Int) -> BrowserTab {
   tab.store(
     :local,
     "ledger",
-    `{"drafts":{"` + job.title + `":` + json.encode(trace_of(line)) + "}}",
+    `{"drafts":{"` + job.title + `":` + json.encode(trace_of([line])) + "}}",
   )
   tab.visit("/?phrase={job.title}")
   expect middles(tab) == line.letters.map(letter => letter.x)
@@ -87,7 +87,7 @@ fn open_draft(job: Commission, line: Inscription, width: Int) -> BrowserTab {
 
 // Makes each move that the rules allow.
 fn after_trying(job: Commission, moves: [Move]) -> Inscription {
-  var line = copy job.first_draft
+  var line = copy job.first_draft[0]
   for move in moves {
     line = apply(line, move, job.stone) catch _ { continue }
   }
@@ -162,7 +162,7 @@ test "in any window, however the letters stand, each figure and button is clear 
   marks = ["HIIMNT", "HIIL.,' ", "CLTOAIHEN "][seed % 3].chars.list()
   phrase = List.filled_by(rng.between(3, 23), _ => "{marks[rng.below(marks.size)]}").join("")
   job = commission_for("H{phrase}")
-  size = job.first_draft.letters.size
+  size = job.first_draft[0].letters.size
   moves = List.filled_by(size, _ => {
     index = rng.below(size)
     match rng.below(4) {
@@ -205,7 +205,7 @@ test "however the letters are nested, a press on any groove takes its letter, or
   var rng = random.new(seed)
   marks = ["'.,:- I", "AVTLYPJQ", "CLTOIHN.' "][seed % 3].chars.list()
   job = commission_for("T" + List.filled_by(9, _ => "{marks[rng.below(marks.size)]}").join(""))
-  size = job.first_draft.letters.size
+  size = job.first_draft[0].letters.size
   moves = List.filled_by(size, _ => {
     index = rng.below(size)
     [Move.join(index), Move.reshape(index, :high), Move.reshape(index, :low)][rng.below(3)]
@@ -222,7 +222,7 @@ test "however the letters are nested, a press on any groove takes its letter, or
       tab.pointer_down()
       tab.pointer_up()
       id = tab.attribute(css(".handle[aria-pressed=true]"), "id") else ""
-      expect id.strip_prefix("letter-")?.to_int() is some(chosen)
+      expect id.strip_prefix("letter-0-")?.to_int() is some(chosen)
         and group.first <= chosen < group.end
     }
   }

@@ -40,8 +40,8 @@ fn check_stones(tab: BrowserTab, entries: [Entry]) {
     tab.click(
       role(:tab, if entry.bad_score is none { "{job.title} {entry.score}" } else { job.title })
     )
-    line = if entry.bad_draft is none { job.masters } else { job.first_draft }
-    expect middles(tab) == line.letters.map(it => it.x)
+    lines = if entry.bad_draft is none { job.masters } else { job.first_draft }
+    expect middles(tab) == lines[0].letters.map(it => it.x)
   }
 }
 

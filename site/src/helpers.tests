@@ -12,14 +12,16 @@ pub fn drawn_x(tab: BrowserTab, selector: Str) -> Int {
   number_in(attribute_of(tab, selector, "transform").replace("translate(", "").replace(")", ""))
 }
 
-pub fn middles(tab: BrowserTab) -> List<Int> {
-  List.filled_by(tab.count(css(".letter")), i => drawn_x(tab, ".letters > :nth-child({i + 1})"))
+pub fn middles(tab: BrowserTab, line: Int = 0) -> List<Int> {
+  List.filled_by(tab.count(css("#line-{line} .letter")), i => {
+    drawn_x(tab, "#line-{line} .letters > :nth-child({i + 1})")
+  })
 }
 
 // The area inside each patch of moss as it's drawn, in square millimeters.
-pub fn drawn_areas(tab: BrowserTab) -> List<Int> {
-  List.filled_by(tab.count(css(".moss")), i => {
-    enclosed_area(attribute_of(tab, ".patches > :nth-child({i + 1}) .moss", "d"))
+pub fn drawn_areas(tab: BrowserTab, line: Int = 0) -> List<Int> {
+  List.filled_by(tab.count(css("#line-{line} .moss")), i => {
+    enclosed_area(attribute_of(tab, "#line-{line} .patches > :nth-child({i + 1}) .moss", "d"))
   })
 }
 
@@ -40,8 +42,8 @@ pub fn is_warning(tab: BrowserTab) -> Bool {
   tab.texts(role(:alert)).any(alert => alert.contains("couldn't be saved"))
 }
 
-// Letters are counted from 0.
-pub fn letter(index: Int) -> Text { css("#letter-{index}") }
+// Letters and lines are counted from 0.
+pub fn letter(index: Int, line: Int = 0) -> Text { css("#letter-{line}-{index}") }
 
 // Moves the pointer to a point of the drawing, whatever lies over it.
 pub fn pull_to(tab: BrowserTab, x: Int, y: Int = 50) {

@@ -1,21 +1,22 @@
 // Scrolls to the part of the stone that a hint speaks of.
 import page
+import ./rules/setting { Position }
 
-// Shows the letter at `index`, and for a pair, the next one and their button too.
-pub action bring(index: Int, is_pair: Bool) {
+// Shows a letter, and for a pair, the next one and their button too.
+pub action bring(at: Position, is_pair: Bool) {
   restart if running
 
   // The hint's own words may move the stone.
   await next_draw()
-  letters: List<Int> = if is_pair { [index, index + 1] } else { [index] }
-  button = "join-{index + 1}"
-  if letters.all(i => is_in_view(".letters > :nth-child({i + 1})"))
+  letters: List<Int> = if is_pair { [at.index, at.index + 1] } else { [at.index] }
+  button = "join-{at.line}-{at.index + 1}"
+  if letters.all(i => is_in_view("#line-{at.line} .letters > :nth-child({i + 1})"))
       and (not is_pair or is_in_view("#{button}")) {
     return
   }
 
   // The button is last, so that it shows even if the pair is wider than the window.
-  for i in letters { Window.scroll_into_view("letter-{i}") }
+  for i in letters { Window.scroll_into_view("letter-{at.line}-{i}") }
   if is_pair { Window.scroll_into_view(button) }
 }
 

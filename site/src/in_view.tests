@@ -34,7 +34,7 @@ test "on a phone, a hint scrolls to its pair and their button, and changes nothi
 // The chosen letter as it's drawn, and for a pair, the next one and their button too.
 fn boxes_spoken_of(tab: BrowserTab, hint: Str) -> List<BoundingBox> {
   id = tab.attribute(css(".handle[aria-pressed=true]"), "id") else ""
-  index = id.strip_prefix("letter-")?.to_int() else panic("the hint chose no letter")
+  index = id.strip_prefix("letter-0-")?.to_int() else panic("the hint chose no letter")
   drawn = tab.bounding_boxes(css(".letter"))
   if not hint.contains("would join") and not hint.contains("apart") { return [drawn[index]] }
   (first, second) = (drawn[index], drawn[index + 1])

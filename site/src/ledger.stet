@@ -25,11 +25,11 @@ var kept = Keeping(Ledger.read(@last_read))
 
 pub fn tracing_for(job: Commission) -> List<Place>? { @kept.draft(job.title) }
 
-pub fn draft_for(job: Commission) -> Inscription? { restore(job, try tracing_for(job)) }
+pub fn draft_for(job: Commission) -> List<Inscription>? { restore(job, try tracing_for(job)) }
 
-pub fn keep_draft(job: Commission, line: Inscription) {
+pub fn keep_draft(job: Commission, lines: [Inscription]) {
   catch_up()
-  @kept.keep_draft(job.title, trace_of(line), Clock.now())
+  @kept.keep_draft(job.title, trace_of(lines), Clock.now())
   save()
 }
 

@@ -8,7 +8,7 @@ test "the story names the widest and the tightest of the gaps that come to harm"
     :slide_rest(7, -120),
   ]
   line = after(spaced("BEFPRHKL", 200), slides)
-  (letters, survey) = (line.letters, Survey.of([line]))
-  expect caption(60, letters, survey).contains("tight gap between K and L")
-  expect caption(90, letters, survey).contains("wide gap between E and F")
+  survey = Survey.of([line])
+  expect caption(60, [line], survey).contains("tight gap between K and L")
+  expect caption(90, [line], survey).contains("wide gap between E and F")
 }

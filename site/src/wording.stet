@@ -1,6 +1,8 @@
 // How the page speaks of letters, gaps and lengths. One unit of the drawing is a millimeter.
-import ./rules/letter { Letter, length }
-import ./rules/moss { Survey }
+import ./rules/inscription { Inscription }
+import ./rules/letter { Letter }
+import ./rules/moss { Gap, Survey }
+import ./rules/setting { lengths }
 import ./rules/stone { Stone }
 import ./rules/weather { gaps_with }
 
@@ -29,11 +31,15 @@ pub fn pair_name(letters: [Letter], index: Int) -> Text {
   "{name_of(letters[index - 1])} and {name_of(letters[index])}"
 }
 
+pub fn gap_name(gap: Gap, lines: [Inscription]) -> Text {
+  pair_name(lines[gap.line].letters, gap.index)
+}
+
 pub fn area_text(square_mm: F64) -> Text { "{(square_mm / 100.0).to_fixed(1)} cm²" }
 
-pub fn fit_text(stone: Stone, letters: [Letter]) -> Text {
-  spare = stone.width - length(letters)
-  if stone.fits(letters) {
+pub fn fit_text(stone: Stone, lines: [Inscription]) -> Text {
+  spare = stone.width - (lengths(lines).max() else 0)
+  if stone.fits_all(lines) {
     "It fits"
   } else if spare < 0 {
     "{-spare} mm too long"
@@ -42,9 +48,10 @@ pub fn fit_text(stone: Stone, letters: [Letter]) -> Text {
   }
 }
 
-pub fn worst_text(survey: Survey, letters: [Letter]) -> Text {
+pub fn worst_text(survey: Survey, lines: [Inscription]) -> Text {
   claim if survey.worst is some(at) {
     gap = survey.gaps[at]
+    letters = lines[gap.line].letters
     pair = "“{letters[gap.index - 1].shape.mark}{letters[gap.index].shape.mark}”"
     if 2 * gap.area > survey.twice_typical() {
       result == "{pair} is too wide"
@@ -56,6 +63,7 @@ pub fn worst_text(survey: Survey, letters: [Letter]) -> Text {
   }
 
   gap = survey.worst_gap() else return "None"
+  letters = lines[gap.line].letters
   pair = "{letters[gap.index - 1].shape.mark}{letters[gap.index].shape.mark}"
   if survey.is_wide(gap) { "“{pair}” is too wide" } else { "“{pair}” is too tight" }
 }

@@ -4,6 +4,7 @@ import extra/undo
 import ./advice
 import ./in_view
 import ./ledger
+import ./lettering/shape { Form }
 import ./rules/bench { Bench }
 import ./rules/commission { Commission, order_book }
 import ./rules/inscription { Inscription }
@@ -11,16 +12,16 @@ import ./rules/letter { Letter }
 import ./rules/moss { Survey }
 import ./rules/moves { Move, best_tuck }
 import ./rules/phrase { Phrase }
-import ./rules/setting { centered }
+import ./rules/setting { Position, after_move, centered }
 
-// A drag always starts over from how the line was, so letters that were pushed can spring back.
-data Drag { pointer: Int, index: Int, before: Inscription }
+// A drag always starts over from how the lines were, so letters that were pushed can spring back.
+data Drag { pointer: Int, at: Position, before: List<Inscription> }
 
 var bench =
   bench_for(Phrase.read(order_book[0]) catch _ { panic("the first order can't be carved") })
 
 pub var own_title = ledger.last_own_title()
-pub var selected: Int? = none
+pub var selected: Position? = none
 
 // A hint, or why something was refused. It's shown until the next thing is done.
 pub var notice: Text? = none
@@ -28,23 +29,23 @@ pub var notice: Text? = none
 // Whether a slide brings along all the letters to the right, and so changes only one gap.
 pub var brings_rest = false
 
-var history = undo.History<Inscription>.new(max_steps: 300)
+var history = undo.History<List<Inscription>>.new(max_steps: 300)
 var drag: Drag? = none
 
 // A run of nudges to one letter is undone as one step.
-var last_nudged: Int? = none
+var last_nudged: Position? = none
 
 pub live job = @bench.job
-pub live line = @bench.line
+pub live lines = @bench.lines
 pub live is_carved = @bench.is_carved
-pub live survey = Survey.of([@line])
-pub live fits = @job.stone.fits(@line.letters)
+pub live survey = Survey.of(@lines)
+pub live fits = @job.stone.fits_all(@lines)
 pub live can_undo = @history.can_undo()
 pub live can_redo = @history.can_redo()
-pub live chosen: Letter? = @selected.map(index => @line.letters[index])
+pub live chosen: Letter? = @selected.map(at => @lines[at.line].letters[at.index])
 
 // The proofs about a slide and a saved draft take this for granted.
-tested claim @job.stone.keeps_in_sight(@line.letters)
+tested claim @job.stone.keeps_all_in_sight(@lines)
 
 // The address names the phrase, so that it can be sent to a friend.
 task open_linked_phrase {
@@ -58,7 +59,7 @@ task follow_other_tabs {
   restart on ledger.tracing_for(@job)
 
   saved = ledger.draft_for(@job) else return
-  if saved == (@drag?.before else @line) { return }
+  if saved == (@drag?.before else @lines) { return }
   (@drag, @last_nudged, @notice) = (none, none, none)
   @history.clear()
   show(saved)
@@ -107,47 +108,48 @@ fn bench_for(phrase: Phrase) -> Bench {
   Bench(next, ledger.draft_for(next) else next.first_draft)
 }
 
-pub fn select(index: Int) {
-  if @selected != index { (@selected, @notice) = (index, none) }
+pub fn select(at: Position) {
+  if @selected != at { (@selected, @notice) = (at, none) }
 }
 
 pub fn set_brings_rest(is_on: Bool) { @brings_rest = is_on }
 
 pub fn nudge(distance: Int, is_shifted: Bool) {
-  index = @selected else return
+  at = @selected else return
   drop()
-  moved = slid(@line, index, distance, is_shifted)
-  if moved == @line { return }
-  if @last_nudged == index { set_out(moved) } else { change_to(moved) }
-  @last_nudged = index
+  moved = slid(@lines, at, distance, is_shifted)
+  if moved == @lines { return }
+  if @last_nudged == at { set_out(moved) } else { change_to(moved) }
+  @last_nudged = at
 }
 
 pub fn toggle_size() {
-  index = @selected else return
-  is_small = @line.letters[index].is_small()
-  make(:reshape(index, if is_small { :full } else { best_tuck(@line.letters, index) }))
+  at = @selected else return
+  letters = @lines[at.line].letters
+  form: Form = if letters[at.index].is_small() { :full } else { best_tuck(letters, at.index) }
+  make(at.line, :reshape(at.index, form))
 }
 
 // Moves a small letter down by one height, or up if `steps` is -1.
 pub fn lower(steps: Int) {
-  index = @selected else return
-  make(:reshape(index, @line.letters[index].shape.form.lowered(steps) else return))
+  (some(at), some(letter)) = (@selected, @chosen) else return
+  make(at.line, :reshape(at.index, letter.shape.form.lowered(steps) else return))
 }
 
-// Joins or parts the letter at `index` and the one before it.
-pub fn toggle_join(index: Int) {
-  later = @line.letters.get(index) else return
-  make(if later.is_joined { :part(index) } else { :join(index) })
+// Joins or parts a letter and the one before it in its line.
+pub fn toggle_join(at: Position) {
+  later = @lines[at.line].letters.get(at.index) else return
+  make(at.line, if later.is_joined { :part(at.index) } else { :join(at.index) })
 }
 
-pub fn toggle_join_to_next() { toggle_join((@selected else return) + 1) }
+pub fn toggle_join_to_next() { toggle_join((@selected else return).next()) }
 
 // Only one pointer holds a letter at a time.
-pub fn grab(pointer: Int, index: Int) -> Bool {
+pub fn grab(pointer: Int, at: Position) -> Bool {
   if @drag is some(held) and held.pointer != pointer { return false }
   drop()
-  @selected = index
-  @drag = Drag { pointer, index, before: @line }
+  @selected = at
+  @drag = Drag { pointer, at, before: @lines }
   true
 }
 
@@ -156,15 +158,15 @@ pub fn is_held_by(pointer: Int) -> Bool { @drag?.pointer == pointer }
 // `across` and `down` are how far the pointer has gone since it took hold.
 pub fn drag_by(across: Int, down: Int, is_shifted: Bool) {
   held = @drag else return
-  show(slid(lifted(held.before, held.index, down), held.index, across, is_shifted))
+  show(slid(lifted(held.before, held.at, down), held.at, across, is_shifted))
 }
 
 pub fn drop() {
   @notice = none
   held = @drag.take() else return
-  if held.before == @line { return }
+  if held.before == @lines { return }
   record(held.before)
-  ledger.keep_draft(@job, @line)
+  ledger.keep_draft(@job, @lines)
 }
 
 pub fn cancel_drag() {
@@ -174,9 +176,9 @@ pub fn cancel_drag() {
 
 pub fn ask_master() {
   drop()
-  hint = advice.hint(@job, @line.letters)
+  hint = advice.hint(@job, @lines)
   (@selected, @notice) = (hint.about, hint.text)
-  if hint.about is some(index) { in_view.bring(index, hint.is_pair) }
+  if hint.about is some(at) { in_view.bring(at, hint.is_pair) }
 }
 
 // Only an inscription that fits can be carved.
@@ -195,7 +197,7 @@ pub fn back_to_work() {
 
 pub fn center() {
   drop()
-  change_to(centered(@line, @job.stone.width))
+  change_to(centered(@lines, @job.stone.width))
 }
 
 pub fn start_over() {
@@ -205,21 +207,21 @@ pub fn start_over() {
 
 pub fn step_back() {
   drop()
-  var earlier = copy @line
+  var earlier = copy @lines
   if @history.undo(edit earlier) { set_out(earlier) }
   @last_nudged = none
 }
 
 pub fn step_forward() {
   drop()
-  var later = copy @line
+  var later = copy @lines
   if @history.redo(edit later) { set_out(later) }
   @last_nudged = none
 }
 
-fn make(move: Move) {
+fn make(line: Int, move: Move) {
   drop()
-  changed = moves.apply(@line, move, @job.stone) catch refusal {
+  changed = after_move(@lines, line, move, @job.stone) catch refusal {
     @notice = refusal.reason
     return
   }
@@ -228,42 +230,42 @@ fn make(move: Move) {
 }
 
 // A small letter goes to the height that's nearest to the pointer.
-fn lifted(from: Inscription, index: Int, down: Int) -> Inscription {
-  form = from.letters[index].shape.form
-  if form.dragged(down) == form { return from }
-  moves.apply(from, :reshape(index, form.dragged(down)), @job.stone) catch _ {
+fn lifted(from: [Inscription], at: Position, down: Int) -> List<Inscription> {
+  form = from[at.line].letters[at.index].shape.form
+  if form.dragged(down) == form { return from.list() }
+  after_move(from, at.line, :reshape(at.index, form.dragged(down)), @job.stone) catch _ {
     panic("a lift broke a rule")
   }
 }
 
-fn slid(from: Inscription, index: Int, distance: Int, is_shifted: Bool) -> Inscription {
+fn slid(from: [Inscription], at: Position, distance: Int, is_shifted: Bool) -> List<Inscription> {
   move: Move = if @brings_rest or is_shifted {
-    :slide_rest(index, distance)
+    :slide_rest(at.index, distance)
   } else {
-    :slide(index, distance)
+    :slide(at.index, distance)
   }
 
-  moves.apply(from, move, @job.stone) catch _ { panic("a slide broke a rule") }
+  after_move(from, at.line, move, @job.stone) catch _ { panic("a slide broke a rule") }
 }
 
-fn change_to(changed: Inscription) {
-  if changed == @line { return }
-  record(@line)
+fn change_to(changed: List<Inscription>) {
+  if changed == @lines { return }
+  record(@lines)
   set_out(changed)
 }
 
-fn set_out(next: Inscription) {
+fn set_out(next: List<Inscription>) {
   show(next)
   ledger.keep_draft(@job, next)
 }
 
-// This saves nothing, so it's for a drag that isn't over, or a line that's saved already. The page
+// This saves nothing, so it's for a drag that isn't over, or lines that are saved already. The page
 // has no control that moves a carved letter, so only a bug can be refused here.
-fn show(next: Inscription) {
-  if not @bench.set_out(next) { panic("the line is carved, or is another phrase's") }
+fn show(next: List<Inscription>) {
+  if not @bench.set_out(next) { panic("the stone is carved, or is another phrase's") }
 }
 
-fn record(before: Inscription) {
+fn record(before: List<Inscription>) {
   @history.record(before)
   @last_nudged = none
 }

@@ -5,6 +5,7 @@ import ../lettering/shape { Shape, Span, capital_height, top_row }
 import ../pictures/frame { Frame }
 import ../pictures/patches { outline }
 import ../rules/letter { Letter }
+import ../rules/setting { Position }
 import ../workshop
 
 // A handle goes this far beyond its letter's box.
@@ -16,12 +17,14 @@ const click_slop = 3.0
 pub view Handles() {
   live picture = Frame.around(workshop.job.stone)
 
-  for index, letter in workshop.line.letters key index {
-    <Handle letter={letter} index={index} picture={@picture}/>
+  for n, line in workshop.lines key n {
+    for index, letter in line.letters key index {
+      <Handle letter={letter} at={Position { line: n, index }} picture={@picture}/>
+    }
   }
 }
 
-view Handle(letter: Letter, index: Int, picture: Frame) {
+view Handle(letter: Letter, at: Position, picture: Frame) {
   var start = Point { x: 0, y: 0 }
   var units_per_pixel = 1.0
   var has_moved = false
@@ -31,11 +34,11 @@ view Handle(letter: Letter, index: Int, picture: Frame) {
   live top = letter.shape.form.drop.to_int_clamped() - margin
 
   fn take_hold(event: PointerEvent) {
-    if event.button != 0 or not workshop.grab(event.id, index) { return }
+    if event.button != 0 or not workshop.grab(event.id, at) { return }
     @start = Point { x: event.client_x, y: event.client_y }
     @units_per_pixel = F64(@width) / max(event.width, 1.0)
     @has_moved = false
-    Window.focus("letter-{index}")
+    Window.focus("letter-{at.line}-{at.index}")
   }
 
   fn follow(event: PointerEvent) {
@@ -52,17 +55,17 @@ view Handle(letter: Letter, index: Int, picture: Frame) {
   }
 
   <button
-    id="letter-{index}"
+    id="letter-{at.line}-{at.index}"
     class="handle"
     class.slight={letter.is_small() or @width < 32}
-    aria-label={wording.label_of(letter, index)}
-    aria-pressed={workshop.selected == index}
+    aria-label={wording.label_of(letter, at.index)}
+    aria-pressed={workshop.selected == at}
     style.left="{picture.across(letter.left() - margin)}%"
     style.width="{picture.wide(@width)}%"
     style.top="{frame.down(@top)}%"
     style.height="{frame.high(@height)}%"
-    on.focus={workshop.select(index)}
-    on.click={workshop.select(index)}
+    on.focus={workshop.select(at)}
+    on.click={workshop.select(at)}
     on.dblclick={workshop.toggle_size()}
     on.pointerdown={take_hold(event)}
     on.pointermove={follow(event)}

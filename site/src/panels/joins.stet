@@ -4,6 +4,8 @@ import page
 import ../wording
 import ../pictures/frame { Frame }
 import ./join_layout { place_buttons }
+import ../rules/letter { Letter }
+import ../rules/setting { Position }
 import ../workshop
 
 pub view Joins() {
@@ -16,21 +18,28 @@ pub view Joins() {
     })
   }
 
-  (letters, picture) = (workshop.line.letters, Frame.around(workshop.job.stone))
+  picture = Frame.around(workshop.job.stone)
+  diameter = @share * F64(picture.width)
 
   <div class="button-ruler"></div>
-  for (index, box) in place_buttons(letters, @share * F64(picture.width), picture) key index {
+  for n, line in workshop.lines key n {
+    <Buttons line={n} letters={line.letters} diameter={diameter} picture={picture}/>
+  }
+}
+
+view Buttons(line: Int, letters: [Letter], diameter: F64, picture: Frame) {
+  for (index, box) in place_buttons(letters, diameter, picture) key index {
     is_joined = letters[index].is_joined
     label = "{if is_joined { "Part" } else { "Join" }} {wording.pair_name(letters, index)}"
     <button
-      id="join-{index}"
+      id="join-{line}-{index}"
       class="join"
       class.joined={is_joined}
       aria-label={label}
       data-tip={label}
       style.left="{picture.across(box.middle)}%"
       style.top="{frame.down(box.top)}%"
-      on.click={workshop.toggle_join(index)}
+      on.click={workshop.toggle_join(Position { line, index })}
     >
       <Icon name={if is_joined { icons.unlink_2 } else { icons.link_2 }}/>
     </button>

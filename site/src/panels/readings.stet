@@ -1,18 +1,18 @@
 // The three figures that the carver works by.
 import ../wording
-import ../rules/letter { length }
+import ../rules/setting { lengths }
 import ../workshop
 
 pub view Readings() {
-  (stone, letters, survey) = (workshop.job.stone, workshop.line.letters, workshop.survey)
+  (stone, lines, survey) = (workshop.job.stone, workshop.lines, workshop.survey)
 
   <dl class="readings">
     <div id="fit">
       <dt>"Fit"</dt>
-      <dd class="figure" class.good={stone.fits(letters)} class.bad={not stone.fits(letters)}>
-        {wording.fit_text(stone, letters)}
+      <dd class="figure" class.good={workshop.fits} class.bad={not workshop.fits}>
+        {wording.fit_text(stone, lines)}
       </dd>
-      <dd>"{length(letters)} mm, on a face of {stone.width}"</dd>
+      <dd>"{lengths(lines)[0]} mm, on a face of {stone.width}"</dd>
     </div>
     <div id="evenness">
       <dt>"Evenness"</dt>
@@ -21,7 +21,7 @@ pub view Readings() {
     </div>
     <div id="worst">
       <dt>"Worst pair"</dt>
-      <dd class="figure">{wording.worst_text(survey, letters)}</dd>
+      <dd class="figure">{wording.worst_text(survey, lines)}</dd>
       <dd>{wording.worst_detail(survey)}</dd>
     </div>
   </dl>

@@ -56,6 +56,7 @@ view SlidingTools() {
 
 view SizeTools() {
   form = workshop.chosen?.shape.form else :full
+  line = workshop.lines[workshop.selected?.line else 0]
 
   <div>
     <button class="size" disabled={workshop.chosen is none} on.click={workshop.toggle_size()}>
@@ -77,9 +78,7 @@ view SizeTools() {
     >
       <Icon name={icons.chevron_down}/>
     </Tool>
-    <span id="allowance">
-      "{workshop.line.small_count()} of {most_small(workshop.line.letters.size)} small"
-    </span>
+    <span id="allowance">"{line.small_count()} of {most_small(line.letters.size)} small"</span>
   </div>
 }
 

@@ -4,37 +4,46 @@ import ./frame { Frame }
 import ./gauges { Gauges }
 import ./patches { Patch }
 import ../lettering/shape { capital_height }
+import ../rules/inscription { Inscription }
 import ../rules/letter { Letter }
 import ../rules/moss { Survey }
 import ../rules/stone { Stone }
 
-pub view Draft(stone: Stone, letters: [Letter], survey: Survey) {
+pub view Draft(stone: Stone, lines: [Inscription], survey: Survey) {
+  picture = Frame.around(stone)
+
   <svg
     id="draft"
-    viewBox={Frame.around(stone).view_box()}
+    viewBox={picture.view_box()}
     role="img"
     aria-label="The inscription, with moss in its gaps"
   >
-    <path class="guide" d="M-8 0H{stone.width + 8}M-8 {capital_height}H{stone.width + 8}"/>
     <path class="guide margins" d="M0 -26V126M{stone.width} -26V126"/>
-    <g class="patches">
-      for gap in survey.gaps key gap.index {
-        <Patch gap={gap} percent_over={survey.percent_over(gap)}/>
-      }
-    </g>
-    <Lips letters={letters}/>
-    <g class="letters">
-      for i, letter in letters key i {
-        <g
-          class="letter"
-          class.off-stone={not stone.holds(letter)}
-          transform="translate({letter.x})"
-        >
-          if not letter.shape.spans_the_line() { <path class="seam" d="M0 -2V102"/> }
-          <Carving shape={letter.shape}/>
+    for n, line in lines key n {
+      <g id="line-{n}">
+        <path class="guide" d="M-8 0H{stone.width + 8}M-8 {capital_height}H{stone.width + 8}"/>
+        <g class="patches">
+          for gap in survey.gaps key (gap.line, gap.index) {
+            if gap.line == n {
+              <Patch gap={gap} percent_over={survey.percent_over(gap)}/>
+            }
+          }
         </g>
-      }
-    </g>
-    <Gauges letters={letters} survey={survey} frame={Frame.around(stone)}/>
+        <Letters letters={line.letters} stone={stone}/>
+      </g>
+      <Gauges line={n} letters={line.letters} survey={survey} frame={picture}/>
+    }
   </svg>
+}
+
+view Letters(letters: [Letter], stone: Stone) {
+  <Lips letters={letters}/>
+  <g class="letters">
+    for i, letter in letters key i {
+      <g class="letter" class.off-stone={not stone.holds(letter)} transform="translate({letter.x})">
+        if not letter.shape.spans_the_line() { <path class="seam" d="M0 -2V102"/> }
+        <Carving shape={letter.shape}/>
+      </g>
+    }
+  </g>
 }

@@ -3,7 +3,7 @@ import ./frame { Frame, ground }
 import ../rules/evenness { is_gauge }
 import ../rules/labels { Box, are_apart, choices_for, is_clear, is_like, lies_on_any, settle }
 import ../rules/letter { Letter }
-import ../rules/moss { Survey }
+import ../rules/moss { Gap, Survey }
 
 pub const level = ground + 42
 const tallest_bar = 33
@@ -30,13 +30,13 @@ pub table Print | size: F64 | ascent: Int | height: Int {
 
 pub data Reading { middle: Int, percent: Int }
 
-pub fn readings_of(letters: [Letter], survey: Survey) -> List<Reading> {
-  claim result.size == survey.gaps.size
-  claim every i, gap in survey.gaps {
+pub fn readings_of(gaps: [Gap], letters: [Letter], survey: Survey) -> List<Reading> {
+  claim result.size == gaps.size
+  claim every i, gap in gaps {
     is_gauge(result[i].percent, gap.area, survey.twice_typical())
   }
 
-  survey.gaps.map(gap => Reading { middle: gap.middle(letters), percent: survey.percent_over(gap) })
+  gaps.map(gap => Reading { middle: gap.middle(letters), percent: survey.percent_over(gap) })
 }
 
 pub fn Reading.text(self) -> Text {

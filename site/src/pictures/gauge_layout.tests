@@ -34,11 +34,11 @@ test "every figure shows for ordinary words, even with their letters pushed righ
   job = commission_for(
     each(order_book + ["Philip Smith", "In loving memory", "I".repeat(24), "ADLNTCBJ"])
   )
-  line = each(job.first_draft, job.masters)
+  line = each(job.first_draft, job.masters)[0]
   pushed = apply(line, :slide(line.letters.size - 1, each(0, -9000)), job.stone)
   (letters, survey) = (pushed.letters, Survey.of([pushed]))
   figures = place_figures(
-    readings_of(letters, survey),
+    readings_of(survey.gaps, letters, survey),
     survey.worst,
     each(Print.all),
     Frame.around(job.stone),

@@ -21,21 +21,23 @@ task follow_window {
   }
 }
 
-pub view Gauges(letters: [Letter], survey: Survey, frame: Frame) {
-  readings = readings_of(letters, survey)
+pub view Gauges(line: Int, letters: [Letter], survey: Survey, frame: Frame) {
+  gaps = survey.gaps.filter(gap => gap.line == line)
+  worst = gaps.find_where(gap => survey.is_worst(gap))
+  readings = readings_of(gaps, letters, survey)
   first = readings.first() else return
   last = readings.last() else return
   print: Print = if @is_narrow { :narrow } else if letters.size > 14 { :far_off } else { :near }
-  figures = place_figures(readings, survey.worst, print, frame)
+  figures = place_figures(readings, worst, print, frame)
 
   <path class="level" d="M{first.middle - 24} {level}H{last.middle + 24}"/>
   if caption_box(readings, frame) is some(caption) {
     <text class="caption" x={caption.middle} y={level + 4}>"typical"</text>
   }
-  for i, gap in survey.gaps key gap.index {
+  for i, gap in gaps key gap.index {
     <g transform="translate({readings[i].middle})">
-      <Gauge reading={readings[i]} figure={figures[i]} print={print} is_worst={survey.worst == i}/>
-      if survey.worst == i { <Flag room={frame.sides().right - readings[i].middle}/> }
+      <Gauge reading={readings[i]} figure={figures[i]} print={print} is_worst={worst == i}/>
+      if worst == i { <Flag room={frame.sides().right - readings[i].middle}/> }
     </g>
   }
 }

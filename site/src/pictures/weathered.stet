@@ -8,17 +8,18 @@ import ./ivy { Ivy }
 import ./landscape { Grass }
 import ./slab
 import ../lettering/point { Point }
+import ../rules/inscription { Inscription }
 import ../rules/letter { Letter }
 import ../rules/moss { Gap, Survey }
 import ../rules/stone { Stone }
 import ../rules/weather { Change, Fate, gaps_with }
 
-pub view Weathered(stone: Stone, letters: [Letter], survey: Survey, year: Int) {
+pub view Weathered(stone: Stone, lines: [Inscription], survey: Survey, year: Int) {
   live view_box = Frame.around(stone).view_box()
   live pale_lichen = lichen(stone.width, 21)
   live gold_lichen = lichen(stone.width, 22)
   live moss = filling(survey.gaps) + rising_damp(stone.width)
-  live overgrowth = spilled_moss(letters, survey)
+  live overgrowth = spilled_moss(lines, survey)
 
   <svg
     class="stains"
@@ -33,8 +34,10 @@ pub view Weathered(stone: Stone, letters: [Letter], survey: Survey, year: Int) {
     <Spread class="pale lichen" spots={@pale_lichen} progress={Change.lichen.by(year)} size={2.6}/>
     <Spread class="gold lichen" spots={@gold_lichen} progress={Change.lichen.by(year)} size={2.0}/>
     <Moss class="greening" spots={@moss} progress={Change.greening.by(year)}/>
-    <CutLetters letters={letters} year={year}/>
-    <Flakes letters={letters} survey={survey} progress={Change.frost.by(year)}/>
+    for n, line in lines key n {
+      <g id="line-{n}"><CutLetters letters={line.letters} year={year}/></g>
+    }
+    <Flakes lines={lines} survey={survey} progress={Change.frost.by(year)}/>
     <Moss class="overgrowth" spots={@overgrowth} progress={Change.overgrowth.by(year)}/>
     <Ivy width={stone.width} progress={Change.ivy.by(year)}/>
     <Grass width={stone.width} height={17.0 + 24.0 * Change.wear.by(year)}/>
@@ -80,10 +83,10 @@ view Stains(width: Int) {
 // The damage to a gap is larger the further it is from the typical one.
 fn severity(gap: Gap, survey: Survey) -> F64 { F64(min(survey.percent_over(gap).abs(), 70)) }
 
-fn spilled_moss(letters: [Letter], survey: Survey) -> List<Spot> {
+fn spilled_moss(lines: [Inscription], survey: Survey) -> List<Spot> {
   var rng = random.new(5), spots = List<Spot>()
   for gap in gaps_with(:overgrown, survey) {
-    middle = Point { x: F64(gap.middle(letters)), y: F64(rng.between(45, 65)) }
+    middle = Point { x: F64(gap.middle(lines[gap.line].letters)), y: F64(rng.between(45, 65)) }
     radius = Point { x: 42, y: 46 } + Point { x: 0.6, y: 0.3 } * severity(gap, survey)
     spots.append(blot(middle, radius, 0.2, edit rng))
   }
@@ -91,9 +94,9 @@ fn spilled_moss(letters: [Letter], survey: Survey) -> List<Spot> {
   spots
 }
 
-view Flakes(letters: [Letter], survey: Survey, progress: F64) {
-  for gap in gaps_with(:crumbled, survey) key gap.index {
-    middle = Point { x: F64(gap.middle(letters)), y: F64(36 + gap.index * 13 % 30) }
+view Flakes(lines: [Inscription], survey: Survey, progress: F64) {
+  for gap in gaps_with(:crumbled, survey) key (gap.line, gap.index) {
+    middle = Point { x: F64(gap.middle(lines[gap.line].letters)), y: F64(36 + gap.index * 13 % 30) }
     radius = Point { x: 24, y: 30 } + Point { x: 0.25, y: 0.35 } * severity(gap, survey)
     <Flake middle={middle} radius={radius} seed={gap.index} progress={progress}/>
   }

@@ -7,10 +7,10 @@ test "only a line that fits is carved, and it can be set out again" {
   expect not bench.is_carved
   expect bench.set_out(job.masters)
   bench.carve()
-  expect bench.is_carved and bench.line == job.masters
+  expect bench.is_carved and bench.lines == job.masters
   bench.uncarve()
   expect bench.set_out(job.first_draft)
-  expect not bench.is_carved and bench.line == job.first_draft
+  expect not bench.is_carved and bench.lines == job.first_draft
 }
 
 test "a carved line can't be moved" {
@@ -18,7 +18,7 @@ test "a carved line can't be moved" {
   var bench = Bench(job, job.masters)
   bench.carve()
   expect not bench.set_out(job.first_draft)
-  expect bench.is_carved and bench.line == job.masters
+  expect bench.is_carved and bench.lines == job.masters
 }
 
 test "another phrase's line can't be put on the stone" {

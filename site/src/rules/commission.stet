@@ -1,12 +1,12 @@
 // A phrase to carve, and the stone that's too short for it.
 import ./evenness { Percent }
-import ./inscription { Inscription, spells_the_same }
+import ./inscription { Inscription }
 import ./letter { Letter, length }
 import ./master
 import ./moss { Survey }
 import ./phrase { Phrase }
-import ./setting { centered }
-import ./stone { Stone, are_between }
+import ./setting { centered, have_the_same_letters, lengths }
+import ./stone { Stone, are_all_between }
 
 // The commissions that are waiting, from the easiest to the hardest.
 pub const order_book: List<Text> = [
@@ -27,30 +27,30 @@ const draft_gap = 12
 pub type Commission {
   pub readonly title: Text,
   pub readonly stone: Stone,
-  pub readonly first_draft: Inscription,
-  pub readonly masters: Inscription,
+  pub readonly first_draft: List<Inscription>,
+  pub readonly masters: List<Inscription>,
   pub readonly masters_score: Percent,
 }
   // The master's setting shows that the phrase can be made to fit, with 10 mm to spare.
-  claim spells_the_same(@masters, @first_draft)
-  claim are_between(@masters.letters, 5, @stone.width - 5)
-  claim not are_between(@masters.letters, 6, @stone.width - 5)
-  claim not are_between(@masters.letters, 5, @stone.width - 6)
+  claim have_the_same_letters(@masters, @first_draft)
+  claim are_all_between(@masters, 5, @stone.width - 5)
+  claim not are_all_between(@masters, 6, @stone.width - 5)
+  claim not are_all_between(@masters, 5, @stone.width - 6)
 
 pub fn Commission.of(phrase: Phrase) -> Commission {
-  claim spells(result.first_draft, phrase)
-  claim result.stone.keeps_in_sight(result.first_draft.letters)
+  claim spells(result.first_draft[0], phrase)
+  claim result.stone.keeps_all_in_sight(result.first_draft)
 
-  masters = master.set_out([evenly_boxed(phrase, draft_gap)])[0]
-  width = master.face_for([length(masters.letters)])
-  draft = too_long_for(phrase, width)
-  overhang = max(length(draft.letters) - width, 0).ceil_div(2) + spare_overhang
+  masters = master.set_out([evenly_boxed(phrase, draft_gap)])
+  width = master.face_for(lengths(masters))
+  draft = [too_long_for(phrase, width)]
+  overhang = max((lengths(draft).max() else 0) - width, 0).ceil_div(2) + spare_overhang
   Commission {
     title: phrase.text(),
     stone: Stone { width, overhang },
     first_draft: centered(draft, width),
     masters: centered(masters, width),
-    masters_score: Survey.of([masters]).score,
+    masters_score: Survey.of(masters).score,
   }
 }
 

@@ -16,15 +16,15 @@ fn sketch(line: Inscription) -> Text {
 }
 
 test "the master tucks letters into hollows, and joins pairs of uprights" {
-  expect sketch(commission_for("Cornelia").masters) == "CoRN+ELIA"
-  expect sketch(commission_for("Valentina").masters) == "VaLeN+TI+NA"
-  expect sketch(commission_for("Oboe").masters) == "OBOE"
+  expect sketch(commission_for("Cornelia").masters[0]) == "CoRN+ELIA"
+  expect sketch(commission_for("Valentina").masters[0]) == "VaLeN+TI+NA"
+  expect sketch(commission_for("Oboe").masters[0]) == "OBOE"
 }
 
 test "nothing in the order book fits by sliding alone, and each can be set evenly" {
   job = commission_for(each(order_book))
   expect job.masters_score >= 90
-  var squeezed = copy job.first_draft.letters
+  var squeezed = copy job.first_draft[0].letters
   pushing.confine(edit squeezed, Span { left: 0, right: 0 })
   expect length(squeezed) > job.stone.width
 }
@@ -49,11 +49,11 @@ test "so do the stones of the order book, and of the whole alphabet" {
 
 fn check_commission(typed: Str) {
   job = commission_for(typed)
-  draft = job.first_draft.letters
-  expect job.stone.fits(job.masters.letters)
+  draft = job.first_draft[0].letters
+  expect job.stone.fits(job.masters[0].letters)
   expect job.stone.fits(draft) == (draft.size == 1)
   expect left_edge(draft) >= job.stone.reach().left and right_edge(draft) <= job.stone.reach().right
-  expect job.masters.letters.map(letter => letter.shape.mark) == Phrase.read(typed).marks
+  expect job.masters[0].letters.map(letter => letter.shape.mark) == Phrase.read(typed).marks
 }
 
 test "any phrase starts too long for its stone, and can be made to fit" (

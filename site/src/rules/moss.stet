@@ -80,6 +80,10 @@ pub fn Survey.worst_gap(self) -> read Gap? {
   @gaps.get(try @worst)
 }
 
+pub fn Survey.is_worst(self, gap: Gap) -> Bool {
+  @worst_gap() is some(worst) and worst.line == gap.line and worst.index == gap.index
+}
+
 pub fn Survey.is_wide(self, gap: Gap) -> Bool {
   claim result == (2 * gap.area > @twice_typical())
 

@@ -1,3 +1,4 @@
+import ./inscription { Inscription }
 import ./letter { Letter, left_edge, right_edge }
 import ../lettering/shape { Span }
 
@@ -23,6 +24,22 @@ pub fn Stone.keeps_in_sight(self, letters: [Letter]) -> Bool {
 
   reach = @reach()
   letters.all(letter => letter.left() >= reach.left and letter.right() <= reach.right)
+}
+
+pub fn Stone.fits_all(self, lines: [Inscription]) -> Bool {
+  claim result == are_all_between(lines, 0, @width)
+
+  lines.all(line => @fits(line.letters))
+}
+
+pub fn Stone.keeps_all_in_sight(self, lines: [Inscription]) -> Bool {
+  claim result == are_all_between(lines, -@overhang, @width + @overhang)
+
+  lines.all(line => @keeps_in_sight(line.letters))
+}
+
+pub spec fn are_all_between(lines: [Inscription], left: Int, right: Int) -> Bool {
+  every line in lines { are_between(line.letters, left, right) }
 }
 
 pub spec fn are_between(letters: [Letter], left: Int, right: Int) -> Bool {

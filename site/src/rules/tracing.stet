@@ -1,14 +1,25 @@
-// An inscription as it's saved: where each letter is, and nothing else.
+// A stone as it's saved: where each letter is, in reading order. Its title says where the lines
+// break.
 import json { Json }
 import ./commission { Commission }
 import ./inscription { Inscription, spells_the_same }
 import ./letter { Letter }
+import ./setting { have_the_same_letters }
+import ./stone { Stone }
 import ../lettering/shape { Form, Shape }
 
 pub data Place { x: i32, form: Form, is_joined: Bool }
 Place is Json
 
-pub fn trace_of(line: Inscription) -> List<Place> {
+pub fn trace_of(lines: [Inscription]) -> List<Place> {
+  claim is_trace_of_all(result, lines)
+
+  var places = List<Place>()
+  for line in lines { places.append(trace_of_line(line)) }
+  places
+}
+
+fn trace_of_line(line: Inscription) -> List<Place> {
   claim is_trace(result, line.letters)
 
   line.letters.map(letter => Place {
@@ -19,28 +30,66 @@ pub fn trace_of(line: Inscription) -> List<Place> {
 }
 
 // What was saved may have been edited, or be from other letterforms, so it's checked like any move.
-pub fn restore(job: Commission, places: [Place]) -> Inscription? {
-  claim if result is some(line) { belongs_to(line, job) and is_trace(places, line.letters) }
+// If any line fails, the whole draft does.
+pub fn restore(job: Commission, places: [Place]) -> List<Inscription>? {
+  claim if result is some(lines) { belongs_to(lines, job) and is_trace_of_all(places, lines) }
 
-  // No line that the page could have saved is thrown away, or comes back changed.
-  claim every saved: Inscription {
+  // No stone that the page could have saved is thrown away, or comes back changed.
+  claim every saved: List<Inscription> {
     if belongs_to(saved, job)
+        and is_trace_of_all(places, saved)
+        and every line in saved { are_as_designed(line.letters) } {
+      result is some(lines) and every n, line in saved { identical(lines[n].letters, line.letters) }
+    }
+  }
+
+  if places.size != job.first_draft.sum(line => line.letters.size) { return none }
+  var lines = List<Inscription>(), start = 0
+  for draft in job.first_draft {
+    end = start + draft.letters.size
+    lines.push(try restore_line(draft, places[start..end], job.stone))
+    start = end
+  }
+
+  lines
+}
+
+fn restore_line(draft: Inscription, places: [Place], stone: Stone) -> Inscription? {
+  claim if result is some(line) {
+    spells_the_same(line, draft)
+      and stone.keeps_in_sight(line.letters)
+      and is_trace(places, line.letters)
+  }
+
+  claim every saved: Inscription {
+    if spells_the_same(saved, draft)
+        and stone.keeps_in_sight(saved.letters)
         and is_trace(places, saved.letters)
         and are_as_designed(saved.letters) {
       result is some(line) and identical(line.letters, saved.letters)
     }
   }
 
-  draft = job.first_draft.letters
-  if places.size != draft.size { return none }
   var letters = List<Letter>()
   for i, place in places {
-    letter = try draft[i].in_form(place.form)
+    letter = try draft.letters[i].in_form(place.form)
     letters.push(Letter { ..letter, x: place.x, is_joined: place.is_joined })
   }
 
-  if not job.stone.keeps_in_sight(letters) { return none }
-  job.first_draft.rearranged(letters)
+  if not stone.keeps_in_sight(letters) { return none }
+  draft.rearranged(letters)
+}
+
+spec fn is_trace_of_all(places: [Place], lines: [Inscription]) -> Bool {
+  places.size == letters_before(lines.size, lines) and every n, line in lines {
+    is_trace(places[letters_before(n, lines)..letters_before(n + 1, lines)], line.letters)
+  }
+}
+
+spec fn letters_before(n: Int, lines: [Inscription]) -> Int {
+  require 0 <= n <= lines.size
+
+  lines[..n].sum(line => line.letters.size)
 }
 
 spec fn is_trace(places: [Place], letters: [Letter]) -> Bool {
@@ -52,8 +101,8 @@ spec fn is_trace(places: [Place], letters: [Letter]) -> Bool {
 }
 
 // It spells the commission's phrase, and no part of it is out of sight.
-spec fn belongs_to(line: Inscription, job: Commission) -> Bool {
-  spells_the_same(line, job.first_draft) and job.stone.keeps_in_sight(line.letters)
+spec fn belongs_to(lines: [Inscription], job: Commission) -> Bool {
+  have_the_same_letters(lines, job.first_draft) and job.stone.keeps_all_in_sight(lines)
 }
 
 // This always holds, since only Shape.of makes shapes.

@@ -36,12 +36,12 @@ test "whatever moves were made, the draft comes back as it was" (
   word: u8,
 ) {
   job = commission_for(["Minith", "Hi, Q", "II"][Int(word) % 3])
-  var line = copy job.first_draft
+  var line = copy job.first_draft[0]
   for (index, whim) in whims {
     line = apply(line, move_for(whim, Int(index) % line.letters.size), job.stone) catch _ {
       continue
     }
 
-    expect restore(job, trace_of(line)) == line
+    expect restore(job, trace_of([line])) == [line]
   }
 }
