@@ -41,7 +41,7 @@ h1, .orders [role="tab"] { font-family: var(--font-heading); white-space: nowrap
 .orders [role="tab"] { font-size: 0.8rem; font-weight: 400; letter-spacing: 0.06em }
 
 .own { display: flex; flex-flow: row; align-items: center; gap: 0.4rem }
-.own input { width: 10rem }
+.own input { width: 11rem }
 .own button { flex: none; margin: 0 }
 
 /* All that's outdoors: a line of advice, and then the scene. */

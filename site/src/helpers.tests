@@ -52,16 +52,21 @@ pub fn pull_to(tab: BrowserTab, x: Int, y: Int = 50) {
   tab.point_at(css(".board"), F64(x - view_box[0]) * scale, F64(y - view_box[1]) * scale)
 }
 
+// How far down the drawing a line is. Its transform is "translate(0 Y)".
+pub fn top_of(tab: BrowserTab, line: Int) -> Int {
+  number_in(attribute_of(tab, "#line-{line}", "transform").replace("translate(0 ", "").replace(")", ""))
+}
+
 // Presses on a letter's middle, and gives how far across the drawing that is.
-pub fn take_hold(tab: BrowserTab, index: Int, y: Int = 50) -> Int {
-  x = middles(tab)[index]
-  pull_to(tab, x, y: y)
+pub fn take_hold(tab: BrowserTab, index: Int, y: Int = 50, line: Int = 0) -> Int {
+  x = middles(tab, line: line)[index]
+  pull_to(tab, x, y: top_of(tab, line) + y)
   tab.pointer_down()
   x
 }
 
-pub fn drag_letter(tab: BrowserTab, index: Int, distance: Int) {
-  pull_to(tab, take_hold(tab, index) + distance)
+pub fn drag_letter(tab: BrowserTab, index: Int, distance: Int, line: Int = 0) {
+  pull_to(tab, take_hold(tab, index, line: line) + distance, y: top_of(tab, line) + 50)
   tab.pointer_up()
 }
 

@@ -62,8 +62,8 @@ view Handle(letter: Letter, at: Position, picture: Frame) {
     aria-pressed={workshop.selected == at}
     style.left="{picture.across(letter.left() - margin)}%"
     style.width="{picture.wide(@width)}%"
-    style.top="{frame.down(@top)}%"
-    style.height="{frame.high(@height)}%"
+    style.top="{picture.down(workshop.job.stone.top_of(at.line) + @top)}%"
+    style.height="{picture.high(@height)}%"
     on.focus={workshop.select(at)}
     on.click={workshop.select(at)}
     on.dblclick={workshop.toggle_size()}

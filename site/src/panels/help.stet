@@ -2,6 +2,7 @@ import icons { Icon }
 import widgets/dialog
 import widgets/shortcuts
 import ../keys
+import ../rules/phrase { most_lines }
 import ../rules/wall { wall }
 
 pub view Help() {
@@ -40,6 +41,10 @@ pub view Help() {
       <p>
         "The typical gap is the median, and the flag marks the one that's furthest from it. "
         "Evenness is 100, less two for each percent by which the average gap misses."
+      </p>
+      <p>
+        "In a phrase of your own, a slash (/) starts a new line, and a stone takes up to {most_lines}. "
+        "The gaps of all its lines are judged together."
       </p>
       <shortcuts.Sheet commands={keys.all}/>
       <footer>

@@ -1,7 +1,7 @@
 import ../rules/inscription { spaced }
 import ../rules/moves { after }
 
-const roomy = Frame { left: -500, width: 9000 }
+const roomy = Frame { left: -500, width: 9000, top: -108, height: 392 }
 
 // A button is this wide on a phone, where a long stone is drawn at its smallest.
 const on_a_phone = 54.4

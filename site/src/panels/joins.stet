@@ -38,7 +38,7 @@ view Buttons(line: Int, letters: [Letter], diameter: F64, picture: Frame) {
       aria-label={label}
       data-tip={label}
       style.left="{picture.across(box.middle)}%"
-      style.top="{frame.down(box.top)}%"
+      style.top="{picture.down(workshop.job.stone.top_of(line) + box.top)}%"
       on.click={workshop.toggle_join(Position { line, index })}
     >
       <Icon name={if is_joined { icons.unlink_2 } else { icons.link_2 }}/>

@@ -28,9 +28,8 @@ pub view OwnPhrase() {
   <form class="own" on.submit={if workshop.open_typed(@typed) { @typed = "" }}>
     <input
       aria-label="Your own phrase"
-      placeholder="Your own phrase"
+      placeholder="Your words / next line"
       autocomplete="off"
-      maxlength="80"
       value={edit @typed}
     />
     <button>"Set it out"</button>

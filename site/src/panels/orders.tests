@@ -8,7 +8,7 @@ fn spelling(tab: BrowserTab) -> Text {
   labels.map(label => label.cut_last(' ').1 else "").join(" ")
 }
 
-fn set_out(tab: BrowserTab, typed: Str) {
+pub fn set_out(tab: BrowserTab, typed: Str) {
   tab.type("Your own phrase", typed)
   tab.press("enter")
 }

@@ -11,6 +11,7 @@ import ../rules/stone { Stone }
 
 pub view Draft(stone: Stone, lines: [Inscription], survey: Survey) {
   picture = Frame.around(stone)
+  margin_top = stone.top_of(0) - 26
 
   <svg
     id="draft"
@@ -18,9 +19,9 @@ pub view Draft(stone: Stone, lines: [Inscription], survey: Survey) {
     role="img"
     aria-label="The inscription, with moss in its gaps"
   >
-    <path class="guide margins" d="M0 -26V126M{stone.width} -26V126"/>
+    <path class="guide margins" d="M0 {margin_top}V126M{stone.width} {margin_top}V126"/>
     for n, line in lines key n {
-      <g id="line-{n}">
+      <g id="line-{n}" transform="translate(0 {stone.top_of(n)})">
         <path class="guide" d="M-8 0H{stone.width + 8}M-8 {capital_height}H{stone.width + 8}"/>
         <g class="patches">
           for gap in survey.gaps key (gap.line, gap.index) {
@@ -31,7 +32,7 @@ pub view Draft(stone: Stone, lines: [Inscription], survey: Survey) {
         </g>
         <Letters letters={line.letters} stone={stone}/>
       </g>
-      <Gauges line={n} letters={line.letters} survey={survey} frame={picture}/>
+      <Gauges line={n} letters={line.letters} survey={survey} stone={stone}/>
     }
   </svg>
 }

@@ -2,24 +2,26 @@
 import ../lettering/shape { Span }
 import ../rules/stone { Stone }
 
-// The slab goes this far beyond its margins, and above and below the line.
+// The slab goes this far beyond its margins, and above and below its lines.
 pub const border = 34
-pub const slab_top = -58
+pub fn slab_top(stone: Stone) -> Int { stone.top_of(0) - 58 }
 pub const slab_bottom = 158
 pub const ground = 186
 
-const top = -108
-const height = 392
+// The flag flies in the sky, and the gauges are in the earth.
+const sky = 50
+const earth = 98
 
-pub data Frame { left: Int, width: Int }
+pub data Frame { left: Int, width: Int, top: Int, height: Int }
 
 pub fn Frame.around(stone: Stone) -> Frame {
   side = max(stone.overhang, border + 26) + 6
-  Frame { left: -side, width: stone.width + 2 * side }
+  top = slab_top(stone) - sky
+  Frame { left: -side, width: stone.width + 2 * side, top, height: ground + earth - top }
 }
 
 pub fn Frame.sides(self) -> Span { Span { left: @left, right: @left + @width } }
-pub fn Frame.view_box(self) -> Text { "{@left} {top} {@width} {height}" }
+pub fn Frame.view_box(self) -> Text { "{@left} {@top} {@width} {@height}" }
 
 // Whether something this wide is wholly inside the picture.
 pub spec fn Frame.shows(self, middle: Int, half_width: Int) -> Bool {
@@ -34,5 +36,5 @@ pub spec fn Frame.nearest_shown(self, middle: Int, half_width: Int) -> Int {
 // These place an HTML control over the picture, as percentages of its size.
 pub fn Frame.across(self, x: Int) -> F64 { @wide(x - @left) }
 pub fn Frame.wide(self, units: Int) -> F64 { 100.0 * F64(units) / F64(@width) }
-pub fn down(y: Int) -> F64 { high(y - top) }
-pub fn high(units: Int) -> F64 { 100.0 * F64(units) / F64(height) }
+pub fn Frame.down(self, y: Int) -> F64 { @high(y - @top) }
+pub fn Frame.high(self, units: Int) -> F64 { 100.0 * F64(units) / F64(@height) }

@@ -3,17 +3,19 @@ import random
 import ./frame { border, slab_top }
 import ./paths { polygon, polyline }
 import ../lettering/point { Point, heading }
+import ../rules/stone { Stone }
 
-pub view Crack(width: Int, progress: F64) {
-  live path = crack_path(width)
+pub view Crack(stone: Stone, progress: F64) {
+  live path = crack_path(stone)
 
   <path class="crack" d={@path} pathLength="1" stroke-dasharray="{progress} 2"/>
 }
 
-fn crack_path(width: Int) -> Text {
+fn crack_path(stone: Stone) -> Text {
+  (width, top) = (stone.width, slab_top(stone))
   var rng = random.new(2)
-  from = Point { x: F64(width - min(width / 3, 90)), y: F64(slab_top) }
-  to = Point { x: F64(width + border), y: -12.0 }
+  from = Point { x: F64(width - min(width / 3, 90)), y: F64(top) }
+  to = Point { x: F64(width + border), y: F64(top + 46) }
   corners = List.filled_by(25, i => {
     wander = if i == 0 { 0.0 } else { 6.0 * rng.float() }
     from.toward(to, F64(i) / 24.0) + Point { x: 0, y: wander }

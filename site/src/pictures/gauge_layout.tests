@@ -1,7 +1,7 @@
 import ../rules/commission { commission_for, order_book }
 import ../rules/moves { apply }
 
-const roomy = Frame { left: -200, width: 1000 }
+const roomy = Frame { left: -200, width: 1000, top: -108, height: 392 }
 
 fn reading(middle: Int, percent: Int) -> Reading { Reading { middle, percent } }
 
@@ -62,7 +62,7 @@ test "however the bars crowd, the flagged figure shows, and each is in line with
   }
 
   worst = Int(flagged) % readings.size
-  figures = place_figures(readings, worst, print, Frame { left: -300, width: 2300 })
+  figures = place_figures(readings, worst, print, Frame { left: -300, width: 2300, top: -108, height: 392 })
   expect figures[worst] is not none
   for i, figure in figures {
     box = figure else continue

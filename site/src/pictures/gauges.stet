@@ -4,6 +4,7 @@ import ./gauge_layout { Print, Reading, caption_box, level, place_figures, readi
 import ../rules/labels { Box }
 import ../rules/letter { Letter }
 import ../rules/moss { Survey }
+import ../rules/stone { Stone }
 
 // A gap that's within this many percent of the typical area looks even.
 const tolerance = 4
@@ -21,7 +22,8 @@ task follow_window {
   }
 }
 
-pub view Gauges(line: Int, letters: [Letter], survey: Survey, frame: Frame) {
+pub view Gauges(line: Int, letters: [Letter], survey: Survey, stone: Stone) {
+  frame = Frame.around(stone)
   gaps = survey.gaps.filter(gap => gap.line == line)
   worst = gaps.find_where(gap => survey.is_worst(gap))
   readings = readings_of(gaps, letters, survey)
@@ -37,7 +39,7 @@ pub view Gauges(line: Int, letters: [Letter], survey: Survey, frame: Frame) {
   for i, gap in gaps key gap.index {
     <g transform="translate({readings[i].middle})">
       <Gauge reading={readings[i]} figure={figures[i]} print={print} is_worst={worst == i}/>
-      if worst == i { <Flag room={frame.sides().right - readings[i].middle}/> }
+      if worst == i { <Flag top={slab_top(stone)} room={frame.sides().right - readings[i].middle}/> }
     </g>
   }
 }
@@ -56,10 +58,10 @@ view Gauge(reading: Reading, figure: Box?, print: Print, is_worst: Bool) {
 }
 
 // It flies to the right, unless there's too little room on that side of its pole.
-view Flag(room: Int) {
+view Flag(top: Int, room: Int) {
   side = if room > flag_length { 1 } else { -1 }
 
-  <g class="flag" transform="translate(0 {slab_top})">
+  <g class="flag" transform="translate(0 {top})">
     <path class="pole" d="M0 -46V52"/>
     <path d="M0 -46h{flag_length}l-8 10l8 10H0zM-4.5 47h9l-4.5 9z" transform="scale({side} 1)"/>
     <text x={25 * side} y="-32">"worst"</text>

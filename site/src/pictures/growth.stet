@@ -1,9 +1,10 @@
 // Things that spread over the stone a spot at a time: moss, lichen, and the pits that frost leaves.
 import random { Rng }
-import ./frame { border, ground, slab_bottom, slab_top }
+import ./frame { border, ground, slab_bottom }
 import ./paths { dots }
 import ../lettering/point { Point, heading }
 import ../rules/moss { Gap }
+import ../rules/stone { Stone }
 
 // `onset` is how far the spreading has got when this spot appears, from 0 to 1.
 pub data Spot { at: Point, onset: F64 }
@@ -29,13 +30,15 @@ fn wave_of(spot: Spot) -> Int {
 }
 
 // Moss climbs each gap from its foot.
-pub fn filling(gaps: [Gap]) -> List<Spot> {
+pub fn filling(gaps: [Gap], stone: Stone) -> List<Spot> {
   var rng = random.new(11), spots = List<Spot>()
   for gap in gaps {
+    corner = Point { x: 0, y: F64(stone.top_of(gap.line)) }
     for y in 2..gap.rows.size by 4 {
       for x in gap.rows[y].left + 2..gap.rows[y].right by 4 {
         at = jittered(Point { x: F64(x), y: F64(y) }, edit rng)
-        spots.push(Spot { at, onset: 0.6 * (1.0 - at.y / 100.0) + 0.4 * patchiness(at, edit rng) })
+        onset = 0.6 * (1.0 - at.y / 100.0) + 0.4 * patchiness(at, edit rng)
+        spots.push(Spot { at: corner + at, onset })
       }
     }
   }
@@ -65,12 +68,13 @@ pub fn blot(middle: Point, radius: Point, density: F64, edit rng: Rng) -> List<S
   })
 }
 
-// Rosettes of lichen, above and below the line of letters.
-pub fn lichen(width: Int, seed: Int) -> List<Spot> {
+// Rosettes of lichen, above and below the lines of letters.
+pub fn lichen(stone: Stone, seed: Int) -> List<Spot> {
+  width = stone.width
   var rng = random.new(seed), spots = List<Spot>()
-  for _ in 0..4 + width / 55 {
+  for i in 0..4 * stone.line_count + width / 55 {
     y = if rng.chance(0.6) {
-      rng.between(slab_top + 12, -16)
+      stone.top_of(i % stone.line_count) + rng.between(-46, -16)
     } else {
       rng.between(116, ground - 18)
     }

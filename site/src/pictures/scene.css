@@ -10,7 +10,7 @@
 .board {
   position: relative;
   flex: none;
-  width: clamp(var(--units) * 0.5px, 100%, var(--units) * max((100vh - var(--bars)) / 392, 0.75px));
+  width: clamp(var(--units) * 0.5px, 100%, var(--units) * max((100vh - var(--bars)) / var(--units-high), 0.75px));
   margin-inline: auto;
 }
 

@@ -10,13 +10,13 @@ pub view Scene(stone: Stone, is_finished: Bool, children: view()) {
   live frame = Frame.around(stone)
 
   <div class="scene">
-    <div class="board" class.finished={is_finished} style.--units={@frame.width}>
+    <div class="board" class.finished={is_finished} style.--units={@frame.width} style.--units-high={@frame.height}>
       <svg class="backdrop" viewBox={@frame.view_box()} aria-hidden="true">
         <defs><Tufts/></defs>
         <Landscape width={stone.width}/>
       </svg>
       <svg class="slab" viewBox={@frame.view_box()} aria-hidden="true">
-        <Slab width={stone.width}/>
+        <Slab stone={stone}/>
         <Grass width={stone.width} height={17.0}/>
       </svg>
       children()

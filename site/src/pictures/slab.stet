@@ -1,9 +1,10 @@
 // The blank slab on its plinth.
 import ./frame { border, ground, slab_bottom, slab_top }
+import ../rules/stone { Stone }
 
-pub view Slab(width: Int) {
-  (left, outer_width) = (-border, width + 2 * border)
-  height = slab_bottom - slab_top
+pub view Slab(stone: Stone) {
+  (left, outer_width) = (-border, stone.width + 2 * border)
+  (top, height) = (slab_top(stone), slab_bottom - slab_top(stone))
 
   <defs>
     <filter id="grain" x="0" y="0" width="1" height="1" color-interpolation-filters="sRGB">
@@ -27,26 +28,26 @@ pub view Slab(width: Int) {
       height={ground - slab_bottom - 1}
       rx="2"
     />
-    <rect fill="url(#daylight)" x={left} y={slab_top} width={outer_width} height={height} rx="3"/>
+    <rect fill="url(#daylight)" x={left} y={top} width={outer_width} height={height} rx="3"/>
   </g>
   <path class="light" d="M{left - 15} {slab_bottom + 1}h{outer_width + 30}"/>
   <path class="shadow" d="M{left} {slab_bottom}h{outer_width}"/>
-  <Molding width={width} inset={1} is_raised={true}/>
-  <Molding width={width} inset={11} is_raised={false}/>
-  <Molding width={width} inset={14} is_raised={true}/>
-  <Molding width={width} inset={19} is_raised={false}/>
+  <Molding stone={stone} inset={1} is_raised={true}/>
+  <Molding stone={stone} inset={11} is_raised={false}/>
+  <Molding stone={stone} inset={14} is_raised={true}/>
+  <Molding stone={stone} inset={19} is_raised={false}/>
 }
 
 // The slab and its plinth as one shape.
-pub fn silhouette(width: Int) -> Text {
-  (left, right) = (-border, width + border)
-  "M{left} {slab_top}H{right}V{slab_bottom}h16V{ground - 1}H{left - 16}V{slab_bottom}h16Z"
+pub fn silhouette(stone: Stone) -> Text {
+  (left, right) = (-border, stone.width + border)
+  "M{left} {slab_top(stone)}H{right}V{slab_bottom}h16V{ground - 1}H{left - 16}V{slab_bottom}h16Z"
 }
 
 // A step in the slab's border. A raised one catches the light along its top and its left.
-view Molding(width: Int, inset: Int, is_raised: Bool) {
-  (left, right) = (inset - border, width + border - inset)
-  (top, bottom) = (slab_top + inset, slab_bottom - inset)
+view Molding(stone: Stone, inset: Int, is_raised: Bool) {
+  (left, right) = (inset - border, stone.width + border - inset)
+  (top, bottom) = (slab_top(stone) + inset, slab_bottom - inset)
 
   <path class={if is_raised { "light" } else { "shadow" }} d="M{left} {bottom}V{top}H{right}"/>
   <path class={if is_raised { "shadow" } else { "light" }} d="M{left} {bottom}H{right}V{top}"/>

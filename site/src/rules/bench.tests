@@ -26,3 +26,9 @@ test "another phrase's line can't be put on the stone" {
   var bench = Bench(job, job.first_draft)
   expect not bench.set_out(commission_for("No").first_draft)
 }
+
+test "nor can the same letters, broken differently" {
+  job = commission_for("An / Na")
+  var bench = Bench(job, job.first_draft)
+  expect not bench.set_out(commission_for(each("Anna", "Ann / A", "Na / An", "An")).first_draft)
+}

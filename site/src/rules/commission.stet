@@ -31,6 +31,7 @@ pub type Commission {
   pub readonly masters: List<Inscription>,
   pub readonly masters_score: Percent,
 }
+  claim @stone.line_count == @first_draft.size
   // The master's setting shows that the phrase can be made to fit, with 10 mm to spare.
   claim have_the_same_letters(@masters, @first_draft)
   claim are_all_between(@masters, 5, @stone.width - 5)
@@ -38,16 +39,24 @@ pub type Commission {
   claim not are_all_between(@masters, 5, @stone.width - 6)
 
 pub fn Commission.of(phrase: Phrase) -> Commission {
-  claim spells(result.first_draft[0], phrase)
+  claim result.first_draft.size == phrase.lines.size
+    and every n, marks in phrase.lines { spells(result.first_draft[n], marks) }
   claim result.stone.keeps_all_in_sight(result.first_draft)
 
-  masters = master.set_out([evenly_boxed(phrase, draft_gap)])
+  plain = phrase.lines.map(marks => evenly_boxed(marks, draft_gap))
+  masters = master.set_out(plain)
   width = master.face_for(lengths(masters))
-  draft = [too_long_for(phrase, width)]
+
+  // Each line starts as it would on a stone of its own.
+  draft = List.filled_by(plain.size, n => {
+    alone = if plain.size == 1 { masters } else { master.set_out([plain[n]]) }
+    too_long_for(phrase.lines[n], master.face_for(lengths(alone)))
+  })
+
   overhang = max((lengths(draft).max() else 0) - width, 0).ceil_div(2) + spare_overhang
   Commission {
     title: phrase.text(),
-    stone: Stone { width, overhang },
+    stone: Stone { width, overhang, line_count: draft.size },
     first_draft: centered(draft, width),
     masters: centered(masters, width),
     masters_score: Survey.of(masters).score,
@@ -55,17 +64,17 @@ pub fn Commission.of(phrase: Phrase) -> Commission {
 }
 
 // A draft that's at least a tenth too long, unless it has only one letter.
-fn too_long_for(phrase: Phrase, width: Int) -> Inscription {
-  missing = width + width / 10 - length(evenly_boxed(phrase, draft_gap).letters)
-  evenly_boxed(phrase, draft_gap + max(missing, 0).ceil_div(max(phrase.marks.size - 1, 1)))
+fn too_long_for(marks: [Char], width: Int) -> Inscription {
+  missing = width + width / 10 - length(evenly_boxed(marks, draft_gap).letters)
+  evenly_boxed(marks, draft_gap + max(missing, 0).ceil_div(max(marks.size - 1, 1)))
 }
 
 // A beginner's spacing, with the same distance between each letter's box and the next.
-fn evenly_boxed(phrase: Phrase, gap: Int) -> Inscription {
-  claim spells(result, phrase)
+fn evenly_boxed(marks: [Char], gap: Int) -> Inscription {
+  claim spells(result, marks)
 
   var letters = List<Letter>(), left = 0
-  for mark in phrase.marks {
+  for mark in marks {
     var letter = Letter.of(mark, 0) else panic("a phrase has a mark with no design")
     letter.x = left - letter.shape.left
     left = letter.right() + gap
@@ -75,7 +84,7 @@ fn evenly_boxed(phrase: Phrase, gap: Int) -> Inscription {
   Inscription.of(letters) else panic("the first draft broke a rule")
 }
 
-spec fn spells(line: Inscription, phrase: Phrase) -> Bool {
-  line.letters.size == phrase.marks.size
-    and every i, letter in line.letters { letter.shape.mark == phrase.marks[i] }
+spec fn spells(line: Inscription, marks: [Char]) -> Bool {
+  line.letters.size == marks.size
+    and every i, letter in line.letters { letter.shape.mark == marks[i] }
 }

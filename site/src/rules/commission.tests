@@ -53,7 +53,7 @@ fn check_commission(typed: Str) {
   expect job.stone.fits(job.masters[0].letters)
   expect job.stone.fits(draft) == (draft.size == 1)
   expect left_edge(draft) >= job.stone.reach().left and right_edge(draft) <= job.stone.reach().right
-  expect job.masters[0].letters.map(letter => letter.shape.mark) == Phrase.read(typed).marks
+  expect job.masters[0].letters.map(letter => letter.shape.mark) == Phrase.read(typed).lines[0]
 }
 
 test "any phrase starts too long for its stone, and can be made to fit" (
@@ -79,4 +79,34 @@ test "so can the odd ones" {
   ] {
     check_commission(typed)
   }
+}
+
+fn offsets(line: Inscription) -> List<Int> { line.letters.map(it => it.x - line.letters[0].x) }
+
+type ShortLine = List<u8> where 1 <= it.size <= 4
+type ShortLines = List<ShortLine> where 2 <= it.size <= 3
+
+test "each line starts centered and spaced as it would be alone, and the master fits them all" (
+  picks: ShortLines,
+) {
+  set_time_limit(120s)
+  marks = "HIMNTLEACOQ1.-".chars.list()
+  words = picks.map(line => line.map(pick => "{marks[Int(pick) % marks.size]}").join(""))
+  job = commission_for(words.join("/"))
+  for n, line in job.first_draft {
+    expect offsets(line) == offsets(commission_for(words[n]).first_draft[0])
+    expect (left_edge(line.letters) + right_edge(line.letters) - job.stone.width).abs() <= 1
+  }
+
+  expect job.stone.fits_all(job.masters) and lengths(job.masters).max() == job.stone.width - 10
+}
+
+test "the stones of several lines keep their lengths too" {
+  typed: List<Text> = [
+    "Margaret Hill / 1931-2019 / Rest in peace",
+    "Ann / Tom",
+    "Cornelia / Ann",
+    "A/B/C",
+  ]
+  expect typed.map(it => commission_for(it).stone.width) == [923, 313, 554, 107]
 }

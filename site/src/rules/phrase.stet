@@ -4,13 +4,16 @@ import ../lettering/figures { word_point }
 import ../lettering/shape { can_carve }
 
 pub const longest = 24
+pub const most_lines = 3
 
-// `marks` are in the order that they were typed. `left_out` has those that there's no design for.
-pub type Phrase { pub readonly marks: List<Char>, pub readonly left_out: List<Char> }
-  claim 1 <= @marks.size <= longest
+// Each line's marks are in the order that they were typed. `left_out` has those that there's no
+// design for.
+pub type Phrase { pub readonly lines: List<List<Char>>, pub readonly left_out: List<Char> }
+  claim 1 <= @lines.size <= most_lines
+  claim every marks in @lines { 1 <= marks.size <= longest }
   // A point stands only between two words, as a space does once it's been read. Otherwise the
   // phrase's text would read back as another phrase, and its draft couldn't be found.
-  claim has_points_only_between_words(@marks)
+  claim every marks in @lines { has_points_only_between_words(marks) }
 
 spec fn has_points_only_between_words(marks: [Char]) -> Bool {
   every i, mark in marks {
@@ -24,25 +27,52 @@ spec fn spelling_of(word: Str) -> [Char] {
   unicode.nfc(word).chars.list().flat_map(c => spell(c) else [])
 }
 
-pub type Problem = blank | unknown_marks | too_long(size: Int)
+spec fn spelling_of_line(typed: Str) -> [Char] {
+  without_points(unicode.words(typed).flat_map(word => spelling_of(word)))
+}
+
+// A line's `number` is counted from 1, among those that have something to carve.
+pub type Problem =
+  | blank
+  | unknown_marks
+  | too_many_lines(count: Int)
+  | too_long(number: Int, size: Int)
 
 pub fn Problem.reason(self) -> Text {
   match self {
     :blank => "Type a name or a few words first."
     :unknown_marks => "This carver knows only the Latin alphabet, digits and a little punctuation."
-    :too_long(size) =>
-      "That comes to {size} letters and spaces, and the longest stone takes {longest}."
+    :too_many_lines(count) =>
+      "That comes to {count} lines, and the tallest stone takes {most_lines}."
+    :too_long(number, size) => "Line {number} comes to {size} letters and spaces, and the longest stone takes {longest}. A slash (/) starts a new line."
   }
 }
 
 pub fn Phrase.read(typed: Str) -> Phrase fails Problem {
-  // Whatever each character is spelled as is carved, in the order typed, and nothing else is.
-  claim if succeeds {
-    without_points(result.marks)
-      == without_points(unicode.words(typed).flat_map(word => spelling_of(word)))
+  var lines = List<List<Char>>(), left_out = List<Char>()
+  for piece in typed.split('/').list() {
+    marks = read_line(piece, edit left_out)
+    if not marks.is_empty() { lines.push(marks) }
   }
 
-  var carved = List<Char>(), left_out = List<Char>()
+  if lines.is_empty() {
+    fail if left_out.is_empty() { Problem.blank } else { Problem.unknown_marks }
+  }
+
+  if lines.size > most_lines { fail Problem.too_many_lines(lines.size) }
+  for n, marks in lines {
+    if marks.size > longest { fail Problem.too_long(n + 1, marks.size) }
+  }
+
+  Phrase { lines, left_out }
+}
+
+fn read_line(typed: Str, edit left_out: List<Char>) -> List<Char> {
+  // Whatever each character is spelled as is carved, in the order typed, and nothing else is.
+  claim without_points(result) == spelling_of_line(typed)
+  claim has_points_only_between_words(result)
+
+  var carved = List<Char>()
   words = unicode.words(typed)
   for at, word in words {
     invariant without_points(carved) == without_points(words[..at].flat_map(it => spelling_of(it)))
@@ -58,13 +88,7 @@ pub fn Phrase.read(typed: Str) -> Phrase fails Problem {
     carved.push(word_point)
   }
 
-  marks = without_stray_points(carved)
-  if marks.is_empty() {
-    fail if left_out.is_empty() { Problem.blank } else { Problem.unknown_marks }
-  }
-
-  if marks.size > longest { fail Problem.too_long(marks.size) }
-  Phrase { marks, left_out }
+  without_stray_points(carved)
 }
 
 fn without_stray_points(marks: [Char]) -> List<Char> {
@@ -81,9 +105,11 @@ fn without_stray_points(marks: [Char]) -> List<Char> {
   kept
 }
 
-// The phrase with ordinary spaces, which reads back as the same phrase.
-pub fn Phrase.text(self) -> Text {
-  @marks.map(mark => if mark == word_point { " " } else { "{mark}" }).join("")
+// The phrase with ordinary spaces and slashes, which reads back as the same phrase.
+pub fn Phrase.text(self) -> Text { @lines.map(marks => line_text(marks)).join(" / ") }
+
+fn line_text(marks: [Char]) -> Text {
+  marks.map(mark => if mark == word_point { " " } else { "{mark}" }).join("")
 }
 
 pub fn Phrase.apology(self) -> Text? {

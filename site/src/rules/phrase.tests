@@ -1,4 +1,6 @@
-fn carved(typed: Str) -> Text { Phrase.read(typed).marks.map(mark => "{mark}").join("") }
+fn carved(typed: Str) -> Text {
+  Phrase.read(typed).lines.map(marks => marks.map(mark => "{mark}").join("")).join("/")
+}
 
 expect carved("  Carpe \t diem ") == "CARPE·DIEM"
 expect carved("Zoë Brontë") == "ZOE·BRONTE"
@@ -19,7 +21,7 @@ test "a name in Latin letters loses none of them" {
 
 test "an eng counts as two letters" {
   expect carved("ŋ".repeat(12)) == "NG".repeat(12)
-  expect Phrase.read("ŋ".repeat(13)) fails Problem.too_long(26)
+  expect Phrase.read("ŋ".repeat(13)) fails Problem.too_long(1, 26)
 }
 
 test "other alphabets are named and left out, even where they look like a stand-in" {
@@ -36,13 +38,13 @@ test "a phrase needs something to carve, and not too much" {
   expect Phrase.read(" · ") fails Problem.blank
   expect Phrase.read("石") fails Problem.unknown_marks
   expect carved("A".repeat(24)).size == 24
-  expect Phrase.read("A".repeat(25)) fails Problem.too_long(25)
+  expect Phrase.read("A".repeat(25)) fails Problem.too_long(1, 25)
 }
 
 test "any phrase that's accepted can be carved, and reads back the same" (typed: Text) {
   phrase = Phrase.read(typed) catch _ { return }
-  expect phrase.marks.all(can_carve)
-  expect Phrase.read(phrase.text()).marks == phrase.marks
+  expect phrase.lines.flatten().all(can_carve)
+  expect Phrase.read(phrase.text()).lines == phrase.lines
 }
 
 // What's typed, and what it should come to.
@@ -127,6 +129,38 @@ test "any name made of them is carved whole and in order, or refused for its len
   if expected.size <= 24 {
     expect carved(typed) == expected
   } else {
-    expect Phrase.read(typed) fails Problem.too_long(expected.size)
+    expect Phrase.read(typed) fails Problem.too_long(1, expected.size)
+  }
+}
+
+test "a slash starts a new line, and a line with nothing to carve is dropped" {
+  expect carved("Margaret Hill / 1931-2019 / Rest in peace")
+    == "MARGARET·HILL/1931-2019/REST·IN·PEACE"
+  expect carved(" / ann//tom / ") == "ANN/TOM" and carved("Cornelia /") == "CORNELIA"
+  expect carved("Ann / 石 / Tom") == "ANN/TOM" and Phrase.read("Ann / 石 / Tom").left_out == ['石']
+  expect Phrase.read("/ /") fails Problem.blank
+  expect Phrase.read("/石/") fails Problem.unknown_marks
+}
+
+test "a stone takes three lines of 24, and a longer one is refused by its number" {
+  (full, over) = ("A".repeat(24), "A".repeat(25))
+  expect carved("{full} / {full} / {full}") == "{full}/{full}/{full}"
+  expect Phrase.read("A/B/C/D") fails Problem.too_many_lines(4)
+  expect Phrase.read("Ann / {over}") fails Problem.too_long(2, 25)
+  expect Phrase.read("/ Ann // {over} / {over}") fails Problem.too_long(2, 25)
+}
+
+test "each line is read as it would be alone, and the whole reads back the same" (
+  pieces: List<List<Piece>>,
+) {
+  typed = pieces.map(line => line.map(piece => piece.typed).join("")).join("/")
+  expected = pieces
+    .map(line => line.map(piece => piece.spelled).join("").words().list().join(" "))
+    .filter(line => not line.is_empty())
+  if 1 <= expected.size <= 3 and expected.all(line => line.size <= 24) {
+    title = Phrase.read(typed).text()
+    expect title == expected.join(" / ") and Phrase.read(title).lines == Phrase.read(typed).lines
+  } else {
+    expect Phrase.read(typed) fails _
   }
 }

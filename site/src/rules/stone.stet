@@ -2,9 +2,16 @@ import ./inscription { Inscription }
 import ./letter { Letter, left_edge, right_edge }
 import ../lettering/shape { Span }
 
+// From the top of one line's capitals to the top of the next's. That leaves room between them for a
+// join button and the flag.
+const line_pitch = 178
+
 // The face that can be carved runs from 0 to `width`. While they're being set out, letters may hang
 // past either margin, by as much as `overhang`.
-pub data Stone { width: Int, overhang: Int } where overhang >= 0
+pub data Stone { width: Int, overhang: Int, line_count: Int = 1 } where overhang >= 0
+
+// How far down a line is cut. The last is at 0, so a stone with more lines grows upward.
+pub fn Stone.top_of(self, line: Int) -> Int { (line + 1 - @line_count) * line_pitch }
 
 pub fn Stone.holds(self, letter: Letter) -> Bool {
   claim result == is_between(letter, 0, @width)

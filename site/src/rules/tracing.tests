@@ -45,3 +45,17 @@ test "whatever moves were made, the draft comes back as it was" (
     expect restore(job, trace_of([line])) == [line]
   }
 }
+
+test "a draft of several lines comes back as it was, or not at all if any line breaks a rule" {
+  job = commission_for("Valentina / Ann / Nell")
+  places = trace_of(job.masters)
+  expect restore(job, places) == job.masters
+  expect restore(job, places[..12]) is none and restore(job, places + places[..1]) is none
+
+  // These are the first letters of the three lines.
+  first = each(0, 9, 12)
+  var joined = copy places, crowded = copy places
+  joined[first].is_joined = true
+  crowded[first].x = places[first + 1].x
+  expect restore(job, joined) is none and restore(job, crowded) is none
+}
