@@ -121,8 +121,15 @@ h1, .orders [role="tab"] { font-family: var(--font-heading); white-space: nowrap
 .timeline input { flex: 0 1 34rem; min-width: 0 }
 .timeline span { flex: none; width: 5.5rem; color: var(--chalk); font: 1.3rem var(--font-heading) }
 
+/* A stone of several lines needs more of the window. */
+main.several { --bars: 16rem }
+.several .advice { max-width: 52rem; padding-top: 0.5rem; font-size: 1.1rem }
+.several .tally { padding-block: 0.6rem }
+.several .readings .figure { font-size: 1.3rem }
+
 @media (width < 80rem) {
   main { --bars: 21rem }
+  main.several { --bars: 18.5rem }
   main > header { row-gap: 0; padding-bottom: 0.2rem }
   h1 { flex: 1 }
   .orders { order: 1; flex-basis: 100% }
@@ -136,12 +143,14 @@ h1, .orders [role="tab"] { font-family: var(--font-heading); white-space: nowrap
   .own { order: 2; flex: 1 1 100%; max-width: none }
   .own input { flex: 1 }
 
-  .advice { min-height: 3.9em; padding-top: 0.6rem; font-size: 1rem }
+  .advice, .several .advice { min-height: 3.9em; padding-top: 0.6rem; font-size: 1rem }
+  .several .advice { padding-bottom: 0.5rem }
   .tools { column-gap: 1rem; padding-bottom: 0.8rem }
 
   /* Each figure keeps room for its longest wording, so that the stone stays still. */
   .readings { gap: 0.5rem }
   .readings .figure { font-size: 1.05rem }
+  .several .readings .figure { min-height: 2.5em; font-size: 1.05rem }
   .readings .figure small { font-size: 0.8rem }
   .readings dd:last-child { min-height: 2.6em; font-size: 0.75rem; line-height: 1.3 }
   .readings:not(.carved) { grid-template-columns: 1.2fr 0.85fr 1.25fr }

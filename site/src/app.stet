@@ -29,6 +29,7 @@ view Page() {
 
   <main
     class="dark"
+    class.several={workshop.lines.size > 1}
     on.keydown={if @listener.press(event, keys.commands) is some(key) { keys.run(key) }}
   >
     <header>

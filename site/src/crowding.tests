@@ -1,5 +1,5 @@
 import json
-import random
+import random { Rng }
 import test_tabs { BoundingBox, BrowserTab, css, open_blank_tab, open_tab }
 import ./helpers { drag_letter, middles, overlapping, pull_to, reading, take_hold }
 import ./pictures/frame { Frame }
@@ -72,27 +72,30 @@ test "a period that's pushed under a word point can still be dragged" {
 }
 
 // Opens the page on a saved draft.
-fn open_draft(job: Commission, line: Inscription, width: Int) -> BrowserTab {
+pub fn open_draft(job: Commission, lines: [Inscription], width: Int) -> BrowserTab {
   tab = open_blank_tab()
   tab.resize(width, 800)
   tab.store(
     :local,
     "ledger",
-    `{"drafts":{"` + job.title + `":` + json.encode(trace_of([line])) + "}}",
+    `{"drafts":{"` + job.title + `":` + json.encode(trace_of(lines)) + "}}",
   )
   tab.visit("/?phrase={job.title}")
-  expect middles(tab) == line.letters.map(letter => letter.x)
+  for n, line in lines {
+    expect middles(tab, line: n) == line.letters.map(letter => letter.x)
+  }
+
   tab
 }
 
 // Makes each move that the rules allow.
-fn after_trying(job: Commission, moves: [Move]) -> Inscription {
-  var line = copy job.first_draft[0]
+fn after_trying(job: Commission, moves: [Move], line: Int = 0) -> Inscription {
+  var moved = copy job.first_draft[line]
   for move in moves {
-    line = apply(line, move, job.stone) catch _ { continue }
+    moved = apply(moved, move, job.stone) catch _ { continue }
   }
 
-  line
+  moved
 }
 
 fn boxes_of(tab: BrowserTab, selector: Str) -> List<BoundingBox> {
@@ -111,25 +114,34 @@ pub fn is_inside(box: BoundingBox, outer: BoundingBox) -> Bool {
 fn check_nothing_is_cut_off(tab: BrowserTab) {
   board = tab.bounding_box(css(".board"))
   expect boxes_of(tab, "#draft :is(text, rect, .flag)").all(box => is_inside(box, board))
-  for caption in boxes_of(tab, ".caption") {
+  for caption in boxes_of(tab, ".caption, .row-name") {
     expect not boxes_of(tab, ".gauge :is(text, rect)").any(box => box.overlaps(caption))
   }
 }
 
-fn check_figures(tab: BrowserTab, job: Commission, line: Inscription, width: Int) {
-  (board, survey) = (tab.bounding_box(css(".board")), Survey.of([line]))
+fn check_figures(tab: BrowserTab, job: Commission, lines: [Inscription], width: Int) {
+  (board, survey) = (tab.bounding_box(css(".board")), Survey.of(lines))
   scale = board.width / F64(Frame.around(job.stone).width)
   (bars, figures) = (boxes_of(tab, ".gauge rect"), boxes_of(tab, ".gauge text"))
   expect bars.size == survey.gaps.size
   expect tab.count(css(".gauge.worst text")) == tab.count(css(".flag"))
   expect overlapping(figures) == []
   check_nothing_is_cut_off(tab)
+  if lines.size > 1 {
+    for n in 0..lines.size { check_row(tab, "#gauges-{n}", 17.0 * scale) }
+  } else {
+    size = if width < 704 { 18.0 } else if lines[0].letters.size > 14 { 16.0 } else { 12.5 }
+    check_row(tab, "#draft", size * scale)
+  }
+}
+
+fn check_row(tab: BrowserTab, row: Str, font_size: F64) {
+  (room, bars) = (tab.bounding_box(css(row)), boxes_of(tab, "{row} .gauge rect"))
 
   // The figures are in the same order as their bars.
-  own_bars = boxes_of(tab, ".gauge:has(text) rect")
-  font_size = if width < 704 { 18.0 } else if line.letters.size > 14 { 16.0 } else { 12.5 }
-  for i, figure in figures {
-    expect is_inside(figure, board) and figure.height >= font_size * scale
+  own_bars = boxes_of(tab, "{row} .gauge:has(text) rect")
+  for i, figure in boxes_of(tab, "{row} .gauge text") {
+    expect is_inside(figure, room) and figure.height >= font_size
 
     // The browser rounds the blank space over the digits to a whole pixel.
     unrounded = BoundingBox { ..figure, y: figure.y + 0.5, height: figure.height - 0.5 }
@@ -140,9 +152,9 @@ fn check_figures(tab: BrowserTab, job: Commission, line: Inscription, width: Int
   }
 }
 
-fn check_buttons(tab: BrowserTab, line: Inscription) {
+fn check_buttons(tab: BrowserTab, line: Inscription, n: Int = 0) {
   (board, letters) = (tab.bounding_box(css(".board")), line.letters)
-  (buttons, handles) = (boxes_of(tab, ".join"), boxes_of(tab, ".handle"))
+  (buttons, handles) = (boxes_of(tab, "[id^=join-{n}-]"), boxes_of(tab, "[id^=letter-{n}-]"))
   pairs =
     List.filled_by(letters.size, i => i).filter(i => letters[i].is_joined or can_join(letters, i))
   expect buttons.size == pairs.size
@@ -155,6 +167,17 @@ fn check_buttons(tab: BrowserTab, line: Inscription) {
   }
 }
 
+fn random_moves(size: Int, edit rng: Rng) -> List<Move> {
+  List.filled_by(size, _ => {
+    index = rng.below(size)
+    match rng.below(4) {
+      0 => Move.join(index)
+      1 => Move.reshape(index, :low)
+      else => Move.slide(index, rng.between(-400, 400))
+    }
+  })
+}
+
 test "in any window, however the letters stand, each figure and button is clear and by its pair" {
   set_time_limit(120s)
   seed = each(0..18)
@@ -163,18 +186,10 @@ test "in any window, however the letters stand, each figure and button is clear 
   phrase = List.filled_by(rng.between(3, 23), _ => "{marks[rng.below(marks.size)]}").join("")
   job = commission_for("H{phrase}")
   size = job.first_draft[0].letters.size
-  moves = List.filled_by(size, _ => {
-    index = rng.below(size)
-    match rng.below(4) {
-      0 => Move.join(index)
-      1 => Move.reshape(index, :low)
-      else => Move.slide(index, rng.between(-400, 400))
-    }
-  })
-
+  moves = random_moves(size, edit rng)
   (line, width) = (after_trying(job, moves), [390, 480, 703, 704, 1280, 1920][seed / 3])
-  tab = open_draft(job, line, width)
-  check_figures(tab, job, line, width)
+  tab = open_draft(job, [line], width)
+  check_figures(tab, job, [line], width)
   check_buttons(tab, line)
 }
 
@@ -184,17 +199,17 @@ test "nothing is cut off when the worst gap is pushed to an end of the picture" 
   job = commission_for(if is_first { "{pair}HHHHHH" } else { "HHHHHH{pair}" })
   line = after_trying(job, [if is_first { Move.slide(7, -9000) } else { Move.slide(0, 9000) }])
   expect Survey.of([line]).worst == if is_first { 0 } else { 6 }
-  check_nothing_is_cut_off(open_draft(job, line, 390))
+  check_nothing_is_cut_off(open_draft(job, [line], 390))
 }
 
 test "a long chain of joins keeps every button, as the window narrows" {
   job = commission_for("IHI".repeat(8))
   line = after_trying(job, List.filled_by(24, i => Move.join(i)) + [Move.slide(23, -9000)])
-  tab = open_draft(job, line, 1920)
+  tab = open_draft(job, [line], 1920)
   for width in [1920, 800, 390] {
     tab.resize(width, 800)
     expect tab.count(css(".join.joined")) == 16
-    check_figures(tab, job, line, width)
+    check_figures(tab, job, [line], width)
     check_buttons(tab, line)
   }
 }
@@ -212,7 +227,7 @@ test "however the letters are nested, a press on any groove takes its letter, or
   })
 
   line = after_trying(job, moves + [Move.slide(size - 1, -9000)])
-  tab = open_draft(job, line, 1280)
+  tab = open_draft(job, [line], 1280)
   for index, letter in line.letters {
     group = group_of(line.letters, index)
     for stroke in letter.shape.strokes {
@@ -225,5 +240,61 @@ test "however the letters are nested, a press on any groove takes its letter, or
       expect id.strip_prefix("letter-0-")?.to_int() is some(chosen)
         and group.first <= chosen < group.end
     }
+  }
+}
+
+// Each gauge is in its line's band, each button just under its line and the flag just over its own.
+fn check_lines(tab: BrowserTab, job: Commission, lines: [Inscription], width: Int) {
+  check_figures(tab, job, lines, width)
+  (survey, bands) = (Survey.of(lines), boxes_of(tab, ".band"))
+  drawn = List.filled_by(lines.size, n => tab.bounding_box(css("#line-{n} .letters")))
+  expect overlapping(boxes_of(tab, ".join, .flag")) == [] and overlapping(bands + drawn) == []
+  for n, line in lines {
+    check_buttons(tab, line, n: n)
+    expect tab.texts(css("#gauges-{n} .row-name")) == List.filled(2, "line {n + 1}")
+    expect tab.count(css("#gauges-{n} .gauge")) == survey.gaps.count(gap => gap.line == n)
+    expect boxes_of(tab, "#gauges-{n} :is(text, .gauge rect)").all(box => is_inside(box, bands[n]))
+    for button in boxes_of(tab, "[id^=join-{n}-]") {
+      expect button.y > drawn[n].y
+        and drawn[n + 1..].all(next => button.y + button.height <= next.y)
+    }
+  }
+
+  if survey.worst_gap() is some(gap) {
+    (flag, own) = (tab.bounding_box(css(".flag")), drawn[gap.line])
+    expect flag.y < own.y + own.height
+    expect drawn[..gap.line].all(above => above.y + above.height <= flag.y)
+  }
+}
+
+test "on a stone of several lines, nothing lies on another line's letters, figures or buttons" {
+  set_time_limit(120s)
+  seed = each(0..6)
+  var rng = random.new(seed)
+  marks = ["HIIMNTQ", "HIIL.,' ", "CJTQAIHEN "][seed % 3].chars.list()
+  words = List.filled_by(2 + seed % 2, _ => {
+    "H" + List.filled_by(rng.between(1, 14), _ => "{marks[rng.below(marks.size)]}").join("")
+  })
+
+  job = commission_for(words.join("/"))
+  lines = List.filled_by(words.size, n => {
+    after_trying(job, random_moves(job.first_draft[n].letters.size, edit rng), line: n)
+  })
+
+  width = [390, 390, 390, 704, 1280, 1920][seed]
+  check_lines(open_draft(job, lines, width), job, lines, width)
+}
+
+test "nor with long chains of joins over one another, and the flag among them" {
+  set_time_limit(120s)
+  job = commission_for("{"IHI".repeat(8)} / {"IHI".repeat(7)}QA / {"IHI".repeat(8)}")
+  moves = List.filled_by(23, i => Move.join(i + 1)) + [Move.slide(22, -9000)]
+  lines = List.filled_by(3, n => after_trying(job, moves, line: n))
+  expect Survey.of(lines).worst_gap()?.line == 1
+  tab = open_draft(job, lines, 1280)
+  for width in [1280, 390] {
+    tab.resize(width, 800)
+    expect tab.count(css(".join.joined")) == 46
+    check_lines(tab, job, lines, width)
   }
 }

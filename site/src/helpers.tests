@@ -54,7 +54,9 @@ pub fn pull_to(tab: BrowserTab, x: Int, y: Int = 50) {
 
 // How far down the drawing a line is. Its transform is "translate(0 Y)".
 pub fn top_of(tab: BrowserTab, line: Int) -> Int {
-  number_in(attribute_of(tab, "#line-{line}", "transform").replace("translate(0 ", "").replace(")", ""))
+  number_in(
+    attribute_of(tab, "#line-{line}", "transform").replace("translate(0 ", "").replace(")", "")
+  )
 }
 
 // Presses on a letter's middle, and gives how far across the drawing that is.

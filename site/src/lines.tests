@@ -1,6 +1,7 @@
 // A stone of several lines: typing it, moving its letters and keeping it.
-import test_tabs { BrowserTab, css, open_tab, role }
-import ./helpers { letter, middles, reading }
+import test_tabs { BoundingBox, BrowserTab, css, open_tab, role }
+import ./crowding { is_inside }
+import ./helpers { drawn_areas, drawn_x, letter, middles, reading }
 import ./panels/orders { set_out }
 
 with test_tabs
@@ -94,4 +95,47 @@ test "two tabs that work on different lines of one stone keep each other's moves
   expect one.count(css(".joined")) == 2 and one.is_disabled("Undo")
   one.reload()
   expect one.count(css(".joined")) == 2
+}
+
+const memorial = "/?phrase=Margaret Hill / 1931-2019 / Rest in peace"
+
+// Whether the flag is over this line, between the letter at `index` and the next.
+fn is_flag_after(tab: BrowserTab, line: Int, index: Int) -> Bool {
+  xs = middles(tab, line: line)
+  xs[index] < drawn_x(tab, "g:has(> .flag)") < xs[index + 1]
+    and tab.attribute(css(".flag"), "transform") == tab.attribute(css("#line-{line}"), "transform")
+    and tab.count(css(".gauge.worst")) == 1
+    and tab.count(css("#gauges-{line} .gauge.worst")) == 1
+}
+
+test "a memorial of three lines has one typical area, one flag and one score" {
+  tab = open_tab(memorial)
+  expect spelled_lines(tab) == ["MARGARETpointHILL", "1931hyphen2019", "RESTpointINpointPEACE"]
+  expect tab.count(css(".moss")) == 32 and tab.count(css(".gauge text")) == 32
+  expect reading(tab, "evenness") == ["59 of 100", "The master gets 95"]
+  expect reading(tab, "worst")[1] == "70.5 cm², where 43.9 cm² is typical"
+  expect is_flag_after(tab, 0, 3) and tab.texts(css(".gauge.worst")) == ["+61%"]
+  expect tab.is_disabled("Carve it")
+}
+
+test "the whole memorial, its gauges and Carve it show on a laptop, with nothing to scroll to" {
+  tab = open_tab(memorial)
+  tab.resize(1280, 800)
+  window = BoundingBox { x: 0.0, y: 0.0, width: 1280.0, height: 800.0 }
+  expect not tab.overflows_horizontally(css(".scene"))
+  expect tab.bounding_boxes(css("main, .board, .gauge, #carve")).all(box => is_inside(box, window))
+}
+
+test "every line's gauges go by the median of the whole stone, and a tie goes to the first" {
+  tab = open_tab("/?phrase=Ann / Tom")
+  expect drawn_areas(tab) == [4384, 2704] and drawn_areas(tab, line: 1) == [5807, 4057]
+  expect tab.texts(css("#gauges-0 .gauge")) == ["+4%", "−36%"]
+  expect tab.texts(css("#gauges-1 .gauge")) == ["+38%", "−4%"]
+  expect reading(tab, "evenness")[0] == "59 of 100" and is_flag_after(tab, 1, 0)
+
+  tab.visit("/?phrase=Ben / Ben")
+  expect reading(tab, "evenness")[0] == "75 of 100" and is_flag_after(tab, 0, 0)
+
+  tab.visit("/?phrase=A / B / C")
+  expect tab.count(css(".moss, .gauge, .flag")) == 0 and reading(tab, "evenness")[0] == "100 of 100"
 }

@@ -1,5 +1,6 @@
-import ../rules/inscription { spaced }
+import ../rules/inscription { Inscription, spaced }
 import ../rules/moves { after }
+import ../rules/stone { Stone }
 
 const roomy = Frame { left: -500, width: 9000, top: -108, height: 392 }
 
@@ -43,4 +44,47 @@ test "no button is left out, however large, and at the usual size one row above 
   expect strays(letters, F64(diameter)).all(stray => stray.abs() <= leeway)
   expect place_buttons(letters, on_a_phone, roomy)
     .all(((_, box)) => box.top >= top_row - box.height)
+}
+
+// A stone of several lines is drawn at 0.041 rem to the unit or more, and a button is 1.7 rem wide.
+type Hundredths = Int where 0 <= it <= 4150
+
+fn check_one_row(letters: [Letter], diameter: F64) {
+  stone = Stone { width: 0, overhang: 0, line_count: 2 }
+  head_of_next_line = stone.top_of(1) - stone.top_of(0) + top_row
+  expect place_buttons(letters, diameter, roomy).all(((_, box)) => {
+    box.top >= below_handles and box.top + box.height <= head_of_next_line
+  })
+}
+
+fn joined_where_allowed(word: Str, wanted: [Bool]) -> Inscription {
+  var line = spaced(word)
+  for index, wants_join in wanted {
+    if wants_join {
+      line = after(line, [:join(index)]) catch _ { continue }
+    }
+  }
+
+  line
+}
+
+test "on a stone of several lines, every button is between its own line and the next" (
+  word: Word,
+  diameter: Hundredths,
+) {
+  text = word.map(((mark, _)) => mark.name).join("").upper_ascii()
+  line = joined_where_allowed(text, word.map(((_, wants_join)) => wants_join))
+  letters = after(line, [:slide(word.size - 1, -9000)]).letters
+  check_one_row(letters, 41.5)
+  check_one_row(letters, F64(diameter) / 100.0)
+}
+
+test "so is each of the most crowded, whichever of them are joined" {
+  set_time_limit(120s)
+  motif = each("IHI", "INI", "HI", "IHT", "THI", "IHHI", "ILIH", "IPI", "UIH")
+  for pattern in 0..16 {
+    wanted = List.filled_by(24, i => (pattern >> (i % motif.size)) % 2 == 1)
+    line = joined_where_allowed(motif.repeat(24 / motif.size), wanted)
+    check_one_row(after(line, [:slide(23, -9000)]).letters, 41.5)
+  }
 }

@@ -21,6 +21,8 @@ pub view Draft(stone: Stone, lines: [Inscription], survey: Survey) {
   >
     <path class="guide margins" d="M0 {margin_top}V126M{stone.width} {margin_top}V126"/>
     for n, line in lines key n {
+      // The flag is drawn first, so that it never hides a letter.
+      <Gauges line={n} letters={line.letters} survey={survey} stone={stone}/>
       <g id="line-{n}" transform="translate(0 {stone.top_of(n)})">
         <path class="guide" d="M-8 0H{stone.width + 8}M-8 {capital_height}H{stone.width + 8}"/>
         <g class="patches">
@@ -32,7 +34,6 @@ pub view Draft(stone: Stone, lines: [Inscription], survey: Survey) {
         </g>
         <Letters letters={line.letters} stone={stone}/>
       </g>
-      <Gauges line={n} letters={line.letters} survey={survey} stone={stone}/>
     }
   </svg>
 }

@@ -8,16 +8,32 @@ pub fn slab_top(stone: Stone) -> Int { stone.top_of(0) - 58 }
 pub const slab_bottom = 158
 pub const ground = 186
 
-// The flag flies in the sky, and the gauges are in the earth.
+// One line has its flag in the sky, and its gauges in the earth.
 const sky = 50
 const earth = 98
+
+// Several lines have their flag on the slab, and a row of gauges each, with its number at both
+// ends.
+const rim = 4
+pub const gauge_row_height = 71
+pub const gutter = 52
+pub fn gauge_row_top(line: Int) -> Int { ground + rim + line * gauge_row_height }
 
 pub data Frame { left: Int, width: Int, top: Int, height: Int }
 
 pub fn Frame.around(stone: Stone) -> Frame {
   side = max(stone.overhang, border + 26) + 6
-  top = slab_top(stone) - sky
-  Frame { left: -side, width: stone.width + 2 * side, top, height: ground + earth - top }
+  (wider, top, bottom) = if stone.line_count == 1 {
+    (side, slab_top(stone) - sky, ground + earth)
+  } else {
+    (side + gutter, slab_top(stone) - rim, gauge_row_top(stone.line_count))
+  }
+
+  Frame { left: -wider, width: stone.width + 2 * wider, top, height: bottom - top }
+}
+
+pub fn Frame.within_gutters(self) -> Frame {
+  Frame { ..self, left: @left + gutter, width: @width - 2 * gutter }
 }
 
 pub fn Frame.sides(self) -> Span { Span { left: @left, right: @left + @width } }

@@ -6,14 +6,10 @@ import ../rules/letter { Letter }
 import ../rules/moss { Gap, Survey }
 
 pub const level = ground + 42
-const tallest_bar = 33
 const bar_half_width = 9
 
 // A figure's baseline is this far under its bar, unless that place is taken.
 const usual_drop = 17
-
-// The highest that a figure's box can start, with its digits still against the earth.
-const highest_top = ground - 5
 
 // A figure may go this far sideways, which leaves even the shortest in line with its bar.
 const leeway = 18
@@ -21,11 +17,14 @@ const leeway = 18
 // The heights that a crowded figure tries are this far apart.
 const step = 4
 
-// Where the whole picture is small, its numbers have to be larger.
-pub table Print | size: F64 | ascent: Int | height: Int {
-  near          | 12.5      | 12          | 16
-  far_off       | 16.0      | 15          | 20
-  narrow        | 18.0      | 17          | 22
+// Where the whole picture is small, its numbers have to be larger, and where several rows are
+// stacked, their bars have to be shorter. A figure's box starts no further than `headroom` over the
+// level, so that its digits are against the earth, and in their own row.
+pub table Print | size: F64 | ascent: Int | height: Int | tallest_bar: Int | headroom: Int {
+  near          | 12.5      | 12          | 16          | 33               | 47
+  far_off       | 16.0      | 15          | 20          | 33               | 47
+  narrow        | 18.0      | 17          | 22          | 33               | 47
+  stacked       | 17.0      | 16          | 21          | 21               | 25
 }
 
 pub data Reading { middle: Int, percent: Int }
@@ -43,14 +42,14 @@ pub fn Reading.text(self) -> Text {
   if @percent > 0 { "+{@percent}%" } else if @percent < 0 { "−{-@percent}%" } else { "0%" }
 }
 
-pub fn Reading.bar(self) -> Box {
+pub fn Reading.bar(self, print: Print) -> Box {
   claim result.middle == @middle
-    and level + 1 <= result.top + result.height <= level + tallest_bar + 1
+    and level + 1 <= result.top + result.height <= level + print.tallest_bar + 1
 
   // Small misses are drawn to scale, and large ones are squeezed to fit.
-  tallest = F64(tallest_bar)
-  rise =
-    (tallest * (F64(@percent) / tallest).tanh()).round().to_int_clamped(-tallest_bar, tallest_bar)
+  tallest = F64(print.tallest_bar)
+  rise = (tallest * (F64(@percent) / tallest).tanh()).round()
+    .to_int_clamped(-print.tallest_bar, print.tallest_bar)
   Box {
     middle: @middle,
     half_width: bar_half_width,
@@ -85,7 +84,7 @@ pub fn place_figures(readings: [Reading], worst: Int?, print: Print, frame: Fram
   // Nor does one lie on a bar.
   claim every figure in result {
     if figure is some(box) {
-      every reading in readings { not box.overlaps(reading.bar()) }
+      every reading in readings { not box.overlaps(reading.bar(print)) }
     }
   }
 
@@ -107,7 +106,7 @@ pub fn place_figures(readings: [Reading], worst: Int?, print: Print, frame: Fram
     } else {
       every box: Box {
         if is_place_for(i, box, readings, worst, print, frame) {
-          is_taken(box, readings, frame, result)
+          is_taken(box, readings, print, frame, result)
         }
       }
     }
@@ -116,15 +115,15 @@ pub fn place_figures(readings: [Reading], worst: Int?, print: Print, frame: Fram
   if readings.is_empty() { return [] }
   homes = readings.map(reading => home_of(reading, print))
   choices = List.filled_by(homes.size, i => places_for(i, readings, homes, worst, print, frame))
-  settle(choices, obstacles: obstacles_for(readings, frame), favored: worst)
+  settle(choices, obstacles: obstacles_for(readings, print, frame), favored: worst)
 }
 
-fn obstacles_for(readings: [Reading], frame: Frame) -> List<Box> {
+fn obstacles_for(readings: [Reading], print: Print, frame: Frame) -> List<Box> {
   claim every box: Box {
-    is_clear(box, result) == is_off_the_bars(box, readings, frame)
+    is_clear(box, result) == is_off_the_bars(box, readings, print, frame)
   }
 
-  bars = readings.map(reading => reading.bar())
+  bars = readings.map(reading => reading.bar(print))
   if caption_box(readings, frame) is some(caption) { bars + [caption] } else { bars }
 }
 
@@ -147,10 +146,10 @@ fn places_for(
   }
 
   claim if worst == index {
-    any box in result { box.top > level + tallest_bar }
+    any box in result { box.top > level + print.tallest_bar }
   }
 
-  tops = other_tops(readings[index].bar(), print)
+  tops = other_tops(readings[index].bar(print), print)
   choices_for(index, homes, tops, leeway, frame.sides(), must_show: worst == index)
 }
 
@@ -167,7 +166,7 @@ spec fn is_place_for(
   require 0 <= i < readings.size
 
   own = readings[i]
-  is_like(box, home_of(own, print), other_tops(own.bar(), print))
+  is_like(box, home_of(own, print), other_tops(own.bar(print), print))
     and frame.shows(box.middle, box.half_width)
     and (is_by_own_bar(box.middle, own, readings)
       or (worst == i and box.middle == frame.nearest_shown(own.middle, box.half_width)))
@@ -178,20 +177,26 @@ spec fn is_by_own_bar(x: Int, own: Reading, readings: [Reading]) -> Bool {
   off <= 18 and every other in readings { off <= (x - other.middle).abs() }
 }
 
-spec fn is_taken(box: Box, readings: [Reading], frame: Frame, figures: [Box?]) -> Bool {
-  lies_on_any(box, figures) or not is_off_the_bars(box, readings, frame)
+spec fn is_taken(
+  box: Box,
+  readings: [Reading],
+  print: Print,
+  frame: Frame,
+  figures: [Box?],
+) -> Bool {
+  lies_on_any(box, figures) or not is_off_the_bars(box, readings, print, frame)
 }
 
-spec fn is_off_the_bars(box: Box, readings: [Reading], frame: Frame) -> Bool {
+spec fn is_off_the_bars(box: Box, readings: [Reading], print: Print, frame: Frame) -> Bool {
   (if caption_box(readings, frame) is some(caption) { are_apart(box, caption) })
-    and every reading in readings { are_apart(box, reading.bar()) }
+    and every reading in readings { are_apart(box, reading.bar(print)) }
 }
 
 fn home_of(reading: Reading, print: Print) -> Box {
   claim result.middle == reading.middle and result.height == print.height
-  claim result.top == top_under(reading.bar().top + reading.bar().height, print)
+  claim result.top == top_under(reading.bar(print).top + reading.bar(print).height, print)
 
-  bar = reading.bar()
+  bar = reading.bar(print)
 
   // The widths are Arial's, in ems, and leave a space between two figures.
   ems = 0.35 + reading.text().chars.list().sum(c => if c == '%' { 0.89 } else { 0.57 })
@@ -208,14 +213,16 @@ fn top_under(bar_foot: Int, print: Print) -> Int { bar_foot + usual_drop - print
 // The nearest to the bar come first. The lowest is under every bar, so the flagged pair's figure,
 // which chooses first, always has a place.
 fn other_tops(bar: Box, print: Print) -> List<Int> {
-  spec clear_of_bars = top_under(level + tallest_bar + 1, print)
-  claim if level + 1 <= bar.top + bar.height < level + tallest_bar + 1 { result.has(clear_of_bars) }
+  spec clear_of_bars = top_under(level + print.tallest_bar + 1, print)
+  claim if level + 1 <= bar.top + bar.height < level + print.tallest_bar + 1 {
+    result.has(clear_of_bars)
+  }
 
   (under, over) = (top_under(bar.top + bar.height, print), bar.top - print.height)
-  lowest = top_under(level + tallest_bar + 1, print)
+  lowest = top_under(level + print.tallest_bar + 1, print)
   var tops = List<Int>()
-  for distance in 0..tallest_bar + step by step {
-    if over - distance >= highest_top { tops.push(over - distance) }
+  for distance in 0..print.tallest_bar + step by step {
+    if over - distance >= level - print.headroom { tops.push(over - distance) }
     if under + distance < lowest { tops.push(min(under + distance + step, lowest)) }
   }
 

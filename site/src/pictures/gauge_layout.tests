@@ -26,7 +26,7 @@ test "two figures that meet each give way by half, or else one goes over its bar
 
 // This bar runs from 1 over the level to 20 under it, and its figure is 22 high.
 test "a figure tries every fourth height, from the earth's edge to under the longest bar" {
-  tops = other_tops(reading(0, -21).bar(), :narrow).map(top => top - level)
+  tops = other_tops(reading(0, -21).bar(:narrow), :narrow).map(top => top - level)
   expect tops.sorted() == [-47, -43, -39, -35, -31, -27, -23, 24, 28, 32, 34]
 }
 
@@ -62,7 +62,8 @@ test "however the bars crowd, the flagged figure shows, and each is in line with
   }
 
   worst = Int(flagged) % readings.size
-  figures = place_figures(readings, worst, print, Frame { left: -300, width: 2300, top: -108, height: 392 })
+  figures =
+    place_figures(readings, worst, print, Frame { left: -300, width: 2300, top: -108, height: 392 })
   expect figures[worst] is not none
   for i, figure in figures {
     box = figure else continue

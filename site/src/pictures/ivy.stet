@@ -13,7 +13,12 @@ data Leaf { at: Point, degrees: Int, scale: F64, lightness: Int }
 pub view Ivy(stone: Stone, progress: F64) {
   (width, top, rise) = (stone.width, slab_top(stone), F64(-stone.top_of(0)))
 
-  <Vine length={250.0 + rise + min(F64(width) * 0.4, 260.0)} top={top} seed={3} progress={progress}/>
+  <Vine
+    length={250.0 + rise + min(F64(width) * 0.4, 260.0)}
+    top={top}
+    seed={3}
+    progress={progress}
+  />
   <g transform="translate({width}) scale(-1 1)">
     <Vine length={150.0 + 0.6 * rise} top={top} seed={8} progress={progress}/>
   </g>

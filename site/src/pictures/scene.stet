@@ -1,16 +1,26 @@
 // The stone in its landscape, with room for more layers on top.
-import ./frame { Frame }
+import ./frame { Frame, ground }
 import ./landscape { Grass, Landscape }
 import ./patches { Tufts }
 import ./slab { Slab }
 import ../rules/stone { Stone }
+
+// How much of the earth shows under a finished stone.
+const earth_shown = 39
 
 // The slab's grain is slow to draw, so it has a layer to itself, which a drag doesn't disturb.
 pub view Scene(stone: Stone, is_finished: Bool, children: view()) {
   live frame = Frame.around(stone)
 
   <div class="scene">
-    <div class="board" class.finished={is_finished} style.--units={@frame.width} style.--units-high={@frame.height}>
+    <div
+      class="board"
+      class.finished={is_finished}
+      class.tall={stone.line_count > 1}
+      style.--sink="{@frame.high(@frame.top + @frame.height - ground - earth_shown)}%"
+      style.--units={@frame.width}
+      style.--units-high={@frame.height}
+    >
       <svg class="backdrop" viewBox={@frame.view_box()} aria-hidden="true">
         <defs><Tufts/></defs>
         <Landscape width={stone.width}/>

@@ -35,7 +35,9 @@ pub view Weathered(stone: Stone, lines: [Inscription], survey: Survey, year: Int
     <Spread class="gold lichen" spots={@gold_lichen} progress={Change.lichen.by(year)} size={2.0}/>
     <Moss class="greening" spots={@moss} progress={Change.greening.by(year)}/>
     for n, line in lines key n {
-      <g id="line-{n}" transform="translate(0 {stone.top_of(n)})"><CutLetters letters={line.letters} line={n} line_count={lines.size} year={year}/></g>
+      <g id="line-{n}" transform="translate(0 {stone.top_of(n)})">
+        <CutLetters letters={line.letters} line={n} line_count={lines.size} year={year}/>
+      </g>
     }
     <Flakes stone={stone} lines={lines} survey={survey} progress={Change.frost.by(year)}/>
     <Moss class="overgrowth" spots={@overgrowth} progress={Change.overgrowth.by(year)}/>
