@@ -126,6 +126,7 @@ main.several { --bars: 16rem }
 .several .advice { max-width: 52rem; padding-top: 0.5rem; font-size: 1.1rem }
 .several .tally { padding-block: 0.6rem }
 .several .readings .figure { font-size: 1.3rem }
+.several .readings:not(.carved) { grid-template-columns: 1.2fr 0.6fr 1.2fr }
 
 @media (width < 80rem) {
   main { --bars: 21rem }
@@ -153,7 +154,8 @@ main.several { --bars: 16rem }
   .several .readings .figure { min-height: 2.5em; font-size: 1.05rem }
   .readings .figure small { font-size: 0.8rem }
   .readings dd:last-child { min-height: 2.6em; font-size: 0.75rem; line-height: 1.3 }
-  .readings:not(.carved) { grid-template-columns: 1.2fr 0.85fr 1.25fr }
+  .several .readings:not(.carved) dd:last-child { min-height: 3.9em }
+  .readings:not(.carved), .several .readings:not(.carved) { grid-template-columns: 1.2fr 0.85fr 1.25fr }
 
   .tally { gap: 0.6rem }
   .tally .row, .tally .large { flex: 1 }

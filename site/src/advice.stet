@@ -7,22 +7,20 @@ import ./rules/moss { Survey }
 import ./rules/moves { can_join }
 import ./rules/rank { Rank }
 import ./rules/setting { Position }
-import ./wording { area_text, gap_name, name_of, pair_name }
+import ./wording { about_line, area_text, gap_name, listed, name_of, pair_name }
 
 pub fn next_step(job: Commission, lines: [Inscription], survey: Survey) -> Text {
-  if lines.first_where(line => length(line.letters) > job.stone.width) is some(too_long) {
+  misfits = job.stone.misfits(lines)
+  too_long = misfits.filter(n => length(lines[n].letters) > job.stone.width)
+  if not too_long.is_empty() {
     tuck = "shrink one with a double-click and tuck it into a hollow"
-    ways = if has_a_join_left(too_long.letters) {
-      "{tuck}, or join two uprights"
-    } else {
-      "or {tuck}"
-    }
-
-    return "It's too long for the stone. Drag the letters closer, {ways}."
+    may_join = too_long.any(n => has_a_join_left(lines[n].letters))
+    ways = if may_join { "{tuck}, or join two uprights" } else { "or {tuck}" }
+    return "{subject(too_long, lines.size)} too long for the stone. Drag the letters closer, {ways}."
   }
 
-  if not job.stone.fits_all(lines) {
-    return "It's short enough now. Slide the red letters inside the margins."
+  if not misfits.is_empty() {
+    return "{subject(misfits, lines.size)} short enough now. Slide the red letters inside the margins."
   }
 
   if Rank.of(survey.score, job.masters_score) != :master and survey.worst_gap() is some(gap) {
@@ -31,6 +29,13 @@ pub fn next_step(job: Commission, lines: [Inscription], survey: Survey) -> Text 
   }
 
   "It fits, and the moss lies as evenly as a master's. Carve it, and see how it weathers."
+}
+
+// As in "Lines 1 and 3 are".
+fn subject(meant: [Int], line_count: Int) -> Text {
+  if line_count == 1 { return "It's" }
+  numbers = listed(meant.map(n => n + 1))
+  if meant.size == 1 { "Line {numbers} is" } else { "Lines {numbers} are" }
 }
 
 fn has_a_join_left(letters: [Letter]) -> Bool {
@@ -46,7 +51,9 @@ pub data Hint { text: Text, about: Position? = none, is_pair: Bool = false }
 
 pub fn hint(job: Commission, lines: [Inscription]) -> Hint {
   for n, line in lines {
-    if first_difference(line.letters, job.masters[n].letters, n) is some(found) { return found }
+    if first_difference(line.letters, job.masters[n].letters, n) is some(found) {
+      return Hint { ..found, text: about_line(n, lines.size, found.text) }
+    }
   }
 
   typical = Survey.of(job.masters).typical.square_mm()
@@ -54,8 +61,9 @@ pub fn hint(job: Commission, lines: [Inscription]) -> Hint {
     return Hint { text: "There's nothing more that the master would change." }
   }
 
+  gaps = if lines.size == 1 { "each gap" } else { "each gap of every line" }
   Hint {
-    text: "The rest is sliding. The master leaves about {area_text(typical)} of moss in each gap.",
+    text: "The rest is sliding. The master leaves about {area_text(typical)} of moss in {gaps}.",
   }
 }
 

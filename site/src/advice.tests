@@ -84,5 +84,7 @@ test "from any line, following each hint by keyboard ends at the master's tucks 
 
   expect said(tab).starts_with("The rest is sliding")
   expect tab.count(css(".join.joined")) == model.count(it => it.is_joined)
-  for i, it in model { expect tab.name_of(letter(i)) == label_of(it, i) }
+  for i, it in model {
+    expect tab.name_of(letter(i)) == label_of(it, Position { line: 0, index: i }, 1)
+  }
 }

@@ -1,7 +1,11 @@
 // A stone of several lines: typing it, moving its letters and keeping it.
 import test_tabs { BoundingBox, BrowserTab, css, open_tab, role }
-import ./crowding { is_inside }
-import ./helpers { drawn_areas, drawn_x, letter, middles, reading }
+import ./crowding { is_inside, open_draft }
+import ./helpers {
+  drag_letter, drawn_areas, drawn_x, letter, middles, pull_to, reading, take_hold, top_of,
+}
+import ./rules/commission { commission_for }
+import ./rules/moves { after }
 import ./panels/orders { set_out }
 
 with test_tabs
@@ -61,9 +65,9 @@ test "the same words broken differently are another stone, and YOURS holds the b
 
   set_out(tab, "Cornelia / Ann")
   expect middles(tab) == first_line and first_line != nudged
-  tab.click(css("#join-1-2"))
+  tab.click("Join N and N in line 2")
   tab.reload()
-  expect tab.is_visible(css("#join-1-2.joined")) and tab.count(css(".joined")) == 1
+  expect tab.is_visible("Part N and N in line 2") and tab.count(css(".joined")) == 1
   expect spelled_lines(open_tab(tab.address(), browser: "friend")) == ["CORNELIA", "ANN"]
 
   set_out(tab, "Cornelia Ann")
@@ -74,7 +78,7 @@ test "the same words broken differently are another stone, and YOURS holds the b
   set_out(tab, "Cornelia / Ann")
   other = open_tab("/?phrase=VALENTINA")
   other.click(role(:tab, "YOURS"))
-  expect spelled_lines(other) == ["CORNELIA", "ANN"] and other.is_visible(css("#join-1-2.joined"))
+  expect spelled_lines(other) == ["CORNELIA", "ANN"] and other.is_visible("Part N and N in line 2")
 }
 
 test "a saved draft that breaks a rule in its second line is set aside whole" {
@@ -90,8 +94,8 @@ test "a saved draft that breaks a rule in its second line is set aside whole" {
 
 test "two tabs that work on different lines of one stone keep each other's moves" {
   (one, other) = (open_tab("/?phrase=Ann / Nell"), open_tab("/?phrase=Ann / Nell"))
-  one.click(css("#join-0-2"))
-  other.click(css("#join-1-1"))
+  one.click("Join N and N in line 1")
+  other.click("Join N and E in line 2")
   expect one.count(css(".joined")) == 2 and one.is_disabled("Undo")
   one.reload()
   expect one.count(css(".joined")) == 2
@@ -113,7 +117,11 @@ test "a memorial of three lines has one typical area, one flag and one score" {
   expect spelled_lines(tab) == ["MARGARETpointHILL", "1931hyphen2019", "RESTpointINpointPEACE"]
   expect tab.count(css(".moss")) == 32 and tab.count(css(".gauge text")) == 32
   expect reading(tab, "evenness") == ["59 of 100", "The master gets 95"]
-  expect reading(tab, "worst")[1] == "70.5 cm², where 43.9 cm² is typical"
+  expect reading(tab, "worst")
+    == ["“GA” in line 1 is too wide", "70.5 cm², where 43.9 cm² is typical"]
+  expect reading(tab, "fit")
+    == ["158 mm too long in line 1", "1081, 530 and 940 mm, on a face of 923"]
+  expect tab.has_text(css(".advice"), "Lines 1 and 3 are too long for the stone.")
   expect is_flag_after(tab, 0, 3) and tab.texts(css(".gauge.worst")) == ["+61%"]
   expect tab.is_disabled("Carve it")
 }
@@ -132,10 +140,101 @@ test "every line's gauges go by the median of the whole stone, and a tie goes to
   expect tab.texts(css("#gauges-0 .gauge")) == ["+4%", "−36%"]
   expect tab.texts(css("#gauges-1 .gauge")) == ["+38%", "−4%"]
   expect reading(tab, "evenness")[0] == "59 of 100" and is_flag_after(tab, 1, 0)
+  expect reading(tab, "worst")[0] == "“TO” in line 2 is too wide"
 
   tab.visit("/?phrase=Ben / Ben")
   expect reading(tab, "evenness")[0] == "75 of 100" and is_flag_after(tab, 0, 0)
+  expect reading(tab, "worst")[0] == "“BE” in line 1 is too tight"
 
   tab.visit("/?phrase=A / B / C")
   expect tab.count(css(".moss, .gauge, .flag")) == 0 and reading(tab, "evenness")[0] == "100 of 100"
+}
+
+test "nothing is joined, pushed or brought along across a line's end" {
+  tab = open_tab("/?phrase=Ann / Nell")
+  (ann, nell) = (middles(tab), middles(tab, line: 1))
+  expect tab.count(css(".join")) == 2
+    and tab.is_visible("Join N and N in line 1")
+    and tab.is_visible("Join N and E in line 2")
+  tab.press_in(letter(2), "j")
+  expect tab.count(css(".joined")) == 0 and tab.is_disabled("Undo")
+
+  tab.click("Bring the rest")
+  _ = take_hold(tab, 0)
+  pull_to(tab, 400, y: top_of(tab, 1) + 150)
+  tab.pointer_up()
+  expect middles(tab)[0] > ann[0] and middles(tab, line: 1) == nell
+  expect spelled_lines(tab) == ["ANN", "NELL"]
+  expect tab.bounding_box(letter(0)).y == tab.bounding_box(letter(1)).y
+}
+
+test "each line has its own allowance of small letters, and the chosen letter's is shown" {
+  tab = open_tab("/?phrase=Ann / Nell")
+  tab.press_in(letter(2), "s")
+  expect tab.texts(css("#allowance")) == ["1 of 1 small in line 1"]
+  tab.press_in(letter(0), "s")
+  expect tab.has_text(css(".notice"), "In line 1, only one letter in four may be small.")
+  tab.focus(letter(0, line: 1))
+  expect tab.texts(css("#allowance")) == ["0 of 1 small in line 2"]
+  tab.press("s")
+  expect tab.name_of(letter(0, line: 1)).starts_with("Letter 1 in line 2, N, small")
+  expect tab.name_of(letter(0)) == "Letter 1 in line 1, A"
+}
+
+test "Tab goes through the letters in reading order" {
+  tab = open_tab("/?phrase=Hi / N / Em")
+  tab.focus(letter(0))
+  for (line, index) in [(0, 1), (1, 0), (2, 0), (2, 1)] {
+    tab.press("tab")
+    expect tab.is_focused(letter(index, line: line))
+  }
+}
+
+fn both_lines(tab: BrowserTab) -> (List<Int>, List<Int>) { (middles(tab), middles(tab, line: 1)) }
+
+test "one Undo covers the whole stone, as does Start over" {
+  tab = open_tab("/?phrase=Ann / Nell")
+  first_draft = both_lines(tab)
+  tab.press_in(letter(1), "left")
+  one_moved = both_lines(tab)
+  tab.press_in(letter(1, line: 1), "left")
+  both_moved = both_lines(tab)
+  tab.click("Start over")
+  for expected in [first_draft, both_moved, one_moved] {
+    expect both_lines(tab) == expected
+    tab.press("ctrl+z")
+  }
+
+  expect both_lines(tab) == first_draft and tab.is_disabled("Undo")
+}
+
+test "Center moves every line to the middle, and changes no gap" {
+  (tab, job) = (open_tab("/?phrase=Cornelia / Ann"), commission_for("Cornelia / Ann"))
+  tab.click("Bring the rest")
+  drag_letter(tab, 0, -10)
+  drag_letter(tab, 0, -200, line: 1)
+  off_center = both_lines(tab)
+  expect off_center.1[0] + job.first_draft[1].letters[0].shape.left == 0
+  before = (drawn_areas(tab), drawn_areas(tab, line: 1), reading(tab, "evenness"))
+
+  tab.click("Center")
+  for n, line in job.first_draft {
+    (xs, last) = (middles(tab, line: n), line.letters.size - 1)
+    (left, right) = (xs[0] + line.letters[0].shape.left, xs[last] + line.letters[last].shape.right)
+    expect (left - (job.stone.width - right)).abs() <= 1
+  }
+
+  expect (drawn_areas(tab), drawn_areas(tab, line: 1), reading(tab, "evenness")) == before
+  tab.click("Center")
+  tab.click("Undo")
+  expect both_lines(tab) == off_center
+}
+
+test "the Fit reading names a line that's over a margin, though a longer one fits" {
+  job = commission_for("Cornelia / Ann")
+  tab = open_draft(job, [job.masters[0], after(job.masters[1], [:slide_rest(0, 150)])], 1280)
+  expect reading(tab, "fit")[0] == "Over a margin in line 2" and tab.is_disabled("Carve it")
+  expect tab.has_text(css(".advice"), "Line 2 is short enough now.")
+  tab.click("Center")
+  expect reading(tab, "fit")[0] == "It fits" and tab.is_enabled("Carve it")
 }

@@ -1,8 +1,8 @@
 // How the page speaks of letters, gaps and lengths. One unit of the drawing is a millimeter.
 import ./rules/inscription { Inscription }
-import ./rules/letter { Letter }
+import ./rules/letter { Letter, length }
 import ./rules/moss { Gap, Survey }
-import ./rules/setting { lengths }
+import ./rules/setting { Position, lengths }
 import ./rules/stone { Stone }
 import ./rules/weather { gaps_with }
 
@@ -20,10 +20,28 @@ pub fn name_of(letter: Letter) -> Text {
   }
 }
 
+// Says which line is meant, as in " in line 2", unless there's only one.
+pub fn in_line(line: Int, line_count: Int) -> Text {
+  if line_count == 1 { "" } else { " in line {line + 1}" }
+}
+
+// The same for a whole sentence, as in "In line 2, the master would".
+pub fn about_line(line: Int, line_count: Int, sentence: Str) -> Text {
+  if line_count == 1 { return sentence }
+  "In line {line + 1}, {sentence[..1].lower_ascii()}{sentence[1..]}"
+}
+
+// As in "1, 2 and 3".
+pub fn listed(numbers: [Int]) -> Text {
+  words = numbers.map(number => "{number}")
+  if words.size == 1 { return words[0] }
+  "{words[..words.size - 1].join(", ")} and {words[words.size - 1]}"
+}
+
 // What a screen reader calls a letter, as in "Letter 2, O, small and low".
-pub fn label_of(letter: Letter, index: Int) -> Text {
+pub fn label_of(letter: Letter, at: Position, line_count: Int) -> Text {
   size = if letter.is_small() { ", small and {letter.shape.form.name}" } else { "" }
-  "Letter {index + 1}, {name_of(letter)}{size}"
+  "Letter {at.index + 1}{in_line(at.line, line_count)}, {name_of(letter)}{size}"
 }
 
 // The letter at `index` and the one before it, as in "C and O".
@@ -32,20 +50,20 @@ pub fn pair_name(letters: [Letter], index: Int) -> Text {
 }
 
 pub fn gap_name(gap: Gap, lines: [Inscription]) -> Text {
-  pair_name(lines[gap.line].letters, gap.index)
+  pair_name(lines[gap.line].letters, gap.index) + in_line(gap.line, lines.size)
 }
 
 pub fn area_text(square_mm: F64) -> Text { "{(square_mm / 100.0).to_fixed(1)} cm²" }
 
+// Of the lines that don't fit, it speaks of the longest.
 pub fn fit_text(stone: Stone, lines: [Inscription]) -> Text {
-  spare = stone.width - (lengths(lines).max() else 0)
-  if stone.fits_all(lines) {
-    "It fits"
-  } else if spare < 0 {
-    "{-spare} mm too long"
-  } else {
-    "Over a margin"
-  }
+  line = stone.misfits(lines).max_by(n => length(lines[n].letters)) else return "It fits"
+  excess = length(lines[line].letters) - stone.width
+  (if excess > 0 { "{excess} mm too long" } else { "Over a margin" }) + in_line(line, lines.size)
+}
+
+pub fn fit_detail(stone: Stone, lines: [Inscription]) -> Text {
+  "{listed(lengths(lines))} mm, on a face of {stone.width}"
 }
 
 pub fn worst_text(survey: Survey, lines: [Inscription]) -> Text {
@@ -53,19 +71,20 @@ pub fn worst_text(survey: Survey, lines: [Inscription]) -> Text {
     gap = survey.gaps[at]
     letters = lines[gap.line].letters
     pair = "“{letters[gap.index - 1].shape.mark}{letters[gap.index].shape.mark}”"
+    place = if lines.size == 1 { "" } else { " in line {gap.line + 1}" }
     if 2 * gap.area > survey.twice_typical() {
-      result == "{pair} is too wide"
+      result == "{pair}{place} is too wide"
     } else {
-      2 * gap.area < survey.twice_typical() and result == "{pair} is too tight"
+      2 * gap.area < survey.twice_typical() and result == "{pair}{place} is too tight"
     }
   } else {
     result == "None"
   }
 
   gap = survey.worst_gap() else return "None"
-  letters = lines[gap.line].letters
+  (letters, place) = (lines[gap.line].letters, in_line(gap.line, lines.size))
   pair = "{letters[gap.index - 1].shape.mark}{letters[gap.index].shape.mark}"
-  if survey.is_wide(gap) { "“{pair}” is too wide" } else { "“{pair}” is too tight" }
+  if survey.is_wide(gap) { "“{pair}”{place} is too wide" } else { "“{pair}”{place} is too tight" }
 }
 
 pub fn worst_detail(survey: Survey) -> Text {

@@ -13,6 +13,7 @@ import ./rules/moss { Survey }
 import ./rules/moves { Move, best_tuck }
 import ./rules/phrase { Phrase }
 import ./rules/setting { Position, after_move, centered }
+import ./wording { about_line }
 
 // A drag always starts over from how the lines were, so letters that were pushed can spring back.
 data Drag { pointer: Int, at: Position, before: List<Inscription> }
@@ -222,7 +223,9 @@ pub fn step_forward() {
 fn make(line: Int, move: Move) {
   drop()
   changed = after_move(@lines, line, move, @job.stone) catch refusal {
-    @notice = refusal.reason
+    // Restoring a letter of another line wouldn't help.
+    is_about_line = refusal == :too_many_small
+    @notice = if is_about_line { about_line(line, @lines.size, refusal.reason) } else { refusal.reason }
     return
   }
 

@@ -58,7 +58,7 @@ view Handle(letter: Letter, at: Position, picture: Frame) {
     id="letter-{at.line}-{at.index}"
     class="handle"
     class.slight={letter.is_small() or @width < 32}
-    aria-label={wording.label_of(letter, at.index)}
+    aria-label={wording.label_of(letter, at, workshop.job.stone.line_count)}
     aria-pressed={workshop.selected == at}
     style.left="{picture.across(letter.left() - margin)}%"
     style.width="{picture.wide(@width)}%"

@@ -28,9 +28,11 @@ pub view Joins() {
 }
 
 view Buttons(line: Int, letters: [Letter], diameter: F64, picture: Frame) {
+  place = wording.in_line(line, workshop.job.stone.line_count)
+
   for (index, box) in place_buttons(letters, diameter, picture) key index {
     is_joined = letters[index].is_joined
-    label = "{if is_joined { "Part" } else { "Join" }} {wording.pair_name(letters, index)}"
+    label = "{if is_joined { "Part" } else { "Join" }} {wording.pair_name(letters, index)}{place}"
     <button
       id="join-{line}-{index}"
       class="join"

@@ -1,6 +1,5 @@
 // The three figures that the carver works by.
 import ../wording
-import ../rules/setting { lengths }
 import ../workshop
 
 pub view Readings() {
@@ -12,7 +11,7 @@ pub view Readings() {
       <dd class="figure" class.good={workshop.fits} class.bad={not workshop.fits}>
         {wording.fit_text(stone, lines)}
       </dd>
-      <dd>"{lengths(lines)[0]} mm, on a face of {stone.width}"</dd>
+      <dd>{wording.fit_detail(stone, lines)}</dd>
     </div>
     <div id="evenness">
       <dt>"Evenness"</dt>

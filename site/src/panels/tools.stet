@@ -1,6 +1,7 @@
 // The buttons that work on the chosen letter, and on the whole stone.
 import icons { Icon }
 import ../rules/inscription { most_small }
+import ../wording { in_line }
 import ../workshop
 
 pub view Tools() {
@@ -56,7 +57,8 @@ view SlidingTools() {
 
 view SizeTools() {
   form = workshop.chosen?.shape.form else :full
-  line = workshop.lines[workshop.selected?.line else 0]
+  n = workshop.selected?.line else 0
+  (line, place) = (workshop.lines[n], in_line(n, workshop.lines.size))
 
   <div>
     <button class="size" disabled={workshop.chosen is none} on.click={workshop.toggle_size()}>
@@ -78,7 +80,7 @@ view SizeTools() {
     >
       <Icon name={icons.chevron_down}/>
     </Tool>
-    <span id="allowance">"{line.small_count()} of {most_small(line.letters.size)} small"</span>
+    <span id="allowance">"{line.small_count()} of {most_small(line.letters.size)} small{place}"</span>
   </div>
 }
 

@@ -39,6 +39,19 @@ pub fn Stone.fits_all(self, lines: [Inscription]) -> Bool {
   lines.all(line => @fits(line.letters))
 }
 
+// Which lines don't fit.
+pub fn Stone.misfits(self, lines: [Inscription]) -> List<Int> {
+  claim result
+    == range_list(0, lines.size).filter(n => not are_between(lines[n].letters, 0, @width))
+
+  var found = List<Int>()
+  for n, line in lines {
+    if not @fits(line.letters) { found.push(n) }
+  }
+
+  found
+}
+
 pub fn Stone.keeps_all_in_sight(self, lines: [Inscription]) -> Bool {
   claim result == are_all_between(lines, -@overhang, @width + @overhang)
 
