@@ -128,6 +128,21 @@ main.several { --bars: 16rem }
 .several .readings .figure { font-size: 1.3rem }
 .several .readings:not(.carved) { grid-template-columns: 1.2fr 0.6fr 1.2fr }
 
+/* In a small window, the top of such a stone is too far from Hint for its words to show there. */
+@media (width < 44rem), (height < 48rem) {
+  .several .advice.notice {
+    position: sticky;
+    top: 0;
+    z-index: 4;
+    background: #a5bfc3;
+    box-shadow: 0 0 0 100vw #a5bfc3;
+    clip-path: inset(0 -100vw);
+    pointer-events: none;
+  }
+
+  .several .handle:not(:focus) { scroll-margin-top: 6.5rem }
+}
+
 @media (width < 80rem) {
   main { --bars: 21rem }
   main.several { --bars: 18.5rem }

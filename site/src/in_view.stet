@@ -20,11 +20,12 @@ pub action bring(at: Position, is_pair: Bool) {
   if is_pair { Window.scroll_into_view(button) }
 }
 
-// The scene is as wide as the window, less any scroll bar.
+// The scene is as wide as the window, less any scroll bar. The advice may lie over its top.
 fn is_in_view(selector: Str) -> Bool {
   (some(box), some(scene)) = (page.rect(selector), page.rect(".scene")) else return false
+  top = page.rect(".advice").map(advice => max(advice.y + advice.height, 0.0)) else 0.0
   box.x >= scene.x
     and box.x + box.width <= scene.x + scene.width
-    and box.y >= 0.0
+    and box.y >= top
     and box.y + box.height <= F64(Window.size().1)
 }

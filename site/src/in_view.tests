@@ -32,14 +32,15 @@ test "on a phone, a hint scrolls to its pair and their button, and changes nothi
 }
 
 // The chosen letter as it's drawn, and for a pair, the next one and their button too.
-fn boxes_spoken_of(tab: BrowserTab, hint: Str) -> List<BoundingBox> {
+fn boxes_spoken_of(tab: BrowserTab, hint: Str, line: Int = 0) -> List<BoundingBox> {
   id = tab.attribute(css(".handle[aria-pressed=true]"), "id") else ""
-  index = id.strip_prefix("letter-0-")?.to_int() else panic("the hint chose no letter")
-  drawn = tab.bounding_boxes(css(".letter"))
+  index = id.strip_prefix("letter-{line}-")?.to_int() else panic("the hint chose no letter there")
+  drawn = tab.bounding_boxes(css("#line-{line} .letter"))
   if not hint.contains("would join") and not hint.contains("apart") { return [drawn[index]] }
   (first, second) = (drawn[index], drawn[index + 1])
   between = (first.x + first.width + second.x) / 2.0
-  button = tab.bounding_boxes(css(".join")).min_by(box => (box.x + box.width / 2.0 - between).abs())
+  button = tab.bounding_boxes(css("[id^=join-{line}-]"))
+    .min_by(box => (box.x + box.width / 2.0 - between).abs())
   [first, second, button else panic("the pair has no button")]
 }
 
@@ -68,6 +69,64 @@ test "wherever the page is scrolled to, a hint shows all that it speaks of, and 
     expect boxes.all(box => is_inside(box, window_before)) == (after == before)
     follow_by_keys(tab, hint)
   }
+}
+
+// Asks for a hint and follows it, if there's one to follow, and gives its words. They have to name
+// a line, and show above all that they speak of. The page may scroll only for that.
+fn take_hint(tab: BrowserTab, window: BoundingBox) -> Text? {
+  tab.focus("Hint")
+  before = tab.bounding_box(css(".board"))
+  tab.press("enter")
+  hint = tab.texts(css(".notice"))[0]
+  if hint.starts_with("The rest is sliding") { return none }
+
+  number = hint.strip_prefix("In line ")?.cut(',').0.to_int() else panic("it names no line")
+  (after, words) = (tab.bounding_box(css(".board")), tab.bounding_box(css(".notice")))
+  boxes = boxes_spoken_of(tab, hint, line: number - 1)
+  expect is_inside(words, window)
+  expect boxes.all(box => is_inside(box, window) and not box.overlaps(words))
+  if after != before {
+    were = boxes.map(box => {
+      BoundingBox { ..box, x: box.x + before.x - after.x, y: box.y + before.y - after.y }
+    })
+
+    expect were.any(box => not is_inside(box, window) or box.y < words.height)
+  }
+
+  follow_by_keys(tab, hint)
+  expect tab.count(css(".notice")) == 0
+  hint
+}
+
+test "on a phone, each hint names its line and shows it, and none joins in a line that has room" {
+  set_time_limit(120s)
+  tab = open_in(phone, "/?phrase=Margaret Hill / Minnie")
+  var hints = List<Text>()
+  while take_hint(tab, phone) is some(hint) { hints.push(hint) }
+  expect hints.filter(hint => hint.contains("would join"))
+    == ["In line 1, the master would join H and I, with the button under them."]
+  expect tab.count(css(".joined")) == 1 and tab.is_visible("Part H and I in line 1")
+
+  tab.press_in(letter(4, line: 1), "j")
+  expect take_hint(tab, phone) == "In line 2, the master would leave I and E apart."
+  expect take_hint(tab, phone) is none
+}
+
+test "wherever a stone of three lines is scrolled to, a hint shows its words and its letters" {
+  set_time_limit(120s)
+  window = each(phone, phone_on_its_side, laptop)
+  var rng = random.new(3)
+  tab = open_in(window, "/?phrase=Clint Milton / Thin cloth / Quintina Nemo")
+  for line in 0..3 { tab.press_in(letter(2 + line, line: line), "j") }
+  var named = Set<Text>()
+  loop {
+    tab.focus(letter(rng.below(10), line: rng.below(3)))
+    tab.focus("Start over")
+    if rng.chance(0.5) { tab.scroll_by(css(".tally"), 0.0, 900.0) }
+    named.add((take_hint(tab, window) else break).cut(',').0)
+  }
+
+  expect named.size == 3
 }
 
 test "a hint about a letter that's only just in view scrolls nothing" {
