@@ -166,7 +166,8 @@ main.several { --bars: 16rem }
   /* Each figure keeps room for its longest wording, so that the stone stays still. */
   .readings { gap: 0.5rem }
   .readings .figure { font-size: 1.05rem }
-  .several .readings .figure { min-height: 2.5em; font-size: 1.05rem }
+  .several .readings .figure { font-size: 1.05rem }
+  .several .readings:not(.carved) .figure { min-height: 2.5em }
   .readings .figure small { font-size: 0.8rem }
   .readings dd:last-child { min-height: 2.6em; font-size: 0.75rem; line-height: 1.3 }
   .several .readings:not(.carved) dd:last-child { min-height: 3.9em }

@@ -79,7 +79,7 @@ test "on a phone, only a long stone scrolls sideways, and a finger drags a lette
 
 test "the page survives being used at random" {
   set_time_limit(120s)
-  open_tab(each("/", "/?phrase=Q")).run_random_steps(60)
+  open_tab(each("/", "/?phrase=Q", "/?phrase=Hi / Q / Tom")).run_random_steps(60)
 }
 
 test "a gauge's bar rises for a wide gap, and hangs for a tight one" {

@@ -1,6 +1,6 @@
 import json
 import test_tabs { BoundingBox, BrowserTab, css, open_blank_tab, open_tab, role, wait }
-import ./helpers { drag_letter, letter, middles, pull_to, reading, take_hold }
+import ./helpers { drag_letter, drawn_x, letter, middles, pull_to, reading, take_hold, top_of }
 import ./rules/commission { commission_for }
 import ./rules/tracing { trace_of }
 
@@ -160,4 +160,89 @@ test "a complaint about a typed phrase gives way to the story again" {
   expect said(tab) == "Type a name or a few words first."
   wait(7s)
   expect said(tab) == "Moss takes root between the letters."
+}
+
+// A gauge's percent, and the middle of its gap in the drawing.
+data Gauged { percent: Int, line: Int, x: Int, y: Int }
+
+fn gauges_in(tab: BrowserTab, line: Int) -> List<Gauged> {
+  figures = tab.texts(css("#gauges-{line} .gauge"))
+  List.filled_by(figures.size, i => Gauged {
+    percent: figures[i].replace("−", "-").replace("%", "").to_int() else panic("it has no figure"),
+    line,
+    x: drawn_x(tab, "#gauges-{line} > g:nth-of-type({i + 1})"),
+    y: top_of(tab, line) + 50,
+  })
+}
+
+// The two numbers in a piece of a path or a transform.
+fn point_of(text: Str) -> (F64, F64) {
+  [x, y] =
+    text.words().list().filter_map(word => word.to_float()) else panic("{text} isn't a point")
+  (x, y)
+}
+
+fn is_near(point: (F64, F64), gap: Gauged, across: F64, down: F64) -> Bool {
+  (point.0 - F64(gap.x)).abs() <= across and (point.1 - F64(gap.y)).abs() <= down
+}
+
+fn attributes_of(tab: BrowserTab, selector: Str, name: Str) -> List<Text> {
+  List.filled_by(tab.count(css(selector)), i => {
+    tab.attribute(css("{selector}:nth-child({i + 1} of {selector})"), name) else panic("no {name}")
+  })
+}
+
+test "a stone is carved once every line fits, and each uneven gap comes to harm in its own line" {
+  set_time_limit(120s)
+  (tab, job) = (open_tab("/?phrase=Ann / Margaret Hill"), commission_for("Ann / Margaret Hill"))
+  expect tab.count(css("#line-0 .off-stone")) == 0 and tab.count(css("#line-1 .off-stone")) > 0
+  expect tab.is_disabled("Carve it") and reading(tab, "fit")[0] == "158 mm too long in line 2"
+
+  for index, model in job.masters[1].letters {
+    if model.is_small() { tab.press_in(letter(index, line: 1), "s") }
+  }
+
+  tab.click("Join H and I in line 2")
+  drag_letter(tab, 0, 90, line: 1)
+  drag_letter(tab, 12, -90, line: 1)
+  drag_letter(tab, 0, -30)
+  gaps = gauges_in(tab, 0) + gauges_in(tab, 1)
+  (wide, tight) = (gaps.filter(gap => gap.percent > 15), gaps.filter(gap => gap.percent < -15))
+  for line in 0..2 {
+    expect wide.any(it => it.line == line) and tight.any(it => it.line == line)
+  }
+
+  expect wide.max_by(gap => gap.percent) == gaps[0] and tight.min_by(gap => gap.percent)?.line == 1
+  set_at = (middles(tab), middles(tab, line: 1))
+
+  tab.click("Carve it")
+  go_to_year(tab, 60)
+  expect said(tab).contains(" in line 2, and the stone flakes.")
+  go_to_year(tab, 90)
+  expect said(tab).contains("The wide gap between A and N in line 1 holds the damp")
+  go_to_year(tab, 100)
+  expect (middles(tab), middles(tab, line: 1)) == set_at
+  harmed = wide.size + tight.size
+  expect reading(tab, "verdict")[1] == "{13 - harmed} of 13 gaps will last the century"
+  expect said(tab).contains("{harmed} uneven gaps")
+
+  flakes = attributes_of(tab, ".flake", "transform")
+    .map(it => point_of(it.replace("translate(", "").cut(')').0))
+  expect flakes.size == tight.size
+  for i, gap in tight { expect is_near(flakes[i], gap, 0.0, 16.0) }
+
+  spilled = attributes_of(tab, ".overgrowth > :first-child > path", "d").join("").replace("h0", "")
+  spots = spilled.split('M').list()[1..].map(point_of)
+  expect wide.all(gap => spots.any(spot => is_near(spot, gap, 8.0, 20.0)))
+  expect spots.all(spot => wide.any(gap => is_near(spot, gap, 85.0, 83.0)))
+}
+
+test "each way of breaking the same words has its own best score" {
+  tab = open_set_out("ANN / TOM")
+  tab.click("Carve it")
+  expect tab.texts(role(:tab))[5] == "YOURS 98"
+  tab.visit("/?phrase={each("Ann Tom", "An / nTom")}")
+  expect tab.texts(role(:tab))[5] == "YOURS"
+  tab.visit("/?phrase=ann/tom")
+  expect tab.texts(role(:tab))[5] == "YOURS 98"
 }
