@@ -225,7 +225,12 @@ fn make(line: Int, move: Move) {
   changed = after_move(@lines, line, move, @job.stone) catch refusal {
     // Restoring a letter of another line wouldn't help.
     is_about_line = refusal == :too_many_small
-    @notice = if is_about_line { about_line(line, @lines.size, refusal.reason) } else { refusal.reason }
+    @notice = if is_about_line {
+      about_line(line, @lines.size, refusal.reason)
+    } else {
+      refusal.reason
+    }
+
     return
   }
 

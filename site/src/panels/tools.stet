@@ -80,7 +80,9 @@ view SizeTools() {
     >
       <Icon name={icons.chevron_down}/>
     </Tool>
-    <span id="allowance">"{line.small_count()} of {most_small(line.letters.size)} small{place}"</span>
+    <span id="allowance">
+      "{line.small_count()} of {most_small(line.letters.size)} small{place}"
+    </span>
   </div>
 }
 

@@ -1,5 +1,5 @@
 // Where each gauge's bar and figure go.
-import ./frame { Frame, ground }
+import ./frame { Frame, gauge_row_height, ground }
 import ../rules/evenness { is_gauge }
 import ../rules/labels { Box, are_apart, choices_for, is_clear, is_like, lies_on_any, settle }
 import ../rules/letter { Letter }
@@ -43,6 +43,7 @@ pub fn Reading.text(self) -> Text {
 }
 
 pub fn Reading.bar(self, print: Print) -> Box {
+  claim level - print.tallest_bar - 1 <= result.top < level
   claim result.middle == @middle
     and level + 1 <= result.top + result.height <= level + print.tallest_bar + 1
 
@@ -95,6 +96,13 @@ pub fn place_figures(readings: [Reading], worst: Int?, print: Print, frame: Fram
     }
   }
 
+  // Where rows are stacked, no figure or bar reaches into another line's.
+  claim if print == :stacked {
+    (every reading in readings { is_in_its_row(reading.bar(print)) }) and every figure in result {
+      if figure is some(box) { is_in_its_row(box) }
+    }
+  }
+
   // The flagged pair's figure is never left out.
   claim result.size == readings.size
   claim if worst is some(i) and not readings.is_empty() { result[i] is not none }
@@ -116,6 +124,11 @@ pub fn place_figures(readings: [Reading], worst: Int?, print: Print, frame: Fram
   homes = readings.map(reading => home_of(reading, print))
   choices = List.filled_by(homes.size, i => places_for(i, readings, homes, worst, print, frame))
   settle(choices, obstacles: obstacles_for(readings, print, frame), favored: worst)
+}
+
+spec fn is_in_its_row(box: Box) -> Bool {
+  top = level - Print.stacked.headroom
+  top <= box.top and box.top + box.height <= top + gauge_row_height
 }
 
 fn obstacles_for(readings: [Reading], print: Print, frame: Frame) -> List<Box> {
@@ -143,6 +156,10 @@ fn places_for(
 
   claim every box: Box {
     result.has(box) == is_place_for(index, box, readings, worst, print, frame)
+  }
+
+  claim if print == :stacked {
+    every box in result { is_in_its_row(box) }
   }
 
   claim if worst == index {
@@ -216,6 +233,11 @@ fn other_tops(bar: Box, print: Print) -> List<Int> {
   spec clear_of_bars = top_under(level + print.tallest_bar + 1, print)
   claim if level + 1 <= bar.top + bar.height < level + print.tallest_bar + 1 {
     result.has(clear_of_bars)
+  }
+
+  claim every top in result { top <= clear_of_bars or top <= bar.top - print.height }
+  claim if level + 1 <= bar.top + bar.height {
+    every top in result { top >= level - print.headroom }
   }
 
   (under, over) = (top_under(bar.top + bar.height, print), bar.top - print.height)

@@ -6,6 +6,7 @@ import ./letter { Letter, left_edge, length }
 import ./moss { Gap, gaps_in }
 import ./moves { Move, apply, best_tuck }
 import ./pushing { Run, group_of, make_way, shift }
+import ./setting { have_the_same_letters }
 import ./stone { Stone }
 import ../lettering/figures { word_point }
 import ../lettering/shape { capital_height }
@@ -27,6 +28,8 @@ pub fn face_for(lengths: [Int]) -> Int { (lengths.max() else 0) + slack }
 
 // He aims at the same area in every line. Each of them begins at 0.
 pub fn set_out(plain: [Inscription]) -> List<Inscription> {
+  claim have_the_same_letters(result, plain)
+
   tucked = plain.map(line => with_moves(line, tucks(line.letters)))
   joined = tucked.map(with_joins)
   settings = areas_to_try.map(area => {
@@ -50,19 +53,32 @@ fn with_needed_joins(apart: [List<Letter>], joined: [List<Letter>]) -> List<List
   require apart.size == joined.size
   claim result.size == apart.size and every n, line in result {
     line == apart[n]
-      or (line == joined[n] and length(apart[n]) > face_for(result.map(it => length(it))))
+      or (identical(line, joined[n]) and length(apart[n]) > face_for(result.map(it => length(it))))
   }
 
   var lines = joined.list()
   loop {
+    invariant is_either(lines, apart, joined)
+
     face = face_for(lines.map(it => length(it)))
     var has_changed = false
+    spec before = lines
     for n, line in apart {
+      invariant is_either(lines, apart, joined)
+      invariant has_changed
+        or (identical(lines, before)
+          and every k in 0..n { lines[k] == apart[k] or length(apart[k]) > face })
+
       if lines[n] != line and length(line) <= face { (lines[n], has_changed) = (line, true) }
     }
 
     if not has_changed { return lines }
   }
+}
+
+spec fn is_either(lines: [List<Letter>], a: [List<Letter>], b: [List<Letter>]) -> Bool {
+  lines.size == a.size == b.size
+    and every n, line in lines { identical(line, a[n]) or identical(line, b[n]) }
 }
 
 // What the master chooses a setting by. The choice fixes the stone's length, which saved drafts

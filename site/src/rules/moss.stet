@@ -81,6 +81,9 @@ pub fn Survey.worst_gap(self) -> read Gap? {
 }
 
 pub fn Survey.is_worst(self, gap: Gap) -> Bool {
+  claim result
+    == (@worst is some(at) and (@gaps[at].line, @gaps[at].index) == (gap.line, gap.index))
+
   @worst_gap() is some(worst) and worst.line == gap.line and worst.index == gap.index
 }
 

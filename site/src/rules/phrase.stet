@@ -49,8 +49,17 @@ pub fn Problem.reason(self) -> Text {
 }
 
 pub fn Phrase.read(typed: Str) -> Phrase fails Problem {
+  // What's typed between two slashes is a line, unless it has nothing to carve.
+  spec spelled = typed.split('/').list().map(it => spelling_of_line(it)).filter(it => it.size > 0)
+  claim if succeeds { result.lines.map(marks => without_points(marks)) == spelled }
+  claim (fails :too_many_lines(_)) == (spelled.size > 3)
+
   var lines = List<List<Char>>(), left_out = List<Char>()
-  for piece in typed.split('/').list() {
+  pieces = typed.split('/').list()
+  for at, piece in pieces {
+    invariant lines.map(it => without_points(it))
+      == pieces[..at].map(it => spelling_of_line(it)).filter(it => it.size > 0)
+
     marks = read_line(piece, edit left_out)
     if not marks.is_empty() { lines.push(marks) }
   }
@@ -71,6 +80,7 @@ fn read_line(typed: Str, edit left_out: List<Char>) -> List<Char> {
   // Whatever each character is spelled as is carved, in the order typed, and nothing else is.
   claim without_points(result) == spelling_of_line(typed)
   claim has_points_only_between_words(result)
+  claim result.is_empty() == (spelling_of_line(typed).size == 0)
 
   var carved = List<Char>()
   words = unicode.words(typed)

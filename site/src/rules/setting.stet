@@ -1,9 +1,10 @@
 // A stone's lines, from the top down. Each is an Inscription, and keeps the rules by itself.
 import ./inscription { Inscription, spells_the_same }
-import ./letter { left_edge, length }
+import ./letter { Letter, left_edge, length }
 import ./moves { Move, Refusal, apply }
 import ./pushing { shift }
-import ./stone { Stone }
+import ./pushing_specs { is_alike }
+import ./stone { Stone, are_all_between, are_between }
 
 // Which letter of which line. Both are counted from 0.
 pub data Position { line: Int, index: Int }
@@ -28,6 +29,19 @@ pub fn are_spelled_alike(a: [Inscription], b: [Inscription]) -> Bool {
 
 pub fn after_move(lines: [Inscription], line: Int, move: Move, stone: Stone) -> List<Inscription>
     fails Refusal {
+  // Every letter stays in its line, and a move in one line never changes another.
+  claim if succeeds {
+    have_the_same_letters(result, lines)
+      and every n, was in lines { n == line or identical(result[n], was) }
+  }
+
+  // In its own line, it does just what it would do alone.
+  claim if succeeds {
+    apply(lines[line], move, stone) returns moved and identical(result[line], moved)
+  } else {
+    apply(lines[line], move, stone) fails _
+  }
+
   var changed = lines.list()
   changed[line] = apply(lines[line], move, stone)
   changed
@@ -35,16 +49,63 @@ pub fn after_move(lines: [Inscription], line: Int, move: Move, stone: Stone) -> 
 
 pub fn centered(lines: [Inscription], width: Int) -> List<Inscription> {
   claim have_the_same_letters(result, lines)
+  claim every n, was in lines {
+    is_moved_whole(was.letters, result[n].letters) and is_centered(result[n].letters, width)
+  }
+
+  claim every n, was in lines {
+    size = length(was.letters)
+    takes_up(result[n].letters, (width - size) / 2, size)
+  }
+
+  // No line is taken off the face, or out of sight.
+  claim every beyond: Int {
+    if are_all_between(lines, -beyond, width + beyond) {
+      are_all_between(result, -beyond, width + beyond)
+    }
+  }
 
   lines.map(line => centered_line(line, width))
 }
 
 fn centered_line(line: Inscription, width: Int) -> Inscription {
   claim spells_the_same(result, line)
+  claim is_moved_whole(line.letters, result.letters) and is_centered(result.letters, width)
+  claim takes_up(result.letters, (width - length(line.letters)) / 2, length(line.letters))
+  claim every beyond: Int {
+    if are_between(line.letters, -beyond, width + beyond) {
+      are_between(result.letters, -beyond, width + beyond)
+    }
+  }
 
   var letters = copy line.letters
   shift(edit letters, (width - length(line.letters)) / 2 - left_edge(line.letters))
   line.rearranged(letters) else panic("moving the whole line broke a rule")
+}
+
+// Each letter has its size and its join, and is as far from the first as it was.
+spec fn is_moved_whole(before: [Letter], after: [Letter]) -> Bool {
+  after.size == before.size and every i, was in before {
+    is_alike(was, after[i]) and after[i].x - after[0].x == was.x - before[0].x
+  }
+}
+
+// Its two ends are equally far from their margins, within a millimeter.
+pub spec fn is_centered(letters: [Letter], width: Int) -> Bool {
+  every first in letters {
+    every last in letters {
+      (left, right) = (first.x + first.shape.left, last.x + last.shape.right)
+      if are_between(letters, left, right) { (left - (width - right)).abs() <= 1 }
+    }
+  }
+}
+
+// Whether the letters begin at exactly `left`, and are exactly this long.
+spec fn takes_up(letters: [Letter], left: Int, size: Int) -> Bool {
+  letters.is_empty()
+    or (are_between(letters, left, left + size)
+      and not are_between(letters, left + 1, left + size)
+      and not are_between(letters, left, left + size - 1))
 }
 
 pub fn lengths(lines: [Inscription]) -> List<Int> { lines.map(line => length(line.letters)) }

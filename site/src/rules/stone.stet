@@ -1,17 +1,27 @@
 import ./inscription { Inscription }
 import ./letter { Letter, left_edge, right_edge }
-import ../lettering/shape { Span }
+import ./phrase { most_lines }
+import ./wall { wall }
+import ../lettering/shape { Span, row_count }
 
 // From the top of one line's capitals to the top of the next's. That leaves room between them for a
 // join button and the flag.
 const line_pitch = 178
 
+type LineCount = Int where 1 <= it <= most_lines
+
 // The face that can be carved runs from 0 to `width`. While they're being set out, letters may hang
 // past either margin, by as much as `overhang`.
-pub data Stone { width: Int, overhang: Int, line_count: Int = 1 } where overhang >= 0
+pub data Stone { width: Int, overhang: Int, line_count: LineCount = 1 } where overhang >= 0
 
 // How far down a line is cut. The last is at 0, so a stone with more lines grows upward.
 pub fn Stone.top_of(self, line: Int) -> Int { (line + 1 - @line_count) * line_pitch }
+
+// The lines go down evenly, and the lowest row of one is a wall above the highest of the next.
+pub proof fn lines_are_apart(stone: Stone, line: u8) {
+  spec step = stone.top_of(Int(line) + 1) - stone.top_of(line)
+  claim step == stone.top_of(1) - stone.top_of(0) and step - row_count >= wall
+}
 
 pub fn Stone.holds(self, letter: Letter) -> Bool {
   claim result == is_between(letter, 0, @width)

@@ -36,16 +36,29 @@ pub fn restore(job: Commission, places: [Place]) -> List<Inscription>? {
 
   // No stone that the page could have saved is thrown away, or comes back changed.
   claim every saved: List<Inscription> {
-    if belongs_to(saved, job)
-        and is_trace_of_all(places, saved)
-        and every line in saved { are_as_designed(line.letters) } {
-      result is some(lines) and every n, line in saved { identical(lines[n].letters, line.letters) }
+    if could_be_saved(saved, places, job) {
+      result is some(lines)
+        and lines.size == saved.size
+        and every n, line in saved { identical(lines[n].letters, line.letters) }
     }
   }
 
   if places.size != job.first_draft.sum(line => line.letters.size) { return none }
   var lines = List<Inscription>(), start = 0
-  for draft in job.first_draft {
+  for n, draft in job.first_draft {
+    invariant lines.size == n and start == letters_before(n, job.first_draft)
+    invariant every k, line in lines {
+      spells_the_same(line, job.first_draft[k]) and job.stone.keeps_in_sight(line.letters)
+    }
+
+    invariant is_trace_of_all(places[..start], lines)
+    invariant every saved: List<Inscription> {
+      if could_be_saved(saved, places, job) {
+        start == letters_before(n, saved)
+          and every k in 0..n { identical(lines[k].letters, saved[k].letters) }
+      }
+    }
+
     end = start + draft.letters.size
     lines.push(try restore_line(draft, places[start..end], job.stone))
     start = end
@@ -78,6 +91,12 @@ fn restore_line(draft: Inscription, places: [Place], stone: Stone) -> Inscriptio
 
   if not stone.keeps_in_sight(letters) { return none }
   draft.rearranged(letters)
+}
+
+spec fn could_be_saved(lines: [Inscription], places: [Place], job: Commission) -> Bool {
+  belongs_to(lines, job)
+    and is_trace_of_all(places, lines)
+    and every line in lines { are_as_designed(line.letters) }
 }
 
 spec fn is_trace_of_all(places: [Place], lines: [Inscription]) -> Bool {
