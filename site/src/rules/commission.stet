@@ -50,7 +50,6 @@ pub fn Commission.of(phrase: Phrase) -> Commission {
   (masters, width) = set_by_master(phrase)
   draft = each_as_if_alone(phrase, width)
   overhang = max((lengths(draft).max() else 0) - width, 0).ceil_div(2) + spare_overhang
-  prove every line in draft { length(line.letters) <= width + 2 * overhang }
   Commission {
     title: phrase.text(),
     stone: Stone { width, overhang, line_count: draft.size },

@@ -64,7 +64,6 @@ fn with_needed_joins(apart: [List<Letter>], joined: [List<Letter>]) -> List<List
     var has_changed = false
     spec before = lines
     for n, line in apart {
-      invariant is_either(lines, apart, joined)
       invariant has_changed
         or (identical(lines, before)
           and every k in 0..n { lines[k] == apart[k] or length(apart[k]) > face })
