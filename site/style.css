@@ -41,7 +41,7 @@ h1, .orders [role="tab"] { font-family: var(--font-heading); white-space: nowrap
 .orders [role="tab"] { font-size: 0.8rem; font-weight: 400; letter-spacing: 0.06em }
 
 .own { display: flex; flex-flow: row; align-items: center; gap: 0.4rem }
-.own input { width: 11rem }
+.own input { width: 10rem }
 .own button { flex: none; margin: 0 }
 
 /* All that's outdoors: a line of advice, and then the scene. */
@@ -112,6 +112,7 @@ h1, .orders [role="tab"] { font-family: var(--font-heading); white-space: nowrap
 .help ul { display: grid; gap: 0.4rem; margin: 1rem 0; padding: 0; list-style: none }
 .help b { color: var(--leaf) }
 .help .shortcuts { font-size: 0.85rem }
+.help .shortcuts > * { padding-block: 0.25rem }
 
 .orders small { color: var(--leaf); font-size: inherit }
 .large { height: 2.75rem; padding-inline: 1.4rem; font-size: 1rem }
@@ -149,6 +150,11 @@ main.several { --bars: 16rem }
   main > header { row-gap: 0; padding-bottom: 0.2rem }
   h1 { flex: 1 }
   .orders { order: 1; flex-basis: 100% }
+}
+
+/* The lengths keep room for two rows, so that the stone stays still as they change. */
+@media (width < 64rem) {
+  .several .readings:not(.carved) dd:last-child { min-height: 2lh }
 }
 
 @media (width < 44rem) {

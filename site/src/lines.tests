@@ -121,7 +121,7 @@ test "a memorial of three lines has one typical area, one flag and one score" {
     == ["“GA” in line 1 is too wide", "70.5 cm², where 43.9 cm² is typical"]
   expect reading(tab, "fit")
     == ["158 mm too long in line 1", "1081, 530 and 940 mm, on a face of 923"]
-  expect tab.has_text(css(".advice"), "Lines 1 and 3 are too long for the stone.")
+  expect tab.has_text(css(".advice"), "Lines 1 and 3 are too long.")
   expect is_flag_after(tab, 0, 3) and tab.texts(css(".gauge.worst")) == ["+61%"]
   expect tab.is_disabled("Carve it")
 }
@@ -237,4 +237,17 @@ test "the Fit reading names a line that's over a margin, though a longer one fit
   expect tab.has_text(css(".advice"), "Line 2 is short enough now.")
   tab.click("Center")
   expect reading(tab, "fit")[0] == "It fits" and tab.is_enabled("Carve it")
+}
+
+test "in any window, the stone stays still while the readings and the advice change" {
+  set_time_limit(120s)
+  tab = open_tab(memorial)
+  tab.resize(each(390, 704, 820, 1024, 1280), 1100)
+  top = tab.bounding_box(css(".board")).y
+  for (line, distance) in [(2, 60), (0, 120)] {
+    drag_letter(tab, 0, distance, line: line)
+    expect tab.bounding_box(css(".board")).y == top
+  }
+
+  expect reading(tab, "fit")[1] == "961, 530 and 880 mm, on a face of 923"
 }

@@ -37,14 +37,14 @@ pub view Help() {
           <b>"Join. "</b>
           "Where two uprights face each other, the button under them makes them one stroke."
         </li>
+        <li>
+          <b>"Lines. "</b>
+          "In your own phrase, a slash (/) starts a new line. Up to {most_lines} are judged as one stone."
+        </li>
       </ul>
       <p>
         "The typical gap is the median, and the flag marks the one that's furthest from it. "
         "Evenness is 100, less two for each percent by which the average gap misses."
-      </p>
-      <p>
-        "In a phrase of your own, a slash (/) starts a new line, and a stone takes up to {most_lines}. "
-        "The gaps of all its lines are judged together."
       </p>
       <shortcuts.Sheet commands={keys.all}/>
       <footer>
