@@ -16,6 +16,7 @@ pub fn next_step(job: Commission, lines: [Inscription], survey: Survey) -> Text 
     tuck = "shrink one with a double-click and tuck it into a hollow"
     may_join = too_long.any(n => has_a_join_left(lines[n].letters))
     ways = if may_join { "{tuck}, or join two uprights" } else { "or {tuck}" }
+
     // It's kept short, so that it takes no more rows with several lines than with one.
     fault = if lines.size == 1 { "too long for the stone" } else { "too long" }
     return "{subject(too_long, lines.size)} {fault}. Drag the letters closer, {ways}."
