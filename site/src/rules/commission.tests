@@ -5,7 +5,7 @@ import ../lettering/shape { Span, all_marks }
 pub fn commission_for(typed: Str) -> Commission { Commission.of(Phrase.read(typed)) }
 
 // A small letter is in lower case, and a plus sign is a join.
-fn sketch(line: Inscription) -> Text {
+pub fn sketch(line: Inscription) -> Text {
   marks = line.letters.map(letter => {
     mark = "{letter.shape.mark}"
     (if letter.is_joined { "+" } else { "" })

@@ -191,7 +191,7 @@ fn part(edit letters: [Letter], index: Int) -> Run {
 }
 
 // Closes or opens one gap by moving both halves of the line, so the other gaps stay as they were.
-fn set_offset(edit letters: [Letter], index: Int, offset: Int) {
+pub fn set_offset(edit letters: [Letter], index: Int, offset: Int) {
   proved require 0 < index < letters.size
   claim every i, was in old letters { is_alike(was, letters[i]) }
   claim letters[index].x - letters[index - 1].x == offset
@@ -228,7 +228,7 @@ fn room_needed(letters: [Letter], index: Int, form: Form) -> Int {
 }
 
 // Only an I has a tall form.
-fn ready_to_join(letter: Letter) -> Letter {
+pub fn ready_to_join(letter: Letter) -> Letter {
   claim if letter.shape.mark == 'I' {
     result.shape.mark == 'I'
       and result.shape.form == :tall
@@ -241,6 +241,6 @@ fn ready_to_join(letter: Letter) -> Letter {
   letter.in_form(:tall) else letter
 }
 
-fn at_full_size(letter: Letter) -> Letter { letter.in_form(:full) else letter }
+pub fn at_full_size(letter: Letter) -> Letter { letter.in_form(:full) else letter }
 fn has_one_stem(letter: Letter) -> Bool { letter.shape.left_upright == letter.shape.right_upright }
 fn is_small_at(letters: [Letter], index: Int) -> Bool { letters.get(index)?.is_small() else false }

@@ -49,6 +49,14 @@ pub fn confine(edit letters: [Letter], stops: Span) {
   push_right(edit letters, 0, stop: stops.left)
 }
 
+// Opens the gap before a letter, if there is one, until its two sides are clear of each other. No
+// other gap changes.
+pub fn open_gap(edit letters: [Letter], index: Int) {
+  if not is_break(letters, index) { return }
+  distance = need_on_left(letters, Run { first: index, end: letters.size }, none)
+  shift(edit letters[index..], distance)
+}
+
 // Moves each group from `start` on until it's clear of the stop, and of every letter before it.
 fn push_right(edit letters: [Letter], start: Int, stop: Int? = none) {
   proved require is_break(letters, start)
