@@ -35,7 +35,8 @@ fn readable_entries<T: Json + Owned>(object: json.Node) -> Map<Text, T> {
   entries
 }
 
-data Draft { places: List<Place>, moved_at: Moment }
+// A correction was carried over from another phrase, and hasn't been moved since.
+data Draft { places: List<Place>, moved_at: Moment, is_correction: Bool = false }
 
 // What one tab knows: the ledger as it last read it, and its own work that isn't in there yet.
 pub type Keeping {
@@ -43,6 +44,8 @@ pub type Keeping {
   unsaved_drafts: Map<Text, Draft> = Map(),
   unsaved_scores: Map<Text, Percent> = Map(),
 }
+  // A correction is never waiting to be saved over a draft.
+  claim every title, own in @unsaved_drafts { not (own.is_correction and @saved.drafts.has(title)) }
 
 pub fn Keeping.new(take saved: Ledger) -> Keeping {
   claim every title: Text { result.draft(title) == saved.drafts.get(title) }
@@ -62,10 +65,32 @@ pub fn Keeping.best_score(self, title: Str) -> Percent? {
 
 pub fn Keeping.keep_draft(edit self, title: Str, places: List<Place>, now: Moment) {
   claim @draft(title) == places and @unsaved_drafts.get(title)?.moved_at == now
+  claim @unsaved_drafts.get(title)?.is_correction == false
   claim every other: Text { other == title or @draft(other) == old @draft(other) }
   claim every stone: Text { @best_score(stone) == old @best_score(stone) }
 
   @unsaved_drafts[title] = Draft { places, moved_at: now }
+}
+
+// Returns false if the stone has a draft already.
+pub fn Keeping.keep_correction(edit self, title: Str, places: List<Place>, now: Moment) -> Bool {
+  claim result == (old @draft(title) is none)
+  claim if result {
+    @unsaved_drafts.get(title) == Draft { places, moved_at: now, is_correction: true }
+  } else {
+    identical(self, old self)
+  }
+
+  // No stone's work is lost, whichever it is.
+  claim every stone: Text {
+    (result and stone == title) or @draft(stone) == old @draft(stone)
+  }
+
+  claim every stone: Text { @best_score(stone) == old @best_score(stone) }
+
+  if @draft(title) is not none { return false }
+  @unsaved_drafts[title] = Draft { places, moved_at: now, is_correction: true }
+  true
 }
 
 pub fn Keeping.keep_score(edit self, title: Str, score: Percent) {
@@ -79,11 +104,12 @@ pub fn Keeping.keep_score(edit self, title: Str, score: Percent) {
   @unsaved_scores[title] = max(score, @unsaved_scores.get(title) else 0)
 }
 
-// Takes up what other tabs have saved. Where both changed a stone, the later move wins.
+// Takes up what other tabs have saved. Where both changed a stone, the later move wins, and
+// any draft wins over a correction.
 pub fn Keeping.catch_up(edit self, take newest: Ledger) {
   claim every title: Text {
     if (old @unsaved_drafts).get(title) is some(own)
-        and not is_overtaken(title, own.moved_at, old @saved, newest) {
+        and not is_overtaken(title, own, old @saved, newest) {
       @draft(title) == own.places
     } else {
       @draft(title) == newest.drafts.get(title)
@@ -103,7 +129,8 @@ pub fn Keeping.catch_up(edit self, take newest: Ledger) {
     if newest.drafts.get(title) is some(theirs)
         and newest.moved_at.get(title) is some(time)
         and (old @saved).moved_at.get(title) != time {
-      @draft(title) == if time < own.moved_at { own.places } else { theirs }
+      @draft(title)
+        == if time < own.moved_at and not own.is_correction { own.places } else { theirs }
     }
   }
 
@@ -111,15 +138,15 @@ pub fn Keeping.catch_up(edit self, take newest: Ledger) {
   claim every title, score in old @unsaved_scores { (@best_score(title) else -1) >= score }
 
   known = replace(edit @saved, newest)
-  @unsaved_drafts.retain((title, own) => not is_overtaken(title, own.moved_at, known, @saved))
+  @unsaved_drafts.retain((title, own) => not is_overtaken(title, own, known, @saved))
 }
 
-// Whether a draft has been saved since `known` was read, and isn't from before `moved_at`.
-fn is_overtaken(title: Str, moved_at: Moment, known: Ledger, newest: Ledger) -> Bool {
+// Whether a draft has been saved since `known` was read, and takes the place of this tab's own.
+fn is_overtaken(title: Str, own: Draft, known: Ledger, newest: Ledger) -> Bool {
   theirs = newest.drafts.get(title) else return false
   time = newest.moved_at.get(title)
   is_new = known.drafts.get(title) != theirs or known.moved_at.get(title) != time
-  is_new and (time else moved_at) >= moved_at
+  is_new and (own.is_correction or (time else own.moved_at) >= own.moved_at)
 }
 
 // What to save.
@@ -128,10 +155,10 @@ pub fn Keeping.whole(self) -> Ledger {
   claim every title: Text { result.best_scores.get(title) == @best_score(title) }
   claim every title, own in @unsaved_drafts { result.moved_at.get(title) == own.moved_at }
 
-  // Nothing that's saved is lost, but for a draft that this tab has changed, or a score it has
-  // beaten.
+  // Nothing that's saved is lost, but for a draft that this tab has changed by a move, or a score
+  // it has beaten.
   claim every title, places in @saved.drafts {
-    @unsaved_drafts.has(title) or result.drafts.get(title) == places
+    @unsaved_drafts.get(title)?.is_correction == false or result.drafts.get(title) == places
   }
 
   claim every title, score in @saved.best_scores {

@@ -50,3 +50,21 @@ test "an unsaved move gives way to one that's saved since, unless that was made 
 test "a time that can't be read doesn't cost its draft" {
   expect Ledger.read(`{"drafts":{"ON":[]},"moved_at":{"ON":"soon"}}`).drafts.keys() == ["ON"]
 }
+
+test "a correction is kept only for a stone that has no draft, saved or not" {
+  (fresh, now) = (Keeping(Ledger {}), Moment.from_seconds(5))
+  var moved = copy fresh
+  moved.keep_draft("ON", at(1), now)
+  var tab = each(moved, Keeping(moved.whole()))
+  expect not tab.keep_correction("ON", at(2), now) and tab.keep_correction("IN", at(3), now)
+  expect tab.whole().drafts.get("ON") == at(1) and tab.whole().drafts.get("IN") == at(3)
+}
+
+test "an unsaved correction gives way even to an earlier move, unless it has been moved itself" {
+  var tab = Keeping(Ledger {})
+  expect tab.keep_correction("ON", at(2), Moment.from_seconds(5))
+  is_moved = each(false, true)
+  if is_moved { tab.keep_draft("ON", at(3), Moment.from_seconds(6)) }
+  tab.catch_up(after_move(Ledger {}, 1, 4))
+  expect tab.whole().drafts.get("ON") == if is_moved { at(3) } else { at(1) }
+}
