@@ -33,6 +33,14 @@ pub fn keep_draft(job: Commission, lines: [Inscription]) {
   save()
 }
 
+// Saves nothing, and returns false, if this tab or another has a draft of that stone in the ledger.
+pub fn keep_correction(job: Commission, lines: [Inscription]) -> Bool {
+  catch_up()
+  if not @kept.keep_correction(job.title, trace_of(lines), Clock.now()) { return false }
+  save()
+  true
+}
+
 pub fn best_score(title: Str) -> Percent? { @kept.best_score(title) }
 
 pub fn keep_score(job: Commission, score: Percent) {

@@ -1,4 +1,5 @@
 // How the page speaks of letters, gaps and lengths. One unit of the drawing is a millimeter.
+import ./rules/correction { Correction }
 import ./rules/inscription { Inscription }
 import ./rules/letter { Letter, length }
 import ./rules/moss { Gap, Survey }
@@ -51,6 +52,11 @@ pub fn pair_name(letters: [Letter], index: Int) -> Text {
 
 pub fn gap_name(gap: Gap, lines: [Inscription]) -> Text {
   pair_name(lines[gap.line].letters, gap.index) + in_line(gap.line, lines.size)
+}
+
+pub fn correction_text(made: Correction) -> Text {
+  place = in_line(made.at.line, made.lines.size)
+  "Corrected: {name_of(made.was)} became {name_of(made.now)}{place}, and your setting was kept."
 }
 
 pub fn area_text(square_mm: F64) -> Text { "{(square_mm / 100.0).to_fixed(1)} cm²" }

@@ -7,19 +7,21 @@ import ./ledger
 import ./lettering/shape { Form }
 import ./rules/bench { Bench }
 import ./rules/commission { Commission, order_book }
+import ./rules/correction { Correction }
 import ./rules/inscription { Inscription }
 import ./rules/letter { Letter }
 import ./rules/moss { Survey }
 import ./rules/moves { Move, best_tuck }
 import ./rules/phrase { Phrase }
 import ./rules/setting { Position, after_move, centered }
-import ./wording { about_line }
+import ./wording { about_line, correction_text }
 
 // A drag always starts over from how the lines were, so letters that were pushed can spring back.
 data Drag { pointer: Int, at: Position, before: List<Inscription> }
 
-var bench =
-  bench_for(Phrase.read(order_book[0]) catch _ { panic("the first order can't be carved") })
+var bench = bench_for(Commission.of(
+  Phrase.read(order_book[0]) catch _ { panic("the first order can't be carved") }
+))
 
 pub var own_title = ledger.last_own_title()
 pub var selected: Position? = none
@@ -75,37 +77,50 @@ task expire_notice {
   @notice = none
 }
 
-// Puts a phrase on the bench, or says why it can't and returns false.
-pub fn open(typed: Str) -> Bool {
+// Puts a phrase on the bench, or says why it can't and returns false. Only one from the field
+// may be a correction.
+pub fn open(typed: Str, may_correct: Bool = false) -> Bool {
   drop()
   phrase = Phrase.read(typed) catch problem {
     @notice = problem.reason()
     return false
   }
 
-  if phrase.text() != @job.title { put_on_bench(phrase) }
+  var news = List<Text>()
+  if phrase.text() != @job.title {
+    next = Commission.of(phrase)
+    if may_correct and save_correction(next) is some(made) { news.push(correction_text(made)) }
+    put_on_bench(next)
+  }
+
   if not order_book.has(@job.title) { @own_title = @job.title }
   @bench.uncarve()
-  @notice = phrase.apology()
+  if phrase.apology() is some(apology) { news.push(apology) }
+  @notice = if news.is_empty() { none } else { news.join(" ") }
   router.replace("?phrase={@job.title}")
   true
 }
 
 // The same for a phrase that's typed or linked, which the next page to open offers as YOURS.
-pub fn open_typed(typed: Str) -> Bool {
-  if not open(typed) { return false }
+pub fn open_typed(typed: Str, may_correct: Bool = false) -> Bool {
+  if not open(typed, may_correct: may_correct) { return false }
   if @own_title == @job.title { ledger.keep_own_title(@job.title) }
   true
 }
 
-fn put_on_bench(phrase: Phrase) {
-  (@selected, @last_nudged) = (none, none)
-  @history.clear()
-  @bench = bench_for(phrase)
+// A correction becomes the new stone's draft, which then opens like any other.
+fn save_correction(next: Commission) -> Correction? {
+  made = try Correction.of(@bench, next)
+  if ledger.keep_correction(next, made.lines) { made } else { none }
 }
 
-fn bench_for(phrase: Phrase) -> Bench {
-  next = Commission.of(phrase)
+fn put_on_bench(next: Commission) {
+  (@selected, @last_nudged) = (none, none)
+  @history.clear()
+  @bench = bench_for(next)
+}
+
+fn bench_for(next: Commission) -> Bench {
   Bench(next, ledger.draft_for(next) else next.first_draft)
 }
 

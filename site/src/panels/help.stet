@@ -41,6 +41,10 @@ pub view Help() {
           <b>"Lines. "</b>
           "In your own phrase, a slash (/) starts a new line. Up to {most_lines} are judged as one stone."
         </li>
+        <li>
+          <b>"Correct. "</b>
+          "Type the phrase again with one letter changed. A correction keeps your setting."
+        </li>
       </ul>
       <p>
         "The typical gap is the median, and the flag marks the one that's furthest from it. "

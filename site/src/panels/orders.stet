@@ -25,7 +25,7 @@ pub view Orders() {
 pub view OwnPhrase() {
   var typed = ""
 
-  <form class="own" on.submit={if workshop.open_typed(@typed) { @typed = "" }}>
+  <form class="own" on.submit={if workshop.open_typed(@typed, may_correct: true) { @typed = "" }}>
     <input
       aria-label="Your own phrase"
       placeholder="Your words / next line"

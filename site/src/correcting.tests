@@ -1,0 +1,144 @@
+// Typing a phrase again with one letter changed.
+import test_tabs { BrowserTab, css, open_tab, role }
+import ./century { open_set_out }
+import ./helpers { letter, middles, reading }
+import ./lines { spelled_lines }
+import ./panels/orders { set_out }
+import ./rules/commission { commission_for }
+
+with test_tabs
+
+fn notice(tab: BrowserTab) -> Text { tab.texts(css(".notice")).join("") }
+
+// Where each letter is, and what it's called, which tells its size and height.
+fn setting_in(tab: BrowserTab) -> List<List<(Int, Text)>> {
+  List.filled_by(tab.count(css(".letters")), line => {
+    xs = middles(tab, line: line)
+    List.filled_by(xs.size, i => (xs[i], tab.name_of(letter(i, line: line))))
+  })
+}
+
+fn is_first_draft(tab: BrowserTab, typed: Str) -> Bool {
+  first_draft = commission_for(typed).first_draft
+  setting_in(tab).map(line => line.map(((x, _)) => x))
+      == first_draft.map(line => line.letters.map(it => it.x))
+    and tab.count(css(".joined")) == 0
+}
+
+// CORNELIA, with its O small and its N and E joined.
+fn open_worked() -> BrowserTab {
+  tab = open_tab("/")
+  tab.press_in(letter(1), "s")
+  tab.press_in(letter(3), "j")
+  tab
+}
+
+test "a memorial keeps its setting when its year is corrected" {
+  set_time_limit(120s)
+  tab = open_tab("/?phrase=Margaret Hill / 1931-2019 / Rest in peace")
+  tab.press_in(letter(3), "s")
+  tab.press_in(letter(9), "j")
+  expect reading(tab, "fit")[1] == "1041, 530 and 940 mm, on a face of 923"
+
+  set_out(tab, "Margaret Hill / 1931-2018 / Rest in peace")
+  expect spelled_lines(tab)[1] == "1931hyphen2018"
+  expect tab.name_of(letter(3)).contains("G, small") and tab.is_visible("Part H and I in line 1")
+  expect reading(tab, "fit")[1] == "1041, 529 and 940 mm, on a face of 923"
+  expect reading(tab, "evenness")[0] == "54 of 100"
+  expect notice(tab) == "Corrected: 9 became 8 in line 2, and your setting was kept."
+  expect tab.is_disabled("Undo") and tab.is_disabled("Redo") and tab.value("Your own phrase") == ""
+
+  corrected = setting_in(tab)
+  tab.reload()
+  expect setting_in(tab) == corrected and tab.is_visible("Part H and I in line 1")
+  tab.click("Start over")
+  expect reading(tab, "fit")[1] == "1081, 543 and 940 mm, on a face of 923"
+}
+
+fn own_tab(tab: BrowserTab) -> Text { tab.texts(role(:tab))[5] }
+
+test "a carved stone is corrected uncarved, and the old one keeps its setting and its score" {
+  set_time_limit(120s)
+  tab = open_set_out("MARGARET HILL / 1931-2019 / REST IN PEACE")
+  masters = setting_in(tab)
+  tab.click("Carve it")
+  expect own_tab(tab) == "YOURS 95"
+
+  set_out(tab, "Margaret Hill / 1931-2018 / Rest in peace")
+  expect tab.is_enabled("Carve it") and own_tab(tab) == "YOURS"
+  expect reading(tab, "fit") == ["It fits", "913, 543 and 864 mm, on a face of 923"]
+  expect reading(tab, "evenness")[0] == "93 of 100"
+
+  set_out(tab, "Margaret Hill / 1937-2018 / Rest in peace")
+  expect notice(tab).contains("1 became 7 in line 2") and reading(tab, "fit")[0] == "It fits"
+
+  set_out(tab, "Margaret Hill / 1931-2019 / Rest in peace")
+  expect setting_in(tab) == masters and own_tab(tab) == "YOURS 95"
+}
+
+test "a corrected letter is small like the old one, and the address and YOURS follow" {
+  tab = open_worked()
+  expect tab.name_of(letter(1)) == "Letter 2, O, small and middle"
+  set_out(tab, "Carnelia 石")
+  expect tab.name_of(letter(1)) == "Letter 2, A, small and middle"
+  expect tab.is_visible("Part N and E") and reading(tab, "fit")[1] == "634 mm, on a face of 546"
+  expect reading(tab, "evenness")[0] == "48 of 100"
+  expect reading(tab, "worst")[0] == "“CA” is too wide"
+  expect reading(tab, "worst")[1].starts_with("94.4 cm²")
+  expect notice(tab)
+    == "Corrected: O became A, and your setting was kept. The carver has no design for 石 and has left that out."
+  expect tab.address() == "/?phrase=CARNELIA"
+
+  other = open_tab("/")
+  other.click(role(:tab, "YOURS"))
+  expect setting_in(other) == setting_in(tab) and other.is_visible("Part N and E")
+}
+
+test "a phrase that has a draft of its own opens with that" {
+  tab = open_worked()
+  cornelia = setting_in(tab)
+  set_out(tab, "Carnelia 石")
+  tab.click("Part N and E")
+  set_out(tab, "Cornelia")
+  expect setting_in(tab) == cornelia and tab.is_visible("Part N and E") and notice(tab) == ""
+  set_out(tab, "Carnelia")
+  expect tab.is_visible("Join N and E") and notice(tab) == ""
+}
+
+test "a letter added or dropped, two changed or another break is no correction" {
+  (tab, typed) = (open_worked(), each("Cornelian", "Cornela", "Carnelio", "Cor / nelia"))
+  set_out(tab, typed)
+  expect is_first_draft(tab, typed) and notice(tab) == ""
+}
+
+test "nor is a link, and the same phrase stays as it stands" {
+  tab = open_worked()
+  worked = setting_in(tab)
+  set_out(tab, "Cornélia")
+  expect setting_in(tab) == worked and tab.is_enabled("Undo") and notice(tab) == ""
+  tab.visit("/?phrase=CARNELIA")
+  expect is_first_draft(tab, "Carnelia") and notice(tab) == ""
+  expect reading(tab, "fit")[1] == "673 mm, on a face of 546"
+}
+
+test "nor is a stone that's chosen from the row at the top" {
+  tab = open_tab("/?phrase=Carnelia")
+  tab.press_in(letter(1), "s")
+  tab.click(role(:tab, "CORNELIA"))
+  expect is_first_draft(tab, "Cornelia") and notice(tab) == ""
+}
+
+test "a stone that's back at its first draft has no setting to keep" {
+  tab = open_tab("/")
+  tab.press_in(letter(2), "left")
+  tab.click("Undo")
+  set_out(tab, "Carnelia")
+  expect is_first_draft(tab, "Carnelia") and notice(tab) == ""
+  expect reading(tab, "evenness")[0] == "59 of 100"
+}
+
+test "the help mentions corrections" {
+  tab = open_tab("/")
+  tab.click("How to play")
+  expect tab.has_text(css("dialog"), "A correction keeps your setting.")
+}
