@@ -1,10 +1,11 @@
 // Typing a phrase again with one letter changed.
-import test_tabs { BrowserTab, css, open_tab, role }
+import test_tabs { BrowserTab, css, open_tab, role, wait }
 import ./century { open_set_out }
-import ./helpers { letter, middles, reading }
+import ./helpers { is_warning, letter, middles, reading }
 import ./lines { spelled_lines }
 import ./panels/orders { set_out }
 import ./rules/commission { commission_for }
+import ./rules/keeping { Ledger }
 
 with test_tabs
 
@@ -135,6 +136,92 @@ test "a stone that's back at its first draft has no setting to keep" {
   set_out(tab, "Carnelia")
   expect is_first_draft(tab, "Carnelia") and notice(tab) == ""
   expect reading(tab, "evenness")[0] == "59 of 100"
+}
+
+test "a word point can be corrected, and so can a commission's name be the correction" {
+  tab = open_tab("/?phrase=Festina-Lente")
+  tab.press_in(letter(4), "j")
+  set_out(tab, "Festina Lente")
+  expect notice(tab) == "Corrected: the hyphen became the point, and your setting was kept."
+  expect tab.texts(css("[aria-selected=true]")) == ["FESTINA LENTE"]
+  expect tab.is_visible("Part I and N")
+}
+
+test "a line that has to be pushed into sight comes back as it was" {
+  tab = open_tab("/?phrase=William")
+  tab.press_in(letter(3), "left")
+  set_out(tab, "Jilliam")
+  corrected = setting_in(tab)
+  expect notice(tab).contains("W became J") and not is_first_draft(tab, "Jilliam")
+  tab.reload()
+  expect setting_in(tab) == corrected
+}
+
+fn saved_in(tab: BrowserTab) -> Ledger { Ledger.read(tab.stored(:local, "ledger") else "") }
+
+test "a correction adds its own draft to what's saved, and changes nothing else" {
+  tab = open_set_out("CORNELIA")
+  tab.click("Carve it")
+  before = saved_in(tab)
+  set_out(tab, "Carnelia")
+  var after = saved_in(tab)
+  expect after.drafts.swap_remove("CARNELIA") is not none
+  expect after.drafts == before.drafts and after.best_scores == before.best_scores
+}
+
+test "a draft that another tab saved isn't replaced, even if it's the first draft again" {
+  (tab, other) = (open_worked(), open_tab("/?phrase=Carnelia"))
+  other.press_in(letter(0), "left")
+  other.click("Undo")
+  set_out(tab, "Carnelia")
+  expect is_first_draft(tab, "Carnelia") and is_first_draft(other, "Carnelia") and notice(tab) == ""
+}
+
+test "nor is one that's set aside" {
+  tab = open_worked()
+  saved = (tab.stored(:local, "ledger") else "").replace(`"drafts":{`, `"drafts":{"CARNELIA":[],`)
+  tab.store(:local, "ledger", saved)
+  set_out(tab, "Carnelia")
+  expect is_first_draft(tab, "Carnelia") and notice(tab) == ""
+  expect tab.stored(:local, "ledger") == saved
+}
+
+test "another tab that has the new stone open takes up the correction" {
+  (tab, other) = (open_worked(), open_tab("/?phrase=Carnelia"))
+  set_out(tab, "Carnelia")
+  expect setting_in(other) == setting_in(tab) and other.is_visible("Part N and E")
+  expect notice(tab).starts_with("Corrected")
+}
+
+test "a correction that couldn't be saved stays on the bench, and goes with the next move" {
+  tab = open_worked()
+  tab.set_storage_full(true)
+  set_out(tab, "Carnelia")
+  corrected = setting_in(tab)
+  expect is_warning(tab) and tab.is_visible("Part N and E")
+  tab.set_storage_full(false)
+  tab.click(role(:tab, "VALENTINA"))
+  tab.press_in(letter(0), "left")
+  tab.visit("/?phrase=Carnelia")
+  expect setting_in(tab) == corrected
+}
+
+test "but it isn't saved over a draft that another tab saves first, however old that is" {
+  (tab, other) = (open_worked(), open_tab("/?phrase=Carnelia"))
+  other.set_storage_full(true)
+  other.press_in(letter(5), "s")
+  theirs = setting_in(other)
+  wait(1s)
+  set_out(tab, "Carnelia")
+  expect notice(tab).starts_with("Corrected") and is_warning(tab)
+  tab.set_storage_full(false)
+  for saver in [other, tab] {
+    saver.click(role(:tab, "VALENTINA"))
+    saver.press_in(letter(0), "left")
+  }
+
+  tab.visit("/?phrase=Carnelia")
+  expect setting_in(tab) == theirs
 }
 
 test "the help mentions corrections" {
