@@ -19,9 +19,9 @@ import ./wording { about_line, correction_text }
 // A drag always starts over from how the lines were, so letters that were pushed can spring back.
 data Drag { pointer: Int, at: Position, before: List<Inscription> }
 
-var bench = bench_for(Commission.of(
-  Phrase.read(order_book[0]) catch _ { panic("the first order can't be carved") }
-))
+var bench = bench_for(Commission.of(Phrase.read(order_book[0]) catch _ {
+  panic("the first order can't be carved")
+}))
 
 pub var own_title = ledger.last_own_title()
 pub var selected: Position? = none

@@ -2,7 +2,7 @@
 // still checks whatever comes of it.
 import ./letter { Letter }
 import ./pushing_specs {
-  are_clear, are_one, has_made_way, is_alike, is_confined, is_shifted, is_slid,
+  are_clear, are_one, has_made_way, is_alike, is_confined, is_shifted, is_slid, is_spaced, step_to,
 }
 import ./wall { has_room, least_offset }
 import ../lettering/shape { Span }
@@ -52,6 +52,14 @@ pub fn confine(edit letters: [Letter], stops: Span) {
 // Opens the gap before a letter, if there is one, until its two sides are clear of each other. No
 // other gap changes.
 pub fn open_gap(edit letters: [Letter], index: Int) {
+  claim is_slid(old letters, letters)
+  claim every j in 1..letters.size {
+    opened = step_to(letters, j) - step_to(old letters, j)
+    if j == index { opened >= 0 } else { opened == 0 }
+  }
+
+  claim if is_spaced(old letters) { identical(letters, old letters) }
+
   if not is_break(letters, index) { return }
   distance = need_on_left(letters, Run { first: index, end: letters.size }, none)
   shift(edit letters[index..], distance)

@@ -13,6 +13,13 @@ pub spec fn is_alike(a: Letter, b: Letter) -> Bool {
   identical(a.shape, b.shape) and a.is_joined == b.is_joined
 }
 
+// How far a letter's middle is past the one before it.
+pub spec fn step_to(letters: [Letter], i: Int) -> Int {
+  require 0 < i < letters.size
+
+  letters[i].x - letters[i - 1].x
+}
+
 pub spec fn is_shifted(before: [Letter], after: [Letter], run: Run, distance: Int) -> Bool {
   after.size == before.size and every i, was in before {
     is_alike(was, after[i])

@@ -1,58 +1,142 @@
 // Puts another letter in one's place, and keeps the rest of the line as nearly as the rules allow.
-import ./inscription { Inscription, is_joined_at, joined_offset, shares_a_stem }
+import ./inscription { Inscription, is_joined_at, joined_offset, keeps_the_rules, shares_a_stem }
 import ./letter { Letter }
 import ./moves { at_full_size, ready_to_join, set_offset }
 import ./pushing { open_gap }
+import ./pushing_specs { is_alike, is_spaced, step_to }
+import ../lettering/shape { Shape }
 
 pub fn respelled(line: Inscription, index: Int, mark: Char) -> Inscription {
   require 0 <= index < line.letters.size
+  claim is_respelled(line.letters, index, mark, result.letters)
 
-  was = line.letters[index]
-  full = Letter.of(mark, was.x) else panic("there's no design for {mark}")
-  letter = full.in_form(was.shape.form) else full
+  // No two letters come closer, but for the new one and one that it's joined to.
+  claim has_no_narrower_gap(line.letters, index, result.letters)
 
-  // It keeps both of the old letter's joins if it can, or else the first, the second or neither.
-  (before, after) = (was.is_joined, is_joined_at(line.letters, index + 1))
-  with_joins(line.letters, index, letter, before, after)
-    else with_joins(line.letters, index, letter, before, false)
-    else with_joins(line.letters, index, letter, false, after)
-    else with_joins(line.letters, index, letter, false, false)
-    else panic("a letter with no joins broke a rule")
-}
-
-// This is none if the rules don't allow those joins.
-fn with_joins(
-  line: [Letter],
-  index: Int,
-  letter: Letter,
-  joins_before: Bool,
-  joins_after: Bool,
-) -> Inscription? {
-  var letters = line.list()
-  letters[index] = Letter { ..letter, is_joined: joins_before }
-  if index + 1 < letters.size { letters[index + 1].is_joined = joins_after }
-  resize_for_joins(edit letters)
-  for at in [index, index + 1] {
-    if is_joined_at(letters, at) {
-      set_offset(edit letters, at, try joined_offset(letters[at - 1], letters[at]))
+  // If the new letter can simply stand in the old one's place, that's all that happens.
+  claim every swapped: Inscription {
+    if is_swap(line.letters, index, mark, swapped.letters) {
+      identical(result.letters, swapped.letters)
     }
   }
 
-  // The gaps beside the new letter give way first. The one beyond an I that it was joined to may
-  // have to as well, since a serif can reach past the I's stem.
-  open_gap(edit letters, index)
-  open_gap(edit letters, index + 1)
-  for at in 1..letters.size { open_gap(edit letters, at) }
+  // It keeps both of the old letter's joins if it can, or else the first, the second or neither.
+  with_joins(line.letters, index, mark, true, true)
+    else with_joins(line.letters, index, mark, true, false)
+    else with_joins(line.letters, index, mark, false, true)
+    else with_joins(line.letters, index, mark, false, false)
+    else panic("a letter with no joins broke a rule")
+}
+
+// This is none if the rules don't let the new letter keep those joins.
+fn with_joins(
+  line: [Letter],
+  index: Int,
+  mark: Char,
+  keeps_first: Bool,
+  keeps_second: Bool,
+) -> Inscription? {
+  proved require 0 <= index < line.size
+  claim if result is some(made) {
+    is_respelled(line, index, mark, made.letters) and has_no_narrower_gap(line, index, made.letters)
+  }
+
+  claim every swapped: Inscription {
+    if keeps_first and keeps_second and is_swap(line, index, mark, swapped.letters) {
+      result is some(made) and identical(made.letters, swapped.letters)
+    }
+  }
+
+  var letters = line.list()
+  was = line[index]
+  letter = Letter.of(mark, was.x, was.shape.form)
+    else Letter.of(mark, was.x)
+    else panic("there's no design for {mark}")
+  letters[index] = Letter { ..letter, is_joined: was.is_joined and keeps_first }
+  if index + 1 < letters.size and not keeps_second { letters[index + 1].is_joined = false }
+
+  resize_for_joins(edit letters)
+  close_join(edit letters, index)
+  close_join(edit letters, index + 1)
+  open_gaps(edit letters, index)
   Inscription.of(letters)
 }
 
 // An I is tall for as long as it's joined.
 fn resize_for_joins(edit letters: [Letter]) {
+  claim every i, was in old letters { is_resized(was, letters[i]) }
+  claim if keeps_the_rules(old letters) { identical(letters, old letters) }
+
   for i in 0..letters.size {
-    if shares_a_stem(letters, i) {
-      letters[i] = ready_to_join(letters[i])
-    } else if letters[i].shape.form == :tall {
-      letters[i] = at_full_size(letters[i])
+    form = letters[i].shape.form
+    is_joined = shares_a_stem(letters, i)
+    if form == :full and is_joined { letters[i] = ready_to_join(letters[i]) }
+    if form == :tall and not is_joined { letters[i] = at_full_size(letters[i]) }
+  }
+}
+
+// Brings a join's two uprights together, if there's a join before this letter and it has both.
+fn close_join(edit letters: [Letter], index: Int) {
+  proved require index >= 0
+  claim every i, was in old letters { is_alike(was, letters[i]) }
+  claim every i in 1..letters.size {
+    (i == index and letters[i].is_joined) or step_to(letters, i) == step_to(old letters, i)
+  }
+
+  claim if keeps_the_rules(old letters) { identical(letters, old letters) }
+
+  if index == 0 or not is_joined_at(letters, index) { return }
+  set_offset(edit letters, index, joined_offset(letters[index - 1], letters[index]) else return)
+}
+
+// The gaps beside the new letter give way first. The one beyond an I that the old letter was joined
+// to may have to as well, since a serif can reach past the I's stem.
+fn open_gaps(edit letters: [Letter], index: Int) {
+  claim every i, was in old letters { is_alike(was, letters[i]) }
+  claim every i in 1..letters.size { step_to(letters, i) >= step_to(old letters, i) }
+  claim if is_spaced(old letters) { identical(letters, old letters) }
+
+  open_gap(edit letters, index)
+  open_gap(edit letters, index + 1)
+  for at in 1..letters.size { open_gap(edit letters, at) }
+}
+
+// The letter at `index` is now `mark`. Each small letter has its height, unless it's become
+// punctuation, and no other is small. No join is new, and only the new letter's can have gone.
+pub spec fn is_respelled(before: [Letter], index: Int, mark: Char, after: [Letter]) -> Bool {
+  after.size == before.size and every i, was in before {
+    now = after[i]
+    now.shape.mark == (if i == index { mark } else { was.shape.mark })
+      and (if was.shape.form.is_small and now.shape.mark is 'A'..='Z' | '0'..='9' {
+        now.shape.form == was.shape.form
+      } else {
+        not now.shape.form.is_small
+      })
+      and (now.is_joined == was.is_joined or (was.is_joined and index <= i <= index + 1))
+  }
+}
+
+spec fn has_no_narrower_gap(before: [Letter], index: Int, after: [Letter]) -> Bool {
+  after.size == before.size and every i in 1..before.size {
+    (after[i].is_joined and index <= i <= index + 1) or step_to(after, i) >= step_to(before, i)
+  }
+}
+
+spec fn is_swap(before: [Letter], index: Int, mark: Char, after: [Letter]) -> Bool {
+  after.size == before.size and every i, was in before {
+    if i == index {
+      identical(Shape.of(mark, was.shape.form), some(after[i].shape.value))
+        and after[i].x == was.x
+        and after[i].is_joined == was.is_joined
+    } else {
+      identical(after[i], was)
     }
   }
+}
+
+spec fn is_resized(was: Letter, now: Letter) -> Bool {
+  now.shape.mark == was.shape.mark
+    and now.x == was.x
+    and now.is_joined == was.is_joined
+    and (now.shape.form == was.shape.form or not (was.is_small() or now.is_small()))
 }

@@ -84,7 +84,7 @@ fn centered_line(line: Inscription, width: Int) -> Inscription {
 }
 
 // Each letter has its size and its join, and is as far from the first as it was.
-spec fn is_moved_whole(before: [Letter], after: [Letter]) -> Bool {
+pub spec fn is_moved_whole(before: [Letter], after: [Letter]) -> Bool {
   after.size == before.size and every i, was in before {
     is_alike(was, after[i]) and after[i].x - after[0].x == was.x - before[0].x
   }

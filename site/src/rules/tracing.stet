@@ -120,7 +120,7 @@ spec fn is_trace(places: [Place], letters: [Letter]) -> Bool {
 }
 
 // It spells the commission's phrase, and no part of it is out of sight.
-spec fn belongs_to(lines: [Inscription], job: Commission) -> Bool {
+pub spec fn belongs_to(lines: [Inscription], job: Commission) -> Bool {
   have_the_same_letters(lines, job.first_draft) and job.stone.keeps_all_in_sight(lines)
 }
 
