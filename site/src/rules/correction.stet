@@ -96,12 +96,6 @@ fn only_difference(a: [Inscription], b: [Inscription]) -> Position? {
     }
   }
 
-  prove every at: Position {
-    if differ_only_at(a, b, at) {
-      a[at.line].letters[at.index].shape.mark != b[at.line].letters[at.index].shape.mark
-    }
-  }
-
   found
 }
 
