@@ -18,6 +18,17 @@ pub fn middles(tab: BrowserTab, line: Int = 0) -> List<Int> {
   })
 }
 
+// From each letter's middle to the next's.
+pub fn distances(tab: BrowserTab, line: Int = 0) -> List<Int> {
+  xs = middles(tab, line: line)
+  List.filled_by(xs.size - 1, i => xs[i + 1] - xs[i])
+}
+
+pub fn press_times(tab: BrowserTab, target: Str, key: Str, times: Int) {
+  tab.focus(target)
+  for _ in 0..times { tab.press(key) }
+}
+
 // The area inside each patch of moss as it's drawn, in square millimeters.
 pub fn drawn_areas(tab: BrowserTab, line: Int = 0) -> List<Int> {
   List.filled_by(tab.count(css("#line-{line} .moss")), i => {
