@@ -1,9 +1,11 @@
 // A move leaves alone the gaps that it isn't about.
+import random
 import test_tabs { open_tab }
 import ./century { open_set_out }
 import ./helpers {
   distances, drag_letter, letter, middles, press_times, pull_to, reading, take_hold,
 }
+import ./rules/commission { commission_for }
 
 with test_tabs
 
@@ -54,4 +56,27 @@ test "a drag that brings the rest lifts a small letter only where that changes n
   pull_to(tab, start + 3, y: 50)
   expect middles(tab) == [tight[0], tight[1] + 3, tight[2] + 3]
   expect tab.name_of(letter(1)) == "Letter 2, O, small and middle"
+}
+
+test "wherever a letter is dragged with the rest, they go as one and the earlier ones stay" {
+  set_time_limit(120s)
+  title = each("CLEOPATRA", "TOTAL")
+  tab = open_set_out(title)
+  model = commission_for(title).masters[0].letters
+  var rng = random.new(title.size)
+  tab.click("Bring the rest")
+  for _ in 0..3 {
+    for index, held in model {
+      if held.is_joined { continue }
+      before = middles(tab)
+      box = tab.bounding_box(letter(index))
+      (x, y) = (box.width / 2.0, box.height / 2.0)
+      tab.finger_down(letter(index), x, y)
+      tab.finger_move(letter(index), x + F64(rng.between(-40, 40)), y + F64(rng.between(-80, 80)))
+      tab.finger_up()
+      after = middles(tab)
+      gone = after[index] - before[index]
+      expect after == before[..index] + before[index..].map(middle => middle + gone)
+    }
+  }
 }

@@ -4,7 +4,7 @@ import ./inscription {
   shares_a_stem, spells_the_same,
 }
 import ./letter { Letter }
-import ./move_specs { is_as_asked, may_join, may_reshape, slides_well }
+import ./move_specs { brings_the_rest, changes_only_gap, is_as_asked, may_join, may_reshape, slides_well }
 import ./pushing { Run, confine, group_of, make_way, shift }
 import ./pushing_specs {
   are_clear, are_one, is_alike, is_on_the_way, is_shifted, is_slid, is_spaced, is_within,
@@ -58,12 +58,19 @@ pub fn apply(line: Inscription, move: Move, stone: Stone) -> Inscription fails R
     }
   }
 
-  claim if move is :slide(index, distance) | :slide_rest(index, distance)
-      and stone.keeps_in_sight(line.letters)
-      and succeeds {
-    group = group_of(line.letters, index)
-    held = if move is :slide(_, _) { group } else { Run { ..group, end: line.letters.size } }
-    slides_well(line.letters, result.letters, held, distance, stone.stops(line.letters))
+  claim if stone.keeps_in_sight(line.letters) and succeeds {
+    (before, after, stops) = (line.letters, result.letters, stone.stops(line.letters))
+    match move {
+      :slide(index, distance) => slides_well(before, after, group_of(before, index), distance, stops)
+      :slide_rest(index, distance) =>
+        brings_the_rest(before, after, group_of(before, index).first, distance, stops)
+      else => true
+    }
+  }
+
+  // Bringing the rest changes at most one distance between neighbors.
+  claim if move is :slide_rest(index, _) and succeeds {
+    changes_only_gap(line.letters, result.letters, group_of(line.letters, index).first)
   }
 
   // No slide spoils a line that fits.
