@@ -56,6 +56,11 @@ pub fn is_warning(tab: BrowserTab) -> Bool {
 // Letters and lines are counted from 0.
 pub fn letter(index: Int, line: Int = 0) -> Text { css("#letter-{line}-{index}") }
 
+pub fn chosen_index(tab: BrowserTab, line: Int = 0) -> Int {
+  id = attribute_of(tab, ".handle[aria-pressed=true]", "id")
+  number_in(id.strip_prefix("letter-{line}-") else panic("no letter is chosen in that line"))
+}
+
 // Moves the pointer to a point of the drawing, whatever lies over it.
 pub fn pull_to(tab: BrowserTab, x: Int, y: Int = 50) {
   view_box = attribute_of(tab, "#draft", "viewBox").words().list().map(number_in)

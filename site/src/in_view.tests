@@ -3,7 +3,7 @@ import test_tabs { BoundingBox, BrowserTab, css, open_blank_tab }
 import ./advice { follow_by_keys }
 import ./century { open_set_out }
 import ./crowding { is_inside }
-import ./helpers { letter, middles }
+import ./helpers { chosen_index, letter, middles }
 
 with test_tabs
 
@@ -33,8 +33,7 @@ test "on a phone, a hint scrolls to its pair and their button, and changes nothi
 
 // The chosen letter as it's drawn, and for a pair, the next one and their button too.
 fn boxes_spoken_of(tab: BrowserTab, hint: Str, line: Int = 0) -> List<BoundingBox> {
-  id = tab.attribute(css(".handle[aria-pressed=true]"), "id") else ""
-  index = id.strip_prefix("letter-{line}-")?.to_int() else panic("the hint chose no letter there")
+  index = chosen_index(tab, line: line)
   drawn = tab.bounding_boxes(css("#line-{line} .letter"))
   if not hint.contains("would join") and not hint.contains("apart") { return [drawn[index]] }
   (first, second) = (drawn[index], drawn[index + 1])

@@ -3,9 +3,10 @@ import random
 import test_tabs { open_tab }
 import ./century { open_set_out }
 import ./helpers {
-  distances, drag_letter, letter, middles, press_times, pull_to, reading, take_hold,
+  chosen_index, distances, drag_letter, letter, middles, press_times, pull_to, reading, take_hold,
 }
 import ./rules/commission { commission_for }
+import ./rules/pushing { group_of }
 
 with test_tabs
 
@@ -65,18 +66,15 @@ test "wherever a letter is dragged with the rest, they go as one and the earlier
   model = commission_for(title).masters[0].letters
   var rng = random.new(title.size)
   tab.click("Bring the rest")
-  for _ in 0..3 {
-    for index, held in model {
-      if held.is_joined { continue }
-      before = middles(tab)
-      box = tab.bounding_box(letter(index))
-      (x, y) = (box.width / 2.0, box.height / 2.0)
-      tab.finger_down(letter(index), x, y)
-      tab.finger_move(letter(index), x + F64(rng.between(-40, 40)), y + F64(rng.between(-80, 80)))
-      tab.finger_up()
-      after = middles(tab)
-      gone = after[index] - before[index]
-      expect after == before[..index] + before[index..].map(middle => middle + gone)
-    }
+  for turn in 0..3 * model.size {
+    (before, y) = (middles(tab), rng.between(10, 90))
+    start = take_hold(tab, turn % model.size, y: y)
+    pull_to(tab, start + rng.between(-30, 30), y: y + rng.between(-50, 50))
+    tab.pointer_up()
+
+    // The press may have taken a small letter in this one's hollow.
+    first = group_of(model, chosen_index(tab)).first
+    gone = middles(tab)[first] - before[first]
+    expect middles(tab) == before[..first] + before[first..].map(middle => middle + gone)
   }
 }

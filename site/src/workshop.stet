@@ -174,7 +174,7 @@ pub fn is_held_by(pointer: Int) -> Bool { @drag?.pointer == pointer }
 // `across` and `down` are how far the pointer has gone since it took hold.
 pub fn drag_by(across: Int, down: Int, is_shifted: Bool) {
   held = @drag else return
-  show(slid(lifted(held.before, held.at, down), held.at, across, is_shifted))
+  show(dragged(held.before, held.at, across, down, is_shifted))
 }
 
 pub fn drop() {
@@ -252,13 +252,29 @@ fn make(line: Int, move: Move) {
   change_to(changed)
 }
 
-// A small letter goes to the height that's nearest to the pointer.
-fn lifted(from: [Inscription], at: Position, down: Int) -> List<Inscription> {
-  form = from[at.line].letters[at.index].shape.form
-  if form.dragged(down) == form { return from.list() }
-  after_move(from, at.line, :reshape(at.index, form.dragged(down)), @job.stone) catch _ {
+// A small letter goes to the height that's nearest to the pointer, unless it's bringing the rest
+// and has no room there.
+fn dragged(
+  from: [Inscription],
+  at: Position,
+  across: Int,
+  down: Int,
+  is_shifted: Bool,
+) -> List<Inscription> {
+  was = from[at.line].letters[at.index].shape.form
+  form = was.dragged(down)
+  if form == was { return slid(from, at, across, is_shifted) }
+  if @brings_rest or is_shifted {
+    return after_move(from, at.line, :lift_with_rest(at.index, form, across), @job.stone) catch _ {
+      slid(from, at, across, is_shifted)
+    }
+  }
+
+  lifted = after_move(from, at.line, :reshape(at.index, form), @job.stone) catch _ {
     panic("a lift broke a rule")
   }
+
+  slid(lifted, at, across, is_shifted)
 }
 
 fn slid(from: [Inscription], at: Position, distance: Int, is_shifted: Bool) -> List<Inscription> {

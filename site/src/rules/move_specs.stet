@@ -11,7 +11,7 @@ pub spec fn is_as_asked(before: [Letter], move: Move, after: [Letter]) -> Bool {
   after.size == before.size and every i, was in before {
     after[i].shape.mark == was.shape.mark
       and after[i].is_joined == (move == :join(i) or (was.is_joined and move != :part(i)))
-      and if move is :reshape(index, form) and index == i {
+      and if move is :reshape(index, form) | :lift_with_rest(index, form, _) and index == i {
         after[i].shape.form == form
       } else if was.shape.form.is_small {
         after[i].shape.form == was.shape.form

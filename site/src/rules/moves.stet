@@ -3,9 +3,11 @@ import ./inscription {
   Inscription, is_in_a_join, is_joined_at, joined_offset, keeps_the_rules, most_small,
   shares_a_stem, spells_the_same,
 }
-import ./letter { Letter }
-import ./move_specs { brings_the_rest, changes_only_gap, is_as_asked, may_join, may_reshape, slides_well }
-import ./pushing { Run, confine, group_of, make_way, shift }
+import ./letter { Letter, right_edge }
+import ./move_specs {
+  brings_the_rest, changes_only_gap, is_as_asked, may_join, may_reshape, slides_well,
+}
+import ./pushing { Run, confine, group_of, make_way, shift, shift_rest }
 import ./pushing_specs {
   are_clear, are_one, is_alike, is_on_the_way, is_shifted, is_slid, is_spaced, is_within,
 }
@@ -18,10 +20,12 @@ part proofs/moves
 // A letter that has just been parted from its neighbor stands this far beyond the wall.
 const parting_room = 12
 
-// A join or a parting is between the letter at `index` and the one before it.
+// A join or a parting is between the letter at `index` and the one before it. `lift_with_rest`
+// gives a letter another form as it brings the rest, and is refused if that would take another gap.
 pub type Move =
   | slide(index: Int, distance: Int)
   | slide_rest(index: Int, distance: Int)
+  | lift_with_rest(index: Int, form: Form, distance: Int)
   | reshape(index: Int, form: Form)
   | join(index: Int)
   | part(index: Int)
@@ -47,6 +51,8 @@ pub fn apply(line: Inscription, move: Move, stone: Stone) -> Inscription fails R
   // A move is refused only where the rules say so.
   claim match move {
     :slide(_, _) | :slide_rest(_, _) | :part(_) => succeeds
+    :lift_with_rest(index, form, _) =>
+      may_reshape(line.letters, index, form) == (succeeds or fails :crowded)
     :reshape(index, form) => succeeds == may_reshape(line.letters, index, form)
     :join(index) => if not may_join(line.letters, index) {
       fails
@@ -61,7 +67,8 @@ pub fn apply(line: Inscription, move: Move, stone: Stone) -> Inscription fails R
   claim if stone.keeps_in_sight(line.letters) and succeeds {
     (before, after, stops) = (line.letters, result.letters, stone.stops(line.letters))
     match move {
-      :slide(index, distance) => slides_well(before, after, group_of(before, index), distance, stops)
+      :slide(index, distance) =>
+        slides_well(before, after, group_of(before, index), distance, stops)
       :slide_rest(index, distance) =>
         brings_the_rest(before, after, group_of(before, index).first, distance, stops)
       else => true
@@ -69,55 +76,69 @@ pub fn apply(line: Inscription, move: Move, stone: Stone) -> Inscription fails R
   }
 
   // Bringing the rest changes at most one distance between neighbors.
-  claim if move is :slide_rest(index, _) and succeeds {
+  claim if move is :slide_rest(index, _) | :lift_with_rest(index, _, _) and succeeds {
     changes_only_gap(line.letters, result.letters, group_of(line.letters, index).first)
   }
 
   // No slide spoils a line that fits.
-  claim if move is :slide(_, _) | :slide_rest(_, _)
+  claim if move is :slide(_, _) | :slide_rest(_, _) | :lift_with_rest(_, _, _)
       and are_between(line.letters, 0, stone.width)
       and succeeds {
     are_between(result.letters, 0, stone.width)
   }
 
   var letters = copy line.letters
-  changed = match move {
-    :slide(index, distance) => slide(edit letters, group_of(letters, index), distance)
-    :slide_rest(index, distance) => slide(edit letters, rest_from(letters, index), distance)
-    :reshape(index, form) => reshape(edit letters, index, form)
-    :join(index) => join(edit letters, index)
-    :part(index) => part(edit letters, index)
-  }
-
   stops = stone.stops(line.letters)
-  spec asked = letters
-  make_way(edit letters, changed)
-  spec pushed = letters
-  confine(edit letters, stops)
-  spec stopped = letters
-  confine(edit letters, stone.reach())
-
-  proof spacing_is_enough(asked, letters)
-  proof if move is :slide(_, distance) | :slide_rest(_, distance) {
-    sliding_keeps_groups(line.letters, asked)
-    if is_within(line.letters, stops) {
-      pushes_make_a_slide(line.letters, asked, pushed, stopped, changed, distance, stops)
-      nothing_moves(stopped, letters, stone.reach())
-    }
+  match move {
+    :slide(index, distance) => slide(edit letters, index, distance, stops)
+    :slide_rest(index, distance) => slide_rest(edit letters, index, distance, stops)
+    :lift_with_rest(index, form, distance) =>
+      lift_with_rest(edit letters, index, form, distance, stops)
+    :reshape(index, form) => settle(edit letters, reshape(edit letters, index, form), stops, stone)
+    :join(index) => settle(edit letters, join(edit letters, index), stops, stone)
+    :part(index) => settle(edit letters, part(edit letters, index), stops, stone)
   }
 
   line.rearranged(letters) else fail Refusal.crowded
 }
 
-fn rest_from(letters: [Letter], index: Int) -> Run {
-  Run { first: group_of(letters, index).first, end: letters.size }
+fn slide(edit letters: [Letter], index: Int, distance: Int, stops: Span) {
+  proved require keeps_the_rules(letters)
+  claim is_slid(old letters, letters) and keeps_the_rules(letters)
+  claim if is_within(old letters, stops) {
+    slides_well(old letters, letters, group_of(old letters, index), distance, stops)
+  }
+
+  held = group_of(letters, index)
+  shift(edit letters[held.first..held.end], distance)
+  spec asked = letters
+  make_way(edit letters, held)
+  spec pushed = letters
+  confine(edit letters, stops)
+
+  proof spacing_is_enough(old letters, letters)
+  proof if is_within(old letters, stops) {
+    pushes_make_a_slide(old letters, asked, pushed, letters, held, distance, stops)
+  }
 }
 
-fn slide(edit letters: [Letter], run: Run, distance: Int) -> Run {
-  claim result == run and is_shifted(old letters, letters, run, distance)
+fn slide_rest(edit letters: [Letter], index: Int, distance: Int, stops: Span) {
+  shift_rest(edit letters, group_of(letters, index).first, distance, stops)
+}
 
-  shift(edit letters[run.first..run.end], distance)
-  run
+fn lift_with_rest(edit letters: [Letter], index: Int, form: Form, distance: Int, stops: Span)
+    fails Refusal {
+  proved require keeps_the_rules(letters)
+
+  _ = reshape(edit letters, index, form)
+  shift_rest(edit letters, index, distance, stops)
+  if right_edge(letters) > stops.right { fail Refusal.crowded }
+}
+
+fn settle(edit letters: [Letter], changed: Run, stops: Span, stone: Stone) {
+  make_way(edit letters, changed)
+  confine(edit letters, stops)
+  confine(edit letters, stone.reach())
 }
 
 fn reshape(edit letters: [Letter], index: Int, form: Form) -> Run fails Refusal {

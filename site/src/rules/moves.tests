@@ -24,6 +24,29 @@ test "the rest of the line can come along" {
   expect middles(after(three_i(), [:slide_rest(1, -20)])) == [300, 380, 480]
 }
 
+test "the rest stops at the wall, or at a margin, and pushes nothing" {
+  stone = Stone { width: 600, overhang: 200 }
+  expect middles(after(three_i(), [:slide_rest(1, -9000)], stone: stone)) == [300, 333, 433]
+  expect middles(after(three_i(), [:slide_rest(1, 9000)], stone: stone)) == [300, 486, 586]
+  expect middles(after(three_i(), [:slide_rest(0, -9000)], stone: stone)) == [14, 114, 214]
+}
+
+test "it stops for a letter that isn't its neighbor, and takes along one that's joined to it" {
+  line = after(spaced("TIT"), [:slide_rest(0, 300), :reshape(1, :low), :slide(1, -112)])
+  expect middles(after(line, [:slide_rest(2, -9000)])) == [300, 338, 377]
+  joined = after(spaced("OHHO"), [:slide_rest(0, 300), :join(2)])
+  expect middles(after(joined, [:slide_rest(2, 10)])) == [344, 504, 566, 716]
+}
+
+// A low O stands 58 from an L, and one that's halfway up can come within 20.
+test "a letter that's lifted with the rest may open its own gap, if the line has room for that" {
+  line = after(spaced("LOT"), [:slide_rest(0, 300), :reshape(1, :middle), :slide_rest(1, -900)])
+  expect middles(line) == [300, 320, 470]
+  expect middles(after(line, [:lift_with_rest(1, :low, 3)])) == [300, 358, 508]
+  short = Stone { width: right_edge(line.letters) + 37, overhang: 200 }
+  expect after(line, [:lift_with_rest(1, :low, 3)], stone: short) fails Refusal.crowded
+}
+
 test "the margins stop letters that are on the stone" {
   stone = Stone { width: 600, overhang: 200 }
   expect middles(after(three_i(), [:slide(0, 9000)], stone: stone)) == [520, 553, 586]

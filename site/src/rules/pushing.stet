@@ -1,6 +1,6 @@
 // Letters push each other along like beads on a wire, and joined ones move as one. Inscription
 // still checks whatever comes of it.
-import ./letter { Letter }
+import ./letter { Letter, right_edge }
 import ./pushing_specs {
   are_clear, are_one, has_made_way, is_alike, is_confined, is_shifted, is_slid, is_spaced, step_to,
 }
@@ -30,6 +30,17 @@ pub fn shift(edit letters: [Letter], distance: Int) {
   }
 
   for edit letter in letters { letter.x += distance }
+}
+
+// Moves the letters from `first` on as one, as near to this distance as the stops and the earlier
+// letters let them. If they haven't room between those, they spill past the right stop.
+pub fn shift_rest(edit letters: [Letter], first: Int, distance: Int, stops: Span) {
+  require first < letters.size and is_break(letters, first)
+
+  room = stops.right - right_edge(letters[first..])
+  shift(edit letters[first..], min(distance, room))
+  need = need_on_left(letters, Run { first, end: letters.size }, stops.left)
+  shift(edit letters[first..], need)
 }
 
 // Pushes the other letters away from a run that has moved or changed, as little as it can.
