@@ -78,3 +78,32 @@ test "wherever a letter is dragged with the rest, they go as one and the earlier
     expect middles(tab) == before[..first] + before[first..].map(middle => middle + gone)
   }
 }
+
+test "a parting or a size moves each side as one, even past a margin" {
+  tab = open_set_out("CORNELIA")
+  before = middles(tab)
+  tab.press_in(letter(3), "j")
+  expect distances(tab) == [48, 82, 91, 92, 69, 48, 69]
+  expect reading(tab, "fit")[0] == "33 mm too long"
+  tab.press("j")
+  expect distances(tab) == masters and middles(tab) == before
+  expect reading(tab, "fit")[0] == "It fits" and reading(tab, "evenness")[0] == "94 of 100"
+
+  tab.press_in(letter(1), "s")
+  expect distances(tab) == [83, 85] + masters[2..] and middles(tab)[1] == before[1]
+  expect reading(tab, "fit")[0] == "28 mm too long"
+  tab.click("Undo")
+  expect middles(tab) == before and tab.is_visible("Restore")
+}
+
+test "a line that a parting would take out of the picture slides back whole" {
+  tab = open_tab("/")
+  tab.press_in(letter(3), "j")
+  press_times(tab, letter(0), "shift+right", 30)
+  tab.press_in(letter(3), "j")
+  expect distances(tab) == [99, 100, 97, 92, 71, 55, 75]
+  expect reading(tab, "fit")[1] == "677 mm, on a face of 554"
+  parted = middles(tab)
+  tab.reload()
+  expect middles(tab) == parted
+}
