@@ -3,7 +3,8 @@ import ./inscription { are_compatible, is_in_a_join }
 import ./letter { Letter }
 import ./moves { Move }
 import ./pushing { Run }
-import ./pushing_specs { are_clear, is_on_the_way, is_shifted, is_slid, is_spaced, is_within, step_to }
+import ./pushing_specs { are_clear, is_on_the_way, is_shifted, is_slid, is_spaced, is_tight, is_within, step_to }
+import ./wall { least_offset }
 import ../lettering/shape { Form, Span, comes_in, is_one_stem }
 
 // The join or the size that was asked for has changed, and no other.
@@ -108,4 +109,17 @@ pub spec fn brings_the_rest(
 pub spec fn changes_only_gap(before: [Letter], after: [Letter], index: Int) -> Bool {
   after.size == before.size
     and every j in 1..before.size { j == index or step_to(after, j) == step_to(before, j) }
+}
+
+// A pair that's parted stands at least 12 mm beyond the wall. Any other that isn't being joined is
+// as far apart as it was, or has opened no further than it had to.
+pub spec fn keeps_the_other_gaps(before: [Letter], move: Move, after: [Letter]) -> Bool {
+  after.size == before.size and every j in 1..before.size {
+    (was, now) = (step_to(before, j), step_to(after, j))
+    if move == :part(j) and before[j].is_joined {
+      now >= least_offset(after[j - 1].shape.value, after[j].shape.value) + 12
+    } else {
+      move == :join(j) or now == was or (now > was and is_tight(after, j))
+    }
+  }
 }

@@ -5,11 +5,12 @@ import ./inscription {
 }
 import ./letter { Letter, right_edge }
 import ./move_specs {
-  brings_the_rest, changes_only_gap, is_as_asked, may_join, may_reshape, slides_well,
+  brings_the_rest, changes_only_gap, is_as_asked, keeps_the_other_gaps, may_join, may_reshape,
+  slides_well,
 }
 import ./pushing { Run, confine, group_of, make_way, shift, shift_rest }
 import ./pushing_specs {
-  are_clear, are_one, is_alike, is_on_the_way, is_shifted, is_slid, is_spaced, is_within,
+  are_clear, are_one, fills, is_alike, is_on_the_way, is_shifted, is_slid, is_spaced, is_within,
 }
 import ./stone { Stone, are_between }
 import ./wall { least_offset }
@@ -78,6 +79,12 @@ pub fn apply(line: Inscription, move: Move, stone: Stone) -> Inscription fails R
   // Bringing the rest changes at most one distance between neighbors.
   claim if move is :slide_rest(index, _) | :lift_with_rest(index, _, _) and succeeds {
     changes_only_gap(line.letters, result.letters, group_of(line.letters, index).first)
+  }
+
+  // Joining, parting or resizing closes no other gap, and opens one only as far as the wall needs,
+  // unless the line is left with no room at either end of the picture.
+  claim if move is :reshape(_, _) | :join(_) | :part(_) and succeeds {
+    fills(result.letters, stone.reach()) or keeps_the_other_gaps(line.letters, move, result.letters)
   }
 
   // No slide spoils a line that fits.

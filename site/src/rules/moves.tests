@@ -1,5 +1,5 @@
 import ./inscription { spaced }
-import ./letter { left_edge, right_edge }
+import ./letter { left_edge, length, right_edge }
 
 pub const wide_stone = Stone { width: 5000, overhang: 200 }
 
@@ -187,6 +187,58 @@ test "where there's room, a join or a parting changes one gap, and a new size mo
     } else {
       expect offsets(next)[..index] == offsets(line)[..index]
       expect offsets(next)[index + 1..] == offsets(line)[index + 1..]
+    }
+
+    line = next
+  }
+}
+
+// With room on every side, the letter or the pair that changed stays where it was. So the letters
+// on each side have moved as one, and at most the gaps at the ends of those two groups are wider.
+fn check_room_is_made(line: Inscription, move: Move, index: Int, roomy: Inscription) {
+  is_resized = move is :reshape(_, _)
+  if is_resized { expect roomy.letters[index].x == line.letters[index].x }
+  first = group_of(roomy.letters, if is_resized { index } else { max(index - 1, 0) }).first
+  end = group_of(roomy.letters, index).end
+  for i in 1..line.letters.size {
+    (was, now) = (offsets(line)[i], offsets(roomy)[i])
+    if i == index and roomy.letters[i].is_joined != line.letters[i].is_joined {
+      closest = least_offset(roomy.letters[i - 1].shape.value, roomy.letters[i].shape.value)
+      expect roomy.letters[i].is_joined or now == closest + 12
+    } else if now != was {
+      var closer = copy roomy.letters
+      for edit later in closer[i..] { later.x -= 1 }
+      expect now > was and (i == first or i == end) and Inscription.of(closer) is none
+    }
+  }
+}
+
+test "on any stone, a join, a parting or a size closes no other gap while the picture has room" (
+  whims: List<(u8, Whim)>,
+  word: u8,
+  spare: u8,
+) {
+  boundless = Stone { width: 0, overhang: 100_000 }
+  plain = spaced(["THTINLAQ", "CO·TI,JM", "NIMHUTEV", "TOT.TLEY"][Int(word) % 4], 115)
+  var line = after(plain, [:slide(7, -9000)], stone: Stone { width: 2000, overhang: 60 })
+  stone = Stone { width: length(line.letters) - 120, overhang: 60 + Int(spare) / 4 }
+  reach = stone.reach()
+  for (pick, whim) in whims {
+    move = move_for(whim, Int(pick) % 8)
+    next = apply(line, move, stone) catch _ { continue }
+
+    // This stone is shorter than a real one, and some settings can't be brought into its picture.
+    if not stone.keeps_in_sight(next.letters) { continue }
+    if whim is :reshape(_) | :join | :part {
+      roomy = apply(line, move, boundless)
+      check_room_is_made(line, move, Int(pick) % 8, roomy)
+      (left, right) = (left_edge(roomy.letters), right_edge(roomy.letters))
+      if right - left <= reach.right - reach.left {
+        back = max(reach.left - left, 0) - max(right - reach.right, 0)
+        expect middles(next) == middles(roomy).map(x => x + back)
+      } else {
+        expect length(next.letters) == reach.right - reach.left
+      }
     }
 
     line = next

@@ -70,6 +70,22 @@ pub spec fn is_within(letters: [Letter], stops: Span) -> Bool {
   }
 }
 
+// There's no room to spare at either stop.
+pub spec fn fills(letters: [Letter], stops: Span) -> Bool {
+  not is_within(letters, stops)
+    or ((any letter in letters { letter.x + letter.shape.left == stops.left })
+      and any letter in letters { letter.x + letter.shape.right == stops.right })
+}
+
+// Closing the gap before this letter by a millimeter would break the wall or the order.
+pub spec fn is_tight(letters: [Letter], index: Int) -> Bool {
+  require 0 <= index <= letters.size
+
+  any j in index..letters.size {
+    any i in 0..index { not are_clear(letters[i], letters[j], -1) }
+  }
+}
+
 pub spec fn is_on_the_way(x: Int, from: Int, to: Int) -> Bool {
   min(from, to) <= x <= max(from, to)
 }
