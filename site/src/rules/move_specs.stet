@@ -3,7 +3,9 @@ import ./inscription { are_compatible, is_in_a_join }
 import ./letter { Letter }
 import ./moves { Move }
 import ./pushing { Run }
-import ./pushing_specs { are_clear, is_on_the_way, is_shifted, is_slid, is_spaced, is_tight, is_within, step_to }
+import ./pushing_specs {
+  are_clear, is_on_the_way, is_shifted, is_slid, is_spaced, is_tight, is_within, step_to,
+}
 import ./wall { least_offset }
 import ../lettering/shape { Form, Span, comes_in, is_one_stem }
 

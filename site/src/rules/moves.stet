@@ -8,7 +8,9 @@ import ./move_specs {
   brings_the_rest, changes_only_gap, is_as_asked, keeps_the_other_gaps, may_join, may_reshape,
   slides_well,
 }
-import ./pushing { Run, confine, group_of, make_way, shift, shift_rest }
+import ./pushing {
+  Run, bring_within, confine, group_of, make_room, make_way, open_gap, shift, shift_rest,
+}
 import ./pushing_specs {
   are_clear, are_one, fills, is_alike, is_on_the_way, is_shifted, is_slid, is_spaced, is_within,
 }
@@ -101,9 +103,9 @@ pub fn apply(line: Inscription, move: Move, stone: Stone) -> Inscription fails R
     :slide_rest(index, distance) => slide_rest(edit letters, index, distance, stops)
     :lift_with_rest(index, form, distance) =>
       lift_with_rest(edit letters, index, form, distance, stops)
-    :reshape(index, form) => settle(edit letters, reshape(edit letters, index, form), stops, stone)
-    :join(index) => settle(edit letters, join(edit letters, index), stops, stone)
-    :part(index) => settle(edit letters, part(edit letters, index), stops, stone)
+    :reshape(index, form) => settle(edit letters, reshape(edit letters, index, form), stone)
+    :join(index) => settle(edit letters, join(edit letters, index), stone)
+    :part(index) => settle(edit letters, part(edit letters, index), stone)
   }
 
   line.rearranged(letters) else fail Refusal.crowded
@@ -142,10 +144,10 @@ fn lift_with_rest(edit letters: [Letter], index: Int, form: Form, distance: Int,
   if right_edge(letters) > stops.right { fail Refusal.crowded }
 }
 
-fn settle(edit letters: [Letter], changed: Run, stops: Span, stone: Stone) {
-  make_way(edit letters, changed)
-  confine(edit letters, stops)
-  confine(edit letters, stone.reach())
+// Finds room for a run that has changed, even past a margin.
+fn settle(edit letters: [Letter], changed: Run, stone: Stone) {
+  make_room(edit letters, changed)
+  bring_within(edit letters, stone.reach())
 }
 
 fn reshape(edit letters: [Letter], index: Int, form: Form) -> Run fails Refusal {
@@ -221,8 +223,9 @@ fn part(edit letters: [Letter], index: Int) -> Run {
   if not shares_a_stem(letters, index) { letters[index] = at_full_size(letters[index]) }
   closest = least_offset(letters[index - 1].shape.value, letters[index].shape.value)
   set_offset(edit letters, index, closest + parting_room)
+  open_gap(edit letters, index)
   proof same_small_letters(old letters, letters)
-  group_of(letters, index - 1)
+  Run { first: group_of(letters, index - 1).first, end: group_of(letters, index).end }
 }
 
 // Closes or opens one gap by moving both halves of the line, so the other gaps stay as they were.

@@ -1,6 +1,6 @@
 // Letters push each other along like beads on a wire, and joined ones move as one. Inscription
 // still checks whatever comes of it.
-import ./letter { Letter, right_edge }
+import ./letter { Letter, left_edge, right_edge }
 import ./pushing_specs {
   are_clear, are_one, has_made_way, is_alike, is_confined, is_shifted, is_slid, is_spaced, step_to,
 }
@@ -43,13 +43,30 @@ pub fn shift_rest(edit letters: [Letter], first: Int, distance: Int, stops: Span
   shift(edit letters[first..], need)
 }
 
-// Pushes the other letters away from a run that has moved or changed, as little as it can.
+// Pushes the other letters away from a run that has moved, as little as it can.
 pub fn make_way(edit letters: [Letter], run: Run) {
   require is_whole(letters, run)
   claim has_made_way(old letters, letters, run)
 
   push_left(edit letters, run.first, run.end)
   push_right(edit letters, run.end)
+}
+
+// Moves all the letters on each side of a run away from it as one, as little as it can.
+pub fn make_room(edit letters: [Letter], run: Run) {
+  require is_whole(letters, run)
+
+  need = need_on_left(letters, run, none)
+  shift(edit letters[..run.first], -need)
+  open_gap(edit letters, run.end)
+}
+
+// Slides the whole line back from a stop that it has passed, as far as the other stop lets it. If
+// it's too long for that to be enough, it's then pushed in.
+pub fn bring_within(edit letters: [Letter], stops: Span) {
+  (to_left, to_right) = (stops.left - left_edge(letters), stops.right - right_edge(letters))
+  shift(edit letters, 0.clamp(min(to_left, to_right), max(to_left, to_right)))
+  confine(edit letters, stops)
 }
 
 // Pushes the letters in from both stops. If they're too long, they spill past the right one.
