@@ -1,7 +1,7 @@
 // Typing a phrase again with one letter changed.
 import test_tabs { BrowserTab, css, open_tab, role, wait }
 import ./century { open_set_out }
-import ./helpers { is_warning, letter, middles, reading }
+import ./helpers { distances, is_warning, letter, middles, press_times, reading }
 import ./lines { spelled_lines }
 import ./panels/orders { set_out }
 import ./rules/commission { commission_for }
@@ -93,6 +93,38 @@ test "a corrected letter is small like the old one, and the address and YOURS fo
   other = open_tab("/")
   other.click(role(:tab, "YOURS"))
   expect setting_in(other) == setting_in(tab) and other.is_visible("Part N and E")
+}
+
+test "a correction says which join was lost" {
+  tab = open_tab("/")
+  tab.press_in(letter(3), "j")
+  set_out(tab, "Corselia")
+  expect notice(tab) == "Corrected: N became S, but the join with E was lost."
+}
+
+test "it says that other gaps changed, when the line is pushed in" {
+  tab = open_tab("/?phrase=Catherine Watson")
+  tab.press_in(letter(0), "left")
+  set_out(tab, "Catherine Eatson")
+  expect notice(tab) == "Corrected: W became E, but other gaps changed."
+}
+
+test "and when one opens for the wall, though it isn't beside the new letter" {
+  tab = open_tab("/?phrase=Hanly")
+  tab.press_in(letter(2), "j")
+  press_times(tab, letter(4), "left", 30)
+  expect distances(tab)[3] == 54
+  set_out(tab, "Hatly")
+  expect tab.is_visible("Part T and L") and distances(tab)[3] == 68
+  expect notice(tab) == "Corrected: N became T, but other gaps changed."
+}
+
+test "it says that punctuation can't be small" {
+  tab = open_tab("/")
+  tab.press_in(letter(1), "s")
+  set_out(tab, "C-rnelia")
+  expect notice(tab)
+    == "Corrected: O became the hyphen, but the hyphen can't be small, and other gaps changed."
 }
 
 test "a phrase that has a draft of its own opens with that" {
