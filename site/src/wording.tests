@@ -1,0 +1,64 @@
+import ./rules/bench { Bench }
+import ./rules/commission { commission_for }
+import ./rules/moves { Move, Whim, move_for }
+import ./rules/respelling { steps }
+import ./rules/setting { after_move }
+
+// The lines in which two neighbors are no longer as far apart, though neither is the new letter.
+fn respaced_lines(before: [Inscription], made: Correction) -> List<Int> {
+  var numbers = List<Int>()
+  for n, line in before {
+    (was, now) = (steps(line), steps(made.lines[n]))
+    for i in 0..was.size {
+      is_beside = n == made.at.line and (i == made.at.index or i + 1 == made.at.index)
+      if was[i] != now[i] and not is_beside and not numbers.has(n + 1) { numbers.push(n + 1) }
+    }
+  }
+
+  numbers
+}
+
+fn tally(lines: [Inscription], counts: fn(Letter) -> Bool) -> Int {
+  lines.sum(line => line.letters.count(counts))
+}
+
+fn check_words(before: [Inscription], made: Correction) {
+  text = correction_text(made)
+  expect text.starts_with("Corrected: {name_of(made.was)} became {name_of(made.now)}")
+
+  joins_lost = tally(before, it => it.is_joined) - tally(made.lines, it => it.is_joined)
+  has_grown = tally(before, it => it.is_small()) != tally(made.lines, it => it.is_small())
+  respaced = respaced_lines(before, made)
+  expect text.contains("kept") == (joins_lost == 0 and not has_grown and respaced.is_empty())
+  expect text.contains("the join with") == (joins_lost == 1)
+  expect text.contains("the joins with") == (joins_lost == 2)
+  expect text.contains("{name_of(made.now)} can't be small") == has_grown
+  expect text.contains("other gaps changed") == not respaced.is_empty()
+  if before.size > 1 and not respaced.is_empty() {
+    noun = if respaced.size == 1 { "line" } else { "lines" }
+    expect text.ends_with("other gaps changed in {noun} {listed(respaced)}.")
+  }
+}
+
+const phrases: List<Text> = ["HANLY", "NHEW", "TINTO", "WIM / MINE / WON"]
+
+test "whatever was done and whichever letter changes, the page says just what wasn't kept" (
+  whims: List<(u8, u8, Whim)>,
+  phrase: u8,
+  pick: u8,
+  mark: u8,
+) {
+  set_time_limit(120s)
+  job = commission_for(phrases[Int(phrase) % phrases.size])
+  var lines = if pick % 2 == 0 { job.masters } else { job.first_draft }
+  for (line, index, whim) in whims {
+    n = Int(line) % lines.size
+    move = move_for(whim, Int(index) % lines[n].letters.size)
+    lines = after_move(lines, n, move, job.stone) catch _ { continue }
+  }
+
+  (marks, title, at) = ("THIOWJ-.", job.title, Int(pick) / 2 % job.title.size)
+  if title[at] is ' ' | '/' { return }
+  next = commission_for("{title[..at]}{Char(marks[Int(mark) % marks.size])}{title[at + 1..]}")
+  if Correction.of(Bench(job, lines), next) is some(made) { check_words(lines, made) }
+}
