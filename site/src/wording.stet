@@ -1,6 +1,6 @@
 // How the page speaks of letters, gaps and lengths. One unit of the drawing is a millimeter.
 import ./rules/correction { Correction }
-import ./rules/inscription { Inscription }
+import ./rules/inscription { Inscription, shares_a_stem }
 import ./rules/letter { Letter, length }
 import ./rules/moss { Gap, Survey }
 import ./rules/setting { Position, lengths }
@@ -56,7 +56,45 @@ pub fn gap_name(gap: Gap, lines: [Inscription]) -> Text {
 
 pub fn correction_text(made: Correction) -> Text {
   place = in_line(made.at.line, made.lines.size)
-  "Corrected: {name_of(made.was)} became {name_of(made.now)}{place}, and your setting was kept."
+  outcome = if made.losses.is_empty() {
+    "and your setting was kept"
+  } else {
+    "but {losses_named(made).join(", and ")}"
+  }
+
+  "Corrected: {name_of(made.was)} became {name_of(made.now)}{place}, {outcome}."
+}
+
+fn losses_named(made: Correction) -> List<Text> {
+  var named = List<Text>()
+  if lost_joins_text(made) is some(text) { named.push(text) }
+  if made.losses.small_size { named.push("{name_of(made.now)} can't be small") }
+  numbers = made.losses.respaced.map(n => n + 1)
+  if not numbers.is_empty() {
+    noun = if numbers.size == 1 { "line" } else { "lines" }
+    place = if made.lines.size == 1 { "" } else { " in {noun} {listed(numbers)}" }
+    named.push("other gaps changed{place}")
+  }
+
+  named
+}
+
+fn lost_joins_text(made: Correction) -> Text? {
+  (letters, index, lost) = (made.lines[made.at.line].letters, made.at.index, made.losses)
+  if lost.join_before and lost.join_after {
+    return "the joins with {name_of(letters[index - 1])} and {name_of(letters[index + 1])} were lost"
+  }
+
+  if not (lost.join_before or lost.join_after) { return none }
+  (parted, other) = if lost.join_before { (index - 1, index + 1) } else { (index + 1, index - 1) }
+  name = name_of(letters[parted])
+
+  // The name isn't enough if the new letter is still joined to another like it.
+  if shares_a_stem(letters, index) and name_of(letters[other]) == name {
+    return "the join with the {name} {if lost.join_before { "before" } else { "after" }} it was lost"
+  }
+
+  "the join with {name} was lost"
 }
 
 pub fn area_text(square_mm: F64) -> Text { "{(square_mm / 100.0).to_fixed(1)} cm²" }

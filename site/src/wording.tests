@@ -1,8 +1,41 @@
 import ./rules/bench { Bench }
 import ./rules/commission { commission_for }
-import ./rules/moves { Move, Whim, move_for }
+import ./rules/moves { Whim, after, move_for }
 import ./rules/respelling { steps }
 import ./rules/setting { after_move }
+
+// What's said of a change to the middle one of three letters, which is joined on both sides.
+fn said_of_chain(from: Str, to: Str) -> Text? {
+  job = commission_for(from)
+  line = after(job.first_draft[0], [:join(1), :join(2)], stone: job.stone)
+  correction_text(try Correction.of(Bench(job, [line]), commission_for(to)))
+}
+
+test said_of_chain {
+  "NHE", "NME" => "Corrected: H became M, and your setting was kept."
+  "NHE", "NUE" => "Corrected: H became U, but the join with N was lost."
+  "NHE", "NLE" => "Corrected: H became L, but the join with E was lost."
+  "NHE", "NOE" => "Corrected: H became O, but the joins with N and E were lost."
+  "NHN", "NUN" => "Corrected: H became U, but the join with the N before it was lost."
+  "NHN", "NLN" => "Corrected: H became L, but the join with the N after it was lost."
+}
+
+// The same for a stone whose lines have all been pulled out as far as they go.
+fn said_of_stretched(from: Str, to: Str) -> Text? {
+  job = commission_for(from)
+  lines = job.first_draft.map(line => {
+    after(line, [:slide(0, -9000), :slide(line.letters.size - 1, 9000)], stone: job.stone)
+  })
+
+  correction_text(try Correction.of(Bench(job, lines), commission_for(to)))
+}
+
+test "the new stone may be too short for any line, and the words say which were pushed in" {
+  expect said_of_stretched("Ann / WWW / MOM", "Ann / WIW / MOM")
+    == "Corrected: W became I in line 2, but other gaps changed in line 3."
+  expect said_of_stretched("MOM / WWW / MOM", "MOM / WIW / MOM")
+    == "Corrected: W became I in line 2, but other gaps changed in lines 1 and 3."
+}
 
 // The lines in which two neighbors are no longer as far apart, though neither is the new letter.
 fn respaced_lines(before: [Inscription], made: Correction) -> List<Int> {

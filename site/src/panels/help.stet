@@ -43,7 +43,7 @@ pub view Help() {
         </li>
         <li>
           <b>"Correct. "</b>
-          "Type the phrase again with one letter changed. A correction keeps your setting."
+          "Type the phrase again with one letter changed. A correction keeps your setting, or says what it couldn't."
         </li>
       </ul>
       <p>

@@ -3,6 +3,7 @@ import ./bench { Bench }
 import ./commission { Commission }
 import ./inscription { Inscription }
 import ./letter { Letter, length }
+import ./losses { Losses, is_kept }
 import ./pushing { confine }
 import ./pushing_specs { is_slid }
 import ./respelling { respelled }
@@ -11,7 +12,13 @@ import ./stone { Stone }
 import ./tracing { belongs_to }
 
 // The letter `at` that position has changed, and `lines` is the setting on the new stone.
-pub data Correction { at: Position, was: Letter, now: Letter, lines: List<Inscription> }
+pub data Correction {
+  at: Position,
+  was: Letter,
+  now: Letter,
+  lines: List<Inscription>,
+  losses: Losses,
+}
 
 // This is none unless there's work on the bench to keep, and `next` changes just one of its
 // letters.
@@ -45,12 +52,18 @@ pub fn Correction.of(bench: Bench, next: Commission) -> Correction? {
     }
   }
 
+  // It owns to a loss exactly when the setting wasn't kept.
+  claim if result is some(made) {
+    made.losses.is_empty() == is_kept(bench.lines, made.lines, made.at)
+  }
+
   if bench.lines == bench.job.first_draft { return none }
   at = try only_difference(bench.lines, next.first_draft)
   (was, now) = (bench.lines[at.line].letters[at.index], next.first_draft[at.line].letters[at.index])
   var lines = copy bench.lines
   lines[at.line] = respelled(lines[at.line], at.index, now.shape.mark)
-  Correction { at, was, now, lines: placed_on(next.stone, lines) }
+  placed = placed_on(next.stone, lines)
+  Correction { at, was, now, lines: placed, losses: Losses.of(bench.lines, placed, at) }
 }
 
 // They have as many letters in each line, and this is the one place where they aren't the same.
