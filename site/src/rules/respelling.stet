@@ -89,8 +89,8 @@ fn close_join(edit letters: [Letter], index: Int) {
   set_offset(edit letters, index, joined_offset(letters[index - 1], letters[index]) else return)
 }
 
-// The gaps beside the new letter give way first. The one beyond an I that the old letter was joined
-// to may have to as well, since a serif can reach past the I's stem.
+// The gaps beside the new letter give way first. Others may have to as well, since a serif or a
+// T's bar can reach past the letter that it's joined to.
 fn open_gaps(edit letters: [Letter], index: Int) {
   claim every i, was in old letters { is_alike(was, letters[i]) }
   claim every i in 1..letters.size { step_to(letters, i) >= step_to(old letters, i) }

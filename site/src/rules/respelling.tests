@@ -91,15 +91,19 @@ fn check_respelling(line: Inscription, index: Int, mark: Char) {
 
     (step, old_step) = (steps(changed)[i - 1], steps(line)[i - 1])
     if step == old_step or (is_beside and letter.is_joined) { continue }
-    is_beyond_an_i = (i == index - 1 and was[i].shape.form == :tall)
-      or (i == index + 2 and was[i - 1].shape.form == :tall)
-    expect step > old_step and (is_beside or is_beyond_an_i)
+    expect step > old_step
 
     // One millimeter closer would break a rule.
     var closer = copy now
     for edit later in closer[i..] { later.x -= 1 }
     expect Inscription.of(closer) is none
   }
+}
+
+test "a new T's bar reaches over the L that it's joined to, and opens the gap beyond" {
+  line = after(spaced("HANLY"), [:join(3), :slide_rest(4, 54 - 150)])
+  expect steps(line)[3] == 54 and steps(respelled(line, 2, 'T'))[3] == 68
+  check_respelling(line, 2, 'T')
 }
 
 test "any letter of a master's setting can become any other, and the rest of his work stays" {
