@@ -138,6 +138,48 @@ test "a hint about a letter that's only just in view scrolls nothing" {
   expect tab.bounding_box(css(".board")) == board
 }
 
+const sideways = BoundingBox { x: 0.0, y: 0.0, width: 844.0, height: 390.0 }
+const memorial = "MARGARET HILL / 1931-2019 / REST IN PEACE"
+
+fn scrolled(tab: BrowserTab) -> F64 { -tab.bounding_box(css("html")).y }
+
+// Whether the page's words and these parts of the stone are in the window, clear of each other.
+fn are_in_view(tab: BrowserTab, parts: [BoundingBox], window: BoundingBox) -> Bool {
+  words = tab.bounding_box(css(".advice"))
+  is_inside(words, window) and parts.all(box => is_inside(box, window) and not box.overlaps(words))
+}
+
+fn first_line(tab: BrowserTab) -> List<BoundingBox> { tab.bounding_boxes(css("#line-0 .letter")) }
+
+fn open_set_out_in(window: BoundingBox, title: Str) -> BrowserTab {
+  tab = open_set_out(title)
+  tab.resize(window.width.to_int_clamped(), window.height.to_int_clamped())
+  tab
+}
+
+test "on a phone held sideways, a stone of one line shows all of a hint and of a refusal" {
+  window = each(sideways, laptop)
+  tab = open_in(window, "/")
+  tab.click("Hint")
+  expect tab.has_text(css(".notice"), "this O small")
+  expect are_in_view(tab, [first_line(tab)[1]], window)
+
+  tab.click("Make small")
+  tab.click(letter(2))
+  tab.click("Make small")
+  expect tab.has_text(css(".notice"), "Two small letters") and are_in_view(tab, [], window)
+  if window == laptop { expect scrolled(tab) == 0.0 }
+}
+
+test "and carving shows the story and the first line" {
+  set_time_limit(120s)
+  window = each(sideways, laptop)
+  tab = open_set_out_in(window, each("CORNELIA", memorial))
+  tab.click("Carve it")
+  expect tab.is_visible("Pause") and are_in_view(tab, first_line(tab), window)
+  if window == laptop { expect scrolled(tab) == 0.0 }
+}
+
 // Stet's look draws a ring 2 pixels wide, and 2 pixels out.
 fn ring_around(box: BoundingBox) -> BoundingBox {
   BoundingBox { x: box.x - 4.0, y: box.y - 4.0, width: box.width + 8.0, height: box.height + 8.0 }
