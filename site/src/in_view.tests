@@ -1,4 +1,4 @@
-import random
+import random { Rng }
 import test_tabs { BoundingBox, BrowserTab, css, open_blank_tab }
 import ./advice { follow_by_keys }
 import ./century { open_set_out }
@@ -178,6 +178,80 @@ test "and carving shows the story and the first line" {
   tab.click("Carve it")
   expect tab.is_visible("Pause") and are_in_view(tab, first_line(tab), window)
   if window == laptop { expect scrolled(tab) == 0.0 }
+}
+
+// The smallest, and those on each side of where the layout changes.
+const sizes: List<(Int, Int)> = [(390, 390), (844, 390), (390, 844), (704, 768), (1280, 500)]
+
+fn window_of(size: (Int, Int)) -> BoundingBox {
+  BoundingBox { x: 0.0, y: 0.0, width: F64(size.0), height: F64(size.1) }
+}
+
+fn most_scroll(tab: BrowserTab, window: BoundingBox) -> F64 {
+  (tab.bounding_box(css("html")).height - window.height).round()
+}
+
+// Presses a key with the page scrolled to its top, its bottom or anywhere between. The words and
+// the parts that they speak of have to be in view then, and the page may scroll only for that.
+fn check_press(
+  tab: BrowserTab,
+  window: BoundingBox,
+  target: Str,
+  key: Str,
+  edit rng: Rng,
+  parts: fn() -> List<BoundingBox>,
+) {
+  tab.focus(target)
+  tab.scroll_by(css(".tally"), 0.0, 2000.0)
+  up = [0.0, 2000.0, (rng.float() * most_scroll(tab, window)).round()][rng.below(3)]
+  tab.scroll_by(css(".tally"), 0.0, -up)
+  before = scrolled(tab)
+  tab.press(key)
+  boxes = parts()
+  expect are_in_view(tab, boxes, window)
+
+  // The page may have got shorter, and the words belong at the top of the sky.
+  gone = scrolled(tab) - min(before, most_scroll(tab, window))
+  words = BoundingBox { ..tab.bounding_box(css(".advice")), y: tab.bounding_box(css(".sky")).y }
+  window_before = BoundingBox { ..window, y: -gone }
+  if (boxes + [words]).all(box => is_inside(box, window_before)) { expect gone == 0.0 }
+}
+
+test "in any window and wherever it's scrolled to, every hint and refusal is in view" {
+  set_time_limit(240s)
+  (size, phrase) = (each(sizes), each("Clint", "Lo / I / Tin"))
+  window = window_of(size)
+  tab = open_in(window, "/?phrase={phrase}")
+  var rng = random.new(size.0 + size.1 + phrase.size)
+  loop {
+    check_press(tab, window, letter(0), "j", edit rng, () => [])
+    expect tab.has_text(css(".notice"), "joined only where")
+      or tab.has_text(css(".notice"), "small")
+
+    check_press(tab, window, "Hint", "enter", edit rng, () => {
+      hint = tab.texts(css(".notice"))[0]
+      named = hint.strip_prefix("In line ")?.cut(',').0.to_int() else 1
+      if hint.starts_with("The rest") { [] } else { boxes_spoken_of(tab, hint, line: named - 1) }
+    })
+
+    hint = tab.texts(css(".notice"))[0]
+    if hint.starts_with("The rest") { break }
+    follow_by_keys(tab, hint)
+  }
+
+  check_press(tab, window, "Set it out", "enter", edit rng, () => [])
+  expect tab.has_text(css(".notice"), "Type a name")
+}
+
+test "and so are the story and the first line of a stone that's just been carved" {
+  set_time_limit(240s)
+  (size, title) = (each(sizes), each("QUINN", "HI / Q / TOM"))
+  tab = open_set_out_in(window_of(size), title)
+  var rng = random.new(size.0 + size.1 + title.size)
+  for _ in 0..4 {
+    check_press(tab, window_of(size), "Carve it", "enter", edit rng, () => first_line(tab))
+    tab.click("Set it again")
+  }
 }
 
 // Stet's look draws a ring 2 pixels wide, and 2 pixels out.
