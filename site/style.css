@@ -129,9 +129,9 @@ main.several { --bars: 16rem }
 .several .readings .figure { font-size: 1.3rem }
 .several .readings:not(.carved) { grid-template-columns: 1.2fr 0.6fr 1.2fr }
 
-/* In a small window, the top of such a stone is too far from Hint for its words to show there. */
+/* In a small window, the top of the stone is too far from the tools for a notice to show there. */
 @media (width < 44rem), (height < 48rem) {
-  .several .advice.notice {
+  .advice.notice {
     position: sticky;
     top: 0;
     z-index: 4;
@@ -140,8 +140,6 @@ main.several { --bars: 16rem }
     clip-path: inset(0 -100vw);
     pointer-events: none;
   }
-
-  .several .handle:not(:focus) { scroll-margin-top: 6.5rem }
 }
 
 @media (width < 80rem) {

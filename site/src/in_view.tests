@@ -224,7 +224,7 @@ test "in any window and wherever it's scrolled to, every hint and refusal is in 
   tab = open_in(window, "/?phrase={phrase}")
   var rng = random.new(size.0 + size.1 + phrase.size)
   loop {
-    check_press(tab, window, letter(0), "j", edit rng, () => [])
+    for _ in 0..2 { check_press(tab, window, letter(0), "j", edit rng, () => []) }
     expect tab.has_text(css(".notice"), "joined only where")
       or tab.has_text(css(".notice"), "small")
 

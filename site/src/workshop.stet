@@ -82,7 +82,7 @@ task expire_notice {
 pub fn open(typed: Str, may_correct: Bool = false) -> Bool {
   drop()
   phrase = Phrase.read(typed) catch problem {
-    @notice = problem.reason()
+    refuse(problem.reason())
     return false
   }
 
@@ -194,7 +194,10 @@ pub fn ask_master() {
   drop()
   hint = advice.hint(@job, @lines)
   (@selected, @notice) = (hint.about, hint.text)
-  if hint.about is some(at) { in_view.bring(at, hint.is_pair) }
+  in_view.bring(match hint.about {
+    some(at) => if hint.is_pair { :pair(at) } else { :letter(at) }
+    none => :nothing
+  })
 }
 
 // Only an inscription that fits can be carved.
@@ -202,6 +205,7 @@ pub fn carve() -> Bool {
   drop()
   @bench.carve()
   @selected = none
+  if @is_carved { in_view.bring(:first_line(@job.stone)) }
   @is_carved
 }
 
@@ -240,16 +244,16 @@ fn make(line: Int, move: Move) {
   changed = after_move(@lines, line, move, @job.stone) catch refusal {
     // Restoring a letter of another line wouldn't help.
     is_about_line = refusal == :too_many_small
-    @notice = if is_about_line {
-      about_line(line, @lines.size, refusal.reason)
-    } else {
-      refusal.reason
-    }
-
+    refuse(if is_about_line { about_line(line, @lines.size, refusal.reason) } else { refusal.reason })
     return
   }
 
   change_to(changed)
+}
+
+fn refuse(reason: Text) {
+  @notice = reason
+  in_view.bring(:nothing)
 }
 
 // A small letter goes to the height that's nearest to the pointer, unless it's bringing the rest

@@ -14,9 +14,6 @@
 .handle svg { position: absolute; inset: 0; z-index: 2; width: 100%; height: 100%; overflow: visible; pointer-events: none }
 .handle path { fill: none; stroke: none; pointer-events: fill }
 
-/* A hint leaves this much room, which takes in a tall I's head and a Q's tail. A press leaves none. */
-.handle:not(:focus) { scroll-margin: 1.5rem 0.5rem }
-
 .handle:active { cursor: grabbing }
 .handle:hover { box-shadow: 0 0 0 1.5px #1d4f8f66 }
 .handle[aria-pressed="true"] { box-shadow: 0 0 0 2px #1d4f8fcc }

@@ -19,7 +19,6 @@
   translate: -50% 0;
 }
 
-.join:not(:focus) { scroll-margin: 0.5rem }
 .join:hover { scale: 1.1 }
 .join:focus-visible { outline: 2px solid #1d4f8f; outline-offset: 2px }
 .join.joined { background: #1d4f8f; color: #fbf6e8 }

@@ -8,16 +8,22 @@ import ../rules/stone { Stone }
 // How much of the earth shows under a finished stone.
 const earth_shown = 39
 
+// How far a finished stone sinks, as a share of the picture's height.
+pub fn sink_percent(stone: Stone) -> F64 {
+  frame = Frame.around(stone)
+  frame.high(frame.top + frame.height - ground - earth_shown)
+}
+
 // The slab's grain is slow to draw, so it has a layer to itself, which a drag doesn't disturb.
 pub view Scene(stone: Stone, is_finished: Bool, children: view()) {
   live frame = Frame.around(stone)
 
-  <div class="scene">
+  <div id="scene" class="scene">
     <div
       class="board"
       class.finished={is_finished}
       class.tall={stone.line_count > 1}
-      style.--sink="{@frame.high(@frame.top + @frame.height - ground - earth_shown)}%"
+      style.--sink="{sink_percent(stone)}%"
       style.--units={@frame.width}
       style.--units-high={@frame.height}
     >
