@@ -1,6 +1,8 @@
 import json
 import test_tabs { BoundingBox, BrowserTab, css, open_blank_tab, open_tab, role, wait }
-import ./helpers { drag_letter, drawn_x, letter, middles, pull_to, reading, take_hold, top_of }
+import ./helpers {
+  drag_letter, drawn_x, letter, middles, press_times, pull_to, reading, take_hold, top_of,
+}
 import ./rules/commission { commission_for }
 import ./rules/tracing { trace_of }
 
@@ -122,6 +124,26 @@ test "the best score is kept, and a worse one doesn't replace it" {
   expect tab.texts(css("[aria-selected=true]")) == ["VALENTINA"] and tab.is_disabled("Carve it")
   tab.reload()
   expect tab.texts(role(:tab))[..2] == ["CORNELIA 94", "VALENTINA"]
+}
+
+test "a score in the nineties isn't a master's, if he gets more" {
+  set_time_limit(120s)
+  tab = open_set_out("MARGARET HILL / 1931-2019 / REST IN PEACE")
+  expect reading(tab, "evenness")[0] == "95 of 100"
+    and said(tab).contains("as evenly as a master's")
+  tab.click("Carve it")
+  expect reading(tab, "verdict")[0] == "A master's work"
+
+  tab.click("Set it again")
+  press_times(tab, letter(8, line: 1), "right", 10)
+  expect reading(tab, "evenness")[0] == "93 of 100"
+  expect said(tab).ends_with("there's too much between E and A in line 3.")
+  press_times(tab, letter(8, line: 1), "right", 15)
+  expect reading(tab, "evenness")[0] == "90 of 100"
+  expect said(tab).ends_with("there's too much between 1 and 9 in line 2.")
+  tab.click("Carve it")
+  expect reading(tab, "verdict")[0] == "A journeyman's work"
+  expect reading(tab, "evenness")[1] == "Your best is 95, and the master gets 95"
 }
 
 test "the first stone can be finished from scratch, with a tuck, a join and some drags" {
