@@ -9,7 +9,13 @@ import ./rules/rank { Rank }
 import ./rules/setting { Position }
 import ./wording { about_line, area_text, gap_name, listed, name_of, pair_name }
 
+const praise =
+  "It fits, and the moss lies as evenly as a master's. Carve it, and see how it weathers."
+
 pub fn next_step(job: Commission, lines: [Inscription], survey: Survey) -> Text {
+  // The master's praise is for a stone that fits and is at least as even as his, and only for that.
+  claim (result == praise) == (job.stone.fits_all(lines) and survey.score >= job.masters_score)
+
   misfits = job.stone.misfits(lines)
   too_long = misfits.filter(n => length(lines[n].letters) > job.stone.width)
   if not too_long.is_empty() {
@@ -31,7 +37,7 @@ pub fn next_step(job: Commission, lines: [Inscription], survey: Survey) -> Text 
     return "It fits. Now even out the moss: there's too {amount} between {gap_name(gap, lines)}."
   }
 
-  "It fits, and the moss lies as evenly as a master's. Carve it, and see how it weathers."
+  praise
 }
 
 // As in "Lines 1 and 3 are".

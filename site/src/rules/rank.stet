@@ -8,6 +8,9 @@ pub table Rank | title: Str {
 
 // Some phrases can't be made very even, so matching the master always counts as mastery.
 pub fn Rank.of(score: Percent, masters_score: Percent) -> Rank {
+  claim (result == :master) == (score >= masters_score)
+  claim (result == :journeyman) == (70 <= score < masters_score)
+
   if score >= min(90, masters_score) { return :master }
   if score >= 70 { :journeyman } else { :apprentice }
 }
