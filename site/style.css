@@ -112,7 +112,7 @@ h1, .orders [role="tab"] { font-family: var(--font-heading); white-space: nowrap
 .help ul { display: grid; gap: 0.4rem; margin: 1rem 0; padding: 0; list-style: none }
 .help b { color: var(--leaf) }
 .help .shortcuts { font-size: 0.85rem }
-.help .shortcuts > * { padding-block: 0.25rem }
+.help .shortcuts > * { padding-block: 0.1875rem }
 
 .orders small { color: var(--leaf); font-size: inherit }
 .large { height: 2.75rem; padding-inline: 1.4rem; font-size: 1rem }

@@ -1,4 +1,5 @@
 import test_tabs { css, open_tab, role }
+import ./crowding { is_inside }
 import ./helpers { drawn_areas, drawn_x, letter, middles, reading }
 
 with test_tabs
@@ -52,6 +53,14 @@ test "the help lists the keys, which do nothing to the stone while it's open" {
   tab.press("j")
   tab.click("Back to the stone")
   expect tab.count(css("dialog")) == 0 and tab.is_disabled("Undo")
+}
+
+test "the help gives the ranks, and all of it shows on a laptop" {
+  tab = open_tab("/")
+  tab.click("How to play")
+  expect tab.has_text(css("dialog"), "A master's work needs at least the master's score.")
+  expect tab.has_text(css("dialog"), "a journeyman's from 70, or else an apprentice's.")
+  expect is_inside(tab.bounding_box("Back to the stone"), tab.bounding_box(css("dialog")))
 }
 
 test "the whole bench shows on a laptop, with nothing to scroll to" {

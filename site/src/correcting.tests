@@ -259,5 +259,5 @@ test "but it isn't saved over a draft that another tab saves first, however old 
 test "the help mentions corrections" {
   tab = open_tab("/")
   tab.click("How to play")
-  expect tab.has_text(css("dialog"), "A correction keeps your setting, or says what it couldn't.")
+  expect tab.has_text(css("dialog"), "A correction keeps your setting.")
 }

@@ -244,7 +244,9 @@ fn make(line: Int, move: Move) {
   changed = after_move(@lines, line, move, @job.stone) catch refusal {
     // Restoring a letter of another line wouldn't help.
     is_about_line = refusal == :too_many_small
-    refuse(if is_about_line { about_line(line, @lines.size, refusal.reason) } else { refusal.reason })
+    refuse(
+      if is_about_line { about_line(line, @lines.size, refusal.reason) } else { refusal.reason }
+    )
     return
   }
 

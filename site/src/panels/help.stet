@@ -3,6 +3,7 @@ import widgets/dialog
 import widgets/shortcuts
 import ../keys
 import ../rules/phrase { most_lines }
+import ../rules/rank { journeymans_score }
 import ../rules/wall { wall }
 
 pub view Help() {
@@ -43,12 +44,14 @@ pub view Help() {
         </li>
         <li>
           <b>"Correct. "</b>
-          "Type the phrase again with one letter changed. A correction keeps your setting, or says what it couldn't."
+          "Type the phrase again with one letter changed. A correction keeps your setting."
         </li>
       </ul>
       <p>
         "The typical gap is the median, and the flag marks the one that's furthest from it. "
-        "Evenness is 100, less two for each percent by which the average gap misses."
+        "Evenness is 100, less two for each percent by which the average gap misses. "
+        "A master's work needs at least the master's score. "
+        "Below that, it's a journeyman's from {journeymans_score}, or else an apprentice's."
       </p>
       <shortcuts.Sheet commands={keys.all}/>
       <footer>
