@@ -3,7 +3,7 @@ import ./bench { Bench }
 import ./commission { Commission }
 import ./inscription { Inscription }
 import ./letter { Letter, length }
-import ./losses { Losses, is_kept }
+import ./losses { Losses, is_kept, is_kept_but_for }
 import ./pushing { confine }
 import ./pushing_specs { is_slid }
 import ./respelling { respelled }
@@ -63,6 +63,7 @@ pub fn Correction.of(bench: Bench, next: Commission) -> Correction? {
   var lines = copy bench.lines
   lines[at.line] = respelled(lines[at.line], at.index, now.shape.mark)
   placed = placed_on(next.stone, lines)
+  prove is_kept_but_for(bench.lines, placed, at)
   Correction { at, was, now, lines: placed, losses: Losses.of(bench.lines, placed, at) }
 }
 

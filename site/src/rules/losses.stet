@@ -15,6 +15,8 @@ pub fn Losses.of(before: [Inscription], after: [Inscription], at: Position) -> L
     result.respaced.has(n) == not keeps_its_gaps(before[n].letters, after[n].letters, n, at)
   }
 
+  claim if is_kept_but_for(before, after, at) { result.is_empty() == is_kept(before, after, at) }
+
   (was, now) = (before[at.line].letters, after[at.line].letters)
   var respaced = List<Int>()
   for n, line in before {
@@ -53,6 +55,20 @@ pub spec fn is_kept(before: [Inscription], after: [Inscription], at: Position) -
       now = after[n].letters[i]
       (if was.is_joined { now.is_joined })
         and if was.shape.form.is_small { now.shape.form == was.shape.form }
+    }
+  }
+}
+
+// Only the letter `at` that position can have lost a join, or have stopped being small.
+pub spec fn is_kept_but_for(before: [Inscription], after: [Inscription], at: Position) -> Bool {
+  after.size == before.size and every n, line in before {
+    after[n].letters.size == line.letters.size and every i, was in line.letters {
+      now = after[n].letters[i]
+      (now.is_joined == was.is_joined or (n == at.line and i - 1 <= at.index <= i))
+        and if was.is_small() {
+          now.shape.form == was.shape.form
+            or (n == at.line and i == at.index and not now.is_small())
+        }
     }
   }
 }

@@ -12,7 +12,8 @@ import ./pushing {
   Run, bring_within, confine, group_of, make_room, make_way, open_gap, shift, shift_rest,
 }
 import ./pushing_specs {
-  are_clear, are_one, fills, is_alike, is_on_the_way, is_shifted, is_slid, is_spaced, is_within,
+  are_clear, are_one, fills, is_alike, is_on_the_way, is_opened_as_needed, is_shifted, is_slid,
+  is_spaced, is_spaced_in_parts, is_within,
 }
 import ./stone { Stone, are_between }
 import ./wall { least_offset }
@@ -79,8 +80,12 @@ pub fn apply(line: Inscription, move: Move, stone: Stone) -> Inscription fails R
   }
 
   // Bringing the rest changes at most one distance between neighbors.
-  claim if move is :slide_rest(index, _) | :lift_with_rest(index, _, _) and succeeds {
+  claim if move is :slide_rest(index, _) and succeeds {
     changes_only_gap(line.letters, result.letters, group_of(line.letters, index).first)
+  }
+
+  claim if move is :lift_with_rest(index, _, _) and succeeds {
+    changes_only_gap(line.letters, result.letters, index)
   }
 
   // Joining, parting or resizing closes no other gap, and opens one only as far as the wall needs,
@@ -113,7 +118,7 @@ pub fn apply(line: Inscription, move: Move, stone: Stone) -> Inscription fails R
 
 fn slide(edit letters: [Letter], index: Int, distance: Int, stops: Span) {
   proved require keeps_the_rules(letters)
-  claim is_slid(old letters, letters) and keeps_the_rules(letters)
+  claim 0 <= index < letters.size and is_slid(old letters, letters) and keeps_the_rules(letters)
   claim if is_within(old letters, stops) {
     slides_well(old letters, letters, group_of(old letters, index), distance, stops)
   }
@@ -132,12 +137,27 @@ fn slide(edit letters: [Letter], index: Int, distance: Int, stops: Span) {
 }
 
 fn slide_rest(edit letters: [Letter], index: Int, distance: Int, stops: Span) {
+  proved require keeps_the_rules(letters)
+  spec first = group_of(old letters, index).first
+  claim 0 <= index < letters.size and is_slid(old letters, letters) and keeps_the_rules(letters)
+  claim changes_only_gap(old letters, letters, first)
+  claim if is_within(old letters, stops) {
+    brings_the_rest(old letters, letters, first, distance, stops)
+  }
+
   shift_rest(edit letters, group_of(letters, index).first, distance, stops)
+  proof spacing_is_enough(old letters, letters)
 }
 
 fn lift_with_rest(edit letters: [Letter], index: Int, form: Form, distance: Int, stops: Span)
     fails Refusal {
   proved require keeps_the_rules(letters)
+  claim may_reshape(old letters, index, form) == (succeeds or fails :crowded)
+  claim if succeeds {
+    is_as_asked(old letters, :lift_with_rest(index, form, distance), letters)
+      and changes_only_gap(old letters, letters, index)
+      and if is_within(old letters, stops) { is_within(letters, stops) }
+  }
 
   _ = reshape(edit letters, index, form)
   shift_rest(edit letters, index, distance, stops)
@@ -146,15 +166,27 @@ fn lift_with_rest(edit letters: [Letter], index: Int, form: Form, distance: Int,
 
 // Finds room for a run that has changed, even past a margin.
 fn settle(edit letters: [Letter], changed: Run, stone: Stone) {
+  claim is_slid(old letters, letters)
+  claim if needs_only_spacing(old letters) { keeps_the_rules(letters) }
+  claim if is_spaced_in_parts(old letters, changed) {
+    fills(letters, stone.reach()) or is_opened_as_needed(old letters, letters)
+  }
+
   make_room(edit letters, changed)
   bring_within(edit letters, stone.reach())
+  proof spacing_is_enough(old letters, letters)
 }
 
 fn reshape(edit letters: [Letter], index: Int, form: Form) -> Run fails Refusal {
   proved require keeps_the_rules(letters)
   claim succeeds == may_reshape(old letters, index, form)
+  claim never fails :crowded
   claim if succeeds {
     is_as_asked(old letters, :reshape(index, form), letters) and needs_only_spacing(letters)
+  }
+
+  claim if succeeds {
+    is_spaced_in_parts(letters, result) and every i, was in old letters { letters[i].x == was.x }
   }
 
   if shares_a_stem(letters, index) { fail Refusal.joined }
@@ -177,6 +209,10 @@ fn join(edit letters: [Letter], index: Int) -> Run fails Refusal {
   proved require keeps_the_rules(letters)
   claim succeeds == may_join(old letters, index)
   claim if succeeds { is_as_asked(old letters, :join(index), letters) }
+  claim if succeeds {
+    changes_only_gap(old letters, letters, index) and is_spaced_in_parts(letters, result)
+  }
+
   claim if succeeds
       and not is_in_a_join(old letters, index - 1)
       and not is_in_a_join(old letters, index) {
@@ -216,6 +252,9 @@ fn offset_to_join(letters: [Letter], index: Int) -> Int fails Refusal {
 fn part(edit letters: [Letter], index: Int) -> Run {
   proved require keeps_the_rules(letters)
   claim is_as_asked(old letters, :part(index), letters) and needs_only_spacing(letters)
+  claim keeps_the_other_gaps(old letters, :part(index), letters)
+  claim changes_only_gap(old letters, letters, index) and is_spaced_in_parts(letters, result)
+  claim (old letters)[index].is_joined or identical(letters, old letters)
 
   if not letters[index].is_joined { return group_of(letters, index) }
   letters[index].is_joined = false

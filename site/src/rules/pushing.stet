@@ -1,9 +1,13 @@
 // Letters push each other along like beads on a wire, and joined ones move as one. Inscription
 // still checks whatever comes of it.
 import ./letter { Letter, left_edge, right_edge }
+import ./move_specs { brings_the_rest }
 import ./pushing_specs {
-  are_clear, are_one, has_made_way, is_alike, is_confined, is_shifted, is_slid, is_spaced, step_to,
+  are_clear, are_one, fills, has_made_way, is_alike, is_confined, is_on_the_way,
+  is_opened_as_needed, is_shifted, is_slid, is_spaced, is_spaced_in_parts, is_tight, is_within,
+  step_to,
 }
+import ./setting { is_moved_whole }
 import ./wall { has_room, least_offset }
 import ../lettering/shape { Span }
 
@@ -36,6 +40,15 @@ pub fn shift(edit letters: [Letter], distance: Int) {
 // letters let them. If they haven't room between those, they spill past the right stop.
 pub fn shift_rest(edit letters: [Letter], first: Int, distance: Int, stops: Span) {
   require first < letters.size and is_break(letters, first)
+  spec rest = Run { first, end: (old letters).size }
+  claim is_shifted(old letters, letters, rest, letters[first].x - (old letters)[first].x)
+  claim every j in first..letters.size {
+    is_free_on_left(letters[..first], letters[j], stops.left, 0)
+  }
+
+  claim if is_spaced(old letters) and is_within(old letters, stops) {
+    brings_the_rest(old letters, letters, first, distance, stops)
+  }
 
   room = stops.right - right_edge(letters[first..])
   shift(edit letters[first..], min(distance, room))
@@ -55,6 +68,8 @@ pub fn make_way(edit letters: [Letter], run: Run) {
 // Moves all the letters on each side of a run away from it as one, as little as it can.
 pub fn make_room(edit letters: [Letter], run: Run) {
   require is_whole(letters, run)
+  claim is_slid(old letters, letters) and is_opened_as_needed(old letters, letters)
+  claim if is_spaced_in_parts(old letters, run) { is_spaced(letters) }
 
   need = need_on_left(letters, run, none)
   shift(edit letters[..run.first], -need)
@@ -64,9 +79,22 @@ pub fn make_room(edit letters: [Letter], run: Run) {
 // Slides the whole line back from a stop that it has passed, as far as the other stop lets it. If
 // it's too long for that to be enough, it's then pushed in.
 pub fn bring_within(edit letters: [Letter], stops: Span) {
+  claim is_slid(old letters, letters) and is_spaced(letters)
+  claim if is_spaced(old letters) and not fills(letters, stops) {
+    is_moved_whole(old letters, letters)
+  }
+
   (to_left, to_right) = (stops.left - left_edge(letters), stops.right - right_edge(letters))
   shift(edit letters, 0.clamp(min(to_left, to_right), max(to_left, to_right)))
+  spec slid = letters
   confine(edit letters, stops)
+  proof if is_spaced(old letters) and not letters.is_empty() {
+    if to_left <= to_right {
+      nothing_moves(slid, letters, stops)
+    } else {
+      too_long_fills(slid, letters, stops)
+    }
+  }
 }
 
 // Pushes the letters in from both stops. If they're too long, they spill past the right one.
@@ -87,6 +115,14 @@ pub fn open_gap(edit letters: [Letter], index: Int) {
   }
 
   claim if is_spaced(old letters) { identical(letters, old letters) }
+  claim if index < letters.size and is_break(old letters, index) {
+    rest = Run { first: index, end: letters.size }
+    opened = letters[index].x - (old letters)[index].x
+    is_shifted(old letters, letters, rest, opened)
+      and is_need_on_left(old letters, rest, none, opened)
+  } else {
+    identical(letters, old letters)
+  }
 
   if not is_break(letters, index) { return }
   distance = need_on_left(letters, Run { first: index, end: letters.size }, none)

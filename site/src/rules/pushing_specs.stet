@@ -64,6 +64,18 @@ pub spec fn is_spaced_but_for(letters: [Letter], run: Run) -> Bool {
   }
 }
 
+// The same, except that the run and the letters on its two sides may be too close to each other.
+pub spec fn is_spaced_in_parts(letters: [Letter], run: Run) -> Bool {
+  every j in 0..letters.size {
+    every i in 0..j {
+      i < run.first <= j
+        or i < run.end <= j
+        or are_one(letters, i, j)
+        or are_clear(letters[i], letters[j], 0)
+    }
+  }
+}
+
 pub spec fn is_within(letters: [Letter], stops: Span) -> Bool {
   every letter in letters {
     stops.left <= letter.x + letter.shape.left and letter.x + letter.shape.right <= stops.right
@@ -83,6 +95,14 @@ pub spec fn is_tight(letters: [Letter], index: Int) -> Bool {
 
   any j in index..letters.size {
     any i in 0..index { not are_clear(letters[i], letters[j], -1) }
+  }
+}
+
+// No gap has closed, and none has opened further than it had to.
+pub spec fn is_opened_as_needed(before: [Letter], after: [Letter]) -> Bool {
+  after.size == before.size and every j in 1..before.size {
+    step_to(after, j) == step_to(before, j)
+      or (step_to(after, j) > step_to(before, j) and is_tight(after, j))
   }
 }
 

@@ -77,13 +77,3 @@ proof fn pushes_make_a_slide(
 
   prove every i, was in before { is_on_the_way(after[i].x, pushed[i].x, was.x) }
 }
-
-proof fn nothing_moves(before: [Letter], after: [Letter], stops: Span) {
-  require pushing_specs.is_confined(before, after, stops)
-    and is_spaced(before)
-    and is_within(before, stops)
-  claim identical(after, before)
-
-  // Staying put is one of the arrangements, and no letter goes further than in any of them.
-  prove is_slid(before, before)
-}

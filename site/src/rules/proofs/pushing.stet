@@ -150,3 +150,37 @@ proof fn push_left_step(
     and is_shifted(before, after, group, -distance)
   claim is_pushed_left(origin, after, group.first, start, limit, stop)
 }
+
+proof fn nothing_moves(before: [Letter], after: [Letter], stops: Span) {
+  require is_confined(before, after, stops) and is_spaced(before) and is_within(before, stops)
+  claim identical(after, before)
+
+  // Staying put is one of the arrangements, and no letter goes further than in any of them.
+  prove is_slid(before, before)
+}
+
+// If there were room at a stop, the letters that were pushed in from it could all go back a step.
+proof fn too_long_fills(before: [Letter], after: [Letter], stops: Span) {
+  require is_confined(before, after, stops) and is_spaced(before)
+  require any letter in before { letter.x + letter.shape.left <= stops.left }
+  require any letter in before { letter.x + letter.shape.right >= stops.right }
+  claim fills(after, stops)
+
+  if is_within(after, stops) {
+    if every letter in after { letter.x + letter.shape.left > stops.left } {
+      other = List.filled_by(after.size, i => {
+        Letter { ..after[i], x: if before[i].x < after[i].x { after[i].x - 1 } else { after[i].x } }
+      })
+
+      prove is_slid(before, other) and is_spaced(other) and is_within(other, stops)
+    }
+
+    if every letter in after { letter.x + letter.shape.right < stops.right } {
+      other = List.filled_by(after.size, i => {
+        Letter { ..after[i], x: if before[i].x > after[i].x { after[i].x + 1 } else { after[i].x } }
+      })
+
+      prove is_slid(before, other) and is_spaced(other) and is_within(other, stops)
+    }
+  }
+}
