@@ -58,7 +58,8 @@ fn scroll_across(boxes: [Rect]) {
   (some(last), [scene, board]) = (boxes.last(), boxes_at([".scene", ".board"])) else return
   whole = around(boxes.map(across))
   wanted = if whole.size() <= scene.width { whole } else { across(last) }
-  distance = distance_to(wanted, across(scene))
+  spare = min((scene.width - wanted.size()) / 2.0, most_spare)
+  distance = distance_to(wanted, across(scene), spare)
   if distance != 0.0 {
     Window.scroll("scene", pixels(scene.x - board.x + distance), 0)
   }
@@ -70,13 +71,12 @@ fn scroll_down(boxes: [Rect]) {
   words = page.rect(".advice") else return
   with_words = boxes.map(box => Stretch { ..down(box), from: box.y - words.height })
   window = Stretch { from: 0.0, to: F64(Window.size().1) }
-  distance = distance_to(around(with_words + [down(words)]), window)
+  distance = distance_to(around(with_words + [down(words)]), window, most_spare)
   if distance != 0.0 { Window.scroll("html", 0, pixels(page_top() + distance)) }
 }
 
 // How far to scroll, so that what's wanted is among what's shown.
-fn distance_to(wanted: Stretch, shown: Stretch) -> F64 {
-  spare = ((shown.size() - wanted.size()) / 2.0).clamp(0.0, most_spare)
+fn distance_to(wanted: Stretch, shown: Stretch, spare: F64) -> F64 {
   if wanted.from < shown.from { return wanted.from - shown.from - spare }
   if wanted.to > shown.to { wanted.to - shown.to + spare } else { 0.0 }
 }

@@ -262,6 +262,8 @@ fn part(edit letters: [Letter], index: Int) -> Run {
   if not shares_a_stem(letters, index) { letters[index] = at_full_size(letters[index]) }
   closest = least_offset(letters[index - 1].shape.value, letters[index].shape.value)
   set_offset(edit letters, index, closest + parting_room)
+
+  // The wall is between every two letters, and not just this pair.
   open_gap(edit letters, index)
   proof same_small_letters(old letters, letters)
   Run { first: group_of(letters, index - 1).first, end: group_of(letters, index).end }
