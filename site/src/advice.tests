@@ -1,8 +1,7 @@
 import random
 import test_tabs { BrowserTab, css, open_tab }
+import ./fixtures { after, commission_for }
 import ./helpers { drag_letter, drawn_areas, letter }
-import ./rules/commission { commission_for }
-import ./rules/moves { after }
 import ./wording { label_of }
 
 with test_tabs

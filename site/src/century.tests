@@ -1,9 +1,9 @@
 import json
 import test_tabs { BoundingBox, BrowserTab, css, open_blank_tab, open_tab, role, wait }
+import ./fixtures { commission_for }
 import ./helpers {
   drag_letter, drawn_x, letter, middles, press_times, pull_to, reading, take_hold, top_of,
 }
-import ./rules/commission { commission_for }
 import ./rules/tracing { trace_of }
 
 with test_tabs

@@ -1,10 +1,10 @@
 // Typing a phrase again with one letter changed.
 import test_tabs { BrowserTab, css, open_tab, role, wait }
 import ./century { open_set_out }
+import ./fixtures { commission_for }
 import ./helpers { distances, is_warning, letter, middles, press_times, reading }
 import ./lines { spelled_lines }
 import ./panels/orders { set_out }
-import ./rules/commission { commission_for }
 import ./rules/keeping { Ledger }
 
 with test_tabs

@@ -1,12 +1,13 @@
 import json
 import random { Rng }
 import test_tabs { BoundingBox, BrowserTab, css, open_blank_tab, open_tab }
+import ./fixtures { after_trying, commission_for }
 import ./helpers { drag_letter, middles, overlapping, pull_to, reading, take_hold }
 import ./pictures/frame { Frame }
-import ./rules/commission { Commission, commission_for }
+import ./rules/commission { Commission }
 import ./rules/inscription { Inscription }
 import ./rules/moss { Survey }
-import ./rules/moves { Move, apply, can_join }
+import ./rules/moves { Move, can_join }
 import ./rules/pushing { group_of }
 import ./rules/tracing { trace_of }
 
@@ -88,14 +89,9 @@ pub fn open_draft(job: Commission, lines: [Inscription], width: Int) -> BrowserT
   tab
 }
 
-// Makes each move that the rules allow.
-fn after_trying(job: Commission, moves: [Move], line: Int = 0) -> Inscription {
-  var moved = copy job.first_draft[line]
-  for move in moves {
-    moved = apply(moved, move, job.stone) catch _ { continue }
-  }
-
-  moved
+// A line of the first draft, after each move that the rules allow.
+fn draft_after(job: Commission, moves: [Move], line: Int = 0) -> Inscription {
+  after_trying(job.first_draft[line], moves, stone: job.stone)
 }
 
 fn boxes_of(tab: BrowserTab, selector: Str) -> List<BoundingBox> {
@@ -187,7 +183,7 @@ test "in any window, however the letters stand, each figure and button is clear 
   job = commission_for("H{phrase}")
   size = job.first_draft[0].letters.size
   moves = random_moves(size, edit rng)
-  (line, width) = (after_trying(job, moves), [390, 480, 703, 704, 1280, 1920][seed / 3])
+  (line, width) = (draft_after(job, moves), [390, 480, 703, 704, 1280, 1920][seed / 3])
   tab = open_draft(job, [line], width)
   check_figures(tab, job, [line], width)
   check_buttons(tab, line)
@@ -197,14 +193,14 @@ test "nothing is cut off when the worst gap is pushed to an end of the picture" 
   set_time_limit(120s)
   (pair, is_first) = (each("I.", "'."), each(true, false))
   job = commission_for(if is_first { "{pair}HHHHHH" } else { "HHHHHH{pair}" })
-  line = after_trying(job, [if is_first { Move.slide(7, -9000) } else { Move.slide(0, 9000) }])
+  line = draft_after(job, [if is_first { Move.slide(7, -9000) } else { Move.slide(0, 9000) }])
   expect Survey.of([line]).worst == if is_first { 0 } else { 6 }
   check_nothing_is_cut_off(open_draft(job, [line], 390))
 }
 
 test "a long chain of joins keeps every button, as the window narrows" {
   job = commission_for("IHI".repeat(8))
-  line = after_trying(job, List.filled_by(24, i => Move.join(i)) + [Move.slide(23, -9000)])
+  line = draft_after(job, List.filled_by(24, i => Move.join(i)) + [Move.slide(23, -9000)])
   tab = open_draft(job, [line], 1920)
   for width in [1920, 800, 390] {
     tab.resize(width, 800)
@@ -226,7 +222,7 @@ test "however the letters are nested, a press on any groove takes its letter, or
     [Move.join(index), Move.reshape(index, :high), Move.reshape(index, :low)][rng.below(3)]
   })
 
-  line = after_trying(job, moves + [Move.slide(size - 1, -9000)])
+  line = draft_after(job, moves + [Move.slide(size - 1, -9000)])
   tab = open_draft(job, [line], 1280)
   for index, letter in line.letters {
     group = group_of(line.letters, index)
@@ -278,7 +274,7 @@ test "on a stone of several lines, nothing lies on another line's letters, figur
 
   job = commission_for(words.join("/"))
   lines = List.filled_by(words.size, n => {
-    after_trying(job, random_moves(job.first_draft[n].letters.size, edit rng), line: n)
+    draft_after(job, random_moves(job.first_draft[n].letters.size, edit rng), line: n)
   })
 
   width = [390, 390, 390, 704, 1280, 1920][seed]
@@ -289,7 +285,7 @@ test "nor with long chains of joins over one another, and the flag among them" {
   set_time_limit(120s)
   job = commission_for("{"IHI".repeat(8)} / {"IHI".repeat(7)}QA / {"IHI".repeat(8)}")
   moves = List.filled_by(23, i => Move.join(i + 1)) + [Move.slide(22, -9000)]
-  lines = List.filled_by(3, n => after_trying(job, moves, line: n))
+  lines = List.filled_by(3, n => draft_after(job, moves, line: n))
   expect Survey.of(lines).worst_gap()?.line == 1
   tab = open_draft(job, lines, 1280)
   for width in [1280, 390] {

@@ -1,8 +1,9 @@
 import json
 import random
 import test_tabs { BrowserTab, open_blank_tab, role }
+import ./fixtures { commission_for }
 import ./helpers { letter, middles }
-import ./rules/commission { Commission, commission_for, order_book }
+import ./rules/commission { Commission, order_book }
 import ./rules/tracing { trace_of }
 
 with test_tabs

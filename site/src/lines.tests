@@ -1,11 +1,10 @@
 // A stone of several lines: typing it, moving its letters and keeping it.
 import test_tabs { BoundingBox, BrowserTab, css, open_tab, role }
 import ./crowding { is_inside, open_draft }
+import ./fixtures { after, commission_for }
 import ./helpers {
   drag_letter, drawn_areas, drawn_x, letter, middles, pull_to, reading, take_hold, top_of,
 }
-import ./rules/commission { commission_for }
-import ./rules/moves { after }
 import ./panels/orders { set_out }
 
 with test_tabs

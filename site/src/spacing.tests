@@ -2,10 +2,10 @@
 import random
 import test_tabs { open_tab }
 import ./century { open_set_out }
+import ./fixtures { commission_for }
 import ./helpers {
   chosen_index, distances, drag_letter, letter, middles, press_times, pull_to, reading, take_hold,
 }
-import ./rules/commission { commission_for }
 import ./rules/pushing { group_of }
 
 with test_tabs

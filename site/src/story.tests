@@ -1,5 +1,5 @@
-import ./rules/inscription { spaced }
-import ./rules/moves { Move, after }
+import ./fixtures { after, spaced }
+import ./rules/moves { Move }
 
 test "the story names the widest and the tightest of the gaps that come to harm" {
   // BE and EF are widened, and HK and KL are narrowed, the second of each by more.

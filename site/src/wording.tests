@@ -1,8 +1,5 @@
+import ./fixtures { Whim, after, after_whims, commission_for, steps, with_one_letter_changed }
 import ./rules/bench { Bench }
-import ./rules/commission { commission_for }
-import ./rules/moves { Whim, after, move_for }
-import ./rules/respelling { steps }
-import ./rules/setting { after_move }
 
 // What's said of a change to the middle one of three letters, which is joined on both sides.
 fn said_of_chain(from: Str, to: Str) -> Text? {
@@ -83,15 +80,7 @@ test "whatever was done and whichever letter changes, the page says just what wa
 ) {
   set_time_limit(120s)
   job = commission_for(phrases[Int(phrase) % phrases.size])
-  var lines = if pick % 2 == 0 { job.masters } else { job.first_draft }
-  for (line, index, whim) in whims {
-    n = Int(line) % lines.size
-    move = move_for(whim, Int(index) % lines[n].letters.size)
-    lines = after_move(lines, n, move, job.stone) catch _ { continue }
-  }
-
-  (marks, title, at) = ("THIOWJ-.", job.title, Int(pick) / 2 % job.title.size)
-  if title[at] is ' ' | '/' { return }
-  next = commission_for("{title[..at]}{Char(marks[Int(mark) % marks.size])}{title[at + 1..]}")
+  lines = after_whims(if pick % 2 == 0 { job.masters } else { job.first_draft }, whims, job.stone)
+  next = with_one_letter_changed(job, Int(pick) / 2, "THIOWJ-.", mark) else return
   if Correction.of(Bench(job, lines), next) is some(made) { check_words(lines, made) }
 }

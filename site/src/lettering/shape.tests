@@ -1,8 +1,4 @@
-pub const all_marks = "ABCDEFGHIJKLMNOPQRSTUVWXYZ0123456789&.,':-!?·"
-
-pub fn shape_of(mark: Char, form: Form = :full) -> Shape {
-  Shape.of(mark, form) else panic("there's no {form.name} {mark}")
-}
+import ../fixtures { all_marks, shape_of }
 
 fn row_at(shape: Shape, y: Int) -> Span? { shape.rows[y - top_row] }
 

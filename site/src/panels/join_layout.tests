@@ -1,5 +1,4 @@
-import ../rules/inscription { Inscription, spaced }
-import ../rules/moves { after }
+import ../fixtures { after, after_trying, spaced }
 import ../rules/stone { Stone }
 
 const roomy = Frame { left: -500, width: 9000, top: -108, height: 392 }
@@ -7,8 +6,14 @@ const roomy = Frame { left: -500, width: 9000, top: -108, height: 392 }
 // A button is this wide on a phone, where a long stone is drawn at its smallest.
 const on_a_phone = 54.4
 
-fn pushed_together(word: Str) -> List<Letter> {
-  after(spaced(word), [:slide(word.size - 1, -9000)]).letters
+// The word with each join that's wanted and allowed, and its letters pushed right together.
+fn pushed_together(word: Str, wants_join: [Bool] = []) -> List<Letter> {
+  var line = spaced(word)
+  for index, is_wanted in wants_join {
+    if is_wanted { line = after_trying(line, [:join(index)]) }
+  }
+
+  after(line, [:slide(word.size - 1, -9000)]).letters
 }
 
 fn strays(letters: [Letter], diameter: F64) -> List<Int> {
@@ -28,19 +33,16 @@ type Mark = h | i | m | n | t | l
 type Word = List<(Mark, Bool)> where 1 <= it.size <= 24
 type Diameter = Int where 0 <= it <= 160
 
+fn letters_of(word: Word) -> List<Letter> {
+  text = word.map(((mark, _)) => mark.name).join("").upper_ascii()
+  pushed_together(text, wants_join: word.map(((_, is_wanted)) => is_wanted))
+}
+
 test "no button is left out, however large, and at the usual size one row above is enough" (
   word: Word,
   diameter: Diameter,
 ) {
-  var line = spaced(word.map(((mark, _)) => mark.name).join("").upper_ascii())
-  for index, (_, wants_join) in word {
-    // The rules refuse many of these.
-    if wants_join {
-      line = after(line, [:join(index)]) catch _ { continue }
-    }
-  }
-
-  letters = after(line, [:slide(word.size - 1, -9000)]).letters
+  letters = letters_of(word)
   expect strays(letters, F64(diameter)).all(stray => stray.abs() <= leeway)
   expect place_buttons(letters, on_a_phone, roomy)
     .all(((_, box)) => box.top >= top_row - box.height)
@@ -57,24 +59,11 @@ fn check_one_row(letters: [Letter], diameter: F64) {
   })
 }
 
-fn joined_where_allowed(word: Str, wanted: [Bool]) -> Inscription {
-  var line = spaced(word)
-  for index, wants_join in wanted {
-    if wants_join {
-      line = after(line, [:join(index)]) catch _ { continue }
-    }
-  }
-
-  line
-}
-
 test "on a stone of several lines, every button is between its own line and the next" (
   word: Word,
   diameter: Hundredths,
 ) {
-  text = word.map(((mark, _)) => mark.name).join("").upper_ascii()
-  line = joined_where_allowed(text, word.map(((_, wants_join)) => wants_join))
-  letters = after(line, [:slide(word.size - 1, -9000)]).letters
+  letters = letters_of(word)
   check_one_row(letters, 41.5)
   check_one_row(letters, F64(diameter) / 100.0)
 }
@@ -84,7 +73,6 @@ test "so is each of the most crowded, whichever of them are joined" {
   motif = each("IHI", "INI", "HI", "IHT", "THI", "IHHI", "ILIH", "IPI", "UIH")
   for pattern in 0..16 {
     wanted = List.filled_by(24, i => (pattern >> (i % motif.size)) % 2 == 1)
-    line = joined_where_allowed(motif.repeat(24 / motif.size), wanted)
-    check_one_row(after(line, [:slide(23, -9000)]).letters, 41.5)
+    check_one_row(pushed_together(motif.repeat(24 / motif.size), wants_join: wanted), 41.5)
   }
 }

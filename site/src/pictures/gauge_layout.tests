@@ -1,4 +1,5 @@
-import ../rules/commission { commission_for, order_book }
+import ../fixtures { commission_for }
+import ../rules/commission { order_book }
 import ../rules/moves { apply }
 
 const roomy = Frame { left: -200, width: 1000, top: -108, height: 392 }

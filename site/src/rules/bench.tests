@@ -1,4 +1,4 @@
-import ./commission { commission_for }
+import ../fixtures { commission_for }
 
 test "only a line that fits is carved, and it can be set out again" {
   job = commission_for("Cornelia")

@@ -1,19 +1,7 @@
 import ./pushing
 import ./letter { left_edge, right_edge }
-import ../lettering/shape { Span, all_marks }
-
-pub fn commission_for(typed: Str) -> Commission { Commission.of(Phrase.read(typed)) }
-
-// A small letter is in lower case, and a plus sign is a join.
-pub fn sketch(line: Inscription) -> Text {
-  marks = line.letters.map(letter => {
-    mark = "{letter.shape.mark}"
-    (if letter.is_joined { "+" } else { "" })
-      + if letter.is_small() { mark.lower_ascii() } else { mark }
-  })
-
-  marks.join("")
-}
+import ../fixtures { all_marks, commission_for, sketch, steps }
+import ../lettering/shape { Span }
 
 test "the master tucks letters into hollows, and joins pairs of uprights" {
   expect sketch(commission_for("Cornelia").masters[0]) == "CoRN+ELIA"
@@ -81,8 +69,6 @@ test "so can the odd ones" {
   }
 }
 
-fn offsets(line: Inscription) -> List<Int> { line.letters.map(it => it.x - line.letters[0].x) }
-
 type ShortLine = List<u8> where 1 <= it.size <= 4
 type ShortLines = List<ShortLine> where 2 <= it.size <= 3
 
@@ -94,7 +80,7 @@ test "each line starts centered and spaced as it would be alone, and the master 
   words = picks.map(line => line.map(pick => "{marks[Int(pick) % marks.size]}").join(""))
   job = commission_for(words.join("/"))
   for n, line in job.first_draft {
-    expect offsets(line) == offsets(commission_for(words[n]).first_draft[0])
+    expect steps(line) == steps(commission_for(words[n]).first_draft[0])
     expect (left_edge(line.letters) + right_edge(line.letters) - job.stone.width).abs() <= 1
   }
 

@@ -1,10 +1,8 @@
-import ./commission { commission_for, sketch }
 import ./letter { left_edge, length, right_edge }
-import ./moves { Whim, after, move_for }
-import ./respelling { steps }
-import ./setting { after_move }
 import ./tracing { restore, trace_of }
-import ../lettering/shape { all_marks }
+import ../fixtures {
+  Whim, after, after_whims, all_marks, commission_for, sketch, steps, with_one_letter_changed,
+}
 
 fn masters_bench(typed: Str) -> Bench {
   job = commission_for(typed)
@@ -73,20 +71,12 @@ test "whatever was done and whichever letter changes, the stone is centered and 
 ) {
   set_time_limit(120s)
   job = commission_for(phrases[Int(phrase) % phrases.size])
-  var lines = copy job.first_draft
-  for (line, index, whim) in whims {
-    n = Int(line) % lines.size
-    move = move_for(whim, Int(index) % lines[n].letters.size)
-    lines = after_move(lines, n, move, job.stone) catch _ { continue }
-  }
+  lines = after_whims(job.first_draft, whims, job.stone)
 
   // A word point is left out, since it can't stand everywhere.
-  (marks, title) = (all_marks.replace("·", ""), job.title)
-  at = Int(pick) % title.size
-  if title[at] is ' ' | '/' { return }
-  next = commission_for("{title[..at]}{Char(marks[Int(mark) % marks.size])}{title[at + 1..]}")
+  next = with_one_letter_changed(job, Int(pick), all_marks.replace("·", ""), mark) else return
   correction = Correction.of(Bench(job, lines), next)
-  expect (correction is none) == (lines == job.first_draft or next.title == title)
+  expect (correction is none) == (lines == job.first_draft or next.title == job.title)
   if correction is some(made) {
     expect restore(next, trace_of(made.lines)) == made.lines
     expect made.lines.all(line => is_in_the_middle(line, next.stone))

@@ -1,15 +1,4 @@
-import ../lettering/shape { Form }
-
-pub fn letter_at(mark: Char, x: Int, form: Form = :full) -> Letter {
-  Letter.of(mark, x, form) else panic("there's no {form.name} {mark}")
-}
-
-// The letters of a word, this far apart from middle to middle.
-pub fn spaced(word: Str, pitch: Int = 150) -> Inscription {
-  marks = word.chars.list()
-  letters = List.filled_by(marks.size, i => letter_at(marks[i], i * pitch))
-  Inscription.of(letters) else panic("{word} is too tight")
-}
+import ../fixtures { letter_at, spaced }
 
 fn joined(letter: Letter) -> Letter { Letter { ..letter, is_joined: true } }
 fn is_accepted(letters: [Letter]) -> Bool { Inscription.of(letters) is not none }

@@ -1,5 +1,5 @@
-import ./inscription { spaced }
 import ./moss { Survey }
+import ../fixtures { spaced }
 
 fn set(words: [Text]) -> List<Inscription> { set_out(words.map(word => spaced(word))) }
 fn joins_in(line: Inscription) -> Int { line.letters.count(letter => letter.is_joined) }

@@ -1,5 +1,4 @@
-import ./inscription { letter_at, spaced }
-import ./moves { after }
+import ../fixtures { after, letter_at, spaced }
 
 fn areas(letters: [Letter]) -> List<Size> { gaps_in(letters).map(gap => gap.area) }
 

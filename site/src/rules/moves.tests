@@ -1,13 +1,5 @@
-import ./inscription { spaced }
 import ./letter { left_edge, length, right_edge }
-
-pub const wide_stone = Stone { width: 5000, overhang: 200 }
-
-pub fn after(line: Inscription, moves: [Move], stone: Stone = wide_stone) -> Inscription {
-  var result = copy line
-  for move in moves { result = apply(result, move, stone) }
-  result
-}
+import ../fixtures { Whim, after, move_for, spaced, steps }
 
 fn middles(line: Inscription) -> List<Int> { line.letters.map(letter => letter.x) }
 
@@ -121,18 +113,6 @@ test "a small letter slides right into a C, and pushes it away when it grows aga
   expect grown.letters[1].x == 310 and grown.letters[0].x < 230
 }
 
-pub type Whim = slide(i16) | slide_rest(i16) | reshape(Form) | join | part
-
-pub fn move_for(whim: Whim, index: Int) -> Move {
-  match whim {
-    :slide(distance) => :slide(index, Int(distance))
-    :slide_rest(distance) => :slide_rest(index, Int(distance))
-    :reshape(form) => :reshape(index, form)
-    :join => :join(index)
-    :part => :part(index)
-  }
-}
-
 test "only a join is ever too crowded, and a slide never takes a letter off the stone" (
   whims: List<(u8, Whim)>,
   word: u8,
@@ -169,10 +149,6 @@ test "three letters can be chained through an H, M or N, unless two T's would me
   }
 }
 
-fn offsets(line: Inscription) -> List<Int> {
-  List.filled_by(line.letters.size, i => line.letters[i].x - line.letters[max(i - 1, 0)].x)
-}
-
 test "where there's room, a join or a parting changes one gap, and a new size moves nothing" (
   whims: List<(u8, Whim)>,
 ) {
@@ -185,8 +161,9 @@ test "where there's room, a join or a parting changes one gap, and a new size mo
     if whim is :reshape(_) {
       expect middles(next) == middles(line)
     } else {
-      expect offsets(next)[..index] == offsets(line)[..index]
-      expect offsets(next)[index + 1..] == offsets(line)[index + 1..]
+      for i in 1..8 {
+        expect i == index or steps(next)[i - 1] == steps(line)[i - 1]
+      }
     }
 
     line = next
@@ -201,7 +178,7 @@ fn check_room_is_made(line: Inscription, move: Move, index: Int, roomy: Inscript
   first = group_of(roomy.letters, if is_resized { index } else { max(index - 1, 0) }).first
   end = group_of(roomy.letters, index).end
   for i in 1..line.letters.size {
-    (was, now) = (offsets(line)[i], offsets(roomy)[i])
+    (was, now) = (steps(line)[i - 1], steps(roomy)[i - 1])
     if i == index and roomy.letters[i].is_joined != line.letters[i].is_joined {
       closest = least_offset(roomy.letters[i - 1].shape.value, roomy.letters[i].shape.value)
       expect roomy.letters[i].is_joined or now == closest + 12

@@ -1,11 +1,6 @@
-import ./commission { commission_for, sketch }
-import ./inscription { spaced }
-import ./moves { Move, Whim, after, apply, move_for, wide_stone }
-import ../lettering/shape { all_marks }
-
-// From each letter's middle to the next's.
-pub fn steps(line: Inscription) -> List<Int> {
-  List.filled_by(line.letters.size - 1, i => line.letters[i + 1].x - line.letters[i].x)
+import ./moves { Move }
+import ../fixtures {
+  Whim, after, after_trying, all_marks, commission_for, move_for, sketch, spaced, steps,
 }
 
 test "a letter that has room takes the old one's middle, size and height, and nothing moves" {
@@ -115,11 +110,8 @@ test "any letter of a master's setting can become any other, and the rest of his
 }
 
 test "so it is whatever moves were made" (whims: List<(u8, Whim)>, word: u8, pick: u8, mark: u8) {
-  var line = spaced(["THTINLAQ", "CO·TI,JM", "NIMHUTEV", "TOINTMTA"][Int(word) % 4], 115)
-  for (index, whim) in whims {
-    line = apply(line, move_for(whim, Int(index) % 8), wide_stone) catch _ { continue }
-  }
-
+  plain = spaced(["THTINLAQ", "CO·TI,JM", "NIMHUTEV", "TOINTMTA"][Int(word) % 4], 115)
+  line = after_trying(plain, whims.map(((index, whim)) => move_for(whim, Int(index) % 8)))
   marks = all_marks.chars.list()
   check_respelling(line, Int(pick) % 8, marks[Int(mark) % marks.size])
 }

@@ -1,4 +1,4 @@
-import ./inscription { letter_at }
+import ../fixtures { letter_at }
 
 // An I reaches 14 to each side of its middle.
 test "a line that touches both margins fits, and one that's a millimeter over either doesn't" {

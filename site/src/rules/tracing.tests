@@ -1,5 +1,5 @@
-import ./commission { commission_for }
-import ./moves { Whim, apply, move_for }
+import ./moves { apply }
+import ../fixtures { Whim, commission_for, move_for }
 
 test "a setting with tucks and joins comes back as it was" {
   job = commission_for("Valentina")

@@ -1,5 +1,6 @@
+import ../fixtures { all_marks, shape_of }
 import ../lettering/point { Point }
-import ../lettering/shape { Form, all_marks, shape_of }
+import ../lettering/shape { Form }
 
 test "two I's stop with a wall between their serifs" {
   i = shape_of('I')

@@ -1,5 +1,4 @@
-import ./inscription { spaced }
-import ./moves { after }
+import ../fixtures { after, spaced }
 
 test "every change starts from nothing, and is over within the century" (change: Change) {
   expect change.by(0) == 0.0 and change.by(century) == 1.0
