@@ -1,12 +1,10 @@
 import random
-import test_tabs { BrowserTab, css, open_tab }
+import test_tabs { css, open_tab }
 import ./fixtures { after, commission_for }
-import ./helpers { drag_letter, drawn_areas, letter }
+import ./helpers { drag_letter, drawn_areas, follow_by_keys, letter, said }
 import ./wording { label_of }
 
 with test_tabs
-
-fn said(tab: BrowserTab) -> Text { tab.texts(css(".advice")).join("") }
 
 test "the advice follows the work, from too long to fitting" {
   tab = open_tab("/?phrase=HILO")
@@ -52,16 +50,6 @@ test "after a hint about a join, J works on the pair that the hint names" {
   expect said(tab).starts_with("The master would join N and E")
   tab.press("j")
   expect tab.is_visible("Part N and E")
-}
-
-// Presses the keys that a hint calls for, on whichever letter it chose.
-pub fn follow_by_keys(tab: BrowserTab, hint: Str) {
-  if hint.contains("would join") or hint.contains("apart") { return tab.press("j") }
-  if hint.contains("full size") { return tab.press("s") }
-  if tab.is_visible("Make small") { tab.press("s") }
-  for _ in 0..2 { tab.press("up") }
-  if not hint.contains("set it high") { tab.press("down") }
-  if hint.contains("set it low") { tab.press("down") }
 }
 
 test "from any line, following each hint by keyboard ends at the master's tucks and joins" {

@@ -1,6 +1,5 @@
 import test_tabs { css, open_tab, role }
-import ./crowding { is_inside }
-import ./helpers { drawn_areas, drawn_x, letter, middles, reading }
+import ./helpers { drawn_areas, drawn_x, is_inside, letter, middles, reading }
 
 with test_tabs
 

@@ -1,23 +1,12 @@
-import json
-import test_tabs { BoundingBox, BrowserTab, css, open_blank_tab, open_tab, role, wait }
+import test_tabs { BoundingBox, BrowserTab, css, open_tab, role, wait }
 import ./fixtures { commission_for }
 import ./helpers {
-  drag_letter, drawn_x, letter, middles, press_times, pull_to, reading, take_hold, top_of,
+  drag_letter, drawn_x, letter, middles, open_masters, press_times, pull_to, reading, said,
+  take_hold, top_of,
 }
-import ./rules/tracing { trace_of }
 
 with test_tabs
 
-// Opens a commission with the master's setting saved as the draft.
-pub fn open_set_out(title: Str) -> BrowserTab {
-  tab = open_blank_tab()
-  places = json.encode(trace_of(commission_for(title).masters))
-  tab.store(:local, "ledger", "\{\"drafts\":\{\"{title}\":{places}}}")
-  tab.visit("/?phrase={title}")
-  tab
-}
-
-fn said(tab: BrowserTab) -> Text { tab.texts(css(".advice")).join("") }
 fn box_of(tab: BrowserTab, index: Int) -> BoundingBox { tab.bounding_boxes(css(".letter"))[index] }
 fn year_shown(tab: BrowserTab) -> Text { tab.texts(css("#year")).join("") }
 fn go_to_year(tab: BrowserTab, year: Int) { tab.type("Years since the carving", "{year}") }
@@ -25,7 +14,7 @@ fn go_to_year(tab: BrowserTab, year: Int) { tab.type("Years since the carving", 
 test "a name that doesn't fit can't be carved" { expect open_tab("/").is_disabled("Carve it") }
 
 test "the letters are carved where they were set, and a century passes by itself" {
-  tab = open_set_out("CORNELIA")
+  tab = open_masters("CORNELIA")
   set_at = middles(tab)
   tab.click("Carve it")
   expect middles(tab) == set_at and year_shown(tab) == "Year 0"
@@ -38,7 +27,7 @@ test "the letters are carved where they were set, and a century passes by itself
 }
 
 test "an even inscription comes through unharmed" {
-  tab = open_set_out("CORNELIA")
+  tab = open_masters("CORNELIA")
   tab.click("Carve it")
   go_to_year(tab, 100)
   expect reading(tab, "verdict") == ["A master's work", "6 of 6 gaps will last the century"]
@@ -47,7 +36,7 @@ test "an even inscription comes through unharmed" {
 }
 
 test "moss overruns a wide gap, and frost breaks a tight one" {
-  tab = open_set_out("CORNELIA")
+  tab = open_masters("CORNELIA")
   tab.focus(letter(1))
   for _ in 0..12 { tab.press("right") }
   tab.click("Carve it")
@@ -64,7 +53,7 @@ test "moss overruns a wide gap, and frost breaks a tight one" {
 }
 
 test "the years can be paused, scrubbed and played again" {
-  tab = open_set_out("CORNELIA")
+  tab = open_masters("CORNELIA")
   tab.click("Carve it")
   wait(2s + 10 * 120ms + 60ms)
   tab.click("Pause")
@@ -81,7 +70,7 @@ test "the years can be paused, scrubbed and played again" {
 }
 
 test "a carved stone can't be changed until it's set again, and then the century starts over" {
-  tab = open_set_out("CORNELIA")
+  tab = open_masters("CORNELIA")
   tab.press_in(letter(2), "left")
   set_at = middles(tab)
   tab.click("Carve it")
@@ -97,7 +86,7 @@ test "a carved stone can't be changed until it's set again, and then the century
 }
 
 test "carving in the middle of a drag cuts the letters where they stand, and ends the drag" {
-  tab = open_set_out("CORNELIA")
+  tab = open_masters("CORNELIA")
   start = take_hold(tab, 1)
   pull_to(tab, start + 6)
   set_at = middles(tab)
@@ -112,7 +101,7 @@ test "carving in the middle of a drag cuts the letters where they stand, and end
 }
 
 test "the best score is kept, and a worse one doesn't replace it" {
-  tab = open_set_out("CORNELIA")
+  tab = open_masters("CORNELIA")
   tab.click("Carve it")
   tab.click("Set it again")
   tab.focus(letter(1))
@@ -128,7 +117,7 @@ test "the best score is kept, and a worse one doesn't replace it" {
 
 test "a score in the nineties isn't a master's, if he gets more" {
   set_time_limit(120s)
-  tab = open_set_out("MARGARET HILL / 1931-2019 / REST IN PEACE")
+  tab = open_masters("MARGARET HILL / 1931-2019 / REST IN PEACE")
   expect reading(tab, "evenness")[0] == "95 of 100"
     and said(tab).contains("as evenly as a master's")
   tab.click("Carve it")
@@ -168,14 +157,14 @@ test "a single letter fits from the start, and has no gaps to judge" {
 }
 
 test "a double-click on Carve it doesn't skip to the next stone" {
-  tab = open_set_out("CORNELIA")
+  tab = open_masters("CORNELIA")
   _ = tab.bounding_box("Carve it")  // This moves the test to a browser that has a layout.
   tab.double_click("Carve it")
   expect reading(tab, "verdict")[0] == "A master's work"
 }
 
 test "a complaint about a typed phrase gives way to the story again" {
-  tab = open_set_out("CORNELIA")
+  tab = open_masters("CORNELIA")
   tab.click("Carve it")
   go_to_year(tab, 40)
   tab.click("Set it out")
@@ -260,7 +249,7 @@ test "a stone is carved once every line fits, and each uneven gap comes to harm 
 }
 
 test "each way of breaking the same words has its own best score" {
-  tab = open_set_out("ANN / TOM")
+  tab = open_masters("ANN / TOM")
   tab.click("Carve it")
   expect tab.texts(role(:tab))[5] == "YOURS 98"
   tab.visit("/?phrase={each("Ann Tom", "An / nTom")}")

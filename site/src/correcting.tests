@@ -1,23 +1,15 @@
 // Typing a phrase again with one letter changed.
 import test_tabs { BrowserTab, css, open_tab, role, wait }
-import ./century { open_set_out }
 import ./fixtures { commission_for }
-import ./helpers { distances, is_warning, letter, middles, press_times, reading }
-import ./lines { spelled_lines }
-import ./panels/orders { set_out }
+import ./helpers {
+  distances, is_warning, letter, open_masters, press_times, reading, setting_in, spelled_lines,
+  type_phrase,
+}
 import ./rules/keeping { Ledger }
 
 with test_tabs
 
 fn notice(tab: BrowserTab) -> Text { tab.texts(css(".notice")).join("") }
-
-// Where each letter is, and what it's called, which tells its size and height.
-fn setting_in(tab: BrowserTab) -> List<List<(Int, Text)>> {
-  List.filled_by(tab.count(css(".letters")), line => {
-    xs = middles(tab, line: line)
-    List.filled_by(xs.size, i => (xs[i], tab.name_of(letter(i, line: line))))
-  })
-}
 
 fn is_first_draft(tab: BrowserTab, typed: Str) -> Bool {
   first_draft = commission_for(typed).first_draft
@@ -41,7 +33,7 @@ test "a memorial keeps its setting when its year is corrected" {
   tab.press_in(letter(9), "j")
   expect reading(tab, "fit")[1] == "1041, 530 and 940 mm, on a face of 923"
 
-  set_out(tab, "Margaret Hill / 1931-2018 / Rest in peace")
+  type_phrase(tab, "Margaret Hill / 1931-2018 / Rest in peace")
   expect spelled_lines(tab)[1] == "1931hyphen2018"
   expect tab.name_of(letter(3)).contains("G, small") and tab.is_visible("Part H and I in line 1")
   expect reading(tab, "fit")[1] == "1041, 529 and 940 mm, on a face of 923"
@@ -60,27 +52,27 @@ fn own_tab(tab: BrowserTab) -> Text { tab.texts(role(:tab))[5] }
 
 test "a carved stone is corrected uncarved, and the old one keeps its setting and its score" {
   set_time_limit(120s)
-  tab = open_set_out("MARGARET HILL / 1931-2019 / REST IN PEACE")
+  tab = open_masters("MARGARET HILL / 1931-2019 / REST IN PEACE")
   masters = setting_in(tab)
   tab.click("Carve it")
   expect own_tab(tab) == "YOURS 95"
 
-  set_out(tab, "Margaret Hill / 1931-2018 / Rest in peace")
+  type_phrase(tab, "Margaret Hill / 1931-2018 / Rest in peace")
   expect tab.is_enabled("Carve it") and own_tab(tab) == "YOURS"
   expect reading(tab, "fit") == ["It fits", "913, 543 and 864 mm, on a face of 923"]
   expect reading(tab, "evenness")[0] == "93 of 100"
 
-  set_out(tab, "Margaret Hill / 1937-2018 / Rest in peace")
+  type_phrase(tab, "Margaret Hill / 1937-2018 / Rest in peace")
   expect notice(tab).contains("1 became 7 in line 2") and reading(tab, "fit")[0] == "It fits"
 
-  set_out(tab, "Margaret Hill / 1931-2019 / Rest in peace")
+  type_phrase(tab, "Margaret Hill / 1931-2019 / Rest in peace")
   expect setting_in(tab) == masters and own_tab(tab) == "YOURS 95"
 }
 
 test "a corrected letter is small like the old one, and the address and YOURS follow" {
   tab = open_worked()
   expect tab.name_of(letter(1)) == "Letter 2, O, small and middle"
-  set_out(tab, "Carnelia 石")
+  type_phrase(tab, "Carnelia 石")
   expect tab.name_of(letter(1)) == "Letter 2, A, small and middle"
   expect tab.is_visible("Part N and E") and reading(tab, "fit")[1] == "634 mm, on a face of 546"
   expect reading(tab, "evenness")[0] == "48 of 100"
@@ -98,14 +90,14 @@ test "a corrected letter is small like the old one, and the address and YOURS fo
 test "a correction says which join was lost" {
   tab = open_tab("/")
   tab.press_in(letter(3), "j")
-  set_out(tab, "Corselia")
+  type_phrase(tab, "Corselia")
   expect notice(tab) == "Corrected: N became S, but the join with E was lost."
 }
 
 test "it says that other gaps changed, when the line is pushed in" {
   tab = open_tab("/?phrase=Catherine Watson")
   tab.press_in(letter(0), "left")
-  set_out(tab, "Catherine Eatson")
+  type_phrase(tab, "Catherine Eatson")
   expect notice(tab) == "Corrected: W became E, but other gaps changed."
 }
 
@@ -114,7 +106,7 @@ test "and when one opens for the wall, though it isn't beside the new letter" {
   tab.press_in(letter(2), "j")
   press_times(tab, letter(4), "left", 30)
   expect distances(tab)[3] == 54
-  set_out(tab, "Hatly")
+  type_phrase(tab, "Hatly")
   expect tab.is_visible("Part T and L") and distances(tab)[3] == 68
   expect notice(tab) == "Corrected: N became T, but other gaps changed."
 }
@@ -122,7 +114,7 @@ test "and when one opens for the wall, though it isn't beside the new letter" {
 test "it says that punctuation can't be small" {
   tab = open_tab("/")
   tab.press_in(letter(1), "s")
-  set_out(tab, "C-rnelia")
+  type_phrase(tab, "C-rnelia")
   expect notice(tab)
     == "Corrected: O became the hyphen, but the hyphen can't be small, and other gaps changed."
 }
@@ -130,24 +122,24 @@ test "it says that punctuation can't be small" {
 test "a phrase that has a draft of its own opens with that" {
   tab = open_worked()
   cornelia = setting_in(tab)
-  set_out(tab, "Carnelia 石")
+  type_phrase(tab, "Carnelia 石")
   tab.click("Part N and E")
-  set_out(tab, "Cornelia")
+  type_phrase(tab, "Cornelia")
   expect setting_in(tab) == cornelia and tab.is_visible("Part N and E") and notice(tab) == ""
-  set_out(tab, "Carnelia")
+  type_phrase(tab, "Carnelia")
   expect tab.is_visible("Join N and E") and notice(tab) == ""
 }
 
 test "a letter added or dropped, two changed or another break is no correction" {
   (tab, typed) = (open_worked(), each("Cornelian", "Cornela", "Carnelio", "Cor / nelia"))
-  set_out(tab, typed)
+  type_phrase(tab, typed)
   expect is_first_draft(tab, typed) and notice(tab) == ""
 }
 
 test "nor is a link, and the same phrase stays as it stands" {
   tab = open_worked()
   worked = setting_in(tab)
-  set_out(tab, "Cornélia")
+  type_phrase(tab, "Cornélia")
   expect setting_in(tab) == worked and tab.is_enabled("Undo") and notice(tab) == ""
   tab.visit("/?phrase=CARNELIA")
   expect is_first_draft(tab, "Carnelia") and notice(tab) == ""
@@ -165,7 +157,7 @@ test "a stone that's back at its first draft has no setting to keep" {
   tab = open_tab("/")
   tab.press_in(letter(2), "left")
   tab.click("Undo")
-  set_out(tab, "Carnelia")
+  type_phrase(tab, "Carnelia")
   expect is_first_draft(tab, "Carnelia") and notice(tab) == ""
   expect reading(tab, "evenness")[0] == "59 of 100"
 }
@@ -173,7 +165,7 @@ test "a stone that's back at its first draft has no setting to keep" {
 test "a word point can be corrected, and so can a commission's name be the correction" {
   tab = open_tab("/?phrase=Festina-Lente")
   tab.press_in(letter(4), "j")
-  set_out(tab, "Festina Lente")
+  type_phrase(tab, "Festina Lente")
   expect notice(tab) == "Corrected: the hyphen became the point, and your setting was kept."
   expect tab.texts(css("[aria-selected=true]")) == ["FESTINA LENTE"]
   expect tab.is_visible("Part I and N")
@@ -182,7 +174,7 @@ test "a word point can be corrected, and so can a commission's name be the corre
 test "a line that has to be pushed into sight comes back as it was" {
   tab = open_tab("/?phrase=William")
   tab.press_in(letter(3), "left")
-  set_out(tab, "Jilliam")
+  type_phrase(tab, "Jilliam")
   corrected = setting_in(tab)
   expect notice(tab).contains("W became J") and not is_first_draft(tab, "Jilliam")
   tab.reload()
@@ -192,10 +184,10 @@ test "a line that has to be pushed into sight comes back as it was" {
 fn saved_in(tab: BrowserTab) -> Ledger { Ledger.read(tab.stored(:local, "ledger") else "") }
 
 test "a correction adds its own draft to what's saved, and changes nothing else" {
-  tab = open_set_out("CORNELIA")
+  tab = open_masters("CORNELIA")
   tab.click("Carve it")
   before = saved_in(tab)
-  set_out(tab, "Carnelia")
+  type_phrase(tab, "Carnelia")
   var after = saved_in(tab)
   expect after.drafts.swap_remove("CARNELIA") is not none
   expect after.drafts == before.drafts and after.best_scores == before.best_scores
@@ -205,7 +197,7 @@ test "a draft that another tab saved isn't replaced, even if it's the first draf
   (tab, other) = (open_worked(), open_tab("/?phrase=Carnelia"))
   other.press_in(letter(0), "left")
   other.click("Undo")
-  set_out(tab, "Carnelia")
+  type_phrase(tab, "Carnelia")
   expect is_first_draft(tab, "Carnelia") and is_first_draft(other, "Carnelia") and notice(tab) == ""
 }
 
@@ -213,14 +205,14 @@ test "nor is one that's set aside" {
   tab = open_worked()
   saved = (tab.stored(:local, "ledger") else "").replace(`"drafts":{`, `"drafts":{"CARNELIA":[],`)
   tab.store(:local, "ledger", saved)
-  set_out(tab, "Carnelia")
+  type_phrase(tab, "Carnelia")
   expect is_first_draft(tab, "Carnelia") and notice(tab) == ""
   expect tab.stored(:local, "ledger") == saved
 }
 
 test "another tab that has the new stone open takes up the correction" {
   (tab, other) = (open_worked(), open_tab("/?phrase=Carnelia"))
-  set_out(tab, "Carnelia")
+  type_phrase(tab, "Carnelia")
   expect setting_in(other) == setting_in(tab) and other.is_visible("Part N and E")
   expect notice(tab).starts_with("Corrected")
 }
@@ -228,7 +220,7 @@ test "another tab that has the new stone open takes up the correction" {
 test "a correction that couldn't be saved stays on the bench, and goes with the next move" {
   tab = open_worked()
   tab.set_storage_full(true)
-  set_out(tab, "Carnelia")
+  type_phrase(tab, "Carnelia")
   corrected = setting_in(tab)
   expect is_warning(tab) and tab.is_visible("Part N and E")
   tab.set_storage_full(false)
@@ -244,7 +236,7 @@ test "but it isn't saved over a draft that another tab saves first, however old 
   other.press_in(letter(5), "s")
   theirs = setting_in(other)
   wait(1s)
-  set_out(tab, "Carnelia")
+  type_phrase(tab, "Carnelia")
   expect notice(tab).starts_with("Corrected") and is_warning(tab)
   tab.set_storage_full(false)
   for saver in [other, tab] {

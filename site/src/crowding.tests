@@ -1,19 +1,19 @@
-import json
 import random { Rng }
-import test_tabs { BoundingBox, BrowserTab, css, open_blank_tab, open_tab }
+import test_tabs { BoundingBox, BrowserTab, css, open_tab }
 import ./fixtures { after_trying, commission_for }
-import ./helpers { drag_letter, middles, overlapping, pull_to, reading, take_hold }
+import ./helpers {
+  drag_letter, is_inside, middles, open_draft, overlapping, pull_to, reading, take_hold,
+}
 import ./pictures/frame { Frame }
 import ./rules/commission { Commission }
 import ./rules/inscription { Inscription }
 import ./rules/moss { Survey }
 import ./rules/moves { Move, can_join }
 import ./rules/pushing { group_of }
-import ./rules/tracing { trace_of }
 
 with test_tabs
 
-fn open_in(width: Int, phrase: Str) -> BrowserTab {
+fn open_typed(phrase: Str, width: Int) -> BrowserTab {
   tab = open_tab("/")
   tab.resize(width, 800)
   tab.type("Your own phrase", phrase)
@@ -22,12 +22,12 @@ fn open_in(width: Int, phrase: Str) -> BrowserTab {
 }
 
 test "on a phone, the figures on each side of an I are apart" {
-  figures = open_in(390, "Philip Smith").bounding_boxes(css(".gauge text"))
+  figures = open_typed("Philip Smith", 390).bounding_boxes(css(".gauge text"))
   expect figures.size == 11 and overlapping(figures) == []
 }
 
 test "on a phone, the edge of a join button makes its own join" {
-  tab = open_in(390, "Philip Smith")
+  tab = open_typed("Philip Smith", 390)
   expect overlapping(tab.bounding_boxes(css(".join"))) == []
   button = tab.bounding_box("Join H and I")
   tab.point_at("Join H and I", button.width - 1.0, button.height / 2.0)
@@ -37,12 +37,12 @@ test "on a phone, the edge of a join button makes its own join" {
 }
 
 test "on a laptop, the figures on each side of a word point are apart" {
-  figures = open_in(1280, "In loving memory").bounding_boxes(css(".gauge text"))
+  figures = open_typed("In loving memory", 1280).bounding_boxes(css(".gauge text"))
   expect figures.size == 15 and overlapping(figures) == []
 }
 
 test "letters that are pushed right together keep their figures and buttons apart" {
-  tab = open_in(390, "PHILIP")
+  tab = open_typed("PHILIP", 390)
   drag_letter(tab, 5, -300)
   expect middles(tab) == [-19, 53, 117, 166, 214, 264]
   expect overlapping(tab.bounding_boxes(css(".gauge text"))) == []
@@ -51,42 +51,25 @@ test "letters that are pushed right together keep their figures and buttons apar
 }
 
 test "on a phone, the word by the gauges isn't cut off when a phrase begins with an I" {
-  tab = open_in(390, "In loving memory")
+  tab = open_typed("In loving memory", 390)
   expect is_inside(tab.bounding_box(css(".caption")), tab.bounding_box(css(".board")))
 }
 
 test "on a phone, the flag on a narrow last gap isn't cut off" {
-  tab = open_in(390, "Hawaii")
+  tab = open_typed("Hawaii", 390)
   drag_letter(tab, 4, 45)
   expect reading(tab, "worst")[0] == "“II” is too tight"
   expect is_inside(tab.bounding_box(css(".flag")), tab.bounding_box(css(".board")))
 }
 
 test "a period that's pushed under a word point can still be dragged" {
-  tab = open_in(1280, "St. Mary")
+  tab = open_typed("St. Mary", 1280)
   drag_letter(tab, 3, -90)
   before = middles(tab)
   expect before[3] - before[2] == 8
   pull_to(tab, take_hold(tab, 2, y: 93) + 5, y: 93)
   tab.pointer_up()
   expect middles(tab)[2..4] == [before[2] + 5, before[3] + 5]
-}
-
-// Opens the page on a saved draft.
-pub fn open_draft(job: Commission, lines: [Inscription], width: Int) -> BrowserTab {
-  tab = open_blank_tab()
-  tab.resize(width, 800)
-  tab.store(
-    :local,
-    "ledger",
-    `{"drafts":{"` + job.title + `":` + json.encode(trace_of(lines)) + "}}",
-  )
-  tab.visit("/?phrase={job.title}")
-  for n, line in lines {
-    expect middles(tab, line: n) == line.letters.map(letter => letter.x)
-  }
-
-  tab
 }
 
 // A line of the first draft, after each move that the rules allow.
@@ -99,13 +82,6 @@ fn boxes_of(tab: BrowserTab, selector: Str) -> List<BoundingBox> {
 }
 
 fn middle_of(box: BoundingBox) -> F64 { box.x + box.width / 2.0 }
-
-pub fn is_inside(box: BoundingBox, outer: BoundingBox) -> Bool {
-  box.x >= outer.x
-    and box.x + box.width <= outer.x + outer.width
-    and box.y >= outer.y
-    and box.y + box.height <= outer.y + outer.height
-}
 
 fn check_nothing_is_cut_off(tab: BrowserTab) {
   board = tab.bounding_box(css(".board"))
@@ -184,7 +160,7 @@ test "in any window, however the letters stand, each figure and button is clear 
   size = job.first_draft[0].letters.size
   moves = random_moves(size, edit rng)
   (line, width) = (draft_after(job, moves), [390, 480, 703, 704, 1280, 1920][seed / 3])
-  tab = open_draft(job, [line], width)
+  tab = open_draft(job, [line], width: width)
   check_figures(tab, job, [line], width)
   check_buttons(tab, line)
 }
@@ -195,13 +171,13 @@ test "nothing is cut off when the worst gap is pushed to an end of the picture" 
   job = commission_for(if is_first { "{pair}HHHHHH" } else { "HHHHHH{pair}" })
   line = draft_after(job, [if is_first { Move.slide(7, -9000) } else { Move.slide(0, 9000) }])
   expect Survey.of([line]).worst == if is_first { 0 } else { 6 }
-  check_nothing_is_cut_off(open_draft(job, [line], 390))
+  check_nothing_is_cut_off(open_draft(job, [line], width: 390))
 }
 
 test "a long chain of joins keeps every button, as the window narrows" {
   job = commission_for("IHI".repeat(8))
   line = draft_after(job, List.filled_by(24, i => Move.join(i)) + [Move.slide(23, -9000)])
-  tab = open_draft(job, [line], 1920)
+  tab = open_draft(job, [line], width: 1920)
   for width in [1920, 800, 390] {
     tab.resize(width, 800)
     expect tab.count(css(".join.joined")) == 16
@@ -223,7 +199,7 @@ test "however the letters are nested, a press on any groove takes its letter, or
   })
 
   line = draft_after(job, moves + [Move.slide(size - 1, -9000)])
-  tab = open_draft(job, [line], 1280)
+  tab = open_draft(job, [line], width: 1280)
   for index, letter in line.letters {
     group = group_of(line.letters, index)
     for stroke in letter.shape.strokes {
@@ -278,7 +254,7 @@ test "on a stone of several lines, nothing lies on another line's letters, figur
   })
 
   width = [390, 390, 390, 704, 1280, 1920][seed]
-  check_lines(open_draft(job, lines, width), job, lines, width)
+  check_lines(open_draft(job, lines, width: width), job, lines, width)
 }
 
 test "nor with long chains of joins over one another, and the flag among them" {
@@ -287,7 +263,7 @@ test "nor with long chains of joins over one another, and the flag among them" {
   moves = List.filled_by(23, i => Move.join(i + 1)) + [Move.slide(22, -9000)]
   lines = List.filled_by(3, n => draft_after(job, moves, line: n))
   expect Survey.of(lines).worst_gap()?.line == 1
-  tab = open_draft(job, lines, 1280)
+  tab = open_draft(job, lines, width: 1280)
   for width in [1280, 390] {
     tab.resize(width, 800)
     expect tab.count(css(".join.joined")) == 46

@@ -1,9 +1,6 @@
 import random { Rng }
 import test_tabs { BoundingBox, BrowserTab, css, open_blank_tab }
-import ./advice { follow_by_keys }
-import ./century { open_set_out }
-import ./crowding { is_inside }
-import ./helpers { chosen_index, letter, middles }
+import ./helpers { chosen_index, follow_by_keys, is_inside, letter, middles, open_masters }
 
 with test_tabs
 
@@ -151,8 +148,8 @@ fn are_in_view(tab: BrowserTab, parts: [BoundingBox], window: BoundingBox) -> Bo
 
 fn first_line(tab: BrowserTab) -> List<BoundingBox> { tab.bounding_boxes(css("#line-0 .letter")) }
 
-fn open_set_out_in(window: BoundingBox, title: Str) -> BrowserTab {
-  tab = open_set_out(title)
+fn open_masters_in(window: BoundingBox, title: Str) -> BrowserTab {
+  tab = open_masters(title)
   tab.resize(window.width.to_int_clamped(), window.height.to_int_clamped())
   tab
 }
@@ -174,7 +171,7 @@ test "on a phone held sideways, a stone of one line shows all of a hint and of a
 test "and carving shows the story and the first line" {
   set_time_limit(120s)
   window = each(sideways, laptop)
-  tab = open_set_out_in(window, each("CORNELIA", memorial))
+  tab = open_masters_in(window, each("CORNELIA", memorial))
   tab.click("Carve it")
   expect tab.is_visible("Pause") and are_in_view(tab, first_line(tab), window)
   if window == laptop { expect scrolled(tab) == 0.0 }
@@ -246,7 +243,7 @@ test "in any window and wherever it's scrolled to, every hint and refusal is in 
 test "and so are the story and the first line of a stone that's just been carved" {
   set_time_limit(240s)
   (size, title) = (each(sizes), each("QUINN", "HI / Q / TOM"))
-  tab = open_set_out_in(window_of(size), title)
+  tab = open_masters_in(window_of(size), title)
   var rng = random.new(size.0 + size.1 + title.size)
   for _ in 0..4 {
     check_press(tab, window_of(size), "Carve it", "enter", edit rng, () => first_line(tab))
@@ -261,7 +258,7 @@ fn ring_around(box: BoundingBox) -> BoundingBox {
 
 // The picture is painted over anything else that reaches into the scene.
 test "after carving by keyboard, the pause button's focus ring is clear of the picture" {
-  tab = open_set_out("CORNELIA")
+  tab = open_masters("CORNELIA")
   tab.press_in("Carve it", "enter")
   expect tab.is_focused("Pause")
   ring = ring_around(tab.bounding_box("Pause"))
@@ -270,7 +267,7 @@ test "after carving by keyboard, the pause button's focus ring is clear of the p
 
 test "in any window, every control around the picture has room for its whole focus ring" {
   set_time_limit(120s)
-  tab = open_set_out("CORNELIA")
+  tab = open_masters("CORNELIA")
   if each(false, true) { tab.press_in("Carve it", "enter") }
   for width in [390, 703, 704, 1279, 1280, 1920] {
     tab.resize(width, 800)

@@ -1,6 +1,5 @@
 import test_tabs { open_blank_tab, open_tab, role, wait }
-import ./century { open_set_out }
-import ./helpers { is_warning, letter, middles, pull_to, reading, take_hold }
+import ./helpers { is_warning, letter, middles, open_masters, pull_to, reading, take_hold }
 
 with test_tabs
 
@@ -72,7 +71,7 @@ test "a saved draft whose letters overlap is set aside" {
 
 test "a draft or a score that can't be read costs only itself" {
   first_draft = middles(open_tab("/?phrase=ON", browser: "fresh"))
-  tab = open_set_out("CORNELIA")
+  tab = open_masters("CORNELIA")
   cornelia = middles(tab)
   tab.click("Carve it")
   damaged = (tab.stored(:local, "ledger") else "")
@@ -140,7 +139,7 @@ test "once there's room, a tab's next move saves its stone, though another tab s
 }
 
 test "a score and a draft that couldn't be saved go with the next save, on any stone" {
-  (one, other) = (open_set_out("CORNELIA"), open_tab("/?phrase=cleopatra"))
+  (one, other) = (open_masters("CORNELIA"), open_tab("/?phrase=cleopatra"))
   one.set_storage_full(true)
   one.click("Carve it")
   one.click(role(:tab, "VALENTINA"))

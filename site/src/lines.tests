@@ -1,38 +1,29 @@
 // A stone of several lines: typing it, moving its letters and keeping it.
 import test_tabs { BoundingBox, BrowserTab, css, open_tab, role }
-import ./crowding { is_inside, open_draft }
 import ./fixtures { after, commission_for }
 import ./helpers {
-  drag_letter, drawn_areas, drawn_x, letter, middles, pull_to, reading, take_hold, top_of,
+  drag_letter, drawn_areas, drawn_x, is_inside, letter, middles, open_draft, pull_to, reading,
+  spelled_lines, take_hold, top_of, type_phrase,
 }
-import ./panels/orders { set_out }
 
 with test_tabs
 
-// A word point is spelled "point".
-pub fn spelled_lines(tab: BrowserTab) -> List<Text> {
-  List.filled_by(tab.count(css(".letters")), line => {
-    names = List.filled_by(middles(tab, line: line).size, i => tab.name_of(letter(i, line: line)))
-    names.map(name => name.cut_last(' ').1 else "").join("")
-  })
-}
-
 test "a slash starts a new line, and a line with nothing to carve is dropped" {
   tab = open_tab("/")
-  set_out(tab, " / ann//tom / ")
+  type_phrase(tab, " / ann//tom / ")
   expect spelled_lines(tab) == ["ANN", "TOM"] and tab.count(css(".notice")) == 0
-  set_out(tab, "Cornelia /")
+  type_phrase(tab, "Cornelia /")
   expect tab.texts(css("[aria-selected=true]")) == ["CORNELIA"]
   expect reading(tab, "fit")[1] == "672 mm, on a face of 554"
-  set_out(tab, "Ann / 石 / Tom")
+  type_phrase(tab, "Ann / 石 / Tom")
   expect spelled_lines(tab) == ["ANN", "TOM"] and tab.has_text(css(".notice"), "no design for 石")
 }
 
 test "four lines are refused, and so is a long one, by its number" {
   tab = open_tab("/")
-  set_out(tab, "A/B/C/D")
+  type_phrase(tab, "A/B/C/D")
   expect tab.texts(css(".notice")) == ["That comes to 4 lines, and the tallest stone takes 3."]
-  set_out(tab, "Ann / " + "A".repeat(25))
+  type_phrase(tab, "Ann / " + "A".repeat(25))
   expect tab.has_text(css(".notice"), "Line 2 comes to 25 letters and spaces")
   expect spelled_lines(tab) == ["CORNELIA"]
 }
@@ -41,20 +32,21 @@ test "the field takes three full lines with separate accents" {
   set_time_limit(120s)
   tab = open_tab("/")
   expect tab.attribute("Your own phrase", "maxlength") is none
-  set_out(tab, List.filled(3, "E\u{301}".repeat(24)).join(" / "))
+  type_phrase(tab, List.filled(3, "E\u{301}".repeat(24)).join(" / "))
   expect spelled_lines(tab) == List.filled(3, "E".repeat(24))
 }
 
 test "the placeholder, the refusal of a long phrase and the help all mention the slash" {
   tab = open_tab("/")
   expect (tab.attribute("Your own phrase", "placeholder") else "").contains("/")
-  set_out(tab, "The quick brown fox jumps")
+  type_phrase(tab, "The quick brown fox jumps")
   expect tab.has_text(css(".notice"), "A slash (/) starts a new line.")
   tab.click("How to play")
   expect tab.has_text(css("dialog"), "a slash (/) starts a new line")
 }
 
 test "the same words broken differently are another stone, and YOURS holds the breaks" {
+  set_time_limit(120s)
   fresh = open_tab("/?phrase=Cornelia / Ann", browser: "fresh")
   first_line = middles(fresh)
   fresh.visit("/?phrase=Cornelia Ann")
@@ -62,19 +54,19 @@ test "the same words broken differently are another stone, and YOURS holds the b
   tab.press_in(letter(4), "right")
   nudged = middles(tab)
 
-  set_out(tab, "Cornelia / Ann")
+  type_phrase(tab, "Cornelia / Ann")
   expect middles(tab) == first_line and first_line != nudged
   tab.click("Join N and N in line 2")
   tab.reload()
   expect tab.is_visible("Part N and N in line 2") and tab.count(css(".joined")) == 1
   expect spelled_lines(open_tab(tab.address(), browser: "friend")) == ["CORNELIA", "ANN"]
 
-  set_out(tab, "Cornelia Ann")
+  type_phrase(tab, "Cornelia Ann")
   expect spelled_lines(tab) == ["CORNELIApointANN"] and middles(tab) == middles(fresh)
   tab.click(role(:tab, "CORNELIA"))
   expect middles(tab) == nudged and tab.count(css(".joined")) == 0
 
-  set_out(tab, "Cornelia / Ann")
+  type_phrase(tab, "Cornelia / Ann")
   other = open_tab("/?phrase=VALENTINA")
   other.click(role(:tab, "YOURS"))
   expect spelled_lines(other) == ["CORNELIA", "ANN"] and other.is_visible("Part N and N in line 2")
@@ -231,7 +223,7 @@ test "Center moves every line to the middle, and changes no gap" {
 
 test "the Fit reading names a line that's over a margin, though a longer one fits" {
   job = commission_for("Cornelia / Ann")
-  tab = open_draft(job, [job.masters[0], after(job.masters[1], [:slide_rest(0, 150)])], 1280)
+  tab = open_draft(job, [job.masters[0], after(job.masters[1], [:slide_rest(0, 150)])], width: 1280)
   expect reading(tab, "fit")[0] == "Over a margin in line 2" and tab.is_disabled("Carve it")
   expect tab.has_text(css(".advice"), "Line 2 is short enough now.")
   tab.click("Center")

@@ -1,7 +1,8 @@
 import random
 import test_tabs { BrowserTab, css, open_tab, role, wait }
-import ./century { open_set_out }
-import ./helpers { is_warning, letter, middles, pull_to, reading, take_hold }
+import ./helpers {
+  Setting, is_warning, letter, middles, open_masters, pull_to, reading, setting_in, take_hold,
+}
 
 with test_tabs
 
@@ -20,14 +21,6 @@ type Step =
   | carve
   | leave
   | reload
-
-// Where each letter is, and its size.
-type Setting = List<(Int, Text)>
-
-fn setting_in(tab: BrowserTab) -> Setting {
-  xs = middles(tab)
-  List.filled_by(xs.size, i => (xs[i], tab.name_of(letter(i))))
-}
 
 fn stone_in(tab: BrowserTab) -> Text { tab.texts(css("[aria-selected=true]"))[0].cut(' ').0 }
 
@@ -65,7 +58,7 @@ fn take_step(tab: BrowserTab, step: Step, index: Int) -> Setting? {
 test "whatever is done in two tabs, each shows its stone as it was last set, in either" {
   set_time_limit(120s)
   var rng = random.new(each(0..4))
-  tabs = [open_set_out(stones[0]), open_tab("/?phrase={stones[1]}")]
+  tabs = [open_masters(stones[0]), open_tab("/?phrase={stones[1]}")]
   var last_set = Map.of(tabs, tab => (stone_in(tab), setting_in(tab)))
   open_other_stone(tabs[1])
 
@@ -104,7 +97,7 @@ fn check_against(deeds: [Deed], tab: BrowserTab, number: Int) {
 test "whichever saves fail in two tabs, the next one with room saves all that's still the latest" {
   set_time_limit(120s)
   var rng = random.new(each(0..4))
-  tabs = [open_set_out(stones[0]), open_tab("/?phrase={stones[1]}")]
+  tabs = [open_masters(stones[0]), open_tab("/?phrase={stones[1]}")]
   var deeds = tabs.map(tab => Deed { stone: stone_in(tab), holder: none, setting: middles(tab) })
   var steps: List<Step> = [:carve, :carve, :reload]
   steps += List.filled(7, Step.leave) + List.filled(14, Step.nudge)

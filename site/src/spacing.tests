@@ -1,10 +1,10 @@
 // A move leaves alone the gaps that it isn't about.
 import random
 import test_tabs { open_tab }
-import ./century { open_set_out }
 import ./fixtures { commission_for }
 import ./helpers {
-  chosen_index, distances, drag_letter, letter, middles, press_times, pull_to, reading, take_hold,
+  chosen_index, distances, drag_letter, letter, middles, open_masters, press_times, pull_to,
+  reading, take_hold,
 }
 import ./rules/pushing { group_of }
 
@@ -31,7 +31,7 @@ test "Bring the rest closes one gap as far as the wall, and pushes nothing" {
 }
 
 test "Shift stops a finished line at its margin, and brings it back as it was" {
-  tab = open_set_out("CORNELIA")
+  tab = open_masters("CORNELIA")
   before = middles(tab)
   expect distances(tab) == masters
   press_times(tab, letter(2), "shift+right", 12)
@@ -62,7 +62,7 @@ test "a drag that brings the rest lifts a small letter only where that changes n
 test "wherever a letter is dragged with the rest, they go as one and the earlier ones stay" {
   set_time_limit(120s)
   title = each("CLEOPATRA", "TOTAL")
-  tab = open_set_out(title)
+  tab = open_masters(title)
   model = commission_for(title).masters[0].letters
   var rng = random.new(title.size)
   tab.click("Bring the rest")
@@ -80,7 +80,7 @@ test "wherever a letter is dragged with the rest, they go as one and the earlier
 }
 
 test "a parting or a size moves each side as one, even past a margin" {
-  tab = open_set_out("CORNELIA")
+  tab = open_masters("CORNELIA")
   before = middles(tab)
   tab.press_in(letter(3), "j")
   expect distances(tab) == [48, 82, 91, 92, 69, 48, 69]
