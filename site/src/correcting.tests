@@ -94,14 +94,14 @@ test "a correction says which join was lost" {
   expect notice(tab) == "Corrected: N became S, but the join with E was lost."
 }
 
-test "it says that other gaps changed, when the line is pushed in" {
+test "a correction says that other gaps changed, when the line is pushed in" {
   tab = open_tab("/?phrase=Catherine Watson")
   tab.press_in(letter(0), "left")
   type_phrase(tab, "Catherine Eatson")
   expect notice(tab) == "Corrected: W became E, but other gaps changed."
 }
 
-test "and when one opens for the wall, though it isn't beside the new letter" {
+test "a correction says that other gaps changed, when one away from the new letter has to open" {
   tab = open_tab("/?phrase=Hanly")
   tab.press_in(letter(2), "j")
   press_times(tab, letter(4), "left", 30)
@@ -111,7 +111,7 @@ test "and when one opens for the wall, though it isn't beside the new letter" {
   expect notice(tab) == "Corrected: N became T, but other gaps changed."
 }
 
-test "it says that punctuation can't be small" {
+test "a correction says that punctuation can't be small" {
   tab = open_tab("/")
   tab.press_in(letter(1), "s")
   type_phrase(tab, "C-rnelia")
@@ -136,7 +136,7 @@ test "a letter added or dropped, two changed or another break is no correction" 
   expect is_first_draft(tab, typed) and notice(tab) == ""
 }
 
-test "nor is a link, and the same phrase stays as it stands" {
+test "a link is no correction, and the same phrase typed again stays as it stands" {
   tab = open_worked()
   worked = setting_in(tab)
   type_phrase(tab, "Cornélia")
@@ -146,7 +146,7 @@ test "nor is a link, and the same phrase stays as it stands" {
   expect reading(tab, "fit")[1] == "673 mm, on a face of 546"
 }
 
-test "nor is a stone that's chosen from the row at the top" {
+test "a stone that's chosen from the row at the top is no correction" {
   tab = open_tab("/?phrase=Carnelia")
   tab.press_in(letter(1), "s")
   tab.click(role(:tab, "CORNELIA"))
@@ -193,7 +193,7 @@ test "a correction adds its own draft to what's saved, and changes nothing else"
   expect after.drafts == before.drafts and after.best_scores == before.best_scores
 }
 
-test "a draft that another tab saved isn't replaced, even if it's the first draft again" {
+test "a correction doesn't replace another tab's draft, even if that's the first draft again" {
   (tab, other) = (open_worked(), open_tab("/?phrase=Carnelia"))
   other.press_in(letter(0), "left")
   other.click("Undo")
@@ -201,7 +201,7 @@ test "a draft that another tab saved isn't replaced, even if it's the first draf
   expect is_first_draft(tab, "Carnelia") and is_first_draft(other, "Carnelia") and notice(tab) == ""
 }
 
-test "nor is one that's set aside" {
+test "a correction doesn't replace a saved draft that's set aside" {
   tab = open_worked()
   saved = (tab.stored(:local, "ledger") else "").replace(`"drafts":{`, `"drafts":{"CARNELIA":[],`)
   tab.store(:local, "ledger", saved)
@@ -230,7 +230,7 @@ test "a correction that couldn't be saved stays on the bench, and goes with the 
   expect setting_in(tab) == corrected
 }
 
-test "but it isn't saved over a draft that another tab saves first, however old that is" {
+test "a correction that couldn't be saved gives way to any draft that another tab saves first" {
   (tab, other) = (open_worked(), open_tab("/?phrase=Carnelia"))
   other.set_storage_full(true)
   other.press_in(letter(5), "s")

@@ -257,7 +257,7 @@ test "on a stone of several lines, nothing lies on another line's letters, figur
   check_lines(open_draft(job, lines, width: width), job, lines, width)
 }
 
-test "nor with long chains of joins over one another, and the flag among them" {
+test "long chains of joins over one another keep each line's buttons and flag off the others" {
   set_time_limit(120s)
   job = commission_for("{"IHI".repeat(8)} / {"IHI".repeat(7)}QA / {"IHI".repeat(8)}")
   moves = List.filled_by(23, i => Move.join(i + 1)) + [Move.slide(22, -9000)]

@@ -86,7 +86,7 @@ test "damage that's too large to keep a copy of doesn't stop later saves" {
   expect tab.is_visible("Part N and E")
 }
 
-test "nor does it stop YOURS from being saved" {
+test "damage that's too large to keep a copy of doesn't stop YOURS from being saved" {
   tab = open_blank_tab()
   tab.store(:local, "own-phrase", "x".repeat(3_000_000))
   tab.visit("/?phrase=Ann")

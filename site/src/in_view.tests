@@ -168,7 +168,7 @@ test "on a phone held sideways, a stone of one line shows all of a hint and of a
   if window == laptop { expect scrolled(tab) == 0.0 }
 }
 
-test "and carving shows the story and the first line" {
+test "on a phone held sideways, carving shows the story and the first line" {
   set_time_limit(120s)
   window = each(sideways, laptop)
   tab = open_masters_in(window, each("CORNELIA", memorial))
@@ -240,7 +240,7 @@ test "in any window and wherever it's scrolled to, every hint and refusal is in 
   expect tab.has_text(css(".notice"), "Type a name")
 }
 
-test "and so are the story and the first line of a stone that's just been carved" {
+test "in any window and wherever it's scrolled to, carving shows the story and the first line" {
   set_time_limit(240s)
   (size, title) = (each(sizes), each("QUINN", "HI / Q / TOM"))
   tab = open_masters_in(window_of(size), title)

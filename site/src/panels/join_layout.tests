@@ -68,7 +68,7 @@ test "on a stone of several lines, every button is between its own line and the 
   check_one_row(letters, F64(diameter) / 100.0)
 }
 
-test "so is each of the most crowded, whichever of them are joined" {
+test "the most crowded buttons stay between their own line and the next, whichever are joined" {
   set_time_limit(120s)
   motif = each("IHI", "INI", "HI", "IHT", "THI", "IHHI", "ILIH", "IPI", "UIH")
   for pattern in 0..16 {

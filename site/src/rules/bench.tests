@@ -27,7 +27,7 @@ test "another phrase's line can't be put on the stone" {
   expect not bench.set_out(commission_for("No").first_draft)
 }
 
-test "nor can the same letters, broken differently" {
+test "the same letters, broken into other lines, can't be put on the stone" {
   job = commission_for("An / Na")
   var bench = Bench(job, job.first_draft)
   expect not bench.set_out(commission_for(each("Anna", "Ann / A", "Na / An", "An")).first_draft)

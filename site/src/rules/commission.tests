@@ -24,7 +24,7 @@ test "a stone keeps the length that its saved drafts were set out on" {
 }
 
 // Between them, the last four have every mark, so a change to a design or to the master shows here.
-test "so do the stones of the order book, and of the whole alphabet" {
+test "the stones of the order book, and of the whole alphabet, keep their lengths" {
   others: List<Text> = [
     "The quick brown fox",
     "jumps over the lazy dog",
@@ -53,7 +53,7 @@ test "any phrase starts too long for its stone, and can be made to fit" (
   check_commission(picks.map(pick => "{marks[Int(pick) % marks.size]}").join(""))
 }
 
-test "so can the odd ones" {
+test "one mark, a run of one letter and other odd phrases can be made to fit" {
   for typed in [
     "I",
     ".",
@@ -87,7 +87,7 @@ test "each line starts centered and spaced as it would be alone, and the master 
   expect job.stone.fits_all(job.masters) and lengths(job.masters).max() == job.stone.width - 10
 }
 
-test "the stones of several lines keep their lengths too" {
+test "stones of several lines keep their lengths" {
   typed: List<Text> = [
     "Margaret Hill / 1931-2019 / Rest in peace",
     "Ann / Tom",

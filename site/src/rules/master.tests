@@ -11,7 +11,7 @@ test "the master's lines are more even when he sets them together" {
   expect Survey.of(set(memorial)).score >= 90
 }
 
-test "he joins letters only in the lines that need it" {
+test "the master joins letters only in the lines that need it" {
   expect set(["MINNIE"]).map(joins_in) == [3]
   expect set(["MARGARET·HILL", "MINNIE"]).map(joins_in) == [1, 0]
   expect set(["MINNIE", "ANN", "MINNIE"]).map(joins_in) == [3, 0, 3]

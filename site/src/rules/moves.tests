@@ -23,7 +23,7 @@ test "the rest stops at the wall, or at a margin, and pushes nothing" {
   expect middles(after(three_i(), [:slide_rest(0, -9000)], stone: stone)) == [14, 114, 214]
 }
 
-test "it stops for a letter that isn't its neighbor, and takes along one that's joined to it" {
+test "the rest stops for a letter that isn't its neighbor, and takes along one joined to it" {
   line = after(spaced("TIT"), [:slide_rest(0, 300), :reshape(1, :low), :slide(1, -112)])
   expect middles(after(line, [:slide_rest(2, -9000)])) == [300, 338, 377]
   joined = after(spaced("OHHO"), [:slide_rest(0, 300), :join(2)])

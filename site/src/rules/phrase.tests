@@ -119,7 +119,7 @@ test "no character has a stand-in that isn't listed" {
   }
 }
 
-test "any name made of them is carved whole and in order, or refused for its length" (
+test "any name of designs and stand-ins is carved whole and in order, or refused for its length" (
   first: u16,
   rest: List<u16>,
 ) {

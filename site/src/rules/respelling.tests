@@ -10,7 +10,7 @@ test "a letter that has room takes the old one's middle, size and height, and no
   expect changed.letters.map(letter => letter.x) == line.letters.map(letter => letter.x)
 }
 
-test "punctuation can't be small" {
+test "a small letter that becomes punctuation is full size" {
   expect sketch(respelled(after(spaced("COR"), [:reshape(1, :high)]), 1, '-')) == "C-R"
 }
 
@@ -109,7 +109,12 @@ test "any letter of a master's setting can become any other, and the rest of his
   }
 }
 
-test "so it is whatever moves were made" (whims: List<(u8, Whim)>, word: u8, pick: u8, mark: u8) {
+test "whatever moves were made, any letter can become any other, and the rest of the line stays" (
+  whims: List<(u8, Whim)>,
+  word: u8,
+  pick: u8,
+  mark: u8,
+) {
   plain = spaced(["THTINLAQ", "CO·TI,JM", "NIMHUTEV", "TOINTMTA"][Int(word) % 4], 115)
   line = after_trying(plain, whims.map(((index, whim)) => move_for(whim, Int(index) % 8)))
   marks = all_marks.chars.list()

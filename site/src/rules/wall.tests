@@ -61,7 +61,7 @@ test "the drawn grooves of any two letters leave the wall" (a: u8, b: u8, forms:
   check_drawn_wall(earlier, later)
 }
 
-test "so do those of the pairs that rounding keeps furthest apart" {
+test "the drawn grooves of the pairs that rounding keeps furthest apart leave just the wall" {
   check_drawn_wall(shape_of('X'), shape_of('6', :middle))
   check_drawn_wall(shape_of('9', :middle), shape_of('X'))
   check_drawn_wall(shape_of('6'), shape_of('9'))
