@@ -1,7 +1,7 @@
 import random
 import test_tabs { css, open_tab }
 import ./fixtures { after, commission_for }
-import ./helpers { drag_letter, drawn_areas, follow_by_keys, letter, said }
+import ./helpers { drag_letter, drawn_areas, follow_by_keys, letter, open_masters, said }
 import ./wording { label_of }
 
 with test_tabs
@@ -41,6 +41,19 @@ test "each hint chooses its letter, and following them ends at the master's tuck
   tab.click("Join N and E")
   tab.click("Hint")
   expect said(tab) == "The rest is sliding. The master leaves about 39.2 cm² of moss in each gap."
+}
+
+test "a hint on a stone with no gaps has nothing to change" {
+  tab = open_tab("/?phrase=Q")
+  tab.click("Hint")
+  expect said(tab) == "There's nothing more that the master would change."
+}
+
+test "the last hint on a stone of several lines gives one area for all of them" {
+  tab = open_masters("Ann / Tom")
+  tab.click("Hint")
+  expect said(tab)
+    == "The rest is sliding. The master leaves about 36.1 cm² of moss in each gap of every line."
 }
 
 test "after a hint about a join, J works on the pair that the hint names" {

@@ -39,6 +39,10 @@ test "two gaps are equally far from their median, so the first is flagged" {
   expect reading(tab, "evenness")[0] == "48 of 100"
 }
 
+test "a stone with one gap has no worst pair" {
+  expect reading(open_tab("/?phrase=AL"), "worst") == ["None", "Every gap has 63.8 cm²"]
+}
+
 test "the first pair of any name of three letters is flagged" {
   tab = open_tab("/?phrase={each("Eva", "Ida", "Ava", "Tom")}")
   expect middles(tab)[0] < drawn_x(tab, "g:has(> .flag)") < middles(tab)[1]

@@ -35,6 +35,24 @@ test "an even inscription comes through unharmed" {
   expect tab.count(css(".overgrowth path")) == 0 and tab.count(css(".flake")) == 0
 }
 
+test "each part of an even stone's story is told from its first year to its last" {
+  tab = open_masters("CORNELIA")
+  tab.click("Carve it")
+  story: List<(List<Int>, Text)> = [
+    ([11], "The letters are cut, and painted red."),
+    ([12, 31], "Rain washes out the paint, and the first lichen comes."),
+    ([32, 53], "Moss takes root between the letters."),
+    ([54, 75], "A hard frost cracks one corner, but the letters hold."),
+    ([76], "Ivy takes the edges, but the moss keeps to its gaps."),
+  ]
+  for (years, words) in story {
+    for year in years {
+      go_to_year(tab, year)
+      expect said(tab) == words
+    }
+  }
+}
+
 test "moss overruns a wide gap, and frost breaks a tight one" {
   tab = open_masters("CORNELIA")
   tab.focus(letter(1))
@@ -50,6 +68,25 @@ test "moss overruns a wide gap, and frost breaks a tight one" {
   expect said(tab).contains("wide gap between C and O") and tab.count(css(".overgrowth path")) > 0
   go_to_year(tab, 100)
   expect said(tab).contains("2 uneven gaps")
+}
+
+test "a stone that's far from even is an apprentice's work" {
+  tab = open_masters("CORNELIA")
+  press_times(tab, letter(1), "right", 25)
+  tab.click("Carve it")
+  expect reading(tab, "evenness")[0] == "51 of 100"
+  expect reading(tab, "verdict") == ["An apprentice's work", "3 of 6 gaps will last the century"]
+}
+
+test "with reduced motion, the years don't pass until Play is pressed" {
+  tab = open_masters("CORNELIA")
+  tab.set_reduced_motion(true)
+  tab.click("Carve it")
+  wait(10s)
+  expect year_shown(tab) == "Year 0" and tab.is_visible("Play")
+  tab.click("Play")
+  wait(20s)
+  expect year_shown(tab) == "Year 100"
 }
 
 test "the years can be paused, scrubbed and played again" {

@@ -1,5 +1,8 @@
 import test_tabs { css, open_tab }
-import ./helpers { drag_letter, drawn_areas, letter, middles, pull_to, reading, take_hold }
+import ./helpers {
+  distances, drag_letter, drawn_areas, letter, middles, open_masters, press_times, pull_to, reading,
+  setting_in, take_hold,
+}
 
 with test_tabs
 
@@ -86,6 +89,20 @@ test "Undo takes back a drag or a run of nudges as one step, and can undo starti
   expect middles(tab) == dragged
 }
 
+test "each letter's run of nudges is its own step of Undo, and a new nudge leaves nothing to redo" {
+  tab = open_tab("/")
+  press_times(tab, letter(4), "right", 2)
+  press_times(tab, letter(4), "shift+right", 2)
+  press_times(tab, letter(1), "left", 3)
+  expect distances(tab) == [96, 103, 97, 91, 69, 55, 75]
+  tab.click("Undo")
+  expect distances(tab) == [99, 100, 97, 91, 69, 55, 75]
+  tab.click("Undo")
+  expect middles(tab) == first_draft and tab.is_enabled("Redo")
+  tab.press_in(letter(2), "left")
+  expect tab.is_disabled("Redo")
+}
+
 test "a letter that's made small takes the height of the hollow, and slides into it" {
   tab = open_tab("/")
   tab.double_click(letter(1))
@@ -114,6 +131,19 @@ test "a small letter is raised and lowered by its buttons, the arrows or a drag"
   pull_to(tab, take_hold(tab, 6, y: 74), y: 52)
   tab.pointer_up()
   expect tab.name_of(letter(6)) == "Letter 7, I, small and middle"
+}
+
+test "a plain drag that lowers a small letter makes room for it, all as one step of Undo" {
+  tab = open_masters("CORNELIA")
+  before = setting_in(tab)
+  masters = middles(tab)
+  pull_to(tab, take_hold(tab, 1), y: 50 + 24)
+  tab.pointer_up()
+  expect tab.name_of(letter(1)) == "Letter 2, O, small and low"
+  expect middles(tab)[1..] == masters[1..] and distances(tab)[0] == 69
+  expect reading(tab, "fit")[0] == "11 mm too long" and reading(tab, "evenness")[0] == "76 of 100"
+  tab.click("Undo")
+  expect setting_in(tab) == before and tab.is_disabled("Undo")
 }
 
 test "only compatible uprights offer a join, which takes away their gap until they're parted" {

@@ -1,6 +1,7 @@
 import test_tabs { css, open_blank_tab, open_tab, role }
 import ../helpers {
-  is_warning, letter, middles, pull_to, reading, spelled_lines, take_hold, type_phrase,
+  is_warning, letter, middles, open_masters, pull_to, reading, spelled_lines, take_hold,
+  type_phrase,
 }
 
 with test_tabs
@@ -12,6 +13,29 @@ test "another commission starts afresh, with nothing chosen and nothing to undo"
   tab.click(role(:tab, "VALENTINA"))
   expect spelled_lines(tab) == ["VALENTINA"]
   expect tab.is_disabled("Undo") and tab.is_disabled("Nudge left")
+}
+
+test "after the last commission, the next stone is the first" {
+  tab = open_masters("FESTINA LENTE")
+  tab.click("Carve it")
+  tab.click("Next stone")
+  expect spelled_lines(tab) == ["CORNELIA"]
+}
+
+test "after the player's own phrase, the next stone is the first, and YOURS keeps its score" {
+  tab = open_masters("Ann / Tom")
+  tab.click("Carve it")
+  tab.click("Next stone")
+  expect spelled_lines(tab) == ["CORNELIA"] and tab.texts(role(:tab))[5] == "YOURS 98"
+}
+
+test "typing a carved stone's own phrase sets it out again, with its Undo and its score" {
+  tab = open_masters("CORNELIA")
+  tab.press_in(letter(2), "left")
+  tab.click("Carve it")
+  type_phrase(tab, "Cornelia")
+  expect tab.is_enabled("Carve it") and tab.is_enabled("Undo")
+  expect tab.texts(role(:tab))[0] == "CORNELIA 92"
 }
 
 test "a typed phrase gets a stone, a tab and an address of its own" {
