@@ -3,6 +3,7 @@ import ./rules/correction { Correction }
 import ./rules/inscription { Inscription, shares_a_stem }
 import ./rules/letter { Letter, length }
 import ./rules/moss { Gap, Survey }
+import ./rules/moves { Refusal }
 import ./rules/setting { Position, lengths }
 import ./rules/stone { Stone }
 import ./rules/weather { gaps_with }
@@ -30,6 +31,13 @@ pub fn in_line(line: Int, line_count: Int) -> Text {
 pub fn about_line(line: Int, line_count: Int, sentence: Str) -> Text {
   if line_count == 1 { return sentence }
   "In line {line + 1}, {sentence[..1].lower_ascii()}{sentence[1..]}"
+}
+
+pub fn refusal_text(refusal: Refusal, line: Int, line_count: Int) -> Text {
+  match refusal.scope {
+    :letter => refusal.reason
+    :line => about_line(line, line_count, refusal.reason)
+  }
 }
 
 // As in "1, 2 and 3".

@@ -1,6 +1,12 @@
 import ./fixtures { Whim, after, after_whims, commission_for, steps, with_one_letter_changed }
 import ./rules/bench { Bench }
 
+test refusal_text {
+  :too_many_small, 1, 2 => "In line 2, only one letter in four may be small. Restore another one first."
+  :too_many_small, 0, 1 => "Only one letter in four may be small. Restore another one first."
+  :beside_small, 1, 2   => "Two small letters can't stand side by side."
+}
+
 // What's said of a change to the middle one of three letters, which is joined on both sides.
 fn said_of_chain(from: Str, to: Str) -> Text? {
   job = commission_for(from)

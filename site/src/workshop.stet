@@ -8,13 +8,14 @@ import ./lettering/shape { Form }
 import ./rules/bench { Bench }
 import ./rules/commission { Commission, order_book }
 import ./rules/correction { Correction }
+import ./rules/gestures { Grip, after_drag, after_slide }
 import ./rules/inscription { Inscription }
 import ./rules/letter { Letter }
 import ./rules/moss { Survey }
 import ./rules/moves { Move, best_tuck }
 import ./rules/phrase { Phrase }
 import ./rules/setting { Position, after_move, centered }
-import ./wording { about_line, correction_text }
+import ./wording { correction_text, refusal_text }
 
 // A drag always starts over from how the lines were, so letters that were pushed can spring back.
 data Drag { pointer: Int, at: Position, before: List<Inscription> }
@@ -133,7 +134,7 @@ pub fn set_brings_rest(is_on: Bool) { @brings_rest = is_on }
 pub fn nudge(distance: Int, is_shifted: Bool) {
   at = @selected else return
   drop()
-  moved = slid(@lines, at, distance, is_shifted)
+  moved = after_slide(@lines, grip_on(at, is_shifted), distance, @job.stone)
   if moved == @lines { return }
   if @last_nudged == at { set_out(moved) } else { change_to(moved) }
   @last_nudged = at
@@ -174,7 +175,7 @@ pub fn is_held_by(pointer: Int) -> Bool { @drag?.pointer == pointer }
 // `across` and `down` are how far the pointer has gone since it took hold.
 pub fn drag_by(across: Int, down: Int, is_shifted: Bool) {
   held = @drag else return
-  show(dragged(held.before, held.at, across, down, is_shifted))
+  show(after_drag(held.before, grip_on(held.at, is_shifted), across, down, @job.stone))
 }
 
 pub fn drop() {
@@ -242,11 +243,7 @@ pub fn step_forward() {
 fn make(line: Int, move: Move) {
   drop()
   changed = after_move(@lines, line, move, @job.stone) catch refusal {
-    // Restoring a letter of another line wouldn't help.
-    is_about_line = refusal == :too_many_small
-    refuse(
-      if is_about_line { about_line(line, @lines.size, refusal.reason) } else { refusal.reason }
-    )
+    refuse(refusal_text(refusal, line, @lines.size))
     return
   }
 
@@ -258,39 +255,8 @@ fn refuse(reason: Text) {
   in_view.bring(:nothing)
 }
 
-// A small letter goes to the height that's nearest to the pointer, unless it's bringing the rest
-// and has no room there.
-fn dragged(
-  from: [Inscription],
-  at: Position,
-  across: Int,
-  down: Int,
-  is_shifted: Bool,
-) -> List<Inscription> {
-  was = from[at.line].letters[at.index].shape.form
-  form = was.dragged(down)
-  if form == was { return slid(from, at, across, is_shifted) }
-  if @brings_rest or is_shifted {
-    return after_move(from, at.line, :lift_with_rest(at.index, form, across), @job.stone) catch _ {
-      slid(from, at, across, is_shifted)
-    }
-  }
-
-  lifted = after_move(from, at.line, :reshape(at.index, form), @job.stone) catch _ {
-    panic("a lift broke a rule")
-  }
-
-  slid(lifted, at, across, is_shifted)
-}
-
-fn slid(from: [Inscription], at: Position, distance: Int, is_shifted: Bool) -> List<Inscription> {
-  move: Move = if @brings_rest or is_shifted {
-    :slide_rest(at.index, distance)
-  } else {
-    :slide(at.index, distance)
-  }
-
-  after_move(from, at.line, move, @job.stone) catch _ { panic("a slide broke a rule") }
+fn grip_on(at: Position, is_shifted: Bool) -> Grip {
+  Grip { at, brings_rest: @brings_rest or is_shifted }
 }
 
 fn change_to(changed: List<Inscription>) {

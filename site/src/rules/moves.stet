@@ -34,17 +34,20 @@ pub type Move =
   | join(index: Int)
   | part(index: Int)
 
-pub table Refusal | reason: Str {
-  no_uprights     | "Two letters can be joined only where each turns a straight upright to the other."
-  one_stem        | "These two have one stem each, so one would hide the other."
-  stem_taken      | "That upright is shared already."
-  small_join      | "A small letter's upright is too short to share."
-  joined          | "Part this letter from its neighbor before you make it small."
-  not_joined      | "Only an I that's joined stands tall."
-  not_a_letter    | "Only letters and digits can be made small."
-  beside_small    | "Two small letters can't stand side by side."
-  too_many_small  | "Only one letter in four may be small. Restore another one first."
-  crowded         | "That would leave too thin a wall between two letters."
+// What a refusal is about: the letter or pair that was tried, or its whole line.
+pub type Scope = letter | line
+
+pub table Refusal | scope: Scope | reason: Str {
+  no_uprights     | :letter      | "Two letters can be joined only where each turns a straight upright to the other."
+  one_stem        | :letter      | "These two have one stem each, so one would hide the other."
+  stem_taken      | :letter      | "That upright is shared already."
+  small_join      | :letter      | "A small letter's upright is too short to share."
+  joined          | :letter      | "Part this letter from its neighbor before you make it small."
+  not_joined      | :letter      | "Only an I that's joined stands tall."
+  not_a_letter    | :letter      | "Only letters and digits can be made small."
+  beside_small    | :letter      | "Two small letters can't stand side by side."
+  too_many_small  | :line        | "Only one letter in four may be small. Restore another one first."
+  crowded         | :letter      | "That would leave too thin a wall between two letters."
 }
 
 pub fn apply(line: Inscription, move: Move, stone: Stone) -> Inscription fails Refusal {
