@@ -4,6 +4,7 @@ import widgets/tooltips
 import ./advice
 import ./century
 import ./keys
+import ./notice
 import ./panels/handles { Handles }
 import ./panels/help { Help }
 import ./panels/joins { Joins }
@@ -65,8 +66,8 @@ view Outdoors() {
   live dusk = if workshop.is_carved { Change.wear.by(century.year) } else { 0.0 }
 
   <tabs.Panel id="orders" class="sky" style.--dusk="{100.0 * @dusk}%">
-    <p class="advice" class.notice={workshop.notice is not none} role="status">
-      {workshop.notice else @message}
+    <p class="advice" class.notice={notice.text is not none} role="status">
+      {notice.text else @message}
     </p>
     <Scene stone={@stone} is_finished={workshop.is_carved}>
       if workshop.is_carved {

@@ -1,5 +1,6 @@
 // The hundred years after an inscription has been carved.
 import ./ledger
+import ./notice
 import ./rules/weather { century }
 import ./workshop
 
@@ -22,10 +23,25 @@ task pass_the_years {
   @is_playing = false
 }
 
+// There are no moves to clear a notice from a carved stone, and it would hide the story.
+task expire_notice {
+  run while workshop.is_carved and notice.text is not none
+  restart on notice.text
+
+  await sleep(6s)
+  notice.clear()
+}
+
 pub fn begin() {
   if not workshop.carve() { return }
   ledger.keep_score(workshop.job, workshop.survey.score)
   (@year, @is_playing) = (0, not Window.matches_media("(prefers-reduced-motion: reduce)"))
+}
+
+pub fn back_to_work() {
+  workshop.uncarve()
+  notice.clear()
+  Window.focus("carve")
 }
 
 pub fn play_or_pause() {

@@ -1,13 +1,12 @@
 // The commission that's on the bench, how its letters stand, and the hand that's moving them.
-import router
 import extra/undo
 import ./advice
 import ./in_view
 import ./ledger
 import ./lettering/shape { Form }
+import ./notice
 import ./rules/bench { Bench }
 import ./rules/commission { Commission, order_book }
-import ./rules/correction { Correction }
 import ./rules/gestures { Grip, after_drag, after_slide }
 import ./rules/inscription { Inscription }
 import ./rules/letter { Letter }
@@ -15,20 +14,16 @@ import ./rules/moss { Survey }
 import ./rules/moves { Move, best_tuck }
 import ./rules/phrase { Phrase }
 import ./rules/setting { Position, after_move, centered }
-import ./wording { correction_text, refusal_text }
+import ./wording { refusal_text }
 
 // A drag always starts over from how the lines were, so letters that were pushed can spring back.
 data Drag { pointer: Int, at: Position, before: List<Inscription> }
 
-var bench = bench_for(Commission.of(Phrase.read(order_book[0]) catch _ {
+pub var bench = bench_for(Commission.of(Phrase.read(order_book[0]) catch _ {
   panic("the first order can't be carved")
 }))
 
-pub var own_title = ledger.last_own_title()
 pub var selected: Position? = none
-
-// A hint, or why something was refused. It's shown until the next thing is done.
-pub var notice: Text? = none
 
 // Whether a slide brings along all the letters to the right, and so changes only one gap.
 pub var brings_rest = false
@@ -51,11 +46,6 @@ pub live chosen: Letter? = @selected.map(at => @lines[at.line].letters[at.index]
 // The proofs about a slide and a saved draft take this for granted.
 tested claim @job.stone.keeps_all_in_sight(@lines)
 
-// The address names the phrase, so that it can be sent to a friend.
-task open_linked_phrase {
-  if router.query("phrase") is some(typed) { _ = open_typed(typed) }
-}
-
 // Another tab may have this stone open too. Its work is taken up here, or the next move would be
 // saved over it.
 task follow_other_tabs {
@@ -64,58 +54,13 @@ task follow_other_tabs {
 
   saved = ledger.draft_for(@job) else return
   if saved == (@drag?.before else @lines) { return }
-  (@drag, @last_nudged, @notice) = (none, none, none)
+  (@drag, @last_nudged) = (none, none)
+  notice.clear()
   @history.clear()
   show(saved)
 }
 
-// There are no moves to clear a notice from a carved stone, and it would hide the story.
-task expire_notice {
-  run while @is_carved and @notice is not none
-  restart on @notice
-
-  await sleep(6s)
-  @notice = none
-}
-
-// Puts a phrase on the bench, or says why it can't and returns false. Only one from the field
-// may be a correction.
-pub fn open(typed: Str, may_correct: Bool = false) -> Bool {
-  drop()
-  phrase = Phrase.read(typed) catch problem {
-    refuse(problem.reason())
-    return false
-  }
-
-  var news = List<Text>()
-  if phrase.text() != @job.title {
-    next = Commission.of(phrase)
-    if may_correct and save_correction(next) is some(made) { news.push(correction_text(made)) }
-    put_on_bench(next)
-  }
-
-  if not order_book.has(@job.title) { @own_title = @job.title }
-  @bench.uncarve()
-  if phrase.apology() is some(apology) { news.push(apology) }
-  @notice = if news.is_empty() { none } else { news.join(" ") }
-  router.replace("?phrase={@job.title}")
-  true
-}
-
-// The same for a phrase that's typed or linked, which the next page to open offers as YOURS.
-pub fn open_typed(typed: Str, may_correct: Bool = false) -> Bool {
-  if not open(typed, may_correct: may_correct) { return false }
-  if @own_title == @job.title { ledger.keep_own_title(@job.title) }
-  true
-}
-
-// A correction becomes the new stone's draft, which then opens like any other.
-fn save_correction(next: Commission) -> Correction? {
-  made = try Correction.of(@bench, next)
-  if ledger.keep_correction(next, made.lines) { made } else { none }
-}
-
-fn put_on_bench(next: Commission) {
+pub fn put_on_bench(next: Commission) {
   (@selected, @last_nudged) = (none, none)
   @history.clear()
   @bench = bench_for(next)
@@ -126,7 +71,9 @@ fn bench_for(next: Commission) -> Bench {
 }
 
 pub fn select(at: Position) {
-  if @selected != at { (@selected, @notice) = (at, none) }
+  if @selected == at { return }
+  @selected = at
+  notice.clear()
 }
 
 pub fn set_brings_rest(is_on: Bool) { @brings_rest = is_on }
@@ -179,7 +126,7 @@ pub fn drag_by(across: Int, down: Int, is_shifted: Bool) {
 }
 
 pub fn drop() {
-  @notice = none
+  notice.clear()
   held = @drag.take() else return
   if held.before == @lines { return }
   record(held.before)
@@ -194,8 +141,8 @@ pub fn cancel_drag() {
 pub fn ask_master() {
   drop()
   hint = advice.hint(@job, @lines)
-  (@selected, @notice) = (hint.about, hint.text)
-  in_view.bring(match hint.about {
+  @selected = hint.about
+  notice.point_out(hint.text, match hint.about {
     some(at) => if hint.is_pair { :pair(at) } else { :letter(at) }
     none => :nothing
   })
@@ -210,11 +157,7 @@ pub fn carve() -> Bool {
   @is_carved
 }
 
-pub fn back_to_work() {
-  @bench.uncarve()
-  @notice = none
-  Window.focus("carve")
-}
+pub fn uncarve() { @bench.uncarve() }
 
 pub fn center() {
   drop()
@@ -243,16 +186,11 @@ pub fn step_forward() {
 fn make(line: Int, move: Move) {
   drop()
   changed = after_move(@lines, line, move, @job.stone) catch refusal {
-    refuse(refusal_text(refusal, line, @lines.size))
+    notice.refuse(refusal_text(refusal, line, @lines.size))
     return
   }
 
   change_to(changed)
-}
-
-fn refuse(reason: Text) {
-  @notice = reason
-  in_view.bring(:nothing)
 }
 
 fn grip_on(at: Position, is_shifted: Bool) -> Grip {

@@ -1,11 +1,12 @@
 // The row of commissions to choose from, and the field for a phrase of one's own.
 import widgets/tabs
 import ../ledger
+import ../opening
 import ../rules/commission { order_book }
 import ../workshop
 
 pub view Orders() {
-  live titles = if workshop.own_title is some(own) { order_book + [own] } else { order_book }
+  live titles = if opening.own_title is some(own) { order_book + [own] } else { order_book }
 
   <tabs.Tabs
     id="orders"
@@ -13,7 +14,7 @@ pub view Orders() {
     aria-label="Commissions"
     items={@titles}
     selected={workshop.job.title}
-    on.select={_ = workshop.open(value)}
+    on.select={_ = opening.open(value, :row)}
   >
     view label(title) {
       if order_book.has(title) { {title} } else { "YOURS" }
@@ -25,7 +26,7 @@ pub view Orders() {
 pub view OwnPhrase() {
   var typed = ""
 
-  <form class="own" on.submit={if workshop.open_typed(@typed, may_correct: true) { @typed = "" }}>
+  <form class="own" on.submit={if opening.open(@typed, :field) { @typed = "" }}>
     <input
       aria-label="Your own phrase"
       placeholder="Your words / next line"

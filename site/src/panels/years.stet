@@ -2,6 +2,7 @@
 import icons { Icon }
 import ../century
 import ../ledger
+import ../opening
 import ../rules/commission { order_after }
 import ../rules/rank { Rank }
 import ../rules/weather
@@ -45,8 +46,8 @@ pub view Verdict() {
     </div>
   </dl>
   <div class="row">
-    <button class="large" on.click={workshop.back_to_work()}>"Set it again"</button>
-    <button class="primary large" on.click={_ = workshop.open(order_after(job.title))}>
+    <button class="large" on.click={century.back_to_work()}>"Set it again"</button>
+    <button class="primary large" on.click={_ = opening.open(order_after(job.title), :row)}>
       "Next stone"
     </button>
   </div>
