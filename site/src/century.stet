@@ -1,4 +1,6 @@
 // The hundred years after an inscription has been carved.
+import ./hand
+import ./in_view
 import ./ledger
 import ./notice
 import ./rules/weather { century }
@@ -33,7 +35,10 @@ task expire_notice {
 }
 
 pub fn begin() {
+  hand.drop()
+  hand.deselect()
   if not workshop.carve() { return }
+  in_view.bring(:first_line(workshop.job.stone))
   ledger.keep_score(workshop.job, workshop.survey.score)
   (@year, @is_playing) = (0, not Window.matches_media("(prefers-reduced-motion: reduce)"))
 }

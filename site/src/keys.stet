@@ -1,5 +1,6 @@
 // The keyboard's shortcuts. Each is listed only while it can be used.
 import widgets/shortcuts { Command }
+import ./hand
 import ./workshop
 
 pub type Key =
@@ -34,7 +35,7 @@ pub const all: List<Command<Key>> = for_a_letter + for_the_stone
 
 pub live commands: List<Command<Key>> = if workshop.is_carved {
   []
-} else if workshop.selected is none {
+} else if hand.selected is none {
   for_the_stone
 } else {
   all
@@ -42,13 +43,13 @@ pub live commands: List<Command<Key>> = if workshop.is_carved {
 
 pub fn run(key: Key) {
   match key {
-    :nudge(distance, is_shifted) => workshop.nudge(distance, is_shifted)
-    :toggle_size => workshop.toggle_size()
-    :lower(steps) => workshop.lower(steps)
-    :toggle_join => workshop.toggle_join_to_next()
-    :let_go => workshop.cancel_drag()
-    :center => workshop.center()
-    :undo => workshop.step_back()
-    :redo => workshop.step_forward()
+    :nudge(distance, is_shifted) => hand.nudge(distance, is_shifted)
+    :toggle_size => hand.toggle_size()
+    :lower(steps) => hand.lower(steps)
+    :toggle_join => hand.toggle_join_to_next()
+    :let_go => hand.cancel_drag()
+    :center => hand.center()
+    :undo => hand.undo()
+    :redo => hand.redo()
   }
 }

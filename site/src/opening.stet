@@ -1,5 +1,6 @@
-// Which phrase goes on the bench, and which is offered as YOURS.
+// What comes onto the bench: the phrase that the player opens, and other tabs' work on it.
 import router
+import ./hand
 import ./ledger
 import ./notice
 import ./rules/commission { Commission, order_book }
@@ -16,6 +17,7 @@ pub table Source | may_correct: Bool | is_remembered: Bool {
   field          | true              | true
 }
 
+// The phrase that this tab offers as YOURS.
 pub var own_title = ledger.last_own_title()
 
 // The address names the phrase, so that it can be sent to a friend.
@@ -23,9 +25,23 @@ task open_linked_phrase {
   if router.query("phrase") is some(typed) { _ = open(typed, :link) }
 }
 
+// Another tab may have this stone open too. Its work is taken up here, or the next move would be
+// saved over it.
+task follow_other_tabs {
+  run while not workshop.is_carved
+  restart on ledger.tracing_for(workshop.job)
+
+  saved = ledger.draft_for(workshop.job) else return
+  if saved == hand.lines_at_rest() { return }
+  hand.cancel_drag()
+  notice.clear()
+  workshop.forget_undo()
+  workshop.show_without_saving(saved)
+}
+
 // Puts a phrase on the bench, uncarved, or says why it can't and returns false.
 pub fn open(typed: Str, source: Source) -> Bool {
-  workshop.drop()
+  hand.drop()
   phrase = Phrase.read(typed) catch problem {
     notice.refuse(problem.reason())
     return false
@@ -39,6 +55,7 @@ pub fn open(typed: Str, source: Source) -> Bool {
       news.push(correction_text(made))
     }
 
+    hand.deselect()
     workshop.put_on_bench(next)
   }
 

@@ -1,4 +1,5 @@
 // Invisible buttons that lie over the letters, to take hold of them by pointer or by keyboard.
+import ../hand
 import ../wording
 import ../lettering/point { Point }
 import ../lettering/shape { Shape, Span, capital_height, top_row }
@@ -34,7 +35,7 @@ view Handle(letter: Letter, at: Position, picture: Frame) {
   live top = letter.shape.form.drop.to_int_clamped() - margin
 
   fn take_hold(event: PointerEvent) {
-    if event.button != 0 or not workshop.grab(event.id, at) { return }
+    if event.button != 0 or not hand.grab(event.id, at) { return }
     @start = Point { x: event.client_x, y: event.client_y }
     @units_per_pixel = F64(@width) / max(event.width, 1.0)
     @has_moved = false
@@ -42,12 +43,12 @@ view Handle(letter: Letter, at: Position, picture: Frame) {
   }
 
   fn follow(event: PointerEvent) {
-    if not workshop.is_held_by(event.id) { return }
+    if not hand.is_held_by(event.id) { return }
     pixels = Point { x: event.client_x, y: event.client_y } - @start
     if pixels.length() >= click_slop { @has_moved = true }
     if not @has_moved { return }
     travel = pixels * @units_per_pixel
-    workshop.drag_by(
+    hand.drag_by(
       travel.x.round().to_int_clamped(),
       travel.y.round().to_int_clamped(),
       event.shift,
@@ -59,19 +60,19 @@ view Handle(letter: Letter, at: Position, picture: Frame) {
     class="handle"
     class.slight={letter.is_small() or @width < 32}
     aria-label={wording.label_of(letter, at, workshop.job.stone.line_count)}
-    aria-pressed={workshop.selected == at}
+    aria-pressed={hand.selected == at}
     style.left="{picture.across(letter.left() - margin)}%"
     style.width="{picture.wide(@width)}%"
     style.top="{picture.down(workshop.job.stone.top_of(at.line) + @top)}%"
     style.height="{picture.high(@height)}%"
-    on.focus={workshop.select(at)}
-    on.click={workshop.select(at)}
-    on.dblclick={workshop.toggle_size()}
+    on.focus={hand.select(at)}
+    on.click={hand.select(at)}
+    on.dblclick={hand.toggle_size()}
     on.pointerdown={take_hold(event)}
     on.pointermove={follow(event)}
-    on.pointerup={if workshop.is_held_by(event.id) { workshop.drop() }}
-    on.lostpointercapture={if workshop.is_held_by(event.id) { workshop.drop() }}
-    on.pointercancel={if workshop.is_held_by(event.id) { workshop.cancel_drag() }}
+    on.pointerup={if hand.is_held_by(event.id) { hand.drop() }}
+    on.lostpointercapture={if hand.is_held_by(event.id) { hand.drop() }}
+    on.pointercancel={if hand.is_held_by(event.id) { hand.cancel_drag() }}
   >
     <svg viewBox="{letter.shape.left - margin} {@top} {@width} {@height}" aria-hidden="true">
       <Silhouette shape={letter.shape}/>

@@ -1,6 +1,7 @@
 // A button under each pair of letters that can share an upright, or that already does.
 import icons { Icon }
 import page
+import ../hand
 import ../wording
 import ../pictures/frame { Frame }
 import ./join_layout { place_buttons }
@@ -41,7 +42,7 @@ view Buttons(line: Int, letters: [Letter], diameter: F64, picture: Frame) {
       data-tip={label}
       style.left="{picture.across(box.middle)}%"
       style.top="{picture.down(workshop.job.stone.top_of(line) + box.top)}%"
-      on.click={workshop.toggle_join(Position { line, index })}
+      on.click={hand.toggle_join(Position { line, index })}
     >
       <Icon name={if is_joined { icons.unlink_2 } else { icons.link_2 }}/>
     </button>

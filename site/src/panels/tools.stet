@@ -1,5 +1,6 @@
 // The buttons that work on the chosen letter, and on the whole stone.
 import icons { Icon }
+import ../hand
 import ../rules/inscription { most_small }
 import ../wording { in_line }
 import ../workshop
@@ -13,14 +14,14 @@ pub view Tools() {
 }
 
 view SlidingTools() {
-  is_idle = workshop.chosen is none
+  is_idle = hand.chosen is none
 
   <div>
     <Tool
       label="Nudge left"
       data-tip-keys="←"
       disabled={is_idle}
-      on.click={workshop.nudge(-1, event.shift)}
+      on.click={hand.nudge(-1, event.shift)}
     >
       <Icon name={icons.chevron_left}/>
     </Tool>
@@ -28,7 +29,7 @@ view SlidingTools() {
       label="Nudge right"
       data-tip-keys="→"
       disabled={is_idle}
-      on.click={workshop.nudge(1, event.shift)}
+      on.click={hand.nudge(1, event.shift)}
     >
       <Icon name={icons.chevron_right}/>
     </Tool>
@@ -39,8 +40,8 @@ view SlidingTools() {
       <input
         type="checkbox"
         role="switch"
-        checked={workshop.brings_rest}
-        on.change={workshop.set_brings_rest(checked)}
+        checked={hand.brings_rest}
+        on.change={hand.set_brings_rest(checked)}
       />
       "Bring the rest"
     </label>
@@ -48,7 +49,7 @@ view SlidingTools() {
       class="ghost"
       data-tip="Move each line to the middle of the face"
       data-tip-keys="C"
-      on.click={workshop.center()}
+      on.click={hand.center()}
     >
       "Center"
     </button>
@@ -56,19 +57,19 @@ view SlidingTools() {
 }
 
 view SizeTools() {
-  form = workshop.chosen?.shape.form else :full
-  n = workshop.selected?.line else 0
+  form = hand.chosen?.shape.form else :full
+  n = hand.selected?.line else 0
   (line, place) = (workshop.lines[n], in_line(n, workshop.lines.size))
 
   <div>
-    <button class="size" disabled={workshop.chosen is none} on.click={workshop.toggle_size()}>
+    <button class="size" disabled={hand.chosen is none} on.click={hand.toggle_size()}>
       if form.is_small { "Restore" } else { "Make small" }
     </button>
     <Tool
       label="Raise"
       data-tip-keys="↑"
       disabled={form.lowered(-1) is none}
-      on.click={workshop.lower(-1)}
+      on.click={hand.lower(-1)}
     >
       <Icon name={icons.chevron_up}/>
     </Tool>
@@ -76,7 +77,7 @@ view SizeTools() {
       label="Lower"
       data-tip-keys="↓"
       disabled={form.lowered(1) is none}
-      on.click={workshop.lower(1)}
+      on.click={hand.lower(1)}
     >
       <Icon name={icons.chevron_down}/>
     </Tool>
@@ -88,14 +89,14 @@ view SizeTools() {
 
 view HistoryTools() {
   <div>
-    <Tool label="Undo" disabled={not workshop.can_undo} on.click={workshop.step_back()}>
+    <Tool label="Undo" disabled={not workshop.can_undo} on.click={hand.undo()}>
       <Icon name={icons.undo_2}/>
     </Tool>
-    <Tool label="Redo" disabled={not workshop.can_redo} on.click={workshop.step_forward()}>
+    <Tool label="Redo" disabled={not workshop.can_redo} on.click={hand.redo()}>
       <Icon name={icons.redo_2}/>
     </Tool>
-    <button class="ghost" on.click={workshop.start_over()}>"Start over"</button>
-    <button class="ghost" on.click={workshop.ask_master()}>"Hint"</button>
+    <button class="ghost" on.click={hand.start_over()}>"Start over"</button>
+    <button class="ghost" on.click={hand.ask_master()}>"Hint"</button>
   </div>
 }
 

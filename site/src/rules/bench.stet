@@ -26,7 +26,7 @@ pub fn Bench.new(job: Commission, lines: List<Inscription>) -> Bench {
   Bench { job, lines, is_carved: false }
 }
 
-pub fn Bench.set_out(edit self, lines: List<Inscription>) -> Bool {
+pub fn Bench.rearrange(edit self, lines: List<Inscription>) -> Bool {
   claim result == (not old @is_carved and have_the_same_letters(lines, @job.first_draft))
   claim if result { identical(@lines, lines) and not @is_carved } else { identical(self, old self) }
 
