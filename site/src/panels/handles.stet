@@ -48,11 +48,7 @@ view Handle(letter: Letter, at: Position, picture: Frame) {
     if pixels.length() >= click_slop { @has_moved = true }
     if not @has_moved { return }
     travel = pixels * @units_per_pixel
-    hand.drag_by(
-      travel.x.round().to_int_clamped(),
-      travel.y.round().to_int_clamped(),
-      event.shift,
-    )
+    hand.drag_by(travel.x.round().to_int_clamped(), travel.y.round().to_int_clamped(), event.shift)
   }
 
   <button

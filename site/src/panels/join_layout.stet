@@ -1,7 +1,7 @@
 // Where each join button goes.
 import ../lettering/shape { top_row }
 import ../pictures/frame { Frame }
-import ../rules/labels { Box, a_row_is_free, are_apart, choices_for, settle }
+import ../rules/labels { Box, a_row_is_free, are_apart, choices_for, place_labels }
 import ../rules/letter { Letter }
 import ../rules/move_specs { may_join }
 import ../rules/moves { can_join }
@@ -73,7 +73,7 @@ fn share_out(homes: [Box], half_width: Int, frame: Frame) -> List<Box?> {
     homes.size,
     i => choices_for(i, homes, rows, leeway, frame.sides(), must_show: true),
   )
-  places = settle(choices)
+  places = place_labels(choices)
   prove every place in places {
     if place is some(box) {
       is_square(box, half_width) and (box.top >= top_row or rows.has(box.top))

@@ -1,7 +1,7 @@
 // Where each gauge's bar and figure go.
 import ./frame { Frame, gauge_row_height, ground }
 import ../rules/evenness { is_gauge }
-import ../rules/labels { Box, are_apart, choices_for, is_clear, is_like, lies_on_any, settle }
+import ../rules/labels { Box, are_apart, choices_for, is_clear, is_like, lies_on_any, place_labels }
 import ../rules/letter { Letter }
 import ../rules/moss { Gap, Survey }
 
@@ -123,7 +123,7 @@ pub fn place_figures(readings: [Reading], worst: Int?, print: Print, frame: Fram
   if readings.is_empty() { return [] }
   homes = readings.map(reading => home_of(reading, print))
   choices = List.filled_by(homes.size, i => places_for(i, readings, homes, worst, print, frame))
-  settle(choices, obstacles: obstacles_for(readings, print, frame), favored: worst)
+  place_labels(choices, obstacles: obstacles_for(readings, print, frame), favored: worst)
 }
 
 spec fn is_in_its_row(box: Box) -> Bool {

@@ -13,7 +13,7 @@ test "nothing in the order book fits by sliding alone, and each can be set evenl
   job = commission_for(each(order_book))
   expect job.masters_score >= 90
   var squeezed = copy job.first_draft[0].letters
-  pushing.confine(edit squeezed, Span { left: 0, right: 0 })
+  pushing.push_in(edit squeezed, Span { left: 0, right: 0 })
   expect length(squeezed) > job.stone.width
 }
 

@@ -4,10 +4,10 @@ import ./commission { Commission }
 import ./inscription { Inscription }
 import ./letter { Letter, length }
 import ./losses { Losses, is_kept, is_kept_but_for }
-import ./pushing { confine }
-import ./pushing_specs { is_slid }
+import ./pushing { push_in }
+import ./pushing_specs { is_moved_whole, is_slid }
 import ./respelling { respelled }
-import ./setting { Position, centered, is_centered, is_moved_whole }
+import ./setting { Position, centered, is_centered }
 import ./stone { Stone }
 import ./tracing { belongs_to }
 
@@ -155,7 +155,7 @@ fn in_sight(line: Inscription, stone: Stone) -> Inscription {
 
   if stone.keeps_in_sight(line.letters) { return line }
   var letters = copy line.letters
-  confine(edit letters, stone.reach())
+  push_in(edit letters, stone.reach())
 
   // The first draft is in sight, and no setting needs more room than that.
   if not stone.keeps_in_sight(letters) { panic("a line can't be brought into sight") }

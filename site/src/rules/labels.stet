@@ -13,7 +13,11 @@ pub fn Box.overlaps(self, other: Box) -> Bool {
 
 // Gives each label the first of its choices that's clear. They choose in order, after `favored`,
 // and then move aside for any that found no place.
-pub fn settle(choices: [List<Box>], obstacles: [Box] = [], favored: Int? = none) -> List<Box?> {
+pub fn place_labels(
+  choices: [List<Box>],
+  obstacles: [Box] = [],
+  favored: Int? = none,
+) -> List<Box?> {
   claim result.size == choices.size
   claim every i, place in result {
     if place is some(box) {
@@ -40,7 +44,7 @@ pub fn settle(choices: [List<Box>], obstacles: [Box] = [], favored: Int? = none)
   if favored is some(i) { places[i] = first_clear(choices[i], obstacles, places) }
   fill(edit places, choices, obstacles)
   for i in 0..choices.size {
-    if places[i] is none { make_room(edit places, i, choices, obstacles) }
+    if places[i] is none { place_by_moving_others(edit places, i, choices, obstacles) }
   }
 
   // One that moved aside may have freed a place.
@@ -105,7 +109,12 @@ fn fill(edit places: [Box?], choices: [List<Box>], obstacles: [Box]) {
 }
 
 // Gives a label one of its choices after all, if those that are in the way can go elsewhere.
-fn make_room(edit places: List<Box?>, index: Int, choices: [List<Box>], obstacles: [Box]) {
+fn place_by_moving_others(
+  edit places: List<Box?>,
+  index: Int,
+  choices: [List<Box>],
+  obstacles: [Box],
+) {
   proved require is_sound(places, choices, obstacles)
   claim is_sound(places, choices, obstacles) and keeps_all(old places, places)
 

@@ -5,7 +5,7 @@ import ./inscription { Inscription }
 import ./letter { Letter, left_edge, length }
 import ./moss { Gap, gaps_in }
 import ./moves { Move, apply, best_tuck }
-import ./pushing { Run, group_of, make_way, shift }
+import ./pushing { Run, group_of, push_aside, shift }
 import ./setting { have_the_same_letters }
 import ./stone { Stone }
 import ../lettering/figures { word_point }
@@ -31,7 +31,7 @@ pub fn set_out(plain: [Inscription]) -> List<Inscription> {
   claim have_the_same_letters(result, plain)
 
   tucked = plain.map(line => with_moves(line, tucks(line.letters)))
-  joined = tucked.map(with_joins)
+  joined = tucked.map(joined_in_pairs)
   settings = areas_to_try.map(area => {
     with_needed_joins(
       tucked.map(line => evened(line.letters, area)),
@@ -129,7 +129,7 @@ fn cost(letters: [Letter]) -> Int {
 }
 
 // Joins pairs, but never three letters in a row, which would be hard to read.
-fn with_joins(line: Inscription) -> Inscription {
+fn joined_in_pairs(line: Inscription) -> Inscription {
   var current = copy line
   for index in 1..line.letters.size {
     if not current.letters[index - 1].is_joined { current = with_moves(current, [:join(index)]) }
@@ -156,7 +156,7 @@ fn evened(letters: [Letter], area: Int) -> List<Letter> {
 fn place_last_group(edit letters: [Letter], first: Int, area: Int) {
   back = letters[first - 1].x - letters[first].x
   shift(edit letters[first..], back)
-  make_way(edit letters, Run { first: 0, end: first })
+  push_aside(edit letters, Run { first: 0, end: first })
   loop {
     // A step of one unit adds at most one to each row.
     steps = (area - Gap.before(letters, first).area + capital_height / 2) / capital_height

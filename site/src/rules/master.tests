@@ -37,5 +37,5 @@ type Word = List<Mark> where 1 <= it.size <= 5
 test "a line that's alone gets every join that the master can make" (word: Word) {
   line = spaced(word.map(mark => mark.name).join("").replace("period", ".").upper_ascii())
   tucked = with_moves(line, tucks(line.letters))
-  expect set_out([line]).map(joins_in) == [joins_in(with_joins(tucked))]
+  expect set_out([line]).map(joins_in) == [joins_in(joined_in_pairs(tucked))]
 }

@@ -3,9 +3,7 @@ import ./inscription { are_compatible, is_in_a_join }
 import ./letter { Letter }
 import ./moves { Move }
 import ./pushing { Run }
-import ./pushing_specs {
-  are_clear, is_on_the_way, is_shifted, is_slid, is_spaced, is_tight, is_within, step_to,
-}
+import ./pushing_specs { is_on_the_way, is_slid, is_spaced, is_tight, is_within, step_to }
 import ./wall { least_offset }
 import ../lettering/shape { Form, Span, comes_in, is_one_stem }
 
@@ -80,31 +78,6 @@ pub spec fn slides_well(
           }
       }
     }
-}
-
-// The letters from `first` on go as one, and no other moves. They stop short only where one more
-// millimeter would take one of them past a stop, or too close to an earlier letter.
-pub spec fn brings_the_rest(
-  before: [Letter],
-  after: [Letter],
-  first: Int,
-  distance: Int,
-  stops: Span,
-) -> Bool {
-  require 0 <= first < before.size and after.size == before.size
-
-  gone = after[first].x - before[first].x
-  is_shifted(before, after, Run { first, end: before.size }, gone)
-    and is_on_the_way(gone, 0, distance)
-    and is_within(after, stops)
-    and (gone == distance or any j in first..after.size {
-      if distance > 0 {
-        after[j].x + after[j].shape.right == stops.right
-      } else {
-        after[j].x + after[j].shape.left == stops.left
-          or any i in 0..first { not are_clear(after[i], after[j], -1) }
-      }
-    })
 }
 
 // All neighbors are as far apart as they were, but for the letter at `index` and the one before it.

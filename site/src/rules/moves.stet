@@ -5,15 +5,15 @@ import ./inscription {
 }
 import ./letter { Letter, right_edge }
 import ./move_specs {
-  brings_the_rest, changes_only_gap, is_as_asked, keeps_the_other_gaps, may_join, may_reshape,
-  slides_well,
+  changes_only_gap, is_as_asked, keeps_the_other_gaps, may_join, may_reshape, slides_well,
 }
 import ./pushing {
-  Run, bring_within, confine, group_of, make_room, make_way, open_gap, shift, shift_rest,
+  Run, group_of, open_gap, push_aside, push_in, shift, shift_back_or_push_in, shift_rest,
+  shift_sides_away,
 }
 import ./pushing_specs {
-  are_clear, are_one, fills, is_alike, is_on_the_way, is_opened_as_needed, is_shifted, is_slid,
-  is_spaced, is_spaced_in_parts, is_within,
+  are_clear, are_one, brings_the_rest, fills, is_alike, is_on_the_way, is_opened_as_needed,
+  is_shifted, is_slid, is_spaced, is_spaced_in_parts, is_within,
 }
 import ./stone { Stone, are_between }
 import ./wall { least_offset }
@@ -111,9 +111,10 @@ pub fn apply(line: Inscription, move: Move, stone: Stone) -> Inscription fails R
     :slide_rest(index, distance) => slide_rest(edit letters, index, distance, stops)
     :lift_with_rest(index, form, distance) =>
       lift_with_rest(edit letters, index, form, distance, stops)
-    :reshape(index, form) => settle(edit letters, reshape(edit letters, index, form), stone)
-    :join(index) => settle(edit letters, join(edit letters, index), stone)
-    :part(index) => settle(edit letters, part(edit letters, index), stone)
+    :reshape(index, form) =>
+      shift_sides_in_sight(edit letters, reshape(edit letters, index, form), stone)
+    :join(index) => shift_sides_in_sight(edit letters, join(edit letters, index), stone)
+    :part(index) => shift_sides_in_sight(edit letters, part(edit letters, index), stone)
   }
 
   line.rearranged(letters) else fail Refusal.crowded
@@ -129,9 +130,9 @@ fn slide(edit letters: [Letter], index: Int, distance: Int, stops: Span) {
   held = group_of(letters, index)
   shift(edit letters[held.first..held.end], distance)
   spec asked = letters
-  make_way(edit letters, held)
+  push_aside(edit letters, held)
   spec pushed = letters
-  confine(edit letters, stops)
+  push_in(edit letters, stops)
 
   proof spacing_is_enough(old letters, letters)
   proof if is_within(old letters, stops) {
@@ -167,16 +168,17 @@ fn lift_with_rest(edit letters: [Letter], index: Int, form: Form, distance: Int,
   if right_edge(letters) > stops.right { fail Refusal.crowded }
 }
 
-// Finds room for a run that has changed, even past a margin.
-fn settle(edit letters: [Letter], changed: Run, stone: Stone) {
+// Shifts each side away from a run that has changed, even past a margin, and then brings back a
+// line that has left the picture.
+fn shift_sides_in_sight(edit letters: [Letter], changed: Run, stone: Stone) {
   claim is_slid(old letters, letters)
   claim if needs_only_spacing(old letters) { keeps_the_rules(letters) }
   claim if is_spaced_in_parts(old letters, changed) {
     fills(letters, stone.reach()) or is_opened_as_needed(old letters, letters)
   }
 
-  make_room(edit letters, changed)
-  bring_within(edit letters, stone.reach())
+  shift_sides_away(edit letters, changed)
+  shift_back_or_push_in(edit letters, stone.reach())
   proof spacing_is_enough(old letters, letters)
 }
 

@@ -1,13 +1,12 @@
-// Letters push each other along like beads on a wire, and joined ones move as one. Inscription
-// still checks whatever comes of it.
+// There are two ways to make room. A `push` moves each letter only as far as it must, like beads
+// on a wire, so the gaps behind it close. A `shift` moves a whole side or line as one, so its gaps
+// stay. Joined letters always move together, and Inscription still checks whatever comes of it.
 import ./letter { Letter, left_edge, right_edge }
-import ./move_specs { brings_the_rest }
 import ./pushing_specs {
-  are_clear, are_one, fills, has_made_way, is_alike, is_confined, is_on_the_way,
-  is_opened_as_needed, is_shifted, is_slid, is_spaced, is_spaced_in_parts, is_tight, is_within,
+  are_clear, are_one, brings_the_rest, fills, is_alike, is_moved_whole, is_opened_as_needed,
+  is_pushed_aside, is_pushed_in, is_shifted, is_slid, is_spaced, is_spaced_in_parts, is_within,
   step_to,
 }
-import ./setting { is_moved_whole }
 import ./wall { has_room, least_offset }
 import ../lettering/shape { Span }
 
@@ -57,16 +56,16 @@ pub fn shift_rest(edit letters: [Letter], first: Int, distance: Int, stops: Span
 }
 
 // Pushes the other letters away from a run that has moved, as little as it can.
-pub fn make_way(edit letters: [Letter], run: Run) {
+pub fn push_aside(edit letters: [Letter], run: Run) {
   require is_whole(letters, run)
-  claim has_made_way(old letters, letters, run)
+  claim is_pushed_aside(old letters, letters, run)
 
   push_left(edit letters, run.first, run.end)
   push_right(edit letters, run.end)
 }
 
 // Moves all the letters on each side of a run away from it as one, as little as it can.
-pub fn make_room(edit letters: [Letter], run: Run) {
+pub fn shift_sides_away(edit letters: [Letter], run: Run) {
   require is_whole(letters, run)
   claim is_slid(old letters, letters) and is_opened_as_needed(old letters, letters)
   claim if is_spaced_in_parts(old letters, run) { is_spaced(letters) }
@@ -76,9 +75,9 @@ pub fn make_room(edit letters: [Letter], run: Run) {
   open_gap(edit letters, run.end)
 }
 
-// Slides the whole line back from a stop that it has passed, as far as the other stop lets it. If
+// Shifts the whole line back from a stop that it has passed, as far as the other stop lets it. If
 // it's too long for that to be enough, it's then pushed in.
-pub fn bring_within(edit letters: [Letter], stops: Span) {
+pub fn shift_back_or_push_in(edit letters: [Letter], stops: Span) {
   claim is_slid(old letters, letters) and is_spaced(letters)
   claim if is_spaced(old letters) and not fills(letters, stops) {
     is_moved_whole(old letters, letters)
@@ -87,7 +86,7 @@ pub fn bring_within(edit letters: [Letter], stops: Span) {
   (to_left, to_right) = (stops.left - left_edge(letters), stops.right - right_edge(letters))
   shift(edit letters, 0.clamp(min(to_left, to_right), max(to_left, to_right)))
   spec slid = letters
-  confine(edit letters, stops)
+  push_in(edit letters, stops)
   proof if is_spaced(old letters) and not letters.is_empty() {
     if to_left <= to_right {
       nothing_moves(slid, letters, stops)
@@ -98,15 +97,15 @@ pub fn bring_within(edit letters: [Letter], stops: Span) {
 }
 
 // Pushes the letters in from both stops. If they're too long, they spill past the right one.
-pub fn confine(edit letters: [Letter], stops: Span) {
-  claim is_confined(old letters, letters, stops)
+pub fn push_in(edit letters: [Letter], stops: Span) {
+  claim is_pushed_in(old letters, letters, stops)
 
   push_left(edit letters, letters.size, letters.size, stop: stops.right)
   push_right(edit letters, 0, stop: stops.left)
 }
 
-// Opens the gap before a letter, if there is one, until its two sides are clear of each other. No
-// other gap changes.
+// Opens the gap before a letter, if there is one, by shifting the rest until the two sides are
+// clear of each other. No other gap changes.
 pub fn open_gap(edit letters: [Letter], index: Int) {
   claim is_slid(old letters, letters)
   claim every j in 1..letters.size {

@@ -110,8 +110,40 @@ pub spec fn is_on_the_way(x: Int, from: Int, to: Int) -> Bool {
   min(from, to) <= x <= max(from, to)
 }
 
+// Each letter has its size and its join, and is as far from the first as it was.
+pub spec fn is_moved_whole(before: [Letter], after: [Letter]) -> Bool {
+  after.size == before.size and every i, was in before {
+    is_alike(was, after[i]) and after[i].x - after[0].x == was.x - before[0].x
+  }
+}
+
+// The letters from `first` on go as one, and no other moves. They stop short only where one more
+// millimeter would take one of them past a stop, or too close to an earlier letter.
+pub spec fn brings_the_rest(
+  before: [Letter],
+  after: [Letter],
+  first: Int,
+  distance: Int,
+  stops: Span,
+) -> Bool {
+  require 0 <= first < before.size and after.size == before.size
+
+  gone = after[first].x - before[first].x
+  is_shifted(before, after, Run { first, end: before.size }, gone)
+    and is_on_the_way(gone, 0, distance)
+    and is_within(after, stops)
+    and (gone == distance or any j in first..after.size {
+      if distance > 0 {
+        after[j].x + after[j].shape.right == stops.right
+      } else {
+        after[j].x + after[j].shape.left == stops.left
+          or any i in 0..first { not are_clear(after[i], after[j], -1) }
+      }
+    })
+}
+
 // The run stays put, and no other letter goes further than in any other arrangement that makes way.
-pub spec fn has_made_way(before: [Letter], after: [Letter], run: Run) -> Bool {
+pub spec fn is_pushed_aside(before: [Letter], after: [Letter], run: Run) -> Bool {
   require 0 <= run.first <= run.end <= before.size
 
   is_slid(before, after)
@@ -134,7 +166,7 @@ pub spec fn has_made_way(before: [Letter], after: [Letter], run: Run) -> Bool {
 
 // If the letters can be arranged between the stops at all, they are, and none goes further than it
 // must.
-pub spec fn is_confined(before: [Letter], after: [Letter], stops: Span) -> Bool {
+pub spec fn is_pushed_in(before: [Letter], after: [Letter], stops: Span) -> Bool {
   is_slid(before, after) and is_spaced(after) and every other: List<Letter> {
     if is_spaced(before)
         and is_slid(before, other)

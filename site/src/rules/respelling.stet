@@ -21,28 +21,30 @@ pub fn respelled(line: Inscription, index: Int, mark: Char) -> Inscription {
   }
 
   // It keeps both of the old letter's joins if it can, or else the first, the second or neither.
-  with_joins(line.letters, index, mark, true, true)
-    else with_joins(line.letters, index, mark, true, false)
-    else with_joins(line.letters, index, mark, false, true)
-    else with_joins(line.letters, index, mark, false, false)
+  respelled_keeping(line.letters, index, mark, :both)
+    else respelled_keeping(line.letters, index, mark, :first)
+    else respelled_keeping(line.letters, index, mark, :second)
+    else respelled_keeping(line.letters, index, mark, :neither)
     else panic("a letter with no joins broke a rule")
 }
 
+// Which of the old letter's joins the new one keeps, where it has them.
+table Joins | keeps_first: Bool | keeps_second: Bool {
+  both      | true              | true
+  first     | true              | false
+  second    | false             | true
+  neither   | false             | false
+}
+
 // This is none if the rules don't let the new letter keep those joins.
-fn with_joins(
-  line: [Letter],
-  index: Int,
-  mark: Char,
-  keeps_first: Bool,
-  keeps_second: Bool,
-) -> Inscription? {
+fn respelled_keeping(line: [Letter], index: Int, mark: Char, joins: Joins) -> Inscription? {
   proved require 0 <= index < line.size
   claim if result is some(made) {
     is_respelled(line, index, mark, made.letters) and has_no_narrower_gap(line, index, made.letters)
   }
 
   claim every swapped: Inscription {
-    if keeps_first and keeps_second and is_swap(line, index, mark, swapped.letters) {
+    if joins == :both and is_swap(line, index, mark, swapped.letters) {
       result is some(made) and identical(made.letters, swapped.letters)
     }
   }
@@ -52,8 +54,8 @@ fn with_joins(
   letter = Letter.of(mark, was.x, was.shape.form)
     else Letter.of(mark, was.x)
     else panic("there's no design for {mark}")
-  letters[index] = Letter { ..letter, is_joined: was.is_joined and keeps_first }
-  if index + 1 < letters.size and not keeps_second { letters[index + 1].is_joined = false }
+  letters[index] = Letter { ..letter, is_joined: was.is_joined and joins.keeps_first }
+  if index + 1 < letters.size and not joins.keeps_second { letters[index + 1].is_joined = false }
 
   resize_for_joins(edit letters)
   close_join(edit letters, index)

@@ -3,7 +3,7 @@ import ./inscription { Inscription, spells_the_same }
 import ./letter { Letter, left_edge, length }
 import ./moves { Move, Refusal, apply }
 import ./pushing { shift }
-import ./pushing_specs { is_alike }
+import ./pushing_specs { is_moved_whole }
 import ./stone { Stone, are_all_between, are_between }
 
 // Which letter of which line. Both are counted from 0.
@@ -81,13 +81,6 @@ fn centered_line(line: Inscription, width: Int) -> Inscription {
   var letters = copy line.letters
   shift(edit letters, (width - length(line.letters)) / 2 - left_edge(line.letters))
   line.rearranged(letters) else panic("moving the whole line broke a rule")
-}
-
-// Each letter has its size and its join, and is as far from the first as it was.
-pub spec fn is_moved_whole(before: [Letter], after: [Letter]) -> Bool {
-  after.size == before.size and every i, was in before {
-    is_alike(was, after[i]) and after[i].x - after[0].x == was.x - before[0].x
-  }
 }
 
 // Its two ends are equally far from their margins, within a millimeter.

@@ -65,8 +65,8 @@ proof fn pushes_make_a_slide(
 ) {
   require pushing.is_whole(before, held) and is_spaced(before) and is_within(before, stops)
   require is_shifted(before, asked, held, distance)
-  require pushing_specs.has_made_way(asked, pushed, held)
-    and pushing_specs.is_confined(pushed, after, stops)
+  require pushing_specs.is_pushed_aside(asked, pushed, held)
+    and pushing_specs.is_pushed_in(pushed, after, stops)
   claim slides_well(before, after, held, distance, stops)
 
   prove is_slid(before, asked) and is_slid(asked, before) and is_slid(pushed, before)

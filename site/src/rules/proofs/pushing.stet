@@ -152,7 +152,7 @@ proof fn push_left_step(
 }
 
 proof fn nothing_moves(before: [Letter], after: [Letter], stops: Span) {
-  require is_confined(before, after, stops) and is_spaced(before) and is_within(before, stops)
+  require is_pushed_in(before, after, stops) and is_spaced(before) and is_within(before, stops)
   claim identical(after, before)
 
   // Staying put is one of the arrangements, and no letter goes further than in any of them.
@@ -161,7 +161,7 @@ proof fn nothing_moves(before: [Letter], after: [Letter], stops: Span) {
 
 // If there were room at a stop, the letters that were pushed in from it could all go back a step.
 proof fn too_long_fills(before: [Letter], after: [Letter], stops: Span) {
-  require is_confined(before, after, stops) and is_spaced(before)
+  require is_pushed_in(before, after, stops) and is_spaced(before)
   require any letter in before { letter.x + letter.shape.left <= stops.left }
   require any letter in before { letter.x + letter.shape.right >= stops.right }
   claim fills(after, stops)
