@@ -4,11 +4,11 @@ import ./commission { Commission }
 import ./inscription { Inscription }
 import ./letter { Letter, length }
 import ./losses { Losses, is_kept, is_kept_but_for }
-import ./pushing { push_in }
-import ./pushing_specs { is_moved_whole, is_slid }
+import ./pushing { shift_back_or_push_in }
+import ./pushing_specs { fills, is_moved_whole, is_slid }
 import ./respelling { respelled }
 import ./setting { Position, centered, is_centered }
-import ./stone { Stone }
+import ./stone { Stone, are_between }
 import ./tracing { belongs_to }
 
 // The letter `at` that position has changed, and `lines` is the setting on the new stone.
@@ -62,7 +62,7 @@ pub fn Correction.of(bench: Bench, next: Commission) -> Correction? {
   (was, now) = (bench.lines[at.line].letters[at.index], next.first_draft[at.line].letters[at.index])
   var lines = copy bench.lines
   lines[at.line] = respelled(lines[at.line], at.index, now.shape.mark)
-  placed = placed_on(next.stone, lines)
+  placed = centered_in_sight(lines, next.stone)
   prove is_kept_but_for(bench.lines, placed, at)
   Correction { at, was, now, lines: placed, losses: Losses.of(bench.lines, placed, at) }
 }
@@ -139,25 +139,33 @@ spec fn is_found_before(
 }
 
 // The new stone may have less room in sight, and a draft that's out of sight wouldn't open again.
-fn placed_on(stone: Stone, lines: [Inscription]) -> List<Inscription> {
+// Each line is centered first, so that one that's too long is pushed in from both ends. It then
+// fills the picture, and so is still centered.
+fn centered_in_sight(lines: [Inscription], stone: Stone) -> List<Inscription> {
   claim result.size == lines.size and stone.keeps_all_in_sight(result)
   claim every n, line in lines {
     is_placed(line.letters, result[n].letters, stone)
       and is_centered(result[n].letters, stone.width)
   }
 
-  centered(centered(lines, stone.width).map(line => in_sight(line, stone)), stone.width)
-}
-
-fn in_sight(line: Inscription, stone: Stone) -> Inscription {
-  claim stone.keeps_in_sight(result.letters) and is_slid(line.letters, result.letters)
-  claim if stone.keeps_in_sight(line.letters) { identical(result, line) }
-
-  if stone.keeps_in_sight(line.letters) { return line }
-  var letters = copy line.letters
-  push_in(edit letters, stone.reach())
+  placed = centered(lines, stone.width).map(line => brought_in_sight(line, stone))
 
   // The first draft is in sight, and no setting needs more room than that.
-  if not stone.keeps_in_sight(letters) { panic("a line can't be brought into sight") }
+  if not stone.keeps_all_in_sight(placed) { panic("a line can't be brought into sight") }
+  placed
+}
+
+fn brought_in_sight(line: Inscription, stone: Stone) -> Inscription {
+  proved require is_centered(line.letters, stone.width)
+  claim is_placed(line.letters, result.letters, stone)
+  claim if are_between(result.letters, -stone.overhang, stone.width + stone.overhang) {
+    is_centered(result.letters, stone.width)
+  }
+
+  reach = stone.reach()
+  if length(line.letters) <= reach.right - reach.left { return line }
+  var letters = copy line.letters
+  shift_back_or_push_in(edit letters, reach)
+  prove letters.is_empty() or fills(letters, reach)
   line.rearranged(letters) else panic("pushing a line in broke a rule")
 }

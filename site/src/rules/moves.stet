@@ -3,17 +3,18 @@ import ./inscription {
   Inscription, is_in_a_join, is_joined_at, joined_offset, keeps_the_rules, most_small,
   shares_a_stem, spells_the_same,
 }
+import ./joining { ready_to_join, resize_for_joins }
 import ./letter { Letter, right_edge }
 import ./move_specs {
   changes_only_gap, is_as_asked, keeps_the_other_gaps, may_join, may_reshape, slides_well,
 }
 import ./pushing {
   Run, group_of, open_gap, push_aside, push_in, shift, shift_back_or_push_in, shift_rest,
-  shift_sides_away,
+  shift_sides_away, shift_to_offset,
 }
 import ./pushing_specs {
-  are_clear, are_one, brings_the_rest, fills, is_alike, is_on_the_way, is_opened_as_needed,
-  is_shifted, is_slid, is_spaced, is_spaced_in_parts, is_within,
+  are_clear, are_one, brings_the_rest, fills, is_on_the_way, is_opened_as_needed, is_shifted,
+  is_slid, is_spaced, is_spaced_in_parts, is_within,
 }
 import ./stone { Stone, are_between }
 import ./wall { least_offset }
@@ -225,10 +226,13 @@ fn join(edit letters: [Letter], index: Int) -> Run fails Refusal {
   }
 
   offset = offset_to_join(letters, index)
-  letters[index - 1] = ready_to_join(letters[index - 1])
-  letters[index] = ready_to_join(letters[index])
   letters[index].is_joined = true
-  set_offset(edit letters, index, offset)
+  resize_for_joins(edit letters)
+  prove every i, was in old letters { i == index - 1 or i == index or identical(letters[i], was) }
+  prove letters[index - 1].shape.right_upright is some(a)
+    and letters[index].shape.left_upright is some(b)
+    and offset == a - b
+  shift_to_offset(edit letters, index, offset)
   proof same_small_letters(old letters, letters)
   group_of(letters, index)
 }
@@ -263,31 +267,14 @@ fn part(edit letters: [Letter], index: Int) -> Run {
 
   if not letters[index].is_joined { return group_of(letters, index) }
   letters[index].is_joined = false
-  if not shares_a_stem(letters, index - 1) { letters[index - 1] = at_full_size(letters[index - 1]) }
-  if not shares_a_stem(letters, index) { letters[index] = at_full_size(letters[index]) }
+  resize_for_joins(edit letters)
   closest = least_offset(letters[index - 1].shape.value, letters[index].shape.value)
-  set_offset(edit letters, index, closest + parting_room)
+  shift_to_offset(edit letters, index, closest + parting_room)
 
   // The wall is between every two letters, and not just this pair.
   open_gap(edit letters, index)
   proof same_small_letters(old letters, letters)
   Run { first: group_of(letters, index - 1).first, end: group_of(letters, index).end }
-}
-
-// Closes or opens one gap by moving both halves of the line, so the other gaps stay as they were.
-pub fn set_offset(edit letters: [Letter], index: Int, offset: Int) {
-  proved require 0 < index < letters.size
-  claim every i, was in old letters { is_alike(was, letters[i]) }
-  claim letters[index].x - letters[index - 1].x == offset
-  claim every j, later in old letters {
-    every i in 0..j {
-      if (i < index) == (j < index) { letters[j].x - letters[i].x == later.x - (old letters)[i].x }
-    }
-  }
-
-  change = offset - (letters[index].x - letters[index - 1].x)
-  shift(edit letters[..index], -(change / 2))
-  shift(edit letters[index..], change - change / 2)
 }
 
 // Whether a letter and the one before it turn compatible uprights to each other.
@@ -311,20 +298,5 @@ fn room_needed(letters: [Letter], index: Int, form: Form) -> Int {
   (before else 0) + (after else 0)
 }
 
-// Only an I has a tall form.
-pub fn ready_to_join(letter: Letter) -> Letter {
-  claim if letter.shape.mark == 'I' {
-    result.shape.mark == 'I'
-      and result.shape.form == :tall
-      and result.x == letter.x
-      and result.is_joined == letter.is_joined
-  } else {
-    identical(result, letter)
-  }
-
-  letter.in_form(:tall) else letter
-}
-
-pub fn at_full_size(letter: Letter) -> Letter { letter.in_form(:full) else letter }
 fn has_one_stem(letter: Letter) -> Bool { letter.shape.left_upright == letter.shape.right_upright }
 fn is_small_at(letters: [Letter], index: Int) -> Bool { letters.get(index)?.is_small() else false }

@@ -1,7 +1,7 @@
 // There are two ways to make room. A `push` moves each letter only as far as it must, like beads
 // on a wire, so the gaps behind it close. A `shift` moves a whole side or line as one, so its gaps
 // stay. Joined letters always move together, and Inscription still checks whatever comes of it.
-import ./letter { Letter, left_edge, right_edge }
+import ./letter { Letter, left_edge, length, right_edge }
 import ./pushing_specs {
   are_clear, are_one, brings_the_rest, fills, is_alike, is_moved_whole, is_opened_as_needed,
   is_pushed_aside, is_pushed_in, is_shifted, is_slid, is_spaced, is_spaced_in_parts, is_within,
@@ -55,6 +55,22 @@ pub fn shift_rest(edit letters: [Letter], first: Int, distance: Int, stops: Span
   shift(edit letters[first..], need)
 }
 
+// Closes or opens one gap by shifting both halves of the line, so the other gaps stay as they were.
+pub fn shift_to_offset(edit letters: [Letter], index: Int, offset: Int) {
+  proved require 0 < index < letters.size
+  claim every i, was in old letters { is_alike(was, letters[i]) }
+  claim letters[index].x - letters[index - 1].x == offset
+  claim every j, later in old letters {
+    every i in 0..j {
+      if (i < index) == (j < index) { letters[j].x - letters[i].x == later.x - (old letters)[i].x }
+    }
+  }
+
+  change = offset - (letters[index].x - letters[index - 1].x)
+  shift(edit letters[..index], -(change / 2))
+  shift(edit letters[index..], change - change / 2)
+}
+
 // Pushes the other letters away from a run that has moved, as little as it can.
 pub fn push_aside(edit letters: [Letter], run: Run) {
   require is_whole(letters, run)
@@ -81,6 +97,11 @@ pub fn shift_back_or_push_in(edit letters: [Letter], stops: Span) {
   claim is_slid(old letters, letters) and is_spaced(letters)
   claim if is_spaced(old letters) and not fills(letters, stops) {
     is_moved_whole(old letters, letters)
+  }
+
+  // A line that's too long is left with no room at either stop.
+  claim if is_spaced(old letters) and length(old letters) > stops.right - stops.left {
+    letters.is_empty() or fills(letters, stops)
   }
 
   (to_left, to_right) = (stops.left - left_edge(letters), stops.right - right_edge(letters))

@@ -1,8 +1,8 @@
 // Puts another letter in one's place, and keeps the rest of the line as nearly as the rules allow.
-import ./inscription { Inscription, is_joined_at, joined_offset, keeps_the_rules, shares_a_stem }
+import ./inscription { Inscription, is_joined_at, joined_offset, keeps_the_rules }
+import ./joining { resize_for_joins }
 import ./letter { Letter }
-import ./moves { at_full_size, ready_to_join, set_offset }
-import ./pushing { open_gap }
+import ./pushing { open_gap, shift_to_offset }
 import ./pushing_specs { is_alike, is_spaced, step_to }
 import ../lettering/shape { Shape }
 
@@ -58,23 +58,13 @@ fn respelled_keeping(line: [Letter], index: Int, mark: Char, joins: Joins) -> In
   if index + 1 < letters.size and not joins.keeps_second { letters[index + 1].is_joined = false }
 
   resize_for_joins(edit letters)
+  prove every i, letter_now in letters { letter_now.x == line[i].x }
   close_join(edit letters, index)
   close_join(edit letters, index + 1)
+  prove has_no_narrower_gap(line, index, letters)
   open_gaps(edit letters, index)
+  prove has_no_narrower_gap(line, index, letters)
   Inscription.of(letters)
-}
-
-// An I is tall for as long as it's joined.
-fn resize_for_joins(edit letters: [Letter]) {
-  claim every i, was in old letters { is_resized(was, letters[i]) }
-  claim if keeps_the_rules(old letters) { identical(letters, old letters) }
-
-  for i in 0..letters.size {
-    form = letters[i].shape.form
-    is_joined = shares_a_stem(letters, i)
-    if form == :full and is_joined { letters[i] = ready_to_join(letters[i]) }
-    if form == :tall and not is_joined { letters[i] = at_full_size(letters[i]) }
-  }
 }
 
 // Brings a join's two uprights together, if there's a join before this letter and it has both.
@@ -88,7 +78,11 @@ fn close_join(edit letters: [Letter], index: Int) {
   claim if keeps_the_rules(old letters) { identical(letters, old letters) }
 
   if index == 0 or not is_joined_at(letters, index) { return }
-  set_offset(edit letters, index, joined_offset(letters[index - 1], letters[index]) else return)
+  shift_to_offset(
+    edit letters,
+    index,
+    joined_offset(letters[index - 1], letters[index]) else return,
+  )
 }
 
 // The gaps beside the new letter give way first. Others may have to as well, since a serif or a
@@ -134,11 +128,4 @@ spec fn is_swap(before: [Letter], index: Int, mark: Char, after: [Letter]) -> Bo
       identical(after[i], was)
     }
   }
-}
-
-spec fn is_resized(was: Letter, now: Letter) -> Bool {
-  now.shape.mark == was.shape.mark
-    and now.x == was.x
-    and now.is_joined == was.is_joined
-    and (now.shape.form == was.shape.form or not (was.is_small() or now.is_small()))
 }
