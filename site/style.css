@@ -122,12 +122,12 @@ h1, .orders [role="tab"] { font-family: var(--font-heading); white-space: nowrap
 .timeline input { flex: 0 1 34rem; min-width: 0 }
 .timeline span { flex: none; width: 5.5rem; color: var(--chalk); font: 1.3rem var(--font-heading) }
 
-/* A stone of several lines needs more of the window. */
-main.several { --bars: 16rem }
-.several .advice { max-width: 52rem; padding-top: 0.5rem; font-size: 1.1rem }
-.several .tally { padding-block: 0.6rem }
-.several .readings .figure { font-size: 1.3rem }
-.several .readings:not(.carved) { grid-template-columns: 1.2fr 0.6fr 1.2fr }
+/* A stone of stacked lines needs more of the window. */
+main.stacked { --bars: 16rem }
+.stacked .advice { max-width: 52rem; padding-top: 0.5rem; font-size: 1.1rem }
+.stacked .tally { padding-block: 0.6rem }
+.stacked .readings .figure { font-size: 1.3rem }
+.stacked .readings:not(.carved) { grid-template-columns: 1.2fr 0.6fr 1.2fr }
 
 /* In a small window, the top of the stone is too far from the tools for a notice to show there. */
 @media (width < 44rem), (height < 48rem) {
@@ -144,7 +144,7 @@ main.several { --bars: 16rem }
 
 @media (width < 80rem) {
   main { --bars: 21rem }
-  main.several { --bars: 18.5rem }
+  main.stacked { --bars: 18.5rem }
   main > header { row-gap: 0; padding-bottom: 0.2rem }
   h1 { flex: 1 }
   .orders { order: 1; flex-basis: 100% }
@@ -152,7 +152,7 @@ main.several { --bars: 16rem }
 
 /* The lengths keep room for two rows, so that the stone stays still as they change. */
 @media (width < 64rem) {
-  .several .readings:not(.carved) dd:last-child { min-height: 2lh }
+  .stacked .readings:not(.carved) dd:last-child { min-height: 2lh }
 }
 
 @media (width < 44rem) {
@@ -163,19 +163,19 @@ main.several { --bars: 16rem }
   .own { order: 2; flex: 1 1 100%; max-width: none }
   .own input { flex: 1 }
 
-  .advice, .several .advice { min-height: 3.9em; padding-top: 0.6rem; font-size: 1rem }
-  .several .advice { padding-bottom: 0.5rem }
+  .advice, .stacked .advice { min-height: 3.9em; padding-top: 0.6rem; font-size: 1rem }
+  .stacked .advice { padding-bottom: 0.5rem }
   .tools { column-gap: 1rem; padding-bottom: 0.8rem }
 
   /* Each figure keeps room for its longest wording, so that the stone stays still. */
   .readings { gap: 0.5rem }
   .readings .figure { font-size: 1.05rem }
-  .several .readings .figure { font-size: 1.05rem }
-  .several .readings:not(.carved) .figure { min-height: 2.5em }
+  .stacked .readings .figure { font-size: 1.05rem }
+  .stacked .readings:not(.carved) .figure { min-height: 2.5em }
   .readings .figure small { font-size: 0.8rem }
   .readings dd:last-child { min-height: 2.6em; font-size: 0.75rem; line-height: 1.3 }
-  .several .readings:not(.carved) dd:last-child { min-height: 3.9em }
-  .readings:not(.carved), .several .readings:not(.carved) { grid-template-columns: 1.2fr 0.85fr 1.25fr }
+  .stacked .readings:not(.carved) dd:last-child { min-height: 3.9em }
+  .readings:not(.carved), .stacked .readings:not(.carved) { grid-template-columns: 1.2fr 0.85fr 1.25fr }
 
   .tally { gap: 0.6rem }
   .tally .row, .tally .large { flex: 1 }

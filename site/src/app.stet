@@ -13,6 +13,7 @@ import ./panels/readings { Readings }
 import ./panels/tools { Tools }
 import ./panels/years { Timeline, Verdict }
 import ./pictures/draft { Draft }
+import ./pictures/frame { Layout }
 import ./pictures/scene { Scene }
 import ./pictures/weathered { Weathered }
 import ./rules/weather { Change }
@@ -30,7 +31,7 @@ view Page() {
 
   <main
     class="dark"
-    class.several={workshop.lines.size > 1}
+    class.stacked={Layout.of(workshop.job.stone) == :stacked}
     on.keydown={if @listener.press(event, keys.commands) is some(key) { keys.run(key) }}
   >
     <header>

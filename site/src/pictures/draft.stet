@@ -1,5 +1,6 @@
 // The inscription while it's being set out: its guidelines, its moss and its letters.
 import ./carving { Carving, Lips }
+import ./flag { Flag }
 import ./frame { Frame }
 import ./gauges { Gauges }
 import ./patches { Patch }
@@ -21,8 +22,12 @@ pub view Draft(stone: Stone, lines: [Inscription], survey: Survey) {
   >
     <path class="guide margins" d="M0 {margin_top}V126M{stone.width} {margin_top}V126"/>
     for n, line in lines key n {
-      // The flag is drawn first, so that it never hides a letter.
       <Gauges line={n} letters={line.letters} survey={survey} stone={stone}/>
+
+      // The flag is drawn before its line, so that it never hides a letter.
+      if survey.worst_gap() is some(worst) and worst.line == n {
+        <Flag gap={worst} letters={line.letters} stone={stone}/>
+      }
       <g id="line-{n}" transform="translate(0 {stone.top_of(n)})">
         <path class="guide" d="M-8 0H{stone.width + 8}M-8 {capital_height}H{stone.width + 8}"/>
         <g class="patches">

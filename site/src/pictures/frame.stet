@@ -8,31 +8,41 @@ pub fn slab_top(stone: Stone) -> Int { stone.top_of(0) - 58 }
 pub const slab_bottom = 158
 pub const ground = 186
 
-// One line has its flag in the sky, and its gauges in the earth.
-const sky = 50
+// A single line has its flag in the sky, and its gauges in the earth. Stacked lines have their flag
+// on the slab, and a row of gauges each, with its number in a gutter at both ends.
+pub table Layout | sky: Int | gutter: Int {
+  single         | 50       | 0
+  stacked        | 4        | 52
+}
+
+pub fn Layout.of(stone: Stone) -> Layout {
+  if stone.line_count == 1 { :single } else { :stacked }
+}
+
+// How deep the earth is under a single line.
 const earth = 98
 
-// Several lines have their flag on the slab, and a row of gauges each, with its number at both
-// ends.
+// Stacked rows of gauges begin this far under the ground.
 const rim = 4
 pub const gauge_row_height = 71
-pub const gutter = 52
 pub fn gauge_row_top(line: Int) -> Int { ground + rim + line * gauge_row_height }
 
 pub data Frame { left: Int, width: Int, top: Int, height: Int }
 
 pub fn Frame.around(stone: Stone) -> Frame {
-  side = max(stone.overhang, border + 26) + 6
-  (wider, top, bottom) = if stone.line_count == 1 {
-    (side, slab_top(stone) - sky, ground + earth)
-  } else {
-    (side + gutter, slab_top(stone) - rim, gauge_row_top(stone.line_count))
+  layout = Layout.of(stone)
+  side = max(stone.overhang, border + 26) + 6 + layout.gutter
+  top = slab_top(stone) - layout.sky
+  bottom = match layout {
+    :single => ground + earth
+    :stacked => gauge_row_top(stone.line_count)
   }
 
-  Frame { left: -wider, width: stone.width + 2 * wider, top, height: bottom - top }
+  Frame { left: -side, width: stone.width + 2 * side, top, height: bottom - top }
 }
 
 pub fn Frame.within_gutters(self) -> Frame {
+  gutter = Layout.stacked.gutter
   Frame { ..self, left: @left + gutter, width: @width - 2 * gutter }
 }
 

@@ -15,10 +15,10 @@
 }
 
 /*
- * Several lines are never drawn so small that a join button has to leave the row under its own.
+ * Stacked lines are never drawn so small that a join button has to leave the row under its own.
  * That's why this is in rem, as the buttons are.
  */
-.board.tall {
+.board.stacked {
   width: clamp(var(--units) * 0.041rem, 100%, var(--units) * (100vh - var(--bars)) / var(--units-high));
 }
 

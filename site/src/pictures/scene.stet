@@ -1,5 +1,5 @@
 // The stone in its landscape, with room for more layers on top.
-import ./frame { Frame, ground }
+import ./frame { Frame, Layout, ground }
 import ./landscape { Grass, Landscape }
 import ./patches { Tufts }
 import ./slab { Slab }
@@ -22,7 +22,7 @@ pub view Scene(stone: Stone, is_finished: Bool, children: view()) {
     <div
       class="board"
       class.finished={is_finished}
-      class.tall={stone.line_count > 1}
+      class.stacked={Layout.of(stone) == :stacked}
       style.--sink="{sink_percent(stone)}%"
       style.--units={@frame.width}
       style.--units-high={@frame.height}
