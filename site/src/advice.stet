@@ -7,7 +7,8 @@ import ./rules/moss { Survey }
 import ./rules/moves { can_join }
 import ./rules/rank { Rank }
 import ./rules/setting { Position }
-import ./wording { about_line, area_text, gap_name, listed, name_of, pair_name }
+import ./subject { Subject }
+import ./wording { about_line, area_text, gap_name, lines_named, name_of, pair_name }
 
 const praise =
   "It fits, and the moss lies as evenly as a master's. Carve it, and see how it weathers."
@@ -25,11 +26,11 @@ pub fn next_step(job: Commission, lines: [Inscription], survey: Survey) -> Text 
 
     // It's kept short, so that it takes no more rows with several lines than with one.
     fault = if lines.size == 1 { "too long for the stone" } else { "too long" }
-    return "{subject(too_long, lines.size)} {fault}. Drag the letters closer, {ways}."
+    return "{lines_are(too_long, lines.size)} {fault}. Drag the letters closer, {ways}."
   }
 
   if not misfits.is_empty() {
-    return "{subject(misfits, lines.size)} short enough now. Slide the red letters inside the margins."
+    return "{lines_are(misfits, lines.size)} short enough now. Slide the red letters inside the margins."
   }
 
   if Rank.of(survey.score, job.masters_score) != :master and survey.worst_gap() is some(gap) {
@@ -41,11 +42,12 @@ pub fn next_step(job: Commission, lines: [Inscription], survey: Survey) -> Text 
 }
 
 // As in "Lines 1 and 3 are".
-fn subject(meant: [Int], line_count: Int) -> Text {
+fn lines_are(meant: [Int], line_count: Int) -> Text {
   if line_count == 1 { return "It's" }
-  numbers = listed(meant.map(n => n + 1))
-  if meant.size == 1 { "Line {numbers} is" } else { "Lines {numbers} are" }
+  "{capitalized(lines_named(meant))} {if meant.size == 1 { "is" } else { "are" }}"
 }
+
+fn capitalized(words: Str) -> Text { "{words[..1].upper_ascii()}{words[1..]}" }
 
 fn has_a_join_left(letters: [Letter]) -> Bool {
   for index, letter in letters {
@@ -55,8 +57,7 @@ fn has_a_join_left(letters: [Letter]) -> Bool {
   false
 }
 
-// `about` is the letter to take hold of. Of a pair it's the first, which the key J joins or parts.
-pub data Hint { text: Text, about: Position? = none, is_pair: Bool = false }
+pub data Hint { text: Text, about: Subject = :nothing }
 
 pub fn hint(job: Commission, lines: [Inscription]) -> Hint {
   for n, line in lines {
@@ -82,12 +83,12 @@ fn first_difference(letters: [Letter], model: [Letter], line: Int) -> Hint? {
   for index, letter in letters {
     if letter.is_joined and not model[index].is_joined {
       text = "The master would leave {pair_name(letters, index)} apart."
-      return Hint { text, about: Position { line, index: index - 1 }, is_pair: true }
+      return Hint { text, about: :pair(Position { line, index }) }
     }
 
     if letter.is_small() and not model[index].is_small() {
       text = "The master would keep this {name_of(letter)} at full size."
-      return Hint { text, about: Position { line, index } }
+      return Hint { text, about: :letter(Position { line, index }) }
     }
   }
 
@@ -95,12 +96,12 @@ fn first_difference(letters: [Letter], model: [Letter], line: Int) -> Hint? {
     form = model[index].shape.form
     if form.is_small and letter.shape.form != form {
       text = "The master would make this {name_of(letter)} small, set it {height_words(form)}, and slide it into the hollow beside it."
-      return Hint { text, about: Position { line, index } }
+      return Hint { text, about: :letter(Position { line, index }) }
     }
 
     if model[index].is_joined and not letter.is_joined {
       text = "The master would join {pair_name(letters, index)}, with the button under them."
-      return Hint { text, about: Position { line, index: index - 1 }, is_pair: true }
+      return Hint { text, about: :pair(Position { line, index }) }
     }
   }
 

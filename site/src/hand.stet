@@ -130,9 +130,8 @@ pub fn redo() {
 pub fn ask_master() {
   drop()
   hint = advice.hint(workshop.job, workshop.lines)
-  @selected = hint.about
-  notice.point_out(hint.text, match hint.about {
-    some(at) => if hint.is_pair { :pair(at) } else { :letter(at) }
-    none => :nothing
-  })
+
+  // Of a pair, the first letter is chosen, since J joins a letter to the next.
+  @selected = hint.about.letters().first()
+  notice.point_out(hint.text, hint.about)
 }

@@ -4,12 +4,10 @@ import page { Rect }
 import ./pictures/scene { sink_percent }
 import ./rules/setting { Position }
 import ./rules/stone { Stone }
+import ./subject { Subject }
 
 // A scroll goes this many pixels further than it has to, if there's room.
 const most_spare = 12.0
-
-// Of a pair, this is the first letter.
-pub type Subject = nothing | letter(Position) | pair(Position) | first_line(Stone)
 
 // From one edge of something to the other, across the window or down it.
 data Stretch { from: F64, to: F64 }
@@ -35,10 +33,10 @@ pub action bring(subject: Subject) {
 }
 
 fn boxes_of(subject: Subject) -> List<Rect> {
+  letters = subject.letters().map(letter_at)
   match subject {
-    :nothing => []
-    :letter(at) => boxes_at([letter_at(at)])
-    :pair(at) => boxes_at([letter_at(at), letter_at(at.next()), "#join-{at.line}-{at.index + 1}"])
+    :nothing | :letter(_) => boxes_at(letters)
+    :pair(at) => boxes_at(letters + ["#join-{at.line}-{at.index}"])
     :first_line(stone) => first_line_as_it_sinks(stone)
   }
 }

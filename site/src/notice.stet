@@ -1,6 +1,7 @@
 // What the page says in place of its advice or its story, until the next thing is done: a hint, a
 // refusal, what a correction kept, or an apology for marks that were left out.
-import ./in_view { Subject }
+import ./in_view
+import ./subject { Subject }
 
 pub var text: Text? = none
 

@@ -40,8 +40,13 @@ pub fn refusal_text(refusal: Refusal, line: Int, line_count: Int) -> Text {
   }
 }
 
+// As in "line 2" or "lines 1 and 3", for lines that are counted from 0.
+pub fn lines_named(meant: [Int]) -> Text {
+  "{if meant.size == 1 { "line" } else { "lines" }} {listed(meant.map(n => n + 1))}"
+}
+
 // As in "1, 2 and 3".
-pub fn listed(numbers: [Int]) -> Text {
+fn listed(numbers: [Int]) -> Text {
   words = numbers.map(number => "{number}")
   if words.size == 1 { return words[0] }
   "{words[..words.size - 1].join(", ")} and {words[words.size - 1]}"
@@ -77,10 +82,8 @@ fn losses_named(made: Correction) -> List<Text> {
   var named = List<Text>()
   if lost_joins_text(made) is some(text) { named.push(text) }
   if made.losses.small_size { named.push("{name_of(made.now)} can't be small") }
-  numbers = made.losses.respaced.map(n => n + 1)
-  if not numbers.is_empty() {
-    noun = if numbers.size == 1 { "line" } else { "lines" }
-    place = if made.lines.size == 1 { "" } else { " in {noun} {listed(numbers)}" }
+  if not made.losses.respaced.is_empty() {
+    place = if made.lines.size == 1 { "" } else { " in {lines_named(made.losses.respaced)}" }
     named.push("other gaps changed{place}")
   }
 
