@@ -185,6 +185,29 @@ test "the first stone can be finished from scratch, with a tuck, a join and some
   expect reading(tab, "verdict")[0] == "A master's work"
 }
 
+test "README.md's first stone goes just as it's told there" {
+  set_time_limit(120s)
+  tab = open_tab("/")
+  _ = tab.bounding_box(letter(0))  // With a layout, a letter that's covered can't be clicked.
+  expect reading(tab, "fit")[0] == "118 mm too long"
+  tab.click(letter(1))
+  tab.press("s")
+  tab.click("Join N and E")
+  expect reading(tab, "fit")[0] == "80 mm too long"
+  for (index, presses, length) in [
+    (1, 51, 583), (2, 18, 565), (3, 6, 559), (5, 2, 557), (6, 7, 550), (7, 6, 544),
+  ] {
+    tab.click(letter(index))
+    for _ in 0..presses { tab.press("shift+left") }
+    expect reading(tab, "fit")[1] == "{length} mm, on a face of 554"
+  }
+
+  tab.click("Center")
+  expect reading(tab, "fit")[0] == "It fits" and reading(tab, "evenness")[0] == "94 of 100"
+  tab.click("Carve it")
+  expect reading(tab, "verdict") == ["A master's work", "6 of 6 gaps will last the century"]
+}
+
 test "a single letter fits from the start, and has no gaps to judge" {
   tab = open_tab("/?phrase=Q")
   expect reading(tab, "worst") == ["None", "There are no gaps to judge"]

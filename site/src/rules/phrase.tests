@@ -74,7 +74,7 @@ test "every letter that's typed is kept in order, with one point between each tw
   }
 }
 
-// README.md's rule 10, written out apart from the code: what may be typed, and what each comes to.
+// README.md's stand-ins, written out apart from the code: what may be typed, and what it comes to.
 const stand_ins: List<(Text, Text)> = [
   ("Ææ", "AE"),
   ("Əə", "A"),

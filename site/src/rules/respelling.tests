@@ -63,7 +63,7 @@ test "the gap beyond a joined I opens for the new letter's serif, or for its own
   expect steps(line)[0] == 53 and steps(respelled(line, 2, each('B', 'O')))[0] == 55
 }
 
-// Rule 2, from its own words.
+// README.md's rule for sharing a stroke, from its own words.
 fn may_share(a: Char, b: Char) -> Bool {
   "HIMNTU".contains("{a}")
     and "BDEFHIKLMNPRT".contains("{b}")
