@@ -78,11 +78,8 @@ fn close_join(edit letters: [Letter], index: Int) {
   claim if keeps_the_rules(old letters) { identical(letters, old letters) }
 
   if index == 0 or not is_joined_at(letters, index) { return }
-  shift_to_offset(
-    edit letters,
-    index,
-    joined_offset(letters[index - 1], letters[index]) else return,
-  )
+  offset = joined_offset(letters[index - 1], letters[index]) else return
+  shift_to_offset(edit letters, index, offset)
 }
 
 // The gaps beside the new letter give way first. Others may have to as well, since a serif or a
